@@ -1,0 +1,38 @@
+# Notes
+
+A **dig** is a site with soil to remove ("dirt available"), and a **fill** is a site that needs some ("dirt wanted").
+
+## Open questions
+- **Should a fill be matched with every approved class, or only the one that its manager asked for?** For now it's every approved class. The one that was asked for is listed first, and the manager can decline the rest.
+- **What should happen to agreed loads when an approval is withdrawn?** For now they stop from tomorrow, and open offers are closed. Today's loads stay counted, since trucks may be on the road.
+- **May one person agree a deal between two of their own sites?** The brief says that "the other" manager accepts, so for now they can't.
+- **Which soil classes does the consultancy use?** The brief names none. For now there are six: topsoil, clay, sand and gravel, river silt, crushed rock and made ground.
+
+## Rules that always hold
+1. A site never has more loads agreed for a day than it can handle that day, or more in all than its total. That holds when two deals are accepted together, and when a manager edits the site.
+2. Loads are only agreed for days on which both sites work.
+3. A fill is only matched with, offered or promised soil of a class that a consultant has approved for it. A new fill has none.
+4. Only a consultant changes an approval, and never for a site that they manage.
+5. Only a site's manager changes what it says. A site never changes its manager, or turns from a dig into a fill.
+6. A site's location and soil class are fixed once it has been reviewed or has had an offer, so that an approval or a deal can't be moved to other ground or other soil.
+7. A deal is only agreed when one site's manager accepts the other's latest offer, exactly as it was made.
+8. An agreed deal counts against both of its sites alike, and nothing else counts against a site.
+9. What two managers write to each other is only shown to those two, and is never edited or removed.
+
+## Who may see and do what
+| | Sees | Does |
+|-|-|-|
+| A visitor | The sign-in form | Joins, as a site manager |
+| A site manager | Every site, with its approval and the room that it has left, and their own deals | Posts and edits their own sites. Proposes, counters, accepts, declines, withdraws and calls off their own deals |
+| A consultant | The same, and every deal's loads, but not what its managers wrote | Approves classes, takes any site off the board, and invites or disables managers. Can't post a site |
+| An admin | What a consultant sees | What a consultant does, and gives out roles |
+
+## Other rules
+- Today and earlier days are settled. Loads are only offered, agreed or released from tomorrow on, by the server's time zone.
+- A site's working dates span at most two years. It handles 1 to 999 loads a day, and has 1 to 100,000 in all.
+- A manager can give any one day its own limit, such as 0 for a holiday. Changing the usual limit leaves alone the settled days that had loads.
+- An offer is "up to so many loads a day" between two dates. It takes the earliest shared days first, puts fewer on a day that has less room, and ends when either site's total runs out.
+- An offer holds no room. If another deal takes that room, or its first day comes, it can't be accepted, though it can still be countered.
+- Two sites have at most one open offer at a time, but may have several agreed deals.
+- Either manager can call off an agreed deal, with a reason. That releases its loads from tomorrow on.
+- A site that's off the board gets no matches, and its offers can't be accepted. Its agreed deals stand.
