@@ -1,0 +1,89 @@
+// Every site that's looking for a match.
+import fields
+import time { Date }
+import extra/data_table { DataTable }
+import ../../share/posting { Kind }
+import ../../share/soil { Soil }
+import ../../src/sites { SiteSummary }
+import ./shell { Shell }
+import ./tags { KindTag, SoilTag }
+import ./words
+
+data Row {
+  id: Text,
+  name: Text,
+  location: Text,
+  manager: Text,
+  kind: Kind,
+  soil: Soil,
+  first_day: Date,
+  last_day: Date,
+  weekdays: Text,
+  loads_per_day: Int,
+  loads_left: Int,
+}
+
+Row is fields.Fields
+
+fn Row.new(site: SiteSummary) -> Row {
+  plan = site.posting.plan
+  Row {
+    id: site.id,
+    name: site.posting.name,
+    location: site.posting.location,
+    manager: site.manager,
+    kind: site.kind,
+    soil: site.posting.soil,
+    first_day: plan.first_day,
+    last_day: plan.last_day,
+    weekdays: words.weekdays(plan.weekdays),
+    loads_per_day: plan.loads_per_day,
+    loads_left: plan.total_loads,
+  }
+}
+
+fn columns() -> List<data_table.Column> {
+  kinds = Kind.all.map(kind => data_table.FilterOption { value: kind.name, label: kind.label })
+  soils = Soil.all.map(soil => data_table.FilterOption { value: soil.name, label: soil.label })
+  [
+    data_table.column("name", "Site", cell_class: "wrap", also_shows: ["location", "manager"]),
+    data_table.column("kind", "Kind", options: kinds),
+    data_table.column("soil", "Soil", options: soils),
+    data_table.column("first_day", "Working dates"),
+    data_table.column("loads_per_day", "Loads a day"),
+    data_table.column("loads_left", "Loads left"),
+  ]
+}
+
+view BoardScreen() at "/" in Shell {
+  live board = await Server.sites.board()
+  live table = data_table.table(
+    @board.map(site => Row(site)),
+    row => row.id,
+    columns(),
+    default_sort: "first_day",
+  )
+
+  <title>"The board"</title>
+  <header>
+    <hgroup>
+      <h1>"The board"</h1>
+      <p>"Every site that has soil to remove, or needs fill."</p>
+    </hgroup>
+  </header>
+  <DataTable table={@table} label="Sites" empty="No sites are on the board yet.">
+    view cell(row, field) {
+      match field {
+        "name" => <div class="two-lines">
+          <strong>{row.name}</strong><small>"{row.location} · {row.manager}"</small>
+        </div>
+        "kind" => <KindTag kind={row.kind}/>
+        "soil" => <SoilTag soil={row.soil}/>
+        "first_day" => <div class="two-lines">
+          <span>{words.span(row.first_day, row.last_day)}</span><small>{row.weekdays}</small>
+        </div>
+        else => "{@table.cell_text(row, field)}"
+      }
+    }
+  </DataTable>
+}

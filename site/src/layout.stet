@@ -1,0 +1,21 @@
+// What the screens share.
+import ./sign_in { SignInAgain }
+
+// Goes around every screen.
+pub view Layout(children: view()) {
+  <title>"Dirt Wanted, Dirt Available"</title>
+  if Server.session_ended { <SignInAgain/> }
+
+  // An invisible screen keeps its typing and its scroll position.
+  <div class.signed-out={Server.session_ended}>children()</div>
+
+  // The last title wins, and the screen's may be private.
+  if Server.session_ended { <title>"Sign in again"</title> }
+}
+
+// Goes around a screen that has no navigation, such as an error.
+pub view Solo(children: view()) in Layout { <main class="flow narrow">children()</main> }
+
+// An input and its label. If what's typed is refused, Stet puts the reason after the label, inside
+// the div.
+pub view Field(label: Str, ...input) {<div><label>{label} <input .../></label></div>}

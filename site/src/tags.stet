@@ -1,0 +1,23 @@
+// The small labels that say what a site is and what soil it has.
+import icons { Icon }
+import ../../share/posting { Kind }
+import ../../share/soil { Soil }
+
+pub view KindTag(kind: Kind) {
+  <span class="kind {kind.name}">
+    if kind is :dig {
+      <Icon name={icons.arrow_up_from_line}/>
+    } else {
+      <Icon name={icons.arrow_down_to_line}/>
+    }
+    {kind.label}
+  </span>
+}
+
+pub view SoilTag(soil: Soil) {
+  <span class="soil"><Swatch soil={soil}/>{soil.label}</span>
+}
+
+// Each class has its own hatching, as in a borehole log, so that color isn't all that tells them
+// apart.
+pub view Swatch(soil: Soil) { <span class="swatch {soil.name}" aria-hidden="true"></span> }

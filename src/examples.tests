@@ -1,0 +1,28 @@
+// The dates and sites that tests share. A scene starts on Monday, March 1, 2027.
+import time { Date }
+import ../share/plan { DailyLoads, Plan, TotalLoads, monday_to_friday }
+import ../share/posting { Posting }
+import ../share/soil { Soil }
+
+pub fn march(day: Int) -> Date { Date.of(2027, 3, day) else panic("March has no such day") }
+
+// Works from Monday to Friday, between two days in March.
+pub fn plan_for(first: Int, last: Int, per_day: DailyLoads, total: TotalLoads) -> Plan {
+  Plan {
+    first_day: march(first),
+    last_day: march(last),
+    weekdays: monday_to_friday,
+    loads_per_day: per_day,
+    total_loads: total,
+  }
+}
+
+pub fn posting_for(name: Str, plan: Plan, soil: Soil = :clay) -> Posting {
+  Posting { name, location: "{name} Lane", soil, notes: "", plan }
+}
+
+// Has 100 loads of clay, and can load 12 a day from Tuesday the 2nd to Friday the 12th.
+pub fn basin() -> Posting { posting_for("Basin", plan_for(2, 12, 12, 100)) }
+
+// Needs 80 loads, and can tip 10 a day from Monday the 8th to Friday the 19th.
+pub fn levee() -> Posting { posting_for("Levee", plan_for(8, 19, 10, 80)) }

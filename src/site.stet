@@ -1,0 +1,23 @@
+// A site as it's saved.
+import ../share/plan { Plan }
+import ../share/posting { Kind, Location, Note, Posting, SiteName }
+import ../share/soil { Soil }
+
+pub data Site {
+  manager_id: Text,
+  kind: Kind,
+  name: SiteName,
+  location: Location,
+  soil: Soil,
+  notes: Note,
+  plan: Plan,
+}
+
+pub fn Site.new(manager_id: Str, kind: Kind, posting: Posting) -> Site {
+  Posting { name, location, soil, notes, plan } = posting
+  Site { manager_id, kind, name, location, soil, notes, plan }
+}
+
+pub fn Site.posting(self) -> Posting {
+  Posting { name: @name, location: @location, soil: @soil, notes: @notes, plan: @plan }
+}

@@ -1,0 +1,58 @@
+// What the server saves, and the rules that it follows. Rows are held in memory, and each change is
+// synced to a log on disk before the reply is sent.
+import server/members
+import server/saved_state
+import server/store
+import ./roles { Role }
+import ./site { Site }
+
+// A form shows the message that follows each `where`.
+pub type UserName = Text
+  where not it.is_blank() and it.char_count() <= 100, "Enter a name of up to 100 characters."
+
+pub type State {
+  // By user id. Show these to others, and not email addresses.
+  pub names: store.Table<Text, UserName> = store.Table(),
+  pub sites: store.Table<Text, Site> = store.Table(),  // by id
+}
+
+pub State is store.Tables
+
+pub const database = saved_state.Database<State>.new()
+
+// Users sign in with an email address that they've shown is theirs. Their session is in a cookie.
+pub const store_options: saved_state.Options = saved_state.Options {
+  members: members.Options {
+    token_transport: :cookie,
+    names: :confirmed_emails,
+    // So that an admin who leaves can be removed by another. Any admin can then demote or disable
+    // the rest.
+    top_role: Role.admin.rank(),
+  },
+}
+
+pub State is saved_state.Stored {
+  keeps_members = true
+  keeps_jobs = true
+  staff_role = Role.consultant.rank()  // The lowest rank for an export that takes `Staff`.
+
+  // This runs after every change, whichever mutation made it. If a rule is broken, nothing is
+  // saved. state.tests breaks each of them on purpose.
+  fn rules(before: State, after: State, edit tx: saved_state.Tx) {
+    State { names, sites } = after
+    is_consultant = tx.role >= Role.consultant.rank()
+
+    only_own_name = names.all_changes(before.names, (member_id, _, _) => member_id == tx.user_id)
+    tx.guard_rule("only a consultant can set someone else's name", only_own_name or is_consultant)
+
+    only_own_sites = sites.all_changes(before.sites, (_, old_site, new_site) => {
+      site = new_site else return false
+      site.manager_id == tx.user_id
+        and (old_site is none
+          or old_site?.manager_id == site.manager_id and old_site?.kind == site.kind)
+    })
+
+    kept_own_sites = tx.keeps_rule("only its manager can post or edit a site", only_own_sites)
+    proved require kept_own_sites
+  }
+}

@@ -1,0 +1,41 @@
+// These tests break each rule on purpose. The mutations never do, so nothing else would notice if
+// one were weakened or removed.
+import ./examples { basin, levee }
+
+// Ann manages the dig "basin", and Bo the fill "levee".
+fn sample_state() -> State {
+  var sample = State {}
+  sample.sites.insert("basin", Site("ann", :dig, basin()))
+  sample.sites.insert("levee", Site("bo", :fill, levee()))
+  sample
+}
+
+// Returns the name of the rule that stops this edit, or none if it's allowed. Cy is a consultant.
+fn broken_by(user_id: Str, make_edit: fn(edit State)) -> Text? {
+  role = if user_id == "cy" { Role.consultant } else { Role.manager }
+  before = sample_state()
+  var after = copy before, tx = saved_state.fake_tx(user_id, Moment.epoch(), role.rank())
+  make_edit(edit after)
+  saved_state.run_rules(before, after, edit tx)
+  tx.broken_rule.map(rule => "{rule.text()}")
+}
+
+fn edit_basin(edit db: State, make_edit: fn(edit Site)) {
+  expect db.sites.update("basin", make_edit)
+}
+
+test "only a consultant can set someone else's name" {
+  expect broken_by(each("ann", "cy"), db => db.names.put("ann", "Ann")) is none
+  expect broken_by("bo", db => db.names.put("ann", "Ann")) is not none
+}
+
+test "only its manager can post or edit a site" {
+  rule = "only its manager can post or edit a site"
+  expect broken_by("ann", db => edit_basin(edit db, site => { site.name = "Pond" })) is none
+  expect broken_by(each("bo", "cy"), db => edit_basin(edit db, site => { site.name = "Pond" }))
+    == rule
+  expect broken_by("bo", db => edit_basin(edit db, site => { site.manager_id = "bo" })) == rule
+  expect broken_by("ann", db => edit_basin(edit db, site => { site.kind = :fill })) == rule
+  expect broken_by("bo", db => db.sites.put("pond", Site("ann", :dig, basin()))) == rule
+  expect broken_by("ann", db => db.sites.remove("basin")) == rule
+}
