@@ -3,6 +3,7 @@
 import time { Date }
 
 pub type DailyLoads = Int where 1 <= it <= 999, "Enter from 1 to 999 loads."
+pub type DayLimit = Int where 0 <= it <= 999, "Enter from 0 to 999 loads."
 pub type TotalLoads = Int where 1 <= it <= 100_000, "Enter from 1 to 100,000 loads."
 
 pub table Weekday | label: Str {

@@ -2,9 +2,15 @@
 import time { Date }
 import ../share/plan { DailyLoads, Plan, TotalLoads, monday_to_friday }
 import ../share/posting { Posting }
+import ../share/schedule { Schedule }
 import ../share/soil { Soil }
 
 pub fn march(day: Int) -> Date { Date.of(2027, 3, day) else panic("March has no such day") }
+
+// Each pair is a day of March and its loads.
+pub fn in_march(days: [(Int, Int)]) -> Schedule {
+  Map.of(days, ((day, loads)) => (march(day), DailyLoads(loads)))
+}
 
 // Works from Monday to Friday, between two days in March.
 pub fn plan_for(first: Int, last: Int, per_day: DailyLoads, total: TotalLoads) -> Plan {

@@ -1,7 +1,7 @@
 // A site as it's saved.
-import ../share/plan { Plan }
 import ../share/posting { Kind, Location, Note, Posting, SiteName }
 import ../share/soil { Soil }
+import ./diary { Diary, Limits }
 
 pub data Site {
   manager_id: Text,
@@ -10,14 +10,14 @@ pub data Site {
   location: Location,
   soil: Soil,
   notes: Note,
-  plan: Plan,
+  diary: Diary,
 }
 
 pub fn Site.new(manager_id: Str, kind: Kind, posting: Posting) -> Site {
   Posting { name, location, soil, notes, plan } = posting
-  Site { manager_id, kind, name, location, soil, notes, plan }
+  Site { manager_id, kind, name, location, soil, notes, diary: Diary { limits: Limits { plan } } }
 }
 
 pub fn Site.posting(self) -> Posting {
-  Posting { name: @name, location: @location, soil: @soil, notes: @notes, plan: @plan }
+  Posting { name: @name, location: @location, soil: @soil, notes: @notes, plan: @diary.limits.plan }
 }

@@ -1,0 +1,27 @@
+// How many loads move on each day.
+import time { Date }
+import ./plan { DailyLoads }
+
+// A day with no loads has no entry.
+pub type Schedule = Map<Date, DailyLoads>
+
+pub fn loads_on(schedule: Schedule, day: Date) -> Int {
+  claim if schedule.has(day) { result == schedule[day] } else { result == 0 }
+
+  schedule.get(day) else 0
+}
+
+pub fn total_of(schedule: Schedule) -> Int { schedule.values().sum(loads => Int(loads)) }
+
+// The part of a schedule that's on or before `last`.
+pub fn up_to(schedule: Schedule, last: Date) -> Schedule {
+  claim every day: Date {
+    loads_on(result, day) == if day <= last { loads_on(schedule, day) } else { 0 }
+  }
+
+  claim total_of(result) <= total_of(schedule)
+
+  var part = copy schedule
+  part.retain((day, _) => day <= last)
+  part
+}

@@ -1,0 +1,126 @@
+// What a site can handle, and what has been agreed for it. A Diary that's overbooked can't be
+// made, saved or read back, which is what keeps the first rule in NOTES.md.
+import time { Date }
+import ../share/plan { DayLimit, Plan, Weekday }
+import ../share/schedule { Schedule, loads_on, total_of }
+
+// `special_days` has the days whose limit isn't the plan's usual one, such as holidays.
+pub data Limits { plan: Plan, special_days: Map<Date, DayLimit> = Map() }
+
+pub fn Limits.on(self, day: Date) -> DayLimit {
+  claim if day < @plan.first_day or day > @plan.last_day { result == 0 }
+  claim if not @special_days.has(day) { result <= @plan.loads_per_day }
+
+  if day < @plan.first_day or day > @plan.last_day { return 0 }
+  @special_days.get(day) else @usual_on(day)
+}
+
+pub fn Limits.usual_on(self, day: Date) -> DayLimit {
+  if @plan.weekdays.has(Weekday.of(day)) { @plan.loads_per_day } else { 0 }
+}
+
+// The loads of each agreed deal, by its id.
+pub type Bookings = Map<Text, Schedule>
+
+pub data Diary { limits: Limits, bookings: Bookings = Map() } where excess(limits, bookings) is none
+
+// The rule as the brief has it. It covers every date there is, so it can be proved but not run.
+pub spec fn is_within(limits: Limits, bookings: Bookings) -> Bool {
+  bookings.values().sum(total_of) <= limits.plan.total_loads and every day: Date {
+    bookings.values().sum(schedule => loads_on(schedule, day)) <= limits.on(day)
+  }
+}
+
+pub proof fn no_diary_is_overbooked(diary: Diary) { claim is_within(diary.limits, diary.bookings) }
+
+// A limit that's too low for what has been agreed.
+pub type Excess = on_day(day: Date, booked: Int) | in_all(booked: Int)
+
+fn excess(limits: Limits, bookings: Bookings) -> Excess? {
+  claim (result is none) == is_within(limits, bookings)
+
+  total = sum_in_all(bookings)
+  if total > limits.plan.total_loads { return :in_all(total) }
+  for _, schedule in bookings {
+    invariant every id, checked in bookings {
+      _rest.has(id) or every day, _ in checked { sum_on(bookings, day) <= limits.on(day) }
+    }
+
+    if schedule.keys().first_where(day => sum_on(bookings, day) > limits.on(day)) is some(day) {
+      return :on_day(day, sum_on(bookings, day))
+    }
+  }
+
+  // A day that's in no schedule has no loads.
+  prove every day: Date {
+    bookings.any((_, schedule) => schedule.has(day)) or sum_on(bookings, day) == 0
+  }
+
+  none
+}
+
+fn sum_on(bookings: Bookings, day: Date) -> Int {
+  bookings.values().sum(schedule => loads_on(schedule, day))
+}
+
+fn sum_in_all(bookings: Bookings) -> Int { bookings.values().sum(total_of) }
+
+pub fn Diary.booked_on(self, day: Date) -> Int { sum_on(@bookings, day) }
+pub fn Diary.booked_in_all(self) -> Int { sum_in_all(@bookings) }
+pub fn Diary.free_on(self, day: Date) -> Int { @limits.on(day) - @booked_on(day) }
+pub fn Diary.left(self) -> Int { @limits.plan.total_loads - @booked_in_all() }
+
+// ## Booking loads
+
+pub fn Diary.has_room_for(self, schedule: Schedule) -> Bool {
+  total_of(schedule) <= @left() and schedule.all((day, loads) => loads <= @free_on(day))
+}
+
+pub fn Diary.with_booking(self, deal_id: Str, wanted: Schedule) -> Diary {
+  require @has_room_for(wanted)
+  claim identical(result.limits, @limits) and result.bookings.get(deal_id) == wanted
+
+  var bookings = copy @bookings
+  bookings[deal_id] = wanted
+  prove sum_in_all(bookings) <= sum_in_all(@bookings) + total_of(wanted)
+  prove every day: Date {
+    sum_on(bookings, day) <= sum_on(@bookings, day) + loads_on(wanted, day)
+  }
+
+  // So the test that a Diary gets as it's made can't fail here.
+  prove is_within(@limits, bookings)
+  Diary { limits: @limits, bookings }
+}
+
+// ## Changing the limits
+// These fail with an Excess if what has been agreed wouldn't fit.
+
+// A settled day that had loads keeps the limit that it had, so a site can slow down after a busy
+// week.
+pub fn Diary.with_plan(self, plan: Plan, today: Date) -> Diary {
+  var special_days = copy @limits.special_days
+  for day in @limits.plan.first_day.through(min(today, @limits.plan.last_day)) {
+    if @booked_on(day) > 0 { special_days[day] = @limits.on(day) }
+  }
+
+  special_days.retain((day, _) => plan.first_day <= day <= plan.last_day)
+  @with_limits(Limits { plan, special_days })
+}
+
+pub fn Diary.with_day_limit(self, day: Date, limit: DayLimit) -> Diary {
+  var limits = copy @limits
+  if limit == limits.usual_on(day) {
+    limits.special_days.swap_remove(day)
+  } else {
+    limits.special_days[day] = limit
+  }
+
+  @with_limits(limits)
+}
+
+fn Diary.with_limits(self, limits: Limits) -> Diary {
+  claim succeeds == is_within(limits, @bookings)
+
+  if excess(limits, @bookings) is some(problem) { fail problem }
+  Diary { limits, bookings: @bookings }
+}
