@@ -1,7 +1,8 @@
 // What a site can handle, and what has been agreed for it. A Diary that's overbooked can't be
 // made, saved or read back, which is what keeps the first rule in NOTES.md.
 import time { Date }
-import ../share/plan { DayLimit, Plan, Weekday }
+import ../share/plan { DailyLoads, DayLimit, Plan, Weekday }
+import ../share/room { Room }
 import ../share/schedule { Schedule, loads_on, total_of }
 
 // `special_days` has the days whose limit isn't the plan's usual one, such as holidays.
@@ -69,6 +70,27 @@ pub fn Diary.booked_on(self, day: Date) -> Int { sum_on(@bookings, day) }
 pub fn Diary.booked_in_all(self) -> Int { sum_in_all(@bookings) }
 pub fn Diary.free_on(self, day: Date) -> Int { @limits.on(day) - @booked_on(day) }
 pub fn Diary.left(self) -> Int { @limits.plan.total_loads - @booked_in_all() }
+
+// What could still be agreed. Today and earlier days are settled, so they have no room.
+pub fn Diary.room(self, today: Date) -> Room {
+  claim result.in_all == @left()
+  claim every day: Date {
+    result.on(day) == if day > today { @free_on(day) } else { 0 }
+  }
+
+  var by_day = Schedule()
+  days = @limits.plan.days()
+  for at, day in days {
+    invariant every other: Date {
+      loads_on(by_day, other)
+        == if other > today and days[..at].has(other) { @free_on(other) } else { 0 }
+    }
+
+    if day > today and DailyLoads.of(@free_on(day)) is some(free) { by_day[day] = free }
+  }
+
+  Room { by_day, in_all: @left() }
+}
 
 // ## Booking loads
 
