@@ -24,3 +24,14 @@
 .sign-in-again > .row { order: -1 }
 .sign-in-again::backdrop { background: var(--background) }
 fieldset[name=code] { display: contents }
+.two-lines > a { font-weight: 600 }
+h1, h2, h3 { overflow-wrap: anywhere }
+.written { white-space: pre-wrap; overflow-wrap: anywhere }
+
+/* Two fields side by side, where there's room. */
+.pair { display: grid; grid-template-columns: repeat(auto-fit, minmax(9rem, 1fr)); gap: 1rem; align-items: start }
+
+/* Radio buttons or checkboxes, as tiles. */
+.choices { display: grid; grid-template-columns: repeat(auto-fill, minmax(14rem, 1fr)); gap: 0.5rem }
+.choices label { padding: 0.6rem 0.75rem; border: 1px solid var(--border); border-radius: var(--radius); background: var(--card) }
+.choices label:has(:checked) { border-color: var(--primary); box-shadow: inset 0 0 0 1px var(--primary) }

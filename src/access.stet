@@ -14,6 +14,10 @@ pub fn is_consultant(user: User) -> Bool { user.role >= Role.consultant.rank() }
 
 pub fn sites(db: State, _user: User) -> Map<Text, Site> { db.sites.all().to_map() }
 
+pub fn site(db: State, _user: User, id: Str) -> Site {
+  db.sites.get(id) else fail calls.not_found("There's no such site.")
+}
+
 pub fn manages(user: User, site: Site) -> Bool { site.manager_id == user.id }
 
 pub fn check_may_post(user: User) {

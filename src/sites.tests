@@ -46,3 +46,31 @@ test "the board shows everyone's sites, with the earliest first" with test_tabs 
     ]
   })
 }
+
+test "a manager posts a dig, and its page shows each working day" with test_tabs {
+  play(() => {
+    tab = joined("ann").open_tab("/")
+    tab.click("Post soil to remove")
+    tab.type("Site name", "Basin")
+    tab.type("Location", "Mill Lane")
+    tab.click(css("input[value=silt]"))
+    tab.type("First day", "2027-03-04")
+    tab.type("Last day", "2027-03-03")
+    tab.click("Fri")
+    tab.click("Sat")
+    tab.type("Loads a day", "12")
+    tab.type("Loads in all", "100")
+    tab.click("Post site")
+    expect tab.has_text(css("form"), "The last day can't be before the first.")
+
+    tab.type("Last day", "2027-03-08")
+    tab.click("Post site")
+    expect tab.texts(css("h1")) == ["Basin"] and tab.is_visible("River silt")
+    expect tab.texts(css(".stats > div"))
+      == ["To remove 100", "Agreed 0", "Still to place 100", "Loads a day 12"]
+    expect tab.texts(css(".calendar .working")) == ["4 0/12", "6 0/12", "8 0/12"]
+    expect tab.is_visible(
+      "The days that are left have room for only 36 of the 100 loads still to place."
+    )
+  })
+}

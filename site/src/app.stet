@@ -5,7 +5,9 @@ import ./layout { Layout }
 import ./account_screen
 import ./board_screen
 import ./people_screen
+import ./posting_screens
 import ./reset_screens
+import ./site_screen
 import ./sign_in { SignInForm }
 
 // The page's settings, which an ordinary app leaves as they are.

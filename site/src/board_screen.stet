@@ -5,6 +5,7 @@ import extra/data_table { DataTable }
 import ../../share/posting { Kind }
 import ../../share/soil { Soil }
 import ../../src/sites { SiteSummary }
+import ./posting_screens { PostButtons }
 import ./shell { Shell }
 import ./tags { KindTag, SoilTag }
 import ./words
@@ -38,7 +39,7 @@ fn Row.new(site: SiteSummary) -> Row {
     last_day: plan.last_day,
     weekdays: words.weekdays(plan.weekdays),
     loads_per_day: plan.loads_per_day,
-    loads_left: plan.total_loads,
+    loads_left: site.left,
   }
 }
 
@@ -70,12 +71,14 @@ view BoardScreen() at "/" in Shell {
       <h1>"The board"</h1>
       <p>"Every site that has soil to remove, or needs fill."</p>
     </hgroup>
+    <PostButtons/>
   </header>
   <DataTable table={@table} label="Sites" empty="No sites are on the board yet.">
     view cell(row, field) {
       match field {
         "name" => <div class="two-lines">
-          <strong>{row.name}</strong><small>"{row.location} · {row.manager}"</small>
+          <a class="row-link" href="/sites/{row.id}">{row.name}</a>
+          <small>"{row.location} · {row.manager}"</small>
         </div>
         "kind" => <KindTag kind={row.kind}/>
         "soil" => <SoilTag soil={row.soil}/>

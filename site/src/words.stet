@@ -10,6 +10,9 @@ pub fn loads(count: Int) -> Text {
 // As in "Mar 2".
 pub fn short_date(day: Date) -> Text { locale.date(day, :month_and_day) }
 
+// As in "Tue, Mar 2".
+pub fn day_name(day: Date) -> Text { "{locale.date(day, :short_weekday)}, {short_date(day)}" }
+
 // As in "Mar 2 – Mar 12, 2027".
 pub fn span(first: Date, last: Date) -> Text {
   if first == last { return locale.date(first) }
