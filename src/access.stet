@@ -1,6 +1,7 @@
 // Who may see and do what. Queries and mutations get their rows from these functions, and don't
 // test the user themselves.
 import calls
+import time { Date }
 import server/backend { User }
 import ./roles { Role }
 import ./site { Site }
@@ -14,6 +15,12 @@ pub fn is_consultant(user: User) -> Bool { user.role >= Role.consultant.rank() }
 
 pub fn sites(db: State, _user: User) -> Map<Text, Site> { db.sites.all().to_map() }
 
+pub fn sites_on_board(db: State, user: User, today: Date) -> Map<Text, Site> {
+  var found = sites(db, user)
+  found.retain((_, site) => site.is_on_board(today))
+  found
+}
+
 pub fn site(db: State, _user: User, id: Str) -> Site {
   db.sites.get(id) else fail calls.not_found("There's no such site.")
 }
@@ -24,4 +31,24 @@ pub fn check_may_post(user: User) {
   if is_consultant(user) {
     fail calls.forbidden("Consultants review sites, so they can't post their own.")
   }
+}
+
+pub fn own_site(db: State, user: User, id: Str) -> Site {
+  found = site(db, user, id)
+  if not manages(user, found) { fail calls.forbidden("Only the site's manager can do that.") }
+  found
+}
+
+// Anyone can join and post, and managers leave, so a consultant can take any site off the board.
+pub fn may_set_listed(user: User, site: Site, is_listed: Bool) -> Bool {
+  manages(user, site) or (is_consultant(user) and not is_listed)
+}
+
+pub fn site_to_list(db: State, user: User, id: Str, is_listed: Bool) -> Site {
+  found = site(db, user, id)
+  if not may_set_listed(user, found, is_listed) {
+    fail calls.forbidden("Only the site's manager can do that.")
+  }
+
+  found
 }

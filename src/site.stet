@@ -1,4 +1,5 @@
 // A site as it's saved.
+import time { Date }
 import ../share/posting { Kind, Location, Note, Posting, SiteName }
 import ../share/soil { Soil }
 import ./diary { Diary, Limits }
@@ -11,6 +12,7 @@ pub data Site {
   soil: Soil,
   notes: Note,
   diary: Diary,
+  is_listed: Bool = true,
 }
 
 pub fn Site.new(manager_id: Str, kind: Kind, posting: Posting) -> Site {
@@ -20,4 +22,9 @@ pub fn Site.new(manager_id: Str, kind: Kind, posting: Posting) -> Site {
 
 pub fn Site.posting(self) -> Posting {
   Posting { name: @name, location: @location, soil: @soil, notes: @notes, plan: @diary.limits.plan }
+}
+
+// Whether it's looking for matches.
+pub fn Site.is_on_board(self, today: Date) -> Bool {
+  @is_listed and today < @diary.limits.plan.last_day
 }

@@ -1,11 +1,13 @@
-// Posting sites, and the board that lists them.
-import calls
+// Posting and editing sites, and the board that lists them.
+import calls { Edit }
 import time { Date }
 import server/backend { Now, ServerZone, Tx, User }
 import ../share/plan { DayLimit }
 import ../share/posting { Kind, Posting }
+import ../share/words
 import ./access
 import ./account
+import ./diary { Excess }
 import ./site { Site }
 import ./state { State }
 import ./today { today_in }
@@ -16,6 +18,7 @@ pub data SiteSummary {
   posting: Posting,
   manager: Text,
   is_mine: Bool,
+  is_listed: Bool,
   booked: Int,
   left: Int,
 }
@@ -27,6 +30,7 @@ pub fn summary(db: State, user: User, id: Str, site: Site) -> SiteSummary {
     posting: site.posting(),
     manager: account.name_of(db, site.manager_id),
     is_mine: access.manages(user, site),
+    is_listed: site.is_listed,
     booked: site.diary.booked_in_all(),
     left: site.diary.left(),
   }
@@ -39,7 +43,13 @@ pub fn site_day(site: Site, day: Date) -> SiteDay {
 }
 
 // `movable` is how many of the loads that are left would fit in the days that are left.
-pub data SiteDetail { site: SiteSummary, today: Date, days: List<SiteDay>, movable: Int }
+pub data SiteDetail {
+  site: SiteSummary,
+  today: Date,
+  days: List<SiteDay>,
+  movable: Int,
+  may_change_listing: Bool,
+}
 
 export query one(user: User, db: State, now: Now, zone: ServerZone, id: Text) -> SiteDetail {
   (site, today) = (access.site(db, user, id), today_in(zone, now))
@@ -48,11 +58,13 @@ export query one(user: User, db: State, now: Now, zone: ServerZone, id: Text) ->
     today,
     days: site.diary.limits.plan.days().map(day => site_day(site, day)),
     movable: site.diary.room(today).most(),
+    may_change_listing: access.may_set_listed(user, site, not site.is_listed),
   }
 }
 
-export query board(user: User, db: State) -> List<SiteSummary> {
-  access.sites(db, user).map((id, site) => summary(db, user, id, site))
+export query board(user: User, db: State, now: Now, zone: ServerZone) -> List<SiteSummary> {
+  access.sites_on_board(db, user, today_in(zone, now))
+    .map((id, site) => summary(db, user, id, site))
 }
 
 // Returns the new site's id.
@@ -70,6 +82,63 @@ export mutation post(
   id = tx.new_id()
   db.sites.insert(id, Site(tx.user_id, kind, posting))
   id
+}
+
+export mutation update(
+  user: User,
+  edit db: State,
+  now: Now,
+  zone: ServerZone,
+  id: Text,
+  change: Edit<Posting>,
+) -> Posting {
+  (site, today) = (access.own_site(db, user, id), today_in(zone, now))
+  saved = site.posting()
+  posting = change.over(saved)
+  Posting { name, location, soil, notes, plan } = posting
+  if plan.last_day != saved.plan.last_day { check_last_day(plan.last_day, today) }
+  diary = site.diary.with_plan(plan, today) catch excess { fail too_low(excess) }
+  db.sites.put(id, Site { ..site, name, location, soil, notes, diary })
+  posting
+}
+
+export mutation set_day_limit(
+  user: User,
+  edit db: State,
+  now: Now,
+  zone: ServerZone,
+  id: Text,
+  day: Date,
+  change: Edit<DayLimit>,
+) -> DayLimit {
+  site = access.own_site(db, user, id)
+  plan = site.diary.limits.plan
+  if day <= today_in(zone, now) {
+    fail calls.invalid("Today and earlier days can't be changed.")
+  }
+
+  if day < plan.first_day or day > plan.last_day {
+    fail calls.invalid("That day is outside the site's working dates.")
+  }
+
+  limit = change.over(site.diary.limits.on(day))
+  diary = site.diary.with_day_limit(day, limit) catch excess { fail too_low(excess) }
+  db.sites.put(id, Site { ..site, diary })
+  limit
+}
+
+export mutation set_listed(user: User, edit db: State, id: Text, is_listed: Bool) {
+  site = access.site_to_list(db, user, id, is_listed)
+  db.sites.put(id, Site { ..site, is_listed })
+}
+
+fn too_low(excess: Excess) -> calls.CallError {
+  (booked, when) = match excess {
+    :on_day(day, booked) => (booked, "for {words.day_name(day)}")
+    :in_all(booked) => (booked, Text("in all"))
+  }
+
+  calls.invalid("That leaves too little room for the {words.loads(booked)} agreed {when}.")
 }
 
 fn check_last_day(last_day: Date, today: Date) {

@@ -1,7 +1,8 @@
 import test_tabs { css }
-import server/scenarios { anonymous, kill, start }
+import server/scenarios { anonymous, kill, start, wait }
+import ../share/plan { Plan }
 import ./account { joined, signed_in }
-import ./examples { basin, levee, plan_for, posting_for }
+import ./examples { basin, levee, march, plan_for, posting_for }
 import ./main { play }
 
 with scenarios
@@ -72,5 +73,82 @@ test "a manager posts a dig, and its page shows each working day" with test_tabs
     expect tab.is_visible(
       "The days that are left have room for only 36 of the 100 loads still to place."
     )
+  })
+}
+
+test "a manager edits their site, and gives two days their own limits" with test_tabs {
+  play(() => {
+    ann = joined("ann")
+    tab = ann.open_tab("/sites/{ann.send(Server.sites.post(:dig, basin()))}")
+    tab.click("Wed, Mar 3: 0 of 12 loads agreed")
+    tab.type("Most loads on this day", "0")
+    tab.click("Save")
+    tab.click("Sat, Mar 6: not working")
+    tab.type("Most loads on this day", "4")
+    tab.click("Save")
+
+    tab.click("Edit")
+    tab.type("Last day", "2027-03-08")
+    tab.type("Loads a day", "9")
+    tab.click("Save")
+    expect tab.texts(css(".calendar .working")) == ["2 0/9", "4 0/9", "5 0/9", "6 0/4", "8 0/9"]
+  })
+}
+
+test "the calendar of a long job turns a month at a time" with test_tabs {
+  play(() => {
+    (ann, plan) = (joined("ann"), plan_for(2, 12, 12, 100))
+    long = Plan {
+      ..plan,
+      first_day: Date.of(2027, 2, 20) else never,
+      last_day: Date.of(2027, 5, 1) else never,
+    }
+
+    tab = ann.open_tab("/sites/{ann.send(Server.sites.post(:dig, posting_for("Basin", long)))}")
+    expect tab.texts(css(".month h3")) == ["March 2027", "April 2027"]
+    tab.click("Later month")
+    expect tab.texts(css(".month h3")) == ["April 2027", "May 2027"]
+      and tab.is_disabled("Later month")
+    for _ in 0..2 { tab.click("Earlier month") }
+    expect tab.texts(css(".month h3")) == ["February 2027", "March 2027"]
+  })
+}
+
+test "only its manager can edit a site, and not its settled days" {
+  play(() => {
+    (ann, other) =
+      (joined("ann"), if each(true, false) { joined("bo") } else { signed_in("admin") })
+    id = ann.send(Server.sites.post(:dig, basin()))
+    renaming = Server.sites.update(id, Edit.of(basin(), Posting { ..basin(), name: "Pond" }))
+    closing = Server.sites.set_day_limit(id, march(2), Edit.of(12, 0))
+    expect other.send(renaming) fails e and e.kind is :forbidden
+    expect other.send(closing) fails e and e.kind is :forbidden
+    expect ann.send(Server.sites.set_day_limit(id, march(15), Edit.of(0, 5))) fails e
+      and e.message == "That day is outside the site's working dates."
+
+    _ = ann.send(renaming)
+    expect ann.send(Server.sites.update(id, Edit.of(basin(), Posting {
+      ..basin(),
+      name: "Pit",
+    }))) fails e and e.code == "changed_elsewhere"
+
+    wait(24h)
+    expect ann.send(closing) fails e and e.message == "Today and earlier days can't be changed."
+  })
+}
+
+test "a consultant can take a site off the board, and only its manager can put it back"
+    with test_tabs {
+  play(() => {
+    (ann, bo, admin) = (joined("ann"), joined("bo"), signed_in("admin"))
+    id = ann.send(Server.sites.post(:dig, basin()))
+    expect bo.send(Server.sites.set_listed(id, false)) fails e and e.kind is :forbidden
+    office = admin.open_tab("/sites/{id}")
+    office.click("Take off the board")
+    office.click("Take it off")
+    expect bo.send(Server.sites.board()).is_empty()
+    expect admin.send(Server.sites.set_listed(id, true)) fails e and e.kind is :forbidden
+    ann.open_tab("/sites/{id}").click("Put back on the board")
+    expect bo.send(Server.sites.board()).size == 1
   })
 }

@@ -45,14 +45,29 @@ pub State is saved_state.Stored {
     only_own_name = names.all_changes(before.names, (member_id, _, _) => member_id == tx.user_id)
     tx.guard_rule("only a consultant can set someone else's name", only_own_name or is_consultant)
 
-    only_own_sites = sites.all_changes(before.sites, (_, old_site, new_site) => {
+    keeps_identity = sites.all_changes(before.sites, (_, old_site, new_site) => {
       site = new_site else return false
-      site.manager_id == tx.user_id
-        and (old_site is none
-          or old_site?.manager_id == site.manager_id and old_site?.kind == site.kind)
+      was = old_site else return true
+      site.manager_id == was.manager_id and site.kind == was.kind
+    })
+
+    kept_identity = tx.keeps_rule("a site keeps its manager and its kind", keeps_identity)
+    proved require kept_identity
+
+    only_own_sites = sites.all_changes(before.sites, (_, old_site, new_site) => {
+      site = new_site else return true
+      if site.manager_id == tx.user_id { return true }
+      was = old_site else return false
+      says_the_same(was, site)
+        and (site.is_listed == was.is_listed or (is_consultant and not site.is_listed))
     })
 
     kept_own_sites = tx.keeps_rule("only its manager can post or edit a site", only_own_sites)
     proved require kept_own_sites
   }
+}
+
+// This leaves out the bookings, which the other side of a deal changes too.
+fn says_the_same(a: Site, b: Site) -> Bool {
+  a.posting() == b.posting() and a.diary.limits == b.diary.limits
 }

@@ -1,6 +1,6 @@
 // These tests break each rule on purpose. The mutations never do, so nothing else would notice if
 // one were weakened or removed.
-import ./examples { basin, levee }
+import ./examples { basin, levee, march }
 
 // Ann manages the dig "basin", and Bo the fill "levee".
 fn sample_state() -> State {
@@ -34,8 +34,18 @@ test "only its manager can post or edit a site" {
   expect broken_by("ann", db => edit_basin(edit db, site => { site.name = "Pond" })) is none
   expect broken_by(each("bo", "cy"), db => edit_basin(edit db, site => { site.name = "Pond" }))
     == rule
+  expect broken_by("bo", db => db.sites.put("pond", Site("ann", :dig, basin()))) == rule
+  expect broken_by("bo", db => edit_basin(edit db, site => {
+    site.diary = site.diary.with_day_limit(march(4), 0)
+  })) == rule
+
+  expect broken_by("bo", db => edit_basin(edit db, site => { site.is_listed = false })) == rule
+  expect broken_by("cy", db => edit_basin(edit db, site => { site.is_listed = false })) is none
+}
+
+test "a site keeps its manager and its kind" {
+  rule = "a site keeps its manager and its kind"
   expect broken_by("bo", db => edit_basin(edit db, site => { site.manager_id = "bo" })) == rule
   expect broken_by("ann", db => edit_basin(edit db, site => { site.kind = :fill })) == rule
-  expect broken_by("bo", db => db.sites.put("pond", Site("ann", :dig, basin()))) == rule
   expect broken_by("ann", db => db.sites.remove("basin")) == rule
 }

@@ -4,11 +4,11 @@ import time { Date }
 import extra/data_table { DataTable }
 import ../../share/posting { Kind }
 import ../../share/soil { Soil }
+import ../../share/words
 import ../../src/sites { SiteSummary }
 import ./posting_screens { PostButtons }
 import ./shell { Shell }
 import ./tags { KindTag, SoilTag }
-import ./words
 
 data Row {
   id: Text,

@@ -18,3 +18,4 @@
 .date { color: var(--muted-foreground); text-align: start }
 .count { text-align: end; font-variant-numeric: tabular-nums }
 .level { position: absolute; inset: auto 0 0; z-index: -1; background: color-mix(in srgb, var(--tone) 38%, transparent) }
+button.day:hover { box-shadow: inset 0 0 0 2px var(--tone) }

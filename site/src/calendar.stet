@@ -3,12 +3,12 @@ import icons { Icon }
 import locale
 import time { Date }
 import ../../share/plan { Weekday }
+import ../../share/words
 import ../../src/sites { SiteDay }
-import ./words
 
 const months_shown = 2
 
-pub view Calendar(days: List<SiteDay>, today: Date) {
+pub view Calendar(days: List<SiteDay>, today: Date, can_pick: Bool, on.pick: Date) {
   // This counts months from today's, so the calendar opens on the days that matter.
   var turned = 0
   live months =
@@ -19,12 +19,13 @@ pub view Calendar(days: List<SiteDay>, today: Date) {
 
   <div class="calendar">
     for month in @months[@start..min(@start + months_shown, @months.size)] key "{month}" {
-      <Month first={month} days={days} today={today}/>
+      <Month first={month} days={days} today={today} can_pick={can_pick} on.pick={on.pick(value)}/>
     }
   </div>
   <div class="row">
     <small class="muted">
       "Each day shows the loads agreed, out of the most that it can handle."
+      if can_pick { " Choose a day to close it, or give it its own limit." }
     </small>
     if @last_start > 0 {
       <button
@@ -47,7 +48,7 @@ pub view Calendar(days: List<SiteDay>, today: Date) {
   </div>
 }
 
-view Month(first: Date, days: List<SiteDay>, today: Date) {
+view Month(first: Date, days: List<SiteDay>, today: Date, can_pick: Bool, on.pick: Date) {
   <div class="month">
     <h3>{locale.date(first, :month_and_year)}</h3>
     for weekday in Weekday.all { <small aria-hidden="true">{weekday.label}</small> }
@@ -59,14 +60,25 @@ view Month(first: Date, days: List<SiteDay>, today: Date) {
         style.grid-column="{date.weekday()}"
       >
         if days.get(time.days_between(days[0].day, date)) is some(figures) {
-          <div
-            class="day"
-            class.working={figures.limit > 0}
-            role="img"
-            aria-label={describe(figures)}
-          >
-            <DayFace figures={figures}/>
-          </div>
+          if can_pick and date > today {
+            <button
+              class="plain day"
+              class.working={figures.limit > 0}
+              aria-label={describe(figures)}
+              on.click={on.pick(date)}
+            >
+              <DayFace figures={figures}/>
+            </button>
+          } else {
+            <div
+              class="day"
+              class.working={figures.limit > 0}
+              role="img"
+              aria-label={describe(figures)}
+            >
+              <DayFace figures={figures}/>
+            </div>
+          }
         } else {
           <span class="outside" aria-hidden="true">"{date.day}"</span>
         }

@@ -1,4 +1,4 @@
-// The form that posts a site.
+// The form that posts a site, or edits one.
 import editing { Draft }
 import icons { Icon }
 import router
@@ -57,6 +57,32 @@ view PostScreen(kind: Kind) at "/post/{kind}" in Shell {
     <footer>
       <button class="primary">"Post site"</button>
       <button type="button" on.click={router.push("/")}>"Cancel"</button>
+    </footer>
+  </form>
+}
+
+view EditScreen(id: Text) at "/sites/{id}/edit" in Shell {
+  live detail = await Server.sites.one(id)
+  var draft = Draft.of(@detail.site.posting)
+
+  <title>"Edit {@detail.site.posting.name}"</title>
+  <hgroup>
+    <h1>"Edit {@detail.site.posting.name}"</h1>
+    <p>"The dates and amounts have to leave room for the loads that are already agreed."</p>
+  </hgroup>
+  <form
+    class="posting"
+    edits={edit @draft}
+    key={id}
+    on.submit={
+      await Server.sites.update(id, form)
+      router.push("/sites/{id}")
+    }
+  >
+    <PostingFields kind={@detail.site.kind} posting={edit @draft}/>
+    <footer>
+      <button class="primary">"Save"</button>
+      <button type="button" on.click={router.push("/sites/{id}")}>"Cancel"</button>
     </footer>
   </form>
 }

@@ -1,15 +1,19 @@
 // One site: what it has or needs, and its days.
+import time { Date }
+import widgets/dialog
 import ../../share/posting { Kind }
+import ../../share/words
 import ../../src/sites { SiteDetail, SiteSummary }
 import ./calendar { Calendar }
+import ./day_dialog { DayDialog }
 import ./shell { Shell }
 import ./tags { KindTag, SoilTag }
-import ./words
 
 view SiteScreen(id: Text) at "/sites/{id}" in Shell {
   live detail = await Server.sites.one(id)
   live site = @detail.site
   live plan = @site.posting.plan
+  var picked: Date? = none
 
   <title>{@site.posting.name}</title>
   <header>
@@ -23,6 +27,18 @@ view SiteScreen(id: Text) at "/sites/{id}" in Shell {
         </span>
       </p>
     </hgroup>
+    <div class="row">
+      if @site.is_mine { <a class="button" href="/sites/{id}/edit">"Edit"</a> }
+      if @detail.may_change_listing {
+        if @site.is_listed {
+          <button on.click={await take_off_board(id)}>"Take off the board"</button>
+        } else {
+          <button on.click={await Server.sites.set_listed(id, true)}>
+            "Put back on the board"
+          </button>
+        }
+      }
+    </div>
   </header>
   if not @site.posting.notes.is_blank() { <p class="written">{@site.posting.notes}</p> }
   <Figures site={@site}/>
@@ -32,8 +48,23 @@ view SiteScreen(id: Text) at "/sites/{id}" in Shell {
       <h2>"Working days"</h2>
       <p>"{words.span(@plan.first_day, @plan.last_day)} · {words.weekdays(@plan.weekdays)}"</p>
     </hgroup>
-    <Calendar days={@detail.days} today={@detail.today}/>
+    <Calendar
+      days={@detail.days}
+      today={@detail.today}
+      can_pick={@site.is_mine}
+      on.pick={@picked = value}
+    />
   </section>
+  if @detail.days.first_where(it => it.day == @picked) is some(figures) {
+    <DayDialog site_id={id} figures={figures} on.close={@picked = none}/>
+  }
+}
+
+fn take_off_board(id: Text) {
+  detail = "It will get no more matches, and its open offers can't be accepted. Agreed deals stand."
+  if await dialog.confirm("Take this site off the board?", detail: detail, accept: "Take it off") {
+    await Server.sites.set_listed(id, false)
+  }
 }
 
 pub table left_label(kind: Kind) -> Str {
@@ -62,6 +93,8 @@ view Warnings(detail: SiteDetail) {
 
   if site.posting.plan.last_day <= detail.today {
     <p class="alert">"This site has no working days left, so it gets no more matches."</p>
+  } else if not site.is_listed {
+    <p class="alert">"This site is off the board, so it gets no matches."</p>
   } else if site.is_mine and detail.movable < site.left {
     <p class="alert warning">
       "The days that are left have room for only {detail.movable.with_commas()} of the {words.loads(site.left)} {left_label(site.kind).lower_ascii()}."
