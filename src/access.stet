@@ -2,10 +2,10 @@
 // test the user themselves.
 import calls
 import time { Date }
-import server/backend { User }
+import server/backend { Tx, User }
 import ./roles { Role }
 import ./site { Site }
-import ./state { State }
+import ./state { Approval, State }
 
 // An admin is a consultant too.
 pub fn is_consultant(user: User) -> Bool { user.role >= Role.consultant.rank() }
@@ -50,5 +50,27 @@ pub fn site_to_list(db: State, user: User, id: Str, is_listed: Bool) -> Site {
     fail calls.forbidden("Only the site's manager can do that.")
   }
 
+  found
+}
+
+// ## Approvals
+// Everyone who is signed in may see every approval.
+
+pub fn approval(db: State, _user: User, site_id: Str) -> Approval? { db.approvals.get(site_id) }
+
+// Returns why someone can't review this site, or none if they can.
+pub fn review_refusal(user_id: Str, rank: Int, site: Site) -> Str? {
+  if rank < Role.consultant.rank() { return "Only a consultant can change an approval." }
+  if site.kind is :dig { return "Only a site that receives soil has an approval." }
+  if site.manager_id == user_id {
+    return "You manage this site, so another consultant has to review it."
+  }
+
+  none
+}
+
+pub fn site_to_review(db: State, tx: Tx, id: Str) -> Site {
+  found = db.sites.get(id) else fail calls.not_found("There's no such site.")
+  if review_refusal(tx.user_id, tx.role, found) is some(reason) { fail calls.forbidden(reason) }
   found
 }

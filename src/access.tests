@@ -3,7 +3,8 @@ import server/access_test { Customer }
 import server/scenarios { anonymous }
 import server/two_worlds
 import ./account { joined, signed_in }
-import ./examples { basin, march }
+import ./approvals { approving }
+import ./examples { basin, levee, march }
 import ./main { play }
 import ./people { invited }
 import ./sites
@@ -50,10 +51,12 @@ fn set_up_users(name: Str) -> Customer {
     (invited("clerk-{name}", :consultant), invited("left-{name}", :consultant))
   dig_id = user.send(Server.sites.post(:dig, basin()))
   _ = user.send(Server.sites.set_day_limit(dig_id, march(3), Edit.of(12, 6)))
+  fill_id = user.send(Server.sites.post(:fill, levee()))
+  _ = admin.send(approving(admin, fill_id, [:clay]))
   Customer {
     people: [user],
     staff: [copy admin, copy clerk],  // They may see every user's data.
-    staff_only: ["/_calls/people/*"],
+    staff_only: ["/_calls/people/*", "/_calls/approvals/*"],
     refused: [(signed_out, "/_calls/account/me"), (clerk, only_for_admins)],
     leavers: [(leaver, admin.new_call(Server.people.set_disabled(leaver_id, true)))],
   }

@@ -7,6 +7,7 @@ import ../share/posting { Kind, Posting }
 import ../share/words
 import ./access
 import ./account
+import ./approvals { Review }
 import ./diary { Excess }
 import ./site { Site }
 import ./state { State }
@@ -21,6 +22,8 @@ pub data SiteSummary {
   is_listed: Bool,
   booked: Int,
   left: Int,
+  review: Review?,
+  may_review: Bool,
 }
 
 pub fn summary(db: State, user: User, id: Str, site: Site) -> SiteSummary {
@@ -33,6 +36,8 @@ pub fn summary(db: State, user: User, id: Str, site: Site) -> SiteSummary {
     is_listed: site.is_listed,
     booked: site.diary.booked_in_all(),
     left: site.diary.left(),
+    review: approvals.review_of(db, user, id),
+    may_review: access.review_refusal(user.id, user.role, site) is none,
   }
 }
 
@@ -48,6 +53,7 @@ pub data SiteDetail {
   today: Date,
   days: List<SiteDay>,
   movable: Int,
+  is_pinned: Bool,
   may_change_listing: Bool,
 }
 
@@ -58,6 +64,7 @@ export query one(user: User, db: State, now: Now, zone: ServerZone, id: Text) ->
     today,
     days: site.diary.limits.plan.days().map(day => site_day(site, day)),
     movable: site.diary.room(today).most(),
+    is_pinned: db.is_pinned(id),
     may_change_listing: access.may_set_listed(user, site, not site.is_listed),
   }
 }
@@ -96,6 +103,10 @@ export mutation update(
   saved = site.posting()
   posting = change.over(saved)
   Posting { name, location, soil, notes, plan } = posting
+  if db.is_pinned(id) and (location != site.location or soil != site.soil) {
+    fail calls.invalid("The location and soil class can't be changed after a review or an offer.")
+  }
+
   if plan.last_day != saved.plan.last_day { check_last_day(plan.last_day, today) }
   diary = site.diary.with_plan(plan, today) catch excess { fail too_low(excess) }
   db.sites.put(id, Site { ..site, name, location, soil, notes, diary })

@@ -3,6 +3,8 @@
 import server/members
 import server/saved_state
 import server/store
+import ../share/posting { Note }
+import ../share/soil { Soil }
 import ./roles { Role }
 import ./site { Site }
 
@@ -10,13 +12,20 @@ import ./site { Site }
 pub type UserName = Text
   where not it.is_blank() and it.char_count() <= 100, "Enter a name of up to 100 characters."
 
+// The soil classes that a fill may take. A fill that has no Approval may take none.
+pub data Approval { soils: List<Soil>, note: Note, consultant_id: Text, at: Moment }
+
 pub type State {
   // By user id. Show these to others, and not email addresses.
   pub names: store.Table<Text, UserName> = store.Table(),
-  pub sites: store.Table<Text, Site> = store.Table(),  // by id
+  pub sites: store.Table<Text, Site> = store.Table(),          // by id
+  pub approvals: store.Table<Text, Approval> = store.Table(),  // by the fill's id
 }
 
 pub State is store.Tables
+
+// Whether someone has acted on what the site says of its location and soil.
+pub fn State.is_pinned(self, site_id: Str) -> Bool { @approvals.has(site_id) }
 
 pub const database = saved_state.Database<State>.new()
 
@@ -39,7 +48,7 @@ pub State is saved_state.Stored {
   // This runs after every change, whichever mutation made it. If a rule is broken, nothing is
   // saved. state.tests breaks each of them on purpose.
   fn rules(before: State, after: State, edit tx: saved_state.Tx) {
-    State { names, sites } = after
+    State { names, sites, approvals } = after
     is_consultant = tx.role >= Role.consultant.rank()
 
     only_own_name = names.all_changes(before.names, (member_id, _, _) => member_id == tx.user_id)
@@ -64,6 +73,25 @@ pub State is saved_state.Stored {
 
     kept_own_sites = tx.keeps_rule("only its manager can post or edit a site", only_own_sites)
     proved require kept_own_sites
+
+    only_consultants = approvals.all_changes(before.approvals, (site_id, _, _) => {
+      is_consultant and sites.get(site_id) is some(site) and site.manager_id != tx.user_id
+    })
+
+    kept_approvals = tx.keeps_rule(
+      "only a consultant can change an approval, and not for their own site",
+      only_consultants,
+    )
+    proved require kept_approvals
+
+    stays_put = sites.all_changes(before.sites, (id, old_site, new_site) => {
+      (some(was), some(site)) = (old_site, new_site) else return true
+      not before.is_pinned(id) or (site.location == was.location and site.soil == was.soil)
+    })
+
+    kept_in_place =
+      tx.keeps_rule("a site that others rely on keeps its location and soil", stays_put)
+    proved require kept_in_place
   }
 }
 

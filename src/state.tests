@@ -2,11 +2,12 @@
 // one were weakened or removed.
 import ./examples { basin, levee, march }
 
-// Ann manages the dig "basin", and Bo the fill "levee".
+// Ann manages the dig "basin", and Bo the fill "levee", which may take clay.
 fn sample_state() -> State {
   var sample = State {}
   sample.sites.insert("basin", Site("ann", :dig, basin()))
   sample.sites.insert("levee", Site("bo", :fill, levee()))
+  sample.approvals.insert("levee", approval_of([:clay]))
   sample
 }
 
@@ -48,4 +49,26 @@ test "a site keeps its manager and its kind" {
   expect broken_by("bo", db => edit_basin(edit db, site => { site.manager_id = "bo" })) == rule
   expect broken_by("ann", db => edit_basin(edit db, site => { site.kind = :fill })) == rule
   expect broken_by("ann", db => db.sites.remove("basin")) == rule
+}
+
+fn approval_of(soils: List<Soil>) -> Approval {
+  Approval { soils, note: "", consultant_id: "cy", at: Moment.epoch() }
+}
+
+test "only a consultant can change an approval, and not for their own site" {
+  rule = "only a consultant can change an approval, and not for their own site"
+  wider = approval_of([:clay, :silt])
+  expect broken_by("cy", db => db.approvals.put("levee", wider)) is none
+  expect broken_by(each("ann", "bo"), db => db.approvals.put("levee", wider)) == rule
+  expect broken_by("bo", db => db.approvals.remove("levee")) == rule
+  expect broken_by("cy", db => {
+    db.sites.put("yard", Site("cy", :fill, levee()))
+    db.approvals.put("yard", wider)
+  }) == rule
+}
+
+test "a site that others rely on keeps its location and soil" {
+  expect broken_by("bo", db => {
+    _ = db.sites.update("levee", site => { site.location = "Elsewhere" })
+  }) == "a site that others rely on keeps its location and soil"
 }

@@ -79,7 +79,7 @@ view EditScreen(id: Text) at "/sites/{id}/edit" in Shell {
       router.push("/sites/{id}")
     }
   >
-    <PostingFields kind={@detail.site.kind} posting={edit @draft}/>
+    <PostingFields kind={@detail.site.kind} posting={edit @draft} is_pinned={@detail.is_pinned}/>
     <footer>
       <button class="primary">"Save"</button>
       <button type="button" on.click={router.push("/sites/{id}")}>"Cancel"</button>
@@ -87,12 +87,17 @@ view EditScreen(id: Text) at "/sites/{id}/edit" in Shell {
   </form>
 }
 
-view PostingFields(kind: Kind, edit posting: Draft<Posting>) {
+view PostingFields(kind: Kind, edit posting: Draft<Posting>, is_pinned: Bool = false) {
   <div class="pair">
     <Field label="Site name" value={edit @posting.name} required/>
-    <Field label="Location" value={edit @posting.location} required/>
+    <Field label="Location" value={edit @posting.location} required readonly={is_pinned}/>
   </div>
-  <fieldset class="choices">
+  if is_pinned {
+    <p class="muted">
+      "The location and soil class are fixed, since a review or an offer relies on them."
+    </p>
+  }
+  <fieldset class="choices" disabled={is_pinned}>
     <legend>
       if kind is :dig { "Soil class" } else { "Soil class that you'd like" }
     </legend>

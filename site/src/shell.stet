@@ -21,6 +21,9 @@ pub view Shell(children: view()) in Layout {
       <nav>
         <a href="/" aria-current={current("")}><Icon name={icons.layers}/>"Board"</a>
         if @me.is_consultant {
+          <a href="/approvals" aria-current={current("approvals")}>
+            <Icon name={icons.stamp}/>"Approvals"
+          </a>
           <a href="/people" aria-current={current("people")}><Icon name={icons.users}/>"People"</a>
         }
       </nav>

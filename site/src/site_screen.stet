@@ -6,6 +6,7 @@ import ../../share/words
 import ../../src/sites { SiteDetail, SiteSummary }
 import ./calendar { Calendar }
 import ./day_dialog { DayDialog }
+import ./review { ApprovalPanel }
 import ./shell { Shell }
 import ./tags { KindTag, SoilTag }
 
@@ -43,6 +44,7 @@ view SiteScreen(id: Text) at "/sites/{id}" in Shell {
   if not @site.posting.notes.is_blank() { <p class="written">{@site.posting.notes}</p> }
   <Figures site={@site}/>
   <Warnings detail={@detail}/>
+  if @site.kind is :fill { <ApprovalPanel site={@site}/> }
   <section class={@site.kind.name}>
     <hgroup>
       <h2>"Working days"</h2>

@@ -1,0 +1,88 @@
+// What each fill on the board may take, with those that wait for a review first.
+import fields
+import extra/data_table
+import ../../share/soil { Soil }
+import ../../src/sites { SiteSummary }
+import ./review { ReviewDialog }
+import ./shell { Shell }
+import ./tags { SoilTag }
+
+data Row { id: Text, name: Text, location: Text, asks_for: Soil, is_reviewed: Bool }
+
+Row is fields.Fields
+
+fn Row.new(site: SiteSummary) -> Row {
+  posting = site.posting
+  Row {
+    id: site.id,
+    name: posting.name,
+    location: posting.location,
+    asks_for: posting.soil,
+    is_reviewed: site.review is not none,
+  }
+}
+
+fn columns() -> List<data_table.Column> {
+  [
+    data_table.column("name", "Fill", cell_class: "wrap", also_shows: ["location"]),
+    data_table.column("asks_for", "Asks for"),
+    data_table.column("approved", "May take", cell_class: "wrap", has_data: false),
+    data_table.column("is_reviewed", "Review"),
+  ]
+}
+
+view ApprovalsScreen() at "/approvals" in Shell {
+  live board = await Server.sites.board()
+  live fills = Map.of(@board.filter(site => site.kind is :fill), site => (site.id, site))
+  live table = data_table.table(
+    @fills.values().map(site => Row(site)),
+    row => row.id,
+    columns(),
+    default_sort: "is_reviewed,name",
+  )
+  var reviewing: Text = ""
+
+  <title>"Approvals"</title>
+  <header>
+    <hgroup>
+      <h1>"Approvals"</h1>
+      <p>"A fill is only matched with the soil classes that a consultant has approved for it."</p>
+    </hgroup>
+    <data_table.Search table={@table}/>
+  </header>
+  <data_table.Table table={@table} label="Fills" empty="No fills are on the board.">
+    view cell(row, field) {
+      site = @fills.get(row.id) else return
+      match field {
+        "name" => <div class="two-lines">
+          <a href="/sites/{row.id}">{row.name}</a><small>{row.location}</small>
+        </div>
+        "asks_for" => <SoilTag soil={row.asks_for}/>
+        "approved" => <Approved site={site}/>
+        else => if site.may_review {
+          <button
+            class="small"
+            class.primary={not row.is_reviewed}
+            aria-label="Review {row.name}"
+            on.click={@reviewing = row.id}
+          >
+            if row.is_reviewed { "Change" } else { "Review" }
+          </button>
+        }
+      }
+    }
+  </data_table.Table>
+  <data_table.Footer table={@table}/>
+  if @fills.get(@reviewing) is some(site) { <ReviewDialog site={site} on.close={@reviewing = ""}/> }
+}
+
+view Approved(site: SiteSummary) {
+  if site.review is some(review) {
+    <div class="row">
+      for soil in review.decision.soils { <SoilTag soil={soil}/> }
+      if review.decision.soils.is_empty() { <span class="status danger">"Nothing"</span> }
+    </div>
+  } else {
+    <span class="status warning">"Not reviewed yet"</span>
+  }
+}

@@ -1,0 +1,3 @@
+.review { width: 38rem }
+.approved { gap: 0.5rem 1.25rem; font-weight: 600 }
+.approved:empty { display: none }

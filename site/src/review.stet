@@ -1,0 +1,85 @@
+// A fill's approval, and the dialog in which a consultant changes it.
+import calls
+import editing { Draft }
+import locale
+import widgets/dialog
+import widgets/toasts
+import ../../share/soil { Soil }
+import ../../share/words
+import ../../src/approvals { Decision }
+import ../../src/sites { SiteSummary }
+import ./tags { SoilTag }
+
+pub view ApprovalPanel(site: SiteSummary) {
+  var is_reviewing = false
+
+  <section aria-label="Approval">
+    <header>
+      <h2>"Soil that it may take"</h2>
+      if site.may_review {
+        <button class="primary" on.click={@is_reviewing = true}>"Review"</button>
+      }
+    </header>
+    if site.review is some(review) {
+      if review.decision.soils.is_empty() {
+        <p class="status danger">"No soil class is approved."</p>
+      }
+      <p class="row approved">
+        for soil in review.decision.soils { <SoilTag soil={soil}/> }
+      </p>
+      if not review.decision.note.is_blank() { <p class="written">{review.decision.note}</p> }
+      <small class="muted">
+        "Reviewed by {review.consultant} on {locale.moment_date(review.at)}."
+      </small>
+    } else {
+      <p class="status warning">
+        "Waiting for a consultant's review. It gets no matches until then."
+      </p>
+    }
+  </section>
+  if @is_reviewing {
+    <ReviewDialog site={site} on.close={@is_reviewing = false}/>
+  }
+}
+
+pub view ReviewDialog(site: SiteSummary, on.close) {
+  live posting = site.posting
+  live reading = calls.deciding_on(@posting)
+  var draft = Draft.of(copy site.review?.decision else Decision {})
+
+  <dialog.Dialog class="review" aria-label="Review {@posting.name}" on.close={on.close()}>
+    <form
+      edits={edit @draft}
+      key={site.id}
+      on.submit={
+        await Server.approvals.decide(site.id, @reading.seen, form)
+        toasts.show("Your review of {@posting.name} is saved.", kind: :success)
+        on.close()
+      }
+    >
+      <hgroup>
+        <h2>"What may {@posting.name} take?"</h2>
+        <p>
+          "{@posting.location}. {site.manager} asks for {words.loads(@posting.plan.total_loads)} of {@posting.soil.label.lower_ascii()}."
+        </p>
+      </hgroup>
+      if not @posting.notes.is_blank() { <p class="written">{@posting.notes}</p> }
+      <fieldset class="choices">
+        <legend class="sr-only">"Approved classes"</legend>
+        for soil in Soil.all {
+          <label>
+            <input type="checkbox" value={soil.name} checked={edit @draft.soils}/>
+            <SoilTag soil={soil}/>
+          </label>
+        }
+      </fieldset>
+      <label>
+        "Conditions, which everyone can read" <textarea value={edit @draft.note}></textarea>
+      </label>
+      <footer>
+        <button class="primary">"Save review"</button>
+        <button type="button" on.click={on.close()}>"Cancel"</button>
+      </footer>
+    </form>
+  </dialog.Dialog>
+}

@@ -1,0 +1,42 @@
+// A consultant marks which soil classes a fill may take.
+import calls { Edit, Seen }
+import server/backend { Now, Staff, Tx, User }
+import ../share/posting { Note, Posting }
+import ../share/soil { Soil }
+import ./access
+import ./account
+import ./state { Approval, State }
+
+pub data Decision { soils: List<Soil> = [], note: Note = "" }
+
+// A decision as everyone sees it.
+pub data Review { decision: Decision, consultant: Text, at: Moment }
+
+pub fn review_of(db: State, user: User, site_id: Str) -> Review? {
+  saved = try access.approval(db, user, site_id)
+  Review {
+    decision: Decision { soils: saved.soils, note: saved.note },
+    consultant: account.name_of(db, saved.consultant_id),
+    at: saved.at,
+  }
+}
+
+// `seen` is the site as the consultant read it, so its manager can't move it during the review.
+export mutation decide(
+  staff: Staff,
+  edit db: State,
+  edit tx: Tx,
+  now: Now,
+  site_id: Text,
+  seen: Seen<Posting>,
+  change: Edit<Decision>,
+) -> Decision {
+  user = User.of_staff(staff)
+  site = access.site_to_review(db, tx, site_id)
+  seen.check_unchanged(site.posting())
+  Decision { soils: ticked, note } =
+    change.over(review_of(db, user, site_id)?.decision else Decision {})
+  soils = Soil.all.filter(soil => ticked.has(soil))
+  db.approvals.put(site_id, Approval { soils, note, consultant_id: tx.user_id, at: now })
+  Decision { soils, note }
+}
