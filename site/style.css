@@ -35,3 +35,6 @@ h1, h2, h3 { overflow-wrap: anywhere }
 .choices { display: grid; grid-template-columns: repeat(auto-fill, minmax(14rem, 1fr)); gap: 0.5rem }
 .choices label { padding: 0.6rem 0.75rem; border: 1px solid var(--border); border-radius: var(--radius); background: var(--card) }
 .choices label:has(:checked) { border-color: var(--primary); box-shadow: inset 0 0 0 1px var(--primary) }
+
+.meter { display: block; height: 0.45rem; border-radius: 1rem; overflow: hidden; background: color-mix(in srgb, var(--tone) 16%, transparent) }
+.meter > span { display: block; height: 100%; border-radius: inherit; background: var(--tone) }

@@ -4,6 +4,7 @@ import server/http
 import ./account
 import ./account_mail
 import ./approvals
+import ./matches
 import ./people
 import ./reset
 import ./sites
@@ -20,6 +21,7 @@ pub fn config() -> http.Config {
 pub fn add(edit router: backend.Router) {
   account.add_routes(edit router)
   approvals.add_routes(edit router)
+  matches.add_routes(edit router)
   people.add_routes(edit router)
   reset.add_routes(edit router)
   sites.add_routes(edit router)

@@ -1,5 +1,6 @@
 // Posting and editing sites, and the board that lists them.
 import calls { Edit }
+import fields
 import time { Date }
 import server/backend { Now, ServerZone, Tx, User }
 import ../share/plan { DayLimit }
@@ -12,6 +13,21 @@ import ./diary { Excess }
 import ./site { Site }
 import ./state { State }
 import ./today { today_in }
+
+// Enough of a site to name it in a list.
+pub data SiteLink { id: Text, name: Text, location: Text, manager: Text, is_mine: Bool }
+
+pub SiteLink is fields.Fields
+
+pub fn link(db: State, user: User, id: Str, site: Site) -> SiteLink {
+  SiteLink {
+    id,
+    name: site.name,
+    location: site.location,
+    manager: account.name_of(db, site.manager_id),
+    is_mine: access.manages(user, site),
+  }
+}
 
 pub data SiteSummary {
   key id: Text,

@@ -24,6 +24,17 @@ pub type State {
 
 pub State is store.Tables
 
+pub fn State.approved_for(self, fill_id: Str) -> List<Soil> {
+  claim if @approvals.row(fill_id) is some(approval) {
+    result == approval.soils
+  } else {
+    result.is_empty()
+  }
+
+  approval = @approvals.get(fill_id) else return []
+  approval.soils
+}
+
 // Whether someone has acted on what the site says of its location and soil.
 pub fn State.is_pinned(self, site_id: Str) -> Bool { @approvals.has(site_id) }
 

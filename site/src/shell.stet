@@ -20,6 +20,9 @@ pub view Shell(children: view()) in Layout {
       </a>
       <nav>
         <a href="/" aria-current={current("")}><Icon name={icons.layers}/>"Board"</a>
+        <a href="/matches" aria-current={current("matches")}>
+          <Icon name={icons.arrow_left_right}/>"Matches"
+        </a>
         if @me.is_consultant {
           <a href="/approvals" aria-current={current("approvals")}>
             <Icon name={icons.stamp}/>"Approvals"

@@ -3,15 +3,18 @@ import time { Date }
 import widgets/dialog
 import ../../share/posting { Kind }
 import ../../share/words
+import ../../src/matches
 import ../../src/sites { SiteDetail, SiteSummary }
 import ./calendar { Calendar }
 import ./day_dialog { DayDialog }
+import ./match_list { MatchList }
 import ./review { ApprovalPanel }
 import ./shell { Shell }
 import ./tags { KindTag, SoilTag }
 
 view SiteScreen(id: Text) at "/sites/{id}" in Shell {
   live detail = await Server.sites.one(id)
+  live matches = await Server.matches.for_site(id)
   live site = @detail.site
   live plan = @site.posting.plan
   var picked: Date? = none
@@ -45,6 +48,18 @@ view SiteScreen(id: Text) at "/sites/{id}" in Shell {
   <Figures site={@site}/>
   <Warnings detail={@detail}/>
   if @site.kind is :fill { <ApprovalPanel site={@site}/> }
+  if @site.left > 0 and @site.is_listed and @detail.today < @plan.last_day {
+    <section>
+      <h2>"Matches"</h2>
+      if @matches.is_empty() {
+        <p class="empty">
+          "No site has both approved soil and a working day in common with this one yet."
+        </p>
+      } else {
+        <MatchList matches={@matches} side={@site.kind} left={@site.left}/>
+      }
+    </section>
+  }
   <section class={@site.kind.name}>
     <hgroup>
       <h2>"Working days"</h2>

@@ -2,6 +2,7 @@
 import icons { Icon }
 import ../../share/posting { Kind }
 import ../../share/soil { Soil }
+import ../../src/sites { SiteLink }
 
 pub view KindTag(kind: Kind) {
   <span class="kind {kind.name}">
@@ -12,6 +13,15 @@ pub view KindTag(kind: Kind) {
     }
     {kind.label}
   </span>
+}
+
+pub view SiteName(site: SiteLink) {
+  <div class="two-lines">
+    <strong>{site.name}</strong>
+    <small>
+      if site.is_mine { "you" } else { {site.manager} }
+    </small>
+  </div>
 }
 
 pub view SoilTag(soil: Soil) {

@@ -1,0 +1,65 @@
+import calls { Edit }
+import test_tabs { css }
+import server/scenarios { wait }
+import ./account { joined }
+import ./approvals { approving }
+import ./examples { march, plan_for, posting_for }
+import ./main { play }
+import ./scene { approved_fill, set_scene }
+
+with scenarios
+
+test "a fill is matched with approved soil only, and the class that it asked for comes first"
+    with test_tabs {
+  play(() => {
+    (scene, di) = (set_scene(), joined("di"))
+    _ = di.send(
+      Server.sites.post(:dig, posting_for("Quarry", plan_for(2, 31, 30, 500), soil: :rock))
+    )
+    _ = di.send(
+      Server.sites.post(:dig, posting_for("Depot", plan_for(2, 31, 30, 500), soil: :made_ground))
+    )
+    _ = di.send(Server.sites.post(:dig, posting_for("Ditch", plan_for(18, 31, 4, 500))))
+    _ = scene.admin.send(approving(scene.admin, scene.levee, [:clay, :rock]))
+    expect scene.bo.open_tab("/sites/{scene.levee}").texts(css(".matches > li")) == [
+      "Basin Basin Lane · ann Clay 5 shared days Mar 8 – Mar 12, 2027 Up to 50 loads",
+      "Ditch Ditch Lane · di Clay 2 shared days Mar 18 – Mar 19, 2027 Up to 8 loads",
+      "Quarry Quarry Lane · di Crushed rock Approved, but not first choice 10 shared days Mar 8 – Mar 19, 2027 Up to 80 loads",
+    ]
+  })
+}
+
+test "there's no match without a review, a shared day or a second manager" {
+  play(() => {
+    (scene, di) = (set_scene(), joined("di"))
+    _ = di.send(Server.sites.post(:fill, posting_for("Unreviewed", plan_for(2, 31, 9, 90))))
+    _ = approved_fill(di, scene.admin, posting_for("Later", plan_for(13, 31, 9, 90)), [:clay])
+    _ = approved_fill(scene.ann, scene.admin, posting_for("Own", plan_for(2, 31, 9, 90)), [:clay])
+    expect scene.ann.send(Server.matches.for_site(scene.basin)).map(it => copy it.fill.name)
+      == ["Levee"]
+    scene.bo.send(Server.sites.set_listed(scene.levee, false))
+    expect scene.ann.send(Server.matches.for_site(scene.basin)).is_empty()
+  })
+}
+
+test "a match shrinks with a day off, and as its days pass" {
+  play(() => {
+    scene = set_scene()
+    _ = scene.bo.send(Server.sites.set_day_limit(scene.levee, march(12), Edit.of(10, 3)))
+    expect scene.ann.send(Server.matches.list())[0].loads == 43
+    wait(24h * 8)
+    expect scene.ann.send(Server.matches.list())[0].loads == 23
+    wait(24h * 3)
+    expect scene.ann.send(Server.matches.list()).is_empty()
+  })
+}
+
+test "a manager's list has their own matches, and a consultant's has everyone's" with test_tabs {
+  play(() => {
+    scene = set_scene()
+    _ = joined("di").send(Server.sites.post(:dig, posting_for("Ditch", plan_for(18, 31, 4, 500))))
+    expect scene.ann.open_tab("/matches").texts(css("tbody tr"))
+      == ["Basin you Levee bo Clay 5 days Mar 8 – Mar 12, 2027 50 loads"]
+    expect scene.admin.open_tab("/matches").texts(css("tbody .row-link")) == ["50 loads", "8 loads"]
+  })
+}
