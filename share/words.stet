@@ -5,10 +5,10 @@ import ./plan { Weekday }
 pub fn loads(count: Int) -> Text { count.with_noun("load", "loads") }
 pub fn days(count: Int) -> Text { count.with_noun("day", "days") }
 
+pub fn short_month(day: Date) -> Text { time.month_names[day.month - 1].first_bytes(3) }
+
 // As in "Mar 2".
-pub fn short_date(day: Date) -> Text {
-  "{time.month_names[day.month - 1].first_bytes(3)} {day.day}"
-}
+pub fn short_date(day: Date) -> Text { "{short_month(day)} {day.day}" }
 
 // As in "Tue, Mar 2".
 pub fn day_name(day: Date) -> Text { "{Weekday.of(day).label}, {short_date(day)}" }

@@ -3,6 +3,8 @@
 import calls
 import time { Date }
 import server/backend { Tx, User }
+import ../share/posting { Kind }
+import ./pair { Pair }
 import ./roles { Role }
 import ./site { Site }
 import ./state { Approval, State }
@@ -51,6 +53,24 @@ pub fn site_to_list(db: State, user: User, id: Str, is_listed: Bool) -> Site {
   }
 
   found
+}
+
+// ## Pairs of sites
+
+pub fn pair(db: State, user: User, dig_id: Str, fill_id: Str) -> Pair {
+  (dig, fill) = (site(db, user, dig_id), site(db, user, fill_id))
+  if dig.kind is not :dig or fill.kind is not :fill {
+    fail calls.invalid("Soil can only go from a site that has it to one that needs it.")
+  }
+
+  Pair { dig_id, dig, fill_id, fill, approved: db.approved_for(fill_id) }
+}
+
+// Which of the two sites someone manages.
+pub fn side_of(user_id: Str, sites: Pair) -> Kind? {
+  if sites.dig.manager_id == user_id { return :dig }
+  if sites.fill.manager_id == user_id { return :fill }
+  none
 }
 
 // ## Approvals

@@ -8,6 +8,7 @@ import ./examples { basin, levee, march }
 import ./main { play }
 import ./people { invited }
 import ./sites
+import ./comparisons
 
 // This fails if a user can see or change what's another's, or use what's only for staff. It finds
 // each export by itself. What the app is meant to share is listed here.
@@ -16,6 +17,7 @@ test "each route keeps users apart" with scenarios {
   access_test.run(play, set_up_users, [
     :shared("/_calls/account/join"),
     :shared("/_calls/reset/*"),
+    :shared("/_calls/comparisons/one"),
     :shared("/_calls/matches/*"),
     :shared("/_calls/sites/board"),
     :shared("/_calls/sites/one"),
@@ -54,6 +56,7 @@ fn set_up_users(name: Str) -> Customer {
   _ = user.send(Server.sites.set_day_limit(dig_id, march(3), Edit.of(12, 6)))
   fill_id = user.send(Server.sites.post(:fill, levee()))
   _ = admin.send(approving(admin, fill_id, [:clay]))
+  _ = user.send(Server.comparisons.one(dig_id, fill_id))
   Customer {
     people: [user],
     staff: [copy admin, copy clerk],  // They may see every user's data.

@@ -1,7 +1,9 @@
 // Every match for a manager's sites, or for a consultant, every match there is.
+import router
 import extra/data_table
 import ../../share/words
 import ../../src/matches
+import ../../src/sites { SiteSummary }
 import ./shell { Shell }
 import ./tags { SiteName, SoilTag }
 
@@ -17,6 +19,7 @@ fn columns() -> List<data_table.Column> {
 
 view MatchesScreen() at "/matches" in Shell {
   live matches = await Server.matches.list()
+  live board = await Server.sites.board()
   live table = data_table.table(@matches, it => "{it.dig.id} {it.fill.id}", columns())
 
   <title>"Matches"</title>
@@ -46,4 +49,32 @@ view MatchesScreen() at "/matches" in Shell {
     }
   </data_table.Table>
   <data_table.Footer table={@table}/>
+  <section>
+    <h2>"Compare any two sites"</h2>
+    <form class="compare" on.submit={compare(form)}>
+      <SitePicker
+        label="Dirt available"
+        name="dig_id"
+        sites={@board.filter(it => it.kind is :dig)}
+      />
+      <SitePicker label="Dirt wanted" name="fill_id" sites={@board.filter(it => it.kind is :fill)}/>
+      <button>"Compare"</button>
+    </form>
+  </section>
+}
+
+fn compare(dig_id: Text, fill_id: Text) { router.push("/matches/{dig_id}/{fill_id}") }
+
+view SitePicker(label: Str, sites: List<SiteSummary>, ...select) {
+  <div>
+    <label>
+      {label}
+      <select required ...>
+        <option value="">"Choose a site"</option>
+        for site in sites.sorted_by(it => it.posting.name.lower_ascii()) {
+          <option value={site.id}>{site.posting.name}</option>
+        }
+      </select>
+    </label>
+  </div>
 }

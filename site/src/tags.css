@@ -12,3 +12,6 @@
     repeating-linear-gradient(45deg, #0000 0 4px, #fff8 4px 5px),
     repeating-linear-gradient(135deg, #0000 0 4px, #fff8 4px 5px) #77607a;
 }
+
+.route { color: var(--tone); text-decoration: none }
+.route:hover { text-decoration: underline }

@@ -24,6 +24,13 @@ pub view SiteName(site: SiteLink) {
   </div>
 }
 
+// A dig and a fill, each linked to its own page.
+pub view Route(dig_id: Str, dig: Str, fill_id: Str, fill: Str) {
+  <a class="route dig" href="/sites/{dig_id}">{dig}</a>
+  " → "
+  <a class="route fill" href="/sites/{fill_id}">{fill}</a>
+}
+
 pub view SoilTag(soil: Soil) {
   <span class="soil"><Swatch soil={soil}/>{soil.label}</span>
 }

@@ -1,0 +1,58 @@
+// The working behind a match, for any dig and any fill.
+import time { Date }
+import server/backend { Now, ServerZone, User }
+import ../share/posting { Kind }
+import ../share/room { Room }
+import ./access
+import ./pair { Pair }
+import ./sites { SiteDay, SiteSummary }
+import ./state { State }
+import ./today { today_in }
+
+pub data PairDay { key day: Date, dig: SiteDay, fill: SiteDay }
+
+// `obstacle` says why the sites can't make a deal, and `my_side` is the one that the user manages.
+pub data Comparison {
+  dig: SiteSummary,
+  fill: SiteSummary,
+  obstacle: Text?,
+  room: Room,
+  days: List<PairDay>,
+  my_side: Kind?,
+}
+
+export query one(
+  user: User,
+  db: State,
+  now: Now,
+  zone: ServerZone,
+  dig_id: Text,
+  fill_id: Text,
+) -> Comparison {
+  (pair, today) = (access.pair(db, user, dig_id, fill_id), today_in(zone, now))
+  Comparison {
+    dig: sites.summary(db, user, dig_id, pair.dig),
+    fill: sites.summary(db, user, fill_id, pair.fill),
+    obstacle: pair.obstacle().map(obstacle => pair.explain(obstacle)),
+    room: pair.room(today),
+    days: days_to_show(pair, today).map(day => PairDay {
+      day,
+      dig: sites.site_day(pair.dig, day),
+      fill: sites.site_day(pair.fill, day),
+    }),
+    my_side: access.side_of(user.id, pair),
+  }
+}
+
+// A few days on each side show where one site starts or stops.
+const margin_days = 3
+
+// The days from tomorrow on when both sites' dates overlap, with a margin.
+fn days_to_show(pair: Pair, today: Date) -> List<Date> {
+  (dig, fill) = (pair.dig.diary.limits.plan, pair.fill.diary.limits.plan)
+  (start, end) = (max(dig.first_day, fill.first_day), min(dig.last_day, fill.last_day))
+  if start > end or end <= today { return [] }
+  first = max(start.plus_days(-margin_days) else start, min(dig.first_day, fill.first_day))
+  last = min(end.plus_days(margin_days) else end, max(dig.last_day, fill.last_day))
+  first.through(last).filter(day => day > today)
+}

@@ -1,0 +1,55 @@
+import calls { Edit }
+import test_tabs { css }
+import server/scenarios
+import ./account { joined }
+import ./examples { march, plan_for, posting_for }
+import ./main { play }
+import ./scene { approved_fill, set_scene }
+
+with scenarios
+
+test "the working shows each site's room by day, and which limit decides" with test_tabs {
+  play(() => {
+    scene = set_scene()
+    _ = scene.ann.send(Server.sites.set_day_limit(scene.basin, march(9), Edit.of(12, 4)))
+    _ = scene.bo.send(Server.sites.set_day_limit(scene.levee, march(11), Edit.of(10, 0)))
+    tab = scene.ann.open_tab("/sites/{scene.basin}")
+    tab.click("Levee")
+    expect tab.texts(css(".stats > div")) == [
+      "Could exchange 34 loads",
+      "Room on 4 shared days 34 This is the limit",
+      "Left to remove 100",
+      "Still needed 80",
+    ]
+    expect tab.texts(css(".date b")).join(" ") == "5 6 7 8 9 10 11 12 13 14 15"
+    expect tab.texts(css(".bar.dig")).join(",") == "12,,,12,4,12,12,12,,,"
+    expect tab.texts(css(".bar.fill")).join(",") == ",,,10,10,10,,10,,,10"
+    expect tab.texts(css(".bar.both")).join(",") == ",,,10,4,10,,10,,,"
+  })
+}
+
+test "any two sites can be compared, and soil that isn't approved comes to nothing" with test_tabs {
+  play(() => {
+    scene = set_scene()
+    park = approved_fill(joined("di"), scene.admin, posting_for("Park", plan_for(2, 31, 9, 90)), [
+      :topsoil,
+    ])
+    tab = scene.admin.open_tab("/matches")
+    tab.type("Dirt available", "Basin")
+    tab.type("Dirt wanted", "Park")
+    tab.click("Compare")
+    expect tab.is_visible("A consultant hasn't approved clay for Park.")
+    expect tab.texts(css(".stats > div"))[0] == "Could exchange 0 loads"
+    expect scene.ann.send(Server.comparisons.one(park, scene.basin)) fails e and e.kind is :invalid
+  })
+}
+
+test "sites whose dates don't meet say so" with test_tabs {
+  play(() => {
+    scene = set_scene()
+    later =
+      approved_fill(scene.bo, scene.admin, posting_for("Later", plan_for(13, 31, 9, 90)), [:clay])
+    tab = scene.ann.open_tab("/matches/{scene.basin}/{later}")
+    expect tab.is_visible("These sites have no dates in common from tomorrow on.")
+  })
+}
