@@ -5,6 +5,11 @@ import ./plan { Weekday }
 pub fn loads(count: Int) -> Text { count.with_noun("load", "loads") }
 pub fn days(count: Int) -> Text { count.with_noun("day", "days") }
 
+// For an amount that isn't enough, as in "only 3 loads" or "no loads".
+pub fn too_few(count: Int) -> Text {
+  if count == 0 { "no loads" } else { "only {loads(count)}" }
+}
+
 pub fn short_month(day: Date) -> Text { time.month_names[day.month - 1].first_bytes(3) }
 
 // As in "Mar 2".

@@ -4,6 +4,7 @@ import calls
 import time { Date }
 import server/backend { Tx, User }
 import ../share/posting { Kind }
+import ./deal { Deal }
 import ./pair { Pair }
 import ./roles { Role }
 import ./site { Site }
@@ -72,6 +73,22 @@ pub fn side_of(user_id: Str, sites: Pair) -> Kind? {
   if sites.fill.manager_id == user_id { return :fill }
   none
 }
+
+pub fn own_side(tx: Tx, sites: Pair) -> Kind {
+  side_of(tx.user_id, sites) else fail calls.forbidden("Only the two sites' managers can do that.")
+}
+
+// ## Deals
+// A deal is seen by its two managers and by consultants. Nobody else can tell that it exists.
+
+pub fn deal(db: State, user: User, id: Str) -> (Deal, Pair) {
+  found = db.deals.get(id) else fail no_such_deal()
+  parties = pair(db, user, found.dig_id, found.fill_id)
+  if side_of(user.id, parties) is none and not is_consultant(user) { fail no_such_deal() }
+  (found, parties)
+}
+
+fn no_such_deal() -> calls.CallError { calls.not_found("There's no such deal.") }
 
 // ## Approvals
 // Everyone who is signed in may see every approval.

@@ -1,14 +1,17 @@
-import calls { Edit }
+import calls { Edit, Seen }
 import server/access_test { Customer }
-import server/scenarios { anonymous }
+import server/scenarios { TestClient, anonymous }
 import server/two_worlds
+import ../share/room { Room, Terms }
 import ./account { joined, signed_in }
-import ./approvals { approving }
-import ./examples { basin, levee, march }
+import ./deal { Offer }
+import ./examples { basin, in_march, levee, march }
 import ./main { play }
 import ./people { invited }
+import ./scene { accepting, approved_fill, proposing, seen_deal, seen_room, set_scene, terms_for }
 import ./sites
-import ./comparisons
+import ./negotiation { Position }
+import ./reset
 
 // This fails if a user can see or change what's another's, or use what's only for staff. It finds
 // each export by itself. What the app is meant to share is listed here.
@@ -21,6 +24,10 @@ test "each route keeps users apart" with scenarios {
     :shared("/_calls/matches/*"),
     :shared("/_calls/sites/board"),
     :shared("/_calls/sites/one"),
+
+    // One of an offer's two sites is always someone else's.
+    :shared_input("POST /_calls/negotiation/propose", "dig_id"),
+    :shared_input("POST /_calls/negotiation/propose", "fill_id"),
   ])
 }
 
@@ -36,7 +43,33 @@ test "only staff can tell what a member's email address is" with scenarios {
       () => admin.post_call(Server.people.invite("Ann", "ann@example.com", :manager)),
       () => admin.post_call(Server.people.invite("Ann", "amy@example.com", :manager)),
     )
+    meddle(bo, "no-deal")
   })
+}
+
+test "another manager can't tell that an offer has been made" with scenarios {
+  set_time_limit(5m)
+  two_worlds.run(play, worlds => {
+    (scene, di) = (set_scene(), joined("di"))
+    offering = proposing(scene.ann, scene.basin, scene.levee, terms_for(5))
+    reply = worlds.secretly(
+      owner: scene.ann,
+      outsiders: [di, anonymous()],
+      () => scene.ann.post_call(offering),
+    )
+    meddle(di, reply.body.replace("\"", ""))
+  })
+}
+
+// Tries the calls whose arguments two_worlds can't make up.
+fn meddle(outsider: TestClient, id: Str) {
+  offer = Offer { side: :dig, terms: terms_for(5), schedule: in_march([(8, 5)]) }
+  seen = Seen.of(Position { id, offer, status: :open })
+  room = Seen.of(Room { by_day: offer.schedule, in_all: 5 })
+  _ = outsider.post_call(Server.negotiation.counter(seen, room, offer.terms))
+  _ = outsider.post_call(Server.negotiation.accept(seen))
+  _ = outsider.post_call(Server.negotiation.close(seen))
+  _ = outsider.post_call(Server.reset.set_password(id, "a-password"))
 }
 
 // List what a lower role may use after `except`, so that a route that's added later is refused too.
@@ -52,16 +85,34 @@ fn set_up_users(name: Str) -> Customer {
   expect signed_out.post("/_calls/sign_out", "").status() == 204
   ((clerk, _), (leaver, leaver_id)) =
     (invited("clerk-{name}", :consultant), invited("left-{name}", :consultant))
-  dig_id = user.send(Server.sites.post(:dig, basin()))
-  _ = user.send(Server.sites.set_day_limit(dig_id, march(3), Edit.of(12, 6)))
-  fill_id = user.send(Server.sites.post(:fill, levee()))
-  _ = admin.send(approving(admin, fill_id, [:clay]))
-  _ = user.send(Server.comparisons.one(dig_id, fill_id))
+  partner = joined("partner-{name}")
+  set_up_deals(user, partner, admin)
   Customer {
-    people: [user],
+    people: [user, partner],
     staff: [copy admin, copy clerk],  // They may see every user's data.
     staff_only: ["/_calls/people/*", "/_calls/approvals/*"],
     refused: [(signed_out, "/_calls/account/me"), (clerk, only_for_admins)],
     leavers: [(leaver, admin.new_call(Server.people.set_disabled(leaver_id, true)))],
   }
+}
+
+// Sends each call whose arguments the test couldn't guess, and leaves one offer open.
+fn set_up_deals(user: TestClient, partner: TestClient, admin: TestClient) {
+  dig = user.send(Server.sites.post(:dig, basin()))
+  _ = user.send(Server.sites.set_day_limit(dig, march(3), Edit.of(12, 6)))
+  fill = approved_fill(partner, admin, levee(), [:clay])
+
+  agreed = user.send(proposing(user, dig, fill, terms_for(2)))
+  partner.send(
+    Server.negotiation.counter(
+      seen_deal(partner, agreed),
+      seen_room(partner, dig, fill),
+      terms_for(1),
+    )
+  )
+  user.send(accepting(user, agreed))
+
+  withdrawn = user.send(proposing(user, dig, fill, Terms { ..terms_for(2), at_most: 3 }))
+  user.send(Server.negotiation.close(seen_deal(user, withdrawn)))
+  _ = seen_deal(user, partner.send(proposing(partner, dig, fill, terms_for(2))))
 }

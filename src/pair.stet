@@ -2,8 +2,10 @@
 import time { Date }
 import ../share/posting { Kind }
 import ../share/room { Room }
-import ../share/schedule { Schedule }
+import ../share/schedule { Schedule, loads_on, total_of }
 import ../share/soil { Soil }
+import ../share/words
+import ./diary { Diary }
 import ./site { Site }
 
 // `approved` is what the fill may take.
@@ -13,8 +15,15 @@ pub fn Pair.site(self, side: Kind) -> read Site {
   if side is :dig { @dig } else { @fill }
 }
 
-// Why two sites can't be matched, whatever their days.
-pub type Obstacle = not_approved | off_board(Kind) | same_manager
+// Why two sites can't make a deal. The first three apply whatever the days, and the rest to one
+// schedule.
+pub type Obstacle =
+  | not_approved
+  | off_board(Kind)
+  | same_manager
+  | too_late(Date)
+  | day_is_full(side: Kind, day: Date)
+  | total_is_used(Kind)
 
 pub fn obstacle_between(dig: Site, fill: Site, approved: [Soil]) -> Obstacle? {
   claim (result is none)
@@ -32,12 +41,41 @@ pub fn obstacle_between(dig: Site, fill: Site, approved: [Soil]) -> Obstacle? {
 
 pub fn Pair.obstacle(self) -> Obstacle? { obstacle_between(@dig, @fill, @approved) }
 
+// What stops this schedule from being agreed today, if anything does.
+pub fn Pair.obstacle_to(self, wanted: Schedule, today: Date) -> Obstacle? {
+  claim (result is none)
+    == (@obstacle() is none
+      and (every day, _ in wanted { day > today })
+      and @dig.diary.has_room_for(wanted)
+      and @fill.diary.has_room_for(wanted))
+
+  if @obstacle() is some(obstacle) { return obstacle }
+  if wanted.keys().first_where(day => day <= today) is some(day) { return :too_late(day) }
+  if lack_of_room(:dig, @dig.diary, wanted) is some(obstacle) { return obstacle }
+  lack_of_room(:fill, @fill.diary, wanted)
+}
+
+fn lack_of_room(side: Kind, diary: Diary, wanted: Schedule) -> Obstacle? {
+  claim (result is none) == diary.has_room_for(wanted)
+
+  if total_of(wanted) > diary.left() { return :total_is_used(side) }
+  day = try wanted.keys().first_where(day => loads_on(wanted, day) > diary.free_on(day))
+  :day_is_full(side, day)
+}
+
 pub fn Pair.explain(self, obstacle: Obstacle) -> Text {
   match obstacle {
     :not_approved =>
       "A consultant hasn't approved {@dig.soil.label.lower_ascii()} for {@fill.name}."
     :off_board(side) => "{@site(side).name} is off the board."
     :same_manager => "These sites have the same manager, and a deal takes two."
+    :too_late(day) => "It's too late to agree loads for {words.day_name(day)}."
+    :day_is_full(side, day) => {
+      free = @site(side).diary.free_on(day)
+      "{@site(side).name} now has room for {words.too_few(free)} on {words.day_name(day)}."
+    }
+    :total_is_used(side) =>
+      "{@site(side).name} now has {words.too_few(@site(side).diary.left())} left."
   }
 }
 

@@ -5,7 +5,9 @@ import ./account
 import ./account_mail
 import ./approvals
 import ./comparisons
+import ./deals
 import ./matches
+import ./negotiation
 import ./people
 import ./reset
 import ./sites
@@ -23,7 +25,9 @@ pub fn add(edit router: backend.Router) {
   account.add_routes(edit router)
   approvals.add_routes(edit router)
   comparisons.add_routes(edit router)
+  deals.add_routes(edit router)
   matches.add_routes(edit router)
+  negotiation.add_routes(edit router)
   people.add_routes(edit router)
   reset.add_routes(edit router)
   sites.add_routes(edit router)

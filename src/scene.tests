@@ -1,10 +1,15 @@
 // The people and sites that most scenes begin with.
+import calls { ExportCall, Seen }
 import server/scenarios { TestClient }
 import ../share/posting { Posting }
+import ../share/room { Room, Terms }
 import ../share/soil { Soil }
 import ./account { joined, signed_in }
 import ./approvals { approving }
-import ./examples { basin, levee }
+import ./examples { basin, levee, march }
+import ./comparisons
+import ./deals
+import ./negotiation { Position }
 import ./sites
 
 // Ann manages the basin and Bo the levee, which may take clay. They share five days, from the 8th
@@ -27,4 +32,41 @@ pub fn approved_fill(
   id = manager.send(Server.sites.post(:fill, posting))
   _ = admin.send(approving(admin, id, soils))
   id
+}
+
+// ## Making deals
+// Each of these looks first, as the page would.
+
+pub fn terms_for(per_day: Int, first: Int = 1, last: Int = 31) -> Terms {
+  Terms { per_day, first_day: march(first), last_day: march(last) }
+}
+
+pub fn seen_room(manager: TestClient, dig_id: Str, fill_id: Str) -> Seen<Room> {
+  Seen.of(manager.send(Server.comparisons.one(dig_id, fill_id)).room)
+}
+
+pub fn seen_deal(manager: TestClient, id: Str) -> Seen<Position> {
+  Seen.of(manager.send(Server.deals.one(id)).position)
+}
+
+pub fn proposing(manager: TestClient, dig_id: Str, fill_id: Str, terms: Terms) -> ExportCall<Text> {
+  Server.negotiation.propose(dig_id, fill_id, seen_room(manager, dig_id, fill_id), terms)
+}
+
+pub fn accepting(manager: TestClient, id: Str) -> ExportCall<()> {
+  Server.negotiation.accept(seen_deal(manager, id))
+}
+
+// Ann offers the levee these terms. Returns the deal's id.
+pub fn Scene.offer(self, terms: Terms) -> Text { @ann.send(proposing(@ann, @basin, @levee, terms)) }
+
+// The same, and Bo accepts.
+pub fn Scene.agree(self, terms: Terms) -> Text {
+  id = @offer(terms)
+  @bo.send(accepting(@bo, id))
+  id
+}
+
+pub fn Scene.booked(self, site_id: Str) -> Int {
+  @admin.send(Server.sites.one(site_id)).site.booked
 }

@@ -63,7 +63,8 @@ pub fn site_day(site: Site, day: Date) -> SiteDay {
   SiteDay { day, limit: site.diary.limits.on(day), booked: site.diary.booked_on(day) }
 }
 
-// `movable` is how many of the loads that are left would fit in the days that are left.
+// `movable` is how many of the loads that are left would fit in the days that are left. Only the
+// manager is told `is_pinned`, which would give away that there has been an offer.
 pub data SiteDetail {
   site: SiteSummary,
   today: Date,
@@ -80,7 +81,7 @@ export query one(user: User, db: State, now: Now, zone: ServerZone, id: Text) ->
     today,
     days: site.diary.limits.plan.days().map(day => site_day(site, day)),
     movable: site.diary.room(today).most(),
-    is_pinned: db.is_pinned(id),
+    is_pinned: access.manages(user, site) and db.is_pinned(id),
     may_change_listing: access.may_set_listed(user, site, not site.is_listed),
   }
 }

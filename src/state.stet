@@ -5,7 +5,9 @@ import server/saved_state
 import server/store
 import ../share/posting { Note }
 import ../share/soil { Soil }
+import ./deal { Deal, DealIndexes }
 import ./roles { Role }
+import ./rules { Author }
 import ./site { Site }
 
 // A form shows the message that follows each `where`.
@@ -18,8 +20,9 @@ pub data Approval { soils: List<Soil>, note: Note, consultant_id: Text, at: Mome
 pub type State {
   // By user id. Show these to others, and not email addresses.
   pub names: store.Table<Text, UserName> = store.Table(),
-  pub sites: store.Table<Text, Site> = store.Table(),          // by id
+  pub sites: store.Table<Text, Site> = store.Table(),  // by id
   pub approvals: store.Table<Text, Approval> = store.Table(),  // by the fill's id
+  pub deals: store.Table<Text, Deal, store.InMemory, DealIndexes> = store.Table(),  // by id
 }
 
 pub State is store.Tables
@@ -36,7 +39,9 @@ pub fn State.approved_for(self, fill_id: Str) -> List<Soil> {
 }
 
 // Whether someone has acted on what the site says of its location and soil.
-pub fn State.is_pinned(self, site_id: Str) -> Bool { @approvals.has(site_id) }
+pub fn State.is_pinned(self, site_id: Str) -> Bool {
+  @approvals.has(site_id) or @deals.count_by(it => it.site, site_id) > 0
+}
 
 pub const database = saved_state.Database<State>.new()
 
@@ -59,54 +64,37 @@ pub State is saved_state.Stored {
   // This runs after every change, whichever mutation made it. If a rule is broken, nothing is
   // saved. state.tests breaks each of them on purpose.
   fn rules(before: State, after: State, edit tx: saved_state.Tx) {
-    State { names, sites, approvals } = after
-    is_consultant = tx.role >= Role.consultant.rank()
+    // A new table won't compile until it's listed here, which is a reminder to give it a rule.
+    State { names: _, sites: _, approvals: _, deals: _ } = after
+    author = Author { id: tx.user_id, rank: tx.role }
 
-    only_own_name = names.all_changes(before.names, (member_id, _, _) => member_id == tx.user_id)
-    tx.guard_rule("only a consultant can set someone else's name", only_own_name or is_consultant)
+    tx.guard_rule(
+      "only a consultant can set someone else's name",
+      rules.only_own_name(before, after, author),
+    )
 
-    keeps_identity = sites.all_changes(before.sites, (_, old_site, new_site) => {
-      site = new_site else return false
-      was = old_site else return true
-      site.manager_id == was.manager_id and site.kind == was.kind
-    })
-
-    kept_identity = tx.keeps_rule("a site keeps its manager and its kind", keeps_identity)
+    kept_identity = tx.keeps_rule(
+      "a site keeps its manager and its kind",
+      rules.sites_keep_identity(before, after),
+    )
     proved require kept_identity
 
-    only_own_sites = sites.all_changes(before.sites, (_, old_site, new_site) => {
-      site = new_site else return true
-      if site.manager_id == tx.user_id { return true }
-      was = old_site else return false
-      says_the_same(was, site)
-        and (site.is_listed == was.is_listed or (is_consultant and not site.is_listed))
-    })
-
-    kept_own_sites = tx.keeps_rule("only its manager can post or edit a site", only_own_sites)
+    kept_own_sites = tx.keeps_rule(
+      "only its manager can post or edit a site",
+      rules.only_own_sites(before, after, author),
+    )
     proved require kept_own_sites
 
-    only_consultants = approvals.all_changes(before.approvals, (site_id, _, _) => {
-      is_consultant and sites.get(site_id) is some(site) and site.manager_id != tx.user_id
-    })
+    kept_in_place = tx.keeps_rule(
+      "a site that others rely on keeps its location and soil",
+      rules.pinned_sites_stay_put(before, after),
+    )
+    proved require kept_in_place
 
     kept_approvals = tx.keeps_rule(
       "only a consultant can change an approval, and not for their own site",
-      only_consultants,
+      rules.only_consultants_approve(before, after, author),
     )
     proved require kept_approvals
-
-    stays_put = sites.all_changes(before.sites, (id, old_site, new_site) => {
-      (some(was), some(site)) = (old_site, new_site) else return true
-      not before.is_pinned(id) or (site.location == was.location and site.soil == was.soil)
-    })
-
-    kept_in_place =
-      tx.keeps_rule("a site that others rely on keeps its location and soil", stays_put)
-    proved require kept_in_place
   }
-}
-
-// This leaves out the bookings, which the other side of a deal changes too.
-fn says_the_same(a: Site, b: Site) -> Bool {
-  a.posting() == b.posting() and a.diary.limits == b.diary.limits
 }

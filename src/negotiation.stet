@@ -1,0 +1,123 @@
+// Proposing a deal, and answering an offer.
+import calls { Seen }
+import time { Date }
+import server/backend { Now, ServerZone, Tx, User }
+import ../share/posting { Kind }
+import ../share/room { Room, Terms }
+import ./access
+import ./deal { Deal, Offer, Status }
+import ./pair { Pair }
+import ./site { Site }
+import ./state { State }
+import ./today { today_in }
+
+// A deal as a manager saw it when they answered. If any of it has changed, they're asked again.
+pub data Position { key id: Text, offer: Offer, status: Status }
+
+pub fn Position.new(id: Str, deal: Deal) -> Position {
+  Position { id, offer: deal.offer, status: deal.status }
+}
+
+// Returns the new deal's id.
+export mutation propose(
+  user: User,
+  edit db: State,
+  edit tx: Tx,
+  now: Now,
+  zone: ServerZone,
+  dig_id: Text,
+  fill_id: Text,
+  seen_room: Seen<Room>,
+  terms: Terms,
+) -> Text {
+  pair = access.pair(db, user, dig_id, fill_id)
+  side = access.own_side(tx, pair)
+  if db.deals.find(it => it.open_pair, (dig_id, fill_id)) is not none {
+    fail calls.invalid("These two sites already have an open offer. Answer that one first.")
+  }
+
+  offer = make_offer(pair, side, seen_room, terms, today_in(zone, now))
+  id = tx.new_id()
+  db.deals.insert(id, Deal { dig_id, fill_id, offer })
+  id
+}
+
+// Replaces the open offer. That's a counter, unless the offer was the manager's own.
+export mutation counter(
+  user: User,
+  edit db: State,
+  edit tx: Tx,
+  now: Now,
+  zone: ServerZone,
+  seen: Seen<Position>,
+  seen_room: Seen<Room>,
+  terms: Terms,
+) {
+  (deal, pair, side) = open_deal(db, user, tx, seen)
+  offer = make_offer(pair, side, seen_room, terms, today_in(zone, now))
+  db.deals.put(seen.value.id, Deal { ..deal, offer })
+}
+
+// Changes are made one at a time, so of two deals that are accepted together, the second is tested
+// against the room that the first has left.
+export mutation accept(
+  user: User,
+  edit db: State,
+  edit tx: Tx,
+  now: Now,
+  zone: ServerZone,
+  seen: Seen<Position>,
+) {
+  (deal, pair, side) = open_deal(db, user, tx, seen)
+  if side == deal.offer.side {
+    fail calls.forbidden("The other manager has to accept your offer.")
+  }
+
+  (id, schedule) = (seen.value.id, deal.offer.schedule)
+  if pair.obstacle_to(schedule, today_in(zone, now)) is some(obstacle) {
+    fail calls.invalid(pair.explain(obstacle))
+  }
+
+  db.sites.put(deal.dig_id, Site { ..pair.dig, diary: pair.dig.diary.with_booking(id, schedule) })
+  db.sites.put(deal.fill_id, Site {
+    ..pair.fill,
+    diary: pair.fill.diary.with_booking(id, schedule),
+  })
+
+  db.deals.put(id, Deal { ..deal, status: :agreed })
+}
+
+// Declines the other manager's offer, or withdraws one's own.
+export mutation close(user: User, edit db: State, edit tx: Tx, seen: Seen<Position>) {
+  (deal, _, side) = open_deal(db, user, tx, seen)
+  status: Status = if side == deal.offer.side { :withdrawn } else { :declined }
+  db.deals.put(seen.value.id, Deal { ..deal, status })
+}
+
+// Returns the deal, its sites and the user's side, if it's open and is still as they saw it.
+fn open_deal(db: State, user: User, tx: Tx, seen: Seen<Position>) -> (Deal, Pair, Kind) {
+  (deal, pair) = access.deal(db, user, seen.value.id)
+  side = access.own_side(tx, pair)
+  seen.check_unchanged(
+    Position(seen.value.id, deal),
+    message: "This deal has changed since you saw it. Have another look.",
+  )
+  if deal.status is not :open { fail calls.invalid("This offer is no longer open.") }
+  (deal, pair, side)
+}
+
+// The page previews the schedule from `seen_room`, so if that still holds, this is the same one.
+fn make_offer(pair: Pair, side: Kind, seen_room: Seen<Room>, terms: Terms, today: Date) -> Offer {
+  if pair.obstacle() is some(obstacle) { fail calls.invalid(pair.explain(obstacle)) }
+  room = pair.room(today)
+  seen_room.check_unchanged(
+    room,
+    message: "The room at these sites has just changed. Check the loads, and send it again.",
+  )
+  schedule = room.spread(terms)
+  if schedule.is_empty() {
+    fail calls.invalid("The two sites have no room in common between those dates.")
+  }
+
+  Offer { side, terms, schedule }
+}

@@ -1,0 +1,143 @@
+import calls { Edit }
+import tasks
+import server/scenarios { kill, start, wait }
+import ../share/posting { Posting }
+import ./account { joined }
+import ./examples { basin, in_march, march, plan_for, posting_for }
+import ./main { play }
+import ./scene { accepting, approved_fill, proposing, seen_deal, seen_room, set_scene, terms_for }
+import ./sites
+
+with scenarios
+
+test "one manager proposes, the other counters, and the first accepts" {
+  play(() => {
+    scene = set_scene()
+    (ann, bo, id) = (scene.ann, scene.bo, scene.offer(terms_for(10)))
+    expect scene.booked(scene.basin) == 0
+    room = seen_room(bo, scene.basin, scene.levee)
+    bo.send(Server.negotiation.counter(seen_deal(bo, id), room, terms_for(6, first: 10)))
+    expect bo.send(accepting(bo, id)) fails e and e.kind is :forbidden
+    ann.send(accepting(ann, id))
+
+    kill()
+    start([])
+    expect seen_deal(bo, id).value.offer.schedule == in_march([(10, 6), (11, 6), (12, 6)])
+    expect scene.booked(scene.basin) == 18 and scene.booked(scene.levee) == 18
+    expect ann.send(accepting(ann, id)) fails e and e.message == "This offer is no longer open."
+  })
+}
+
+test "an offer that has changed isn't accepted unseen" {
+  play(() => {
+    scene = set_scene()
+    (ann, id) = (scene.ann, scene.offer(terms_for(2)))
+    stale = accepting(scene.bo, id)
+    room = seen_room(ann, scene.basin, scene.levee)
+    ann.send(Server.negotiation.counter(seen_deal(ann, id), room, terms_for(10)))
+    expect scene.bo.send(stale) fails e and e.code == "changed_elsewhere"
+    expect scene.booked(scene.levee) == 0
+  })
+}
+
+test "an offer isn't made if its preview is out of date, or it has no loads, or one is open" {
+  play(() => {
+    scene = set_scene()
+    stale = proposing(scene.ann, scene.basin, scene.levee, terms_for(10))
+    _ = scene.agree(terms_for(4))
+    expect scene.ann.send(stale) fails e and e.code == "changed_elsewhere"
+    expect scene.offer(terms_for(5, first: 13)) fails e and e.message.contains("no room in common")
+    _ = scene.offer(terms_for(5))
+    expect scene.bo.send(proposing(scene.bo, scene.basin, scene.levee, terms_for(1))) fails e
+      and e.message.contains("already have an open offer")
+  })
+}
+
+test "nobody offers soil that isn't approved, or deals with themselves or for someone else" {
+  play(() => {
+    scene = set_scene()
+    (ann, plan) = (scene.ann, plan_for(2, 31, 9, 90))
+    park = approved_fill(scene.bo, scene.admin, posting_for("Park", plan), [:topsoil])
+    own = approved_fill(ann, scene.admin, posting_for("Own", plan), [:clay])
+    expect ann.send(proposing(ann, scene.basin, park, terms_for(5))) fails e
+      and e.message == "A consultant hasn't approved clay for Park."
+    expect ann.send(proposing(ann, scene.basin, own, terms_for(5))) fails e
+      and e.message.contains("same manager")
+
+    offered = proposing(ann, scene.basin, scene.levee, terms_for(5))
+    di = joined("di")
+    expect di.send(offered) fails e and e.kind is :forbidden
+    acceptance = accepting(scene.bo, ann.send(offered))
+    expect di.send(acceptance) fails e and e.kind is :not_found
+    expect scene.admin.send(acceptance) fails e and e.kind is :forbidden
+  })
+}
+
+test "an offer can't be accepted once its first day has come, or its site is off the board" {
+  play(() => {
+    scene = set_scene()
+    acceptance = accepting(scene.bo, scene.offer(terms_for(5)))
+    scene.ann.send(Server.sites.set_listed(scene.basin, false))
+    expect scene.bo.send(acceptance) fails e and e.message == "Basin is off the board."
+    scene.ann.send(Server.sites.set_listed(scene.basin, true))
+    wait(24h * 7)
+    expect scene.bo.send(acceptance) fails e
+      and e.message == "It's too late to agree loads for Mon, Mar 8."
+  })
+}
+
+test "a site can't be edited out from under a deal" {
+  play(() => {
+    scene = set_scene()
+    _ = scene.agree(terms_for(8))
+    editing = Server.sites.update(scene.basin, Edit.of(basin(), Posting {
+      ..basin(),
+      plan: plan_for(2, 12, 12, 39),
+    }))
+
+    expect scene.ann.send(editing) fails e
+      and e.message == "That leaves too little room for the 40 loads agreed in all."
+    expect scene.ann.send(Server.sites.set_day_limit(scene.basin, march(9), Edit.of(12, 7))) fails e
+      and e.message == "That leaves too little room for the 8 loads agreed for Tue, Mar 9."
+    swapping = Edit.of(basin(), Posting { ..basin(), soil: :made_ground })
+    expect scene.ann.send(Server.sites.update(scene.basin, swapping)) fails e
+      and e.message.contains("can't be changed")
+  })
+}
+
+// The basin can load 12 a day and has 100 in all. Three offers of 5 a day don't fit on one day, and
+// three of 36 loads fit every day but not the total.
+test "of three deals that are accepted together, only the two that fit are agreed" {
+  (terms, each_deal, refusal) = each(
+    (terms_for(5, last: 3), 10, "Basin now has room for only 2 loads on Tue, Mar 2."),
+    (terms_for(4), 36, "Basin now has only 28 loads left."),
+  )
+
+  play(() => {
+    simulate(only: [], () => {
+      scene = set_scene()
+      takers = ["di", "ed", "flo"].map(name => joined(name))
+      acceptances = takers.map(taker => {
+        fill =
+          approved_fill(taker, scene.admin, posting_for("Yard", plan_for(2, 31, 9, 90)), [:clay])
+        accepting(taker, scene.ann.send(proposing(scene.ann, scene.basin, fill, terms)))
+      })
+
+      replies = tasks.map_index(takers.size, i => takers[i].post_call(acceptances[i]))
+      expect replies.count(reply => reply.contains(refusal)) == 1
+      expect scene.booked(scene.basin) == 2 * each_deal
+    })
+  })
+}
+
+test "a deal is booked at both sites or neither, even if the server crashes or its disk fails" {
+  play(() => {
+    scene = set_scene()
+    acceptance = accepting(scene.bo, scene.offer(terms_for(8)))
+    same_call = scene.bo.with_header("idempotency-key", "accept")
+    _ = simulate(() => same_call.post_call(acceptance))
+    expect scene.booked(scene.basin) == scene.booked(scene.levee)
+    same_call.send(acceptance)
+    expect scene.booked(scene.basin) == 40 and scene.booked(scene.levee) == 40
+  })
+}
