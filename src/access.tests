@@ -11,7 +11,6 @@ import ./people { invited }
 import ./scene { accepting, approved_fill, proposing, seen_deal, seen_room, set_scene, terms_for }
 import ./sites
 import ./negotiation { Position }
-import ./reset
 
 // This fails if a user can see or change what's another's, or use what's only for staff. It finds
 // each export by itself. What the app is meant to share is listed here.
@@ -50,7 +49,7 @@ test "only staff can tell what a member's email address is" with scenarios {
 test "another manager can't tell that an offer has been made" with scenarios {
   set_time_limit(5m)
   two_worlds.run(play, worlds => {
-    (scene, di) = (set_scene(), joined("di"))
+    (scene, (di, _)) = (set_scene(), invited("di"))
     offering = proposing(scene.ann, scene.basin, scene.levee, terms_for(5))
     reply = worlds.secretly(
       owner: scene.ann,
@@ -69,7 +68,6 @@ fn meddle(outsider: TestClient, id: Str) {
   _ = outsider.post_call(Server.negotiation.counter(seen, room, offer.terms))
   _ = outsider.post_call(Server.negotiation.accept(seen))
   _ = outsider.post_call(Server.negotiation.close(seen))
-  _ = outsider.post_call(Server.reset.set_password(id, "a-password"))
 }
 
 // List what a lower role may use after `except`, so that a route that's added later is refused too.

@@ -100,7 +100,8 @@ pub fn Diary.has_room_for(self, schedule: Schedule) -> Bool {
 
 pub fn Diary.with_booking(self, deal_id: Str, wanted: Schedule) -> Diary {
   require @has_room_for(wanted)
-  claim identical(result.limits, @limits) and result.bookings.get(deal_id) == wanted
+  claim identical(result.limits, @limits) and identical(result.bookings.get(deal_id), some(wanted))
+  claim every id: Text { id == deal_id or identical(result.bookings.get(id), @bookings.get(id)) }
 
   var bookings = copy @bookings
   bookings[deal_id] = wanted

@@ -1,5 +1,7 @@
-// The tests behind `State.rules`. Each looks at the rows that a change has added, edited or
+// The tests behind `State.rules` and `State.invariants`. Each looks at the rows that a change has added, edited or
 // removed.
+import ./deal { Deal }
+import ./diary { Bookings }
 import ./roles { Role }
 import ./site { Site }
 import ./state { State }
@@ -53,4 +55,60 @@ pub fn only_consultants_approve(before: State, after: State, author: Author) -> 
       and after.sites.get(site_id) is some(site)
       and site.manager_id != author.id
   })
+}
+
+// ## Deals
+
+pub fn deals_are_made_by_both(before: State, after: State, author: Author) -> Bool {
+  after.deals.all_changes(before.deals, (_, old_deal, new_deal) => {
+    deal = new_deal else return false
+    (some(dig), some(fill)) = (after.sites.get(deal.dig_id), after.sites.get(deal.fill_id)) else return false
+    if dig.kind is not :dig or fill.kind is not :fill { return false }
+    (offerer, answerer) = if deal.offer.side is :dig { (dig, fill) } else { (fill, dig) }
+    (is_offerer, is_answerer) = (offerer.manager_id == author.id, answerer.manager_id == author.id)
+
+    was = old_deal else return deal.status is :open and is_offerer
+    if deal.dig_id != was.dig_id or deal.fill_id != was.fill_id { return false }
+    if deal.status is not :open and deal.offer != was.offer { return false }
+    match deal.status {
+      :open | :withdrawn => was.status is :open and is_offerer
+      :declined => was.status is :open and is_answerer
+      :agreed => was.status is :open and is_answerer and not is_offerer
+    }
+  })
+}
+
+// ## How rows agree with one another
+// Each rule here could be broken from either of two tables, so it takes two tests.
+
+pub fn deals_are_booked(before: State, after: State) -> Bool {
+  after.deals.all_changes(before.deals, (id, old_deal, new_deal) => {
+    deal = new_deal else return false
+    if deal.booking() is none { return old_deal?.booking() is none }
+    is_booked_at(after, deal.dig_id, id, deal) and is_booked_at(after, deal.fill_id, id, deal)
+  })
+}
+
+fn is_booked_at(db: State, site_id: Str, deal_id: Str, deal: Deal) -> Bool {
+  db.sites.get(site_id) is some(site) and site.diary.bookings.get(deal_id) == deal.booking()
+}
+
+pub fn bookings_are_deals(before: State, after: State) -> Bool {
+  after.sites.all_changes(before.sites, (site_id, old_site, new_site) => {
+    site = new_site else return false
+    was = old_site else return site.diary.bookings.keys().all(id => is_deal_of(after, id, site_id, site))
+    differences(was.diary.bookings, site.diary.bookings).all(id => is_deal_of(after, id, site_id, site))
+  })
+}
+
+fn is_deal_of(db: State, deal_id: Str, site_id: Str, site: Site) -> Bool {
+  deal = db.deals.get(deal_id) else return false
+  (deal.dig_id == site_id or deal.fill_id == site_id) and site.diary.bookings.get(deal_id) == deal.booking()
+}
+
+// The ids of the deals whose bookings were added, changed or removed.
+fn differences(was: Bookings, now: Bookings) -> List<Text> {
+  claim every id in result { not identical(was.get(id), now.get(id)) }
+
+  now.keys().filter(id => was.get(id) != now.get(id)) + was.keys().filter(id => not now.has(id))
 }

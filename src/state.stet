@@ -96,5 +96,26 @@ pub State is saved_state.Stored {
       rules.only_consultants_approve(before, after, author),
     )
     proved require kept_approvals
+
+    kept_consent = tx.keeps_rule(
+      "a deal is one manager's offer, which the other accepts unchanged",
+      rules.deals_are_made_by_both(before, after, author),
+    )
+    proved require kept_consent
+  }
+
+  // These run after every change too, and a new release tests them on all the rows.
+  fn invariants(before: State, after: State, edit checks: saved_state.Checks) {
+    kept_booked = checks.keeps_rule(
+      "an agreed deal counts against both of its sites",
+      rules.deals_are_booked(before, after),
+    )
+    proved require kept_booked
+
+    kept_only_deals = checks.keeps_rule(
+      "only its agreed deals count against a site",
+      rules.bookings_are_deals(before, after),
+    )
+    proved require kept_only_deals
   }
 }

@@ -1,14 +1,22 @@
 // These tests break each rule on purpose. The mutations never do, so nothing else would notice if
 // one were weakened or removed.
-import ./examples { basin, levee, march }
+import ./deal { Offer }
+import ./examples { basin, in_march, levee, march }
+import ./scene { terms_for }
 
-// Ann manages the dig "basin", and Bo the fill "levee", which may take clay.
+// Ann manages the dig "basin", and Bo the fill "levee", which may take clay. Ann has offered Bo 5
+// loads.
 fn sample_state() -> State {
   var sample = State {}
   sample.sites.insert("basin", Site("ann", :dig, basin()))
   sample.sites.insert("levee", Site("bo", :fill, levee()))
   sample.approvals.insert("levee", approval_of([:clay]))
+  sample.deals.insert("offer", Deal { dig_id: "basin", fill_id: "levee", offer: anns_offer(5) })
   sample
+}
+
+fn anns_offer(loads: Int) -> Offer {
+  Offer { side: :dig, terms: terms_for(loads), schedule: in_march([(8, loads)]) }
 }
 
 // Returns the name of the rule that stops this edit, or none if it's allowed. Cy is a consultant.
@@ -71,4 +79,42 @@ test "a site that others rely on keeps its location and soil" {
   expect broken_by("bo", db => {
     _ = db.sites.update("levee", site => { site.location = "Elsewhere" })
   }) == "a site that others rely on keeps its location and soil"
+
+  expect broken_by("ann", db => edit_basin(edit db, site => { site.soil = :silt }))
+    == "a site that others rely on keeps its location and soil"
+}
+
+fn edit_offer(edit db: State, make_edit: fn(edit Deal)) {
+  expect db.deals.update("offer", make_edit)
+}
+
+fn book(edit db: State, site_id: Str, loads: Int) {
+  expect db.sites.update(site_id, site => {
+    site.diary = site.diary.with_booking("offer", in_march([(8, loads)]))
+  })
+}
+
+// Agrees the offer for this many loads, without any of the mutation's checks.
+fn force_agreement(edit db: State, loads: Int) {
+  edit_offer(edit db, deal => { (deal.status, deal.offer) = (:agreed, anns_offer(loads)) })
+  for site_id in ["basin", "levee"] { book(edit db, site_id, loads) }
+}
+
+test "a deal is one manager's offer, which the other accepts unchanged" {
+  rule = "a deal is one manager's offer, which the other accepts unchanged"
+  expect broken_by("bo", db => force_agreement(edit db, 5)) is none
+  expect broken_by(each("ann", "cy", "di"), db => force_agreement(edit db, 5)) == rule
+  expect broken_by("bo", db => force_agreement(edit db, 6)) == rule
+  expect broken_by("bo", db => edit_offer(edit db, deal => { deal.offer = anns_offer(6) })) == rule
+  expect broken_by("ann", db => db.deals.remove("offer")) == rule
+}
+
+test "the diaries have just what was agreed" {
+  expect broken_by("bo", db => {
+    force_agreement(edit db, 5)
+    book(edit db, each("basin", "levee"), 1)
+  }) == "an agreed deal counts against both of its sites"
+
+  expect broken_by("bo", db => book(edit db, "basin", 5))
+    == "only its agreed deals count against a site"
 }
