@@ -8,9 +8,12 @@ import ./deal { Offer }
 import ./examples { basin, in_march, levee, march }
 import ./main { play }
 import ./people { invited }
-import ./scene { accepting, approved_fill, proposing, seen_deal, seen_room, set_scene, terms_for }
+import ./scene {
+  accepting, approved_fill, calling_off, proposing, seen_deal, seen_room, set_scene, terms_for,
+}
 import ./sites
 import ./negotiation { Position }
+import ./endings
 
 // This fails if a user can see or change what's another's, or use what's only for staff. It finds
 // each export by itself. What the app is meant to share is listed here.
@@ -68,6 +71,7 @@ fn meddle(outsider: TestClient, id: Str) {
   _ = outsider.post_call(Server.negotiation.counter(seen, room, offer.terms))
   _ = outsider.post_call(Server.negotiation.accept(seen))
   _ = outsider.post_call(Server.negotiation.close(seen))
+  _ = outsider.post_call(Server.endings.call_off(seen))
 }
 
 // List what a lower role may use after `except`, so that a route that's added later is refused too.
@@ -102,13 +106,13 @@ fn set_up_deals(user: TestClient, partner: TestClient, admin: TestClient) {
 
   agreed = user.send(proposing(user, dig, fill, terms_for(2)))
   partner.send(
-    Server.negotiation.counter(
-      seen_deal(partner, agreed),
-      seen_room(partner, dig, fill),
-      terms_for(1),
-    )
+    Server.negotiation.counter(seen_deal(partner, agreed), seen_room(partner, dig, fill), Terms {
+      ..terms_for(1),
+      at_most: 3,
+    })
   )
   user.send(accepting(user, agreed))
+  user.send(calling_off(user, agreed))
 
   withdrawn = user.send(proposing(user, dig, fill, Terms { ..terms_for(2), at_most: 3 }))
   user.send(Server.negotiation.close(seen_deal(user, withdrawn)))

@@ -1,11 +1,13 @@
 // A consultant marks which soil classes a fill may take.
 import calls { Edit, Seen }
-import server/backend { Now, Staff, Tx, User }
+import server/backend { Now, ServerZone, Staff, Tx, User }
 import ../share/posting { Note, Posting }
 import ../share/soil { Soil }
 import ./access
 import ./account
+import ./endings
 import ./state { Approval, State }
+import ./today { today_in }
 
 pub data Decision { soils: List<Soil> = [], note: Note = "" }
 
@@ -27,6 +29,7 @@ export mutation decide(
   edit db: State,
   edit tx: Tx,
   now: Now,
+  zone: ServerZone,
   site_id: Text,
   seen: Seen<Posting>,
   change: Edit<Decision>,
@@ -38,5 +41,6 @@ export mutation decide(
     change.over(review_of(db, user, site_id)?.decision else Decision {})
   soils = Soil.all.filter(soil => ticked.has(soil))
   db.approvals.put(site_id, Approval { soils, note, consultant_id: tx.user_id, at: now })
+  endings.stop_unapproved(edit db, site_id, today_in(zone, now))
   Decision { soils, note }
 }

@@ -35,6 +35,10 @@ test "a consultant reviews a fill, and its manager sees the result" with test_ta
     office.type("Conditions, which everyone can read", "Keep it off the bank.")
     office.click("Save review")
     expect office.texts(css("tbody tr")) == ["Levee Levee Lane Clay Clay Crushed rock Change"]
+    office.click("Review Levee")
+    office.click(css("input[value=rock]"))
+    expect office.has_text(css(".alert"), "Withdrawing crushed rock closes any open offers")
+    office.click("Cancel")
 
     site.reload()
     expect site.texts(css(".approved .soil")) == ["Clay", "Crushed rock"]

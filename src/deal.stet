@@ -1,14 +1,25 @@
 // A deal between a dig and a fill, from its first offer on.
+import time { Date }
 import server/store
 import ../share/posting { Kind }
 import ../share/room { Terms }
-import ../share/schedule { Schedule }
+import ../share/schedule { Schedule, up_to }
 
 // `side` is whose offer it is. The terms say what was asked for, and the schedule is what that came
 // to when the offer was made. It's the schedule that gets accepted.
 pub data Offer { side: Kind, terms: Terms, schedule: Schedule }
 
-pub type Status = open | agreed | declined | withdrawn
+// An agreed deal can be called off by a manager, or stopped by the withdrawal of its approval. Each
+// of those has the last day whose loads still count. An open offer that loses its approval lapses.
+pub type Status = open | agreed | declined | withdrawn | lapsed | called_off(Date) | stopped(Date)
+
+pub fn Status.without_approval(self, today: Date) -> Status {
+  match self {
+    :open => :lapsed
+    :agreed => :stopped(today)
+    else => self
+  }
+}
 
 pub data Deal { dig_id: Text, fill_id: Text, offer: Offer, status: Status = :open }
 
@@ -23,8 +34,13 @@ pub fn Deal.is_live(self) -> Bool { @status is :open | :agreed }
 pub fn Deal.booking(self) -> Schedule? {
   match @status {
     :agreed => @offer.schedule
-    :open | :declined | :withdrawn => none
+    :called_off(last) | :stopped(last) => up_to(@offer.schedule, last)
+    :open | :declined | :withdrawn | :lapsed => none
   }
+}
+
+pub fn Deal.has_loads_after(self, today: Date) -> Bool {
+  @status is :agreed and @offer.schedule.any((day, _) => day > today)
 }
 
 pub data DealIndexes { site: store.Index<Text>, open_pair: store.Index<(Text, Text)> }

@@ -101,7 +101,9 @@ pub fn Diary.has_room_for(self, schedule: Schedule) -> Bool {
 pub fn Diary.with_booking(self, deal_id: Str, wanted: Schedule) -> Diary {
   require @has_room_for(wanted)
   claim identical(result.limits, @limits) and identical(result.bookings.get(deal_id), some(wanted))
-  claim every id: Text { id == deal_id or identical(result.bookings.get(id), @bookings.get(id)) }
+  claim every id: Text {
+    id == deal_id or identical(result.bookings.get(id), @bookings.get(id))
+  }
 
   var bookings = copy @bookings
   bookings[deal_id] = wanted
@@ -112,6 +114,13 @@ pub fn Diary.with_booking(self, deal_id: Str, wanted: Schedule) -> Diary {
 
   // So the test that a Diary gets as it's made can't fail here.
   prove is_within(@limits, bookings)
+  Diary { limits: @limits, bookings }
+}
+
+// `kept` is a part of what the deal had, so it fits.
+pub fn Diary.with_booking_cut(self, deal_id: Str, kept: Schedule) -> Diary {
+  var bookings = copy @bookings
+  bookings[deal_id] = kept
   Diary { limits: @limits, bookings }
 }
 

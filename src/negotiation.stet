@@ -94,16 +94,21 @@ export mutation close(user: User, edit db: State, edit tx: Tx, seen: Seen<Positi
   db.deals.put(seen.value.id, Deal { ..deal, status })
 }
 
-// Returns the deal, its sites and the user's side, if it's open and is still as they saw it.
-fn open_deal(db: State, user: User, tx: Tx, seen: Seen<Position>) -> (Deal, Pair, Kind) {
+// Returns the deal, its sites and the user's side, if the deal is still as they saw it.
+pub fn deal_as_seen(db: State, user: User, tx: Tx, seen: Seen<Position>) -> (Deal, Pair, Kind) {
   (deal, pair) = access.deal(db, user, seen.value.id)
   side = access.own_side(tx, pair)
   seen.check_unchanged(
     Position(seen.value.id, deal),
     message: "This deal has changed since you saw it. Have another look.",
   )
-  if deal.status is not :open { fail calls.invalid("This offer is no longer open.") }
   (deal, pair, side)
+}
+
+fn open_deal(db: State, user: User, tx: Tx, seen: Seen<Position>) -> (Deal, Pair, Kind) {
+  found = deal_as_seen(db, user, tx, seen)
+  if found.0.status is not :open { fail calls.invalid("This offer is no longer open.") }
+  found
 }
 
 // The page previews the schedule from `seen_room`, so if that still holds, this is the same one.

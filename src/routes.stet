@@ -6,6 +6,7 @@ import ./account_mail
 import ./approvals
 import ./comparisons
 import ./deals
+import ./endings
 import ./matches
 import ./negotiation
 import ./people
@@ -26,6 +27,7 @@ pub fn add(edit router: backend.Router) {
   approvals.add_routes(edit router)
   comparisons.add_routes(edit router)
   deals.add_routes(edit router)
+  endings.add_routes(edit router)
   matches.add_routes(edit router)
   negotiation.add_routes(edit router)
   people.add_routes(edit router)

@@ -1,5 +1,5 @@
-// The tests behind `State.rules` and `State.invariants`. Each looks at the rows that a change has added, edited or
-// removed.
+// The tests behind `State.rules` and `State.invariants`. Each looks at the rows that a change has
+// added, edited or removed.
 import ./deal { Deal }
 import ./diary { Bookings }
 import ./roles { Role }
@@ -62,18 +62,22 @@ pub fn only_consultants_approve(before: State, after: State, author: Author) -> 
 pub fn deals_are_made_by_both(before: State, after: State, author: Author) -> Bool {
   after.deals.all_changes(before.deals, (_, old_deal, new_deal) => {
     deal = new_deal else return false
-    (some(dig), some(fill)) = (after.sites.get(deal.dig_id), after.sites.get(deal.fill_id)) else return false
-    if dig.kind is not :dig or fill.kind is not :fill { return false }
+    (some(dig), some(fill)) =
+      (after.sites.get(deal.dig_id), after.sites.get(deal.fill_id)) else return false
     (offerer, answerer) = if deal.offer.side is :dig { (dig, fill) } else { (fill, dig) }
     (is_offerer, is_answerer) = (offerer.manager_id == author.id, answerer.manager_id == author.id)
 
-    was = old_deal else return deal.status is :open and is_offerer
+    was = old_deal
+      else return deal.status is :open and is_offerer and (dig.kind, fill.kind) == (:dig, :fill)
     if deal.dig_id != was.dig_id or deal.fill_id != was.fill_id { return false }
     if deal.status is not :open and deal.offer != was.offer { return false }
     match deal.status {
       :open | :withdrawn => was.status is :open and is_offerer
       :declined => was.status is :open and is_answerer
       :agreed => was.status is :open and is_answerer and not is_offerer
+      :called_off(_) => was.status is :agreed and (is_offerer or is_answerer)
+      :lapsed => was.status is :open and author.is_consultant()
+      :stopped(_) => was.status is :agreed and author.is_consultant()
     }
   })
 }
@@ -96,14 +100,17 @@ fn is_booked_at(db: State, site_id: Str, deal_id: Str, deal: Deal) -> Bool {
 pub fn bookings_are_deals(before: State, after: State) -> Bool {
   after.sites.all_changes(before.sites, (site_id, old_site, new_site) => {
     site = new_site else return false
-    was = old_site else return site.diary.bookings.keys().all(id => is_deal_of(after, id, site_id, site))
-    differences(was.diary.bookings, site.diary.bookings).all(id => is_deal_of(after, id, site_id, site))
+    was = old_site
+      else return site.diary.bookings.keys().all(id => is_deal_of(after, id, site_id, site))
+    differences(was.diary.bookings, site.diary.bookings)
+      .all(id => is_deal_of(after, id, site_id, site))
   })
 }
 
 fn is_deal_of(db: State, deal_id: Str, site_id: Str, site: Site) -> Bool {
   deal = db.deals.get(deal_id) else return false
-  (deal.dig_id == site_id or deal.fill_id == site_id) and site.diary.bookings.get(deal_id) == deal.booking()
+  (deal.dig_id == site_id or deal.fill_id == site_id)
+    and site.diary.bookings.get(deal_id) == deal.booking()
 }
 
 // The ids of the deals whose bookings were added, changed or removed.
@@ -111,4 +118,24 @@ fn differences(was: Bookings, now: Bookings) -> List<Text> {
   claim every id in result { not identical(was.get(id), now.get(id)) }
 
   now.keys().filter(id => was.get(id) != now.get(id)) + was.keys().filter(id => not now.has(id))
+}
+
+pub fn deals_are_approved(before: State, after: State) -> Bool {
+  after.deals.all_changes(before.deals, (_, _, new_deal) => {
+    deal = new_deal else return true
+    is_approved(after, deal)
+  })
+}
+
+pub fn approvals_cover_deals(before: State, after: State) -> Bool {
+  after.approvals.all_changes(before.approvals, (fill_id, _, _) => {
+    after.deals.all_with_key(it => it.site, fill_id).values().all(deal => is_approved(after, deal))
+  })
+}
+
+// A dig's soil is pinned by its first offer, so no change to a site can make this false.
+fn is_approved(db: State, deal: Deal) -> Bool {
+  if not deal.is_live() { return true }
+  dig = db.sites.get(deal.dig_id) else return false
+  db.approvals.get(deal.fill_id) is some(approval) and approval.soils.has(dig.soil)
 }

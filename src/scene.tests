@@ -9,6 +9,7 @@ import ./approvals { approving }
 import ./examples { basin, levee, march }
 import ./comparisons
 import ./deals
+import ./endings
 import ./negotiation { Position }
 import ./sites
 
@@ -69,4 +70,8 @@ pub fn Scene.agree(self, terms: Terms) -> Text {
 
 pub fn Scene.booked(self, site_id: Str) -> Int {
   @admin.send(Server.sites.one(site_id)).site.booked
+}
+
+pub fn calling_off(manager: TestClient, id: Str) -> ExportCall<()> {
+  Server.endings.call_off(seen_deal(manager, id))
 }

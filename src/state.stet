@@ -117,5 +117,13 @@ pub State is saved_state.Stored {
       rules.bookings_are_deals(before, after),
     )
     proved require kept_only_deals
+
+    kept_approved = checks.keeps_rule(
+      "only approved soil is offered or agreed",
+      rules.deals_are_approved(before, after),
+    )
+    proved require kept_approved
+
+    checks.guard_rule("no deal outlives its approval", rules.approvals_cover_deals(before, after))
   }
 }

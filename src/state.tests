@@ -1,5 +1,6 @@
 // These tests break each rule on purpose. The mutations never do, so nothing else would notice if
 // one were weakened or removed.
+import ../share/posting { Posting }
 import ./deal { Offer }
 import ./examples { basin, in_march, levee, march }
 import ./scene { terms_for }
@@ -106,6 +107,7 @@ test "a deal is one manager's offer, which the other accepts unchanged" {
   expect broken_by(each("ann", "cy", "di"), db => force_agreement(edit db, 5)) == rule
   expect broken_by("bo", db => force_agreement(edit db, 6)) == rule
   expect broken_by("bo", db => edit_offer(edit db, deal => { deal.offer = anns_offer(6) })) == rule
+  expect broken_by("bo", db => edit_offer(edit db, deal => { deal.status = :lapsed })) == rule
   expect broken_by("ann", db => db.deals.remove("offer")) == rule
 }
 
@@ -117,4 +119,13 @@ test "the diaries have just what was agreed" {
 
   expect broken_by("bo", db => book(edit db, "basin", 5))
     == "only its agreed deals count against a site"
+}
+
+test "a deal needs its soil to be approved for as long as it's live" {
+  expect broken_by("cy", db => db.approvals.put("levee", approval_of([:silt])))
+    == "no deal outlives its approval"
+  expect broken_by("ann", db => {
+    db.sites.put("pond", Site("ann", :dig, Posting { ..basin(), soil: :silt }))
+    db.deals.put("silt", Deal { dig_id: "pond", fill_id: "levee", offer: anns_offer(5) })
+  }) == "only approved soil is offered or agreed"
 }

@@ -46,6 +46,12 @@ pub view ReviewDialog(site: SiteSummary, on.close) {
   live posting = site.posting
   live reading = calls.deciding_on(@posting)
   var draft = Draft.of(copy site.review?.decision else Decision {})
+  live withdrawn = Soil.all
+    .filter(
+      soil => site.review?.decision.soils.has(soil) == true
+        and @draft.soils.value()?.has(soil) != true
+    )
+    .map(soil => soil.label.lower_ascii())
 
   <dialog.Dialog class="review" aria-label="Review {@posting.name}" on.close={on.close()}>
     <form
@@ -73,6 +79,11 @@ pub view ReviewDialog(site: SiteSummary, on.close) {
           </label>
         }
       </fieldset>
+      if not @withdrawn.is_empty() {
+        <p class="alert warning">
+          "Withdrawing {locale.list(@withdrawn)} closes any open offers of it, and stops any agreed loads from tomorrow."
+        </p>
+      }
       <label>
         "Conditions, which everyone can read" <textarea value={edit @draft.note}></textarea>
       </label>

@@ -1,0 +1,116 @@
+// Ending a deal early. Loads up to today still count, since trucks may be on the road.
+import calls { Seen }
+import time { Date }
+import server/backend { Now, ServerZone, Tx, User }
+import ../share/schedule { Schedule }
+import ./deal { Deal }
+import ./negotiation { Position }
+import ./site { Site }
+import ./state { State }
+import ./today { today_in }
+
+export mutation call_off(
+  user: User,
+  edit db: State,
+  edit tx: Tx,
+  now: Now,
+  zone: ServerZone,
+  seen: Seen<Position>,
+) {
+  (deal, _, _) = negotiation.deal_as_seen(db, user, tx, seen)
+  today = today_in(zone, now)
+  if not deal.has_loads_after(today) {
+    fail calls.invalid("This deal has no loads left to call off.")
+  }
+
+  save_ended(edit db, seen.value.id, Deal { ..deal, status: :called_off(today) })
+}
+
+// Ends each of a fill's deals whose soil it may no longer take.
+pub fn stop_unapproved(edit db: State, fill_id: Str, today: Date) {
+  claim identical(db.approvals, old db.approvals) and identical(db.names, old db.names)
+  claim only_bookings_differ(old db, db)
+  claim changed_bookings_are_deals(old db, db)
+  claim changed_deals_are_stopped(old db, db, today)
+
+  for id in db.deals.all_with_key(it => it.site, fill_id).keys() {
+    invariant identical(db.approvals, old db.approvals) and identical(db.names, old db.names)
+    invariant only_bookings_differ(old db, db)
+    invariant changed_bookings_are_deals(old db, db)
+    invariant changed_deals_are_stopped(old db, db, today)
+
+    deal = db.deals.get(id) else panic("the index has just listed it")
+    (dig, _) = (saved_site(db, deal.dig_id), saved_site(db, deal.fill_id))
+    if deal.is_live() and not db.approved_for(deal.fill_id).has(dig.soil) {
+      save_ended(edit db, id, Deal { ..deal, status: deal.status.without_approval(today) })
+    }
+  }
+}
+
+// Saves the deal, and gives both sites back the loads that no longer count.
+fn save_ended(edit db: State, id: Str, deal: Deal) {
+  db.deals.put(id, deal)
+  kept = deal.booking() else return
+  cut_booking(edit db, deal.dig_id, id, kept)
+  cut_booking(edit db, deal.fill_id, id, kept)
+}
+
+fn cut_booking(edit db: State, site_id: Str, deal_id: Str, kept: Schedule) {
+  site = saved_site(db, site_id)
+  db.sites.put(site_id, Site { ..site, diary: site.diary.with_booking_cut(deal_id, kept) })
+}
+
+fn saved_site(db: State, id: Str) -> Site {
+  db.sites.get(id) else panic("a deal's sites are never removed")
+}
+
+// ## What stop_unapproved leaves alone
+// The store's rules are proved for a review from these three facts.
+
+spec fn only_bookings_differ(before: State, after: State) -> Bool {
+  every id: Text {
+    match (before.sites.row(id), after.sites.row(id)) {
+      (some(was), some(site)) => site.manager_id == was.manager_id
+        and site.kind == was.kind
+        and site.name == was.name
+        and site.location == was.location
+        and site.soil == was.soil
+        and site.notes == was.notes
+        and site.is_listed == was.is_listed
+        and identical(site.diary.limits, was.diary.limits)
+      (was, site) => was is none and site is none
+    }
+  }
+}
+
+spec fn booking_at(db: State, site_id: Str, deal_id: Str) -> Schedule? {
+  site = try db.sites.row(site_id)
+  try site.diary.bookings.get(deal_id)
+}
+
+spec fn changed_bookings_are_deals(before: State, after: State) -> Bool {
+  every site_id: Text {
+    every deal_id: Text {
+      identical(booking_at(after, site_id, deal_id), booking_at(before, site_id, deal_id))
+        or (after.deals.row(deal_id) is some(deal)
+          and deal.status is :stopped(_)
+          and (deal.dig_id == site_id or deal.fill_id == site_id)
+          and identical(booking_at(after, site_id, deal_id), deal.booking()))
+    }
+  }
+}
+
+spec fn changed_deals_are_stopped(before: State, after: State, today: Date) -> Bool {
+  every id: Text {
+    identical(after.deals.row(id), before.deals.row(id))
+      or (before.deals.row(id) is some(was)
+        and was.is_live()
+        and after.deals.row(id) is some(deal)
+        and identical(deal, Deal { ..was, status: was.status.without_approval(today) })
+        and after.sites.row(deal.dig_id) is not none
+        and after.sites.row(deal.fill_id) is not none
+        and (deal.status is :lapsed
+          or (identical(booking_at(after, deal.dig_id, id), deal.booking())
+            and identical(booking_at(after, deal.fill_id, id), deal.booking()))))
+  }
+}

@@ -1,0 +1,72 @@
+import tasks
+import server/scenarios { wait }
+import ./account { joined }
+import ./approvals { approving }
+import ./examples { march, plan_for, posting_for }
+import ./main { play }
+import ./scene { accepting, calling_off, proposing, seen_deal, set_scene, terms_for }
+import ./matches
+import ./sites
+
+with scenarios
+
+test "either manager can call a deal off, which frees its loads from tomorrow" {
+  play(() => {
+    scene = set_scene()
+    id = scene.agree(terms_for(8))
+    wait(24h * 8)
+    expect scene.admin.send(calling_off(scene.admin, id)) fails e and e.kind is :forbidden
+    manager = if each(true, false) { copy scene.ann } else { copy scene.bo }
+    manager.send(calling_off(manager, id))
+    expect scene.booked(scene.basin) == 16 and scene.booked(scene.levee) == 16
+    expect scene.ann.send(Server.matches.list())[0].loads == 30
+  })
+}
+
+test "an open offer or a deal on its last day can't be called off" {
+  play(() => {
+    scene = set_scene()
+    (agreed, open) = (scene.agree(terms_for(8, last: 8)), scene.offer(terms_for(1)))
+    wait(24h * 7)
+    for id in [agreed, open] {
+      expect scene.ann.send(calling_off(scene.ann, id)) fails e
+        and e.message == "This deal has no loads left to call off."
+    }
+  })
+}
+
+test "withdrawing a class stops its deals and offers, and no others" {
+  play(() => {
+    (scene, di) = (set_scene(), joined("di"))
+    (admin, bo) = (scene.admin, scene.bo)
+    _ = admin.send(approving(admin, scene.levee, [:clay, :rock]))
+    quarry =
+      di.send(Server.sites.post(:dig, posting_for("Quarry", plan_for(8, 9, 1, 9), soil: :rock)))
+    rock = di.send(proposing(di, quarry, scene.levee, terms_for(1)))
+    bo.send(accepting(bo, rock))
+    (clay, more_clay) = (scene.agree(terms_for(8)), scene.offer(terms_for(1, first: 10)))
+
+    wait(24h * 7)
+    _ = admin.send(approving(admin, scene.levee, [:rock]))
+    expect [rock, clay, more_clay].map(id => seen_deal(bo, id).value.status)
+      == [:agreed, :stopped(march(8)), :lapsed]
+    expect scene.booked(scene.basin) == 8 and scene.booked(scene.levee) == 10
+  })
+}
+
+test "an offer that's accepted as its class is withdrawn leaves nothing booked" {
+  play(() => {
+    simulate(only: [], () => {
+      scene = set_scene()
+      acceptance = accepting(scene.bo, scene.offer(terms_for(8)))
+      withdrawal = approving(scene.admin, scene.levee, [])
+      _ = tasks.map_index(2, i => if i == 0 {
+        scene.bo.post_call(acceptance)
+      } else {
+        scene.admin.post_call(withdrawal)
+      })
+
+      expect scene.booked(scene.basin) == 0 and scene.booked(scene.levee) == 0
+    })
+  })
+}
