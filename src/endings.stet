@@ -32,8 +32,15 @@ pub fn stop_unapproved(edit db: State, fill_id: Str, today: Date) {
   claim only_bookings_differ(old db, db)
   claim changed_bookings_are_deals(old db, db)
   claim changed_deals_are_stopped(old db, db, today)
+  claim every id: Text {
+    if db.deals.row(id) is some(deal) and (deal.dig_id == fill_id or deal.fill_id == fill_id) {
+      is_in_order(db, id)
+    }
+  }
 
-  for id in db.deals.all_with_key(it => it.site, fill_id).keys() {
+  ids = db.deals.all_with_key(it => it.site, fill_id).keys()
+  for done, id in ids {
+    invariant every at in 0..done { is_in_order(db, ids[at]) }
     invariant identical(db.approvals, old db.approvals) and identical(db.names, old db.names)
     invariant only_bookings_differ(old db, db)
     invariant changed_bookings_are_deals(old db, db)
@@ -64,8 +71,16 @@ fn saved_site(db: State, id: Str) -> Site {
   db.sites.get(id) else panic("a deal's sites are never removed")
 }
 
-// ## What stop_unapproved leaves alone
-// The store's rules are proved for a review from these three facts.
+// ## What stop_unapproved does
+// The store's rules are proved for a review from these facts.
+
+spec fn is_in_order(db: State, deal_id: Str) -> Bool {
+  deal = db.deals.row(deal_id) else return true
+  not deal.is_live()
+    or (db.sites.row(deal.dig_id) is some(dig)
+      and db.approvals.row(deal.fill_id) is some(approval)
+      and approval.soils.has(dig.soil))
+}
 
 spec fn only_bookings_differ(before: State, after: State) -> Bool {
   every id: Text {

@@ -124,6 +124,8 @@ pub State is saved_state.Stored {
     )
     proved require kept_approved
 
-    checks.guard_rule("no deal outlives its approval", rules.approvals_cover_deals(before, after))
+    kept_covered =
+      checks.keeps_rule("no deal outlives its approval", rules.approvals_cover_deals(before, after))
+    proved require kept_covered
   }
 }
