@@ -84,8 +84,17 @@ pub fn own_side(tx: Tx, sites: Pair) -> Kind {
 pub fn deal(db: State, user: User, id: Str) -> (Deal, Pair) {
   found = db.deals.get(id) else fail no_such_deal()
   parties = pair(db, user, found.dig_id, found.fill_id)
-  if side_of(user.id, parties) is none and not is_consultant(user) { fail no_such_deal() }
+  if not may_see_deals(user, parties) { fail no_such_deal() }
   (found, parties)
+}
+
+pub fn open_deal_id(db: State, user: User, parties: Pair) -> Text? {
+  if not may_see_deals(user, parties) { return none }
+  db.deals.find(it => it.open_pair, (parties.dig_id, parties.fill_id))?.0
+}
+
+fn may_see_deals(user: User, parties: Pair) -> Bool {
+  side_of(user.id, parties) is not none or is_consultant(user)
 }
 
 fn no_such_deal() -> calls.CallError { calls.not_found("There's no such deal.") }

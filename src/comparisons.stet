@@ -19,6 +19,7 @@ pub data Comparison {
   room: Room,
   days: List<PairDay>,
   my_side: Kind?,
+  open_deal_id: Text?,
 }
 
 export query one(
@@ -29,10 +30,13 @@ export query one(
   dig_id: Text,
   fill_id: Text,
 ) -> Comparison {
-  (pair, today) = (access.pair(db, user, dig_id, fill_id), today_in(zone, now))
+  compare(db, user, access.pair(db, user, dig_id, fill_id), today_in(zone, now))
+}
+
+pub fn compare(db: State, user: User, pair: Pair, today: Date) -> Comparison {
   Comparison {
-    dig: sites.summary(db, user, dig_id, pair.dig),
-    fill: sites.summary(db, user, fill_id, pair.fill),
+    dig: sites.summary(db, user, pair.dig_id, pair.dig),
+    fill: sites.summary(db, user, pair.fill_id, pair.fill),
     obstacle: pair.obstacle().map(obstacle => pair.explain(obstacle)),
     room: pair.room(today),
     days: days_to_show(pair, today).map(day => PairDay {
@@ -41,6 +45,7 @@ export query one(
       fill: sites.site_day(pair.fill, day),
     }),
     my_side: access.side_of(user.id, pair),
+    open_deal_id: access.open_deal_id(db, user, pair),
   }
 }
 

@@ -9,6 +9,9 @@ import ../share/schedule { Schedule, up_to }
 // to when the offer was made. It's the schedule that gets accepted.
 pub data Offer { side: Kind, terms: Terms, schedule: Schedule }
 
+pub fn Offer.first_day(self) -> Date { @schedule.keys().min() else panic("an offer has loads") }
+pub fn Offer.last_day(self) -> Date { @schedule.keys().max() else panic("an offer has loads") }
+
 // An agreed deal can be called off by a manager, or stopped by the withdrawal of its approval. Each
 // of those has the last day whose loads still count. An open offer that loses its approval lapses.
 pub type Status = open | agreed | declined | withdrawn | lapsed | called_off(Date) | stopped(Date)

@@ -1,12 +1,86 @@
-// What the page shows of a deal.
-import server/backend { User }
+// What the page shows of deals.
+import fields
+import time { Date }
+import server/backend { Now, ServerZone, User }
+import ../share/posting { Kind }
+import ../share/schedule { Schedule, total_of }
+import ../share/soil { Soil }
+import ../share/stage { Stage }
 import ./access
+import ./comparisons { Comparison }
+import ./deal { Deal }
 import ./negotiation { Position }
+import ./pair { Pair }
+import ./sites { SiteLink }
 import ./state { State }
+import ./today { today_in }
 
-pub data DealDetail { position: Position }
+// `loads` is what counts against the sites, or if it was never agreed, what was offered. `per_day`
+// is the busiest day's.
+pub data DealSummary {
+  key id: Text,
+  dig: SiteLink,
+  fill: SiteLink,
+  soil: Soil,
+  stage: Stage,
+  loads: Int,
+  per_day: Int,
+  first_day: Date,
+  last_day: Date,
+}
 
-export query one(user: User, db: State, id: Text) -> DealDetail {
-  (deal, _) = access.deal(db, user, id)
-  DealDetail { position: Position(id, deal) }
+pub DealSummary is fields.Fields
+
+fn summary(db: State, user: User, id: Str, deal: Deal, pair: Pair, today: Date) -> DealSummary {
+  offered = deal.offer.schedule
+  DealSummary {
+    id,
+    dig: sites.link(db, user, deal.dig_id, pair.dig),
+    fill: sites.link(db, user, deal.fill_id, pair.fill),
+    soil: pair.dig.soil,
+    stage: stage_of(deal, access.side_of(user.id, pair), today),
+    loads: total_of(deal.booking() else offered),
+    per_day: offered.values().max() else panic("an offer has loads"),
+    first_day: deal.offer.first_day(),
+    last_day: deal.offer.last_day(),
+  }
+}
+
+fn stage_of(deal: Deal, my_side: Kind?, today: Date) -> Stage {
+  (first, last) = (deal.offer.first_day(), deal.offer.last_day())
+  match deal.status {
+    :open if my_side is none => :under_offer
+    :open => if my_side == deal.offer.side { :their_turn } else { :my_turn }
+    :agreed => if today < first { :agreed } else if today <= last { :under_way } else { :finished }
+    :stopped(day) => if last < day { :finished } else { :stopped }
+    :called_off(_) => :called_off
+    :declined => :declined
+    :withdrawn => :withdrawn
+    :lapsed => :lapsed
+  }
+}
+
+// `obstacle` says why an open offer can't be accepted as it is.
+pub data DealDetail {
+  summary: DealSummary,
+  position: Position,
+  booking: Schedule?,
+  obstacle: Text?,
+  may_call_off: Bool,
+  comparison: Comparison,
+  today: Date,
+}
+
+export query one(user: User, db: State, now: Now, zone: ServerZone, id: Text) -> DealDetail {
+  ((deal, pair), today) = (access.deal(db, user, id), today_in(zone, now))
+  obstacle = if deal.status is :open { pair.obstacle_to(deal.offer.schedule, today) } else { none }
+  DealDetail {
+    summary: summary(db, user, id, deal, pair, today),
+    position: Position(id, deal),
+    booking: deal.booking(),
+    obstacle: obstacle.map(it => pair.explain(it)),
+    may_call_off: access.side_of(user.id, pair) is not none and deal.has_loads_after(today),
+    comparison: comparisons.compare(db, user, pair, today),
+    today,
+  }
 }

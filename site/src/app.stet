@@ -5,6 +5,7 @@ import ./layout { Layout }
 import ./account_screen
 import ./approvals_screen
 import ./board_screen
+import ./deal_screen
 import ./matches_screen
 import ./pair_screen
 import ./people_screen

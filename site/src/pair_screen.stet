@@ -3,6 +3,8 @@ import ../../share/schedule { Schedule, total_of }
 import ../../share/words
 import ../../src/comparisons { Comparison }
 import ./day_chart { DayChart }
+import ./offer_form { OfferForm }
+import ./review { Conditions }
 import ./shell { Shell }
 import ./tags { Route, SoilTag }
 
@@ -22,14 +24,21 @@ view PairScreen(dig_id: Text, fill_id: Text) at "/matches/{dig_id}/{fill_id}" in
   </hgroup>
   if @comparison.obstacle is some(reason) { <p class="alert warning">{reason}</p> }
   <Working comparison={@comparison}/>
+  <Conditions site={@fill}/>
+  if @comparison.open_deal_id is some(id) {
+    <p class="alert"><span>"These two sites have an open offer. " <a href="/deals/{id}">"See the offer"</a></span></p>
+  }
   if @comparison.days.is_empty() {
     <p class="empty">"These sites have no dates in common from tomorrow on."</p>
+  } else if may_propose(@comparison) and @comparison.room.fullest_terms() is some(terms) {
+    <section><h2>"Make an offer"</h2><OfferForm comparison={@comparison} start={terms}/></section>
   } else {
-    <section>
-      <h2>"Day by day"</h2>
-      <DayChart comparison={@comparison} offered={Schedule()}/>
-    </section>
+    <section><h2>"Day by day"</h2><DayChart comparison={@comparison} offered={Schedule()}/></section>
   }
+}
+
+fn may_propose(comparison: Comparison) -> Bool {
+  comparison.my_side is not none and comparison.obstacle is none and comparison.open_deal_id is none
 }
 
 // The answer, and the three limits that it's the smallest of.

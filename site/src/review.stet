@@ -42,6 +42,13 @@ pub view ApprovalPanel(site: SiteSummary) {
   }
 }
 
+// What the consultant wrote, for the screens on which a deal is made.
+pub view Conditions(site: SiteSummary) {
+  if site.review is some(review) and not review.decision.note.is_blank() {
+    <p class="alert written">"Conditions at {site.posting.name}, from {review.consultant}: {review.decision.note}"</p>
+  }
+}
+
 pub view ReviewDialog(site: SiteSummary, on.close) {
   live posting = site.posting
   live reading = calls.deciding_on(@posting)

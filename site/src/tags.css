@@ -15,3 +15,4 @@
 
 .route { color: var(--tone); text-decoration: none }
 .route:hover { text-decoration: underline }
+.waiting { color: var(--fill); background: color-mix(in srgb, var(--fill) 12%, transparent) }

@@ -1,7 +1,8 @@
-// The small labels that say what a site is and what soil it has.
+// The small labels that say what a site, a soil or a deal is.
 import icons { Icon }
 import ../../share/posting { Kind }
 import ../../share/soil { Soil }
+import ../../share/stage { Stage }
 import ../../src/sites { SiteLink }
 
 pub view KindTag(kind: Kind) {
@@ -30,6 +31,8 @@ pub view Route(dig_id: Str, dig: Str, fill_id: Str, fill: Str) {
   " → "
   <a class="route fill" href="/sites/{fill_id}">{fill}</a>
 }
+
+pub view StageBadge(stage: Stage) {<span class="badge {stage.tone}">{stage.label}</span>}
 
 pub view SoilTag(soil: Soil) {
   <span class="soil"><Swatch soil={soil}/>{soil.label}</span>

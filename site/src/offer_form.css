@@ -1,0 +1,1 @@
+output { font-weight: 600 }

@@ -1,0 +1,138 @@
+import test_tabs { BrowserTab, css }
+import server/scenarios { becomes_true, wait }
+import ./account { joined }
+import ./approvals { approving }
+import ./examples { plan_for, posting_for }
+import ./main { play }
+import ./scene { accepting, approved_fill, proposing, seen_deal, seen_room, set_scene, terms_for }
+
+with scenarios, test_tabs
+
+fn stage(tab: BrowserTab) -> Text { tab.texts(css("hgroup .badge")).join(" ") }
+
+test "two managers go from a match to a deal, and each sees the other's moves" {
+  play(() => {
+    scene = set_scene()
+    ann = scene.ann.open_tab("/matches")
+    ann.click("50 loads")
+    expect ann.is_visible("That comes to 50 loads over 5 days, Mar 8 – Mar 12, 2027.")
+    ann.type("Loads a day", "8")
+    ann.type("Most loads in all", "27")
+    expect ann.is_visible("That comes to 27 loads over 4 days, Mar 8 – Mar 11, 2027.")
+    expect ann.texts(css(".offered")).join(",") == ",,,8,8,8,3,,,,"
+    ann.click("Send offer")
+    expect stage(ann) == "Waiting for them" and not ann.is_visible("Accept 27 loads")
+
+    bo = scene.bo.open_tab(ann.address())
+    expect bo.is_visible("ann offers up to 8 loads a day") and bo.is_enabled("Accept 27 loads")
+    bo.click("Counter")
+    bo.type("Loads a day", "6")
+    bo.type("From", "2027-03-10")
+    bo.click("Send offer")
+    expect becomes_true(15s, () => stage(ann) == "Needs your answer")
+
+    ann.click("Accept 18 loads")
+    expect becomes_true(15s, () => stage(bo) == "Agreed")
+    expect bo.texts(css(".stats > div"))
+      == ["Loads agreed 18", "Most in a day 6", "First day Mar 10", "Last day Mar 12"]
+    expect bo.texts(css(".tickets li")) == ["Wed, Mar 10 6", "Thu, Mar 11 6", "Fri, Mar 12 6"]
+
+    bo.click("See what else could move")
+    expect bo.texts(css(".stats dd:first-of-type")) == ["32 loads", "32", "82", "62"]
+    expect bo.texts(css(".bar.dig")).join(",") == "12,,,12,12,6,6,6,,,"
+    bo.click("Levee")
+    expect bo.texts(css(".calendar .working"))[..4].join(", ") == "8 0/10, 9 0/10, 10 6/10, 11 6/10"
+    expect bo.texts(css(".stats dd")) == ["80", "18", "62", "10"]
+  })
+}
+
+test "an offer whose room has been taken says so, and can be countered to fit" {
+  play(() => {
+    (scene, di) = (set_scene(), joined("di"))
+    id = scene.offer(terms_for(10))
+    yard = approved_fill(di, scene.admin, posting_for("Yard", plan_for(9, 9, 9, 90)), [:clay])
+    rival = accepting(di, scene.ann.send(proposing(scene.ann, scene.basin, yard, terms_for(9))))
+
+    // Bo presses first, but on a slow connection, so Di's acceptance overtakes his.
+    bo = scene.bo.open_tab("/deals/{id}")
+    bo.set_network(:late_request(2s))
+    bo.click("Accept 50 loads")
+    di.send(rival)
+    expect becomes_true(
+      20s,
+      () => bo.is_visible("Basin now has room for only 3 loads on Tue, Mar 9."),
+    )
+    bo.set_network(:ok)
+    expect becomes_true(20s, () => bo.is_disabled("Accept 50 loads"))
+    bo.click("Counter")
+    expect bo.is_visible("That comes to 43 loads over 5 days, Mar 8 – Mar 12, 2027.")
+  })
+}
+
+test "Accept is stopped once if the offer was changed while the manager looked away" {
+  play(() => {
+    scene = set_scene()
+    id = scene.offer(terms_for(2))
+    bo = scene.bo.open_tab("/deals/{id}")
+    bo.hide()
+    room = seen_room(scene.ann, scene.basin, scene.levee)
+    scene.ann.send(Server.negotiation.counter(seen_deal(scene.ann, id), room, terms_for(10)))
+    bo.show()
+    bo.click("Accept 50 loads")
+    expect bo.has_text(css("body"), "has changed since") and scene.booked(scene.levee) == 0
+    bo.click("Accept 50 loads")
+    expect scene.booked(scene.levee) == 50
+  })
+}
+
+test "a deal is agreed once, whatever the network does" {
+  play(() => {
+    scene = set_scene()
+    bo = scene.bo.open_tab("/deals/{scene.offer(terms_for(4))}")
+    bo.set_network(each(:lost_request(1), :lost_reply(1), :repeat(5s)))
+    bo.click("Accept 20 loads")
+    wait(45s)
+    expect stage(bo) == "Agreed" and scene.booked(scene.basin) == 20
+    expect not bo.has_text(css("body"), "changed since")
+  })
+}
+
+test "an offer can be withdrawn or declined, and a consultant can only look" {
+  play(() => {
+    scene = set_scene()
+    ann = scene.ann.open_tab("/deals/{scene.offer(terms_for(4))}")
+    office = scene.admin.open_tab(ann.address())
+    expect stage(office) == "Under offer" and not office.is_visible("Counter")
+    ann.click("Withdraw")
+    ann.click("Withdraw it")
+    bo = scene.bo.open_tab("/deals/{scene.offer(terms_for(4))}")
+    bo.click("Decline")
+    bo.click("Decline it")
+    expect stage(ann) == "Withdrawn" and stage(bo) == "Declined"
+  })
+}
+
+test "a deal that's called off shows which loads still count" {
+  play(() => {
+    scene = set_scene()
+    id = scene.agree(terms_for(8, last: 10))
+    wait(24h * 8)
+    ann = scene.ann.open_tab("/deals/{id}")
+    expect stage(ann) == "Under way"
+    ann.click("Call off")
+    ann.click("Call it off")
+    expect stage(ann) == "Called off" and ann.texts(css(".stats dd"))[0] == "16"
+    expect ann.texts(css(".tickets .counts")) == ["Mon, Mar 8 8", "Tue, Mar 9 8"]
+  })
+}
+
+test "withdrawing an approval stops a deal, but one that had ended stays finished" {
+  play(() => {
+    scene = set_scene()
+    ids = [scene.agree(terms_for(1, last: 8)), scene.agree(terms_for(1)), scene.offer(terms_for(1))]
+    wait(24h * 8)
+    _ = scene.admin.send(approving(scene.admin, scene.levee, []))
+    expect ids.map(id => stage(scene.ann.open_tab("/deals/{id}")))
+      == ["Finished", "Stopped", "Lapsed"]
+  })
+}
