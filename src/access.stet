@@ -16,12 +16,13 @@ pub fn is_consultant(user: User) -> Bool { user.role >= Role.consultant.rank() }
 // ## Sites
 // Everyone who is signed in may see every site.
 
-pub fn sites(db: State, _user: User) -> Map<Text, Site> { db.sites.all().to_map() }
+// Those that are listed, and whose last day is still to come.
+pub fn sites_on_board(db: State, _user: User, today: Date) -> Map<Text, Site> {
+  db.sites.all_by(it => it.listed_until).after(today).to_map()
+}
 
-pub fn sites_on_board(db: State, user: User, today: Date) -> Map<Text, Site> {
-  var found = sites(db, user)
-  found.retain((_, site) => site.is_on_board(today))
-  found
+pub fn own_sites(db: State, user: User) -> Map<Text, Site> {
+  db.sites.all_with_key(it => it.manager, user.id).to_map()
 }
 
 pub fn site(db: State, _user: User, id: Str) -> Site {
@@ -86,6 +87,21 @@ pub fn deal(db: State, user: User, id: Str) -> (Deal, Pair) {
   parties = pair(db, user, found.dig_id, found.fill_id)
   if not may_see_deals(user, parties) { fail no_such_deal() }
   (found, parties)
+}
+
+// A consultant gets every deal, and a manager gets their own.
+pub fn deals(db: State, user: User) -> Map<Text, Deal> {
+  if is_consultant(user) { return db.deals.all().to_map() }
+  own_deals(db, user)
+}
+
+pub fn own_deals(db: State, user: User) -> Map<Text, Deal> {
+  var found = Map<Text, Deal>()
+  for site_id in db.sites.all_with_key(it => it.manager, user.id).keys() {
+    for row in db.deals.all_with_key(it => it.site, site_id) { found[row.key()] = row.value() }
+  }
+
+  found
 }
 
 pub fn open_deal_id(db: State, user: User, parties: Pair) -> Text? {

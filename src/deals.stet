@@ -10,7 +10,6 @@ import ./access
 import ./comparisons { Comparison }
 import ./deal { Deal }
 import ./negotiation { Position }
-import ./pair { Pair }
 import ./sites { SiteLink }
 import ./state { State }
 import ./today { today_in }
@@ -31,7 +30,8 @@ pub data DealSummary {
 
 pub DealSummary is fields.Fields
 
-fn summary(db: State, user: User, id: Str, deal: Deal, pair: Pair, today: Date) -> DealSummary {
+pub fn summary(db: State, user: User, id: Str, deal: Deal, today: Date) -> DealSummary {
+  pair = access.pair(db, user, deal.dig_id, deal.fill_id)
   offered = deal.offer.schedule
   DealSummary {
     id,
@@ -60,6 +60,22 @@ fn stage_of(deal: Deal, my_side: Kind?, today: Date) -> Stage {
   }
 }
 
+export query list(user: User, db: State, now: Now, zone: ServerZone) -> List<DealSummary> {
+  access.deals(db, user).map((id, deal) => summary(db, user, id, deal, today_in(zone, now)))
+}
+
+export query for_site(
+  user: User,
+  db: State,
+  now: Now,
+  zone: ServerZone,
+  id: Text,
+) -> List<DealSummary> {
+  var found = access.deals(db, user)
+  found.retain((_, deal) => deal.dig_id == id or deal.fill_id == id)
+  found.map((deal_id, deal) => summary(db, user, deal_id, deal, today_in(zone, now)))
+}
+
 // `obstacle` says why an open offer can't be accepted as it is.
 pub data DealDetail {
   summary: DealSummary,
@@ -75,7 +91,7 @@ export query one(user: User, db: State, now: Now, zone: ServerZone, id: Text) ->
   ((deal, pair), today) = (access.deal(db, user, id), today_in(zone, now))
   obstacle = if deal.status is :open { pair.obstacle_to(deal.offer.schedule, today) } else { none }
   DealDetail {
-    summary: summary(db, user, id, deal, pair, today),
+    summary: summary(db, user, id, deal, today),
     position: Position(id, deal),
     booking: deal.booking(),
     obstacle: obstacle.map(it => pair.explain(it)),

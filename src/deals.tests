@@ -136,3 +136,20 @@ test "withdrawing an approval stops a deal, but one that had ended stays finishe
       == ["Finished", "Stopped", "Lapsed"]
   })
 }
+
+test "each person's list has just the deals that they may see, with their own turn first" {
+  play(() => {
+    (scene, di) = (set_scene(), joined("di"))
+    _ = scene.agree(terms_for(3, first: 11))
+    yard = approved_fill(di, scene.admin, posting_for("Yard", plan_for(2, 31, 9, 90)), [:clay])
+    _ = di.send(proposing(di, scene.basin, yard, terms_for(7, last: 4)))
+    expect scene.ann.open_tab("/deals").texts(css(".deals tbody tr")) == [
+      "Basin you Yard di Clay Mar 2 – Mar 4, 2027 Up to 7 a day 21 Needs your answer",
+      "Basin you Levee bo Clay Mar 11 – Mar 12, 2027 Up to 3 a day 6 Agreed",
+    ]
+    expect scene.admin.open_tab("/deals").texts(css(".deals .badge")) == ["Under offer", "Agreed"]
+    expect scene.admin.open_tab("/sites/{yard}").texts(css(".deals .badge")) == ["Under offer"]
+    expect scene.bo.open_tab("/sites/{scene.basin}").texts(css(".deals .badge")) == ["Agreed"]
+    expect scene.bo.open_tab("/sites/{yard}").count(css(".deals")) == 0
+  })
+}

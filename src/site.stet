@@ -1,5 +1,6 @@
 // A site as it's saved.
 import time { Date }
+import server/store
 import ../share/posting { Kind, Location, Note, Posting, SiteName }
 import ../share/soil { Soil }
 import ./diary { Diary, Limits }
@@ -24,7 +25,13 @@ pub fn Site.posting(self) -> Posting {
   Posting { name: @name, location: @location, soil: @soil, notes: @notes, plan: @diary.limits.plan }
 }
 
-// Whether it's looking for matches.
-pub fn Site.is_on_board(self, today: Date) -> Bool {
-  @is_listed and today < @diary.limits.plan.last_day
+// `listed_until` has each listed site's last day, so the board needn't read the sites that are
+// over.
+pub data SiteIndexes { manager: store.Index<Text>, listed_until: store.Index<Date> }
+
+pub SiteIndexes is store.Indexes<Text, Site> {
+  fn add_keys(edit self, _id: Text, site: Site) {
+    @manager.add(site.manager_id)
+    if site.is_listed { @listed_until.add(site.diary.limits.plan.last_day) }
+  }
 }

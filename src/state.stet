@@ -8,7 +8,7 @@ import ../share/soil { Soil }
 import ./deal { Deal, DealIndexes }
 import ./roles { Role }
 import ./rules { Author }
-import ./site { Site }
+import ./site { Site, SiteIndexes }
 
 // A form shows the message that follows each `where`.
 pub type UserName = Text
@@ -20,7 +20,7 @@ pub data Approval { soils: List<Soil>, note: Note, consultant_id: Text, at: Mome
 pub type State {
   // By user id. Show these to others, and not email addresses.
   pub names: store.Table<Text, UserName> = store.Table(),
-  pub sites: store.Table<Text, Site> = store.Table(),  // by id
+  pub sites: store.Table<Text, Site, store.InMemory, SiteIndexes> = store.Table(),  // by id
   pub approvals: store.Table<Text, Approval> = store.Table(),  // by the fill's id
   pub deals: store.Table<Text, Deal, store.InMemory, DealIndexes> = store.Table(),  // by id
 }

@@ -6,6 +6,7 @@ import ./account_screen
 import ./approvals_screen
 import ./board_screen
 import ./deal_screen
+import ./deal_table
 import ./matches_screen
 import ./pair_screen
 import ./people_screen

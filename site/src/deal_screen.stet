@@ -18,7 +18,12 @@ view DealScreen(id: Text) at "/deals/{id}" in Shell {
   <title>"{@summary.dig.name} to {@summary.fill.name}"</title>
   <hgroup>
     <h1>
-      <Route dig_id={@summary.dig.id} dig={@summary.dig.name} fill_id={@summary.fill.id} fill={@summary.fill.name}/>
+      <Route
+        dig_id={@summary.dig.id}
+        dig={@summary.dig.name}
+        fill_id={@summary.fill.id}
+        fill={@summary.fill.name}
+      />
     </h1>
     <p class="row">
       <StageBadge stage={@summary.stage}/>
@@ -27,7 +32,12 @@ view DealScreen(id: Text) at "/deals/{id}" in Shell {
     </p>
   </hgroup>
   <dl class="stats">
-    <div><dt>if @deal.booking is none { "Loads offered" } else { "Loads agreed" }</dt><dd>{@summary.loads.with_commas()}</dd></div>
+    <div>
+      <dt>
+        if @deal.booking is none { "Loads offered" } else { "Loads agreed" }
+      </dt>
+      <dd>{@summary.loads.with_commas()}</dd>
+    </div>
     <div><dt>"Most in a day"</dt><dd>"{@summary.per_day}"</dd></div>
     <div><dt>"First day"</dt><dd>{words.short_date(@summary.first_day)}</dd></div>
     <div><dt>"Last day"</dt><dd>{words.short_date(@summary.last_day)}</dd></div>
@@ -51,7 +61,9 @@ view OpenOffer(deal: DealDetail) {
   <section>
     <header>
       <h2>
-        if deal.summary.stage is :their_turn { "You offer" } else {
+        if deal.summary.stage is :their_turn {
+          "You offer"
+        } else {
           "{if @offer.side is :dig { deal.summary.dig.manager } else { deal.summary.fill.manager }} offers"
         }
         " up to {words.loads(deal.summary.per_day)} a day"
@@ -59,14 +71,22 @@ view OpenOffer(deal: DealDetail) {
       if deal.comparison.my_side is not none and not @is_countering {
         <div class="row">
           if @is_my_turn {
-            <button class="primary" disabled={deal.obstacle is not none} on.click={await Server.negotiation.accept(@decision.seen)}>
+            <button
+              class="primary"
+              disabled={deal.obstacle is not none}
+              on.click={await Server.negotiation.accept(@decision.seen)}
+            >
               "Accept {words.loads(deal.summary.loads)}"
             </button>
             <button on.click={@is_countering = true}>"Counter"</button>
-            <button class="ghost" on.click={await close("Decline this offer?", "Decline it")}>"Decline"</button>
+            <button class="ghost" on.click={await close("Decline this offer?", "Decline it")}>
+              "Decline"
+            </button>
           } else {
             <button on.click={@is_countering = true}>"Change offer"</button>
-            <button class="ghost" on.click={await close("Withdraw your offer?", "Withdraw it")}>"Withdraw"</button>
+            <button class="ghost" on.click={await close("Withdraw your offer?", "Withdraw it")}>
+              "Withdraw"
+            </button>
           }
         </div>
       }
@@ -75,7 +95,12 @@ view OpenOffer(deal: DealDetail) {
       <p class="alert warning">"This offer can't be accepted as it is. {reason}"</p>
     }
     if @is_countering {
-      <OfferForm comparison={deal.comparison} start={@offer.terms} answering={@decision.seen} on.close={@is_countering = false}/>
+      <OfferForm
+        comparison={deal.comparison}
+        start={@offer.terms}
+        answering={@decision.seen}
+        on.close={@is_countering = false}
+      />
     } else if not deal.comparison.days.is_empty() {
       <DayChart comparison={deal.comparison} offered={@offer.schedule}/>
     }
@@ -87,7 +112,12 @@ view Outcome(deal: DealDetail) {
 
   fn call_off() {
     detail = "Its loads from tomorrow on will be freed for other deals. This can't be undone."
-    if await dialog.confirm("Call off this deal?", detail: detail, accept: "Call it off", is_destructive: true) {
+    if await dialog.confirm(
+      "Call off this deal?",
+      detail: detail,
+      accept: "Call it off",
+      is_destructive: true,
+    ) {
       await Server.endings.call_off(@decision.seen)
     }
   }
@@ -96,14 +126,24 @@ view Outcome(deal: DealDetail) {
     <header>
       <h2>"Loads by day"</h2>
       <div class="row">
-        <a class="button" href="/matches/{deal.summary.dig.id}/{deal.summary.fill.id}">"See what else could move"</a>
-        if deal.may_call_off { <button class="ghost" on.click={await call_off()}>"Call off"</button> }
+        <a class="button" href="/matches/{deal.summary.dig.id}/{deal.summary.fill.id}">
+          "See what else could move"
+        </a>
+        if deal.may_call_off {
+          <button class="ghost" on.click={await call_off()}>"Call off"</button>
+        }
       </div>
     </header>
     match deal.position.status {
-      :stopped(day) if deal.summary.stage is :stopped => <p class="alert danger">"A consultant withdrew the approval for this soil on {words.day_name(day)}. No more of it may be moved."</p>
-      :lapsed => <p class="alert">"A consultant withdrew the approval for this soil before the offer was accepted."</p>
-      :called_off(day) => <p class="alert danger">"This deal was called off on {words.day_name(day)}. Its later loads no longer count."</p>
+      :stopped(day) if deal.summary.stage is :stopped => <p class="alert danger">
+        "A consultant withdrew the approval for this soil on {words.day_name(day)}. No more of it may be moved."
+      </p>
+      :lapsed => <p class="alert">
+        "A consultant withdrew the approval for this soil before the offer was accepted."
+      </p>
+      :called_off(day) => <p class="alert danger">
+        "This deal was called off on {words.day_name(day)}. Its later loads no longer count."
+      </p>
       else => {}
     }
     <ol class="tickets">

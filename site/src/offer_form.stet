@@ -11,7 +11,12 @@ import ./day_chart { DayChart }
 import ./layout { Field }
 
 // `answering` is the deal whose offer this replaces, or none for a new deal.
-pub view OfferForm(comparison: Comparison, start: Terms, answering: Seen<Position>? = none, on.close) {
+pub view OfferForm(
+  comparison: Comparison,
+  start: Terms,
+  answering: Seen<Position>? = none,
+  on.close,
+) {
   var draft = Draft<Terms>.blank().preset((edit new) => new.set(start))
   live preview = @draft.value().map(terms => comparison.room.spread(terms))
   live room = calls.deciding_on(comparison.room)
@@ -21,18 +26,33 @@ pub view OfferForm(comparison: Comparison, start: Terms, answering: Seen<Positio
       await Server.negotiation.counter(deal, @room.seen, terms)
       await on.close()
     } else {
-      id = await Server.negotiation.propose(comparison.dig.id, comparison.fill.id, @room.seen, terms)
+      id = await Server.negotiation.propose(
+        comparison.dig.id, comparison.fill.id, @room.seen, terms,
+      )
       router.push("/deals/{id}")
     }
   }
 
   <DayChart comparison={comparison} offered={@preview else Schedule()}/>
-  <form class="card" edits={edit @draft} key={comparison.dig.id} on.submit={await send(form); form.reset()}>
+  <form
+    class="card"
+    edits={edit @draft}
+    key={comparison.dig.id}
+    on.submit={
+      await send(form)
+      form.reset()
+    }
+  >
     <div class="pair">
       <Field label="Loads a day" type="number" min="1" value={edit @draft.per_day} required/>
       <Field label="From" type="date" value={edit @draft.first_day} required/>
       <Field label="Until" type="date" value={edit @draft.last_day} required/>
-      <Field label="Most loads in all" inputmode="numeric" placeholder="No limit" value={edit @draft.at_most}/>
+      <Field
+        label="Most loads in all"
+        inputmode="numeric"
+        placeholder="No limit"
+        value={edit @draft.at_most}
+      />
     </div>
     <output>{describe(@preview)}</output>
     <footer>

@@ -26,14 +26,18 @@ view PairScreen(dig_id: Text, fill_id: Text) at "/matches/{dig_id}/{fill_id}" in
   <Working comparison={@comparison}/>
   <Conditions site={@fill}/>
   if @comparison.open_deal_id is some(id) {
-    <p class="alert"><span>"These two sites have an open offer. " <a href="/deals/{id}">"See the offer"</a></span></p>
+    <p class="alert">
+      <span>"These two sites have an open offer. " <a href="/deals/{id}">"See the offer"</a></span>
+    </p>
   }
   if @comparison.days.is_empty() {
     <p class="empty">"These sites have no dates in common from tomorrow on."</p>
   } else if may_propose(@comparison) and @comparison.room.fullest_terms() is some(terms) {
     <section><h2>"Make an offer"</h2><OfferForm comparison={@comparison} start={terms}/></section>
   } else {
-    <section><h2>"Day by day"</h2><DayChart comparison={@comparison} offered={Schedule()}/></section>
+    <section>
+      <h2>"Day by day"</h2><DayChart comparison={@comparison} offered={Schedule()}/>
+    </section>
   }
 }
 

@@ -45,7 +45,9 @@ pub view ApprovalPanel(site: SiteSummary) {
 // What the consultant wrote, for the screens on which a deal is made.
 pub view Conditions(site: SiteSummary) {
   if site.review is some(review) and not review.decision.note.is_blank() {
-    <p class="alert written">"Conditions at {site.posting.name}, from {review.consultant}: {review.decision.note}"</p>
+    <p class="alert written">
+      "Conditions at {site.posting.name}, from {review.consultant}: {review.decision.note}"
+    </p>
   }
 }
 

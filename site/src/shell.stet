@@ -23,6 +23,7 @@ pub view Shell(children: view()) in Layout {
         <a href="/matches" aria-current={current("matches")}>
           <Icon name={icons.arrow_left_right}/>"Matches"
         </a>
+        <a href="/deals" aria-current={current("deals")}><Icon name={icons.handshake}/>"Deals"</a>
         if @me.is_consultant {
           <a href="/approvals" aria-current={current("approvals")}>
             <Icon name={icons.stamp}/>"Approvals"

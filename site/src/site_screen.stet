@@ -3,10 +3,12 @@ import time { Date }
 import widgets/dialog
 import ../../share/posting { Kind }
 import ../../share/words
+import ../../src/deals
 import ../../src/matches
 import ../../src/sites { SiteDetail, SiteSummary }
 import ./calendar { Calendar }
 import ./day_dialog { DayDialog }
+import ./deal_table { DealTable }
 import ./match_list { MatchList }
 import ./review { ApprovalPanel }
 import ./shell { Shell }
@@ -15,6 +17,7 @@ import ./tags { KindTag, SoilTag }
 view SiteScreen(id: Text) at "/sites/{id}" in Shell {
   live detail = await Server.sites.one(id)
   live matches = await Server.matches.for_site(id)
+  live deals = await Server.deals.for_site(id)
   live site = @detail.site
   live plan = @site.posting.plan
   var picked: Date? = none
@@ -48,6 +51,9 @@ view SiteScreen(id: Text) at "/sites/{id}" in Shell {
   <Figures site={@site}/>
   <Warnings detail={@detail}/>
   if @site.kind is :fill { <ApprovalPanel site={@site}/> }
+  if not @deals.is_empty() {
+    <section><h2>"Deals"</h2><DealTable deals={@deals}/></section>
+  }
   if @site.left > 0 and @site.is_listed and @detail.today < @plan.last_day {
     <section>
       <h2>"Matches"</h2>

@@ -32,7 +32,7 @@ pub view Route(dig_id: Str, dig: Str, fill_id: Str, fill: Str) {
   <a class="route fill" href="/sites/{fill_id}">{fill}</a>
 }
 
-pub view StageBadge(stage: Stage) {<span class="badge {stage.tone}">{stage.label}</span>}
+pub view StageBadge(stage: Stage) { <span class="badge {stage.tone}">{stage.label}</span> }
 
 pub view SoilTag(soil: Soil) {
   <span class="soil"><Swatch soil={soil}/>{soil.label}</span>
