@@ -3,12 +3,14 @@
 import calls
 import time { Date }
 import server/backend { Tx, User }
+import server/private_rows
 import ../share/posting { Kind }
 import ./deal { Deal }
 import ./pair { Pair }
 import ./roles { Role }
 import ./site { Site }
 import ./state { Approval, State }
+import ./thread { Entry }
 
 // An admin is a consultant too.
 pub fn is_consultant(user: User) -> Bool { user.role >= Role.consultant.rank() }
@@ -107,6 +109,20 @@ pub fn own_deals(db: State, user: User) -> Map<Text, Deal> {
 pub fn open_deal_id(db: State, user: User, parties: Pair) -> Text? {
   if not may_see_deals(user, parties) { return none }
   db.deals.find(it => it.open_pair, (parties.dig_id, parties.fill_id))?.0
+}
+
+// This is the only function that can look inside a thread, as main.stet claims.
+pub fn thread_of(db: State, user: User, deal_id: Str) -> List<Entry> {
+  claim if succeeds and not result.is_empty() {
+    db.deals.row(deal_id) is some(saved)
+      and (db.sites.row(saved.dig_id)?.manager_id == user.id
+        or db.sites.row(saved.fill_id)?.manager_id == user.id)
+  }
+
+  (_, parties) = deal(db, user, deal_id)
+  if side_of(user.id, parties) is none { return [] }
+  reader = private_rows.read_as(deal_id)
+  db.threads.all().under(deal_id).values().filter_map(stored => copy stored.read(reader))
 }
 
 fn may_see_deals(user: User, parties: Pair) -> Bool {

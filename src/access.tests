@@ -63,6 +63,21 @@ test "another manager can't tell that an offer has been made" with scenarios {
   })
 }
 
+test "not even an admin can tell what two managers have written" with scenarios {
+  set_time_limit(5m)
+  two_worlds.run(play, worlds => {
+    (scene, (di, _)) = (set_scene(), invited("di"))
+    id = scene.offer(terms_for(5))
+    _ = worlds.secretly_either(
+      owner: scene.bo,
+      outsiders: [di, copy scene.admin],
+      () => scene.ann.post_call(Server.thread.write(id, "It's $40 a load.")),
+      () => scene.ann.post_call(Server.thread.write(id, "It's $55 a load.")),
+    )
+    for outsider in [di, copy scene.admin] { meddle(outsider, id) }
+  })
+}
+
 // Tries the calls whose arguments two_worlds can't make up.
 fn meddle(outsider: TestClient, id: Str) {
   offer = Offer { side: :dig, terms: terms_for(5), schedule: in_march([(8, 5)]) }
@@ -71,7 +86,7 @@ fn meddle(outsider: TestClient, id: Str) {
   _ = outsider.post_call(Server.negotiation.counter(seen, room, offer.terms))
   _ = outsider.post_call(Server.negotiation.accept(seen))
   _ = outsider.post_call(Server.negotiation.close(seen))
-  _ = outsider.post_call(Server.endings.call_off(seen))
+  _ = outsider.post_call(Server.endings.call_off(seen, "No reason"))
 }
 
 // List what a lower role may use after `except`, so that a route that's added later is refused too.

@@ -9,6 +9,7 @@ import ../share/schedule { Schedule, up_to }
 // to when the offer was made. It's the schedule that gets accepted.
 pub data Offer { side: Kind, terms: Terms, schedule: Schedule }
 
+pub fn Offer.per_day(self) -> Int { @schedule.values().max() else panic("an offer has loads") }
 pub fn Offer.first_day(self) -> Date { @schedule.keys().min() else panic("an offer has loads") }
 pub fn Offer.last_day(self) -> Date { @schedule.keys().max() else panic("an offer has loads") }
 

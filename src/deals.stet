@@ -32,15 +32,14 @@ pub DealSummary is fields.Fields
 
 pub fn summary(db: State, user: User, id: Str, deal: Deal, today: Date) -> DealSummary {
   pair = access.pair(db, user, deal.dig_id, deal.fill_id)
-  offered = deal.offer.schedule
   DealSummary {
     id,
     dig: sites.link(db, user, deal.dig_id, pair.dig),
     fill: sites.link(db, user, deal.fill_id, pair.fill),
     soil: pair.dig.soil,
     stage: stage_of(deal, access.side_of(user.id, pair), today),
-    loads: total_of(deal.booking() else offered),
-    per_day: offered.values().max() else panic("an offer has loads"),
+    loads: total_of(deal.booking() else deal.offer.schedule),
+    per_day: deal.offer.per_day(),
     first_day: deal.offer.first_day(),
     last_day: deal.offer.last_day(),
   }

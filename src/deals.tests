@@ -120,7 +120,9 @@ test "a deal that's called off shows which loads still count" {
     ann = scene.ann.open_tab("/deals/{id}")
     expect stage(ann) == "Under way"
     ann.click("Call off")
+    ann.type("Your reason, for the other manager", "The gate is flooded.")
     ann.click("Call it off")
+    expect ann.texts(css(".bubble")) == ["The gate is flooded."]
     expect stage(ann) == "Called off" and ann.texts(css(".stats dd"))[0] == "16"
     expect ann.texts(css(".tickets .counts")) == ["Mon, Mar 8 8", "Tue, Mar 9 8"]
   })

@@ -7,6 +7,7 @@ import ./deal { Deal }
 import ./negotiation { Position }
 import ./site { Site }
 import ./state { State }
+import ./thread { Message }
 import ./today { today_in }
 
 export mutation call_off(
@@ -16,6 +17,7 @@ export mutation call_off(
   now: Now,
   zone: ServerZone,
   seen: Seen<Position>,
+  reason: Message,
 ) {
   (deal, _, _) = negotiation.deal_as_seen(db, user, tx, seen)
   today = today_in(zone, now)
@@ -24,11 +26,12 @@ export mutation call_off(
   }
 
   save_ended(edit db, seen.value.id, Deal { ..deal, status: :called_off(today) })
+  thread.record(edit db, tx, seen.value.id, :called_off(reason))
 }
 
 // Ends each of a fill's deals whose soil it may no longer take.
 pub fn stop_unapproved(edit db: State, fill_id: Str, today: Date) {
-  claim identical(db.approvals, old db.approvals) and identical(db.names, old db.names)
+  claim identical(db, State { ..old db, sites: db.sites, deals: db.deals })
   claim only_bookings_differ(old db, db)
   claim changed_bookings_are_deals(old db, db)
   claim changed_deals_are_stopped(old db, db, today)
@@ -41,7 +44,7 @@ pub fn stop_unapproved(edit db: State, fill_id: Str, today: Date) {
   ids = db.deals.all_with_key(it => it.site, fill_id).keys()
   for done, id in ids {
     invariant every at in 0..done { is_in_order(db, ids[at]) }
-    invariant identical(db.approvals, old db.approvals) and identical(db.names, old db.names)
+    invariant identical(db, State { ..old db, sites: db.sites, deals: db.deals })
     invariant only_bookings_differ(old db, db)
     invariant changed_bookings_are_deals(old db, db)
     invariant changed_deals_are_stopped(old db, db, today)

@@ -4,11 +4,13 @@ import time { Date }
 import server/backend { Now, ServerZone, Tx, User }
 import ../share/posting { Kind }
 import ../share/room { Room, Terms }
+import ../share/schedule { total_of }
 import ./access
 import ./deal { Deal, Offer, Status }
 import ./pair { Pair }
 import ./site { Site }
 import ./state { State }
+import ./thread { Event }
 import ./today { today_in }
 
 // A deal as a manager saw it when they answered. If any of it has changed, they're asked again.
@@ -39,6 +41,7 @@ export mutation propose(
   offer = make_offer(pair, side, seen_room, terms, today_in(zone, now))
   id = tx.new_id()
   db.deals.insert(id, Deal { dig_id, fill_id, offer })
+  thread.record(edit db, tx, id, offered(offer))
   id
 }
 
@@ -56,6 +59,7 @@ export mutation counter(
   (deal, pair, side) = open_deal(db, user, tx, seen)
   offer = make_offer(pair, side, seen_room, terms, today_in(zone, now))
   db.deals.put(seen.value.id, Deal { ..deal, offer })
+  thread.record(edit db, tx, seen.value.id, offered(offer))
 }
 
 // Changes are made one at a time, so of two deals that are accepted together, the second is tested
@@ -85,6 +89,7 @@ export mutation accept(
   })
 
   db.deals.put(id, Deal { ..deal, status: :agreed })
+  thread.record(edit db, tx, id, :accepted)
 }
 
 // Declines the other manager's offer, or withdraws one's own.
@@ -92,6 +97,12 @@ export mutation close(user: User, edit db: State, edit tx: Tx, seen: Seen<Positi
   (deal, _, side) = open_deal(db, user, tx, seen)
   status: Status = if side == deal.offer.side { :withdrawn } else { :declined }
   db.deals.put(seen.value.id, Deal { ..deal, status })
+  thread.record(
+    edit db,
+    tx,
+    seen.value.id,
+    if status is :withdrawn { :withdrew } else { :declined },
+  )
 }
 
 // Returns the deal, its sites and the user's side, if the deal is still as they saw it.
@@ -126,3 +137,5 @@ fn make_offer(pair: Pair, side: Kind, seen_room: Seen<Room>, terms: Terms, today
 
   Offer { side, terms, schedule }
 }
+
+fn offered(offer: Offer) -> Event { :offered(offer.per_day(), total_of(offer.schedule)) }

@@ -82,6 +82,16 @@ pub fn deals_are_made_by_both(before: State, after: State, author: Author) -> Bo
   })
 }
 
+pub fn threads_only_grow(before: State, after: State, author: Author) -> Bool {
+  after.threads.all_changes(before.threads, (key, old_entry, new_entry) => {
+    deal = after.deals.get(key.0) else return false
+    old_entry is none
+      and new_entry?.owner == key.0
+      and (after.sites.get(deal.dig_id)?.manager_id == author.id
+        or after.sites.get(deal.fill_id)?.manager_id == author.id)
+  })
+}
+
 // ## How rows agree with one another
 // Each rule here could be broken from either of two tables, so it takes two tests.
 

@@ -73,5 +73,5 @@ pub fn Scene.booked(self, site_id: Str) -> Int {
 }
 
 pub fn calling_off(manager: TestClient, id: Str) -> ExportCall<()> {
-  Server.endings.call_off(seen_deal(manager, id))
+  Server.endings.call_off(seen_deal(manager, id), "The gate is flooded.")
 }

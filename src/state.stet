@@ -1,6 +1,7 @@
 // What the server saves, and the rules that it follows. Rows are held in memory, and each change is
 // synced to a log on disk before the reply is sent.
 import server/members
+import server/private_rows { Private }
 import server/saved_state
 import server/store
 import ../share/posting { Note }
@@ -9,6 +10,7 @@ import ./deal { Deal, DealIndexes }
 import ./roles { Role }
 import ./rules { Author }
 import ./site { Site, SiteIndexes }
+import ./thread { Entry }
 
 // A form shows the message that follows each `where`.
 pub type UserName = Text
@@ -23,6 +25,9 @@ pub type State {
   pub sites: store.Table<Text, Site, store.InMemory, SiteIndexes> = store.Table(),  // by id
   pub approvals: store.Table<Text, Approval> = store.Table(),  // by the fill's id
   pub deals: store.Table<Text, Deal, store.InMemory, DealIndexes> = store.Table(),  // by id
+
+  // By the deal's id and a count from 0. The deal is each row's owner.
+  pub threads: store.Table<(Text, Int), Private<Entry>> = store.Table(),
 }
 
 pub State is store.Tables
@@ -65,7 +70,7 @@ pub State is saved_state.Stored {
   // saved. state.tests breaks each of them on purpose.
   fn rules(before: State, after: State, edit tx: saved_state.Tx) {
     // A new table won't compile until it's listed here, which is a reminder to give it a rule.
-    State { names: _, sites: _, approvals: _, deals: _ } = after
+    State { names: _, sites: _, approvals: _, deals: _, threads: _ } = after
     author = Author { id: tx.user_id, rank: tx.role }
 
     tx.guard_rule(
@@ -102,6 +107,12 @@ pub State is saved_state.Stored {
       rules.deals_are_made_by_both(before, after, author),
     )
     proved require kept_consent
+
+    kept_threads = tx.keeps_rule(
+      "only a deal's managers add to its thread, and nobody edits it",
+      rules.threads_only_grow(before, after, author),
+    )
+    proved require kept_threads
   }
 
   // These run after every change too, and a new release tests them on all the rows.

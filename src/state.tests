@@ -13,6 +13,7 @@ fn sample_state() -> State {
   sample.sites.insert("levee", Site("bo", :fill, levee()))
   sample.approvals.insert("levee", approval_of([:clay]))
   sample.deals.insert("offer", Deal { dig_id: "basin", fill_id: "levee", offer: anns_offer(5) })
+  sample.threads.insert(("offer", 0), entry_for("offer"))
   sample
 }
 
@@ -128,4 +129,17 @@ test "a deal needs its soil to be approved for as long as it's live" {
     db.sites.put("pond", Site("ann", :dig, Posting { ..basin(), soil: :silt }))
     db.deals.put("silt", Deal { dig_id: "pond", fill_id: "levee", offer: anns_offer(5) })
   }) == "only approved soil is offered or agreed"
+}
+
+test "only a deal's managers add to its thread, and nobody edits it" {
+  rule = "only a deal's managers add to its thread, and nobody edits it"
+  expect broken_by(each("ann", "bo"), db => db.threads.put(("offer", 1), entry_for("offer")))
+    is none
+  expect broken_by(each("cy", "di"), db => db.threads.put(("offer", 1), entry_for("offer"))) == rule
+  expect broken_by("ann", db => db.threads.put(("offer", 1), entry_for("another"))) == rule
+  expect broken_by("ann", db => db.threads.remove(("offer", 0))) == rule
+}
+
+fn entry_for(deal_id: Str) -> Private<Entry> {
+  Private(deal_id, Entry { author_id: "ann", at: Moment.epoch(), event: :wrote("Hello") })
 }

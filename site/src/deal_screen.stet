@@ -4,15 +4,18 @@ import widgets/dialog
 import ../../share/words
 import ../../src/deals { DealDetail }
 import ../../src/endings
-import ../../src/negotiation
+import ../../src/negotiation { Position }
+import ../../src/thread
 import ./day_chart { DayChart }
 import ./offer_form { OfferForm }
 import ./review { Conditions }
 import ./shell { Shell }
 import ./tags { Route, SoilTag, StageBadge }
+import ./thread_view { Thread }
 
 view DealScreen(id: Text) at "/deals/{id}" in Shell {
   live deal = await Server.deals.one(id)
+  live entries = await Server.thread.entries(id)
   live summary = @deal.summary
 
   <title>"{@summary.dig.name} to {@summary.fill.name}"</title>
@@ -44,6 +47,7 @@ view DealScreen(id: Text) at "/deals/{id}" in Shell {
   </dl>
   <Conditions site={@deal.comparison.fill}/>
   if @deal.position.status is :open { <OpenOffer deal={@deal}/> } else { <Outcome deal={@deal}/> }
+  if @deal.comparison.my_side is not none { <Thread deal_id={id} entries={@entries}/> }
 }
 
 view OpenOffer(deal: DealDetail) {
@@ -109,18 +113,7 @@ view OpenOffer(deal: DealDetail) {
 
 view Outcome(deal: DealDetail) {
   live decision = calls.deciding_on(deal.position)
-
-  fn call_off() {
-    detail = "Its loads from tomorrow on will be freed for other deals. This can't be undone."
-    if await dialog.confirm(
-      "Call off this deal?",
-      detail: detail,
-      accept: "Call it off",
-      is_destructive: true,
-    ) {
-      await Server.endings.call_off(@decision.seen)
-    }
-  }
+  var is_calling_off = false
 
   <section>
     <header>
@@ -130,7 +123,7 @@ view Outcome(deal: DealDetail) {
           "See what else could move"
         </a>
         if deal.may_call_off {
-          <button class="ghost" on.click={await call_off()}>"Call off"</button>
+          <button class="ghost" on.click={@is_calling_off = true}>"Call off"</button>
         }
       </div>
     </header>
@@ -156,4 +149,31 @@ view Outcome(deal: DealDetail) {
       }
     </ol>
   </section>
+  if @is_calling_off {
+    <CallOffDialog seen={@decision.seen} on.close={@is_calling_off = false}/>
+  }
+}
+
+view CallOffDialog(seen: calls.Seen<Position>, on.close) {
+  <dialog.AlertDialog aria-label="Call off this deal?" on.close={on.close()}>
+    <form
+      on.submit={
+        await Server.endings.call_off(seen, form)
+        on.close()
+      }
+    >
+      <h2>"Call off this deal?"</h2>
+      <p>"Its loads from tomorrow on will be freed for other deals. This can't be undone."</p>
+      <div>
+        <label>
+          "Your reason, for the other manager"
+          <textarea name="reason" required autofocus></textarea>
+        </label>
+      </div>
+      <footer>
+        <button class="danger">"Call it off"</button>
+        <button type="button" on.click={on.close()}>"Keep the deal"</button>
+      </footer>
+    </form>
+  </dialog.AlertDialog>
 }

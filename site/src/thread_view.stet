@@ -1,0 +1,61 @@
+// A deal's history and messages.
+import avatar { Avatar }
+import widgets/relative_time { RelativeTime }
+import ../../share/words
+import ../../src/thread { Event, ShownEntry }
+
+pub view Thread(deal_id: Text, entries: List<ShownEntry>) {
+  <section class="thread">
+    <hgroup>
+      <h2>"Between the two of you"</h2>
+      <p>"Other managers and consultants aren't shown this."</p>
+    </hgroup>
+    <ol>
+      for number, entry in entries key number {
+        <li>
+          <Avatar name={entry.author}/>
+          <div>
+            <p>
+              <b>
+                if entry.is_mine { "You" } else { {entry.author} }
+              </b>
+              " {action_of(entry.event)} "
+              <RelativeTime at={entry.at} is_past={true} class="muted"/>
+            </p>
+            if entry.event is :wrote(text) | :called_off(text) {
+              <p class="written bubble">{text}</p>
+            }
+          </div>
+        </li>
+      }
+    </ol>
+    <form
+      key={deal_id}
+      on.submit={
+        await Server.thread.write(deal_id, form)
+        form.reset()
+      }
+    >
+      <div>
+        <textarea
+          name="text"
+          aria-label="Message"
+          placeholder="Haulage, prices, who to call at the gate…"
+          required
+        ></textarea>
+      </div>
+      <footer><button>"Send message"</button></footer>
+    </form>
+  </section>
+}
+
+fn action_of(event: Event) -> Text {
+  match event {
+    :offered(per_day, loads) => "offered {words.loads(loads)}, at up to {per_day} a day."
+    :accepted => "accepted the offer."
+    :declined => "declined the offer."
+    :withdrew => "withdrew the offer."
+    :called_off(_) => "called off the deal."
+    :wrote(_) => "wrote:"
+  }
+}
