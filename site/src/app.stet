@@ -13,6 +13,7 @@ import ./people_screen
 import ./posting_screens
 import ./reset_screens
 import ./site_screen
+import ./trucks_screen
 import ./sign_in { SignInForm }
 
 // The page's settings, which an ordinary app leaves as they are.

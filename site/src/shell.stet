@@ -24,6 +24,9 @@ pub view Shell(children: view()) in Layout {
           <Icon name={icons.arrow_left_right}/>"Matches"
         </a>
         <a href="/deals" aria-current={current("deals")}><Icon name={icons.handshake}/>"Deals"</a>
+        <a href="/trucks" aria-current={current("trucks")}>
+          <Icon name={icons.calendar_days}/>"Trucks"
+        </a>
         if @me.is_consultant {
           <a href="/approvals" aria-current={current("approvals")}>
             <Icon name={icons.stamp}/>"Approvals"

@@ -1,0 +1,38 @@
+// The agreed loads, day by day.
+import time { Date }
+import server/backend { Now, ServerZone, User }
+import ../share/soil { Soil }
+import ./access
+import ./sites { SiteLink }
+import ./state { State }
+import ./today { today_in }
+
+// One deal's loads on one day.
+pub data Haul { day: Date, deal_id: Text, dig: SiteLink, fill: SiteLink, soil: Soil, loads: Int }
+
+pub data Week { today: Date, monday: Date, hauls: List<Haul> }
+
+// The week that has `day` in it, or else this one.
+export query week(user: User, db: State, now: Now, zone: ServerZone, day: Date?) -> Week {
+  today = today_in(zone, now)
+  monday = (day else today).monday()
+  Week { today, monday, hauls: seven_days(db, user, monday) }
+}
+
+// In date order.
+pub fn seven_days(db: State, user: User, first: Date) -> List<Haul> {
+  var found = List<Haul>()
+  for deal_id, deal in access.deals(db, user) {
+    booking = deal.booking() else continue
+    days = booking.keys().filter(day => 0 <= time.days_between(first, day) < 7)
+    if days.is_empty() { continue }
+    pair = access.pair(db, user, deal.dig_id, deal.fill_id)
+    dig = sites.link(db, user, pair.dig_id, pair.dig)
+    fill = sites.link(db, user, pair.fill_id, pair.fill)
+    for day in days {
+      found.push(Haul { day, deal_id, dig, fill, soil: pair.dig.soil, loads: booking[day] })
+    }
+  }
+
+  found.sorted_by(haul => haul.day)
+}
