@@ -27,6 +27,9 @@ test "each route keeps users apart" with scenarios {
     :shared("/_calls/sites/board"),
     :shared("/_calls/sites/one"),
 
+    // This has totals from the board. The tests below check that it gives away no offers.
+    :shared_reply("/_calls/overview/all"),
+
     // One of an offer's two sites is always someone else's.
     :shared_input("POST /_calls/negotiation/propose", "dig_id"),
     :shared_input("POST /_calls/negotiation/propose", "fill_id"),

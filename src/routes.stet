@@ -9,6 +9,7 @@ import ./deals
 import ./endings
 import ./matches
 import ./negotiation
+import ./overview
 import ./people
 import ./reset
 import ./sites
@@ -32,6 +33,7 @@ pub fn add(edit router: backend.Router) {
   endings.add_routes(edit router)
   matches.add_routes(edit router)
   negotiation.add_routes(edit router)
+  overview.add_routes(edit router)
   people.add_routes(edit router)
   reset.add_routes(edit router)
   sites.add_routes(edit router)

@@ -38,10 +38,10 @@ test "a site whose last day has come can't be posted" {
 test "the board shows everyone's sites, with the earliest first" with test_tabs {
   play(() => {
     (ann, bo) = (joined("ann"), joined("bo"))
-    expect ann.open_tab("/").is_visible("No sites are on the board yet.")
+    expect ann.open_tab("/board").is_visible("No sites are on the board yet.")
     _ = bo.send(Server.sites.post(:fill, levee()))
     _ = ann.send(Server.sites.post(:dig, basin()))
-    expect ann.open_tab("/").texts(css("tbody tr")) == [
+    expect ann.open_tab("/board").texts(css("tbody tr")) == [
       "Basin Basin Lane · ann Dirt available Clay Mar 2 – Mar 12, 2027 Mon–Fri 12 100",
       "Levee Levee Lane · bo Dirt wanted Clay Mar 8 – Mar 19, 2027 Mon–Fri 10 80",
     ]

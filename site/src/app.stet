@@ -7,6 +7,7 @@ import ./approvals_screen
 import ./board_screen
 import ./deal_screen
 import ./deal_table
+import ./home_screen
 import ./matches_screen
 import ./pair_screen
 import ./people_screen

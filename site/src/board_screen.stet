@@ -56,7 +56,7 @@ fn columns() -> List<data_table.Column> {
   ]
 }
 
-view BoardScreen() at "/" in Shell {
+view BoardScreen() at "/board" in Shell {
   live board = await Server.sites.board()
   live table = data_table.table(
     @board.map(site => Row(site)),

@@ -1,0 +1,68 @@
+import test_tabs { css }
+import server/scenarios { becomes_true, wait }
+import ./account { joined }
+import ./approvals { approving }
+import ./examples { plan_for, posting_for }
+import ./main { play }
+import ./scene { approved_fill, proposing, set_scene, terms_for }
+
+with scenarios, test_tabs
+
+test "a newcomer is shown how it works" {
+  play(() => { expect joined("ann").open_tab("/").is_visible("Post a site") })
+}
+
+test "a manager sees what's waiting for them, their loads and how far along each site is" {
+  play(() => {
+    (scene, di) = (set_scene(), joined("di"))
+    _ = scene.agree(terms_for(8, last: 10))
+    _ = scene.offer(terms_for(1, first: 11))
+    _ = scene.ann.send(
+      Server.sites.post(:fill, posting_for("Park", plan_for(15, 31, 5, 30), soil: :topsoil))
+    )
+    yard = approved_fill(di, scene.admin, posting_for("Yard", plan_for(2, 31, 9, 90)), [:clay])
+    wait(24h * 8)
+    tab = scene.ann.open_tab("/")
+    expect tab.count(css("nav .badge")) == 0
+    _ = di.send(proposing(di, scene.basin, yard, terms_for(2)))
+    expect becomes_true(15s, () => tab.texts(css("nav .badge")) == ["1"])
+
+    expect tab.texts(css(".stats > div"))
+      == ["Offers to answer 1", "Loads today 8", "Loads in these 7 days 16"]
+    expect tab.texts(css(".deals .badge")) == ["Needs your answer"]
+    expect tab.texts(css("article")) == [
+      "Dirt available Clay Basin Mar 2 – Mar 12, 2027 24 of 100 loads agreed 2 matches",
+      "Dirt wanted Topsoil Park Mar 15 – Mar 31, 2027 0 of 30 loads agreed Awaiting review",
+    ]
+    expect tab.texts(css(".balance .class"))[..3]
+      == ["0 Topsoil 30", "76 Clay 146", "0 Sand and gravel 0"]
+    tab.click("Board")
+    expect tab.texts(css("tbody td:last-child")).sorted() == ["30", "56", "76", "90"]
+  })
+}
+
+test "a deal that a consultant stops is shown to its managers until its last day has passed" {
+  play(() => {
+    scene = set_scene()
+    _ = scene.agree(terms_for(8, last: 8))
+    _ = scene.admin.send(approving(scene.admin, scene.levee, []))
+    wait(24h * 7)
+    expect scene.ann.open_tab("/").texts(css(".deals .badge")) == ["Stopped"]
+    wait(24h)
+    expect scene.ann.open_tab("/").count(css(".deals")) == 0
+  })
+}
+
+test "a consultant reviews a new fill from their first screen" {
+  play(() => {
+    scene = set_scene()
+    _ = scene.bo.send(Server.sites.post(:fill, posting_for("Park", plan_for(15, 31, 5, 30))))
+    office = scene.admin.open_tab("/")
+    expect office.texts(css("nav .badge")) == ["1"]
+    expect office.texts(css(".to-review li"))
+      == ["Park Park Lane · 30 loads from Mar 15 Clay Review"]
+    office.click("Review Park")
+    office.click("Save review")
+    expect office.is_visible("Every fill on the board has been reviewed.")
+  })
+}
