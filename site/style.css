@@ -38,3 +38,4 @@ h1, h2, h3 { overflow-wrap: anywhere }
 
 .meter { display: block; height: 0.45rem; border-radius: 1rem; overflow: hidden; background: color-mix(in srgb, var(--tone) 16%, transparent) }
 .meter > span { display: block; height: 100%; border-radius: inherit; background: var(--tone) }
+hgroup .row { column-gap: 1rem }

@@ -5,7 +5,7 @@ import server/two_worlds
 import ../share/room { Room, Terms }
 import ./account { joined, signed_in }
 import ./deal { Offer }
-import ./examples { basin, in_march, levee, march }
+import ./examples { in_march, march, plan_for, posting_for }
 import ./main { play }
 import ./people { invited }
 import ./scene {
@@ -106,7 +106,7 @@ fn set_up_users(name: Str) -> Customer {
   ((clerk, _), (leaver, leaver_id)) =
     (invited("clerk-{name}", :consultant), invited("left-{name}", :consultant))
   partner = joined("partner-{name}")
-  set_up_deals(user, partner, admin)
+  set_up_deals(name, user, partner, admin)
   Customer {
     people: [user, partner],
     staff: [copy admin, copy clerk],  // They may see every user's data.
@@ -117,10 +117,11 @@ fn set_up_users(name: Str) -> Customer {
 }
 
 // Sends each call whose arguments the test couldn't guess, and leaves one offer open.
-fn set_up_deals(user: TestClient, partner: TestClient, admin: TestClient) {
-  dig = user.send(Server.sites.post(:dig, basin()))
+fn set_up_deals(name: Str, user: TestClient, partner: TestClient, admin: TestClient) {
+  dig = user.send(Server.sites.post(:dig, posting_for("{name} basin", plan_for(2, 12, 12, 100))))
   _ = user.send(Server.sites.set_day_limit(dig, march(3), Edit.of(12, 6)))
-  fill = approved_fill(partner, admin, levee(), [:clay])
+  fill =
+    approved_fill(partner, admin, posting_for("{name} levee", plan_for(2, 19, 10, 80)), [:clay])
 
   agreed = user.send(proposing(user, dig, fill, terms_for(2)))
   partner.send(
@@ -131,6 +132,7 @@ fn set_up_deals(user: TestClient, partner: TestClient, admin: TestClient) {
   )
   user.send(accepting(user, agreed))
   user.send(calling_off(user, agreed))
+  partner.send(accepting(partner, user.send(proposing(user, dig, fill, terms_for(1)))))
 
   withdrawn = user.send(proposing(user, dig, fill, Terms { ..terms_for(2), at_most: 3 }))
   user.send(Server.negotiation.close(seen_deal(user, withdrawn)))

@@ -40,6 +40,7 @@ test "a consultant reviews a fill, and its manager sees the result" with test_ta
     expect office.has_text(css(".alert"), "Withdrawing crushed rock closes any open offers")
     office.click("Cancel")
 
+    expect bo.open_tab("/board").is_visible("Approved, and 1 more")
     site.reload()
     expect site.texts(css(".approved .soil")) == ["Clay", "Crushed rock"]
     expect site.is_visible("Keep it off the bank.")

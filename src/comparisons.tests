@@ -14,7 +14,7 @@ test "the working shows each site's room by day, and which limit decides" with t
     _ = scene.ann.send(Server.sites.set_day_limit(scene.basin, march(9), Edit.of(12, 4)))
     _ = scene.bo.send(Server.sites.set_day_limit(scene.levee, march(11), Edit.of(10, 0)))
     tab = scene.ann.open_tab("/sites/{scene.basin}")
-    tab.click("Levee")
+    tab.click("34 loads")
     expect tab.texts(css(".stats > div")) == [
       "Could exchange 34 loads",
       "Room on 4 shared days 34 This is the limit",
@@ -35,8 +35,9 @@ test "any two sites can be compared, and soil that isn't approved comes to nothi
       :topsoil,
     ])
     tab = scene.admin.open_tab("/matches")
-    tab.type("Dirt available", "Basin")
-    tab.type("Dirt wanted", "Park")
+    tab.type("Dirt available", "bas")
+    tab.press("enter")
+    tab.type("Dirt wanted", "Park (di)")
     tab.click("Compare")
     expect tab.is_visible("A consultant hasn't approved clay for Park.")
     expect tab.texts(css(".stats > div"))[0] == "Could exchange 0 loads"

@@ -21,10 +21,10 @@ test "a fill is matched with approved soil only, and the class that it asked for
     )
     _ = di.send(Server.sites.post(:dig, posting_for("Ditch", plan_for(18, 31, 4, 500))))
     _ = scene.admin.send(approving(scene.admin, scene.levee, [:clay, :rock]))
-    expect scene.bo.open_tab("/sites/{scene.levee}").texts(css(".matches > li")) == [
-      "Basin Basin Lane · ann Clay 5 shared days Mar 8 – Mar 12, 2027 Up to 50 loads",
-      "Ditch Ditch Lane · di Clay 2 shared days Mar 18 – Mar 19, 2027 Up to 8 loads",
-      "Quarry Quarry Lane · di Crushed rock Approved, but not first choice 10 shared days Mar 8 – Mar 19, 2027 Up to 80 loads",
+    expect scene.bo.open_tab("/sites/{scene.levee}").texts(css(".matches tbody tr")) == [
+      "Basin Basin Lane · ann Clay 5 days Mar 8 – Mar 12, 2027 50 loads",
+      "Ditch Ditch Lane · di Clay 2 days Mar 18 – Mar 19, 2027 8 loads",
+      "Quarry Quarry Lane · di Crushed rock Approved, but not first choice 10 days Mar 8 – Mar 19, 2027 80 loads",
     ]
   })
 }
@@ -59,7 +59,7 @@ test "a manager's list has their own matches, and a consultant's has everyone's"
     scene = set_scene()
     _ = joined("di").send(Server.sites.post(:dig, posting_for("Ditch", plan_for(18, 31, 4, 500))))
     expect scene.ann.open_tab("/matches").texts(css("tbody tr"))
-      == ["Basin you Levee bo Clay 5 days Mar 8 – Mar 12, 2027 50 loads"]
+      == ["Basin Basin Lane · you Levee Levee Lane · bo Clay 5 days Mar 8 – Mar 12, 2027 50 loads"]
     expect scene.admin.open_tab("/matches").texts(css("tbody .row-link")) == ["50 loads", "8 loads"]
   })
 }

@@ -28,7 +28,7 @@ test "a manager sees what's waiting for them, their loads and how far along each
     expect becomes_true(15s, () => tab.texts(css("nav .badge")) == ["1"])
 
     expect tab.texts(css(".stats > div"))
-      == ["Offers to answer 1", "Loads today 8", "Loads in these 7 days 16"]
+      == ["Offers to answer 1", "Loads today 8", "Loads in the next 7 days 16"]
     expect tab.texts(css(".deals .badge")) == ["Needs your answer"]
     expect tab.texts(css("article")) == [
       "Dirt available Clay Basin Mar 2 – Mar 12, 2027 24 of 100 loads agreed 2 matches",
@@ -63,6 +63,6 @@ test "a consultant reviews a new fill from their first screen" {
       == ["Park Park Lane · 30 loads from Mar 15 Clay Review"]
     office.click("Review Park")
     office.click("Save review")
-    expect office.is_visible("Every fill on the board has been reviewed.")
+    expect office.is_visible("Every receiving site on the board has been reviewed.")
   })
 }

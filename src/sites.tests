@@ -43,7 +43,7 @@ test "the board shows everyone's sites, with the earliest first" with test_tabs 
     _ = ann.send(Server.sites.post(:dig, basin()))
     expect ann.open_tab("/board").texts(css("tbody tr")) == [
       "Basin Basin Lane · ann Dirt available Clay Mar 2 – Mar 12, 2027 Mon–Fri 12 100",
-      "Levee Levee Lane · bo Dirt wanted Clay Mar 8 – Mar 19, 2027 Mon–Fri 10 80",
+      "Levee Levee Lane · bo Dirt wanted Clay Awaiting review Mar 8 – Mar 19, 2027 Mon–Fri 10 80",
     ]
   })
 }

@@ -19,7 +19,7 @@ test "a thread has each move and message in order" with test_tabs {
     scene.ann.send(accepting(scene.ann, id))
     expect scene.ann.open_tab("/deals/{id}").texts(css(".thread li p")) == [
       "You offered 50 loads, at up to 10 a day. now",
-      "bo wrote: now",
+      "bo wrote now",
       "Six is all my gate can take.",
       "bo offered 30 loads, at up to 6 a day. now",
       "You accepted the offer. now",

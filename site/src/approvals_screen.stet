@@ -24,7 +24,7 @@ fn Row.new(site: SiteSummary) -> Row {
 
 fn columns() -> List<data_table.Column> {
   [
-    data_table.column("name", "Fill", cell_class: "wrap", also_shows: ["location"]),
+    data_table.column("name", "Receiving site", cell_class: "wrap", also_shows: ["location"]),
     data_table.column("asks_for", "Asks for"),
     data_table.column("approved", "May take", cell_class: "wrap", has_data: false),
     data_table.column("is_reviewed", "Review"),
@@ -38,7 +38,7 @@ view ApprovalsScreen() at "/approvals" in Shell {
     @fills.values().map(site => Row(site)),
     row => row.id,
     columns(),
-    default_sort: "is_reviewed,name",
+    default_sort: "is_reviewed",
   )
   var reviewing: Text = ""
 
@@ -46,11 +46,15 @@ view ApprovalsScreen() at "/approvals" in Shell {
   <header>
     <hgroup>
       <h1>"Approvals"</h1>
-      <p>"A fill is only matched with the soil classes that a consultant has approved for it."</p>
+      <p>"A site is only matched with the soil classes that a consultant has approved for it."</p>
     </hgroup>
-    <data_table.Search table={@table}/>
+    <div><data_table.Search table={@table}/></div>
   </header>
-  <data_table.Table table={@table} label="Fills" empty="No fills are on the board.">
+  <data_table.Table
+    table={@table}
+    label="Receiving sites"
+    empty="No receiving sites are on the board."
+  >
     view cell(row, field) {
       site = @fills.get(row.id) else return
       match field {

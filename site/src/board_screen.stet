@@ -17,6 +17,7 @@ data Row {
   manager: Text,
   kind: Kind,
   soil: Soil,
+  approval: Text,
   first_day: Date,
   last_day: Date,
   weekdays: Text,
@@ -35,12 +36,21 @@ fn Row.new(site: SiteSummary) -> Row {
     manager: site.manager,
     kind: site.kind,
     soil: site.posting.soil,
+    approval: approval_of(site),
     first_day: plan.first_day,
     last_day: plan.last_day,
     weekdays: words.weekdays(plan.weekdays),
     loads_per_day: plan.loads_per_day,
     loads_left: site.left,
   }
+}
+
+// A fill's row has the class that it asks for, and this says what the consultant made of that.
+fn approval_of(site: SiteSummary) -> Text {
+  if site.kind is :dig { return "" }
+  soils = site.review?.decision.soils else return "Awaiting review"
+  if not soils.has(site.posting.soil) { return "Not approved" }
+  if soils.size == 1 { "Approved" } else { "Approved, and {soils.size - 1} more" }
 }
 
 fn columns() -> List<data_table.Column> {
@@ -81,7 +91,9 @@ view BoardScreen() at "/board" in Shell {
           <small>"{row.location} · {row.manager}"</small>
         </div>
         "kind" => <KindTag kind={row.kind}/>
-        "soil" => <SoilTag soil={row.soil}/>
+        "soil" => <div class="two-lines">
+          <SoilTag soil={row.soil}/><small>{row.approval}</small>
+        </div>
         "first_day" => <div class="two-lines">
           <span>{words.span(row.first_day, row.last_day)}</span><small>{row.weekdays}</small>
         </div>

@@ -1,3 +1,10 @@
+/* A shadow at the edge shows while there are more days to scroll to. */
+.chart {
+  background:
+    linear-gradient(to left, var(--background) 60%, transparent) right / 3rem 100% no-repeat local,
+    linear-gradient(to left, #0002, transparent) right / 1rem 100% no-repeat scroll;
+}
+
 figure { margin-inline: 0; min-width: 0; max-width: 100% }
 .chart { display: flex; overflow-x: auto; padding-bottom: 0.25rem; font-size: 0.8rem; font-variant-numeric: tabular-nums }
 .column { flex: 1 0 1.7rem; max-width: 3.25rem; display: grid; grid-template: 3.6rem repeat(3, 4.75rem) / minmax(0, 1fr); grid-auto-rows: 1.9rem }

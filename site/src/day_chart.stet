@@ -9,8 +9,6 @@ import ../../src/sites { SiteDay }
 pub view DayChart(comparison: Comparison, offered: Schedule) {
   live days = comparison.days
   live tallest = max(@days.map(it => Int(max(it.dig.limit, it.fill.limit))).max() else 1, 1)
-  live tallest_shared =
-    max(comparison.room.by_day.values().max() else 1, offered.values().max() else 1)
 
   <figure>
     <div class="chart" tabindex="0" role="group" aria-label="Loads by day">
@@ -40,11 +38,8 @@ pub view DayChart(comparison: Comparison, offered: Schedule) {
           <SiteBar class="bar fill" figures={it.fill} tallest={@tallest}/>
           <span class="bar both">
             if shared > 0 { <b>"{shared}"</b> }
-            <i
-              class="spare"
-              style.height="{height(max(shared - loads, 0), @tallest_shared)}rem"
-            ></i>
-            <i class="free" style.height="{height(loads, @tallest_shared)}rem"></i>
+            <i class="spare" style.height="{height(max(shared - loads, 0), @tallest)}rem"></i>
+            <i class="free" style.height="{height(min(loads, shared), @tallest)}rem"></i>
           </span>
           if not offered.is_empty() {
             <b class="offered" class.danger={loads > shared}>
@@ -57,6 +52,7 @@ pub view DayChart(comparison: Comparison, offered: Schedule) {
     <figcaption class="muted">
       <i class="taken"></i>
       "Already agreed in other deals. The numbers are the loads that are still free."
+      if @days.last() is some(last) { " The chart runs to {words.short_date(last.day)}." }
     </figcaption>
   </figure>
 }

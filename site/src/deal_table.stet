@@ -30,7 +30,12 @@ view DealsScreen() at "/deals" in Shell {
 }
 
 pub view DealTable(deals: List<DealSummary>, has_toolbar: Bool = false) {
-  live table = data_table.table(deals, deal => deal.id, columns(), default_sort: "stage,first_day")
+  live table = data_table.table(
+    deals.sorted_by(deal => deal.first_day),
+    deal => deal.id,
+    columns(),
+    default_sort: "stage",
+  )
 
   if has_toolbar { <data_table.Toolbar table={@table}/> }
   <data_table.Table

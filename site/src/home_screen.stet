@@ -33,7 +33,7 @@ view HomeScreen() at "/" in Shell {
     <section>
       <h2>"Waiting for a review"</h2>
       if @overview.to_review.is_empty() {
-        <p class="empty">"Every fill on the board has been reviewed."</p>
+        <p class="empty">"Every receiving site on the board has been reviewed."</p>
       }
       <ul class="list to-review">
         for site in @overview.to_review { <ToReview site={site}/> }
@@ -59,7 +59,7 @@ view HomeScreen() at "/" in Shell {
 view Figures(overview: Overview, is_consultant: Bool) {
   <dl class="stats">
     if is_consultant {
-      <div><dt>"Fills to review"</dt><dd>"{overview.to_review.size}"</dd></div>
+      <div><dt>"Sites to review"</dt><dd>"{overview.to_review.size}"</dd></div>
     } else {
       <div>
         <dt>"Offers to answer"</dt>
@@ -67,7 +67,9 @@ view Figures(overview: Overview, is_consultant: Bool) {
       </div>
     }
     <div><dt>"Loads today"</dt><dd>{overview.loads_today.with_commas()}</dd></div>
-    <div><dt>"Loads in these 7 days"</dt><dd>{overview.loads_in_seven_days.with_commas()}</dd></div>
+    <div>
+      <dt>"Loads in the next 7 days"</dt><dd>{overview.loads_in_seven_days.with_commas()}</dd>
+    </div>
   </dl>
 }
 

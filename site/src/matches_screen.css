@@ -1,2 +1,4 @@
-.compare { display: flex; flex-flow: row wrap; align-items: end; gap: 0.75rem }
-.compare > div { flex: 0 1 18rem }
+.compare { max-width: 52rem }
+
+/* This lines the button up with the fields, which have labels above them. */
+.compare > button { justify-self: start; margin-top: 1.65rem }

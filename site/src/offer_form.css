@@ -1,1 +1,2 @@
+form { max-width: none }
 output { font-weight: 600 }

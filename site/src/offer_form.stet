@@ -33,7 +33,6 @@ pub view OfferForm(
     }
   }
 
-  <DayChart comparison={comparison} offered={@preview else Schedule()}/>
   <form
     class="card"
     edits={edit @draft}
@@ -44,7 +43,14 @@ pub view OfferForm(
     }
   >
     <div class="pair">
-      <Field label="Loads a day" type="number" min="1" value={edit @draft.per_day} required/>
+      <Field
+        label="Loads a day"
+        type="number"
+        min="1"
+        value={edit @draft.per_day}
+        required
+        autofocus={answering is not none}
+      />
       <Field label="From" type="date" value={edit @draft.first_day} required/>
       <Field label="Until" type="date" value={edit @draft.last_day} required/>
       <Field
@@ -54,14 +60,15 @@ pub view OfferForm(
         value={edit @draft.at_most}
       />
     </div>
-    <output>{describe(@preview)}</output>
-    <footer>
-      <button class="primary" disabled={@preview?.is_empty() == true}>"Send offer"</button>
+    <div class="row">
+      <output>{describe(@preview)}</output>
+      <button class="primary end" disabled={@preview?.is_empty() == true}>"Send offer"</button>
       if answering is not none {
         <button type="button" on.click={on.close()}>"Cancel"</button>
       }
-    </footer>
+    </div>
   </form>
+  <DayChart comparison={comparison} offered={@preview else Schedule()}/>
 }
 
 fn describe(preview: Schedule?) -> Text {

@@ -4,3 +4,4 @@
 h3 { font: 700 1.2rem var(--font-heading) }
 h3 a { color: inherit; text-decoration: none }
 h3 a::after { content: ""; position: absolute; inset: 0 }
+.site > *, h3 { margin: 0 }

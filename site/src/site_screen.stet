@@ -9,7 +9,7 @@ import ../../src/sites { SiteDetail, SiteSummary }
 import ./calendar { Calendar }
 import ./day_dialog { DayDialog }
 import ./deal_table { DealTable }
-import ./match_list { MatchList }
+import ./match_table { MatchTable }
 import ./review { ApprovalPanel }
 import ./shell { Shell }
 import ./tags { KindTag, SoilTag }
@@ -57,13 +57,11 @@ view SiteScreen(id: Text) at "/sites/{id}" in Shell {
   if @site.left > 0 and @site.is_listed and @detail.today < @plan.last_day {
     <section>
       <h2>"Matches"</h2>
-      if @matches.is_empty() {
-        <p class="empty">
-          "No site has both approved soil and a working day in common with this one yet."
-        </p>
-      } else {
-        <MatchList matches={@matches} side={@site.kind} left={@site.left}/>
-      }
+      <MatchTable
+        matches={@matches}
+        own_side={@site.kind}
+        empty="No site has both approved soil and a free day in common with this one yet."
+      />
     </section>
   }
   <section class={@site.kind.name}>

@@ -19,9 +19,7 @@ pub view KindTag(kind: Kind) {
 pub view SiteName(site: SiteLink) {
   <div class="two-lines">
     <strong>{site.name}</strong>
-    <small>
-      if site.is_mine { "you" } else { {site.manager} }
-    </small>
+    <small>"{site.location} · {if site.is_mine { "you" } else { site.manager }}"</small>
   </div>
 }
 

@@ -44,7 +44,7 @@ pub view Thread(deal_id: Text, entries: List<ShownEntry>) {
           required
         ></textarea>
       </div>
-      <footer><button>"Send message"</button></footer>
+      <div><button>"Send message"</button></div>
     </form>
   </section>
 }
@@ -56,6 +56,6 @@ fn action_of(event: Event) -> Text {
     :declined => "declined the offer."
     :withdrew => "withdrew the offer."
     :called_off(_) => "called off the deal."
-    :wrote(_) => "wrote:"
+    :wrote(_) => "wrote"
   }
 }
