@@ -35,4 +35,5 @@ A **dig** is a site with soil to remove ("dirt available"), and a **fill** is a 
 - An offer holds no room. If another deal takes that room, or its first day comes, it can't be accepted, though it can still be countered.
 - Two sites have at most one open offer at a time, but may have several agreed deals.
 - Either manager can call off an agreed deal, with a reason. That releases its loads from tomorrow on.
+- A manager is mailed at each of the other manager's moves or messages, and when a deal loses its approval. The mail never quotes what was written.
 - A site that's off the board gets no matches, and its offers can't be accepted. Its agreed deals stand.

@@ -41,6 +41,6 @@ export mutation decide(
     change.over(review_of(db, user, site_id)?.decision else Decision {})
   soils = Soil.all.filter(soil => ticked.has(soil))
   db.approvals.put(site_id, Approval { soils, note, consultant_id: tx.user_id, at: now })
-  endings.stop_unapproved(edit db, site_id, today_in(zone, now))
+  endings.enforce_approval(edit db, edit tx, site_id, today_in(zone, now))
   Decision { soils, note }
 }

@@ -5,6 +5,7 @@ import server/backend { Now, ServerZone, Tx, User }
 import ../share/schedule { Schedule }
 import ./deal { Deal }
 import ./negotiation { Position }
+import ./notices
 import ./site { Site }
 import ./state { State }
 import ./thread { Message }
@@ -26,11 +27,21 @@ export mutation call_off(
   }
 
   save_ended(edit db, seen.value.id, Deal { ..deal, status: :called_off(today) })
-  thread.record(edit db, tx, seen.value.id, :called_off(reason))
+  thread.record(edit db, edit tx, seen.value.id, :called_off(reason))
 }
 
-// Ends each of a fill's deals whose soil it may no longer take.
-pub fn stop_unapproved(edit db: State, fill_id: Str, today: Date) {
+// Ends each of a fill's deals whose soil it may no longer take, and tells the managers of those that
+// weren't over yet.
+pub fn enforce_approval(edit db: State, edit tx: Tx, fill_id: Str, today: Date) {
+  var running = db.deals.all_with_key(it => it.site, fill_id).to_map()
+  running.retain((_, deal) => deal.is_live() and deal.offer.last_day() >= today)
+  stop_unapproved(edit db, fill_id, today)
+  for id, _ in running {
+    if db.deals.get(id)?.is_live() == false { notices.tell_managers(db, edit tx, id, :not_approved) }
+  }
+}
+
+fn stop_unapproved(edit db: State, fill_id: Str, today: Date) {
   claim identical(db, State { ..old db, sites: db.sites, deals: db.deals })
   claim only_bookings_differ(old db, db)
   claim changed_bookings_are_deals(old db, db)
@@ -50,7 +61,7 @@ pub fn stop_unapproved(edit db: State, fill_id: Str, today: Date) {
     invariant changed_deals_are_stopped(old db, db, today)
 
     deal = db.deals.get(id) else panic("the index has just listed it")
-    (dig, _) = (saved_site(db, deal.dig_id), saved_site(db, deal.fill_id))
+    (dig, _) = (db.saved_site(deal.dig_id), db.saved_site(deal.fill_id))
     if deal.is_live() and not db.approved_for(deal.fill_id).has(dig.soil) {
       save_ended(edit db, id, Deal { ..deal, status: deal.status.without_approval(today) })
     }
@@ -66,12 +77,8 @@ fn save_ended(edit db: State, id: Str, deal: Deal) {
 }
 
 fn cut_booking(edit db: State, site_id: Str, deal_id: Str, kept: Schedule) {
-  site = saved_site(db, site_id)
+  site = db.saved_site(site_id)
   db.sites.put(site_id, Site { ..site, diary: site.diary.with_booking_cut(deal_id, kept) })
-}
-
-fn saved_site(db: State, id: Str) -> Site {
-  db.sites.get(id) else panic("a deal's sites are never removed")
 }
 
 // ## What stop_unapproved does

@@ -41,7 +41,7 @@ export mutation propose(
   offer = make_offer(pair, side, seen_room, terms, today_in(zone, now))
   id = tx.new_id()
   db.deals.insert(id, Deal { dig_id, fill_id, offer })
-  thread.record(edit db, tx, id, offered(offer))
+  thread.record(edit db, edit tx, id, offered(offer))
   id
 }
 
@@ -59,7 +59,7 @@ export mutation counter(
   (deal, pair, side) = open_deal(db, user, tx, seen)
   offer = make_offer(pair, side, seen_room, terms, today_in(zone, now))
   db.deals.put(seen.value.id, Deal { ..deal, offer })
-  thread.record(edit db, tx, seen.value.id, offered(offer))
+  thread.record(edit db, edit tx, seen.value.id, offered(offer))
 }
 
 // Changes are made one at a time, so of two deals that are accepted together, the second is tested
@@ -89,7 +89,7 @@ export mutation accept(
   })
 
   db.deals.put(id, Deal { ..deal, status: :agreed })
-  thread.record(edit db, tx, id, :accepted)
+  thread.record(edit db, edit tx, id, :accepted)
 }
 
 // Declines the other manager's offer, or withdraws one's own.
@@ -99,7 +99,7 @@ export mutation close(user: User, edit db: State, edit tx: Tx, seen: Seen<Positi
   db.deals.put(seen.value.id, Deal { ..deal, status })
   thread.record(
     edit db,
-    tx,
+    edit tx,
     seen.value.id,
     if status is :withdrawn { :withdrew } else { :declined },
   )

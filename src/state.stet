@@ -32,6 +32,11 @@ pub type State {
 
 pub State is store.Tables
 
+// For an id that a saved row has.
+pub fn State.saved_site(self, id: Str) -> Site {
+  @sites.get(id) else panic("a site is never removed")
+}
+
 pub fn State.approved_for(self, fill_id: Str) -> List<Soil> {
   claim if @approvals.row(fill_id) is some(approval) {
     result == approval.soils

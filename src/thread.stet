@@ -3,6 +3,7 @@ import server/backend { Tx, User }
 import server/private_rows { Private }
 import ./access
 import ./account
+import ./notices { News }
 import ./state { State }
 
 pub type Message = Text
@@ -19,9 +20,20 @@ pub type Event =
 
 pub data Entry { author_id: Text, at: Moment, event: Event }
 
-pub fn record(edit db: State, tx: Tx, deal_id: Str, event: Event) {
+// Adds to the thread, and tells the other manager.
+pub fn record(edit db: State, edit tx: Tx, deal_id: Str, event: Event) {
   entry = Entry { author_id: tx.user_id, at: tx.now, event }
   db.threads.insert((deal_id, db.threads.count_under(deal_id)), Private(deal_id, entry))
+  notices.tell_managers(db, edit tx, deal_id, news_of(event))
+}
+
+table news_of(event: Event) -> News {
+  :offered(_, _) => :offered
+  :accepted      => :accepted
+  :declined      => :declined
+  :withdrew      => :withdrawn
+  :called_off(_) => :called_off
+  :wrote(_)      => :message
 }
 
 pub data ShownEntry { author: Text, is_mine: Bool, at: Moment, event: Event }
@@ -39,5 +51,5 @@ export query entries(user: User, db: State, deal_id: Text) -> List<ShownEntry> {
 export mutation write(user: User, edit db: State, edit tx: Tx, deal_id: Text, text: Message) {
   (_, pair) = access.deal(db, user, deal_id)
   _ = access.own_side(tx, pair)
-  record(edit db, tx, deal_id, :wrote(text))
+  record(edit db, edit tx, deal_id, :wrote(text))
 }

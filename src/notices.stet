@@ -1,0 +1,67 @@
+// Mail about a deal, since a site manager is seldom at a desk. It never quotes what a manager
+// wrote.
+import error
+import json { Json }
+import smtp
+import server/backend { Tx }
+import server/jobs
+import server/mail
+import ./mail_settings { Mailer }
+import ./state { database, State }
+
+pub table News | subject: Str                | sentence: Str {
+  offered      | "You have an offer"         | "There's an offer for you to answer."
+  accepted     | "Your offer was accepted"   | "Your offer was accepted, and its loads are booked."
+  declined     | "Your offer was declined"   | "Your offer was declined."
+  withdrawn    | "An offer was withdrawn"    | "The offer that you had was withdrawn."
+  called_off   | "A deal was called off"     | "The other manager has called off its loads from tomorrow."
+  message      | "You have a message"        | "The other manager has written to you."
+  not_approved | "An approval was withdrawn" | "A consultant has withdrawn the approval for this soil. No more of it may be moved."
+}
+
+data Notice { user_id: Text, deal_id: Text, subject: Text, text: Text }
+
+Notice is Json { is_saved = true }
+
+data Notices {}
+
+Notices is jobs.Queue {
+  name = "notices"
+  Value = Notice
+}
+
+// Tells each of a deal's managers, unless the change is their own. The mail is saved with the
+// change, so it's sent if and only if that is.
+pub fn tell_managers(db: State, edit tx: Tx, deal_id: Str, news: News) {
+  deal = db.deals.get(deal_id) else panic("there's only news of a saved deal")
+  (dig, fill) = (db.saved_site(deal.dig_id), db.saved_site(deal.fill_id))
+  text: Text = "{dig.soil.label} from {dig.name} to {fill.name}\n\n{news.sentence}"
+  for user_id in [dig.manager_id, fill.manager_id] {
+    if user_id != tx.user_id {
+      Notices {}.add(edit tx, user_id, Notice { user_id, deal_id, subject: news.subject, text })
+    }
+  }
+}
+
+// Sends the mail until the server stops. account_mail logs what's wrong with the settings.
+pub fn send_all() {
+  (mailer, site_url) = (mail_settings.mailer(), mail_settings.site_url()) catch _ { return }
+  Notices {}.run_calls(database, :one_peer, job => send(mailer, site_url, job))
+}
+
+fn send(mailer: Mailer, site_url: Href, job: jobs.Job<Notice>) {
+  notice = job.value
+  member = database.members().get(notice.user_id) else return
+  if member.disabled { return }
+  address =
+    smtp.Address.parse_international(member.name) else fail jobs.give_up(error.other("bad address"))
+  link: Href = "{site_url}/deals/{notice.deal_id}"
+  email = smtp.Mail {
+    sender: smtp.Mailbox { name: "Dirt Wanted, Dirt Available", address: mailer.sender },
+    to: [smtp.Mailbox { name: "", address }],
+    subject: notice.subject,
+    text: "{notice.text}\n\n{link}\n",
+  }
+
+  jobs.require_sent(mail.try_send_smtp(mailer.relay, job.idempotency_key, email))
+}
