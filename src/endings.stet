@@ -30,14 +30,16 @@ export mutation call_off(
   thread.record(edit db, edit tx, seen.value.id, :called_off(reason))
 }
 
-// Ends each of a fill's deals whose soil it may no longer take, and tells the managers of those that
-// weren't over yet.
+// Ends each of a fill's deals whose soil it may no longer take, and tells the managers of those
+// that weren't over yet.
 pub fn enforce_approval(edit db: State, edit tx: Tx, fill_id: Str, today: Date) {
   var running = db.deals.all_with_key(it => it.site, fill_id).to_map()
   running.retain((_, deal) => deal.is_live() and deal.offer.last_day() >= today)
   stop_unapproved(edit db, fill_id, today)
   for id, _ in running {
-    if db.deals.get(id)?.is_live() == false { notices.tell_managers(db, edit tx, id, :not_approved) }
+    if db.deals.get(id)?.is_live() == false {
+      notices.tell_managers(db, edit tx, id, :not_approved)
+    }
   }
 }
 

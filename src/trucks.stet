@@ -7,8 +7,17 @@ import ./sites { SiteLink }
 import ./state { State }
 import ./today { today_in }
 
-// One deal's loads on one day.
-pub data Haul { day: Date, deal_id: Text, dig: SiteLink, fill: SiteLink, soil: Soil, loads: Int }
+// One deal's loads on one day. They still count on the day that a consultant stops the deal, but
+// the gate needs to know.
+pub data Haul {
+  day: Date,
+  deal_id: Text,
+  dig: SiteLink,
+  fill: SiteLink,
+  soil: Soil,
+  loads: Int,
+  is_stopped: Bool,
+}
 
 pub data Week { today: Date, monday: Date, hauls: List<Haul> }
 
@@ -30,7 +39,15 @@ pub fn seven_days(db: State, user: User, first: Date) -> List<Haul> {
     dig = sites.link(db, user, pair.dig_id, pair.dig)
     fill = sites.link(db, user, pair.fill_id, pair.fill)
     for day in days {
-      found.push(Haul { day, deal_id, dig, fill, soil: pair.dig.soil, loads: booking[day] })
+      found.push(Haul {
+        day,
+        deal_id,
+        dig,
+        fill,
+        soil: pair.dig.soil,
+        loads: booking[day],
+        is_stopped: deal.status == :stopped(day),
+      })
     }
   }
 

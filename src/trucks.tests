@@ -2,6 +2,7 @@ import csv
 import test_tabs { css }
 import server/scenarios { wait }
 import ./account { joined }
+import ./approvals { approving }
 import ./examples { plan_for, posting_for }
 import ./main { play }
 import ./scene { accepting, approved_fill, calling_off, proposing, set_scene, terms_for }
@@ -32,6 +33,17 @@ test "a week has the loads that count, and no offers or other people's deals" {
     ann.click("Week before")
     ann.click("Download")
     expect csv.rows(ann.downloads()[0].text(), ',')[1..]
-      == [["2027-03-05", "Basin", "Basin Lane", "Yard", "Yard Lane", "Clay", "3"]]
+      == [["2027-03-05", "Basin", "Basin Lane", "Yard", "Yard Lane", "Clay", "3", ""]]
+  })
+}
+
+test "the day on which a deal loses its approval is marked" {
+  play(() => {
+    scene = set_scene()
+    _ = scene.agree(terms_for(8))
+    wait(24h * 8)
+    _ = scene.admin.send(approving(scene.admin, scene.levee, []))
+    expect scene.bo.open_tab("/trucks").texts(css(".haul"))
+      == ["8 Basin → Levee Clay", "8 Basin → Levee Clay Approval withdrawn on this day"]
   })
 }

@@ -8,6 +8,8 @@ import ../../src/trucks { Haul, Week }
 import ./shell { Shell }
 import ./tags { SoilTag }
 
+const stopped = "Approval withdrawn on this day"
+
 view TrucksScreen(day: Date? = none) at "/trucks" in Shell {
   live week = await Server.trucks.week(day)
   live sunday = later(@week.monday, 6)
@@ -59,6 +61,7 @@ view Day(day: Date, is_today: Bool, hauls: List<Haul>) {
           <span class="two-lines">
             <span>"{haul.dig.name} → {haul.fill.name}"</span>
             <small><SoilTag soil={haul.soil}/></small>
+            if haul.is_stopped { <span class="status danger">{stopped}</span> }
           </span>
         </a>
       }
@@ -71,7 +74,7 @@ fn later(day: Date, days: Int) -> Date { day.plus_days(days) else day }
 fn download(week: Week) {
   var sheet =
     csv.Writer.for_people(',', [:general, :words, :words, :words, :words, :words, :general])
-  sheet.write_row(["Date", "From", "From location", "To", "To location", "Soil", "Loads"])
+  sheet.write_row(["Date", "From", "From location", "To", "To location", "Soil", "Loads", "Note"])
   for haul in week.hauls {
     (dig, fill) = (haul.dig, haul.fill)
     sheet.write_row([
@@ -82,6 +85,7 @@ fn download(week: Week) {
       fill.location,
       "{haul.soil.label}",
       "{haul.loads}",
+      if haul.is_stopped { stopped } else { "" },
     ])
   }
 
