@@ -1,6 +1,8 @@
 import calls { Edit }
 import test_tabs { css }
+import time { Date }
 import server/scenarios
+import ../share/plan { Plan, Weekday }
 import ./account { joined }
 import ./examples { march, plan_for, posting_for }
 import ./main { play }
@@ -52,5 +54,32 @@ test "sites whose dates don't meet say so" with test_tabs {
       approved_fill(scene.bo, scene.admin, posting_for("Later", plan_for(13, 31, 9, 90)), [:clay])
     tab = scene.ann.open_tab("/matches/{scene.basin}/{later}")
     expect tab.is_visible("These sites have no dates in common from tomorrow on.")
+  })
+}
+
+test "the longest job can be agreed, at the very end of the calendar" with test_tabs {
+  play(() => {
+    scene = set_scene()
+    plan = Plan {
+      first_day: Date.of(9997, 12, 31) else never,
+      last_day: Date.of(9999, 12, 31) else never,
+      weekdays: Weekday.all,
+      loads_per_day: 999,
+      total_loads: 100_000,
+    }
+
+    dig = scene.ann.send(Server.sites.post(:dig, posting_for("Canal", plan)))
+    fill = approved_fill(scene.bo, scene.admin, posting_for("Polder", plan), [:clay])
+    ann = scene.ann.open_tab("/matches/{dig}/{fill}")
+    expect ann.is_visible("That comes to 100,000 loads over 101 days, Dec 31, 9997 – Apr 10, 9998.")
+    ann.click("Send offer")
+    bo = scene.bo.open_tab(ann.address())
+    bo.click("Accept 100,000 loads")
+    bo.click("Polder")
+    expect bo.texts(css(".stats dd")) == ["100,000", "100,000", "0", "999"]
+    for day in ["0000-01-01", "9999-12-31"] {
+      bo.visit("/trucks?day={day}")
+      expect bo.has_text(css("hgroup"), "· 0 loads agreed")
+    }
   })
 }

@@ -155,3 +155,15 @@ test "each person's list has just the deals that they may see, with their own tu
     expect scene.bo.open_tab("/sites/{yard}").count(css(".deals")) == 0
   })
 }
+
+test "no screen breaks, whatever a manager or a consultant presses" {
+  set_time_limit(3m)
+  is_manager = each(true, false)
+  play(() => {
+    scene = set_scene()
+    _ = scene.agree(terms_for(3))
+    id = scene.offer(terms_for(2))
+    person = if is_manager { copy scene.bo } else { copy scene.admin }
+    person.open_tab("/deals/{id}").run_random_steps(60)
+  })
+}

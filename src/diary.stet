@@ -9,8 +9,12 @@ import ../share/schedule { Schedule, loads_on, total_of }
 pub data Limits { plan: Plan, special_days: Map<Date, DayLimit> = Map() }
 
 pub fn Limits.on(self, day: Date) -> DayLimit {
-  claim if day < @plan.first_day or day > @plan.last_day { result == 0 }
-  claim if not @special_days.has(day) { result <= @plan.loads_per_day }
+  spec is_in_dates = @plan.first_day <= day <= @plan.last_day
+  claim if not is_in_dates { result == 0 }
+  claim if is_in_dates and @special_days.has(day) { result == @special_days[day] }
+  claim if is_in_dates and not @special_days.has(day) {
+    result == if @plan.weekdays.has(Weekday.of(day)) { @plan.loads_per_day } else { 0 }
+  }
 
   if day < @plan.first_day or day > @plan.last_day { return 0 }
   @special_days.get(day) else @usual_on(day)
@@ -68,8 +72,19 @@ fn sum_in_all(bookings: Bookings) -> Int { bookings.values().sum(total_of) }
 
 pub fn Diary.booked_on(self, day: Date) -> Int { sum_on(@bookings, day) }
 pub fn Diary.booked_in_all(self) -> Int { sum_in_all(@bookings) }
-pub fn Diary.free_on(self, day: Date) -> Int { @limits.on(day) - @booked_on(day) }
-pub fn Diary.left(self) -> Int { @limits.plan.total_loads - @booked_in_all() }
+
+pub fn Diary.free_on(self, day: Date) -> Int {
+  claim result >= 0
+  claim result + @bookings.values().sum(schedule => loads_on(schedule, day)) == @limits.on(day)
+
+  @limits.on(day) - @booked_on(day)
+}
+
+pub fn Diary.left(self) -> Int {
+  claim result >= 0 and result + @bookings.values().sum(total_of) == @limits.plan.total_loads
+
+  @limits.plan.total_loads - @booked_in_all()
+}
 
 // What could still be agreed. Today and earlier days are settled, so they have no room.
 pub fn Diary.room(self, today: Date) -> Room {
@@ -130,6 +145,10 @@ pub fn Diary.with_booking_cut(self, deal_id: Str, kept: Schedule) -> Diary {
 // A settled day that had loads keeps the limit that it had, so a site can slow down after a busy
 // week.
 pub fn Diary.with_plan(self, plan: Plan, today: Date) -> Diary {
+  claim if succeeds {
+    result.limits.plan == plan and identical(result.bookings, @bookings)
+  }
+
   var special_days = copy @limits.special_days
   for day in @limits.plan.first_day.through(min(today, @limits.plan.last_day)) {
     if @booked_on(day) > 0 { special_days[day] = @limits.on(day) }
@@ -152,6 +171,9 @@ pub fn Diary.with_day_limit(self, day: Date, limit: DayLimit) -> Diary {
 
 fn Diary.with_limits(self, limits: Limits) -> Diary {
   claim succeeds == is_within(limits, @bookings)
+  claim if succeeds {
+    identical(result.limits, limits) and identical(result.bookings, @bookings)
+  }
 
   if excess(limits, @bookings) is some(problem) { fail problem }
   Diary { limits, bookings: @bookings }

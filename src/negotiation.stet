@@ -95,14 +95,14 @@ export mutation accept(
 // Declines the other manager's offer, or withdraws one's own.
 export mutation close(user: User, edit db: State, edit tx: Tx, seen: Seen<Position>) {
   (deal, _, side) = open_deal(db, user, tx, seen)
-  status: Status = if side == deal.offer.side { :withdrawn } else { :declined }
+  (status, event) = if side == deal.offer.side {
+    (Status.withdrawn, Event.withdrew)
+  } else {
+    (Status.declined, Event.declined)
+  }
+
   db.deals.put(seen.value.id, Deal { ..deal, status })
-  thread.record(
-    edit db,
-    edit tx,
-    seen.value.id,
-    if status is :withdrawn { :withdrew } else { :declined },
-  )
+  thread.record(edit db, edit tx, seen.value.id, event)
 }
 
 // Returns the deal, its sites and the user's side, if the deal is still as they saw it.
@@ -124,6 +124,15 @@ fn open_deal(db: State, user: User, tx: Tx, seen: Seen<Position>) -> (Deal, Pair
 
 // The page previews the schedule from `seen_room`, so if that still holds, this is the same one.
 fn make_offer(pair: Pair, side: Kind, seen_room: Seen<Room>, terms: Terms, today: Date) -> Offer {
+  // Nobody is sent an offer that they couldn't accept at that moment.
+  claim if succeeds {
+    pair.approved.has(pair.dig.soil)
+      and total_of(result.schedule) <= min(pair.dig.diary.left(), pair.fill.diary.left())
+      and every day, loads in result.schedule {
+        day > today and loads <= min(pair.dig.diary.free_on(day), pair.fill.diary.free_on(day))
+      }
+  }
+
   if pair.obstacle() is some(obstacle) { fail calls.invalid(pair.explain(obstacle)) }
   room = pair.room(today)
   seen_room.check_unchanged(
