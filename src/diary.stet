@@ -64,8 +64,13 @@ fn excess(limits: Limits, bookings: Bookings) -> Excess? {
   none
 }
 
+// This is called for every day, so it doesn't use `values`, which would copy each schedule.
 fn sum_on(bookings: Bookings, day: Date) -> Int {
-  bookings.values().sum(schedule => loads_on(schedule, day))
+  claim result == bookings.values().sum(schedule => loads_on(schedule, day))
+
+  var total = 0
+  for _, schedule in bookings { total += loads_on(schedule, day) }
+  total
 }
 
 fn sum_in_all(bookings: Bookings) -> Int { bookings.values().sum(total_of) }
