@@ -1,12 +1,12 @@
 import calls { Edit }
-import test_tabs { css }
+import test_tabs { BrowserTab, css }
 import time { Date }
 import server/scenarios
 import ../share/plan { Plan, Weekday }
 import ./account { joined }
 import ./examples { march, plan_for, posting_for }
 import ./main { play }
-import ./scene { approved_fill, set_scene }
+import ./scene { approved_fill, set_scene, terms_for }
 
 with scenarios
 
@@ -81,5 +81,27 @@ test "the longest job can be agreed, at the very end of the calendar" with test_
       bo.visit("/trucks?day={day}")
       expect bo.has_text(css("hgroup"), "· 0 loads agreed")
     }
+  })
+}
+
+fn height(tab: BrowserTab, selector: Str) -> Text {
+  style = tab.attribute(css(selector), "style") else ""
+  style.replace("height:", "").replace(";", "").trim()
+}
+
+test "the bars are drawn to scale" with test_tabs {
+  play(() => {
+    scene = set_scene()
+    _ = scene.agree(terms_for(4))
+    tab = scene.ann.open_tab("/deals/{scene.offer(terms_for(2))}")
+
+    // The basin's 12 a day is the tallest bar, at 3rem.
+    monday = "[aria-label='Mon, Mar 8: 8 to load, 6 to tip, 6 shared, 2 offered']"
+    parts = [".dig .free", ".dig .taken", ".fill .free", ".both .spare", ".both .free"]
+    expect parts.map(part => height(tab, "{monday} {part}"))
+      == ["2rem", "1rem", "1.5rem", "1rem", "0.5rem"]
+
+    tab.click("Levee")
+    expect height(tab, "[aria-label='Mon, Mar 8: 4 of 10 loads agreed'] .level") == "40%"
   })
 }
