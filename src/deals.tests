@@ -167,3 +167,17 @@ test "no screen breaks, whatever a manager or a consultant presses" {
     person.open_tab("/deals/{id}").run_random_steps(60)
   })
 }
+
+test "a deal is under way from its first day through its last" {
+  play(() => {
+    scene = set_scene()
+    id = scene.agree(terms_for(8, last: 9))
+    wait(24h * 6)
+    for expected in ["Agreed", "Under way", "Under way", "Finished"] {
+      tab = scene.ann.open_tab("/deals/{id}")
+      expect stage(tab) == expected
+      tab.close()  // A long wait makes the clock jump, which times out an open tab's requests.
+      wait(24h)
+    }
+  })
+}

@@ -36,6 +36,7 @@ test "a manager sees what's waiting for them, their loads and how far along each
     ]
     expect tab.texts(css(".balance .class"))[..3]
       == ["0 Topsoil 30", "76 Clay 146", "0 Sand and gravel 0"]
+    expect tab.attribute(css("article.dig .meter > span"), "style")?.contains("24%") == true
     tab.click("Board")
     expect tab.texts(css("tbody td:last-child")).sorted() == ["30", "56", "76", "90"]
   })
@@ -47,7 +48,9 @@ test "a deal that a consultant stops is shown to its managers until its last day
     _ = scene.agree(terms_for(8, last: 8))
     _ = scene.admin.send(approving(scene.admin, scene.levee, []))
     wait(24h * 7)
-    expect scene.ann.open_tab("/").texts(css(".deals .badge")) == ["Stopped"]
+    tab = scene.ann.open_tab("/")
+    expect tab.texts(css(".deals .badge")) == ["Stopped"]
+    tab.close()
     wait(24h)
     expect scene.ann.open_tab("/").count(css(".deals")) == 0
   })
