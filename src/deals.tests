@@ -146,8 +146,8 @@ test "each person's list has just the deals that they may see, with their own tu
     yard = approved_fill(di, scene.admin, posting_for("Yard", plan_for(2, 31, 9, 90)), [:clay])
     _ = di.send(proposing(di, scene.basin, yard, terms_for(7, last: 4)))
     expect scene.ann.open_tab("/deals").texts(css(".deals tbody tr")) == [
-      "Basin Basin Lane · you Yard Yard Lane · di Clay Mar 2 – Mar 4, 2027 Up to 7 a day 21 Needs your answer",
-      "Basin Basin Lane · you Levee Levee Lane · bo Clay Mar 11 – Mar 12, 2027 Up to 3 a day 6 Agreed",
+      "Basin Your site Yard di Clay Mar 2 – Mar 4, 2027 Up to 7 a day 21 Needs your answer",
+      "Basin Your site Levee bo Clay Mar 11 – Mar 12, 2027 Up to 3 a day 6 Agreed",
     ]
     expect scene.admin.open_tab("/deals").texts(css(".deals .badge")) == ["Under offer", "Agreed"]
     expect scene.admin.open_tab("/sites/{yard}").texts(css(".deals .badge")) == ["Under offer"]

@@ -59,7 +59,7 @@ test "a manager's list has their own matches, and a consultant's has everyone's"
     scene = set_scene()
     _ = joined("di").send(Server.sites.post(:dig, posting_for("Ditch", plan_for(18, 31, 4, 500))))
     expect scene.ann.open_tab("/matches").texts(css("tbody tr"))
-      == ["Basin Basin Lane · you Levee Levee Lane · bo Clay 5 days Mar 8 – Mar 12, 2027 50 loads"]
+      == ["Basin Your site Levee bo Clay 5 days Mar 8 – Mar 12, 2027 50 loads"]
     expect scene.admin.open_tab("/matches").texts(css("tbody .row-link")) == ["50 loads", "8 loads"]
   })
 }

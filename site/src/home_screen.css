@@ -5,3 +5,4 @@
 .steps li { display: grid; gap: 0.25rem; align-content: start; margin: 0 }
 .steps li::before { counter-increment: step; content: counter(step); font: 700 1.75rem var(--font-heading); color: var(--dig) }
 .steps p { color: var(--muted-foreground) }
+.to-review li { column-gap: 1.25rem }

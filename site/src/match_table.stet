@@ -27,8 +27,8 @@ pub view MatchTable(matches: List<Match>, empty: Str, own_side: Kind? = none) {
   <data_table.Table table={@table} label="Matches" class="matches" empty={empty}>
     view cell(found, field) {
       match field {
-        "dig.name" => <SiteName site={found.dig}/>
-        "fill.name" => <SiteName site={found.fill}/>
+        "dig.name" => <SiteName site={found.dig} shows_location={own_side is not none}/>
+        "fill.name" => <SiteName site={found.fill} shows_location={own_side is not none}/>
         "soil" => <div class="two-lines">
           <SoilTag soil={found.soil}/>
           if not found.is_asked_for { <small>"Approved, but not first choice"</small> }

@@ -16,10 +16,13 @@ pub view KindTag(kind: Kind) {
   </span>
 }
 
-pub view SiteName(site: SiteLink) {
+pub view SiteName(site: SiteLink, shows_location: Bool = false) {
   <div class="two-lines">
     <strong>{site.name}</strong>
-    <small>"{site.location} · {if site.is_mine { "you" } else { site.manager }}"</small>
+    <small>
+      if shows_location { "{site.location} · " }
+      if site.is_mine { "Your site" } else { {site.manager} }
+    </small>
   </div>
 }
 
