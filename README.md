@@ -25,7 +25,7 @@ For the functions that work out loads:
 ## What's only tested
 - That the mutations accept what they should, and the words of each refusal. That includes deals accepted at the same moment, screens that are out of date, lost replies, crashes and restarts.
 - Which weekday a date is, which day is today, that an offer takes the earliest days first, and that ending a deal frees just its loads from tomorrow on.
-- Which matches are listed, and their order.
+- Which matches are listed, in what order, and that each shows the figure for its two sites.
 - That a manager can't see other managers' deals, or tell that an offer has been made. The room that an agreed deal takes up is public.
 - The mail, and everything on the page.
 

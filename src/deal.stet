@@ -43,6 +43,12 @@ pub fn Deal.booking(self) -> Schedule? {
   }
 }
 
+// The store's rules and the code both call those two, so no rule would notice a mistake in them.
+pub proof fn an_agreed_deal_counts_in_full(deal: Deal) {
+  claim if deal.status is :agreed { deal.is_live() and deal.booking() == deal.offer.schedule }
+  claim if deal.status is :open { deal.is_live() and deal.booking() is none }
+}
+
 pub fn Deal.has_loads_after(self, today: Date) -> Bool {
   @status is :agreed and @offer.schedule.any((day, _) => day > today)
 }

@@ -56,17 +56,13 @@ test "withdrawing a class stops its deals and offers, and no others" {
 
 test "an offer that's accepted as its class is withdrawn leaves nothing booked" {
   play(() => {
-    simulate(only: [], () => {
-      scene = set_scene()
-      acceptance = accepting(scene.bo, scene.offer(terms_for(8)))
-      withdrawal = approving(scene.admin, scene.levee, [])
-      _ = tasks.map_index(2, i => if i == 0 {
-        scene.bo.post_call(acceptance)
-      } else {
-        scene.admin.post_call(withdrawal)
-      })
+    scene = set_scene()
+    acceptance = accepting(scene.bo, scene.offer(terms_for(8)))
+    withdrawal = approving(scene.admin, scene.levee, [])
+    _ = simulate(only: [], () => tasks.map_index(2, i => {
+      if i == 0 { scene.bo.post_call(acceptance) } else { scene.admin.post_call(withdrawal) }
+    }))
 
-      expect scene.booked(scene.basin) == 0 and scene.booked(scene.levee) == 0
-    })
+    expect scene.booked(scene.basin) == 0 and scene.booked(scene.levee) == 0
   })
 }

@@ -114,19 +114,19 @@ test "of three deals that are accepted together, only the two that fit are agree
   )
 
   play(() => {
-    simulate(only: [], () => {
-      scene = set_scene()
-      takers = ["di", "ed", "flo"].map(name => joined(name))
-      acceptances = takers.map(taker => {
-        fill =
-          approved_fill(taker, scene.admin, posting_for("Yard", plan_for(2, 31, 9, 90)), [:clay])
-        accepting(taker, scene.ann.send(proposing(scene.ann, scene.basin, fill, terms)))
-      })
-
-      replies = tasks.map_index(takers.size, i => takers[i].post_call(acceptances[i]))
-      expect replies.count(reply => reply.contains(refusal)) == 1
-      expect scene.booked(scene.basin) == 2 * each_deal
+    scene = set_scene()
+    takers = ["di", "ed", "flo"].map(name => joined(name))
+    acceptances = takers.map(taker => {
+      fill = approved_fill(taker, scene.admin, posting_for("Yard", plan_for(2, 31, 9, 90)), [:clay])
+      accepting(taker, scene.ann.send(proposing(scene.ann, scene.basin, fill, terms)))
     })
+
+    replies = simulate(
+      only: [],
+      () => tasks.map_index(takers.size, i => takers[i].post_call(acceptances[i])),
+    )
+    expect replies.count(reply => reply.contains(refusal)) == 1
+    expect scene.booked(scene.basin) == 2 * each_deal
   })
 }
 

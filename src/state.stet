@@ -50,6 +50,13 @@ pub fn State.approved_for(self, fill_id: Str) -> List<Soil> {
 
 // Whether someone has acted on what the site says of its location and soil.
 pub fn State.is_pinned(self, site_id: Str) -> Bool {
+  claim if @approvals.row(site_id) is not none { result }
+  claim every id: Text {
+    if @deals.row(id) is some(deal) and (deal.dig_id == site_id or deal.fill_id == site_id) {
+      result
+    }
+  }
+
   @approvals.has(site_id) or @deals.count_by(it => it.site, site_id) > 0
 }
 
