@@ -5,67 +5,16 @@ Every site runs for the full two years, and every dig matches every fill. One di
 deals at once, of which only some fit.
 """
 import datetime
-import json
-import os
-import re
-import subprocess
-import time
 import urllib.error
-import urllib.request
-import uuid
 from concurrent.futures import ThreadPoolExecutor
 
-URL = os.environ["URL"]
+from built_server import join, running
+
 SITES_OF_EACH_KIND = 100
 RIVAL_DEALS = 40
-PASSWORD = "a-long-password"
 FIRST_DAY = datetime.date.today() + datetime.timedelta(days=3)
 DATES = {"first_day": str(FIRST_DAY), "last_day": str(FIRST_DAY + datetime.timedelta(days=730))}
 WEEK = ["monday", "tuesday", "wednesday", "thursday", "friday", "saturday", "sunday"]
-
-
-class Person:
-    def __init__(self):
-        self.opener = urllib.request.build_opener(
-            urllib.request.ProxyHandler({}), urllib.request.HTTPCookieProcessor()
-        )
-
-    def call(self, export, **arguments):
-        headers = {"content-type": "application/json", "origin": URL, "idempotency-key": str(uuid.uuid4())}
-        request = urllib.request.Request(f"{URL}/_calls/{export}", json.dumps(arguments).encode(), headers)
-        with self.opener.open(request, timeout=60) as reply:
-            return json.loads(reply.read() or "null")
-
-    def timed(self, export, **arguments):
-        start = time.monotonic()
-        result = self.call(export, **arguments)
-        print(f"{export}: {time.monotonic() - start:.2f} s")
-        return result
-
-
-def wait_for(find):
-    for _ in range(300):
-        if found := find():
-            return found
-        time.sleep(0.1)
-    raise TimeoutError(open("server.log").read()[-2000:])
-
-
-def is_up():
-    try:
-        return Person().opener.open(f"{URL}/healthz")
-    except OSError:
-        return None
-
-
-def join(name):
-    """Joins with the code that the server prints in place of mailing it."""
-    person, seen = Person(), len(open("server.log").read())
-    details = {"name": name, "email": f"{name}@example.com", "password": PASSWORD}
-    person.call("account/join", **details)
-    code = wait_for(lambda: re.search(r"mail: +(\w{4}-\w{4}-\w{4})\n", open("server.log").read()[seen:]))
-    person.call("account/join", code=code[1], **details)
-    return person
 
 
 def posting(name):
@@ -96,10 +45,8 @@ def is_accepted(manager, position):
         return False
 
 
-def check():
-    wait_for(is_up)
-    admin, ann, bo = Person(), join("ann"), join("bo")
-    admin.call("account/sign_in", email="admin@example.com", password=PASSWORD)
+with running() as admin:
+    ann, bo = join("ann"), join("bo")
     numbers = range(SITES_OF_EACH_KIND)
     digs = [ann.call("sites/post", kind="dig", posting=posting(f"Dig {n}")) for n in numbers]
     fills = [approved_fill(bo, admin, f"Fill {n}") for n in numbers]
@@ -113,13 +60,3 @@ def check():
     assert len(ann.timed("deals/list")) == RIVAL_DEALS
     assert ann.timed("overview/waiting")["offers"] == 0
     assert len(ann.timed("overview/all")["own_sites"]) == SITES_OF_EACH_KIND
-
-
-settings = {"SMTP": "log", "ADMIN_EMAIL": "admin@example.com", "ADMIN_PASSWORD": PASSWORD}
-with open("server.log", "w") as log:
-    server = subprocess.Popen([os.environ["PROGRAM"]], env={**os.environ, **settings}, stdout=log, stderr=log)
-    try:
-        check()
-    finally:
-        server.terminate()
-        server.wait()
