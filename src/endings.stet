@@ -6,6 +6,7 @@ import ../share/schedule { Schedule }
 import ./deal { Deal }
 import ./negotiation { Position }
 import ./notices
+import ./rules
 import ./site { Site }
 import ./state { State }
 import ./thread { Message }
@@ -46,13 +47,14 @@ pub fn enforce_approval(edit db: State, edit tx: Tx, fill_id: Str, today: Date) 
 fn stop_unapproved(edit db: State, fill_id: Str, today: Date) {
   claim identical(db, State { ..old db, sites: db.sites, deals: db.deals })
   claim only_bookings_differ(old db, db)
-  claim changed_bookings_are_deals(old db, db)
-  claim changed_deals_are_stopped(old db, db, today)
   claim every id: Text {
-    if db.deals.row(id) is some(deal) and (deal.dig_id == fill_id or deal.fill_id == fill_id) {
-      is_in_order(db, id)
+    if (old db).sites.row(id) is some(was) and db.sites.row(id) is some(site) {
+      rules.only_deals_differ(db, id, was.diary.bookings, site.diary.bookings)
     }
   }
+
+  claim changed_deals_are_stopped(old db, db, today)
+  claim rules.has_only_approved_deals(db, fill_id)
 
   ids = db.deals.all_with_key(it => it.site, fill_id).keys()
   for done, id in ids {

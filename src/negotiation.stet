@@ -127,10 +127,17 @@ fn make_offer(pair: Pair, side: Kind, seen_room: Seen<Room>, terms: Terms, today
   // Nobody is sent an offer that they couldn't accept at that moment.
   claim if succeeds {
     pair.approved.has(pair.dig.soil)
+      and pair.dig.is_listed
+      and pair.fill.is_listed
+      and pair.dig.manager_id != pair.fill.manager_id
       and total_of(result.schedule) <= min(pair.dig.diary.left(), pair.fill.diary.left())
       and every day, loads in result.schedule {
         day > today and loads <= min(pair.dig.diary.free_on(day), pair.fill.diary.free_on(day))
       }
+  }
+
+  claim if succeeds {
+    result.side == side and result.terms == terms and not result.schedule.is_empty()
   }
 
   if pair.obstacle() is some(obstacle) { fail calls.invalid(pair.explain(obstacle)) }

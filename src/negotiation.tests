@@ -73,6 +73,25 @@ test "nobody offers soil that isn't approved, or deals with themselves or for so
   })
 }
 
+test "nobody proposes or counters while either site is off the board" {
+  play(() => {
+    scene = set_scene()
+    (ann, bo, id) = (scene.ann, scene.bo, scene.offer(terms_for(5)))
+    (site_id, refusal) =
+      each((scene.basin, "Basin is off the board."), (scene.levee, "Levee is off the board."))
+    scene.admin.send(Server.sites.set_listed(site_id, false))
+    room = seen_room(bo, scene.basin, scene.levee)
+    expect bo.send(Server.negotiation.counter(seen_deal(bo, id), room, terms_for(4))) fails e
+      and e.message == refusal
+
+    bo.send(Server.negotiation.close(seen_deal(bo, id)))
+    for manager in [ann, bo] {
+      expect manager.send(proposing(manager, scene.basin, scene.levee, terms_for(5))) fails e
+        and e.message == refusal
+    }
+  })
+}
+
 test "an offer can't be accepted once its first day has come, or its site is off the board" {
   play(() => {
     scene = set_scene()

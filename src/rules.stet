@@ -1,5 +1,6 @@
 // The tests behind `State.rules` and `State.invariants`. Each looks at the rows that a change has
 // added, edited or removed.
+import ../share/schedule { Schedule }
 import ./deal { Deal }
 import ./diary { Bookings }
 import ./roles { Role }
@@ -82,6 +83,29 @@ pub fn deals_are_made_by_both(before: State, after: State, author: Author) -> Bo
   })
 }
 
+// An offer or an agreed deal is only saved as it's made or accepted. So this doesn't stop a site
+// from leaving the board later, or another deal from taking an offer's room.
+pub fn offers_are_on_the_board(before: State, after: State) -> Bool {
+  after.deals.all_changes(before.deals, (_, _, new_deal) => {
+    deal = new_deal else return true
+    if not deal.is_live() { return true }
+    (some(dig), some(fill)) =
+      (after.sites.get(deal.dig_id), after.sites.get(deal.fill_id)) else return false
+    dig.is_listed and fill.is_listed and dig.manager_id != fill.manager_id
+  })
+}
+
+pub fn offers_fit(before: State, after: State) -> Bool {
+  after.deals.all_changes(before.deals, (_, _, new_deal) => {
+    deal = new_deal else return true
+    if deal.status is not :open { return true }
+    (some(dig), some(fill)) =
+      (after.sites.get(deal.dig_id), after.sites.get(deal.fill_id)) else return false
+    wanted = deal.offer.schedule
+    not wanted.is_empty() and dig.diary.has_room_for(wanted) and fill.diary.has_room_for(wanted)
+  })
+}
+
 pub fn threads_only_grow(before: State, after: State, author: Author) -> Bool {
   after.threads.all_changes(before.threads, (key, old_entry, new_entry) => {
     deal = after.deals.get(key.0) else return false
@@ -110,24 +134,33 @@ fn is_booked_at(db: State, site_id: Str, deal_id: Str, deal: Deal) -> Bool {
 pub fn bookings_are_deals(before: State, after: State) -> Bool {
   after.sites.all_changes(before.sites, (site_id, old_site, new_site) => {
     site = new_site else return false
-    was = old_site
-      else return site.diary.bookings.keys().all(id => is_deal_of(after, id, site_id, site))
-    differences(was.diary.bookings, site.diary.bookings)
-      .all(id => is_deal_of(after, id, site_id, site))
+    was = old_site else return changes_are_deals(after, site_id, Bookings(), site.diary.bookings)
+    changes_are_deals(after, site_id, was.diary.bookings, site.diary.bookings)
   })
 }
 
-fn is_deal_of(db: State, deal_id: Str, site_id: Str, site: Site) -> Bool {
-  deal = db.deals.get(deal_id) else return false
-  (deal.dig_id == site_id or deal.fill_id == site_id)
-    and site.diary.bookings.get(deal_id) == deal.booking()
+// Tests each booking that was added, changed or removed.
+fn changes_are_deals(db: State, site_id: Str, was: Bookings, now: Bookings) -> Bool {
+  claim if only_deals_differ(db, site_id, was, now) { result }
+
+  (now.keys() + was.keys()).all(id => {
+    was.get(id) == now.get(id) or is_booking_of(db.deals.get(id), site_id, now.get(id))
+  })
 }
 
-// The ids of the deals whose bookings were added, changed or removed.
-fn differences(was: Bookings, now: Bookings) -> List<Text> {
-  claim every id in result { not identical(was.get(id), now.get(id)) }
+// Enough to pass that test, in words that a change with a loop can claim.
+pub spec fn only_deals_differ(db: State, site_id: Str, was: Bookings, now: Bookings) -> Bool {
+  every id: Text {
+    identical(was.get(id), now.get(id))
+      or (db.deals.row(id) is some(deal)
+        and (deal.dig_id == site_id or deal.fill_id == site_id)
+        and identical(now.get(id), deal.booking()))
+  }
+}
 
-  now.keys().filter(id => was.get(id) != now.get(id)) + was.keys().filter(id => not now.has(id))
+fn is_booking_of(saved: Deal?, site_id: Str, booking: read Schedule?) -> Bool {
+  deal = saved else return false
+  (deal.dig_id == site_id or deal.fill_id == site_id) and booking == deal.booking()
 }
 
 pub fn deals_are_approved(before: State, after: State) -> Bool {
@@ -139,8 +172,12 @@ pub fn deals_are_approved(before: State, after: State) -> Bool {
 
 pub fn approvals_cover_deals(before: State, after: State) -> Bool {
   after.approvals.all_changes(before.approvals, (fill_id, _, _) => {
-    after.deals.all_with_key(it => it.site, fill_id).values().all(deal => is_approved(after, deal))
+    has_only_approved_deals(after, fill_id)
   })
+}
+
+pub fn has_only_approved_deals(db: State, fill_id: Str) -> Bool {
+  db.deals.all_with_key(it => it.site, fill_id).values().all(deal => is_approved(db, deal))
 }
 
 // A dig's soil is pinned by its first offer, so no change to a site can make this false.

@@ -120,6 +120,16 @@ pub State is saved_state.Stored {
     )
     proved require kept_consent
 
+    kept_on_board = tx.keeps_rule(
+      "an offer is only made or accepted between two managers' listed sites",
+      rules.offers_are_on_the_board(before, after),
+    )
+    proved require kept_on_board
+
+    kept_fit =
+      tx.keeps_rule("an offer has loads, which fit both sites", rules.offers_fit(before, after))
+    proved require kept_fit
+
     kept_threads = tx.keeps_rule(
       "only a deal's managers add to its thread, and nobody edits it",
       rules.threads_only_grow(before, after, author),

@@ -1,9 +1,10 @@
 // These tests break each rule on purpose. The mutations never do, so nothing else would notice if
 // one were weakened or removed.
 import ../share/posting { Posting }
-import ./deal { Offer }
+import ./deal { Offer, Status }
 import ./examples { basin, in_march, levee, march }
 import ./scene { terms_for }
+import ./diary
 
 // Ann manages the dig "basin", and Bo the fill "levee", which may take clay. Ann has offered Bo 5
 // loads.
@@ -23,8 +24,11 @@ fn anns_offer(loads: Int) -> Offer {
 
 // Returns the name of the rule that stops this edit, or none if it's allowed. Cy is a consultant.
 fn broken_by(user_id: Str, make_edit: fn(edit State)) -> Text? {
+  broken_after(sample_state(), user_id, make_edit)
+}
+
+fn broken_after(before: State, user_id: Str, make_edit: fn(edit State)) -> Text? {
   role = if user_id == "cy" { Role.consultant } else { Role.manager }
-  before = sample_state()
   var after = copy before, tx = saved_state.fake_tx(user_id, Moment.epoch(), role.rank())
   make_edit(edit after)
   saved_state.run_rules(before, after, edit tx)
@@ -112,6 +116,37 @@ test "a deal is one manager's offer, which the other accepts unchanged" {
   expect broken_by("ann", db => db.deals.remove("offer")) == rule
 }
 
+test "an offer is only made or accepted between two managers' listed sites" {
+  rule = "an offer is only made or accepted between two managers' listed sites"
+  var unlisted = sample_state()
+  expect unlisted.sites.update(each("basin", "levee"), site => { site.is_listed = false })
+  expect broken_after(unlisted, "ann", db => change_offer(edit db, 6)) == rule
+  expect broken_after(unlisted, "bo", db => force_agreement(edit db, 5)) == rule
+  expect broken_after(unlisted, "bo", db => set_status(edit db, :declined)) is none
+
+  expect broken_by("ann", db => {
+    db.sites.put("yard", Site("ann", :fill, levee()))
+    db.deals.put("own", Deal { dig_id: "basin", fill_id: "yard", offer: anns_offer(5) })
+  }) == rule
+}
+
+fn change_offer(edit db: State, loads: Int) {
+  edit_offer(edit db, deal => { deal.offer = anns_offer(loads) })
+}
+
+fn set_status(edit db: State, status: Status) {
+  edit_offer(edit db, deal => { deal.status = status })
+}
+
+test "an offer has loads, which fit both sites" {
+  expect broken_by("ann", db => change_offer(edit db, 10)) is none
+
+  // Too many for the levee, a day that the basin doesn't work, and no loads.
+  schedule = each(in_march([(8, 11)]), in_march([(15, 1)]), in_march([]))
+  expect broken_by("ann", db => edit_offer(edit db, deal => { deal.offer.schedule = schedule }))
+    == "an offer has loads, which fit both sites"
+}
+
 test "the diaries have just what was agreed" {
   expect broken_by("bo", db => {
     force_agreement(edit db, 5)
@@ -120,6 +155,16 @@ test "the diaries have just what was agreed" {
 
   expect broken_by("bo", db => book(edit db, "basin", 5))
     == "only its agreed deals count against a site"
+
+  expect broken_after(agreed_state(), "bo", db => edit_basin(edit db, site => {
+    site.diary = diary.Diary { limits: site.diary.limits }
+  })) == "only its agreed deals count against a site"
+}
+
+fn agreed_state() -> State {
+  var sample = sample_state()
+  force_agreement(edit sample, 5)
+  sample
 }
 
 test "a deal needs its soil to be approved for as long as it's live" {
