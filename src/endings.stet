@@ -136,7 +136,8 @@ spec fn changed_deals_are_stopped(before: State, after: State, today: Date) -> B
         and was.is_live()
         and after.deals.row(id) is some(deal)
         and identical(deal, Deal { ..was, status: was.status.without_approval(today) })
-        and after.sites.row(deal.dig_id) is not none
+        and after.sites.row(deal.dig_id) is some(dig)
+        and after.approvals.row(deal.fill_id)?.soils.has(dig.soil) != true
         and after.sites.row(deal.fill_id) is not none
         and (deal.status is :lapsed
           or (identical(booking_at(after, deal.dig_id, id), deal.booking())

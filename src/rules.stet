@@ -106,6 +106,13 @@ pub fn offers_fit(before: State, after: State) -> Bool {
   })
 }
 
+pub fn only_unapproved_deals_stop(before: State, after: State) -> Bool {
+  after.deals.all_changes(before.deals, (_, _, new_deal) => {
+    deal = new_deal else return true
+    deal.status is not :lapsed | :stopped(_) or not has_approved_soil(after, deal)
+  })
+}
+
 pub fn threads_only_grow(before: State, after: State, author: Author) -> Bool {
   after.threads.all_changes(before.threads, (key, old_entry, new_entry) => {
     deal = after.deals.get(key.0) else return false
@@ -180,9 +187,10 @@ pub fn has_only_approved_deals(db: State, fill_id: Str) -> Bool {
   db.deals.all_with_key(it => it.site, fill_id).values().all(deal => is_approved(db, deal))
 }
 
+fn is_approved(db: State, deal: Deal) -> Bool { not deal.is_live() or has_approved_soil(db, deal) }
+
 // A dig's soil is pinned by its first offer, so no change to a site can make this false.
-fn is_approved(db: State, deal: Deal) -> Bool {
-  if not deal.is_live() { return true }
+fn has_approved_soil(db: State, deal: Deal) -> Bool {
   dig = db.sites.get(deal.dig_id) else return false
   db.approvals.get(deal.fill_id) is some(approval) and approval.soils.has(dig.soil)
 }

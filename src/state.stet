@@ -130,6 +130,12 @@ pub State is saved_state.Stored {
       tx.keeps_rule("an offer has loads, which fit both sites", rules.offers_fit(before, after))
     proved require kept_fit
 
+    kept_running = tx.keeps_rule(
+      "a deal only lapses or stops when its soil isn't approved",
+      rules.only_unapproved_deals_stop(before, after),
+    )
+    proved require kept_running
+
     kept_threads = tx.keeps_rule(
       "only a deal's managers add to its thread, and nobody edits it",
       rules.threads_only_grow(before, after, author),

@@ -4,7 +4,7 @@ import ../share/posting { Posting }
 import ./deal { Offer, Status }
 import ./examples { basin, in_march, levee, march }
 import ./scene { terms_for }
-import ./diary
+import ./diary { Diary }
 
 // Ann manages the dig "basin", and Bo the fill "levee", which may take clay. Ann has offered Bo 5
 // loads.
@@ -157,7 +157,7 @@ test "the diaries have just what was agreed" {
     == "only its agreed deals count against a site"
 
   expect broken_after(agreed_state(), "bo", db => edit_basin(edit db, site => {
-    site.diary = diary.Diary { limits: site.diary.limits }
+    site.diary = Diary { limits: site.diary.limits }
   })) == "only its agreed deals count against a site"
 }
 
@@ -174,6 +174,29 @@ test "a deal needs its soil to be approved for as long as it's live" {
     db.sites.put("pond", Site("ann", :dig, Posting { ..basin(), soil: :silt }))
     db.deals.put("silt", Deal { dig_id: "pond", fill_id: "levee", offer: anns_offer(5) })
   }) == "only approved soil is offered or agreed"
+}
+
+test "a deal only lapses or stops when its soil isn't approved" {
+  (before, status) =
+    each((sample_state(), Status.lapsed), (agreed_state(), Status.stopped(march(1))))
+  expect broken_after(before, "cy", db => end_deal(edit db, status))
+    == "a deal only lapses or stops when its soil isn't approved"
+
+  expect broken_after(before, "cy", db => {
+    db.approvals.put("levee", approval_of([:silt]))
+    end_deal(edit db, status)
+  }) is none
+}
+
+// Gives the deal this status, and both diaries the loads that go with it.
+fn end_deal(edit db: State, status: Status) {
+  set_status(edit db, status)
+  kept = db.deals.get("offer")?.booking() else return
+  for site_id in ["basin", "levee"] {
+    expect db.sites.update(site_id, site => {
+      site.diary = site.diary.with_booking_cut("offer", kept)
+    })
+  }
 }
 
 test "only a deal's managers add to its thread, and nobody edits it" {
