@@ -7,7 +7,6 @@ import ./access
 import ./account
 import ./endings
 import ./state { Approval, State }
-import ./today { today_in }
 
 pub data Decision { soils: List<Soil> = [], note: Note = "" }
 
@@ -41,6 +40,7 @@ export mutation decide(
     change.over(review_of(db, user, site_id)?.decision else Decision {})
   soils = Soil.all.filter(soil => ticked.has(soil))
   db.approvals.put(site_id, Approval { soils, note, consultant_id: tx.user_id, at: now })
-  endings.enforce_approval(edit db, edit tx, site_id, today_in(zone, now))
+  today = db.stamp_today(tx, zone)
+  endings.enforce_approval(edit db, edit tx, site_id, today)
   Decision { soils, note }
 }

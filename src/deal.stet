@@ -3,7 +3,7 @@ import time { Date }
 import server/store
 import ../share/posting { Kind }
 import ../share/room { Terms }
-import ../share/schedule { Schedule, up_to }
+import ../share/schedule { Schedule, loads_on, up_to }
 
 // `side` is whose offer it is. The terms say what was asked for, and the schedule is what that came
 // to when the offer was made. It's the schedule that gets accepted.
@@ -47,6 +47,18 @@ pub fn Deal.booking(self) -> Schedule? {
 pub proof fn an_agreed_deal_counts_in_full(deal: Deal) {
   claim if deal.status is :agreed { deal.is_live() and deal.booking() == deal.offer.schedule }
   claim if deal.status is :open { deal.is_live() and deal.booking() is none }
+}
+
+pub proof fn an_ended_deal_counts_through_its_last_day(deal: Deal, day: Date) {
+  claim if deal.status is :called_off(last) | :stopped(last) {
+    not deal.is_live()
+      and deal.booking() is some(kept)
+      and loads_on(kept, day) == if day <= last { loads_on(deal.offer.schedule, day) } else { 0 }
+  }
+
+  claim if deal.status is :declined | :withdrawn | :lapsed {
+    not deal.is_live() and deal.booking() is none
+  }
 }
 
 pub fn Deal.has_loads_after(self, today: Date) -> Bool {

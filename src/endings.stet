@@ -1,7 +1,7 @@
 // Ending a deal early. Loads up to today still count, since trucks may be on the road.
 import calls { Seen }
 import time { Date }
-import server/backend { Now, ServerZone, Tx, User }
+import server/backend { ServerZone, Tx, User }
 import ../share/schedule { Schedule }
 import ./deal { Deal }
 import ./negotiation { Position }
@@ -10,19 +10,17 @@ import ./rules
 import ./site { Site }
 import ./state { State }
 import ./thread { Message }
-import ./today { today_in }
 
 export mutation call_off(
   user: User,
   edit db: State,
   edit tx: Tx,
-  now: Now,
   zone: ServerZone,
   seen: Seen<Position>,
   reason: Message,
 ) {
   (deal, _, _) = negotiation.deal_as_seen(db, user, tx, seen)
-  today = today_in(zone, now)
+  today = db.stamp_today(tx, zone)
   if not deal.has_loads_after(today) {
     fail calls.invalid("This deal has no loads left to call off.")
   }

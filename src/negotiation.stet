@@ -1,7 +1,7 @@
 // Proposing a deal, and answering an offer.
 import calls { Seen }
 import time { Date }
-import server/backend { Now, ServerZone, Tx, User }
+import server/backend { ServerZone, Tx, User }
 import ../share/posting { Kind }
 import ../share/room { Room, Terms }
 import ../share/schedule { total_of }
@@ -11,7 +11,6 @@ import ./pair { Pair }
 import ./site { Site }
 import ./state { State }
 import ./thread { Event }
-import ./today { today_in }
 
 // A deal as a manager saw it when they answered. If any of it has changed, they're asked again.
 pub data Position { key id: Text, offer: Offer, status: Status }
@@ -25,7 +24,6 @@ export mutation propose(
   user: User,
   edit db: State,
   edit tx: Tx,
-  now: Now,
   zone: ServerZone,
   dig_id: Text,
   fill_id: Text,
@@ -38,7 +36,7 @@ export mutation propose(
     fail calls.invalid("These two sites already have an open offer. Answer that one first.")
   }
 
-  offer = make_offer(pair, side, seen_room, terms, today_in(zone, now))
+  offer = make_offer(pair, side, seen_room, terms, db.stamp_today(tx, zone))
   id = tx.new_id()
   db.deals.insert(id, Deal { dig_id, fill_id, offer })
   thread.record(edit db, edit tx, id, offered(offer))
@@ -50,14 +48,13 @@ export mutation counter(
   user: User,
   edit db: State,
   edit tx: Tx,
-  now: Now,
   zone: ServerZone,
   seen: Seen<Position>,
   seen_room: Seen<Room>,
   terms: Terms,
 ) {
   (deal, pair, side) = open_deal(db, user, tx, seen)
-  offer = make_offer(pair, side, seen_room, terms, today_in(zone, now))
+  offer = make_offer(pair, side, seen_room, terms, db.stamp_today(tx, zone))
   db.deals.put(seen.value.id, Deal { ..deal, offer })
   thread.record(edit db, edit tx, seen.value.id, offered(offer))
 }
@@ -68,7 +65,6 @@ export mutation accept(
   user: User,
   edit db: State,
   edit tx: Tx,
-  now: Now,
   zone: ServerZone,
   seen: Seen<Position>,
 ) {
@@ -77,8 +73,8 @@ export mutation accept(
     fail calls.forbidden("The other manager has to accept your offer.")
   }
 
-  (id, schedule) = (seen.value.id, deal.offer.schedule)
-  if pair.obstacle_to(schedule, today_in(zone, now)) is some(obstacle) {
+  (id, schedule, today) = (seen.value.id, deal.offer.schedule, db.stamp_today(tx, zone))
+  if pair.obstacle_to(schedule, today) is some(obstacle) {
     fail calls.invalid(pair.explain(obstacle))
   }
 

@@ -1,5 +1,6 @@
 // The tests behind `State.rules` and `State.invariants`. Each looks at the rows that a change has
 // added, edited or removed.
+import time { Date }
 import ../share/schedule { Schedule }
 import ./deal { Deal }
 import ./diary { Bookings }
@@ -120,6 +121,22 @@ pub fn threads_only_grow(before: State, after: State, author: Author) -> Bool {
       and new_entry?.owner == key.0
       and (after.sites.get(deal.dig_id)?.manager_id == author.id
         or after.sites.get(deal.fill_id)?.manager_id == author.id)
+  })
+}
+
+// ## Today and earlier days are settled
+// `today` is none if the change didn't call `State.stamp_today`.
+
+// An ending that's dated before today would free loads that have moved, and one that's dated later
+// would keep loads that mustn't move.
+pub fn deals_change_from_tomorrow(before: State, after: State, today: Date?) -> Bool {
+  after.deals.all_changes(before.deals, (_, _, new_deal) => {
+    deal = new_deal else return true
+    match deal.status {
+      :open | :agreed => today is some(date) and deal.offer.schedule.all((day, _) => day > date)
+      :called_off(last) | :stopped(last) => today == last
+      :declined | :withdrawn | :lapsed => true
+    }
   })
 }
 

@@ -1,5 +1,7 @@
 // What the server saves, and the rules that it follows. Rows are held in memory, and each change is
 // synced to a log on disk before the reply is sent.
+import time { Date }
+import server/backend { ServerZone }
 import server/members
 import server/private_rows { Private }
 import server/saved_state
@@ -11,6 +13,7 @@ import ./roles { Role }
 import ./rules { Author }
 import ./site { Site, SiteIndexes }
 import ./thread { Entry }
+import ./today { DateStamp, today_in }
 
 // A form shows the message that follows each `where`.
 pub type UserName = Text
@@ -28,9 +31,17 @@ pub type State {
 
   // By the deal's id and a count from 0. The deal is each row's owner.
   pub threads: store.Table<(Text, Int), Private<Entry>> = store.Table(),
+  pub stamp: DateStamp? = none,  // from the latest change that depended on the day
 }
 
 pub State is store.Tables
+
+// Returns today's date, and tells the rules. They refuse a change that depends on the day without
+// it.
+pub fn State.stamp_today(edit self, tx: saved_state.Tx, zone: ServerZone) -> Date {
+  @stamp = DateStamp(zone, tx.now)
+  today_in(zone, tx.now)
+}
 
 // For an id that a saved row has.
 pub fn State.saved_site(self, id: Str) -> Site {
@@ -82,8 +93,9 @@ pub State is saved_state.Stored {
   // saved. state.tests breaks each of them on purpose.
   fn rules(before: State, after: State, edit tx: saved_state.Tx) {
     // A new table won't compile until it's listed here, which is a reminder to give it a rule.
-    State { names: _, sites: _, approvals: _, deals: _, threads: _ } = after
+    State { names: _, sites: _, approvals: _, deals: _, threads: _, stamp } = after
     author = Author { id: tx.user_id, rank: tx.role }
+    today = stamp?.date_at(tx.now)
 
     tx.guard_rule(
       "only a consultant can set someone else's name",
@@ -135,6 +147,12 @@ pub State is saved_state.Stored {
       rules.only_unapproved_deals_stop(before, after),
     )
     proved require kept_running
+
+    kept_settled = tx.keeps_rule(
+      "loads are offered, agreed and released from tomorrow on",
+      rules.deals_change_from_tomorrow(before, after, today),
+    )
+    proved require kept_settled
 
     kept_threads = tx.keeps_rule(
       "only a deal's managers add to its thread, and nobody edits it",

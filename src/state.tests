@@ -1,5 +1,6 @@
 // These tests break each rule on purpose. The mutations never do, so nothing else would notice if
 // one were weakened or removed.
+import zone { Zone }
 import ../share/posting { Posting }
 import ./deal { Offer, Status }
 import ./examples { basin, in_march, levee, march }
@@ -22,14 +23,20 @@ fn anns_offer(loads: Int) -> Offer {
   Offer { side: :dig, terms: terms_for(loads), schedule: in_march([(8, loads)]) }
 }
 
-// Returns the name of the rule that stops this edit, or none if it's allowed. Cy is a consultant.
+// Returns the name of the rule that stops this edit, or none if it's allowed. Cy is a consultant,
+// and it's March 1.
 fn broken_by(user_id: Str, make_edit: fn(edit State)) -> Text? {
   broken_after(sample_state(), user_id, make_edit)
 }
 
 fn broken_after(before: State, user_id: Str, make_edit: fn(edit State)) -> Text? {
+  broken_on(1, before, user_id, make_edit)
+}
+
+fn broken_on(day: Int, before: State, user_id: Str, make_edit: fn(edit State)) -> Text? {
   role = if user_id == "cy" { Role.consultant } else { Role.manager }
-  var after = copy before, tx = saved_state.fake_tx(user_id, Moment.epoch(), role.rank())
+  var after = copy before, tx = saved_state.fake_tx(user_id, march(day).start_of_day(), role.rank())
+  _ = after.stamp_today(tx, Zone.new_utc())
   make_edit(edit after)
   saved_state.run_rules(before, after, edit tx)
   tx.broken_rule.map(rule => "{rule.text()}")
@@ -197,6 +204,40 @@ fn end_deal(edit db: State, status: Status) {
       site.diary = site.diary.with_booking_cut("offer", kept)
     })
   }
+}
+
+const from_tomorrow = "loads are offered, agreed and released from tomorrow on"
+
+// The deal's loads are on the 8th.
+test "loads aren't offered or agreed for today or an earlier day" {
+  (day, broken) = each((7, none), (8, some(from_tomorrow)), (9, some(from_tomorrow)))
+  expect broken_on(day, sample_state(), "ann", db => change_offer(edit db, 6)) == broken
+  expect broken_on(day, sample_state(), "bo", db => force_agreement(edit db, 5)) == broken
+  expect broken_on(day, sample_state(), "bo", db => set_status(edit db, :declined)) is none
+}
+
+test "a deal ends today, so it doesn't free loads that have moved or keep later ones" {
+  (today, last) = (each(7, 8), each(7, 8))
+  broken = if today == last { none } else { some(from_tomorrow) }
+  expect broken_on(today, agreed_state(), "bo", db => end_deal(edit db, :called_off(march(last))))
+    == broken
+  expect broken_on(today, agreed_state(), "cy", db => {
+    db.approvals.put("levee", approval_of([]))
+    end_deal(edit db, :stopped(march(last)))
+  }) == broken
+}
+
+test "a change can't go by an earlier change's date, or by none" {
+  stamp = each(none, some(DateStamp(Zone.new_utc(), march(7).start_of_day())))
+  expect broken_on(8, agreed_state(), "bo", db => {
+    db.stamp = stamp
+    end_deal(edit db, :called_off(march(7)))
+  }) == from_tomorrow
+
+  expect broken_on(8, sample_state(), "bo", db => {
+    db.stamp = stamp
+    force_agreement(edit db, 5)
+  }) == from_tomorrow
 }
 
 test "only a deal's managers add to its thread, and nobody edits it" {

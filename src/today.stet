@@ -1,6 +1,7 @@
 // Every site shares the server's calendar, which the setting TZ chooses.
 import time { Date }
 import server/backend { ServerZone }
+import server/store
 
 pub fn today_in(zone: ServerZone, now: Moment) -> Date {
   // The day turns when the zone's clocks show midnight.
@@ -9,4 +10,23 @@ pub fn today_in(zone: ServerZone, now: Moment) -> Date {
   }
 
   zone.to_local(now).date
+}
+
+// The sites' date at one moment. The store's rules are told the time of a change but not the time
+// zone, so a change that depends on the day saves one of these for them. Only `new` can make one.
+pub type DateStamp { at: Moment, date: Date }
+
+pub DateStamp is store.Row
+
+pub fn DateStamp.new(zone: ServerZone, now: Moment) -> DateStamp {
+  claim every moment: Moment {
+    result.date_at(moment) == if moment == now { some(today_in(zone, now)) } else { none }
+  }
+
+  DateStamp { at: now, date: today_in(zone, now) }
+}
+
+// An earlier change's stamp says nothing about today, so it gives none.
+pub fn DateStamp.date_at(self, now: Moment) -> Date? {
+  if @at == now { @date } else { none }
 }
