@@ -154,8 +154,30 @@ pub fn Diary.with_plan(self, plan: Plan, today: Date) -> Diary {
     result.limits.plan == plan and identical(result.bookings, @bookings)
   }
 
+  claim if succeeds {
+    every day: Date {
+      if day <= today and @booked_on(day) > 0 { result.limits.on(day) == @limits.on(day) }
+    }
+  }
+
+  claim if succeeds {
+    every day, limit in @limits.special_days {
+      if plan.first_day <= day <= plan.last_day { result.limits.on(day) == limit }
+    }
+  }
+
   var special_days = copy @limits.special_days
-  for day in @limits.plan.first_day.through(min(today, @limits.plan.last_day)) {
+  settled = @limits.plan.first_day.through(min(today, @limits.plan.last_day))
+  for at, day in settled {
+    invariant every other: Date {
+      special_days.get(other)
+        == if settled[..at].has(other) and @booked_on(other) > 0 {
+          some(@limits.on(other))
+        } else {
+          @limits.special_days.get(other)
+        }
+    }
+
     if @booked_on(day) > 0 { special_days[day] = @limits.on(day) }
   }
 
@@ -164,6 +186,17 @@ pub fn Diary.with_plan(self, plan: Plan, today: Date) -> Diary {
 }
 
 pub fn Diary.with_day_limit(self, day: Date, limit: DayLimit) -> Diary {
+  claim if succeeds {
+    result.limits.plan == @limits.plan and identical(result.bookings, @bookings)
+  }
+
+  claim if succeeds {
+    every other: Date {
+      result.limits.on(other)
+        == if other == day and @limits.plan.days().has(day) { limit } else { @limits.on(other) }
+    }
+  }
+
   var limits = copy @limits
   if limit == limits.usual_on(day) {
     limits.special_days.swap_remove(day)

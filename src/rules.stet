@@ -140,6 +140,18 @@ pub fn deals_change_from_tomorrow(before: State, after: State, today: Date?) -> 
   })
 }
 
+pub fn settled_days_keep_their_limits(before: State, after: State, today: Date?) -> Bool {
+  after.sites.all_changes(before.sites, (_, old_site, new_site) => {
+    (some(was), some(site)) = (old_site, new_site) else return true
+    if site.diary.limits == was.diary.limits { return true }
+    date = today else return false
+    was.diary.limits.plan.days().all(day => {
+      had_loads = day <= date and was.diary.booked_on(day) > 0
+      not had_loads or site.diary.limits.on(day) == was.diary.limits.on(day)
+    })
+  })
+}
+
 // ## How rows agree with one another
 // Each rule here could be broken from either of two tables, so it takes two tests.
 

@@ -111,12 +111,13 @@ export mutation post(
 export mutation update(
   user: User,
   edit db: State,
-  now: Now,
+  edit tx: Tx,
   zone: ServerZone,
   id: Text,
   change: Edit<Posting>,
 ) -> Posting {
-  (site, today) = (access.own_site(db, user, id), today_in(zone, now))
+  site = access.own_site(db, user, id)
+  today = db.stamp_today(tx, zone)
   saved = site.posting()
   posting = change.over(saved)
   Posting { name, location, soil, notes, plan } = posting
@@ -133,7 +134,7 @@ export mutation update(
 export mutation set_day_limit(
   user: User,
   edit db: State,
-  now: Now,
+  edit tx: Tx,
   zone: ServerZone,
   id: Text,
   day: Date,
@@ -141,7 +142,7 @@ export mutation set_day_limit(
 ) -> DayLimit {
   site = access.own_site(db, user, id)
   plan = site.diary.limits.plan
-  if day <= today_in(zone, now) {
+  if day <= db.stamp_today(tx, zone) {
     fail calls.invalid("Today and earlier days can't be changed.")
   }
 

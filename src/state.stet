@@ -154,6 +154,12 @@ pub State is saved_state.Stored {
     )
     proved require kept_settled
 
+    kept_limits = tx.keeps_rule(
+      "a settled day that had loads keeps its limit",
+      rules.settled_days_keep_their_limits(before, after, today),
+    )
+    proved require kept_limits
+
     kept_threads = tx.keeps_rule(
       "only a deal's managers add to its thread, and nobody edits it",
       rules.threads_only_grow(before, after, author),

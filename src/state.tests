@@ -227,6 +227,14 @@ test "a deal ends today, so it doesn't free loads that have moved or keep later 
   }) == broken
 }
 
+test "a settled day that had loads keeps its limit" {
+  (today, day) = (each(7, 8, 9), each(8, 9))
+  is_refused = day == 8 and today >= 8
+  expect broken_on(today, agreed_state(), "ann", db => edit_basin(edit db, site => {
+    site.diary = site.diary.with_day_limit(march(day), 6)
+  })) == if is_refused { "a settled day that had loads keeps its limit" } else { none }
+}
+
 test "a change can't go by an earlier change's date, or by none" {
   stamp = each(none, some(DateStamp(Zone.new_utc(), march(7).start_of_day())))
   expect broken_on(8, agreed_state(), "bo", db => {
