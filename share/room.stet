@@ -1,11 +1,21 @@
 // How many more loads can move, and how an offer uses that room. The page previews an offer with
 // the same code that the server makes it with.
+import json { Json }
 import time { Date }
 import ./plan { DailyLoads, TotalLoads }
-import ./schedule { Schedule, loads_on, total_of }
+import ./schedule { Schedule, is_in_date_order, loads_on, total_of }
 
-// What's free at one site, or at two at once. `by_day` is in date order.
-pub data Room { by_day: Schedule, in_all: Size }
+// What's free at one site, or at two at once.
+pub type Room { pub readonly by_day: Schedule, pub readonly in_all: Size }
+  claim is_in_date_order(@by_day)
+
+pub Room is Json
+
+pub fn Room.new(take by_day: Schedule, in_all: Size) -> Room {
+  proved require is_in_date_order(by_day)
+
+  Room { by_day, in_all }
+}
 
 pub fn Room.on(self, day: Date) -> Int { loads_on(@by_day, day) }
 
@@ -20,6 +30,13 @@ pub fn Room.shared_with(self, other: Room) -> Room {
 
   var by_day = Schedule()
   for day, free in @by_day {
+    invariant is_in_date_order(by_day)
+    invariant every kept, _ in by_day { @by_day.has(kept) and not _rest.has(kept) }
+    invariant every done: Date {
+      if not _rest.has(done) { loads_on(by_day, done) == min(@on(done), other.on(done)) }
+    }
+
+    prove every kept, _ in by_day { kept < day }
     if other.by_day.get(day) is some(other_free) { by_day[day] = min(free, other_free) }
   }
 
@@ -46,6 +63,13 @@ pub fn Room.spread(self, terms: Terms) -> Schedule {
     if terms.first_day <= day <= terms.last_day { result.get(day) == min(free, terms.per_day) }
   }
 
+  // Nor is one left short for the sake of a later day.
+  claim every later, _ in result {
+    every day, free in @by_day {
+      if terms.first_day <= day < later { result.get(day) == min(free, terms.per_day) }
+    }
+  }
+
   limit = min(Int(@in_all), terms.at_most else @in_all)
   var schedule = Schedule(), left = limit
   for day, free in @by_day {
@@ -68,6 +92,17 @@ pub fn Room.spread(self, terms: Terms) -> Schedule {
 
 // Terms that take all of this room, or none if there isn't any.
 pub fn Room.fullest_terms(self) -> Terms? {
+  claim (result is none) == (@most() == 0)
+  claim if result is some(terms) {
+    terms.at_most is none
+      and @by_day.has(terms.first_day)
+      and @by_day.has(terms.last_day)
+      and @by_day.values().has(terms.per_day)
+      and every day, free in @by_day {
+        terms.first_day <= day <= terms.last_day and free <= terms.per_day
+      }
+  }
+
   if @most() == 0 { return none }
   days = @by_day.keys()
   Terms { per_day: try @by_day.values().max(), first_day: try days.min(), last_day: try days.max() }

@@ -13,6 +13,14 @@ pub fn loads_on(schedule: Schedule, day: Date) -> Int {
 
 pub fn total_of(schedule: Schedule) -> Int { schedule.values().sum(loads => Int(loads)) }
 
+pub fn is_in_date_order(schedule: Schedule) -> Bool {
+  claim result == every j in 0..schedule.size {
+    every i in 0..j { schedule.key_at(i) < schedule.key_at(j) }
+  }
+
+  schedule.keys().is_sorted()
+}
+
 // The part of a schedule that's on or before `last`.
 pub fn up_to(schedule: Schedule, last: Date) -> Schedule {
   claim every day: Date {

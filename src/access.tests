@@ -85,7 +85,7 @@ test "not even an admin can tell what two managers have written" with scenarios 
 fn meddle(outsider: TestClient, id: Str) {
   offer = Offer { side: :dig, terms: terms_for(5), schedule: in_march([(8, 5)]) }
   seen = Seen.of(Position { id, offer, status: :open })
-  room = Seen.of(Room { by_day: offer.schedule, in_all: 5 })
+  room = Seen.of(Room(offer.schedule, 5))
   _ = outsider.post_call(Server.negotiation.counter(seen, room, offer.terms))
   _ = outsider.post_call(Server.negotiation.accept(seen))
   _ = outsider.post_call(Server.negotiation.close(seen))

@@ -3,7 +3,7 @@
 import time { Date }
 import ../share/plan { DailyLoads, DayLimit, Plan, Weekday }
 import ../share/room { Room }
-import ../share/schedule { Schedule, loads_on, total_of }
+import ../share/schedule { Schedule, is_in_date_order, loads_on, total_of }
 
 // `special_days` has the days whose limit isn't the plan's usual one, such as holidays.
 pub data Limits { plan: Plan, special_days: Map<Date, DayLimit> = Map() }
@@ -101,6 +101,8 @@ pub fn Diary.room(self, today: Date) -> Room {
   var by_day = Schedule()
   days = @limits.plan.days()
   for at, day in days {
+    invariant is_in_date_order(by_day)
+    invariant every kept, _ in by_day { time.days_between(@limits.plan.first_day, kept) < at }
     invariant every other: Date {
       loads_on(by_day, other)
         == if other > today and days[..at].has(other) { @free_on(other) } else { 0 }
@@ -109,7 +111,7 @@ pub fn Diary.room(self, today: Date) -> Room {
     if day > today and DailyLoads.of(@free_on(day)) is some(free) { by_day[day] = free }
   }
 
-  Room { by_day, in_all: @left() }
+  Room(by_day, @left())
 }
 
 // ## Booking loads

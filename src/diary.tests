@@ -1,3 +1,4 @@
+import json
 import ../share/room { Terms }
 import ./examples { basin, in_march, levee, march, plan_for }
 
@@ -61,6 +62,11 @@ test "two sites share the days from tomorrow on that both work, at the slower on
 test "an offer fills the earliest days first, and ends with a part day" {
   terms = Terms { per_day: 10, first_day: march(9), last_day: march(19), at_most: 22 }
   expect shared_room(1).spread(terms) == in_march([(9, 10), (10, 9), (11, 3)])
+}
+
+test "a room whose days are out of order can't be read" {
+  expect json.try_decode<Room>(`{"by_day":{"2027-03-08":1,"2027-03-09":2},"in_all":3}`)?.most() == 3
+  expect json.try_decode<Room>(`{"by_day":{"2027-03-09":2,"2027-03-08":1},"in_all":3}`) is none
 }
 
 type MarchDay = Int where 1 <= it <= 31

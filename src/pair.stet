@@ -89,6 +89,6 @@ pub fn Pair.room(self, today: Date) -> Room {
     }
   }
 
-  if not @approved.has(@dig.soil) { return Room { by_day: Schedule(), in_all: 0 } }
+  if not @approved.has(@dig.soil) { return Room(Schedule(), 0) }
   @dig.diary.room(today).shared_with(@fill.diary.room(today))
 }
