@@ -27,6 +27,7 @@ pub fn Room.holds(self, schedule: Schedule) -> Bool {
 pub fn Room.shared_with(self, other: Room) -> Room {
   claim result.in_all == min(@in_all, other.in_all)
   claim every day: Date { result.on(day) == min(@on(day), other.on(day)) }
+  claim every wanted: Schedule { result.holds(wanted) == (@holds(wanted) and other.holds(wanted)) }
 
   var by_day = Schedule()
   for day, free in @by_day {
@@ -53,6 +54,7 @@ pub data Terms { per_day: DailyLoads, first_day: Date, last_day: Date, at_most: 
 
 // Takes the earliest days first, each as full as the terms and the room allow.
 pub fn Room.spread(self, terms: Terms) -> Schedule {
+  claim never panics
   claim @holds(result) and total_of(result) <= (terms.at_most else @in_all)
   claim every day, loads in result {
     terms.first_day <= day <= terms.last_day and loads <= terms.per_day
@@ -73,6 +75,7 @@ pub fn Room.spread(self, terms: Terms) -> Schedule {
   limit = min(Int(@in_all), terms.at_most else @in_all)
   var schedule = Schedule(), left = limit
   for day, free in @by_day {
+    invariant schedule.size <= @by_day.size - _rest.size()
     invariant left >= 0 and left + total_of(schedule) == limit
     invariant every taken, loads in schedule { not _rest.has(taken) and loads <= @on(taken) }
     invariant left == 0 or every earlier, was_free in @by_day {
@@ -130,6 +133,23 @@ pub proof fn an_offer_can_reach_most(room: Room, terms: Terms) {
   if room.spread(terms) returns schedule {
     smaller_days_give_smaller_total(schedule, room.by_day)
     if total_of(schedule) < room.in_all { smaller_days_give_smaller_total(room.by_day, schedule) }
+  }
+}
+
+pub proof fn most_is_the_largest_total(room: Room) {
+  claim every other: Schedule { if room.holds(other) { total_of(other) <= room.most() } }
+  claim any best: Schedule { room.holds(best) and total_of(best) == room.most() }
+
+  prove every other: Schedule { if room.holds(other) { total_of(other) <= room.most() } } by {
+    smaller_days_give_smaller_total(other, room.by_day)
+  }
+
+  if room.fullest_terms() is some(terms) {
+    an_offer_can_reach_most(room, terms)
+    best = room.spread(terms)
+    prove room.holds(best) and total_of(best) == room.most()
+  } else {
+    prove room.holds(Schedule()) and total_of(Schedule()) == room.most()
   }
 }
 

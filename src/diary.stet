@@ -91,8 +91,18 @@ pub fn Diary.left(self) -> Int {
   @limits.plan.total_loads - @booked_in_all()
 }
 
+// Whether these loads could be agreed today, on top of what has been.
+pub spec fn Diary.could_take(self, wanted: Schedule, today: Date) -> Bool {
+  booked = @bookings.values()
+  booked.sum(total_of) + total_of(wanted) <= @limits.plan.total_loads
+    and every day, loads in wanted {
+      day > today and booked.sum(schedule => loads_on(schedule, day)) + loads <= @limits.on(day)
+    }
+}
+
 // What could still be agreed. Today and earlier days are settled, so they have no room.
 pub fn Diary.room(self, today: Date) -> Room {
+  claim every wanted: Schedule { result.holds(wanted) == @could_take(wanted, today) }
   claim result.in_all == @left()
   claim every day: Date {
     result.on(day) == if day > today { @free_on(day) } else { 0 }

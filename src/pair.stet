@@ -1,6 +1,7 @@
 // A dig and a fill, side by side.
 import time { Date }
 import ../share/posting { Kind }
+import ../share/room
 import ../share/room { Room }
 import ../share/schedule { Schedule, loads_on, total_of }
 import ../share/soil { Soil }
@@ -89,6 +90,33 @@ pub fn Pair.room(self, today: Date) -> Room {
     }
   }
 
+  claim if @approved.has(@dig.soil) { is_most_between(result.most(), @dig.diary, @fill.diary, today) }
+
   if not @approved.has(@dig.soil) { return Room(Schedule(), 0) }
-  @dig.diary.room(today).shared_with(@fill.diary.room(today))
+  shared = @dig.diary.room(today).shared_with(@fill.diary.room(today))
+  proof most_is_exact(shared, @dig.diary, @fill.diary, today)
+  shared
+}
+
+// ## The figure that's shown for two sites is exact
+
+// Some schedule that both sites could take on moves this many loads, and none moves more.
+pub spec fn is_most_between(loads: Int, dig: Diary, fill: Diary, today: Date) -> Bool {
+  opaque
+  (any best: Schedule {
+    dig.could_take(best, today) and fill.could_take(best, today) and total_of(best) == loads
+  })
+    and every other: Schedule {
+      if dig.could_take(other, today) and fill.could_take(other, today) { total_of(other) <= loads }
+    }
+}
+
+pub proof fn most_is_exact(shared: Room, dig: Diary, fill: Diary, today: Date) {
+  require every wanted: Schedule {
+    shared.holds(wanted) == (dig.could_take(wanted, today) and fill.could_take(wanted, today))
+  }
+
+  claim is_most_between(shared.most(), dig, fill, today)
+
+  room.most_is_the_largest_total(shared)
 }
