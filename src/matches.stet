@@ -3,9 +3,11 @@ import fields
 import time { Date }
 import server/backend { Now, ServerZone, User }
 import ../share/room { Room }
+import ../share/schedule { Schedule }
 import ../share/soil { Soil }
 import ./access
-import ./pair { obstacle_between }
+import ./pair
+import ./pair { is_most_between, obstacle_between }
 import ./site { Site }
 import ./sites { SiteLink }
 import ./state { State }
@@ -26,11 +28,15 @@ pub data Match {
 pub Match is fields.Fields
 
 export query for_site(user: User, db: State, now: Now, zone: ServerZone, id: Text) -> List<Match> {
+  claim succeeds and every found in result { is_sound(found, db, today_in(zone, now)) }
+
   find(db, user, today_in(zone, now), site => site.id == id)
 }
 
 // A manager gets their own sites' matches, and a consultant gets everyone's.
 export query list(user: User, db: State, now: Now, zone: ServerZone) -> List<Match> {
+  claim succeeds and every found in result { is_sound(found, db, today_in(zone, now)) }
+
   find(db, user, today_in(zone, now), site => site.is_mine or access.is_consultant(user))
 }
 
@@ -40,19 +46,20 @@ data Candidate { link: SiteLink, site: Site, room: Room }
 // Returns the matches that have a wanted site on either side. Those with the soil that the fill
 // asked for come first, and then the largest.
 pub fn find(db: State, user: User, today: Date, is_wanted: fn(SiteLink) -> Bool) -> List<Match> {
-  candidates = access.sites_on_board(db, user, today).map((id, site) => Candidate {
-    link: sites.link(db, user, id, site),
-    site,
-    room: site.diary.room(today),
-  })
+  claim every found in result { is_sound(found, db, today) }
 
+  candidates = candidates_on(db, user, today)
   var found = List<Match>()
   for fill in candidates {
+    invariant every earlier in found { is_sound(earlier, db, today) }
+
     if fill.site.kind is not :fill { continue }
     approved = db.approved_for(fill.link.id)
     for dig in candidates {
+      invariant every earlier in found { is_sound(earlier, db, today) }
+
       if dig.site.kind is not :dig or not (is_wanted(dig.link) or is_wanted(fill.link)) { continue }
-      if match_between(dig, fill, approved) is some(one) { found.push(one) }
+      if match_between(dig, fill, approved, proof_only(today)) is some(one) { found.push(one) }
     }
   }
 
@@ -60,11 +67,36 @@ pub fn find(db: State, user: User, today: Date, is_wanted: fn(SiteLink) -> Bool)
   found
 }
 
-fn match_between(dig: Candidate, fill: Candidate, approved: [Soil]) -> Match? {
-  claim if result is some(found) { approved.has(found.soil) and found.soil == dig.site.soil }
+fn candidates_on(db: State, user: User, today: Date) -> List<Candidate> {
+  claim every it in result {
+    identical(db.sites.row(it.link.id), some(it.site)) and it.has_room_on(today)
+  }
+
+  access.sites_on_board(db, user, today).map((id, site) => Candidate {
+    link: sites.link(db, user, id, site),
+    site,
+    room: site.diary.room(today),
+  })
+}
+
+fn match_between(
+  dig: Candidate,
+  fill: Candidate,
+  approved: [Soil],
+  today: ProofOnly<Date>,
+) -> Match? {
+  proved require dig.has_room_on(today) and fill.has_room_on(today)
+  claim if result is some(found) {
+    found.dig.id == dig.link.id
+      and found.fill.id == fill.link.id
+      and approved.has(found.soil)
+      and found.soil == dig.site.soil
+      and found.is_between(dig.site, fill.site, today)
+  }
 
   if obstacle_between(dig.site, fill.site, approved) is not none { return none }
   shared = dig.room.shared_with(fill.room)
+  proof pair.most_is_exact(shared, dig.site.diary, fill.site.diary, today)
   terms = try shared.fullest_terms()
   Match {
     dig: dig.link,
@@ -76,4 +108,41 @@ fn match_between(dig: Candidate, fill: Candidate, approved: [Soil]) -> Match? {
     first_day: terms.first_day,
     last_day: terms.last_day,
   }
+}
+
+// ## What a listed match says
+
+spec fn is_sound(found: Match, db: State, today: Date) -> Bool {
+  db.sites.row(found.dig.id) is some(dig)
+    and db.sites.row(found.fill.id) is some(fill)
+    and (dig.kind, fill.kind) == (:dig, :fill)
+    and found.soil == dig.soil
+    and db.approvals.row(found.fill.id)?.soils.has(dig.soil) == true
+    and found.is_between(dig, fill, today)
+}
+
+spec fn Match.is_between(self, dig: Site, fill: Site, today: Date) -> Bool {
+  opaque
+  dig.is_listed
+    and fill.is_listed
+    and dig.manager_id != fill.manager_id
+    and @loads > 0
+    and is_most_between(@loads, dig.diary, fill.diary, today)
+    and is_shared(@first_day, dig, fill, today)
+    and is_shared(@last_day, dig, fill, today)
+    and every day: Date {
+      if is_shared(day, dig, fill, today) { @first_day <= day <= @last_day }
+    }
+}
+
+spec fn is_shared(day: Date, dig: Site, fill: Site, today: Date) -> Bool {
+  day > today and dig.diary.free_on(day) > 0 and fill.diary.free_on(day) > 0
+}
+
+spec fn Candidate.has_room_on(self, today: Date) -> Bool {
+  opaque
+  (every wanted: Schedule { @room.holds(wanted) == @site.diary.could_take(wanted, today) })
+    and every day: Date {
+      @room.on(day) == if day > today { @site.diary.free_on(day) } else { 0 }
+    }
 }
