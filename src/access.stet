@@ -20,6 +20,8 @@ pub fn is_consultant(user: User) -> Bool { user.role >= Role.consultant.rank() }
 
 // Those that are listed, and whose last day is still to come.
 pub fn sites_on_board(db: State, _user: User, today: Date) -> Map<Text, Site> {
+  claim every id, site in result { identical(db.sites.row(id), some(site)) }
+
   db.sites.all_by(it => it.listed_until).after(today).to_map()
 }
 

@@ -3,7 +3,7 @@ import fields
 import time { Date }
 import server/backend { Now, ServerZone, User }
 import ../share/room { Room }
-import ../share/schedule { Schedule }
+import ../share/schedule { Schedule, total_of }
 import ../share/soil { Soil }
 import ./access
 import ./pair
@@ -28,55 +28,86 @@ pub data Match {
 pub Match is fields.Fields
 
 export query for_site(user: User, db: State, now: Now, zone: ServerZone, id: Text) -> List<Match> {
-  claim succeeds and every found in result { is_sound(found, db, today_in(zone, now)) }
+  spec today = today_in(zone, now)
+  claim succeeds and every found in result { is_sound(found, db, today) }
+  claim succeeds and misses_none(result, db, user, today, (site_id, _) => site_id == id)
 
-  find(db, user, today_in(zone, now), site => site.id == id)
+  find(db, user, today_in(zone, now), (site_id, _) => site_id == id)
 }
 
 // A manager gets their own sites' matches, and a consultant gets everyone's.
 export query list(user: User, db: State, now: Now, zone: ServerZone) -> List<Match> {
-  claim succeeds and every found in result { is_sound(found, db, today_in(zone, now)) }
+  spec today = today_in(zone, now)
+  claim succeeds and every found in result { is_sound(found, db, today) }
+  claim succeeds and misses_none(result, db, user, today, (_, site) => {
+    site.manager_id == user.id or access.is_consultant(user)
+  })
 
-  find(db, user, today_in(zone, now), site => site.is_mine or access.is_consultant(user))
+  find(db, user, today_in(zone, now), (_, site) => {
+    access.manages(user, site) or access.is_consultant(user)
+  })
 }
 
 // A site's room is worked out once, however many others it's compared with.
-data Candidate { link: SiteLink, site: Site, room: Room }
+data Candidate { link: SiteLink, site: Site, room: Room, is_wanted: Bool }
 
 // Returns the matches that have a wanted site on either side. Those with the soil that the fill
 // asked for come first, and then the largest.
-pub fn find(db: State, user: User, today: Date, is_wanted: fn(SiteLink) -> Bool) -> List<Match> {
+pub fn find(db: State, user: User, today: Date, is_wanted: fn(Str, Site) -> Bool) -> List<Match> {
   claim every found in result { is_sound(found, db, today) }
+  claim misses_none(result, db, user, today, is_wanted)
 
-  candidates = candidates_on(db, user, today)
-  var found = List<Match>()
-  for fill in candidates {
-    invariant every earlier in found { is_sound(earlier, db, today) }
+  board = access.sites_on_board(db, user, today)
+  candidates = board.map((id, site) => Candidate {
+    link: sites.link(db, user, id, site),
+    site,
+    room: site.diary.room(today),
+    is_wanted: is_wanted(id, site),
+  })
 
-    if fill.site.kind is not :fill { continue }
-    approved = db.approved_for(fill.link.id)
-    for dig in candidates {
-      invariant every earlier in found { is_sound(earlier, db, today) }
-
-      if dig.site.kind is not :dig or not (is_wanted(dig.link) or is_wanted(fill.link)) { continue }
-      if match_between(dig, fill, approved, proof_only(today)) is some(one) { found.push(one) }
-    }
+  prove every id, site in board {
+    any it in candidates { it.link.id == id and it.is_wanted == is_wanted(id, site) }
   }
 
+  var found = matches_among(candidates, db, proof_only(today))
+  prove misses_none(found, db, user, today, is_wanted)
   found.sort_by(it => (not it.is_asked_for, -it.loads))
   found
 }
 
-fn candidates_on(db: State, user: User, today: Date) -> List<Candidate> {
-  claim every it in result {
+fn matches_among(candidates: [Candidate], db: State, today: ProofOnly<Date>) -> List<Match> {
+  proved require every it in candidates {
     identical(db.sites.row(it.link.id), some(it.site)) and it.has_room_on(today)
   }
 
-  access.sites_on_board(db, user, today).map((id, site) => Candidate {
-    link: sites.link(db, user, id, site),
-    site,
-    room: site.diary.room(today),
-  })
+  claim every found in result { is_sound(found, db, today) }
+  claim every fill in candidates {
+    every dig in candidates { not is_missing(result, dig, fill, db, today) }
+  }
+
+  var found = List<Match>()
+  for fills_done, fill in candidates {
+    invariant every earlier in found { is_sound(earlier, db, today) }
+    invariant every i in 0..fills_done {
+      every dig in candidates { not is_missing(found, dig, candidates[i], db, today) }
+    }
+
+    if fill.site.kind is not :fill { continue }
+    approved = db.approved_for(fill.link.id)
+    for digs_done, dig in candidates {
+      invariant every earlier in found { is_sound(earlier, db, today) }
+      invariant every i in 0..fills_done {
+        every other in candidates { not is_missing(found, other, candidates[i], db, today) }
+      }
+
+      invariant every i in 0..digs_done { not is_missing(found, candidates[i], fill, db, today) }
+
+      if dig.site.kind is not :dig or not (dig.is_wanted or fill.is_wanted) { continue }
+      if match_between(dig, fill, approved, today) is some(one) { found.push(one) }
+    }
+  }
+
+  found
 }
 
 fn match_between(
@@ -92,6 +123,10 @@ fn match_between(
       and approved.has(found.soil)
       and found.soil == dig.site.soil
       and found.is_between(dig.site, fill.site, today)
+  }
+
+  claim if approved.has(dig.site.soil) and could_exchange(dig.site, fill.site, today) {
+    result is not none
   }
 
   if obstacle_between(dig.site, fill.site, approved) is not none { return none }
@@ -145,4 +180,57 @@ spec fn Candidate.has_room_on(self, today: Date) -> Bool {
     and every day: Date {
       @room.on(day) == if day > today { @site.diary.free_on(day) } else { 0 }
     }
+}
+
+// ## Which matches are listed
+
+spec fn misses_none(
+  found: [Match],
+  db: State,
+  user: User,
+  today: Date,
+  is_wanted: fn(Str, Site) -> Bool,
+) -> Bool {
+  board = access.sites_on_board(db, user, today)
+  every dig_id, dig in board {
+    every fill_id, fill in board {
+      if (is_wanted(dig_id, dig) or is_wanted(fill_id, fill))
+          and could_deal(db, dig_id, fill_id, today) {
+        has_match(found, dig_id, fill_id)
+      }
+    }
+  }
+}
+
+spec fn has_match(found: [Match], dig_id: Str, fill_id: Str) -> Bool {
+  any it in found { it.dig.id == dig_id and it.fill.id == fill_id }
+}
+
+spec fn could_deal(db: State, dig_id: Str, fill_id: Str, today: Date) -> Bool {
+  db.sites.row(dig_id) is some(dig)
+    and db.sites.row(fill_id) is some(fill)
+    and (dig.kind, fill.kind) == (:dig, :fill)
+    and db.approvals.row(fill_id)?.soils.has(dig.soil) == true
+    and could_exchange(dig, fill, today)
+}
+
+spec fn could_exchange(dig: Site, fill: Site, today: Date) -> Bool {
+  opaque
+  dig.is_listed and fill.is_listed and dig.manager_id != fill.manager_id and any wanted: Schedule {
+    total_of(wanted) > 0
+      and dig.diary.could_take(wanted, today)
+      and fill.diary.could_take(wanted, today)
+  }
+}
+
+spec fn is_missing(
+  found: [Match],
+  dig: Candidate,
+  fill: Candidate,
+  db: State,
+  today: Date,
+) -> Bool {
+  (dig.is_wanted or fill.is_wanted)
+    and could_deal(db, dig.link.id, fill.link.id, today)
+    and not has_match(found, dig.link.id, fill.link.id)
 }

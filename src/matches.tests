@@ -54,6 +54,17 @@ test "a match shrinks with a day off, and as its days pass" {
   })
 }
 
+test "a site is on the board, and matched, until its last day begins" {
+  play(() => {
+    scene = set_scene()
+    wait(24h * 10)
+    expect scene.bo.send(Server.sites.board()).size == 2
+    expect scene.bo.send(Server.matches.list()).map(it => (it.loads, it.days)) == [(10, 1)]
+    wait(24h)
+    expect scene.bo.send(Server.sites.board()).map(it => copy it.id) == [scene.levee]
+  })
+}
+
 test "a manager's list has their own matches, and a consultant's has everyone's" with test_tabs {
   play(() => {
     scene = set_scene()

@@ -69,7 +69,7 @@ fn to_review(db: State, user: User, today: Date) -> List<SiteSummary> {
 }
 
 fn own_sites(db: State, user: User, today: Date) -> List<OwnSite> {
-  found = matches.find(db, user, today, site => site.is_mine)
+  found = matches.find(db, user, today, (_, site) => access.manages(user, site))
   own = access.own_sites(db, user).map((id, site) => OwnSite {
     site: sites.summary(db, user, id, site),
     is_over: site.diary.limits.plan.last_day <= today,
