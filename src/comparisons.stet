@@ -4,7 +4,7 @@ import server/backend { Now, ServerZone, User }
 import ../share/posting { Kind }
 import ../share/room { Room }
 import ./access
-import ./pair { Pair }
+import ./pair { Pair, is_most_between }
 import ./sites { SiteDay, SiteSummary }
 import ./state { State }
 import ./today { today_in }
@@ -30,6 +30,16 @@ export query one(
   dig_id: Text,
   fill_id: Text,
 ) -> Comparison {
+  claim if succeeds {
+    db.sites.row(dig_id) is some(dig)
+      and db.sites.row(fill_id) is some(fill)
+      and if db.approvals.row(fill_id)?.soils.has(dig.soil) == true {
+        is_most_between(result.room.most(), dig.diary, fill.diary, today_in(zone, now))
+      } else {
+        result.room.most() == 0
+      }
+  }
+
   compare(db, user, access.pair(db, user, dig_id, fill_id), today_in(zone, now))
 }
 
