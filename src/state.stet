@@ -165,6 +165,14 @@ pub State is saved_state.Stored {
       rules.threads_only_grow(before, after, author),
     )
     proved require kept_threads
+
+    // The invariants below only look at the rows that changed, so a gap in one would be proved too.
+    // These say the same of all the rows.
+    if not tx.skips_proof {
+      proved require if before.deals_are_in_diaries() { after.deals_are_in_diaries() }
+      proved require if before.diaries_have_only_deals() { after.diaries_have_only_deals() }
+      proved require if before.live_deals_are_approved() { after.live_deals_are_approved() }
+    }
   }
 
   // These run after every change too, and a new release tests them on all the rows.
@@ -191,4 +199,45 @@ pub State is saved_state.Stored {
       checks.keeps_rule("no deal outlives its approval", rules.approvals_cover_deals(before, after))
     proved require kept_covered
   }
+}
+
+// ## What's true of all the rows, at all times
+
+spec fn State.deals_are_in_diaries(self) -> Bool {
+  every id: Text {
+    if @deals.row(id) is some(deal) and deal.booking() is some(booking) {
+      @sites.row(deal.dig_id) is some(dig)
+        and dig.diary.bookings.get(id) == booking
+        and @sites.row(deal.fill_id) is some(fill)
+        and fill.diary.bookings.get(id) == booking
+    }
+  }
+}
+
+spec fn State.diaries_have_only_deals(self) -> Bool {
+  every site_id: Text {
+    every id: Text {
+      if @sites.row(site_id) is some(site) and site.diary.bookings.has(id) {
+        @deals.row(id) is some(deal)
+          and (deal.dig_id == site_id or deal.fill_id == site_id)
+          and deal.status is :agreed | :called_off(_) | :stopped(_)
+      }
+    }
+  }
+}
+
+spec fn State.live_deals_are_approved(self) -> Bool {
+  every id: Text {
+    if @deals.row(id) is some(deal) and deal.status is :open | :agreed {
+      @sites.row(deal.dig_id) is some(dig)
+        and @approvals.row(deal.fill_id) is some(approval)
+        and approval.soils.has(dig.soil)
+    }
+  }
+}
+
+pub proof fn a_new_state_is_in_order() {
+  claim State {}.deals_are_in_diaries()
+  claim State {}.diaries_have_only_deals()
+  claim State {}.live_deals_are_approved()
 }
