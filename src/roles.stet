@@ -11,6 +11,11 @@ pub table Role.rank(self) -> Int {
   :admin      => 5
 }
 
+// The store's rules and the code both go by these ranks, and whoever joins has rank 0.
+pub proof fn a_manager_is_not_a_consultant() {
+  claim 0 == Role.manager.rank() < Role.consultant.rank() < Role.admin.rank()
+}
+
 pub fn with_rank(rank: Int) -> Role {
   Role.all.filter(role => role.rank() <= rank).max_by(role => role.rank()) else :manager
 }

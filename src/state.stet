@@ -97,10 +97,11 @@ pub State is saved_state.Stored {
     author = Author { id: tx.user_id, rank: tx.role }
     today = stamp?.date_at(tx.now)
 
-    tx.guard_rule(
+    kept_names = tx.keeps_rule(
       "only a consultant can set someone else's name",
       rules.only_own_name(before, after, author),
     )
+    proved require kept_names
 
     kept_identity = tx.keeps_rule(
       "a site keeps its manager and its kind",
