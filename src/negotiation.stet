@@ -11,6 +11,7 @@ import ./pair { Pair }
 import ./site { Site }
 import ./state { State }
 import ./thread { Event }
+import ./today { today_in }
 
 // A deal as a manager saw it when they answered. If any of it has changed, they're asked again.
 pub data Position { key id: Text, offer: Offer, status: Status }
@@ -68,6 +69,18 @@ export mutation accept(
   zone: ServerZone,
   seen: Seen<Position>,
 ) {
+  // The store's rules say what mustn't be agreed, and refusing everything would keep them.
+  claim if user.id == old tx.user_id
+      and is_acceptable(old db, user.id, seen.value, today_in(zone, old tx.now)) {
+    succeeds
+  }
+
+  claim if succeeds {
+    db.deals.row(seen.value.id) is some(agreed)
+      and agreed.status is :agreed
+      and agreed.offer == seen.value.offer
+  }
+
   (deal, pair, side) = open_deal(db, user, tx, seen)
   if side == deal.offer.side {
     fail calls.forbidden("The other manager has to accept your offer.")
@@ -86,6 +99,19 @@ export mutation accept(
 
   db.deals.put(id, Deal { ..deal, status: :agreed })
   thread.record(edit db, edit tx, id, :accepted)
+}
+
+spec fn is_acceptable(db: State, user_id: Str, seen: Position, today: Date) -> Bool {
+  deal = db.deals.row(seen.id) else return false
+  dig = db.sites.row(deal.dig_id) else return false
+  fill = db.sites.row(deal.fill_id) else return false
+  (offerer, answerer) = if deal.offer.side is :dig { (dig, fill) } else { (fill, dig) }
+  (deal.status is :open and seen.status is :open and identical(seen.offer, deal.offer))
+    and (answerer.manager_id == user_id and offerer.manager_id != user_id)
+    and (dig.kind is :dig and fill.kind is :fill and dig.is_listed and fill.is_listed)
+    and db.approvals.row(deal.fill_id)?.soils.has(dig.soil) == true
+    and dig.diary.could_take(deal.offer.schedule, today)
+    and fill.diary.could_take(deal.offer.schedule, today)
 }
 
 // Declines the other manager's offer, or withdraws one's own.
