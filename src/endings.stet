@@ -53,7 +53,9 @@ fn stop_unapproved(edit db: State, fill_id: Str, today: Date) {
 
   claim changed_deals_are_stopped(old db, db, today)
   claim rules.has_only_approved_deals(db, fill_id)
-  claim every id: Text { if db.deals.row(id)?.fill_id == fill_id { is_in_order(db, id) } }
+  claim every id: Text {
+    if db.deals.row(id)?.fill_id == fill_id { is_in_order(db, id) }
+  }
 
   ids = db.deals.all_with_key(it => it.site, fill_id).keys()
   for done, id in ids {

@@ -1,10 +1,12 @@
-import tasks
+import sim
 import server/scenarios { wait }
 import ./account { joined }
 import ./approvals { approving }
 import ./examples { march, plan_for, posting_for }
 import ./main { play }
-import ./scene { accepting, calling_off, proposing, seen_deal, set_scene, terms_for }
+import ./scene {
+  accepting, calling_off, has_worked, proposing, race, seen_deal, set_scene, terms_for,
+}
 import ./matches
 import ./sites
 
@@ -54,15 +56,17 @@ test "withdrawing a class stops its deals and offers, and no others" {
   })
 }
 
-test "an offer that's accepted as its class is withdrawn leaves nothing booked" {
+test "an offer that's accepted as its class is withdrawn leaves nothing booked" (seed: sim.Seed) {
   play(() => {
     scene = set_scene()
-    acceptance = accepting(scene.bo, scene.offer(terms_for(8)))
-    withdrawal = approving(scene.admin, scene.levee, [])
-    _ = simulate(only: [], () => tasks.map_index(2, i => {
-      if i == 0 { scene.bo.post_call(acceptance) } else { scene.admin.post_call(withdrawal) }
-    }))
+    (bo, admin, id) = (scene.bo, scene.admin, scene.offer(terms_for(8)))
+    replies = race(seed, [
+      bo.new_call(accepting(bo, id)),
+      admin.new_call(approving(admin, scene.levee, [])),
+    ])
 
     expect scene.booked(scene.basin) == 0 and scene.booked(scene.levee) == 0
+    expect seen_deal(bo, id).value.status
+      == if has_worked(replies[0]) { :stopped(march(1)) } else { :lapsed }
   })
 }

@@ -1,11 +1,14 @@
 import calls { Edit }
-import tasks
+import sim
 import server/scenarios { kill, start, wait }
 import ../share/posting { Posting }
 import ./account { joined }
+import ./deals
 import ./examples { basin, in_march, march, plan_for, posting_for }
 import ./main { play }
-import ./scene { accepting, approved_fill, proposing, seen_deal, seen_room, set_scene, terms_for }
+import ./scene {
+  accepting, approved_fill, has_worked, proposing, race, seen_deal, seen_room, set_scene, terms_for,
+}
 import ./sites
 
 with scenarios
@@ -126,7 +129,9 @@ test "a site can't be edited out from under a deal" {
 
 // The basin can load 12 a day and has 100 in all. Three offers of 5 a day don't fit on one day, and
 // three of 36 loads fit every day but not the total.
-test "of three deals that are accepted together, only the two that fit are agreed" {
+test "of three deals that are accepted together, only the two that fit are agreed" (
+  seed: sim.Seed,
+) {
   (terms, each_deal, refusal) = each(
     (terms_for(5, last: 3), 10, "Basin now has room for only 2 loads on Tue, Mar 2."),
     (terms_for(4), 36, "Basin now has only 28 loads left."),
@@ -135,17 +140,85 @@ test "of three deals that are accepted together, only the two that fit are agree
   play(() => {
     scene = set_scene()
     takers = ["di", "ed", "flo"].map(name => joined(name))
-    acceptances = takers.map(taker => {
-      fill = approved_fill(taker, scene.admin, posting_for("Yard", plan_for(2, 31, 9, 90)), [:clay])
-      accepting(taker, scene.ann.send(proposing(scene.ann, scene.basin, fill, terms)))
+    fills = takers.map(taker => {
+      approved_fill(taker, scene.admin, posting_for("Yard", plan_for(2, 31, 9, 90)), [:clay])
     })
 
-    replies = simulate(
-      only: [],
-      () => tasks.map_index(takers.size, i => takers[i].post_call(acceptances[i])),
-    )
+    replies = race(seed, List.filled_by(3, i => {
+      id = scene.ann.send(proposing(scene.ann, scene.basin, fills[i], terms))
+      takers[i].new_call(accepting(takers[i], id))
+    }))
+
     expect replies.count(reply => reply.contains(refusal)) == 1
     expect scene.booked(scene.basin) == 2 * each_deal
+    for i, fill in fills {
+      expect scene.booked(fill) == if has_worked(replies[i]) { each_deal } else { 0 }
+    }
+  })
+}
+
+// The levee can tip 10 a day and needs 80 in all.
+test "of two digs that accept together, only one gets the fill's room" (seed: sim.Seed) {
+  (terms, each_deal, refusal) = each(
+    (terms_for(6, last: 8), 6, "Levee now has room for only 4 loads on Mon, Mar 8."),
+    (terms_for(5), 50, "Levee now has only 30 loads left."),
+  )
+
+  play(() => {
+    scene = set_scene()
+    givers = [copy scene.ann, joined("di")]
+    digs = givers.map(giver => {
+      giver.send(Server.sites.post(:dig, posting_for("Pit", plan_for(2, 31, 9, 90))))
+    })
+
+    replies = race(seed, List.filled_by(2, i => {
+      id = scene.bo.send(proposing(scene.bo, digs[i], scene.levee, terms))
+      givers[i].new_call(accepting(givers[i], id))
+    }))
+
+    expect replies.count(reply => reply.contains(refusal)) == 1
+    expect scene.booked(scene.levee) == each_deal
+    for i, dig in digs {
+      expect scene.booked(dig) == if has_worked(replies[i]) { each_deal } else { 0 }
+    }
+  })
+}
+
+type Rival = cuts_a_day | cuts_the_total | changes_the_offer | withdraws_the_offer
+
+test "if Ann undercuts her offer as Bo accepts it, just one of them succeeds" (seed: sim.Seed) {
+  rival = each(Rival.all)
+  play(() => {
+    scene = set_scene()
+    (ann, bo, id) = (scene.ann, scene.bo, scene.offer(terms_for(8)))
+    smaller = Posting { ..basin(), plan: plan_for(2, 12, 12, 39) }
+    room = seen_room(ann, scene.basin, scene.levee)
+    undercut = match rival {
+      :cuts_a_day => ann.new_call(Server.sites.set_day_limit(scene.basin, march(9), Edit.of(12, 7)))
+      :cuts_the_total => ann.new_call(Server.sites.update(scene.basin, Edit.of(basin(), smaller)))
+      :changes_the_offer =>
+        ann.new_call(Server.negotiation.counter(seen_deal(ann, id), room, terms_for(10)))
+      :withdraws_the_offer => ann.new_call(Server.negotiation.close(seen_deal(ann, id)))
+    }
+
+    replies = race(seed, [bo.new_call(accepting(bo, id)), undercut])
+    expect replies.count(has_worked) == 1 and replies.all(reply => reply.status() < 500)
+    for site_id in [scene.basin, scene.levee] {
+      expect scene.booked(site_id) == if has_worked(replies[0]) { 40 } else { 0 }
+    }
+  })
+}
+
+test "if both managers propose at once, only one offer is made" (seed: sim.Seed) {
+  play(() => {
+    scene = set_scene()
+    replies = race(seed, [scene.ann, scene.bo].map(manager => {
+      manager.new_call(proposing(manager, scene.basin, scene.levee, terms_for(5)))
+    }))
+
+    expect replies.count(reply => reply.contains("already have an open offer")) == 1
+    expect scene.ann.send(Server.deals.list()).map(deal => deal.stage)
+      == [if has_worked(replies[0]) { :their_turn } else { :my_turn }]
   })
 }
 

@@ -1,6 +1,9 @@
 // The people and sites that most scenes begin with.
 import calls { ExportCall, Seen }
-import server/scenarios { TestClient }
+import random
+import sim
+import tasks
+import server/scenarios { Call, Reply, TestClient }
 import ../share/posting { Posting }
 import ../share/room { Room, Terms }
 import ../share/soil { Soil }
@@ -75,3 +78,16 @@ pub fn Scene.booked(self, site_id: Str) -> Int {
 pub fn calling_off(manager: TestClient, id: Str) -> ExportCall<()> {
   Server.endings.call_off(seen_deal(manager, id), "The gate is flooded.")
 }
+
+// Sends the calls at the same moment, give or take a few milliseconds. A scene is too long for
+// `simulate` to try many orders by itself, so each seed gives the callers other head starts.
+pub fn race(seed: sim.Seed, sent: [Call]) -> List<Reply> {
+  var rng = random.new(seed)
+  lags = sent.map(_ => 1ms * rng.below(4))
+  simulate(only: [], () => tasks.map_index(sent.size, i => {
+    sim.sleep(lags[i])
+    sent[i].send()
+  }))
+}
+
+pub fn has_worked(reply: Reply) -> Bool { reply.status() < 300 }
