@@ -95,11 +95,17 @@ pub fn deal(db: State, user: User, id: Str) -> (Deal, Pair) {
 
 // A consultant gets every deal, and a manager gets their own.
 pub fn deals(db: State, user: User) -> Map<Text, Deal> {
+  claim if user.role < Role.consultant.rank() {
+    every _, listed in result { is_manager_in(listed, db, user) }
+  }
+
   if is_consultant(user) { return db.deals.all().to_map() }
   own_deals(db, user)
 }
 
 pub fn own_deals(db: State, user: User) -> Map<Text, Deal> {
+  claim every _, listed in result { is_manager_in(listed, db, user) }
+
   var found = Map<Text, Deal>()
   for site_id in db.sites.all_with_key(it => it.manager, user.id).keys() {
     for row in db.deals.all_with_key(it => it.site, site_id) { found[row.key()] = row.value() }
@@ -116,15 +122,23 @@ pub fn open_deal_id(db: State, user: User, parties: Pair) -> Text? {
 // This is the only function that can look inside a thread, as main.stet claims.
 pub fn thread_of(db: State, user: User, deal_id: Str) -> List<Entry> {
   claim if succeeds and not result.is_empty() {
-    db.deals.row(deal_id) is some(saved)
-      and (db.sites.row(saved.dig_id)?.manager_id == user.id
-        or db.sites.row(saved.fill_id)?.manager_id == user.id)
+    db.deals.row(deal_id) is some(saved) and is_manager_in(saved, db, user)
+  }
+
+  // For anyone else it doesn't even look, so no refusal can quote a message either.
+  claim before private_rows.read_as(owner) {
+    db.deals.row(owner) is some(saved) and is_manager_in(saved, db, user)
   }
 
   (_, parties) = deal(db, user, deal_id)
   if side_of(user.id, parties) is none { return [] }
   reader = private_rows.read_as(deal_id)
   db.threads.all().under(deal_id).values().filter_map(stored => copy stored.read(reader))
+}
+
+spec fn is_manager_in(saved: Deal, db: State, user: User) -> Bool {
+  db.sites.row(saved.dig_id)?.manager_id == user.id
+    or db.sites.row(saved.fill_id)?.manager_id == user.id
 }
 
 fn may_see_deals(user: User, parties: Pair) -> Bool {
