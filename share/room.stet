@@ -27,7 +27,9 @@ pub fn Room.holds(self, schedule: Schedule) -> Bool {
 pub fn Room.shared_with(self, other: Room) -> Room {
   claim result.in_all == min(@in_all, other.in_all)
   claim every day: Date { result.on(day) == min(@on(day), other.on(day)) }
-  claim every wanted: Schedule { result.holds(wanted) == (@holds(wanted) and other.holds(wanted)) }
+  claim every wanted: Schedule {
+    result.holds(wanted) == (@holds(wanted) and other.holds(wanted))
+  }
 
   var by_day = Schedule()
   for day, free in @by_day {
@@ -137,10 +139,15 @@ pub proof fn an_offer_can_reach_most(room: Room, terms: Terms) {
 }
 
 pub proof fn most_is_the_largest_total(room: Room) {
-  claim every other: Schedule { if room.holds(other) { total_of(other) <= room.most() } }
+  claim every other: Schedule {
+    if room.holds(other) { total_of(other) <= room.most() }
+  }
+
   claim any best: Schedule { room.holds(best) and total_of(best) == room.most() }
 
-  prove every other: Schedule { if room.holds(other) { total_of(other) <= room.most() } } by {
+  prove every other: Schedule {
+    if room.holds(other) { total_of(other) <= room.most() }
+  } by {
     smaller_days_give_smaller_total(other, room.by_day)
   }
 

@@ -75,6 +75,7 @@ pub fn find(db: State, user: User, today: Date, is_wanted: fn(Str, Site) -> Bool
   found
 }
 
+// The rooms already allow for today, so only the proofs need it here.
 fn matches_among(candidates: [Candidate], db: State, today: ProofOnly<Date>) -> List<Match> {
   proved require every it in candidates {
     identical(db.sites.row(it.link.id), some(it.site)) and it.has_room_on(today)

@@ -159,7 +159,10 @@ fn make_offer(pair: Pair, side: Kind, seen_room: Seen<Room>, terms: Terms, today
   }
 
   claim if succeeds {
-    result.side == side and result.terms == terms and not result.schedule.is_empty()
+    result.side == side
+      and result.terms == terms
+      and not result.schedule.is_empty()
+      and identical(result.schedule, pair.room(today).spread(terms))
   }
 
   if pair.obstacle() is some(obstacle) { fail calls.invalid(pair.explain(obstacle)) }

@@ -90,7 +90,9 @@ pub fn Pair.room(self, today: Date) -> Room {
     }
   }
 
-  claim if @approved.has(@dig.soil) { is_most_between(result.most(), @dig.diary, @fill.diary, today) }
+  claim if @approved.has(@dig.soil) {
+    is_most_between(result.most(), @dig.diary, @fill.diary, today)
+  }
 
   if not @approved.has(@dig.soil) { return Room(Schedule(), 0) }
   shared = @dig.diary.room(today).shared_with(@fill.diary.room(today))

@@ -1,7 +1,7 @@
 // The tests behind `State.rules` and `State.invariants`. Each looks at the rows that a change has
 // added, edited or removed.
 import time { Date }
-import ../share/schedule { Schedule }
+import ../share/schedule { Schedule, total_of }
 import ./deal { Deal }
 import ./diary { Bookings }
 import ./roles { Role }
@@ -104,6 +104,17 @@ pub fn offers_fit(before: State, after: State) -> Bool {
       (after.sites.get(deal.dig_id), after.sites.get(deal.fill_id)) else return false
     wanted = deal.offer.schedule
     not wanted.is_empty() and dig.diary.has_room_for(wanted) and fill.diary.has_room_for(wanted)
+  })
+}
+
+pub fn offers_keep_to_their_terms(before: State, after: State) -> Bool {
+  after.deals.all_changes(before.deals, (_, _, new_deal) => {
+    deal = new_deal else return true
+    if deal.status is not :open { return true }
+    (terms, schedule) = (deal.offer.terms, deal.offer.schedule)
+    schedule.all(
+      (day, loads) => terms.first_day <= day <= terms.last_day and loads <= terms.per_day
+    ) and total_of(schedule) <= (terms.at_most else total_of(schedule))
   })
 }
 

@@ -143,6 +143,10 @@ pub State is saved_state.Stored {
       tx.keeps_rule("an offer has loads, which fit both sites", rules.offers_fit(before, after))
     proved require kept_fit
 
+    kept_terms =
+      tx.keeps_rule("an offer keeps to its terms", rules.offers_keep_to_their_terms(before, after))
+    proved require kept_terms
+
     kept_running = tx.keeps_rule(
       "a deal only lapses or stops when its soil isn't approved",
       rules.only_unapproved_deals_stop(before, after),

@@ -2,6 +2,7 @@
 // one were weakened or removed.
 import zone { Zone }
 import ../share/posting { Posting }
+import ../share/room { Terms }
 import ./deal { Offer, Status }
 import ./examples { basin, in_march, levee, march }
 import ./scene { terms_for }
@@ -152,6 +153,16 @@ test "an offer has loads, which fit both sites" {
   schedule = each(in_march([(8, 11)]), in_march([(15, 1)]), in_march([]))
   expect broken_by("ann", db => edit_offer(edit db, deal => { deal.offer.schedule = schedule }))
     == "an offer has loads, which fit both sites"
+}
+
+test "an offer keeps to its terms" {
+  exact = Terms { ..terms_for(5, first: 8, last: 8), at_most: 5 }
+  expect broken_by("ann", db => edit_offer(edit db, deal => { deal.offer.terms = exact })) is none
+
+  terms =
+    each(terms_for(4), terms_for(5, first: 9), terms_for(5, last: 7), Terms { ..exact, at_most: 4 })
+  expect broken_by("ann", db => edit_offer(edit db, deal => { deal.offer.terms = terms }))
+    == "an offer keeps to its terms"
 }
 
 test "the diaries have just what was agreed" {
