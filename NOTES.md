@@ -6,6 +6,8 @@ A **dig** is a site with soil to remove ("dirt available"), and a **fill** is a 
 - **Should a fill be matched with every approved class, or only the one that its manager asked for?** For now it's every approved class. The one that was asked for is listed first, and the manager can decline the rest.
 - **What should happen to agreed loads when an approval is withdrawn?** For now they stop from tomorrow, and open offers are closed. Today's loads stay counted, since trucks may be on the road.
 - **May one person agree a deal between two of their own sites?** The brief says that "the other" manager accepts, so for now they can't.
+- **May a consultant review a fill that takes soil from a dig of their own?** That takes a manager who was made a consultant after posting. For now they may, since only the fill's own manager is barred.
+- **Should a settled day stay settled if the server's clock or time zone is set back?** For now it doesn't. Otherwise a clock that once ran fast would close days that are still to come.
 - **Which soil classes does the consultancy use?** The brief names none. For now there are six: topsoil, clay, sand and gravel, river silt, crushed rock and made ground.
 
 ## Rules that always hold
@@ -18,6 +20,9 @@ A **dig** is a site with soil to remove ("dirt available"), and a **fill** is a 
 7. A deal is only agreed when one site's manager accepts the other's latest offer, exactly as it was made.
 8. An agreed deal counts against both of its sites alike, and nothing else counts against a site.
 9. What two managers write to each other is only shown to those two, and is never edited or removed.
+10. Today and earlier days are settled. Loads are only offered, agreed or released from tomorrow on, and the day turns at midnight in the server's time zone.
+11. No offer is made or accepted while either site is off the board.
+12. A deal only lapses or stops when its soil is no longer approved.
 
 ## Who may see and do what
 | | Sees | Does |
@@ -28,7 +33,6 @@ A **dig** is a site with soil to remove ("dirt available"), and a **fill** is a 
 | An admin | What a consultant sees | What a consultant does, and gives out roles |
 
 ## Other rules
-- Today and earlier days are settled. Loads are only offered, agreed or released from tomorrow on, by the server's time zone.
 - A site's working dates span at most two years. It handles 1 to 999 loads a day, and has 1 to 100,000 in all.
 - A manager can give any one day its own limit, such as 0 for a holiday. Changing the usual limit leaves those days alone, and the settled days that had loads.
 - An offer is "up to so many loads a day" between two dates. It takes the earliest shared days first, puts fewer on a day that has less room, and ends when either site's total runs out.
@@ -36,5 +40,5 @@ A **dig** is a site with soil to remove ("dirt available"), and a **fill** is a 
 - Two sites have at most one open offer at a time, but may have several agreed deals.
 - Either manager can call off an agreed deal, with a reason. That releases its loads from tomorrow on.
 - A manager is mailed at each of the other manager's moves or messages, and when a deal loses its approval. The mail never quotes what was written.
-- A site that's off the board gets no matches, and its offers can't be accepted. Its agreed deals stand.
+- A site that's off the board gets no matches. Its agreed deals stand, and its open offers can still be declined or withdrawn.
 - Disabling a manager leaves their sites and deals as they are. A consultant can take the sites off the board, and the other managers can call off the deals.

@@ -9,31 +9,52 @@ A floodplain consultancy's soil exchange, written in Stet. Site managers post so
 Anyone can join as a site manager, with a code that's mailed to them, and `stet run` prints the mail. The admin is a consultant, and makes others on the People screen. Admins can demote or disable each other. The server starts without those two settings, but then nobody can approve any soil. The tests need Node 22.15 or later, Python 3 and Chromium.
 
 ## What's proved
-For every mutation, and also checked on every write:
+For every mutation, including any that's added later, and also checked on every write:
 - An agreed deal is in the diaries of both its sites, and nothing else is in a diary.
-- No offer is open, and no deal stays agreed, unless its soil is approved for the receiving site.
-- Only a consultant changes an approval, and never for a site that they manage. A site's location and soil don't change once it has an approval or a deal.
+- No offer is open, and no deal stays agreed, unless its soil is approved for the receiving site. A deal only lapses or stops when it isn't.
+- Only a consultant changes an approval, and never for a receiving site that they manage. A site's location and soil don't change once it has an approval or a deal.
+- An offer is only made or accepted while both sites are listed, and have different managers. When it's made, it has loads, fits both sites and keeps to its terms.
 - A deal is only agreed by the manager who didn't make its latest offer, with that offer unchanged.
-- Only its manager changes what a site says. Only a deal's managers add to its thread, which is never edited.
+- Loads are only offered or agreed for tomorrow or later. A deal that's called off or stopped keeps its loads up to today, and frees the rest. A settled day that had loads keeps its limit.
+- Only its manager changes what a site says, and only a consultant sets someone else's name. Only a deal's managers add to its thread, which is never edited.
 
 For the functions that work out loads:
 - A diary never has more loads on any day than that day's limit, or more in all than its total. That's checked whenever a diary is made or read back, and the check is proved to be exactly this rule. Loads that the diary has room for always pass it.
-- The room that two sites share on a day is the smaller of what each has free, and is nothing for today, earlier days or soil that isn't approved. No schedule that fits both sites moves more than the figure worked out from that room, and an offer can reach it.
-- An offer fits both sites when it's made, and keeps to its terms.
-- The one function that can read a thread gives nothing to anyone but the deal's two managers.
+- An open offer isn't refused if it fits both sites, its soil is approved, both sites are listed, and the other manager accepts it as it stands.
+- Each match that the server lists is of approved soil, between two managers' listed sites. Its figure is exact: some schedule that fits both sites from tomorrow on moves that many loads, and none moves more. Its first and last days are the first and last on which both have room.
+- No match between two sites on the board is left out of a site's list, its manager's or a consultant's.
+- The room that's sent for comparing two sites comes to the same exact figure, or to nothing if the soil isn't approved.
+- An offer takes the earliest days first, each as full as its terms and both sites allow.
+- The day turns at midnight in the time zone that `today_in` is given.
+
+For what's private:
+- One function can look inside a thread, and it only looks for one of that deal's managers. Anyone else who asks for the thread gets the same reply or refusal, whatever is in it.
+- A manager who asks for someone else's deal is refused just as if there were none. The functions that find a manager's deals give only their own.
+
+### Where the proofs stop
+- They trust Stet's library to sign people in, to save changes one at a time, and to find rows by an index. That changes take turns is why the rules hold for deals that are accepted together.
+- The rules are about this build's changes, from an empty store on. Of rows that another build saved, a start only tests that deals, diaries and approvals agree.
+- The rules go by the date that a change stamps. That's proved to be the date at that change's own time, but that each export uses the server's zone for it is only tested. Setting the clock or TZ back across midnight opens a settled day again.
+- They end at what a query or a mutation returns, and say nothing of a call that panics, or of how long one takes.
+
+## What's only checked at run time
+- That two sites have at most one open offer, which is a unique index.
+- That an argument fits its type, such as a plan's two years.
 
 ## What's only tested
-- That the mutations accept what they should, and the words of each refusal. That includes deals accepted at the same moment, screens that are out of date, lost replies, crashes and restarts.
-- Which weekday a date is, which day is today, that an offer takes the earliest days first, and that ending a deal frees just its loads from tomorrow on.
-- Which matches are listed, in what order, and that each shows the figure for its two sites.
-- That a manager can't see other managers' deals, or tell that an offer has been made. The room that an agreed deal takes up is public.
-- The mail, and everything on the page.
+- That the other mutations accept what they should, and the words of each refusal. src/model.tests compares the server with a plain model over random moves. Others try screens that are out of date, lost replies, crashes and restarts.
+- What each caller is told in a race: two or three acceptances at once, two proposals, or an acceptance against an edit, a counter, a withdrawal or a review. The gate runs each case about 200 times, with different head starts and orders.
+- Which weekday a date is, and that screens and mutations turn at midnight in zones ahead of UTC and behind it.
+- Which sites are on the board, the order of matches, the count of days that each shows, and that a list has no matches but those that were asked for.
+- That no other reply tells a manager that an offer has been made, or tells anyone else what a deal's managers wrote. The room that an agreed deal takes up is public.
+- Who may invite, disable or promote whom.
+- The overview, the week's trucks, the mail, and everything on the page.
 
 test/busy_board.py runs the built server with 200 two-year sites that all match. Its slowest call, which lists those 10,000 matches, took under half a second when this was written.
 
 ## The code
 - share/ has what both sides use. Start at room.stet, which works out what can move.
-- src/ is the server. diary.stet keeps a site from being overbooked, state.stet and rules.stet have the tables and their rules, and access.stet says who may see and do what.
+- src/ is the server. diary.stet keeps a site from being overbooked, state.stet and rules.stet have the tables and their rules, and access.stet says who may see and do what. privacy.stet has the proofs about what replies give away.
 - site/ is the page, which starts in site/src/app.stet. It uses Stet's look, data tables, dialogs, toasts, combobox and icons. It leaves out MultiSelect, since six soil classes fit in view as checkboxes, and tooltips, since the charts print their numbers. The calendar, the charts and the week of trucks aren't data tables, since their order is fixed.
 
 ## Putting it online
