@@ -8,7 +8,7 @@ import ./examples { march, plan_for, posting_for }
 import ./main { play_in }
 import ./matches
 import ./overview
-import ./scene { Scene, accepting, calling_off, seen_deal, set_scene, terms_for }
+import ./scene { Scene, accepting, calling_off, seen_deal, seen_room, set_scene, terms_for }
 import ./sites
 import ./trucks
 import ./negotiation
@@ -87,6 +87,27 @@ test "a day can be offered, agreed and edited until the midnight that begins it"
     if is_past { bo.send(Server.negotiation.close(seen_deal(bo, open))) }
     offer = seen_deal(ann, scene.offer(terms_for(1))).value.offer
     expect offer.first_day() == march(if is_past { 9 } else { 8 })
+  })
+}
+
+test "a counter, a new last day and the board go by the same midnight" with scenarios {
+  is_past = each(false, true)
+  around_midnight(is_past, each(false, true), (scene, _, open) => {
+    (ann, bo) = (scene.ann, scene.bo)
+    room = seen_room(bo, scene.basin, scene.levee)
+    bo.send(Server.negotiation.counter(seen_deal(bo, open), room, terms_for(1)))
+    expect seen_deal(ann, open).value.offer.first_day() == march(if is_past { 9 } else { 8 })
+
+    longer = posting_for("Ditch", plan_for(2, 9, 1, 1))
+    ditch = ann.send(Server.sites.post(:dig, longer))
+    shortening = Edit.of(longer, posting_for("Ditch", plan_for(2, 8, 1, 1)))
+    reply = ann.post_call(Server.sites.update(ditch, shortening))
+    expect if is_past { reply.contains("tomorrow or later") } else { reply.status() == 200 }
+
+    // A day later, the ditch is on its last day either way.
+    expect ann.send(Server.sites.board()).size == 3
+    move_clock(24h)
+    expect ann.send(Server.sites.board()).size == 2
   })
 }
 
