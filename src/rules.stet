@@ -54,6 +54,7 @@ pub fn pinned_sites_stay_put(before: State, after: State) -> Bool {
 pub fn only_consultants_approve(before: State, after: State, author: Author) -> Bool {
   after.approvals.all_changes(before.approvals, (site_id, _, _) => {
     author.is_consultant()
+      and not before.manages_a_site(author.id)
       and after.sites.get(site_id) is some(site)
       and site.manager_id != author.id
   })

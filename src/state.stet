@@ -71,6 +71,12 @@ pub fn State.is_pinned(self, site_id: Str) -> Bool {
   @approvals.has(site_id) or @deals.count_by(it => it.site, site_id) > 0
 }
 
+pub fn State.manages_a_site(self, user_id: Str) -> Bool {
+  claim result == any id: Text { @sites.row(id)?.manager_id == user_id }
+
+  @sites.count_by(it => it.manager, user_id) > 0
+}
+
 pub const database = saved_state.Database<State>.new()
 
 // Users sign in with an email address that they've shown is theirs. Their session is in a cookie.
@@ -122,7 +128,7 @@ pub State is saved_state.Stored {
     proved require kept_in_place
 
     kept_approvals = tx.keeps_rule(
-      "only a consultant can change an approval, and not for their own site",
+      "only a consultant who manages no site can change an approval",
       rules.only_consultants_approve(before, after, author),
     )
     proved require kept_approvals

@@ -77,8 +77,8 @@ fn approval_of(soils: List<Soil>) -> Approval {
   Approval { soils, note: "", consultant_id: "cy", at: Moment.epoch() }
 }
 
-test "only a consultant can change an approval, and not for their own site" {
-  rule = "only a consultant can change an approval, and not for their own site"
+test "only a consultant who manages no site can change an approval" {
+  rule = "only a consultant who manages no site can change an approval"
   wider = approval_of([:clay, :silt])
   expect broken_by("cy", db => db.approvals.put("levee", wider)) is none
   expect broken_by(each("ann", "bo"), db => db.approvals.put("levee", wider)) == rule
@@ -87,6 +87,11 @@ test "only a consultant can change an approval, and not for their own site" {
     db.sites.put("yard", Site("cy", :fill, levee()))
     db.approvals.put("yard", wider)
   }) == rule
+
+  var promoted = sample_state()
+  own = Site { ..Site("cy", each(:dig, :fill), basin()), is_listed: each(true, false) }
+  promoted.sites.put("pond", own)
+  expect broken_after(promoted, "cy", db => db.approvals.put("levee", wider)) == rule
 }
 
 test "a site that others rely on keeps its location and soil" {
