@@ -6,7 +6,7 @@ A **dig** is a site with soil to remove ("dirt available"), and a **fill** is a 
 - **Should a fill be matched with every approved class, or only the one that its manager asked for?** For now it's every approved class. The one that was asked for is listed first, and the manager can decline the rest.
 - **What should happen to agreed loads when an approval is withdrawn?** For now they stop from tomorrow, and open offers are closed. Today's loads stay counted, since trucks may be on the road.
 - **May one person agree a deal between two of their own sites?** The brief says that "the other" manager accepts, so for now they can't.
-- **May a consultant review a fill that takes soil from a dig of their own?** That takes a manager who was made a consultant after posting. For now they may, since only the fill's own manager is barred.
+- **May a manager who is made a consultant do reviews once their own sites are over?** For now they need a new account, since a site that's over can be given new dates.
 - **Should a settled day stay settled if the server's clock or time zone is set back?** For now it doesn't. Otherwise a clock that once ran fast would close days that are still to come.
 - **Which soil classes does the consultancy use?** The brief names none. For now there are six: topsoil, clay, sand and gravel, river silt, crushed rock and made ground.
 
@@ -14,7 +14,7 @@ A **dig** is a site with soil to remove ("dirt available"), and a **fill** is a 
 1. A site never has more loads agreed for a day than it can handle that day, or more in all than its total. That holds when two deals are accepted together, and when a manager edits the site.
 2. Loads are only agreed for days on which both sites work.
 3. A fill is only matched with, offered or promised soil of a class that a consultant has approved for it. A new fill has none.
-4. Only a consultant changes an approval, and never for a site that they manage.
+4. Only a consultant who manages no site changes an approval.
 5. Only a site's manager changes what it says. A site never changes its manager, or turns from a dig into a fill.
 6. A site's location and soil class are fixed once it has been reviewed or has had an offer, so that an approval or a deal can't be moved to other ground or other soil.
 7. A deal is only agreed when one site's manager accepts the other's latest offer, exactly as it was made.

@@ -12,7 +12,7 @@ Anyone can join as a site manager, with a code that's mailed to them, and `stet 
 For every mutation, including any that's added later, and also checked on every write:
 - An agreed deal is in the diaries of both its sites, and nothing else is in a diary.
 - No offer is open, and no deal stays agreed, unless its soil is approved for the receiving site. A deal only lapses or stops when it isn't.
-- Only a consultant changes an approval, and never for a receiving site that they manage. A site's location and soil don't change once it has an approval or a deal.
+- Only a consultant who manages no site changes an approval. A site's location and soil don't change once it has an approval or a deal.
 - An offer is only made or accepted while both sites are listed, and have different managers. When it's made, it has loads, fits both sites and keeps to its terms.
 - A deal is only agreed by the manager who didn't make its latest offer, with that offer unchanged.
 - Loads are only offered or agreed for tomorrow or later. A deal that's called off or stopped keeps its loads up to today, and frees the rest. A settled day that had loads keeps its limit.

@@ -153,18 +153,24 @@ fn no_such_deal() -> calls.CallError { calls.not_found("There's no such deal.") 
 pub fn approval(db: State, _user: User, site_id: Str) -> Approval? { db.approvals.get(site_id) }
 
 // Returns why someone can't review this site, or none if they can.
-pub fn review_refusal(user_id: Str, rank: Int, site: Site) -> Str? {
+pub fn review_refusal(db: State, user_id: Str, rank: Int, site: Site) -> Text? {
   if rank < Role.consultant.rank() { return "Only a consultant can change an approval." }
   if site.kind is :dig { return "Only a site that receives soil has an approval." }
   if site.manager_id == user_id {
     return "You manage this site, so another consultant has to review it."
   }
 
-  none
+  conflict_of_interest(db, user_id)
+}
+
+// A manager who is made a consultant could approve their own soil, or stop a rival's deals.
+pub fn conflict_of_interest(db: State, user_id: Str) -> Text? {
+  if not db.manages_a_site(user_id) { return none }
+  "You manage a site, so other consultants have to do the reviews."
 }
 
 pub fn site_to_review(db: State, tx: Tx, id: Str) -> Site {
   found = db.sites.get(id) else fail calls.not_found("There's no such site.")
-  if review_refusal(tx.user_id, tx.role, found) is some(reason) { fail calls.forbidden(reason) }
+  if review_refusal(db, tx.user_id, tx.role, found) is some(reason) { fail calls.forbidden(reason) }
   found
 }

@@ -60,13 +60,16 @@ test "a manager can't approve soil for their own site, even once they're a consu
   })
 }
 
-test "a dig's manager who is made a consultant can't approve their own soil for a fill" {
+test "a dig's manager who is made a consultant can't approve their own soil for a fill"
+    with test_tabs {
   play(() => {
     (ann, ann_id) = invited("ann")
     _ = ann.send(Server.sites.post(:dig, Posting { ..basin(), soil: :made_ground }))
     id = joined("bo").send(Server.sites.post(:fill, levee()))
     signed_in("admin").send(Server.people.set_role(ann_id, :consultant))
     expect ann.send(approving(ann, id, [:made_ground])) fails e and e.kind is :forbidden
+    tab = ann.open_tab("/")
+    expect tab.is_visible("You manage a site, so other consultants have to do the reviews.")
   })
 }
 

@@ -35,6 +35,7 @@ pub data Overview {
   loads_in_seven_days: Int,
   to_look_at: List<DealSummary>,
   to_review: List<SiteSummary>,
+  conflict_of_interest: Text?,
   own_sites: List<OwnSite>,
   balance: List<Balance>,
 }
@@ -50,6 +51,7 @@ export query all(user: User, db: State, now: Now, zone: ServerZone) -> Overview 
       deal.stage is :my_turn or (deal.stage is :stopped | :called_off and deal.last_day >= today)
     }),
     to_review: to_review(db, user, today),
+    conflict_of_interest: access.conflict_of_interest(db, user.id),
     own_sites: own_sites(db, user, today),
     balance: balance(access.sites_on_board(db, user, today).values()),
   }

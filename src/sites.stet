@@ -53,7 +53,7 @@ pub fn summary(db: State, user: User, id: Str, site: Site) -> SiteSummary {
     booked: site.diary.booked_in_all(),
     left: site.diary.left(),
     review: approvals.review_of(db, user, id),
-    may_review: access.review_refusal(user.id, user.role, site) is none,
+    may_review: access.review_refusal(db, user.id, user.role, site) is none,
   }
 }
 

@@ -32,7 +32,9 @@ view HomeScreen() at "/" in Shell {
   if @me.is_consultant {
     <section>
       <h2>"Waiting for a review"</h2>
-      if @overview.to_review.is_empty() {
+      if @overview.conflict_of_interest is some(reason) {
+        <p class="empty">{reason}</p>
+      } else if @overview.to_review.is_empty() {
         <p class="empty">"Every receiving site on the board has been reviewed."</p>
       }
       <ul class="list to-review">
