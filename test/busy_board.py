@@ -4,36 +4,14 @@
 Every site runs for the full two years, and every dig matches every fill. One dig then gets many
 deals at once, of which only some fit.
 """
-import datetime
 import urllib.error
 from concurrent.futures import ThreadPoolExecutor
 
 from built_server import join, running
+from long_sites import approved_fill, posting, propose
 
 SITES_OF_EACH_KIND = 100
 RIVAL_DEALS = 40
-FIRST_DAY = datetime.date.today() + datetime.timedelta(days=3)
-DATES = {"first_day": str(FIRST_DAY), "last_day": str(FIRST_DAY + datetime.timedelta(days=730))}
-WEEK = ["monday", "tuesday", "wednesday", "thursday", "friday", "saturday", "sunday"]
-
-
-def posting(name):
-    plan = {**DATES, "weekdays": WEEK, "loads_per_day": 30, "total_loads": 100_000}
-    return {"name": name, "location": "Mill Lane", "soil": "clay", "notes": "", "plan": plan}
-
-
-def approved_fill(manager, admin, name):
-    site_id = manager.call("sites/post", kind="fill", posting=posting(name))
-    change = {"was": {"soils": [], "note": ""}, "now": {"soils": ["clay"], "note": ""}}
-    admin.call("approvals/decide", site_id=site_id, seen=posting(name), change=change)
-    return site_id
-
-
-def propose(manager, dig_id, fill_id):
-    room = manager.call("comparisons/one", dig_id=dig_id, fill_id=fill_id)["room"]
-    terms = {**DATES, "per_day": 1}
-    deal_id = manager.call("negotiation/propose", dig_id=dig_id, fill_id=fill_id, seen_room=room, terms=terms)
-    return manager.call("deals/one", id=deal_id)["position"]
 
 
 def is_accepted(manager, position):
@@ -49,7 +27,7 @@ with running() as admin:
     ann, bo = join("ann"), join("bo")
     numbers = range(SITES_OF_EACH_KIND)
     digs = [ann.call("sites/post", kind="dig", posting=posting(f"Dig {n}")) for n in numbers]
-    fills = [approved_fill(bo, admin, f"Fill {n}") for n in numbers]
+    fills = [approved_fill(bo, admin, posting(f"Fill {n}")) for n in numbers]
     assert len(admin.timed("matches/list")) == SITES_OF_EACH_KIND**2
 
     offers = [propose(ann, digs[0], fill) for fill in fills[:RIVAL_DEALS]]

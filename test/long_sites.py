@@ -1,0 +1,32 @@
+"""Sites and offers that run for the full two years, for the scripts beside this file."""
+import datetime
+
+FIRST_DAY = datetime.date.today() + datetime.timedelta(days=3)
+DATES = {"first_day": str(FIRST_DAY), "last_day": str(FIRST_DAY + datetime.timedelta(days=730))}
+WEEK = ["monday", "tuesday", "wednesday", "thursday", "friday", "saturday", "sunday"]
+
+
+def posting(name, loads_per_day=30):
+    plan = {**DATES, "weekdays": WEEK, "loads_per_day": loads_per_day, "total_loads": 100_000}
+    return {"name": name, "location": "Mill Lane", "soil": "clay", "notes": "", "plan": plan}
+
+
+def review(admin, site_id, soils):
+    """Returns the arguments of a review, as the page would send them."""
+    site = admin.call("sites/one", id=site_id)["site"]
+    was = site["review"]["decision"] if site.get("review") else {"soils": [], "note": ""}
+    change = {"was": was, "now": {"soils": soils, "note": ""}}
+    return {"site_id": site_id, "seen": site["posting"], "change": change}
+
+
+def approved_fill(manager, admin, details):
+    site_id = manager.call("sites/post", kind="fill", posting=details)
+    admin.call("approvals/decide", **review(admin, site_id, ["clay"]))
+    return site_id
+
+
+def propose(manager, dig_id, fill_id, **more_terms):
+    room = manager.call("comparisons/one", dig_id=dig_id, fill_id=fill_id)["room"]
+    terms = {**DATES, "per_day": 1, **more_terms}
+    deal_id = manager.call("negotiation/propose", dig_id=dig_id, fill_id=fill_id, seen_room=room, terms=terms)
+    return manager.call("deals/one", id=deal_id)["position"]
