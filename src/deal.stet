@@ -65,12 +65,17 @@ pub fn Deal.has_loads_after(self, today: Date) -> Bool {
   @status is :agreed and @offer.schedule.any((day, _) => day > today)
 }
 
-pub data DealIndexes { site: store.Index<Text>, open_pair: store.Index<(Text, Text)> }
+// A review has to stop all of a fill's live deals in one change. This allows one for each day of
+// the longest plan, with some to spare.
+pub const max_live_deals = 750
+
+pub data DealIndexes { site: store.Index<Text>, live_at_fill: store.Index<Text>, open_pair: store.Index<(Text, Text)> }
 
 pub DealIndexes is store.Indexes<Text, Deal> {
   fn add_keys(edit self, _id: Text, deal: Deal) {
     @site.add(deal.dig_id)
     @site.add(deal.fill_id)
+    if deal.is_live() { @live_at_fill.add(deal.fill_id) }
     if deal.status is :open { @open_pair.add_unique((deal.dig_id, deal.fill_id)) }
   }
 }

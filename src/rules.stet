@@ -2,7 +2,7 @@
 // added, edited or removed.
 import time { Date }
 import ../share/schedule { Schedule, total_of }
-import ./deal { Deal }
+import ./deal { Deal, max_live_deals }
 import ./diary { Bookings }
 import ./roles { Role }
 import ./site { Site }
@@ -116,6 +116,13 @@ pub fn offers_keep_to_their_terms(before: State, after: State) -> Bool {
     schedule.all(
       (day, loads) => terms.first_day <= day <= terms.last_day and loads <= terms.per_day
     ) and total_of(schedule) <= (terms.at_most else total_of(schedule))
+  })
+}
+
+pub fn live_deals_are_limited(before: State, after: State) -> Bool {
+  after.deals.all_changes(before.deals, (_, old_deal, new_deal) => {
+    (none, some(deal)) = (old_deal, new_deal) else return true
+    after.deals.count_by(it => it.live_at_fill, deal.fill_id) <= max_live_deals
   })
 }
 

@@ -153,6 +153,12 @@ pub State is saved_state.Stored {
       tx.keeps_rule("an offer keeps to its terms", rules.offers_keep_to_their_terms(before, after))
     proved require kept_terms
 
+    kept_few = tx.keeps_rule(
+      "a fill has no more live deals than a review can stop",
+      rules.live_deals_are_limited(before, after),
+    )
+    proved require kept_few
+
     kept_running = tx.keeps_rule(
       "a deal only lapses or stops when its soil isn't approved",
       rules.only_unapproved_deals_stop(before, after),

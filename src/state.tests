@@ -170,6 +170,19 @@ test "an offer keeps to its terms" {
     == "an offer keeps to its terms"
 }
 
+test "a fill takes up to 750 live deals, however many are closed" {
+  (live, broken) =
+    each((749, none), (750, some("a fill has no more live deals than a review can stop")))
+  var before = sample_state()
+  set_status(edit before, :declined)
+  deal = Deal { dig_id: "basin", fill_id: "levee", offer: anns_offer(5) }
+  for number in 0..live {
+    before.deals.put("{number}", Deal { ..deal, status: :agreed })
+  }
+
+  expect broken_after(before, "ann", db => db.deals.put("next", deal)) == broken
+}
+
 test "the diaries have just what was agreed" {
   expect broken_by("bo", db => {
     force_agreement(edit db, 5)

@@ -1,0 +1,50 @@
+#!/usr/bin/env python3
+"""Whatever managers have piled onto a fill, a consultant can withdraw its approval.
+
+The fill gets thousands of closed offers, two-year deals for nearly all of its total, and small
+deals until it takes no more. After `stet build`, run this from the project's top.
+"""
+import os
+import sys
+import urllib.error
+
+port = os.environ.setdefault("PORT", "8089")
+os.environ.setdefault("URL", f"http://127.0.0.1:{port}")
+os.environ.setdefault("PROGRAM", os.path.abspath("tmp/main"))
+top = os.path.dirname(os.path.dirname(os.path.abspath(__file__)))
+sys.path.insert(0, f"{top}/test")
+os.chdir(f"{top}/tmp")
+
+from built_server import join, running
+from long_sites import approved_fill, posting, propose, review
+
+
+def offers(name, count, fill, **terms):
+    """Gives each offer as it's made. Every 150 come from another manager's dig."""
+    for number in range(count):
+        if number % 150 == 0:
+            manager = join(f"{name}{number}")
+            dig = manager.call("sites/post", kind="dig", posting=posting("Dig", 999))
+        yield propose(manager, dig, fill, **terms)
+
+
+with running() as admin:
+    bo = join("bo")
+    fill = approved_fill(bo, admin, posting("Fill", 999))
+    for offer in offers("declined", 6_500, fill):
+        bo.call("negotiation/close", seen=offer)
+
+    # Deals are stopped oldest first, so these are stopped while the diary is at its largest.
+    for offer in offers("early", 610, fill, at_most=1):
+        bo.call("negotiation/accept", seen=offer)
+    for offer in offers("long", 130, fill):
+        bo.call("negotiation/accept", seen=offer)
+    try:
+        for offer in offers("late", 1_000, fill, at_most=1):
+            bo.call("negotiation/accept", seen=offer)
+    except urllib.error.HTTPError as refusal:
+        assert "open offers and agreed deals" in refusal.read().decode()
+
+    assert bo.call("sites/one", id=fill)["site"]["booked"] == 130 * 731 + 620
+    admin.timed("approvals/decide", **review(admin, fill, []))
+    assert bo.call("sites/one", id=fill)["site"]["booked"] == 0
