@@ -37,7 +37,7 @@ A **dig** is a site with soil to remove ("dirt available"), and a **fill** is a 
 - A manager can give any one day its own limit, such as 0 for a holiday. Changing the usual limit leaves those days alone, and the settled days that had loads.
 - An offer is "up to so many loads a day" between two dates. It takes the earliest shared days first, puts fewer on a day that has less room, and ends when either site's total runs out.
 - An offer holds no room. If another deal takes that room, or its first day comes, it can't be accepted, though it can still be countered.
-- Two sites have at most one open offer at a time, but may have several agreed deals.
+- Two sites have at most one open offer at a time, but may have several agreed deals. A fill has at most 750 open offers and agreed deals, counting those that have finished.
 - Either manager can call off an agreed deal, with a reason. That releases its loads from tomorrow on.
 - A manager is mailed at each of the other manager's moves or messages, and when a deal loses its approval. The mail never quotes what was written.
 - A site that's off the board gets no matches. Its agreed deals stand, and its open offers can still be declined or withdrawn.

@@ -46,22 +46,41 @@ fn excess(limits: Limits, bookings: Bookings) -> Excess? {
 
   total = sum_in_all(bookings)
   if total > limits.plan.total_loads { return :in_all(total) }
-  for _, schedule in bookings {
-    invariant every id, checked in bookings {
-      _rest.has(id) or every day, _ in checked { sum_on(bookings, day) <= limits.on(day) }
+  by_day = sums_by_day(bookings)
+  day = try by_day.keys().first_where(day => by_day[day] > limits.on(day))
+  :on_day(day, by_day[day])
+}
+
+// Every diary that's made is tested, so this takes one pass, however many deals share a day.
+fn sums_by_day(bookings: Bookings) -> Map<Date, Int> {
+  claim every day: Date { (result.get(day) else 0) == sum_on(bookings, day) }
+
+  var sums = Map<Date, Int>()
+  for at in 0..bookings.size {
+    invariant every day: Date {
+      (sums.get(day) else 0) == bookings.values()[..at].sum(schedule => loads_on(schedule, day))
     }
 
-    if schedule.keys().first_where(day => sum_on(bookings, day) > limits.on(day)) is some(day) {
-      return :on_day(day, sum_on(bookings, day))
+    add_loads(edit sums, bookings.value_at(at))
+  }
+
+  sums
+}
+
+fn add_loads(edit sums: Map<Date, Int>, schedule: Schedule) {
+  claim every day: Date {
+    (sums.get(day) else 0) == ((old sums).get(day) else 0) + loads_on(schedule, day)
+  }
+
+  for day, loads in schedule {
+    invariant every other: Date {
+      (sums.get(other) else 0)
+        == ((old sums).get(other) else 0)
+          + if _rest.has(other) { 0 } else { loads_on(schedule, other) }
     }
-  }
 
-  // A day that's in no schedule has no loads.
-  prove every day: Date {
-    bookings.any((_, schedule) => schedule.has(day)) or sum_on(bookings, day) == 0
+    sums.get_or_insert(day, 0) += loads
   }
-
-  none
 }
 
 // This is called for every day, so it doesn't use `values`, which would copy each schedule.

@@ -32,8 +32,8 @@ export mutation call_off(
 // Ends each of a fill's deals whose soil it may no longer take, and tells the managers of those
 // that weren't over yet.
 pub fn enforce_approval(edit db: State, edit tx: Tx, fill_id: Str, today: Date) {
-  var running = db.deals.all_with_key(it => it.site, fill_id).to_map()
-  running.retain((_, deal) => deal.is_live() and deal.offer.last_day() >= today)
+  var running = db.deals.all_with_key(it => it.live_at_fill, fill_id).to_map()
+  running.retain((_, deal) => deal.offer.last_day() >= today)
   stop_unapproved(edit db, fill_id, today)
   for id, _ in running {
     if db.deals.get(id)?.is_live() == false {
@@ -57,7 +57,7 @@ fn stop_unapproved(edit db: State, fill_id: Str, today: Date) {
     if db.deals.row(id)?.fill_id == fill_id { is_in_order(db, id) }
   }
 
-  ids = db.deals.all_with_key(it => it.site, fill_id).keys()
+  ids = db.deals.all_with_key(it => it.live_at_fill, fill_id).keys()
   for done, id in ids {
     invariant every at in 0..done { is_in_order(db, ids[at]) }
     invariant identical(db, State { ..old db, sites: db.sites, deals: db.deals })

@@ -6,7 +6,7 @@ import ../share/posting { Kind }
 import ../share/room { Room, Terms }
 import ../share/schedule { total_of }
 import ./access
-import ./deal { Deal, Offer, Status }
+import ./deal { Deal, Offer, Status, max_live_deals }
 import ./pair { Pair }
 import ./site { Site }
 import ./state { State }
@@ -35,6 +35,10 @@ export mutation propose(
   side = access.own_side(tx, pair)
   if db.deals.find(it => it.open_pair, (dig_id, fill_id)) is not none {
     fail calls.invalid("These two sites already have an open offer. Answer that one first.")
+  }
+
+  if db.deals.count_by(it => it.live_at_fill, fill_id) >= max_live_deals {
+    fail calls.invalid("{pair.fill.name} has as many open offers and agreed deals as a site can.")
   }
 
   offer = make_offer(pair, side, seen_room, terms, db.stamp_today(tx, zone))

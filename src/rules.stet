@@ -232,7 +232,7 @@ pub fn approvals_cover_deals(before: State, after: State) -> Bool {
 }
 
 pub fn has_only_approved_deals(db: State, fill_id: Str) -> Bool {
-  db.deals.all_with_key(it => it.site, fill_id).values().all(deal => is_approved(db, deal))
+  db.deals.all_with_key(it => it.live_at_fill, fill_id).values().all(deal => is_approved(db, deal))
 }
 
 fn is_approved(db: State, deal: Deal) -> Bool { not deal.is_live() or has_approved_soil(db, deal) }
