@@ -2,6 +2,7 @@
 // added, edited or removed.
 import time { Date }
 import ../share/schedule { Schedule, total_of }
+import ./allowance { daily_allowance }
 import ./deal { Deal, max_live_deals }
 import ./diary { Bookings }
 import ./roles { Role }
@@ -169,6 +170,25 @@ pub fn settled_days_keep_their_limits(before: State, after: State, today: Date?)
       not had_loads or site.diary.limits.on(day) == was.diary.limits.on(day)
     })
   })
+}
+
+// ## The daily allowance
+
+pub fn additions_are_counted(before: State, after: State, author: Author, today: Date?) -> Bool {
+  is_counted = today is some(date)
+    and before.added_on(author.id, date) < after.added_on(author.id, date) <= daily_allowance
+
+  after.tallies.all_changes(before.tallies, (id, _, _) => id == author.id and is_counted)
+    and (is_counted or adds_nothing(before, after))
+}
+
+// Accepting or ending a deal adds to its thread, but a deal has at most two such moves.
+fn adds_nothing(before: State, after: State) -> Bool {
+  after.sites.all_changes(before.sites, (_, old_site, _) => old_site is not none)
+    and after.deals.all_changes(before.deals, (_, _, new_deal) => new_deal?.status != :open)
+    and after.threads.all_changes(before.threads, (key, _, _) => {
+      after.deals.get(key.0)?.status != before.deals.get(key.0)?.status
+    })
 }
 
 // ## How rows agree with one another

@@ -8,6 +8,7 @@ import server/saved_state
 import server/store
 import ../share/posting { Note }
 import ../share/soil { Soil }
+import ./allowance { Tally }
 import ./deal { Deal, DealIndexes }
 import ./roles { Role }
 import ./rules { Author }
@@ -31,6 +32,7 @@ pub type State {
 
   // By the deal's id and a count from 0. The deal is each row's owner.
   pub threads: store.Table<(Text, Int), Private<Entry>> = store.Table(),
+  pub tallies: store.Table<Text, Tally> = store.Table(),  // by user id
   pub stamp: DateStamp? = none,  // from the latest change that depended on the day
 }
 
@@ -77,6 +79,10 @@ pub fn State.manages_a_site(self, user_id: Str) -> Bool {
   @sites.count_by(it => it.manager, user_id) > 0
 }
 
+pub fn State.added_on(self, user_id: Str, day: Date) -> Int {
+  if @tallies.get(user_id) is some(tally) and tally.day == day { tally.count } else { 0 }
+}
+
 pub const database = saved_state.Database<State>.new()
 
 // Users sign in with an email address that they've shown is theirs. Their session is in a cookie.
@@ -99,7 +105,7 @@ pub State is saved_state.Stored {
   // saved. state.tests breaks each of them on purpose.
   fn rules(before: State, after: State, edit tx: saved_state.Tx) {
     // A new table won't compile until it's listed here, which is a reminder to give it a rule.
-    State { names: _, sites: _, approvals: _, deals: _, threads: _, stamp } = after
+    State { names: _, sites: _, approvals: _, deals: _, threads: _, tallies: _, stamp } = after
     author = Author { id: tx.user_id, rank: tx.role }
     today = stamp?.date_at(tx.now)
 
@@ -182,6 +188,12 @@ pub State is saved_state.Stored {
       rules.threads_only_grow(before, after, author),
     )
     proved require kept_threads
+
+    kept_allowance = tx.keeps_rule(
+      "each site, offer and message comes out of its author's daily allowance",
+      rules.additions_are_counted(before, after, author, today),
+    )
+    proved require kept_allowance
 
     // The invariants below only look at the rows that changed, so a gap in one would be proved too.
     // These say the same of all the rows.

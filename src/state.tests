@@ -38,6 +38,7 @@ fn broken_on(day: Int, before: State, user_id: Str, make_edit: fn(edit State)) -
   role = if user_id == "cy" { Role.consultant } else { Role.manager }
   var after = copy before, tx = saved_state.fake_tx(user_id, march(day).start_of_day(), role.rank())
   _ = after.stamp_today(tx, Zone.new_utc())
+  after.tallies.put(user_id, Tally { day: march(day), count: 1 })
   make_edit(edit after)
   saved_state.run_rules(before, after, edit tx)
   tx.broken_rule.map(rule => "{rule.text()}")
@@ -288,4 +289,20 @@ test "only a deal's managers add to its thread, and nobody edits it" {
 
 fn entry_for(deal_id: Str) -> Private<Entry> {
   Private(deal_id, Entry { author_id: "ann", at: Moment.epoch(), event: :wrote("Hello") })
+}
+
+test "each site, offer and message comes out of its author's daily allowance" {
+  rule = "each site, offer and message comes out of its author's daily allowance"
+  (count, broken) = each((0, some(rule)), (200, none), (201, some(rule)))
+  expect broken_by("ann", db => {
+    db.tallies.remove("ann")
+    if count > 0 { db.tallies.put("ann", Tally { day: march(1), count }) }
+    match each(0..3) {
+      0 => db.sites.put("pond", Site("ann", :dig, basin()))
+      1 => change_offer(edit db, 6)
+      else => db.threads.put(("offer", 1), entry_for("offer"))
+    }
+  }) == broken
+
+  expect broken_by("ann", db => db.tallies.put("bo", Tally { day: march(1), count: 1 })) == rule
 }
