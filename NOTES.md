@@ -8,6 +8,7 @@ A **dig** is a site with soil to remove ("dirt available"), and a **fill** is a 
 - **May one person agree a deal between two of their own sites?** The brief says that "the other" manager accepts, so for now they can't.
 - **May a manager who is made a consultant do reviews once their own sites are over?** For now they need a new account, since a site that's over can be given new dates.
 - **Should a settled day stay settled if the server's clock or time zone is set back?** For now it doesn't. Otherwise a clock that once ran fast would close days that are still to come.
+- **Should anyone be able to join?** For now they can, and the daily allowance only slows a flood. About 6,000 two-year sites or offers break the screens that list them, which takes 30 accounts a day, or one account a month. A consultant can take sites off the board one at a time, but nothing removes offers. The alternative is invitations only, in share/joining.stet.
 - **Which soil classes does the consultancy use?** The brief names none. For now there are six: topsoil, clay, sand and gravel, river silt, crushed rock and made ground.
 
 ## Rules that always hold
@@ -40,5 +41,6 @@ A **dig** is a site with soil to remove ("dirt available"), and a **fill** is a 
 - Two sites have at most one open offer at a time, but may have several agreed deals. A fill has at most 750 open offers and agreed deals, counting those that have finished.
 - Either manager can call off an agreed deal, with a reason. That releases its loads from tomorrow on.
 - A manager is mailed at each of the other manager's moves or messages, and when a deal loses its approval. The mail never quotes what was written.
+- Each person can add 200 sites, offers and messages a day, counted together. Accepting, declining, withdrawing and calling off aren't counted.
 - A site that's off the board gets no matches. Its agreed deals stand, and its open offers can still be declined or withdrawn.
 - Disabling a manager leaves their sites and deals as they are. A consultant can take the sites off the board, and the other managers can call off the deals.

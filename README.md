@@ -17,6 +17,7 @@ For every mutation, including any that's added later, and also checked on every 
 - A deal is only agreed by the manager who didn't make its latest offer, with that offer unchanged.
 - Loads are only offered or agreed for tomorrow or later. A deal that's called off or stopped keeps its loads up to today, and frees the rest. A settled day that had loads keeps its limit.
 - Only its manager changes what a site says, and only a consultant sets someone else's name. Only a deal's managers add to its thread, which is never edited.
+- A change that adds a site, an offer or a message uses some of its author's daily allowance, and never goes over it. No new offer takes a receiving site over its limit of deals.
 
 For the functions that work out loads:
 - A diary never has more loads on any day than that day's limit, or more in all than its total. That's checked whenever a diary is made or read back, and the check is proved to be exactly this rule. Loads that the diary has room for always pass it.

@@ -1,9 +1,11 @@
-import server/scenarios
+import server/scenarios { kill, start, wait }
 import ./account { joined }
 import ./examples { basin }
 import ./main { play }
-import ./scene { has_worked }
+import ./negotiation
+import ./scene { accepting, calling_off, has_worked, proposing, seen_deal, set_scene, terms_for }
 import ./sites
+import ./thread
 
 with scenarios
 
@@ -12,5 +14,25 @@ test "one account can't post sites without end" {
     ann = joined("ann")
     replies = List.filled_by(250, _ => ann.post_call(Server.sites.post(:dig, basin())))
     expect replies.count(has_worked) == 200
+  })
+}
+
+test "someone who has used their allowance can still answer and call off, and gets more tomorrow" {
+  play(() => {
+    scene = set_scene()
+    (ann, bo, own) = (scene.ann, scene.bo, scene.offer(terms_for(1)))
+    for _ in 0..198 { ann.send(Server.thread.write(own, "Well?")) }
+    kill()
+    start([])
+    expect ann.send(Server.thread.write(own, "Well?")) fails e
+      and e.message == "You can add 200 sites, offers and messages a day. Try again tomorrow."
+
+    ann.send(Server.negotiation.close(seen_deal(ann, own)))
+    id = bo.send(proposing(bo, scene.basin, scene.levee, terms_for(2)))
+    ann.send(accepting(ann, id))
+    ann.send(calling_off(ann, id))
+
+    wait(24h)
+    ann.send(Server.thread.write(own, "Well?"))
   })
 }

@@ -69,7 +69,11 @@ pub fn Deal.has_loads_after(self, today: Date) -> Bool {
 // the longest plan, with some to spare.
 pub const max_live_deals = 750
 
-pub data DealIndexes { site: store.Index<Text>, live_at_fill: store.Index<Text>, open_pair: store.Index<(Text, Text)> }
+pub data DealIndexes {
+  site: store.Index<Text>,
+  live_at_fill: store.Index<Text>,
+  open_pair: store.Index<(Text, Text)>,
+}
 
 pub DealIndexes is store.Indexes<Text, Deal> {
   fn add_keys(edit self, _id: Text, deal: Deal) {

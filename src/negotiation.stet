@@ -42,6 +42,7 @@ export mutation propose(
   }
 
   offer = make_offer(pair, side, seen_room, terms, db.stamp_today(tx, zone))
+  db.use_allowance(tx, zone)
   id = tx.new_id()
   db.deals.insert(id, Deal { dig_id, fill_id, offer })
   thread.record(edit db, edit tx, id, offered(offer))
@@ -60,6 +61,7 @@ export mutation counter(
 ) {
   (deal, pair, side) = open_deal(db, user, tx, seen)
   offer = make_offer(pair, side, seen_room, terms, db.stamp_today(tx, zone))
+  db.use_allowance(tx, zone)
   db.deals.put(seen.value.id, Deal { ..deal, offer })
   thread.record(edit db, edit tx, seen.value.id, offered(offer))
 }

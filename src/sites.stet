@@ -103,6 +103,7 @@ export mutation post(
 ) -> Text {
   access.check_may_post(user)
   check_last_day(posting.plan.last_day, today_in(zone, now))
+  db.use_allowance(tx, zone)
   id = tx.new_id()
   db.sites.insert(id, Site(tx.user_id, kind, posting))
   id

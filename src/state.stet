@@ -1,5 +1,6 @@
 // What the server saves, and the rules that it follows. Rows are held in memory, and each change is
 // synced to a log on disk before the reply is sent.
+import calls
 import time { Date }
 import server/backend { ServerZone }
 import server/members
@@ -8,7 +9,7 @@ import server/saved_state
 import server/store
 import ../share/posting { Note }
 import ../share/soil { Soil }
-import ./allowance { Tally }
+import ./allowance { Tally, daily_allowance }
 import ./deal { Deal, DealIndexes }
 import ./roles { Role }
 import ./rules { Author }
@@ -81,6 +82,19 @@ pub fn State.manages_a_site(self, user_id: Str) -> Bool {
 
 pub fn State.added_on(self, user_id: Str, day: Date) -> Int {
   if @tallies.get(user_id) is some(tally) and tally.day == day { tally.count } else { 0 }
+}
+
+// Call this in a change that adds a site, an offer or a message.
+pub fn State.use_allowance(edit self, tx: saved_state.Tx, zone: ServerZone) {
+  today = @stamp_today(tx, zone)
+  added = @added_on(tx.user_id, today)
+  if added >= daily_allowance {
+    fail calls.invalid(
+      "You can add {daily_allowance} sites, offers and messages a day. Try again tomorrow."
+    )
+  }
+
+  @tallies.put(tx.user_id, Tally { day: today, count: added + 1 })
 }
 
 pub const database = saved_state.Database<State>.new()

@@ -1,5 +1,5 @@
 // What a deal's two managers have done and written. It may have prices in it, so it's private.
-import server/backend { Tx, User }
+import server/backend { ServerZone, Tx, User }
 import server/private_rows { Private }
 import ./access
 import ./account
@@ -48,8 +48,16 @@ export query entries(user: User, db: State, deal_id: Text) -> List<ShownEntry> {
   })
 }
 
-export mutation write(user: User, edit db: State, edit tx: Tx, deal_id: Text, text: Message) {
+export mutation write(
+  user: User,
+  edit db: State,
+  edit tx: Tx,
+  zone: ServerZone,
+  deal_id: Text,
+  text: Message,
+) {
   (_, pair) = access.deal(db, user, deal_id)
   _ = access.own_side(tx, pair)
+  db.use_allowance(tx, zone)
   record(edit db, edit tx, deal_id, :wrote(text))
 }
