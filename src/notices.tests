@@ -47,3 +47,22 @@ test "both managers hear that a running deal has lost its approval, even if the 
     }
   })
 }
+
+test "a deal that's called off is told once of a withdrawal, if it still has loads today" {
+  play(() => {
+    scene = set_scene()
+    (running, later) = (scene.agree(terms_for(5)), scene.agree(terms_for(1, first: 10)))
+    wait(24h * 8)
+    for id in [running, later] { scene.ann.send(calling_off(scene.ann, id)) }
+    wait(1m)
+
+    since = checkpoint()
+    _ = scene.admin.send(approving(scene.admin, scene.levee, [:clay, :rock]))
+    _ = scene.admin.send(approving(scene.admin, scene.levee, [:rock]))
+    _ = scene.admin.send(approving(scene.admin, scene.levee, []))
+    for name in ["ann", "bo"] {
+      mails = mail_to(name, since)
+      expect mails.size == 1 and mails[0].contains("No more of it") and mails[0].contains(running)
+    }
+  })
+}

@@ -47,3 +47,15 @@ test "the day on which a deal loses its approval is marked" {
       == ["8 Basin → Levee Clay", "8 Basin → Levee Clay Approval withdrawn on this day"]
   })
 }
+
+test "today's loads are marked even if their deal was called off before it lost its approval" {
+  play(() => {
+    scene = set_scene()
+    id = scene.agree(terms_for(8))
+    wait(24h * 8)
+    scene.ann.send(calling_off(scene.ann, id))
+    _ = scene.admin.send(approving(scene.admin, scene.levee, []))
+    expect scene.bo.open_tab("/trucks").texts(css(".haul"))
+      == ["8 Basin → Levee Clay", "8 Basin → Levee Clay Approval withdrawn on this day"]
+  })
+}
