@@ -23,6 +23,10 @@ pub data Week { today: Date, monday: Date, hauls: List<Haul> }
 
 // The week that has `day` in it, or else this one.
 export query week(user: User, db: State, now: Now, zone: ServerZone, day: Date?) -> Week {
+  claim if succeeds {
+    every haul in result.hauls { is_safe_to_list(haul, db, today_in(zone, now)) }
+  }
+
   today = today_in(zone, now)
   monday = (day else today).monday()
   Week { today, monday, hauls: seven_days(db, user, monday) }
@@ -52,4 +56,11 @@ pub fn seven_days(db: State, user: User, first: Date) -> List<Haul> {
   }
 
   found.sorted_by(haul => haul.day)
+}
+
+// The gate is never told to expect unapproved soil without a warning.
+spec fn is_safe_to_list(haul: Haul, db: State, today: Date) -> Bool {
+  haul.day < today
+    or haul.is_stopped
+    or db.approvals.row(haul.fill.id)?.soils.has(haul.soil) == true
 }
