@@ -26,6 +26,7 @@ For the functions that work out loads:
 - No match between two sites on the board is left out of a site's list, its manager's or a consultant's.
 - The room that's sent for comparing two sites comes to the same exact figure, or to nothing if the soil isn't approved.
 - An offer takes the earliest days first, each as full as its terms and both sites allow.
+- In the week's trucks, every load for today or later is marked if its soil isn't approved.
 - The day turns at midnight in the time zone that `today_in` is given.
 
 For what's private:
@@ -49,7 +50,7 @@ For what's private:
 - Which sites are on the board, the order of matches, the count of days that each shows, and that a list has no matches but those that were asked for.
 - That no other reply tells a manager that an offer has been made, or tells anyone else what a deal's managers wrote. The room that an agreed deal takes up is public.
 - Who may invite, disable or promote whom.
-- The overview, the week's trucks, the mail, and everything on the page.
+- The overview, which loads are in the week's trucks, the mail, and everything on the page.
 
 test/busy_board.py runs the built server with 200 two-year sites that all match. Its slowest call, which lists those 10,000 matches, took under half a second when this was written.
 

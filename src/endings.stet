@@ -3,6 +3,7 @@ import calls { Seen }
 import time { Date }
 import server/backend { ServerZone, Tx, User }
 import ../share/schedule { Schedule }
+import ../share/soil { Soil }
 import ./deal { Deal }
 import ./negotiation { Position }
 import ./notices
@@ -30,16 +31,30 @@ export mutation call_off(
 }
 
 // Ends each of a fill's deals whose soil it may no longer take, and tells the managers of those
-// that weren't over yet.
-pub fn enforce_approval(edit db: State, edit tx: Tx, fill_id: Str, today: Date) {
-  var running = db.deals.all_with_key(it => it.live_at_fill, fill_id).to_map()
-  running.retain((_, deal) => deal.offer.last_day() >= today)
+// that weren't over yet. `withdrawn` has the classes that it has just lost.
+pub fn enforce_approval(
+  edit db: State,
+  edit tx: Tx,
+  fill_id: Str,
+  withdrawn: [Soil],
+  today: Date,
+) {
+  affected = running_deals(db, fill_id, withdrawn, today)
   stop_unapproved(edit db, fill_id, today)
-  for id, _ in running {
-    if db.deals.get(id)?.is_live() == false {
-      notices.tell_managers(db, edit tx, id, :not_approved)
-    }
+  for id in affected { notices.tell_managers(db, edit tx, id, :not_approved) }
+}
+
+// A deal that was called off today isn't live, but its trucks may still be on the road.
+fn running_deals(db: State, fill_id: Str, soils: [Soil], today: Date) -> List<Text> {
+  var ids = db.deals.all_with_key(it => it.live_at_fill, fill_id).keys()
+  for id, booking in db.saved_site(fill_id).diary.bookings {
+    if booking.has(today) and not ids.has(id) { ids.push(id) }
   }
+
+  ids.filter(id => {
+    deal = db.deals.get(id) else panic("a deal is never removed")
+    deal.offer.last_day() >= today and soils.has(db.saved_site(deal.dig_id).soil)
+  })
 }
 
 fn stop_unapproved(edit db: State, fill_id: Str, today: Date) {

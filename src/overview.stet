@@ -42,7 +42,7 @@ pub data Overview {
 
 export query all(user: User, db: State, now: Now, zone: ServerZone) -> Overview {
   today = today_in(zone, now)
-  hauls = trucks.seven_days(db, user, today)
+  hauls = trucks.seven_days(db, user, today, today)
   Overview {
     today,
     loads_today: hauls.filter(haul => haul.day == today).sum(haul => haul.loads),

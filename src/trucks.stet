@@ -7,7 +7,7 @@ import ./sites { SiteLink }
 import ./state { State }
 import ./today { today_in }
 
-// One deal's loads on one day. They still count on the day that a consultant stops the deal, but
+// One deal's loads on one day. They still count on the day that their approval is withdrawn, but
 // the gate needs to know.
 pub data Haul {
   day: Date,
@@ -16,7 +16,7 @@ pub data Haul {
   fill: SiteLink,
   soil: Soil,
   loads: Int,
-  is_stopped: Bool,
+  lost_approval: Bool,
 }
 
 pub data Week { today: Date, monday: Date, hauls: List<Haul> }
@@ -29,11 +29,15 @@ export query week(user: User, db: State, now: Now, zone: ServerZone, day: Date?)
 
   today = today_in(zone, now)
   monday = (day else today).monday()
-  Week { today, monday, hauls: seven_days(db, user, monday) }
+  Week { today, monday, hauls: seven_days(db, user, monday, today) }
 }
 
 // In date order.
-pub fn seven_days(db: State, user: User, first: Date) -> List<Haul> {
+pub fn seven_days(db: State, user: User, first: Date, today: Date) -> List<Haul> {
+  claim if succeeds {
+    every haul in result { is_safe_to_list(haul, db, today) }
+  }
+
   var found = List<Haul>()
   for deal_id, deal in access.deals(db, user) {
     booking = deal.booking() else continue
@@ -50,7 +54,8 @@ pub fn seven_days(db: State, user: User, first: Date) -> List<Haul> {
         fill,
         soil: pair.dig.soil,
         loads: booking[day],
-        is_stopped: deal.status == :stopped(day),
+        lost_approval: deal.status == :stopped(day)
+          or (day >= today and not pair.approved.has(pair.dig.soil)),
       })
     }
   }
@@ -61,6 +66,6 @@ pub fn seven_days(db: State, user: User, first: Date) -> List<Haul> {
 // The gate is never told to expect unapproved soil without a warning.
 spec fn is_safe_to_list(haul: Haul, db: State, today: Date) -> Bool {
   haul.day < today
-    or haul.is_stopped
+    or haul.lost_approval
     or db.approvals.row(haul.fill.id)?.soils.has(haul.soil) == true
 }

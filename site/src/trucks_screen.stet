@@ -61,7 +61,7 @@ view Day(day: Date, is_today: Bool, hauls: List<Haul>) {
           <span class="two-lines">
             <span>"{haul.dig.name} → {haul.fill.name}"</span>
             <small><SoilTag soil={haul.soil}/></small>
-            if haul.is_stopped { <span class="status danger">{stopped}</span> }
+            if haul.lost_approval { <span class="status danger">{stopped}</span> }
           </span>
         </a>
       }
@@ -85,7 +85,7 @@ fn download(week: Week) {
       fill.location,
       "{haul.soil.label}",
       "{haul.loads}",
-      if haul.is_stopped { stopped } else { "" },
+      if haul.lost_approval { stopped } else { "" },
     ])
   }
 
