@@ -1,10 +1,14 @@
 import test_tabs { BrowserTab, css }
 import server/scenarios { becomes_true, wait }
+import ../share/plan { Plan }
+import ../share/room { Terms }
 import ./account { joined }
 import ./approvals { approving }
-import ./examples { plan_for, posting_for }
+import ./examples { march, plan_for, posting_for }
 import ./main { play }
-import ./scene { accepting, approved_fill, proposing, seen_deal, seen_room, set_scene, terms_for }
+import ./scene {
+  Scene, accepting, approved_fill, proposing, seen_deal, seen_room, set_scene, terms_for,
+}
 
 with scenarios, test_tabs
 
@@ -179,5 +183,22 @@ test "a deal is under way from its first day through its last" {
       tab.close()  // A long wait makes the clock jump, which times out an open tab's requests.
       wait(24h)
     }
+  })
+}
+
+// Ann offers Bo a load a day, between sites that work for two years. Returns the deal's id.
+fn offer_between(scene: Scene, first_day: Date, last_day: Date) -> Text {
+  plan = Plan { ..plan_for(2, 31, 5, 1_000), last_day: Date.of(2029, 3, 1) else never }
+  dig = scene.ann.send(Server.sites.post(:dig, posting_for("Cutting", plan)))
+  fill = approved_fill(scene.bo, scene.admin, posting_for("Bank", plan), [:clay])
+  scene.ann.send(proposing(scene.ann, dig, fill, Terms { per_day: 1, first_day, last_day }))
+}
+
+test "an offer for next year doesn't look like one for next week" {
+  play(() => {
+    scene = set_scene()
+    id = offer_between(scene, Date.of(2028, 3, 8) else never, Date.of(2028, 3, 10) else never)
+    expect scene.bo.open_tab("/deals/{id}").texts(css(".stats > div"))[2..]
+      == ["First day Mar 8, 2028", "Last day Mar 10, 2028"]
   })
 }
