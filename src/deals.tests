@@ -202,3 +202,25 @@ test "an offer for next year doesn't look like one for next week" {
       == ["First day Mar 8, 2028", "Last day Mar 10, 2028"]
   })
 }
+
+type DayCount = Int where 3 <= it <= 364
+
+test "each screen with a deal's dates has their years" (
+  lead: DayCount,
+  length: DayCount,
+  is_agreed: Bool,
+) {
+  set_time_limit(2m)
+  play(() => {
+    scene = set_scene()
+    (first, last) =
+      (march(2).plus_days(lead) else never, march(2).plus_days(lead + length) else never)
+    id = offer_between(scene, first, last)
+    if is_agreed { scene.bo.send(accepting(scene.bo, id)) }
+    deal = scene.bo.send(Server.deals.one(id)).summary
+    for address in ["/deals/{id}", "/deals", "/sites/{deal.fill.id}"] {
+      shown = scene.bo.open_tab(address).texts(css(".stats, .deals")).join(" ")
+      expect shown.contains("{deal.first_day.year}") and shown.contains("{deal.last_day.year}")
+    }
+  })
+}
