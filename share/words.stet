@@ -15,15 +15,18 @@ pub fn short_month(day: Date) -> Text { time.month_names[day.month - 1].first_by
 // As in "Mar 2".
 pub fn short_date(day: Date) -> Text { "{short_month(day)} {day.day}" }
 
+// As in "Mar 2, 2027".
+pub fn full_date(day: Date) -> Text { "{short_date(day)}, {day.year}" }
+
 // As in "Tue, Mar 2".
 pub fn day_name(day: Date) -> Text { "{Weekday.of(day).label}, {short_date(day)}" }
 
 // As in "Mar 2 – Mar 12, 2027".
 pub fn span(first: Date, last: Date) -> Text {
-  end: Text = "{short_date(last)}, {last.year}"
+  end = full_date(last)
   if first == last { return end }
   if first.year == last.year { return "{short_date(first)} – {end}" }
-  "{short_date(first)}, {first.year} – {end}"
+  "{full_date(first)} – {end}"
 }
 
 // As in "Mon–Fri" or "Mon, Wed, Fri".

@@ -38,7 +38,7 @@ test "two managers go from a match to a deal, and each sees the other's moves" {
     ann.click("Accept 18 loads")
     expect becomes_true(15s, () => stage(bo) == "Agreed")
     expect bo.texts(css(".stats > div"))
-      == ["Loads agreed 18", "Most in a day 6", "First day Mar 10", "Last day Mar 12"]
+      == ["Loads agreed 18", "Most in a day 6", "First day Mar 10, 2027", "Last day Mar 12, 2027"]
     expect bo.texts(css(".tickets li")) == ["Wed, Mar 10 6", "Thu, Mar 11 6", "Fri, Mar 12 6"]
 
     bo.click("See what else could move")

@@ -42,8 +42,8 @@ view DealScreen(id: Text) at "/deals/{id}" in Shell {
       <dd>{@summary.loads.with_commas()}</dd>
     </div>
     <div><dt>"Most in a day"</dt><dd>"{@summary.per_day}"</dd></div>
-    <div><dt>"First day"</dt><dd>{words.short_date(@summary.first_day)}</dd></div>
-    <div><dt>"Last day"</dt><dd>{words.short_date(@summary.last_day)}</dd></div>
+    <div><dt>"First day"</dt><dd>{words.full_date(@summary.first_day)}</dd></div>
+    <div><dt>"Last day"</dt><dd>{words.full_date(@summary.last_day)}</dd></div>
   </dl>
   <Conditions site={@deal.comparison.fill}/>
   if @deal.position.status is :open { <OpenOffer deal={@deal}/> } else { <Outcome deal={@deal}/> }
