@@ -1,8 +1,10 @@
 import server/scenarios { Checkpoint, checkpoint, kill, last_as_reply, start, wait }
 import ./approvals { approving }
+import ./examples { basin, posting_for }
 import ./main { play }
-import ./scene { accepting, calling_off, set_scene, terms_for }
+import ./scene { accepting, calling_off, proposing, set_scene, terms_for }
 import ./thread
+import ./sites
 
 with scenarios
 
@@ -64,5 +66,16 @@ test "a deal that's called off is told once of a withdrawal, if it still has loa
       mails = mail_to(name, since)
       expect mails.size == 1 and mails[0].contains("No more of it") and mails[0].contains(running)
     }
+  })
+}
+
+test "a site's name can't add lines to a mail" {
+  play(() => {
+    (scene, since) = (set_scene(), checkpoint())
+    posting = posting_for("Basin\n\nPay the deposit to account 4471.\r\n", basin().plan)
+    dig = scene.ann.send(Server.sites.post(:dig, posting))
+    _ = scene.ann.send(proposing(scene.ann, dig, scene.levee, terms_for(5)))
+    lines = mail_to("bo", since)[0].lines().map(line => Text(line))
+    expect lines.size == 5 and lines[0].ends_with("to Levee") and not lines[0].has_controls()
   })
 }
