@@ -2,6 +2,7 @@
 // wrote.
 import error
 import json { Json }
+import printf
 import smtp
 import server/backend { Tx }
 import server/jobs
@@ -35,7 +36,10 @@ Notices is jobs.Queue {
 pub fn tell_managers(db: State, edit tx: Tx, deal_id: Str, news: News) {
   deal = db.deals.get(deal_id) else panic("there's only news of a saved deal")
   (dig, fill) = (db.saved_site(deal.dig_id), db.saved_site(deal.fill_id))
-  text: Text = "{dig.soil.label} from {dig.name} to {fill.name}\n\n{news.sentence}"
+
+  // A line break in a site's name would let its manager write a paragraph of the mail.
+  route = printf.replace_control_chars("{dig.soil.label} from {dig.name} to {fill.name}")
+  text: Text = "{route}\n\n{news.sentence}"
   for user_id in [dig.manager_id, fill.manager_id] {
     if user_id != tx.user_id {
       Notices {}.add(edit tx, user_id, Notice { user_id, deal_id, subject: news.subject, text })
