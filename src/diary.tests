@@ -46,6 +46,12 @@ test "a day can have its own limit, unless more is agreed for it" {
   expect diary.with_day_limit(march(4), 12).limits.special_days.keys() == [march(6)]
 }
 
+test "a Saturday that was closed stays closed when the site begins to work Saturdays" {
+  plan = Plan { ..basin().plan, weekdays: basin().plan.weekdays + [:saturday] }
+  diary = busy_basin().with_day_limit(march(6), 0).with_plan(plan, march(1))
+  expect diary.free_on(march(6)) == 0
+}
+
 // ## Two sites
 
 fn shared_room(today: Int) -> Room {
