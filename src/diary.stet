@@ -238,6 +238,13 @@ pub fn Diary.with_day_limit(self, day: Date, limit: DayLimit) -> Diary {
   @with_limits(limits)
 }
 
+pub proof fn a_closed_day_stays_closed(diary: Diary, day: Date, plan: Plan, today: Date) {
+  claim if diary.with_day_limit(day, 0) returns closed
+      and closed.with_plan(plan, today) returns edited {
+    edited.limits.on(day) == 0
+  }
+}
+
 fn Diary.with_limits(self, limits: Limits) -> Diary {
   claim succeeds == is_within(limits, @bookings)
   claim if succeeds {

@@ -32,13 +32,7 @@ export mutation call_off(
 
 // Ends each of a fill's deals whose soil it may no longer take, and tells the managers of those
 // that weren't over yet. `withdrawn` has the classes that it has just lost.
-pub fn enforce_approval(
-  edit db: State,
-  edit tx: Tx,
-  fill_id: Str,
-  withdrawn: [Soil],
-  today: Date,
-) {
+pub fn enforce_approval(edit db: State, edit tx: Tx, fill_id: Str, withdrawn: [Soil], today: Date) {
   affected = running_deals(db, fill_id, withdrawn, today)
   stop_unapproved(edit db, fill_id, today)
   for id in affected { notices.tell_managers(db, edit tx, id, :not_approved) }
