@@ -35,7 +35,7 @@ A **dig** is a site with soil to remove ("dirt available"), and a **fill** is a 
 
 ## Other rules
 - A site's working dates span at most two years. It handles 1 to 999 loads a day, and has 1 to 100,000 in all.
-- A manager can give any one day its own limit, such as 0 for a holiday. Changing the usual limit leaves those days alone, and the settled days that had loads.
+- A manager can give any one day its own limit, such as 0 for a holiday. Changing the usual limit leaves those days alone, and the settled days that had loads. Giving a working day the usual limit has it follow that limit again.
 - An offer is "up to so many loads a day" between two dates. It takes the earliest shared days first, puts fewer on a day that has less room, and ends when either site's total runs out.
 - An offer holds no room. If another deal takes that room, or its first day comes, it can't be accepted, though it can still be countered.
 - Two sites have at most one open offer at a time, but may have several agreed deals. A fill has at most 750 open offers and agreed deals, counting those that have finished.

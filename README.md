@@ -21,6 +21,7 @@ For every mutation, including any that's added later, and also checked on every 
 
 For the functions that work out loads:
 - A diary never has more loads on any day than that day's limit, or more in all than its total. That's checked whenever a diary is made or read back, and the check is proved to be exactly this rule. Loads that the diary has room for always pass it.
+- No change to a site's plan opens a day that has just been closed, or changes a day's own limit within the new dates.
 - An open offer isn't refused if it fits both sites, its soil is approved, both sites are listed, and the other manager accepts it as it stands.
 - Each match that the server lists is of approved soil, between two managers' listed sites. Its figure is exact: some schedule that fits both sites from tomorrow on moves that many loads, and none moves more. Its first and last days are the first and last on which both have room.
 - No match between two sites on the board is left out of a site's list, its manager's or a consultant's.

@@ -228,8 +228,12 @@ pub fn Diary.with_day_limit(self, day: Date, limit: DayLimit) -> Diary {
     }
   }
 
+  claim if succeeds and limit == 0 { result.limits.special_days.get(day) == 0 }
+
+  // Giving a day the usual limit is how it goes back to following the plan. A 0 is always kept,
+  // since the plan may come to include that weekday.
   var limits = copy @limits
-  if limit == limits.usual_on(day) {
+  if limit > 0 and limit == limits.usual_on(day) {
     limits.special_days.swap_remove(day)
   } else {
     limits.special_days[day] = limit
