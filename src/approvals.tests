@@ -105,3 +105,13 @@ test "one consultant's review doesn't overwrite another's unseen" {
     expect cy.send(stale) fails e and e.code == "changed_elsewhere"
   })
 }
+
+test "a first review that approves nothing isn't overwritten unseen" {
+  play(() => {
+    (admin, (cy, _)) = (signed_in("admin"), invited("cy", :consultant))
+    id = joined("bo").send(Server.sites.post(:fill, levee()))
+    stale = approving(cy, id, [:made_ground])
+    _ = admin.send(approving(admin, id, []))
+    expect cy.send(stale) fails e and e.code == "changed_elsewhere"
+  })
+}
