@@ -96,12 +96,12 @@ test "a manager can't move a fill while it's being reviewed, or afterward" {
   })
 }
 
-test "one consultant's review doesn't overwrite another's unseen" {
+test "one consultant's review doesn't overwrite another's unseen" (first: List<Soil>) {
   play(() => {
     (admin, (cy, _)) = (signed_in("admin"), invited("cy", :consultant))
     id = joined("bo").send(Server.sites.post(:fill, levee()))
-    stale = approving(cy, id, [:made_ground])
-    _ = admin.send(approving(admin, id, [:clay]))
+    stale = approving(cy, id, Soil.all.filter(soil => not first.has(soil)))
+    _ = admin.send(approving(admin, id, first))
     expect cy.send(stale) fails e and e.code == "changed_elsewhere"
   })
 }
