@@ -22,7 +22,10 @@ pub fn review_of(db: State, user: User, site_id: Str) -> Review? {
   }
 }
 
-// `seen` is the site as the consultant read it, so its manager can't move it during the review.
+// A fill as the consultant read it, so its manager can't move it during the review. An Edit can't
+// tell a review that approved nothing from no review, so this says which it was.
+pub data Reading { posting: Posting, is_reviewed: Bool }
+
 export mutation decide(
   staff: Staff,
   edit db: State,
@@ -30,12 +33,12 @@ export mutation decide(
   now: Now,
   zone: ServerZone,
   site_id: Text,
-  seen: Seen<Posting>,
+  seen: Seen<Reading>,
   change: Edit<Decision>,
 ) -> Decision {
   user = User.of_staff(staff)
   site = access.site_to_review(db, tx, site_id)
-  seen.check_unchanged(site.posting())
+  seen.check_unchanged(Reading { posting: site.posting(), is_reviewed: db.approvals.has(site_id) })
   Decision { soils: ticked, note } =
     change.over(review_of(db, user, site_id)?.decision else Decision {})
   soils = Soil.all.filter(soil => ticked.has(soil))

@@ -16,7 +16,8 @@ pub fn approving(
 ) -> calls.ExportCall<Decision> {
   site = reader.send(Server.sites.one(site_id)).site
   change = Edit.of(site.review?.decision else Decision {}, Decision { soils })
-  Server.approvals.decide(site_id, Seen.of(site.posting), change)
+  reading = Reading { posting: site.posting, is_reviewed: site.review is not none }
+  Server.approvals.decide(site_id, Seen.of(reading), change)
 }
 
 test "a consultant reviews a fill, and its manager sees the result" with test_tabs {
@@ -106,12 +107,22 @@ test "one consultant's review doesn't overwrite another's unseen" (first: List<S
   })
 }
 
-test "a first review that approves nothing isn't overwritten unseen" {
+test "a first review that approves nothing isn't overwritten unseen" with test_tabs {
   play(() => {
     (admin, (cy, _)) = (signed_in("admin"), invited("cy", :consultant))
     id = joined("bo").send(Server.sites.post(:fill, levee()))
     stale = approving(cy, id, [:made_ground])
+    office = cy.open_tab("/approvals")
+    office.click("Review Levee")
+    office.click(css("input[value=rock]"))
     _ = admin.send(approving(admin, id, []))
     expect cy.send(stale) fails e and e.code == "changed_elsewhere"
+
+    // The page says so, and a second press goes through.
+    office.click("Save review")
+    expect office.has_text(css("form"), "changed")
+    expect admin.send(Server.sites.one(id)).site.review?.decision == Decision {}
+    office.click("Save review")
+    expect admin.send(Server.sites.one(id)).site.review?.decision == Decision { soils: [:rock] }
   })
 }

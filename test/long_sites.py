@@ -16,7 +16,8 @@ def review(admin, site_id, soils):
     site = admin.call("sites/one", id=site_id)["site"]
     was = site["review"]["decision"] if site.get("review") else {"soils": [], "note": ""}
     change = {"was": was, "now": {"soils": soils, "note": ""}}
-    return {"site_id": site_id, "seen": site["posting"], "change": change}
+    seen = {"posting": site["posting"], "is_reviewed": bool(site.get("review"))}
+    return {"site_id": site_id, "seen": seen, "change": change}
 
 
 def approved_fill(manager, admin, details):

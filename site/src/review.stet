@@ -6,7 +6,7 @@ import widgets/dialog
 import widgets/toasts
 import ../../share/soil { Soil }
 import ../../share/words
-import ../../src/approvals { Decision }
+import ../../src/approvals { Decision, Reading }
 import ../../src/sites { SiteSummary }
 import ./tags { SoilTag }
 
@@ -53,7 +53,7 @@ pub view Conditions(site: SiteSummary) {
 
 pub view ReviewDialog(site: SiteSummary, on.close) {
   live posting = site.posting
-  live reading = calls.deciding_on(@posting)
+  live reading = calls.deciding_on(Reading { posting: @posting, is_reviewed: site.review is not none })
   var draft = Draft.of(copy site.review?.decision else Decision {})
   live withdrawn = Soil.all
     .filter(
