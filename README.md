@@ -30,6 +30,10 @@ For the functions that work out loads:
 - In the week's trucks, every load for today or later is marked if its soil isn't approved.
 - The day turns at midnight in the time zone that `today_in` is given.
 
+For what people enter:
+- A review saves exactly the classes that were ticked, and only for that site.
+- Posting a site, editing it or giving a day its own limit saves exactly what was sent.
+
 For what's private:
 - One function can look inside a thread, and it only looks for one of that deal's managers. Anyone else who asks for the thread gets the same reply or refusal, whatever is in it.
 - A manager who asks for someone else's deal is refused just as if there were none. The functions that find a manager's deals give only their own.

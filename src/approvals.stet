@@ -36,6 +36,18 @@ export mutation decide(
   seen: Seen<Reading>,
   change: Edit<Decision>,
 ) -> Decision {
+  // The store's rules say who may change an approval, and not what it's changed to.
+  claim if succeeds {
+    db.approvals.row(site_id) is some(saved)
+      and saved.soils == result.soils
+      and change.over(
+        review_of(old db, User.of_staff(staff), site_id)?.decision else Decision {}
+      ) returns asked
+      and every soil: Soil { saved.soils.has(soil) == asked.soils.has(soil) }
+  }
+
+  claim db.approvals.differs_only_at((old db).approvals, site_id)
+
   user = User.of_staff(staff)
   site = access.site_to_review(db, tx, site_id)
   seen.check_unchanged(Reading { posting: site.posting(), is_reviewed: db.approvals.has(site_id) })

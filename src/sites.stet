@@ -101,6 +101,10 @@ export mutation post(
   kind: Kind,
   posting: Posting,
 ) -> Text {
+  claim if succeeds {
+    db.sites.row(result) is some(site) and site.kind == kind and site.posting() == posting
+  }
+
   access.check_may_post(user)
   check_last_day(posting.plan.last_day, today_in(zone, now))
   db.use_allowance(tx, zone)
@@ -117,6 +121,12 @@ export mutation update(
   id: Text,
   change: Edit<Posting>,
 ) -> Posting {
+  claim if succeeds {
+    (old db).sites.row(id) is some(was)
+      and change.over(was.posting()) returns asked
+      and db.sites.row(id)?.posting() == asked
+  }
+
   site = access.own_site(db, user, id)
   today = db.stamp_today(tx, zone)
   saved = site.posting()
@@ -141,6 +151,12 @@ export mutation set_day_limit(
   day: Date,
   change: Edit<DayLimit>,
 ) -> DayLimit {
+  claim if succeeds {
+    (old db).sites.row(id) is some(was)
+      and change.over(was.diary.limits.on(day)) returns asked
+      and db.sites.row(id)?.diary.limits.on(day) == asked
+  }
+
   site = access.own_site(db, user, id)
   plan = site.diary.limits.plan
   if day <= db.stamp_today(tx, zone) {

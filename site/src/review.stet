@@ -53,7 +53,8 @@ pub view Conditions(site: SiteSummary) {
 
 pub view ReviewDialog(site: SiteSummary, on.close) {
   live posting = site.posting
-  live reading = calls.deciding_on(Reading { posting: @posting, is_reviewed: site.review is not none })
+  live reading =
+    calls.deciding_on(Reading { posting: @posting, is_reviewed: site.review is not none })
   var draft = Draft.of(copy site.review?.decision else Decision {})
   live withdrawn = Soil.all
     .filter(
