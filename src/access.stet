@@ -22,6 +22,15 @@ pub fn is_consultant(user: User) -> Bool { user.role >= Role.consultant.rank() }
 pub fn sites_on_board(db: State, _user: User, today: Date) -> Map<Text, Site> {
   claim every id, site in result { identical(db.sites.row(id), some(site)) }
 
+  // The claims on matches would hold of an empty board. This is only tested, since the prover
+  // can't follow a walk that's narrowed by a date.
+  tested claim every id: Text {
+    result.has(id)
+      == (db.sites.row(id) is some(saved)
+        and saved.is_listed
+        and saved.diary.limits.plan.last_day > today)
+  }
+
   db.sites.all_by(it => it.listed_until).after(today).to_map()
 }
 
