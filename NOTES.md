@@ -7,7 +7,9 @@ A **dig** is a site with soil to remove ("dirt available"), and a **fill** is a 
 - **What should happen to agreed loads when an approval is withdrawn?** For now they stop from tomorrow, and open offers are closed. Today's loads stay counted, since trucks may be on the road.
 - **May one person agree a deal between two of their own sites?** The brief says that "the other" manager accepts, so for now they can't.
 - **May a manager who is made a consultant do reviews once their own sites are over?** For now they need a new account, since a site that's over can be given new dates.
-- **Should a settled day stay settled if the server's clock or time zone is set back?** For now it doesn't. Otherwise a clock that once ran fast would close days that are still to come.
+- **Should a settled day stay settled if the server's clock or time zone is set back?** For now it doesn't, so a deal that's called off then frees loads that have already moved, and they can be agreed again. The alternative is never to go back a day, but then a clock that once ran fast would close days that are still to come.
+- **Should a fill need a new review if its total or its dates grow?** For now it doesn't, so a site that was approved at 80 loads in March keeps that approval at 100,000 loads over two years.
+- **May a manager put back a site that a consultant took off the board?** For now they may, unless they've been disabled. The alternative is that only a consultant can.
 - **Should anyone be able to join?** For now they can, and the daily allowance only slows a flood. About 6,000 two-year sites or offers break the screens that list them, which takes 30 accounts a day, or one account a month. A consultant can take sites off the board one at a time, but nothing removes offers. The alternative is invitations only, in share/joining.stet.
 - **Which soil classes does the consultancy use?** The brief names none. For now there are six: topsoil, clay, sand and gravel, river silt, crushed rock and made ground.
 

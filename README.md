@@ -21,7 +21,7 @@ For every mutation, including any that's added later, and also checked on every 
 
 For the functions that work out loads:
 - A diary never has more loads on any day than that day's limit, or more in all than its total. That's checked whenever a diary is made or read back, and the check is proved to be exactly this rule. Loads that the diary has room for always pass it.
-- No change to a site's plan opens a day that has just been closed, or changes a day's own limit within the new dates.
+- A day that has been closed stays closed through a change of plan whose dates include it.
 - An open offer isn't refused if it fits both sites, its soil is approved, both sites are listed, and the other manager accepts it as it stands.
 - Each match that the server lists is of approved soil, between two managers' listed sites. Its figure is exact: some schedule that fits both sites from tomorrow on moves that many loads, and none moves more. Its first and last days are the first and last on which both have room.
 - No match between two sites on the board is left out of a site's list, its manager's or a consultant's.
@@ -54,10 +54,11 @@ For what's private:
 - Which weekday a date is, and that screens and mutations turn at midnight in zones ahead of UTC and behind it.
 - Which sites are on the board, the order of matches, the count of days that each shows, and that a list has no matches but those that were asked for.
 - That no other reply tells a manager that an offer has been made, or tells anyone else what a deal's managers wrote. The room that an agreed deal takes up is public.
+- That one consultant's review doesn't overwrite another's unseen.
 - Who may invite, disable or promote whom.
 - The overview, which loads are in the week's trucks, the mail, and everything on the page.
 
-test/busy_board.py runs the built server with 200 two-year sites that all match. Its slowest call, which lists those 10,000 matches, took under half a second when this was written.
+test/busy_board.py runs the built server with 200 two-year sites that all match. Its slowest call, which lists those 10,000 matches, took under half a second when this was written. test/many_deals.py and slow/fullest_fill.py check that a consultant can still withdraw an approval from a site with a great many deals. The second takes two minutes, so the gate doesn't run it.
 
 ## The code
 - share/ has what both sides use. Start at room.stet, which works out what can move.
