@@ -170,6 +170,11 @@ pub fn Diary.with_booking(self, deal_id: Str, wanted: Schedule) -> Diary {
 
 // `kept` is a part of what the deal had, so it fits.
 pub fn Diary.with_booking_cut(self, deal_id: Str, kept: Schedule) -> Diary {
+  claim identical(result.limits, @limits) and identical(result.bookings.get(deal_id), some(kept))
+  claim every id: Text {
+    id == deal_id or identical(result.bookings.get(id), @bookings.get(id))
+  }
+
   var bookings = copy @bookings
   bookings[deal_id] = kept
   Diary { limits: @limits, bookings }
