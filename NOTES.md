@@ -3,15 +3,13 @@
 A **dig** is a site with soil to remove ("dirt available"), and a **fill** is a site that needs some ("dirt wanted").
 
 ## Open questions
-- **Should a fill be matched with every approved class, or only the one that its manager asked for?** For now it's every approved class. The one that was asked for is listed first, and the manager can decline the rest.
-- **What should happen to agreed loads when an approval is withdrawn?** For now they stop from tomorrow, and open offers are closed. Today's loads stay counted, since trucks may be on the road.
-- **May one person agree a deal between two of their own sites?** The brief says that "the other" manager accepts, so for now they can't.
-- **May a manager who is made a consultant do reviews once their own sites are over?** For now they need a new account, since a site that's over can be given new dates.
-- **Should a settled day stay settled if the server's clock or time zone is set back?** For now it doesn't, so a deal that's called off then frees loads that have already moved, and they can be agreed again. The alternative is never to go back a day, but then a clock that once ran fast would close days that are still to come.
-- **Should a fill need a new review if its total or its dates grow?** For now it doesn't, so a site that was approved at 80 loads in March keeps that approval at 100,000 loads over two years.
-- **May a manager put back a site that a consultant took off the board?** For now they may, unless they've been disabled. The alternative is that only a consultant can.
-- **Should anyone be able to join?** For now they can, and the daily allowance only slows a flood. About 6,000 two-year sites or offers break the screens that list them, which takes 30 accounts a day, or one account a month. A consultant can take sites off the board one at a time, but nothing removes offers. The alternative is invitations only, in share/joining.stet.
-- **Which soil classes does the consultancy use?** The brief names none. For now there are six: topsoil, clay, sand and gravel, river silt, crushed rock and made ground.
+None. The owner has decided that these stay as they were built:
+- A fill is matched with every approved class. The one that its manager asked for is listed first.
+- A withdrawn approval stops agreed loads from tomorrow, and closes open offers. Today's loads stay counted, since trucks may be on the road.
+- Nobody deals with themselves, so there's no deal between two of one manager's sites.
+- A manager who is made a consultant needs a new account to do reviews, even once their own sites are over.
+- A clock or a time zone that's set back opens a settled day again, as README.md warns.
+- There are six soil classes: topsoil, clay, sand and gravel, river silt, crushed rock and made ground.
 
 ## Rules that always hold
 1. A site never has more loads agreed for a day than it can handle that day, or more in all than its total. That holds when two deals are accepted together, and when a manager edits the site.
@@ -26,13 +24,16 @@ A **dig** is a site with soil to remove ("dirt available"), and a **fill** is a 
 10. Today and earlier days are settled. Loads are only offered, agreed or released from tomorrow on, and the day turns at midnight in the server's time zone.
 11. No offer is made or accepted while either site is off the board.
 12. A deal only lapses or stops when its soil is no longer approved.
+13. Nobody gets an account without an invitation, apart from the admin in the server's settings.
+14. Nothing that a site's manager does lifts a consultant's hold on it.
+15. A fill on the board that has outgrown its review is always shown as waiting for one.
 
 ## Who may see and do what
 | | Sees | Does |
 |-|-|-|
-| A visitor | The sign-in form | Joins, as a site manager |
-| A site manager | Every site, with its approval and the room that it has left, and their own deals | Posts and edits their own sites. Proposes, counters, accepts, declines, withdraws and calls off their own deals |
-| A consultant | The same, and every deal's loads, but not what its managers wrote | Approves classes, takes any site off the board, and invites or disables managers. Can't post a site |
+| A visitor | The sign-in form, which says to ask for an invitation | Chooses a password by a mailed link, if they've been invited or have an account |
+| A site manager | Every site, with its approval and the room that it has left, and their own deals | Posts and edits their own sites, and takes them off the board. Proposes, counters, accepts, declines, withdraws and calls off their own deals |
+| A consultant | The same, and every deal's loads, but not what its managers wrote | Approves classes, holds other people's sites off the board or lifts a hold, and invites or disables managers. Can't post a site |
 | An admin | What a consultant sees | What a consultant does, and gives out roles |
 
 ## Other rules
@@ -44,5 +45,9 @@ A **dig** is a site with soil to remove ("dirt available"), and a **fill** is a 
 - Either manager can call off an agreed deal, with a reason. That releases its loads from tomorrow on.
 - A manager is mailed at each of the other manager's moves or messages, and when a deal loses its approval. The mail never quotes what was written.
 - Each person can add 200 sites, offers and messages a day, counted together. Accepting, declining, withdrawing and calling off aren't counted.
+- A site can be off the board for two reasons, and its screen says which are in force. Its manager has taken it off, which only they can undo, or a consultant has put a hold on it, which any consultant can lift. Either can be made or undone while the other is in force. On a site that they manage, a consultant counts only as its manager.
+- A site that was taken off the board before there were holds counts as taken off by its manager.
 - A site that's off the board gets no matches. Its agreed deals stand, and its open offers can still be declined or withdrawn.
-- Disabling a manager leaves their sites and deals as they are. A consultant can take the sites off the board, and the other managers can call off the deals.
+- Disabling a manager leaves their sites and deals as they are. A consultant can hold the sites, and the other managers can call off the deals.
+- A fill on the board waits for review again while its total is higher, or its last day later, than at its latest review. It's marked "Grown since its review", with both sets of figures, and its approval, matches and deals stand meanwhile. Saving a review clears the mark, even if nothing in it has changed.
+- A review that was saved before reviews had figures makes its fill wait once more, without the mark.
