@@ -10,9 +10,12 @@ import server/compression
 import server/config
 import server/earlier_pages
 import server/http
+import server/members
+import server/password_reset
 import server/private_rows
 import server/saved_state
 import ./access
+import ./account
 import ./people
 import ./privacy  // so that it's proved
 import ./routes
@@ -20,6 +23,20 @@ import ./state { database }
 
 // Only access.thread_of can read what two managers have written to each other.
 claim never uses private_rows.read_as except [access.thread_of]
+
+// An account only comes from a consultant's invitation, or from the admin's settings. These name
+// each of the library's ways to add one, and `join` claims that it always refuses.
+claim never uses password_reset.invite except [people.Invitation.save]
+claim never uses members.add_admin_from_env_with except [people.add_first_admin]
+claim never uses backend.sign_up_with_code except [account.join]
+claim never uses members.add_account
+claim never uses members.add_admin_from_env
+claim never uses members.sign_up
+claim never uses members.sign_up_and_log_in
+claim never uses members.sign_up_as_guest
+claim never uses members.sign_up_by_name
+claim never uses members.sign_up_with_identity
+claim never uses password_reset.invite_by_hand
 
 fn main() {
   system.private_file_modes()  // so that this machine's other users can't read what it saves
