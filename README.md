@@ -6,7 +6,12 @@ A floodplain consultancy's soil exchange, written in Stet. Site managers post so
     stet test --scripts
     stet prove
 
-Anyone can join as a site manager, with a code that's mailed to them, and `stet run` prints the mail. The admin is a consultant, and makes others on the People screen. Admins can demote or disable each other. The server starts without those two settings, but then nobody can approve any soil. The tests need Node 22.15 or later, Python 3 and Chromium.
+The exchange is by invitation only. To get the first people in:
+1. Start the server with ADMIN_EMAIL and ADMIN_PASSWORD, and sign in with them. A new server starts without those two settings, but then nobody can get in.
+2. Open People, and invite each person by name and address. An admin is a consultant, and can invite managers, consultants and other admins. Any other consultant can invite managers.
+3. Each is mailed a link to choose a password, which works for a week. Invite them again if it runs out. `stet run` prints the mail, and a real server needs the mail settings under "Putting it online".
+
+Admins can demote or disable each other. The tests need Node 22.15 or later, Python 3 and Chromium.
 
 ## What's proved
 For every mutation, including any that's added later, and also checked on every write:
@@ -33,6 +38,9 @@ For the functions that work out loads:
 For what people enter:
 - A review saves exactly the classes that were ticked, and only for that site.
 - Posting a site, editing it or giving a day its own limit saves exactly what was sent.
+
+For accounts:
+- A call to join is always refused. The only code that asks Stet's library to add an account is the invitation and the admin from the settings.
 
 For what's private:
 - One function can look inside a thread, and it only looks for one of that deal's managers. Anyone else who asks for the thread gets the same reply or refusal, whatever is in it.

@@ -15,32 +15,32 @@ top = os.path.dirname(os.path.dirname(os.path.abspath(__file__)))
 sys.path.insert(0, f"{top}/test")
 os.chdir(f"{top}/tmp")
 
-from built_server import join, running
+from built_server import invited, running
 from long_sites import approved_fill, posting, propose, review
 
 
-def offers(name, count, fill, **terms):
+def offers(admin, name, count, fill, **terms):
     """Gives each offer as it's made. Every 150 come from another manager's dig."""
     for number in range(count):
         if number % 150 == 0:
-            manager = join(f"{name}{number}")
+            manager = invited(admin, f"{name}{number}")
             dig = manager.call("sites/post", kind="dig", posting=posting("Dig", 999))
         yield propose(manager, dig, fill, **terms)
 
 
 with running() as admin:
-    bo = join("bo")
+    bo = invited(admin, "bo")
     fill = approved_fill(bo, admin, posting("Fill", 999))
-    for offer in offers("declined", 6_500, fill):
+    for offer in offers(admin, "declined", 6_500, fill):
         bo.call("negotiation/close", seen=offer)
 
     # Deals are stopped oldest first, so these are stopped while the diary is at its largest.
-    for offer in offers("early", 610, fill, at_most=1):
+    for offer in offers(admin, "early", 610, fill, at_most=1):
         bo.call("negotiation/accept", seen=offer)
-    for offer in offers("long", 130, fill):
+    for offer in offers(admin, "long", 130, fill):
         bo.call("negotiation/accept", seen=offer)
     try:
-        for offer in offers("late", 1_000, fill, at_most=1):
+        for offer in offers(admin, "late", 1_000, fill, at_most=1):
             bo.call("negotiation/accept", seen=offer)
     except urllib.error.HTTPError as refusal:
         assert "open offers and agreed deals" in refusal.read().decode()

@@ -1,5 +1,5 @@
-// Anyone can join, and nothing is ever removed. So each person can only add so much in a day, which
-// gives a consultant time to disable someone who floods the exchange.
+// Nothing is ever removed. So each person can only add so much in a day, which gives a consultant
+// time to disable someone who floods the exchange.
 import time { Date }
 
 pub const daily_allowance = 200

@@ -47,13 +47,13 @@ def is_up():
         return None
 
 
-def join(name):
-    """Joins with the code that the server prints in place of mailing it."""
-    person, seen = Person(), len(open("server.log").read())
-    details = {"name": name, "email": f"{name}@example.com", "password": PASSWORD}
-    person.call("account/join", **details)
-    code = wait_for(lambda: re.search(r"mail: +(\w{4}-\w{4}-\w{4})\n", open("server.log").read()[seen:]))
-    person.call("account/join", code=code[1], **details)
+def invited(admin, name):
+    """Signs in a new manager, by the link that the server prints in place of mailing it."""
+    person, email, seen = Person(), f"{name}@example.com", len(open("server.log").read())
+    admin.call("people/invite", name=name, email=email, role="manager")
+    code = wait_for(lambda: re.search(r"/reset#(\w+)\W", open("server.log").read()[seen:]))
+    person.call("reset/set_password", code=code[1], password=PASSWORD)
+    person.call("account/sign_in", email=email, password=PASSWORD)
     return person
 
 

@@ -7,7 +7,7 @@ deals at once, of which only some fit.
 import urllib.error
 from concurrent.futures import ThreadPoolExecutor
 
-from built_server import join, running
+from built_server import invited, running
 from long_sites import approved_fill, posting, propose
 
 SITES_OF_EACH_KIND = 100
@@ -24,7 +24,7 @@ def is_accepted(manager, position):
 
 
 with running() as admin:
-    ann, bo = join("ann"), join("bo")
+    ann, bo = invited(admin, "ann"), invited(admin, "bo")
     numbers = range(SITES_OF_EACH_KIND)
     digs = [ann.call("sites/post", kind="dig", posting=posting(f"Dig {n}")) for n in numbers]
     fills = [approved_fill(bo, admin, posting(f"Fill {n}")) for n in numbers]

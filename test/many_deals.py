@@ -1,12 +1,12 @@
 #!/usr/bin/env python3
 """A consultant withdraws the approval of a fill that has as many two-year deals as its total allows."""
-from built_server import join, running
+from built_server import invited, running
 from long_sites import approved_fill, posting, propose, review
 
 DEALS = 100_000 // 731
 
 with running() as admin:
-    ann, bo = join("ann"), join("bo")
+    ann, bo = invited(admin, "ann"), invited(admin, "bo")
     dig = ann.call("sites/post", kind="dig", posting=posting("Dig", 999))
     fill = approved_fill(bo, admin, posting("Fill", 999))
     for _ in range(DEALS):
