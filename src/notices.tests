@@ -2,7 +2,9 @@ import server/scenarios { Checkpoint, checkpoint, kill, last_as_reply, start, wa
 import ./approvals { approving }
 import ./examples { basin, posting_for }
 import ./main { play }
-import ./scene { accepting, calling_off, proposing, set_scene, terms_for }
+import ./negotiation
+import ./people { id_of, invited }
+import ./scene { accepting, calling_off, proposing, seen_deal, seen_room, set_scene, terms_for }
 import ./thread
 import ./sites
 
@@ -28,6 +30,85 @@ test "each move is mailed to the other manager, with a link and without what was
     scene.bo.send(calling_off(scene.bo, id))
     mails = mail_to("ann", since)
     expect mails.size == 3 and not mails.any(text => text.contains("gate"))
+  })
+}
+
+// The subject and the news of each mail that Ann, and then Bo, is sent for a move.
+fn news_after(move: fn()) -> List<List<Text>> {
+  wait(1m)
+  since = checkpoint()
+  move()
+  wait(1m)
+  ["ann", "bo"].map(name => {
+    since.outgoing_calls("MAIL {name}@example.com").map(mail => {
+      "{mail.header("subject")}: {last_as_reply([mail]).body.lines()[2]}"
+    })
+  })
+}
+
+type Move = counter | acceptance | refusal | withdrawal | call_off | message
+
+table expected_news(move: Move) -> Str {
+  :counter    => "You have an offer: There's an offer for you to answer."
+  :acceptance => "Your offer was accepted: Your offer was accepted, and its loads are booked."
+  :refusal    => "Your offer was declined: Your offer was declined."
+  :withdrawal => "An offer was withdrawn: The offer that you had was withdrawn."
+  :call_off   => "A deal was called off: The other manager has called off its loads from tomorrow."
+  :message    => "You have a message: The other manager has written to you."
+}
+
+test "a manager gets one mail for each of the other's moves, which says what it was" {
+  (move, is_anns) = (each(Move.all), each(true, false))
+  play(() => {
+    scene = set_scene()
+    (mover, other) = if is_anns { (scene.ann, scene.bo) } else { (scene.bo, scene.ann) }
+    offerer = if move is :withdrawal { copy mover } else { copy other }
+    id = offerer.send(proposing(offerer, scene.basin, scene.levee, terms_for(5)))
+    if move is :call_off { mover.send(accepting(mover, id)) }
+
+    (seen, room) = (seen_deal(mover, id), seen_room(mover, scene.basin, scene.levee))
+    news = news_after(() => mover.send(match move {
+      :counter => Server.negotiation.counter(seen, room, terms_for(4))
+      :acceptance => Server.negotiation.accept(seen)
+      :refusal | :withdrawal => Server.negotiation.close(seen)
+      :call_off => calling_off(mover, id)
+      :message => Server.thread.write(id, "Hello")
+    }))
+
+    expect news[if is_anns { 0 } else { 1 }].is_empty()
+    expect news[if is_anns { 1 } else { 0 }] == [expected_news(move)]
+  })
+}
+
+test "both managers hear that an open offer has lost its approval" {
+  play(() => {
+    scene = set_scene()
+    id = scene.offer(terms_for(5))
+    news = news_after(() => {
+      _ = scene.admin.send(approving(scene.admin, scene.levee, []))
+    })
+
+    withdrawn = "An approval was withdrawn: A consultant has withdrawn the approval for this soil. No more of it may be moved."
+    expect news == [[withdrawn], [withdrawn]]
+    expect seen_deal(scene.bo, id).value.status is :lapsed
+  })
+}
+
+test "someone who is disabled gets no mail about deals" {
+  play(() => {
+    (scene, (cy, _)) = (set_scene(), invited("cy", :consultant))
+    bo_id = id_of(cy, "bo")
+    cy.send(Server.people.set_disabled(bo_id, true))
+    expect news_after(() => { _ = scene.offer(terms_for(5)) })[1].is_empty()
+    expect news_after(() => { _ = cy.send(approving(cy, scene.levee, [])) }).map(it => it.size)
+      == [1, 0]
+
+    // What he missed isn't sent late.
+    _ = cy.send(approving(cy, scene.levee, [:clay]))
+    expect news_after(() => {
+      cy.send(Server.people.set_disabled(bo_id, false))
+      _ = scene.offer(terms_for(5))
+    })[1].size == 1
   })
 }
 
