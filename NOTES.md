@@ -43,7 +43,7 @@ None. The owner has decided that these stay as they were built:
 - An offer holds no room. If another deal takes that room, or its first day comes, it can't be accepted, though it can still be countered.
 - Two sites have at most one open offer at a time, but may have several agreed deals. A fill has at most 750 open offers and agreed deals, counting those that have finished.
 - Either manager can call off an agreed deal, with a reason. That releases its loads from tomorrow on.
-- A manager is mailed at each of the other manager's moves or messages, and when a deal loses its approval. The mail never quotes what was written.
+- A manager is mailed at each of the other manager's moves or messages, and when an offer or a deal loses its approval before its last day has passed. A counter is announced as an offer. The mail never quotes what was written, and a disabled person gets none.
 - Each person can add 200 sites, offers and messages a day, counted together. Accepting, declining, withdrawing and calling off aren't counted.
 - A site can be off the board for two reasons, and its screen says which are in force. Its manager has taken it off, which only they can undo, or a consultant has put a hold on it, which any consultant can lift. Either can be made or undone while the other is in force. On a site that they manage, a consultant counts only as its manager.
 - A site that was taken off the board before there were holds counts as taken off by its manager.

@@ -40,15 +40,37 @@ pub fn enforce_approval(edit db: State, edit tx: Tx, fill_id: Str, withdrawn: [S
 
 // A deal that was called off today isn't live, but its trucks may still be on the road.
 fn running_deals(db: State, fill_id: Str, soils: [Soil], today: Date) -> List<Text> {
+  claim every id: Text {
+    if db.deals.row(id) is some(deal)
+        and deal.fill_id == fill_id
+        and deal.status is :open | :agreed
+        and deal.offer.last_day() >= today
+        and db.sites.row(deal.dig_id) is some(dig)
+        and soils.has(dig.soil) {
+      result.has(id)
+    }
+  }
+
   var ids = db.deals.all_with_key(it => it.live_at_fill, fill_id).keys()
+  spec live = ids
+  prove every id: Text {
+    if db.deals.row(id) is some(deal) and deal.fill_id == fill_id and deal.is_live() {
+      live.has(id)
+    }
+  }
+
   for id, booking in db.saved_site(fill_id).diary.bookings {
+    invariant every kept in live { ids.has(kept) }
+
     if booking.has(today) and not ids.has(id) { ids.push(id) }
   }
 
-  ids.filter(id => {
-    deal = db.deals.get(id) else panic("a deal is never removed")
-    deal.offer.last_day() >= today and soils.has(db.saved_site(deal.dig_id).soil)
-  })
+  ids.filter(id => is_running(db, id, soils, today))
+}
+
+fn is_running(db: State, id: Str, soils: [Soil], today: Date) -> Bool {
+  deal = db.deals.get(id) else panic("a deal is never removed")
+  deal.offer.last_day() >= today and soils.has(db.saved_site(deal.dig_id).soil)
 }
 
 fn stop_unapproved(edit db: State, fill_id: Str, today: Date) {

@@ -7,6 +7,7 @@ import smtp
 import server/backend { Tx }
 import server/jobs
 import server/mail
+import server/members
 import ./mail_settings { Mailer }
 import ./state { database, State }
 
@@ -54,6 +55,10 @@ pub fn send_all() {
 }
 
 fn send(mailer: Mailer, site_url: Href, job: jobs.Job<Notice>) {
+  claim before mail.try_send_smtp {
+    last members.Members.get(_, job.value.user_id) returned some(found) and not found.disabled
+  }
+
   notice = job.value
   member = database.members().get(notice.user_id) else return
   if member.disabled { return }
