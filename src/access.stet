@@ -8,7 +8,7 @@ import ../share/posting { Kind }
 import ./deal { Deal }
 import ./pair { Pair }
 import ./roles { Role }
-import ./site { Site }
+import ./site { Site, TakeDown }
 import ./state { Approval, State }
 import ./thread { Entry }
 
@@ -18,7 +18,7 @@ pub fn is_consultant(user: User) -> Bool { user.role >= Role.consultant.rank() }
 // ## Sites
 // Everyone who is signed in may see every site.
 
-// Those that are listed, and whose last day is still to come.
+// Those that nobody has taken down, and whose last day is still to come.
 pub fn sites_on_board(db: State, _user: User, today: Date) -> Map<Text, Site> {
   claim every id, site in result { identical(db.sites.row(id), some(site)) }
 
@@ -28,6 +28,7 @@ pub fn sites_on_board(db: State, _user: User, today: Date) -> Map<Text, Site> {
     result.has(id)
       == (db.sites.row(id) is some(saved)
         and saved.is_listed
+        and not saved.is_held
         and saved.diary.limits.plan.last_day > today)
   }
 
@@ -56,18 +57,19 @@ pub fn own_site(db: State, user: User, id: Str) -> Site {
   found
 }
 
-// Anyone can join and post, and managers leave, so a consultant can take any site off the board.
-pub fn may_set_listed(user: User, site: Site, is_listed: Bool) -> Bool {
-  manages(user, site) or (is_consultant(user) and not is_listed)
+// Which of a site's two take-downs this person may make and undo, if either. Someone who manages
+// the site only has their own, whatever their role.
+pub fn take_down_for(user: User, site: Site) -> TakeDown? {
+  if manages(user, site) { return :own }
+  if is_consultant(user) { return :hold }
+  none
 }
 
-pub fn site_to_list(db: State, user: User, id: Str, is_listed: Bool) -> Site {
+pub fn site_to_list(db: State, user: User, id: Str) -> (Site, TakeDown) {
   found = site(db, user, id)
-  if not may_set_listed(user, found, is_listed) {
-    fail calls.forbidden("Only the site's manager can do that.")
-  }
-
-  found
+  take_down = take_down_for(user, found)
+    else fail calls.forbidden("Only the site's manager or a consultant can do that.")
+  (found, take_down)
 }
 
 // ## Pairs of sites

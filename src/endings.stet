@@ -138,6 +138,7 @@ spec fn only_bookings_differ(before: State, after: State) -> Bool {
         and site.soil == was.soil
         and site.notes == was.notes
         and site.is_listed == was.is_listed
+        and site.is_held == was.is_held
         and identical(site.diary.limits, was.diary.limits)
       (was, site) => was is none and site is none
     }

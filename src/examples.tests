@@ -30,5 +30,8 @@ pub fn posting_for(name: Str, plan: Plan, soil: Soil = :clay) -> Posting {
 // Has 100 loads of clay, and can load 12 a day from Tuesday the 2nd to Friday the 12th.
 pub fn basin() -> Posting { posting_for("Basin", plan_for(2, 12, 12, 100)) }
 
+// The same, but it works on the levee's days and at its pace, so the two match for 80 loads.
+pub fn late_basin() -> Posting { posting_for("Basin", plan_for(8, 19, 10, 100)) }
+
 // Needs 80 loads, and can tip 10 a day from Monday the 8th to Friday the 19th.
 pub fn levee() -> Posting { posting_for("Levee", plan_for(8, 19, 10, 80)) }

@@ -159,8 +159,8 @@ spec fn is_sound(found: Match, db: State, today: Date) -> Bool {
 
 spec fn Match.is_between(self, dig: Site, fill: Site, today: Date) -> Bool {
   opaque
-  dig.is_listed
-    and fill.is_listed
+  (dig.is_listed and not dig.is_held)
+    and (fill.is_listed and not fill.is_held)
     and dig.manager_id != fill.manager_id
     and @loads > 0
     and is_most_between(@loads, dig.diary, fill.diary, today)
@@ -217,11 +217,14 @@ spec fn could_deal(db: State, dig_id: Str, fill_id: Str, today: Date) -> Bool {
 
 spec fn could_exchange(dig: Site, fill: Site, today: Date) -> Bool {
   opaque
-  dig.is_listed and fill.is_listed and dig.manager_id != fill.manager_id and any wanted: Schedule {
-    total_of(wanted) > 0
-      and dig.diary.could_take(wanted, today)
-      and fill.diary.could_take(wanted, today)
-  }
+  (dig.is_listed and not dig.is_held)
+    and (fill.is_listed and not fill.is_held)
+    and dig.manager_id != fill.manager_id
+    and any wanted: Schedule {
+      total_of(wanted) > 0
+        and dig.diary.could_take(wanted, today)
+        and fill.diary.could_take(wanted, today)
+    }
 }
 
 spec fn is_missing(

@@ -25,6 +25,7 @@ data ModelSite {
   limits: List<Int>,
   total: Int,
   is_listed: Bool = true,
+  is_held: Bool = false,
   takes_clay: Bool = true,
 }
 
@@ -73,7 +74,9 @@ fn World.left(self, site: Int) -> Int {
 }
 
 fn World.may_deal(self, a: Int, b: Int) -> Bool {
-  [a, b].all(site => @sites[site].is_listed and @sites[site].takes_clay)
+  [a, b].all(
+    site => @sites[site].is_listed and not @sites[site].is_held and @sites[site].takes_clay
+  )
 }
 
 fn World.fits(self, a: Int, b: Int, loads: [Int]) -> Bool {
@@ -107,6 +110,7 @@ fn World.compare(self) {
   for number, site in @sites {
     shown = @admin.send(Server.sites.one(site.id))
     expect shown.site.left == @left(number)
+    expect shown.is_listed == site.is_listed and shown.is_held == site.is_held
     for it in shown.days {
       expect it.booked == @booked_on(number, it.day.day) and it.limit == site.limits[it.day.day]
     }
@@ -198,6 +202,11 @@ fn World.set_listed(edit self, site: Int, is_listed: Bool) {
   @sites[site].is_listed = is_listed
 }
 
+fn World.set_held(edit self, site: Int, is_held: Bool) {
+  @admin.send(Server.sites.set_listed(@sites[site].id, not is_held))
+  @sites[site].is_held = is_held
+}
+
 test "the server agrees with a plain model" (seed: sim.Seed) {
   set_time_limit(2m)
   play(() => {
@@ -206,13 +215,14 @@ test "the server agrees with a plain model" (seed: sim.Seed) {
       (dig, fill, is_dig) = (rng.below(2), 2 + rng.below(2), rng.below(2) == 0)
       (site, other) = if is_dig { (dig, fill) } else { (fill, dig) }
       latest = world.deals.find_last_where(deal => deal.has(dig) and deal.has(fill))
-      match rng.below(16) {
+      match rng.below(17) {
         0..=4 => world.offer(site, other, 1 + rng.below(5), 1 + rng.below(last_day))
         5..=9 => if latest is some(at) { world.accept(at) }
         10 => if latest is some(at) { world.back_out(at, is_dig) }
         11 => world.review(fill, rng.below(3) > 0)
         12 => world.set_limit(site, 4 + rng.below(last_day - 3), rng.below(8))
         13 => world.set_listed(site, rng.below(4) > 0)
+        14 => world.set_held(site, rng.below(4) == 0)
         else => if world.today < last_day {
           move_clock(24h)
           world.today += 1

@@ -114,7 +114,8 @@ spec fn is_acceptable(db: State, user_id: Str, seen: Position, today: Date) -> B
   (offerer, answerer) = if deal.offer.side is :dig { (dig, fill) } else { (fill, dig) }
   (deal.status is :open and seen.status is :open and identical(seen.offer, deal.offer))
     and (answerer.manager_id == user_id and offerer.manager_id != user_id)
-    and (dig.kind is :dig and fill.kind is :fill and dig.is_listed and fill.is_listed)
+    and (dig.kind is :dig and dig.is_listed and not dig.is_held)
+    and (fill.kind is :fill and fill.is_listed and not fill.is_held)
     and db.approvals.row(deal.fill_id)?.soils.has(dig.soil) == true
     and dig.diary.could_take(deal.offer.schedule, today)
     and fill.diary.could_take(deal.offer.schedule, today)
@@ -155,8 +156,8 @@ fn make_offer(pair: Pair, side: Kind, seen_room: Seen<Room>, terms: Terms, today
   // Nobody is sent an offer that they couldn't accept at that moment.
   claim if succeeds {
     pair.approved.has(pair.dig.soil)
-      and pair.dig.is_listed
-      and pair.fill.is_listed
+      and (pair.dig.is_listed and not pair.dig.is_held)
+      and (pair.fill.is_listed and not pair.fill.is_held)
       and pair.dig.manager_id != pair.fill.manager_id
       and total_of(result.schedule) <= min(pair.dig.diary.left(), pair.fill.diary.left())
       and every day, loads in result.schedule {

@@ -82,7 +82,8 @@ test "nobody proposes or counters while either site is off the board" {
     (ann, bo, id) = (scene.ann, scene.bo, scene.offer(terms_for(5)))
     (site_id, refusal) =
       each((scene.basin, "Basin is off the board."), (scene.levee, "Levee is off the board."))
-    scene.admin.send(Server.sites.set_listed(site_id, false))
+    owner = if site_id == scene.basin { copy ann } else { copy bo }
+    each(copy scene.admin, owner).send(Server.sites.set_listed(site_id, false))
     room = seen_room(bo, scene.basin, scene.levee)
     expect bo.send(Server.negotiation.counter(seen_deal(bo, id), room, terms_for(4))) fails e
       and e.message == refusal

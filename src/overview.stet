@@ -78,7 +78,7 @@ fn own_sites(db: State, user: User, today: Date) -> List<OwnSite> {
     matches: found.count(it => it.dig.id == id or it.fill.id == id),
   })
 
-  own.sorted_by(it => (it.is_over or not it.site.is_listed, it.site.posting.plan.first_day))
+  own.sorted_by(it => (it.is_over or it.site.is_taken_down, it.site.posting.plan.first_day))
 }
 
 fn balance(on_board: [Site]) -> List<Balance> {

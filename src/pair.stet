@@ -29,13 +29,13 @@ pub type Obstacle =
 pub fn obstacle_between(dig: Site, fill: Site, approved: [Soil]) -> Obstacle? {
   claim (result is none)
     == (approved.has(dig.soil)
-      and dig.is_listed
-      and fill.is_listed
+      and (dig.is_listed and not dig.is_held)
+      and (fill.is_listed and not fill.is_held)
       and dig.manager_id != fill.manager_id)
 
   if not approved.has(dig.soil) { return :not_approved }
-  if not dig.is_listed { return :off_board(:dig) }
-  if not fill.is_listed { return :off_board(:fill) }
+  if dig.is_taken_down() { return :off_board(:dig) }
+  if fill.is_taken_down() { return :off_board(:fill) }
   if dig.manager_id == fill.manager_id { return :same_manager }
   none
 }

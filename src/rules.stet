@@ -33,8 +33,15 @@ pub fn only_own_sites(before: State, after: State, author: Author) -> Bool {
     site = new_site else return true
     if site.manager_id == author.id { return true }
     was = old_site else return false
-    is_taken_down = author.is_consultant() and not site.is_listed
-    says_the_same(was, site) and (site.is_listed == was.is_listed or is_taken_down)
+    says_the_same(was, site) and site.is_listed == was.is_listed
+  })
+}
+
+pub fn only_consultants_hold(before: State, after: State, author: Author) -> Bool {
+  after.sites.all_changes(before.sites, (_, old_site, new_site) => {
+    site = new_site else return true
+    site.is_held == (old_site?.is_held else false)
+      or (author.is_consultant() and site.manager_id != author.id)
   })
 }
 
@@ -94,7 +101,9 @@ pub fn offers_are_on_the_board(before: State, after: State) -> Bool {
     if not deal.is_live() { return true }
     (some(dig), some(fill)) =
       (after.sites.get(deal.dig_id), after.sites.get(deal.fill_id)) else return false
-    dig.is_listed and fill.is_listed and dig.manager_id != fill.manager_id
+    (dig.is_listed and not dig.is_held)
+      and (fill.is_listed and not fill.is_held)
+      and dig.manager_id != fill.manager_id
   })
 }
 

@@ -20,9 +20,9 @@ import ./sites
 // to the 12th, at up to 10 loads a day.
 pub data Scene { ann: TestClient, bo: TestClient, admin: TestClient, basin: Text, levee: Text }
 
-pub fn set_scene() -> Scene {
+pub fn set_scene(dig: Posting = basin()) -> Scene {
   (ann, bo, admin) = (joined("ann"), joined("bo"), signed_in("admin"))
-  basin_id = ann.send(Server.sites.post(:dig, basin()))
+  basin_id = ann.send(Server.sites.post(:dig, dig))
   levee_id = approved_fill(bo, admin, levee(), [:clay])
   Scene { ann, bo, admin, basin: basin_id, levee: levee_id }
 }

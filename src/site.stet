@@ -5,6 +5,8 @@ import ../share/posting { Kind, Location, Note, Posting, SiteName }
 import ../share/soil { Soil }
 import ./diary { Diary, Limits }
 
+// `is_listed` is false while its manager has taken it off the board, and `is_held` is true while a
+// consultant has.
 pub data Site {
   manager_id: Text,
   kind: Kind,
@@ -14,6 +16,7 @@ pub data Site {
   notes: Note,
   diary: Diary,
   is_listed: Bool = true,
+  is_held: Bool = false,
 }
 
 pub fn Site.new(manager_id: Str, kind: Kind, posting: Posting) -> Site {
@@ -25,13 +28,17 @@ pub fn Site.posting(self) -> Posting {
   Posting { name: @name, location: @location, soil: @soil, notes: @notes, plan: @diary.limits.plan }
 }
 
-// `listed_until` has each listed site's last day, so the board needn't read the sites that are
-// over.
+pub type TakeDown = own | hold
+
+pub fn Site.is_taken_down(self) -> Bool { not @is_listed or @is_held }
+
+// `listed_until` has the last day of each site that isn't taken down, so the board needn't read the
+// sites that are over.
 pub data SiteIndexes { manager: store.Index<Text>, listed_until: store.Index<Date> }
 
 pub SiteIndexes is store.Indexes<Text, Site> {
   fn add_keys(edit self, _id: Text, site: Site) {
     @manager.add(site.manager_id)
-    if site.is_listed { @listed_until.add(site.diary.limits.plan.last_day) }
+    if not site.is_taken_down() { @listed_until.add(site.diary.limits.plan.last_day) }
   }
 }

@@ -10,7 +10,8 @@ import ./access
 import ./account
 import ./approvals { Review }
 import ./diary { Excess }
-import ./site { Site }
+import ./roles { Role }
+import ./site { Site, TakeDown }
 import ./state { State }
 import ./today { today_in }
 
@@ -35,7 +36,7 @@ pub data SiteSummary {
   posting: Posting,
   manager: Text,
   is_mine: Bool,
-  is_listed: Bool,
+  is_taken_down: Bool,
   booked: Int,
   left: Int,
   review: Review?,
@@ -49,7 +50,7 @@ pub fn summary(db: State, user: User, id: Str, site: Site) -> SiteSummary {
     posting: site.posting(),
     manager: account.name_of(db, site.manager_id),
     is_mine: access.manages(user, site),
-    is_listed: site.is_listed,
+    is_taken_down: site.is_taken_down(),
     booked: site.diary.booked_in_all(),
     left: site.diary.left(),
     review: approvals.review_of(db, user, id),
@@ -71,7 +72,9 @@ pub data SiteDetail {
   days: List<SiteDay>,
   movable: Int,
   is_pinned: Bool,
-  may_change_listing: Bool,
+  is_listed: Bool,
+  is_held: Bool,
+  my_take_down: TakeDown?,
 }
 
 export query one(user: User, db: State, now: Now, zone: ServerZone, id: Text) -> SiteDetail {
@@ -82,7 +85,9 @@ export query one(user: User, db: State, now: Now, zone: ServerZone, id: Text) ->
     days: site.diary.limits.plan.days().map(day => site_day(site, day)),
     movable: site.diary.room(today).most(),
     is_pinned: access.manages(user, site) and db.is_pinned(id),
-    may_change_listing: access.may_set_listed(user, site, not site.is_listed),
+    is_listed: site.is_listed,
+    is_held: site.is_held,
+    my_take_down: access.take_down_for(user, site),
   }
 }
 
@@ -173,9 +178,22 @@ export mutation set_day_limit(
   limit
 }
 
+// Makes or undoes the caller's take-down. The other kind may still keep the site off the board.
 export mutation set_listed(user: User, edit db: State, id: Text, is_listed: Bool) {
-  site = access.site_to_list(db, user, id, is_listed)
-  db.sites.put(id, Site { ..site, is_listed })
+  // The store's rules say who may change each take-down, and doing nothing would keep them.
+  claim if (old db).sites.row(id) is some(was) {
+    if was.manager_id == user.id {
+      succeeds and db.sites.row(id)?.is_listed == is_listed
+    } else if user.role >= Role.consultant.rank() {
+      succeeds and db.sites.row(id)?.is_held == (not is_listed)
+    }
+  }
+
+  (site, take_down) = access.site_to_list(db, user, id)
+  db.sites.put(id, match take_down {
+    :own => Site { ..site, is_listed }
+    :hold => Site { ..site, is_held: not is_listed }
+  })
 }
 
 fn too_low(excess: Excess) -> calls.CallError {

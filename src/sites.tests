@@ -1,9 +1,13 @@
-import test_tabs { css }
-import server/scenarios { anonymous, kill, start, wait }
+import sim
+import test_tabs { BrowserTab, css }
+import server/scenarios { TestClient, anonymous, kill, start, wait }
 import ../share/plan { Plan }
 import ./account { joined, signed_in }
-import ./examples { basin, levee, march, plan_for, posting_for }
+import ./examples { basin, late_basin, levee, march, plan_for, posting_for }
 import ./main { play }
+import ./matches
+import ./people { id_of, invited }
+import ./scene { Scene, accepting, has_worked, race, set_scene, terms_for }
 
 with scenarios
 
@@ -137,18 +141,117 @@ test "only its manager can edit a site, and not its settled days" {
   })
 }
 
-test "a consultant can take a site off the board, and only its manager can put it back"
-    with test_tabs {
+// ## Taking a site off the board
+
+const by_consultant = "A consultant took this site off the board, so it gets no matches. Only a consultant can lift that hold."
+
+const by_manager =
+  "Its manager took this site off the board, so it gets no matches. Only its manager can undo that."
+
+fn take_off(tab: BrowserTab) {
+  tab.click("Take off the board")
+  tab.click("Take it off")
+}
+
+fn alerts(person: TestClient, id: Str) -> List<Text> {
+  tab = person.open_tab("/sites/{id}")
+  shown = tab.texts(css("p.alert"))
+  tab.close()
+  shown
+}
+
+fn Scene.matched_loads(self) -> List<Int> { @bo.send(Server.matches.list()).map(it => it.loads) }
+
+test "a consultant's hold lasts until a consultant lifts it" with test_tabs {
   play(() => {
-    (ann, bo, admin) = (joined("ann"), joined("bo"), signed_in("admin"))
-    id = ann.send(Server.sites.post(:dig, basin()))
+    scene = set_scene(dig: late_basin())
+    (ann, bo, id) = (scene.ann, scene.bo, scene.basin)
+    _ = scene.agree(terms_for(2, first: 8, last: 12))
+    offer = scene.offer(terms_for(1, first: 15, last: 19))
     expect bo.send(Server.sites.set_listed(id, false)) fails e and e.kind is :forbidden
+    office = invited("cy", :consultant).0.open_tab("/sites/{id}")
+    take_off(office)
+    office.close()
+    expect bo.send(Server.sites.set_listed(id, true)) fails e and e.kind is :forbidden
+
+    _ = ann.send(Server.sites.update(id, Edit.of(late_basin(), Posting {
+      ..late_basin(),
+      notes: "All clear now.",
+    })))
+
+    _ = ann.send(Server.sites.set_day_limit(id, march(13), Edit.of(0, 1)))
+    ann.send(Server.sites.set_listed(id, true))
+    kill()
+    start([])
+    expect alerts(ann, id) == [by_consultant]
+    expect not ann.open_tab("/sites/{id}").is_visible("Put back on the board")
+    expect ann.open_tab("/").texts(css("article .badge")) == ["Off the board"]
+    expect bo.send(Server.sites.board()).map(it => copy it.id) == [scene.levee]
+    expect scene.matched_loads().is_empty() and scene.booked(id) == 10
+    expect bo.send(accepting(bo, offer)) fails e and e.message == "Basin is off the board."
+
+    invited("di", :consultant).0.open_tab("/sites/{id}").click("Lift the hold")
+    expect alerts(ann, id).is_empty() and scene.matched_loads() == [70]
+    bo.send(accepting(bo, offer))
+    expect scene.booked(id) == 15
+  })
+}
+
+test "a manager's take-down and a consultant's hold are undone separately" with test_tabs {
+  play(() => {
+    scene = set_scene(dig: late_basin())
+    (ann, admin, id) = (scene.ann, scene.admin, scene.basin)
+    take_off(ann.open_tab("/sites/{id}"))
     office = admin.open_tab("/sites/{id}")
-    office.click("Take off the board")
-    office.click("Take it off")
-    expect bo.send(Server.sites.board()).is_empty()
-    expect admin.send(Server.sites.set_listed(id, true)) fails e and e.kind is :forbidden
-    ann.open_tab("/sites/{id}").click("Put back on the board")
-    expect bo.send(Server.sites.board()).size == 1
+    take_off(office)
+    expect alerts(scene.bo, id) == [by_consultant, by_manager]
+    office.click("Lift the hold")
+    admin.send(Server.sites.set_listed(id, true))
+    expect alerts(ann, id) == [by_manager] and scene.matched_loads().is_empty()
+    expect not office.is_visible("Put back on the board")
+
+    // On her own site, she's still only its manager.
+    take_off(office)
+    admin.send(Server.people.set_role(id_of(admin, "ann"), each(:consultant, :admin)))
+    own = ann.open_tab("/sites/{id}")
+    own.click("Put back on the board")
+    ann.send(Server.sites.set_listed(id, true))
+    expect not own.is_visible("Lift the hold")
+    expect alerts(ann, id) == [by_consultant] and scene.matched_loads().is_empty()
+    take_off(own)
+    expect alerts(ann, id) == [by_consultant, by_manager]
+
+    // On anyone else's, she's a consultant.
+    admin.send(Server.sites.set_listed(scene.levee, false))
+    ann.send(Server.sites.set_listed(scene.levee, true))
+    admin.send(Server.sites.set_listed(id, true))
+    own.click("Put back on the board")
+    expect scene.matched_loads() == [80]
+  })
+}
+
+test "a hold that's made as its manager puts the site back still stands" (seed: sim.Seed) {
+  play(() => {
+    scene = set_scene()
+    (ann, admin, id) = (scene.ann, scene.admin, scene.basin)
+    ann.send(Server.sites.set_listed(id, false))
+    replies = race(seed, [
+      admin.new_call(Server.sites.set_listed(id, false)),
+      ann.new_call(Server.sites.set_listed(id, true)),
+      ann.new_call(Server.sites.update(id, Edit.of(basin(), Posting { ..basin(), name: "Pond" }))),
+    ])
+
+    shown = ann.send(Server.sites.one(id))
+    expect replies.all(has_worked) and shown.is_held and shown.is_listed
+  })
+}
+
+test "a site that's over still says who has taken it off the board" with test_tabs {
+  play(() => {
+    scene = set_scene()
+    scene.admin.send(Server.sites.set_listed(scene.basin, false))
+    wait(24h * 11)
+    expect alerts(scene.ann, scene.basin)
+      == [by_consultant, "This site has no working days left, so it gets no more matches."]
   })
 }

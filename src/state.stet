@@ -141,6 +141,12 @@ pub State is saved_state.Stored {
     )
     proved require kept_own_sites
 
+    kept_holds = tx.keeps_rule(
+      "only a consultant who doesn't manage a site can hold it, or lift its hold",
+      rules.only_consultants_hold(before, after, author),
+    )
+    proved require kept_holds
+
     kept_in_place = tx.keeps_rule(
       "a site that others rely on keeps its location and soil",
       rules.pinned_sites_stay_put(before, after),

@@ -62,9 +62,25 @@ test "only its manager can post or edit a site" {
   expect broken_by("bo", db => edit_basin(edit db, site => {
     site.diary = site.diary.with_day_limit(march(4), 0)
   })) == rule
+}
 
-  expect broken_by("bo", db => edit_basin(edit db, site => { site.is_listed = false })) == rule
-  expect broken_by("cy", db => edit_basin(edit db, site => { site.is_listed = false })) is none
+test "only its manager can take a site off the board without a hold, or undo that" {
+  (user_id, is_listed) = (each("ann", "bo", "cy"), each(true, false))
+  var before = sample_state()
+  edit_basin(edit before, site => { site.is_listed = not is_listed })
+  expect broken_after(before, user_id, db => edit_basin(edit db, site => {
+    site.is_listed = is_listed
+  })) == if user_id == "ann" { none } else { "only its manager can post or edit a site" }
+}
+
+test "only a consultant who doesn't manage a site can hold it, or lift its hold" {
+  rule = "only a consultant who doesn't manage a site can hold it, or lift its hold"
+  (user_id, manager_id, is_held) = (each("ann", "bo", "cy"), each("ann", "cy"), each(true, false))
+  var before = sample_state()
+  edit_basin(edit before, site => { (site.manager_id, site.is_held) = (manager_id, not is_held) })
+  expect broken_after(before, user_id, db => edit_basin(edit db, site => {
+    site.is_held = is_held
+  })) == if user_id == "cy" and manager_id == "ann" { none } else { rule }
 }
 
 test "a site keeps its manager and its kind" {
@@ -133,7 +149,11 @@ test "a deal is one manager's offer, which the other accepts unchanged" {
 test "an offer is only made or accepted between two managers' listed sites" {
   rule = "an offer is only made or accepted between two managers' listed sites"
   var unlisted = sample_state()
-  expect unlisted.sites.update(each("basin", "levee"), site => { site.is_listed = false })
+  (is_listed, is_held) = each((false, false), (true, true))
+  expect unlisted.sites.update(each("basin", "levee"), site => {
+    (site.is_listed, site.is_held) = (is_listed, is_held)
+  })
+
   expect broken_after(unlisted, "ann", db => change_offer(edit db, 6)) == rule
   expect broken_after(unlisted, "bo", db => force_agreement(edit db, 5)) == rule
   expect broken_after(unlisted, "bo", db => set_status(edit db, :declined)) is none

@@ -31,7 +31,7 @@ view Outlook(own: OwnSite) {
     <span class="badge success">"All agreed"</span>
   } else if own.is_over {
     <span class="badge">"No days left"</span>
-  } else if not site.is_listed {
+  } else if site.is_taken_down {
     <span class="badge">"Off the board"</span>
   } else if site.kind is :fill and site.review is none {
     <span class="badge warning">"Awaiting review"</span>

@@ -5,6 +5,7 @@ import ../../share/posting { Kind }
 import ../../share/words
 import ../../src/deals
 import ../../src/matches
+import ../../src/site { TakeDown }
 import ../../src/sites { SiteDetail, SiteSummary }
 import ./calendar { Calendar }
 import ./day_dialog { DayDialog }
@@ -36,15 +37,7 @@ view SiteScreen(id: Text) at "/sites/{id}" in Shell {
     </hgroup>
     <div class="row">
       if @site.is_mine { <a class="button" href="/sites/{id}/edit">"Edit"</a> }
-      if @detail.may_change_listing {
-        if @site.is_listed {
-          <button on.click={await take_off_board(id)}>"Take off the board"</button>
-        } else {
-          <button on.click={await Server.sites.set_listed(id, true)}>
-            "Put back on the board"
-          </button>
-        }
-      }
+      <ListingButton detail={@detail}/>
     </div>
   </header>
   if not @site.posting.notes.is_blank() { <p class="written">{@site.posting.notes}</p> }
@@ -54,7 +47,7 @@ view SiteScreen(id: Text) at "/sites/{id}" in Shell {
   if not @deals.is_empty() {
     <section><h2>"Deals"</h2><DealTable deals={@deals}/></section>
   }
-  if @site.left > 0 and @site.is_listed and @detail.today < @plan.last_day {
+  if @site.left > 0 and not @site.is_taken_down and @detail.today < @plan.last_day {
     <section>
       <h2>"Matches"</h2>
       <MatchTable
@@ -81,8 +74,26 @@ view SiteScreen(id: Text) at "/sites/{id}" in Shell {
   }
 }
 
-fn take_off_board(id: Text) {
-  detail = "It will get no more matches, and its open offers can't be accepted. Agreed deals stand."
+view ListingButton(detail: SiteDetail) {
+  id = detail.site.id
+  take_down = detail.my_take_down else return
+
+  if take_down is :hold and detail.is_held {
+    <button on.click={await Server.sites.set_listed(id, true)}>"Lift the hold"</button>
+  } else if take_down is :own and not detail.is_listed {
+    <button on.click={await Server.sites.set_listed(id, true)}>"Put back on the board"</button>
+  } else {
+    <button on.click={await take_off_board(id, take_down)}>"Take off the board"</button>
+  }
+}
+
+fn take_off_board(id: Text, take_down: TakeDown) {
+  var detail: Text =
+    "It will get no more matches, and its open offers can't be accepted. Agreed deals stand."
+  if take_down is :hold {
+    detail += " This is a hold, which only a consultant can lift."
+  }
+
   if await dialog.confirm("Take this site off the board?", detail: detail, accept: "Take it off") {
     await Server.sites.set_listed(id, false)
   }
@@ -112,11 +123,19 @@ view Figures(site: SiteSummary) {
 view Warnings(detail: SiteDetail) {
   site = detail.site
 
+  if detail.is_held {
+    <p class="alert warning">
+      "A consultant took this site off the board, so it gets no matches. Only a consultant can lift that hold."
+    </p>
+  }
+  if not detail.is_listed {
+    <p class="alert">
+      "Its manager took this site off the board, so it gets no matches. Only its manager can undo that."
+    </p>
+  }
   if site.posting.plan.last_day <= detail.today {
     <p class="alert">"This site has no working days left, so it gets no more matches."</p>
-  } else if not site.is_listed {
-    <p class="alert">"This site is off the board, so it gets no matches."</p>
-  } else if site.is_mine and detail.movable < site.left {
+  } else if site.is_mine and not site.is_taken_down and detail.movable < site.left {
     <p class="alert warning">
       "The days that are left have room for only {detail.movable.with_commas()} of the {words.loads(site.left)} {left_label(site.kind).lower_ascii()}."
     </p>
