@@ -36,3 +36,8 @@ pub data Plan {
     time.days_between(first_day, last_day) < max_days, "The dates can span two years at most."
 
 pub fn Plan.days(self) -> List<Date> { @first_day.through(@last_day) }
+
+// The figures that a consultant's review of a fill covers.
+pub data Extent { total_loads: TotalLoads, last_day: Date }
+
+pub fn Plan.extent(self) -> Extent { Extent { total_loads: @total_loads, last_day: @last_day } }

@@ -55,7 +55,8 @@ export mutation decide(
     change.over(review_of(db, user, site_id)?.decision else Decision {})
   soils = Soil.all.filter(soil => ticked.has(soil))
   withdrawn = db.approved_for(site_id).filter(soil => not soils.has(soil))
-  db.approvals.put(site_id, Approval { soils, note, consultant_id: tx.user_id, at: now })
+  extent = site.diary.limits.plan.extent()
+  db.approvals.put(site_id, Approval { soils, note, consultant_id: tx.user_id, at: now, extent })
   today = db.stamp_today(tx, zone)
   endings.enforce_approval(edit db, edit tx, site_id, withdrawn, today)
   Decision { soils, note }

@@ -68,6 +68,15 @@ pub fn only_consultants_approve(before: State, after: State, author: Author) -> 
   })
 }
 
+pub fn reviews_save_their_figures(before: State, after: State) -> Bool {
+  after.approvals.all_changes(before.approvals, (site_id, _, new_approval) => {
+    approval = new_approval else return true
+    (some(extent), some(site)) = (approval.extent, after.sites.get(site_id)) else return false
+    plan = site.diary.limits.plan
+    extent.total_loads == plan.total_loads and extent.last_day == plan.last_day
+  })
+}
+
 // ## Deals
 
 pub fn deals_are_made_by_both(before: State, after: State, author: Author) -> Bool {

@@ -7,6 +7,7 @@ import server/members
 import server/private_rows { Private }
 import server/saved_state
 import server/store
+import ../share/plan { Extent }
 import ../share/posting { Note }
 import ../share/soil { Soil }
 import ./allowance { Tally, daily_allowance }
@@ -21,8 +22,15 @@ import ./today { DateStamp, today_in }
 pub type UserName = Text
   where not it.is_blank() and it.char_count() <= 100, "Enter a name of up to 100 characters."
 
-// The soil classes that a fill may take. A fill that has no Approval may take none.
-pub data Approval { soils: List<Soil>, note: Note, consultant_id: Text, at: Moment }
+// The soil classes that a fill may take. A fill that has no Approval may take none. `extent`
+// is the fill's at this review, or none if the review is from before those were saved.
+pub data Approval {
+  soils: List<Soil>,
+  note: Note,
+  consultant_id: Text,
+  at: Moment,
+  extent: Extent? = none,
+}
 
 pub type State {
   // By user id. Show these to others, and not email addresses.
@@ -158,6 +166,12 @@ pub State is saved_state.Stored {
       rules.only_consultants_approve(before, after, author),
     )
     proved require kept_approvals
+
+    kept_figures = tx.keeps_rule(
+      "a review saves its fill's total and last day",
+      rules.reviews_save_their_figures(before, after),
+    )
+    proved require kept_figures
 
     kept_consent = tx.keeps_rule(
       "a deal is one manager's offer, which the other accepts unchanged",

@@ -91,7 +91,13 @@ test "a site keeps its manager and its kind" {
 }
 
 fn approval_of(soils: List<Soil>) -> Approval {
-  Approval { soils, note: "", consultant_id: "cy", at: Moment.epoch() }
+  Approval {
+    soils,
+    note: "",
+    consultant_id: "cy",
+    at: Moment.epoch(),
+    extent: levee().plan.extent(),
+  }
 }
 
 test "only a consultant who manages no site can change an approval" {
@@ -109,6 +115,19 @@ test "only a consultant who manages no site can change an approval" {
   own = Site { ..Site("cy", each(:dig, :fill), basin()), is_listed: each(true, false) }
   promoted.sites.put("pond", own)
   expect broken_after(promoted, "cy", db => db.approvals.put("levee", wider)) == rule
+}
+
+test "a review saves its fill's total and last day" {
+  extent = each(
+    none,
+    some(Extent { total_loads: 81, last_day: march(19) }),
+    some(Extent { total_loads: 80, last_day: march(22) }),
+  )
+
+  expect broken_by("cy", db => db.approvals.put("levee", Approval {
+    ..approval_of([:clay]),
+    extent,
+  })) == "a review saves its fill's total and last day"
 }
 
 test "a site that others rely on keeps its location and soil" {
