@@ -1,9 +1,14 @@
+import sim
 import test_tabs { css }
-import server/scenarios { TestClient }
+import server/scenarios { TestClient, kill, start, wait }
+import ../share/plan { DailyLoads, Plan, TotalLoads }
 import ./account { joined, signed_in }
-import ./examples { basin, levee }
+import ./examples { basin, late_basin, levee, march, plan_for, posting_for }
 import ./main { play }
+import ./matches
+import ./overview
 import ./people { invited }
+import ./scene { Scene, accepting, has_worked, race, set_scene, terms_for }
 import ./sites
 
 with scenarios
@@ -124,5 +129,137 @@ test "a first review that approves nothing isn't overwritten unseen" with test_t
     expect admin.send(Server.sites.one(id)).site.review?.decision == Decision {}
     office.click("Save review")
     expect admin.send(Server.sites.one(id)).site.review?.decision == Decision { soils: [:rock] }
+  })
+}
+
+// ## A fill that grows
+
+fn Scene.replanning(self, plan: Plan) -> calls.ExportCall<Posting> {
+  saved = @bo.send(Server.sites.one(@levee)).site.posting
+  Server.sites.update(@levee, Edit.of(saved, Posting { ..saved, plan }))
+}
+
+fn Scene.replan(self, plan: Plan) { _ = @bo.send(@replanning(plan)) }
+
+// Expects the levee's mark, or none, on each screen that has one, and this many fills in the count.
+fn Scene.expect_mark(self, mark: Str?, count: Int) {
+  marks: List<Text> = if mark is some(text) { ["Grown since its review {text}"] } else { [] }
+  for address in ["/", "/approvals", "/sites/{@levee}"] {
+    office = @admin.open_tab(address)
+    expect office.texts(css(".review-again")) == marks
+    expect office.texts(css("nav .badge")).join("") == if count > 0 { "{count}" } else { "" }
+    if address == "/" { expect office.count(css(".to-review li")) == count }
+    if address == "/approvals" { expect office.count(css("tbody button.primary")) == count }
+    office.close()
+  }
+
+  own = @bo.open_tab("/sites/{@levee}")
+  expect own.texts(css(".review-again")) == marks and own.count(css("nav .badge")) == 0
+  own.close()
+}
+
+const raised = "Reviewed at 80 loads, until Mar 19, 2027. Now 100 loads, until Mar 19, 2027."
+
+test "a fill whose total is raised waits for review until one is saved" with test_tabs {
+  play(() => {
+    scene = set_scene(dig: late_basin())
+    scene.replan(plan_for(8, 19, 10, 100))
+    _ = scene.bo.send(Server.sites.post(:fill, posting_for("Park", plan_for(15, 31, 5, 30))))
+    kill()
+    start([])
+    scene.expect_mark(raised, 2)
+    expect scene.bo.send(Server.overview.waiting()).reviews == 0
+    expect scene.bo.send(Server.matches.list()).map(it => it.loads) == [100]
+
+    office = scene.admin.open_tab("/approvals")
+    office.click("Review Levee")
+    expect office.has_text(css("form"), "bo asks for 100 loads of clay, until Mar 19, 2027.")
+    expect office.texts(css("form .review-again")) == ["Grown since its review {raised}"]
+    office.click("Save review")
+    expect office.texts(css("tbody tr"))
+      == ["Park Park Lane Clay Not reviewed yet Review", "Levee Levee Lane Clay Clay Change"]
+    scene.expect_mark(none, 1)
+    for total in [90, 100] { scene.replan(plan_for(8, 19, 10, TotalLoads(total))) }
+    scene.expect_mark(none, 1)
+  })
+}
+
+test "a fill waits for review while its last day is later, and not for other edits" with test_tabs {
+  play(() => {
+    scene = set_scene(dig: late_basin())
+    renamed = Posting { ..levee(), name: "Dike", plan: plan_for(8, 19, 12, 80) }
+    _ = scene.bo.send(Server.sites.update(scene.levee, Edit.of(levee(), renamed)))
+    _ = scene.bo.send(Server.sites.set_day_limit(scene.levee, march(13), Edit.of(0, 999)))
+    scene.expect_mark(none, 0)
+    scene.replan(plan_for(8, 22, 12, 80))
+    scene.expect_mark(
+      "Reviewed at 80 loads, until Mar 19, 2027. Now 80 loads, until Mar 22, 2027.",
+      1,
+    )
+    scene.replan(plan_for(8, 19, 12, 80))
+    scene.expect_mark(none, 0)
+  })
+}
+
+test "a grown fill keeps its deals and offers, and only waits while it's on the board"
+    with test_tabs {
+  play(() => {
+    scene = set_scene(dig: late_basin())
+    (_, offer) = (scene.agree(terms_for(2)), scene.offer(terms_for(1)))
+    scene.replan(plan_for(8, 19, 10, 100))
+    scene.bo.send(accepting(scene.bo, offer))
+    expect scene.booked(scene.levee) == 30
+
+    person = each(copy scene.bo, copy scene.admin)
+    person.send(Server.sites.set_listed(scene.levee, false))
+    scene.expect_mark(none, 0)
+    person.send(Server.sites.set_listed(scene.levee, true))
+    scene.expect_mark(raised, 1)
+    wait(24h * 18)
+    scene.expect_mark(none, 0)
+  })
+}
+
+type Near = Int where -2 <= it <= 2
+type Step = replan(days: Near, loads: Near, first: Near) | review
+type Steps = List<Step> where it.size <= 8
+
+test "a fill waits just when it has outgrown its latest review" (steps: Steps) {
+  play(() => {
+    scene = set_scene()
+    var now = (80, 19), reviewed = (80, 19)
+    for step in steps {
+      match step {
+        :replan(days, loads, first) => {
+          now = (80 + loads, 19 + days)
+          scene.replan(plan_for(8 + first, now.1, DailyLoads(10 + first), TotalLoads(now.0)))
+        }
+        :review => {
+          _ = scene.admin.send(approving(scene.admin, scene.levee, [:clay]))
+          reviewed = now
+        }
+      }
+
+      has_grown = now.0 > reviewed.0 or now.1 > reviewed.1
+      mark = Wait.grown(Extent { total_loads: reviewed.0, last_day: march(reviewed.1) })
+      expect scene.admin.send(Server.overview.all()).to_review.map(it => it.wait)
+        == if has_grown { [some(mark)] } else { [] }
+      expect scene.admin.send(Server.overview.waiting()).reviews == if has_grown { 1 } else { 0 }
+    }
+  })
+}
+
+test "a fill that grows as it's reviewed still waits" (seed: sim.Seed) {
+  play(() => {
+    scene = set_scene()
+    (admin, bo) = (scene.admin, scene.bo)
+    replies = race(seed, [
+      admin.new_call(approving(admin, scene.levee, [:clay, :rock])),
+      bo.new_call(scene.replanning(plan_for(8, 19, 10, 100_000))),
+    ])
+
+    expect has_worked(replies[1])
+    expect has_worked(replies[0]) or replies[0].contains("changed_elsewhere")
+    expect admin.send(Server.sites.one(scene.levee)).site.wait == :grown(levee().plan.extent())
   })
 }

@@ -45,8 +45,8 @@ export query one(
 
 pub fn compare(db: State, user: User, pair: Pair, today: Date) -> Comparison {
   Comparison {
-    dig: sites.summary(db, user, pair.dig_id, pair.dig),
-    fill: sites.summary(db, user, pair.fill_id, pair.fill),
+    dig: sites.summary(db, user, pair.dig_id, pair.dig, today),
+    fill: sites.summary(db, user, pair.fill_id, pair.fill, today),
     obstacle: pair.obstacle().map(obstacle => pair.explain(obstacle)),
     room: pair.room(today),
     days: days_to_show(pair, today).map(day => PairDay {

@@ -63,17 +63,15 @@ fn own_deals(db: State, user: User, today: Date) -> List<DealSummary> {
 
 fn to_review(db: State, user: User, today: Date) -> List<SiteSummary> {
   if not access.is_consultant(user) { return [] }
-  on_board =
-    access.sites_on_board(db, user, today).map((id, site) => sites.summary(db, user, id, site))
-  on_board
-    .filter(site => site.may_review and site.review is none)
+  sites.on_board(db, user, today)
+    .filter(site => site.may_review and site.wait is not none)
     .sorted_by(site => site.posting.plan.first_day)
 }
 
 fn own_sites(db: State, user: User, today: Date) -> List<OwnSite> {
   found = matches.find(db, user, today, (_, site) => access.manages(user, site))
   own = access.own_sites(db, user).map((id, site) => OwnSite {
-    site: sites.summary(db, user, id, site),
+    site: sites.summary(db, user, id, site, today),
     is_over: site.diary.limits.plan.last_day <= today,
     matches: found.count(it => it.dig.id == id or it.fill.id == id),
   })

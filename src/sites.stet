@@ -8,7 +8,7 @@ import ../share/posting { Kind, Posting }
 import ../share/words
 import ./access
 import ./account
-import ./approvals { Review }
+import ./approvals { Review, Wait }
 import ./diary { Excess }
 import ./roles { Role }
 import ./site { Site, TakeDown }
@@ -40,10 +40,11 @@ pub data SiteSummary {
   booked: Int,
   left: Int,
   review: Review?,
+  wait: Wait?,
   may_review: Bool,
 }
 
-pub fn summary(db: State, user: User, id: Str, site: Site) -> SiteSummary {
+pub fn summary(db: State, user: User, id: Str, site: Site, today: Date) -> SiteSummary {
   SiteSummary {
     id,
     kind: site.kind,
@@ -54,6 +55,7 @@ pub fn summary(db: State, user: User, id: Str, site: Site) -> SiteSummary {
     booked: site.diary.booked_in_all(),
     left: site.diary.left(),
     review: approvals.review_of(db, user, id),
+    wait: approvals.wait_of(db, user, id, site, today),
     may_review: access.review_refusal(db, user.id, user.role, site) is none,
   }
 }
@@ -80,7 +82,7 @@ pub data SiteDetail {
 export query one(user: User, db: State, now: Now, zone: ServerZone, id: Text) -> SiteDetail {
   (site, today) = (access.site(db, user, id), today_in(zone, now))
   SiteDetail {
-    site: summary(db, user, id, site),
+    site: summary(db, user, id, site, today),
     today,
     days: site.diary.limits.plan.days().map(day => site_day(site, day)),
     movable: site.diary.room(today).most(),
@@ -92,8 +94,11 @@ export query one(user: User, db: State, now: Now, zone: ServerZone, id: Text) ->
 }
 
 export query board(user: User, db: State, now: Now, zone: ServerZone) -> List<SiteSummary> {
-  access.sites_on_board(db, user, today_in(zone, now))
-    .map((id, site) => summary(db, user, id, site))
+  on_board(db, user, today_in(zone, now))
+}
+
+pub fn on_board(db: State, user: User, today: Date) -> List<SiteSummary> {
+  access.sites_on_board(db, user, today).map((id, site) => summary(db, user, id, site, today))
 }
 
 // Returns the new site's id.

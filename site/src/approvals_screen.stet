@@ -3,11 +3,11 @@ import fields
 import extra/data_table
 import ../../share/soil { Soil }
 import ../../src/sites { SiteSummary }
-import ./review { ReviewDialog }
+import ./review { ReviewAgain, ReviewDialog }
 import ./shell { Shell }
 import ./tags { SoilTag }
 
-data Row { id: Text, name: Text, location: Text, asks_for: Soil, is_reviewed: Bool }
+data Row { id: Text, name: Text, location: Text, asks_for: Soil, is_up_to_date: Bool }
 
 Row is fields.Fields
 
@@ -18,7 +18,7 @@ fn Row.new(site: SiteSummary) -> Row {
     name: posting.name,
     location: posting.location,
     asks_for: posting.soil,
-    is_reviewed: site.review is not none,
+    is_up_to_date: site.wait is none,
   }
 }
 
@@ -27,7 +27,7 @@ fn columns() -> List<data_table.Column> {
     data_table.column("name", "Receiving site", cell_class: "wrap", also_shows: ["location"]),
     data_table.column("asks_for", "Asks for"),
     data_table.column("approved", "May take", cell_class: "wrap", has_data: false),
-    data_table.column("is_reviewed", "Review"),
+    data_table.column("is_up_to_date", "Review"),
   ]
 }
 
@@ -38,7 +38,7 @@ view ApprovalsScreen() at "/approvals" in Shell {
     @fills.values().map(site => Row(site)),
     row => row.id,
     columns(),
-    default_sort: "is_reviewed",
+    default_sort: "is_up_to_date",
   )
   var reviewing: Text = ""
 
@@ -66,11 +66,11 @@ view ApprovalsScreen() at "/approvals" in Shell {
         else => if site.may_review {
           <button
             class="small"
-            class.primary={not row.is_reviewed}
+            class.primary={not row.is_up_to_date}
             aria-label="Review {row.name}"
             on.click={@reviewing = row.id}
           >
-            if row.is_reviewed { "Change" } else { "Review" }
+            if row.is_up_to_date { "Change" } else { "Review" }
           </button>
         }
       }
@@ -86,6 +86,7 @@ view Approved(site: SiteSummary) {
       for soil in review.decision.soils { <SoilTag soil={soil}/> }
       if review.decision.soils.is_empty() { <span class="status danger">"Nothing"</span> }
     </div>
+    <ReviewAgain site={site}/>
   } else {
     <span class="status warning">"Not reviewed yet"</span>
   }

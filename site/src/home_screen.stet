@@ -7,7 +7,7 @@ import ../../src/sites { SiteSummary }
 import ./balance_chart { BalanceChart }
 import ./deal_table { DealTable }
 import ./posting_screens { PostButtons }
-import ./review { ReviewDialog }
+import ./review { ReviewAgain, ReviewDialog }
 import ./shell { Shell }
 import ./site_card { SiteCard }
 import ./tags { SoilTag }
@@ -86,6 +86,7 @@ view ToReview(site: SiteSummary) {
       <small>
         "{posting.location} · {words.loads(posting.plan.total_loads)} from {words.short_date(posting.plan.first_day)}"
       </small>
+      <ReviewAgain site={site}/>
     </div>
     <SoilTag soil={posting.soil}/>
     <button aria-label="Review {posting.name}" on.click={@is_reviewing = true}>"Review"</button>

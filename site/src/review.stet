@@ -4,6 +4,7 @@ import editing { Draft }
 import locale
 import widgets/dialog
 import widgets/toasts
+import ../../share/plan { Extent }
 import ../../share/soil { Soil }
 import ../../share/words
 import ../../src/approvals { Decision, Reading }
@@ -20,6 +21,7 @@ pub view ApprovalPanel(site: SiteSummary) {
         <button class="primary" on.click={@is_reviewing = true}>"Review"</button>
       }
     </header>
+    <ReviewAgain site={site}/>
     if site.review is some(review) {
       if review.decision.soils.is_empty() {
         <p class="status danger">"No soil class is approved."</p>
@@ -40,6 +42,23 @@ pub view ApprovalPanel(site: SiteSummary) {
   if @is_reviewing {
     <ReviewDialog site={site} on.close={@is_reviewing = false}/>
   }
+}
+
+// Says so if a fill that has had a review waits for another.
+pub view ReviewAgain(site: SiteSummary) {
+  if site.wait is some(:grown(reviewed)) {
+    <div class="two-lines review-again">
+      <span class="status warning">"Grown since its review"</span>
+      <small>"Reviewed at {describe(reviewed)}."</small>
+      <small>"Now {describe(site.posting.plan.extent())}."</small>
+    </div>
+  } else if site.wait is some(:no_figures) {
+    <div class="review-again"><span class="status warning">"Waiting for another review"</span></div>
+  }
+}
+
+fn describe(extent: Extent) -> Text {
+  "{words.loads(extent.total_loads)}, until {words.full_date(extent.last_day)}"
 }
 
 // What the consultant wrote, for the screens on which a deal is made.
@@ -76,9 +95,10 @@ pub view ReviewDialog(site: SiteSummary, on.close) {
       <hgroup>
         <h2>"What may {@posting.name} take?"</h2>
         <p>
-          "{@posting.location}. {site.manager} asks for {words.loads(@posting.plan.total_loads)} of {@posting.soil.label.lower_ascii()}."
+          "{@posting.location}. {site.manager} asks for {words.loads(@posting.plan.total_loads)} of {@posting.soil.label.lower_ascii()}, until {words.full_date(@posting.plan.last_day)}."
         </p>
       </hgroup>
+      <ReviewAgain site={site}/>
       if not @posting.notes.is_blank() { <p class="written">{@posting.notes}</p> }
       <fieldset class="choices">
         <legend class="sr-only">"Approved classes"</legend>
