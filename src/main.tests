@@ -6,7 +6,10 @@ import ./account { joined }  // so that stet eval has it
 pub fn play(scene: fn()) { play_in("UTC0", scene) }
 
 // The same, in a time zone. Put any settings that the server needs here, as in "LIMIT=5".
-pub fn play_in(time_zone: Str, scene: fn()) {
+pub fn play_in(time_zone: Str, scene: fn()) { play_on([], time_zone, scene) }
+
+// The same, with these files on the server's disk.
+pub fn play_on(files: [(Str, [u8])], time_zone: Str, scene: fn()) {
   settings: [Str] = [
     "TZ={time_zone}",
     "ADMIN_EMAIL=admin@example.com",
@@ -16,5 +19,5 @@ pub fn play_in(time_zone: Str, scene: fn()) {
     "SITE_URL=https://app.example",
   ]
 
-  scenarios.run(main, settings: settings, scene)
+  scenarios.run(main, settings: settings, files: files, scene)
 }
