@@ -163,6 +163,10 @@ fn no_such_deal() -> calls.CallError { calls.not_found("There's no such deal.") 
 
 pub fn approval(db: State, _user: User, site_id: Str) -> Approval? { db.approvals.get(site_id) }
 
+pub spec fn may_review_fills(db: State, user: User) -> Bool {
+  user.role >= Role.consultant.rank() and every id: Text { db.sites.row(id)?.manager_id != user.id }
+}
+
 // Returns why someone can't review this site, or none if they can.
 pub fn review_refusal(db: State, user_id: Str, rank: Int, site: Site) -> Text? {
   if rank < Role.consultant.rank() { return "Only a consultant can change an approval." }

@@ -103,6 +103,8 @@ export mutation accept(
     diary: pair.fill.diary.with_booking(id, schedule),
   })
 
+  prove db.sites.row(deal.dig_id) is some(dig)
+    and db.approvals.row(deal.fill_id)?.soils.has(dig.soil) == true
   db.deals.put(id, Deal { ..deal, status: :agreed })
   thread.record(edit db, edit tx, id, :accepted)
 }

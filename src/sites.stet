@@ -45,6 +45,11 @@ pub data SiteSummary {
 }
 
 pub fn summary(db: State, user: User, id: Str, site: Site, today: Date) -> SiteSummary {
+  claim result.id == id
+  claim if identical(db.sites.row(id), some(site)) {
+    result.is_marked_truly(db, today) and result.offers_review(db, user)
+  }
+
   SiteSummary {
     id,
     kind: site.kind,
@@ -58,6 +63,29 @@ pub fn summary(db: State, user: User, id: Str, site: Site, today: Date) -> SiteS
     wait: approvals.wait_of(db, user, id, site, today),
     may_review: access.review_refusal(db, user.id, user.role, site) is none,
   }
+}
+
+// A fill on the board is marked, with its reviewed figures, just when it has outgrown them.
+pub spec fn SiteSummary.is_marked_truly(self, db: State, today: Date) -> Bool {
+  db.sites.row(@id) is some(site)
+    and @posting.plan == site.diary.limits.plan
+    and if has_outgrown_review(db, @id, today) {
+      @wait is some(:grown(reviewed)) and db.approvals.row(@id)?.extent == reviewed
+    } else {
+      @wait is not some(:grown(_))
+    }
+}
+
+spec fn SiteSummary.offers_review(self, db: State, user: User) -> Bool {
+  if db.sites.row(@id)?.kind == :fill and access.may_review_fills(db, user) { @may_review }
+}
+
+pub spec fn has_outgrown_review(db: State, id: Str, today: Date) -> Bool {
+  site = db.sites.row(id) else return false
+  reviewed = db.approvals.row(id)?.extent else return false
+  plan = site.diary.limits.plan
+  (site.kind is :fill and site.is_listed and not site.is_held and plan.last_day > today)
+    and (plan.total_loads > reviewed.total_loads or plan.last_day > reviewed.last_day)
 }
 
 pub data SiteDay { key day: Date, limit: DayLimit, booked: Int }
@@ -80,6 +108,10 @@ pub data SiteDetail {
 }
 
 export query one(user: User, db: State, now: Now, zone: ServerZone, id: Text) -> SiteDetail {
+  claim if succeeds {
+    result.site.id == id and result.site.is_marked_truly(db, today_in(zone, now))
+  }
+
   (site, today) = (access.site(db, user, id), today_in(zone, now))
   SiteDetail {
     site: summary(db, user, id, site, today),
@@ -94,10 +126,18 @@ export query one(user: User, db: State, now: Now, zone: ServerZone, id: Text) ->
 }
 
 export query board(user: User, db: State, now: Now, zone: ServerZone) -> List<SiteSummary> {
+  claim succeeds and every shown in result { shown.is_marked_truly(db, today_in(zone, now)) }
+
   on_board(db, user, today_in(zone, now))
 }
 
 pub fn on_board(db: State, user: User, today: Date) -> List<SiteSummary> {
+  claim every shown in result { shown.is_marked_truly(db, today) }
+  claim every shown in result { shown.offers_review(db, user) }
+  claim every id, _ in access.sites_on_board(db, user, today) {
+    any shown in result { shown.id == id }
+  }
+
   access.sites_on_board(db, user, today).map((id, site) => summary(db, user, id, site, today))
 }
 
