@@ -3,7 +3,9 @@
 A **dig** is a site with soil to remove ("dirt available"), and a **fill** is a site that needs some ("dirt wanted").
 
 ## Open questions
-None. The owner has decided that these stay as they were built:
+- **Should consultants have a list of the sites that are held?** For now a held site is listed no more than any other that's off the board. So to lift a hold, a consultant gets to the site's screen from one of its deals, or by a link from its manager.
+
+The owner has decided that these stay as they were built:
 - A fill is matched with every approved class. The one that its manager asked for is listed first.
 - A withdrawn approval stops agreed loads from tomorrow, and closes open offers. Today's loads stay counted, since trucks may be on the road.
 - Nobody deals with themselves, so there's no deal between two of one manager's sites.
@@ -46,8 +48,9 @@ None. The owner has decided that these stay as they were built:
 - A manager is mailed at each of the other manager's moves or messages, and when an offer or a deal loses its approval before its last day has passed. A counter is announced as an offer. The mail never quotes what was written, and a disabled person gets none.
 - Each person can add 200 sites, offers and messages a day, counted together. Accepting, declining, withdrawing and calling off aren't counted.
 - A site can be off the board for two reasons, and its screen says which are in force. Its manager has taken it off, which only they can undo, or a consultant has put a hold on it, which any consultant can lift. Either can be made or undone while the other is in force. On a site that they manage, a consultant counts only as its manager.
+- A hold is on one site, and doesn't stop its manager from posting another.
 - A site that was taken off the board before there were holds counts as taken off by its manager.
 - A site that's off the board gets no matches. Its agreed deals stand, and its open offers can still be declined or withdrawn.
 - Disabling a manager leaves their sites and deals as they are. A consultant can hold the sites, and the other managers can call off the deals.
-- A fill on the board waits for review again while its total is higher, or its last day later, than at its latest review. It's marked "Grown since its review", with both sets of figures, and its approval, matches and deals stand meanwhile. Saving a review clears the mark, even if nothing in it has changed.
+- A fill on the board waits for review again while its total is higher, or its last day later, than at its latest review. It's marked "Grown since its review", with both sets of figures, and its approval, matches and deals stand meanwhile. Saving a review clears the mark, even if nothing in it has changed. A fill that's off the board neither waits nor is marked until it's back.
 - A review that was saved before reviews had figures makes its fill wait once more, without the mark.

@@ -1,6 +1,6 @@
 # Dirt Wanted, Dirt Available
 
-A floodplain consultancy's soil exchange, written in Stet. Site managers post soil to remove or fill that they need, and a consultant marks which classes each receiving site may take. The app works out how many truckloads any two sites could exchange on the days that they share. One manager proposes a daily amount, and the other accepts or counters. NOTES.md has the rules, and the questions that are still open.
+A floodplain consultancy's soil exchange, written in Stet. Site managers post soil to remove or fill that they need, and a consultant marks which classes each receiving site may take. The app works out how many truckloads any two sites could exchange on the days that they share. One manager proposes a daily amount, and the other accepts or counters. NOTES.md has the rules, and the owner's decisions.
 
     ADMIN_EMAIL=you@example.com ADMIN_PASSWORD=… stet run    # then open the address that it prints
     stet test --scripts
@@ -13,12 +13,25 @@ The exchange is by invitation only. To get the first people in:
 
 Admins can demote or disable each other. The tests need Node 22.15 or later, Python 3 and Chromium.
 
+## How large a board it can bear
+Invited people can still overfill the board, since the only limit is each person's 200 sites, offers and messages a day. A request may use 256 MiB, and a screen that needs more shows a memory error. These figures are the server's, for sites and offers that run every day for two years. Shorter ones take less.
+
+| | Works | Fails | What fails |
+|-|-|-|-|
+| Sites on the board | 4,000 | 4,600 | The home screen, Matches and each site's screen, for everyone |
+| Matches in one list | 250,000, from 500 digs and 500 fills that all match. That takes 4 s | 360,000 | A consultant's Matches, which has everyone's |
+| Offers and deals, including closed ones | 5,000 | 6,000 | Consultants' home screen and Deals, and every screen of a manager who has that many |
+
+The limits share that memory, so keep well below them, at a few hundred sites of each kind. If someone floods the board, disable them on People, and hold their sites. Do that early, since the button is on the site's screen. After that screen fails, a hold takes a direct call of `sites/set_listed`. Nothing removes offers.
+
 ## What's proved
 For every mutation, including any that's added later, and also checked on every write:
 - An agreed deal is in the diaries of both its sites, and nothing else is in a diary.
 - No offer is open, and no deal stays agreed, unless its soil is approved for the receiving site. A deal only lapses or stops when it isn't.
 - Only a consultant who manages no site changes an approval. A site's location and soil don't change once it has an approval or a deal.
-- An offer is only made or accepted while both sites are listed, and have different managers. When it's made, it has loads, fits both sites and keeps to its terms.
+- A review saves its fill's total and last day as they are then.
+- Only a consultant who doesn't manage a site holds it or lifts its hold. Only its manager makes or undoes their own take-down.
+- An offer is only made or accepted while neither site is held or taken off by its manager, and they have different managers. When it's made, it has loads, fits both sites and keeps to its terms.
 - A deal is only agreed by the manager who didn't make its latest offer, with that offer unchanged.
 - Loads are only offered or agreed for tomorrow or later. A deal that's called off or stopped keeps its loads up to today, and frees the rest. A settled day that had loads keeps its limit.
 - Only its manager changes what a site says, and only a consultant sets someone else's name. Only a deal's managers add to its thread, which is never edited.
@@ -27,8 +40,8 @@ For every mutation, including any that's added later, and also checked on every 
 For the functions that work out loads:
 - A diary never has more loads on any day than that day's limit, or more in all than its total. That's checked whenever a diary is made or read back, and the check is proved to be exactly this rule. Loads that the diary has room for always pass it.
 - A day that has been closed stays closed through a change of plan whose dates include it.
-- An open offer isn't refused if it fits both sites, its soil is approved, both sites are listed, and the other manager accepts it as it stands.
-- Each match that the server lists is of approved soil, between two managers' listed sites. Its figure is exact: some schedule that fits both sites from tomorrow on moves that many loads, and none moves more. Its first and last days are the first and last on which both have room.
+- An open offer isn't refused if it fits both sites, its soil is approved, neither site is taken down, and the other manager accepts it as it stands.
+- Each match that the server lists is of approved soil, between two managers' sites that aren't taken down. Its figure is exact: some schedule that fits both sites from tomorrow on moves that many loads, and none moves more. Its first and last days are the first and last on which both have room.
 - No match between two sites on the board is left out of a site's list, its manager's or a consultant's.
 - The room that's sent for comparing two sites comes to the same exact figure, or to nothing if the soil isn't approved.
 - An offer takes the earliest days first, each as full as its terms and both sites allow.
@@ -38,9 +51,18 @@ For the functions that work out loads:
 For what people enter:
 - A review saves exactly the classes that were ticked, and only for that site.
 - Posting a site, editing it or giving a day its own limit saves exactly what was sent.
+- A manager's take-down or a consultant's hold is never refused, and nor is undoing it.
+
+For a fill that grows:
+- What the server sends for its screen, for Approvals and for the home screen marks it just when it's on the board with a higher total or a later last day than at its review. The mark has the reviewed figures.
+- Every such fill on the board is in the list that waits for a consultant who manages no site. That the home screen and the Approvals count use that list is only tested.
+
+For the mail:
+- No mail about a deal is sent to someone who is found to be disabled as it goes out.
+- When a class is withdrawn, the list of deals whose managers are told has each of the fill's open offers and agreed deals of that class, unless its last day has passed. Sending those mails is only tested.
 
 For accounts:
-- A call to join is always refused. The only code that asks Stet's library to add an account is the invitation and the admin from the settings.
+- A call to join is always refused. Only the invitation and the admin from the settings use the library's ways to add an account, which src/main.stet names one by one. That only a consultant can invite is only tested.
 
 For what's private:
 - One function can look inside a thread, and it only looks for one of that deal's managers. Anyone else who asks for the thread gets the same reply or refusal, whatever is in it.
@@ -58,15 +80,16 @@ For what's private:
 
 ## What's only tested
 - That the other mutations accept what they should, and the words of each refusal. src/model.tests compares the server with a plain model over random moves. Others try screens that are out of date, lost replies, crashes and restarts.
-- What each caller is told in a race: two or three acceptances at once, two proposals, or an acceptance against an edit, a counter, a withdrawal or a review. The gate runs each case about 200 times, with different head starts and orders.
+- What each caller is told in a race: two or three acceptances at once, two proposals, or an acceptance against an edit, a counter, a withdrawal or a review. Also a hold against its manager's changes, and a review against a fill's growth. The gate runs each case about 200 times, with different head starts and orders.
 - Which weekday a date is, and that screens and mutations turn at midnight in zones ahead of UTC and behind it.
 - Which sites are on the board, the order of matches, the count of days that each shows, and that a list has no matches but those that were asked for.
 - That no other reply tells a manager that an offer has been made, or tells anyone else what a deal's managers wrote. The room that an agreed deal takes up is public.
 - That one consultant's review doesn't overwrite another's unseen.
 - Who may invite, disable or promote whom.
-- The overview, which loads are in the week's trucks, the mail, and everything on the page.
+- That a new fill waits for review, and so does one whose review has no figures. src/upgrade.tests opens a store that was saved before there were holds or figures.
+- The overview, which loads are in the week's trucks, what each mail says and who else gets it, and everything on the page.
 
-test/busy_board.py runs the built server with 200 two-year sites that all match. Its slowest call, which lists those 10,000 matches, took under half a second when this was written. test/many_deals.py and slow/fullest_fill.py check that a consultant can still withdraw an approval from a site with a great many deals. The second takes two minutes, so the gate doesn't run it.
+test/busy_board.py runs the built server with 200 two-year sites that all match. Its slowest call, which lists those 10,000 matches, took under half a second when this was written. test/full_board.py runs it with 4,000 sites. test/many_deals.py and slow/fullest_fill.py check that a consultant can still withdraw an approval from a site with a great many deals. The second takes two minutes, so the gate doesn't run it.
 
 ## The code
 - share/ has what both sides use. Start at room.stet, which works out what can move.
