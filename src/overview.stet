@@ -7,7 +7,7 @@ import ./access
 import ./deals { DealSummary }
 import ./matches
 import ./site { Site }
-import ./sites { SiteSummary }
+import ./sites { SiteLink, SiteSummary }
 import ./state { State }
 import ./today { today_in }
 import ./trucks
@@ -36,6 +36,7 @@ pub data Overview {
   to_look_at: List<DealSummary>,
   to_review: List<SiteSummary>,
   conflict_of_interest: Text?,
+  held: List<SiteLink>,
   own_sites: List<OwnSite>,
   balance: List<Balance>,
 }
@@ -52,6 +53,7 @@ export query all(user: User, db: State, now: Now, zone: ServerZone) -> Overview 
     }),
     to_review: to_review(db, user, today),
     conflict_of_interest: access.conflict_of_interest(db, user.id),
+    held: access.held_site_ids(db, user).map(id => sites.link(db, user, id, db.saved_site(id))),
     own_sites: own_sites(db, user, today),
     balance: balance(access.sites_on_board(db, user, today).values()),
   }

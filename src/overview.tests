@@ -69,3 +69,21 @@ test "a consultant reviews a new fill from their first screen" {
     expect office.is_visible("Every receiving site on the board has been reviewed.")
   })
 }
+
+test "a consultant's first screen links to each held site, even one that's over" {
+  play(() => {
+    scene = set_scene()
+    park = scene.bo.send(Server.sites.post(:fill, posting_for("Park", plan_for(15, 31, 5, 30))))
+    for id in [scene.levee, scene.basin] { scene.admin.send(Server.sites.set_listed(id, false)) }
+    for id in [scene.levee, park] { scene.bo.send(Server.sites.set_listed(id, false)) }
+    wait(24h * 13)
+    expect scene.ann.send(Server.overview.all()).held.is_empty()
+
+    office = scene.admin.open_tab("/")
+    expect office.texts(css(".held tbody tr")) == ["Basin Basin Lane ann", "Levee Levee Lane bo"]
+    office.click("Levee")
+    office.click("Lift the hold")
+    office.click("Overview")
+    expect office.texts(css(".held tbody tr")) == ["Basin Basin Lane ann"]
+  })
+}

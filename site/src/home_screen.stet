@@ -6,6 +6,7 @@ import ../../src/overview { Overview }
 import ../../src/sites { SiteSummary }
 import ./balance_chart { BalanceChart }
 import ./deal_table { DealTable }
+import ./held_table { HeldTable }
 import ./posting_screens { PostButtons }
 import ./review { ReviewAgain, ReviewDialog }
 import ./shell { Shell }
@@ -40,6 +41,12 @@ view HomeScreen() at "/" in Shell {
       <ul class="list to-review">
         for site in @overview.to_review { <ToReview site={site}/> }
       </ul>
+    </section>
+  }
+  if not @overview.held.is_empty() {
+    <section>
+      <hgroup><h2>"Held off the board"</h2><p>"Open a site to lift its hold."</p></hgroup>
+      <HeldTable sites={@overview.held}/>
     </section>
   }
   if not @overview.own_sites.is_empty() {
