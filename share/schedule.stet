@@ -1,6 +1,6 @@
 // How many loads move on each day.
 import time { Date }
-import ./plan { DailyLoads }
+import ./plan { DailyLoads, DayLimit }
 
 // A day with no loads has no entry.
 pub type Schedule = Map<Date, DailyLoads>
@@ -32,4 +32,29 @@ pub fn up_to(schedule: Schedule, last: Date) -> Schedule {
   var part = copy schedule
   part.retain((day, _) => day <= last)
   part
+}
+
+// New loads for some days. A 0 takes its day out of the schedule.
+pub type Figures = Map<Date, DayLimit>
+
+pub fn with_figures(schedule: Schedule, figures: Figures) -> Schedule {
+  claim every day: Date {
+    loads_on(result, day) == if figures.has(day) { figures[day] } else { loads_on(schedule, day) }
+  }
+
+  var changed = copy schedule
+  for day, figure in figures {
+    if DailyLoads.of(figure) is some(loads) {
+      changed[day] = loads
+    } else {
+      changed.swap_remove(day)
+    }
+  }
+
+  changed
+}
+
+// Leaves out the figures that the schedule already has.
+pub fn alterations(schedule: Schedule, figures: Figures) -> Figures {
+  figures.filter((day, figure) => figure != loads_on(schedule, day))
 }

@@ -7,6 +7,7 @@ pub table Stage | label: Str          | tone: Literal {
   agreed        | "Agreed"            | "success"
   stopped       | "Stopped"           | "danger"
   called_off    | "Called off"        | "danger"
+  no_loads      | "No loads"          | "over"
   finished      | "Finished"          | "over"
   lapsed        | "Lapsed"            | "over"
   declined      | "Declined"          | "over"

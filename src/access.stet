@@ -39,7 +39,7 @@ pub fn own_sites(db: State, user: User) -> Map<Text, Site> {
   db.sites.all_with_key(it => it.manager, user.id).to_map()
 }
 
-// Only consultants get this list. It has ids, since the sites of a flood wouldn't all fit in memory.
+// Only consultants get this list. It has ids, since a flood's sites wouldn't all fit in memory.
 pub fn held_site_ids(db: State, user: User) -> List<Text> {
   if not is_consultant(user) { return [] }
   db.sites.all_by(it => it.held_by_manager).keys()

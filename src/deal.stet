@@ -3,15 +3,13 @@ import time { Date }
 import server/store
 import ../share/posting { Kind }
 import ../share/room { Terms }
-import ../share/schedule { Schedule, loads_on, up_to }
+import ../share/schedule { Figures, Schedule, loads_on, up_to, with_figures }
 
 // `side` is whose offer it is. The terms say what was asked for, and the schedule is what that came
 // to when the offer was made. It's the schedule that gets accepted.
 pub data Offer { side: Kind, terms: Terms, schedule: Schedule }
 
 pub fn Offer.per_day(self) -> Int { @schedule.values().max() else panic("an offer has loads") }
-pub fn Offer.first_day(self) -> Date { @schedule.keys().min() else panic("an offer has loads") }
-pub fn Offer.last_day(self) -> Date { @schedule.keys().max() else panic("an offer has loads") }
 
 // An agreed deal can be called off by a manager, or stopped by the withdrawal of its approval. Each
 // of those has the last day whose loads still count. An open offer that loses its approval lapses.
@@ -25,7 +23,45 @@ pub fn Status.without_approval(self, today: Date) -> Status {
   }
 }
 
-pub data Deal { dig_id: Text, fill_id: Text, offer: Offer, status: Status = :open }
+// What a deal's accepted changes have made of its offer. The two only differ on a day that fell
+// short, where `loads` has what really moved, and `agreed` has what the day began with.
+pub data Revision { loads: Schedule, agreed: Schedule }
+  where loads.all((day, count) => count <= loads_on(agreed, day))
+
+pub data Deal {
+  dig_id: Text,
+  fill_id: Text,
+  offer: Offer,
+  status: Status = :open,
+  revision: Revision? = none,
+}
+
+// These two include any days that an early end has released.
+pub fn Deal.loads(self) -> read Schedule {
+  if @revision is some(revision) { revision.loads } else { @offer.schedule }
+}
+
+pub fn Deal.agreed(self) -> read Schedule {
+  if @revision is some(revision) { revision.agreed } else { @offer.schedule }
+}
+
+// A change can leave a deal with no loads, and so with no dates.
+pub fn Deal.first_day(self) -> Date? { @loads().keys().min() }
+pub fn Deal.last_day(self) -> Date? { @loads().keys().max() }
+
+pub fn Deal.is_past(self, today: Date) -> Bool { @last_day() is some(last) and last < today }
+
+// The deal once these figures are accepted. They mustn't take a day that has come above what it
+// began with.
+pub fn Deal.revised(self, figures: Figures, today: Date) -> Deal {
+  loads = with_figures(@loads(), figures)
+  var agreed = up_to(@agreed(), today)
+  for day, count in loads {
+    if day > today { agreed[day] = count }
+  }
+
+  Deal { ..self, revision: Revision { loads, agreed } }
+}
 
 pub fn Deal.site_id(self, side: Kind) -> Str {
   if side is :dig { @dig_id } else { @fill_id }
@@ -37,15 +73,23 @@ pub fn Deal.is_live(self) -> Bool { @status is :open | :agreed }
 // The loads that count against both sites, or none if it was never agreed.
 pub fn Deal.booking(self) -> Schedule? {
   match @status {
-    :agreed => @offer.schedule
-    :called_off(last) | :stopped(last) => up_to(@offer.schedule, last)
+    :agreed => @loads()
+    :called_off(last) | :stopped(last) => up_to(@loads(), last)
     :open | :declined | :withdrawn | :lapsed => none
   }
 }
 
-// The store's rules and the code both call those two, so no rule would notice a mistake in them.
+// The store's rules and the code both call those, so no rule would notice a mistake in them.
+pub proof fn a_deal_has_its_offer_until_it_is_changed(deal: Deal) {
+  claim if deal.revision is some(revision) {
+    deal.loads() == revision.loads and deal.agreed() == revision.agreed
+  } else {
+    deal.loads() == deal.offer.schedule and deal.agreed() == deal.offer.schedule
+  }
+}
+
 pub proof fn an_agreed_deal_counts_in_full(deal: Deal) {
-  claim if deal.status is :agreed { deal.is_live() and deal.booking() == deal.offer.schedule }
+  claim if deal.status is :agreed { deal.is_live() and deal.booking() == deal.loads() }
   claim if deal.status is :open { deal.is_live() and deal.booking() is none }
 }
 
@@ -53,7 +97,7 @@ pub proof fn an_ended_deal_counts_through_its_last_day(deal: Deal, day: Date) {
   claim if deal.status is :called_off(last) | :stopped(last) {
     not deal.is_live()
       and deal.booking() is some(kept)
-      and loads_on(kept, day) == if day <= last { loads_on(deal.offer.schedule, day) } else { 0 }
+      and loads_on(kept, day) == if day <= last { loads_on(deal.loads(), day) } else { 0 }
   }
 
   claim if deal.status is :declined | :withdrawn | :lapsed {
@@ -62,7 +106,7 @@ pub proof fn an_ended_deal_counts_through_its_last_day(deal: Deal, day: Date) {
 }
 
 pub fn Deal.has_loads_after(self, today: Date) -> Bool {
-  @status is :agreed and @offer.schedule.any((day, _) => day > today)
+  @status is :agreed and @loads().any((day, _) => day > today)
 }
 
 // A review has to stop all of a fill's live deals in one change. This allows one for each day of

@@ -3,7 +3,7 @@ import fields
 import time { Date }
 import server/backend { Now, ServerZone, User }
 import ../share/posting { Kind }
-import ../share/schedule { Schedule, total_of }
+import ../share/schedule { Schedule, loads_on, total_of }
 import ../share/soil { Soil }
 import ../share/stage { Stage }
 import ./access
@@ -15,7 +15,7 @@ import ./state { State }
 import ./today { today_in }
 
 // `loads` is what counts against the sites, or if it was never agreed, what was offered. `per_day`
-// is the busiest day's.
+// is the busiest day's. It has no dates if a change has left it with no loads.
 pub data DealSummary {
   key id: Text,
   dig: SiteLink,
@@ -24,8 +24,8 @@ pub data DealSummary {
   stage: Stage,
   loads: Int,
   per_day: Int,
-  first_day: Date,
-  last_day: Date,
+  first_day: Date?,
+  last_day: Date?,
 }
 
 pub DealSummary is fields.Fields
@@ -39,19 +39,21 @@ pub fn summary(db: State, user: User, id: Str, deal: Deal, today: Date) -> DealS
     soil: pair.dig.soil,
     stage: stage_of(deal, access.side_of(user.id, pair), today),
     loads: total_of(deal.booking() else deal.offer.schedule),
-    per_day: deal.offer.per_day(),
-    first_day: deal.offer.first_day(),
-    last_day: deal.offer.last_day(),
+    per_day: deal.loads().values().map(loads => Int(loads)).max() else 0,
+    first_day: deal.first_day(),
+    last_day: deal.last_day(),
   }
 }
 
 fn stage_of(deal: Deal, my_side: Kind?, today: Date) -> Stage {
-  (first, last) = (deal.offer.first_day(), deal.offer.last_day())
   match deal.status {
     :open if my_side is none => :under_offer
     :open => if my_side == deal.offer.side { :their_turn } else { :my_turn }
-    :agreed => if today < first { :agreed } else if today <= last { :under_way } else { :finished }
-    :stopped(day) => if last < day { :finished } else { :stopped }
+    :agreed => {
+      first = deal.first_day() else return :no_loads
+      if today < first { :agreed } else if deal.is_past(today) { :finished } else { :under_way }
+    }
+    :stopped(day) => if deal.is_past(day) { :finished } else { :stopped }
     :called_off(_) => :called_off
     :declined => :declined
     :withdrawn => :withdrawn
@@ -75,11 +77,26 @@ export query for_site(
   found.map((deal_id, deal) => summary(db, user, deal_id, deal, today_in(zone, now)))
 }
 
+// `loads` is less than `agreed` on a day that fell short. A day doesn't count if the deal was never
+// agreed, or had ended by then.
+pub data DealDay { key day: Date, loads: Int, agreed: Int, counts: Bool }
+
+fn days_of(deal: Deal) -> List<DealDay> {
+  booking = deal.booking()
+  days = deal.agreed().map((day, agreed) => {
+    loads = loads_on(deal.loads(), day)
+    DealDay { day, loads, agreed, counts: booking?.has(day) == true or loads == 0 }
+  })
+
+  days.sorted_by(it => it.day)
+}
+
 // `obstacle` says why an open offer can't be accepted as it is.
 pub data DealDetail {
   summary: DealSummary,
   position: Position,
   booking: Schedule?,
+  days: List<DealDay>,
   obstacle: Text?,
   may_call_off: Bool,
   comparison: Comparison,
@@ -93,6 +110,7 @@ export query one(user: User, db: State, now: Now, zone: ServerZone, id: Text) ->
     summary: summary(db, user, id, deal, today),
     position: Position(id, deal),
     booking: deal.booking(),
+    days: days_of(deal),
     obstacle: obstacle.map(it => pair.explain(it)),
     may_call_off: access.side_of(user.id, pair) is not none and deal.has_loads_after(today),
     comparison: comparisons.compare(db, user, pair, today),

@@ -220,7 +220,7 @@ test "each screen with a deal's dates has their years" (
     deal = scene.bo.send(Server.deals.one(id)).summary
     for address in ["/deals/{id}", "/deals", "/sites/{deal.fill.id}"] {
       shown = scene.bo.open_tab(address).texts(css(".stats, .deals")).join(" ")
-      expect shown.contains("{deal.first_day.year}") and shown.contains("{deal.last_day.year}")
+      expect [deal.first_day, deal.last_day].all(day => shown.contains("{(day else never).year}"))
     }
   })
 }

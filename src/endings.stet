@@ -44,7 +44,7 @@ fn running_deals(db: State, fill_id: Str, soils: [Soil], today: Date) -> List<Te
     if db.deals.row(id) is some(deal)
         and deal.fill_id == fill_id
         and deal.status is :open | :agreed
-        and deal.offer.last_day() >= today
+        and not deal.is_past(today)
         and db.sites.row(deal.dig_id) is some(dig)
         and soils.has(dig.soil) {
       result.has(id)
@@ -70,7 +70,7 @@ fn running_deals(db: State, fill_id: Str, soils: [Soil], today: Date) -> List<Te
 
 fn is_running(db: State, id: Str, soils: [Soil], today: Date) -> Bool {
   deal = db.deals.get(id) else panic("a deal is never removed")
-  deal.offer.last_day() >= today and soils.has(db.saved_site(deal.dig_id).soil)
+  not deal.is_past(today) and soils.has(db.saved_site(deal.dig_id).soil)
 }
 
 fn stop_unapproved(edit db: State, fill_id: Str, today: Date) {

@@ -1,8 +1,8 @@
 // The dates and sites that tests share. A scene starts on Monday, March 1, 2027.
 import time { Date }
-import ../share/plan { DailyLoads, Plan, TotalLoads, monday_to_friday }
+import ../share/plan { DailyLoads, DayLimit, Plan, TotalLoads, monday_to_friday }
 import ../share/posting { Posting }
-import ../share/schedule { Schedule }
+import ../share/schedule { Figures, Schedule }
 import ../share/soil { Soil }
 
 pub fn march(day: Int) -> Date { Date.of(2027, 3, day) else panic("March has no such day") }
@@ -10,6 +10,10 @@ pub fn march(day: Int) -> Date { Date.of(2027, 3, day) else panic("March has no 
 // Each pair is a day of March and its loads.
 pub fn in_march(days: [(Int, Int)]) -> Schedule {
   Map.of(days, ((day, loads)) => (march(day), DailyLoads(loads)))
+}
+
+pub fn figures_for(days: [(Int, Int)]) -> Figures {
+  Map.of(days, ((day, loads)) => (march(day), DayLimit(loads)))
 }
 
 // Works from Monday to Friday, between two days in March.

@@ -49,7 +49,8 @@ export query all(user: User, db: State, now: Now, zone: ServerZone) -> Overview 
     loads_today: hauls.filter(haul => haul.day == today).sum(haul => haul.loads),
     loads_in_seven_days: hauls.sum(haul => haul.loads),
     to_look_at: own_deals(db, user, today).filter(deal => {
-      deal.stage is :my_turn or (deal.stage is :stopped | :called_off and deal.last_day >= today)
+      deal.stage is :my_turn
+        or (deal.stage is :stopped | :called_off and deal.last_day is some(last) and last >= today)
     }),
     to_review: to_review(db, user, today),
     conflict_of_interest: access.conflict_of_interest(db, user.id),

@@ -86,7 +86,7 @@ test "a day can be offered, agreed and edited until the midnight that begins it"
 
     if is_past { bo.send(Server.negotiation.close(seen_deal(bo, open))) }
     offer = seen_deal(ann, scene.offer(terms_for(1))).value.offer
-    expect offer.first_day() == march(if is_past { 9 } else { 8 })
+    expect offer.schedule.keys().min() == march(if is_past { 9 } else { 8 })
   })
 }
 
@@ -96,7 +96,8 @@ test "a counter, a new last day and the board go by the same midnight" with scen
     (ann, bo) = (scene.ann, scene.bo)
     room = seen_room(bo, scene.basin, scene.levee)
     bo.send(Server.negotiation.counter(seen_deal(bo, open), room, terms_for(1)))
-    expect seen_deal(ann, open).value.offer.first_day() == march(if is_past { 9 } else { 8 })
+    expect seen_deal(ann, open).value.offer.schedule.keys().min()
+      == march(if is_past { 9 } else { 8 })
 
     longer = posting_for("Ditch", plan_for(2, 9, 1, 1))
     ditch = ann.send(Server.sites.post(:dig, longer))

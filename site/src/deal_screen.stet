@@ -41,9 +41,11 @@ view DealScreen(id: Text) at "/deals/{id}" in Shell {
       </dt>
       <dd>{@summary.loads.with_commas()}</dd>
     </div>
-    <div><dt>"Most in a day"</dt><dd>"{@summary.per_day}"</dd></div>
-    <div><dt>"First day"</dt><dd>{words.full_date(@summary.first_day)}</dd></div>
-    <div><dt>"Last day"</dt><dd>{words.full_date(@summary.last_day)}</dd></div>
+    if (@summary.first_day, @summary.last_day) is (some(first), some(last)) {
+      <div><dt>"Most in a day"</dt><dd>"{@summary.per_day}"</dd></div>
+      <div><dt>"First day"</dt><dd>{words.full_date(first)}</dd></div>
+      <div><dt>"Last day"</dt><dd>{words.full_date(last)}</dd></div>
+    }
   </dl>
   <Conditions site={@deal.comparison.fill}/>
   if @deal.position.status is :open { <OpenOffer deal={@deal}/> } else { <Outcome deal={@deal}/> }
@@ -139,12 +141,18 @@ view Outcome(deal: DealDetail) {
       </p>
       else => {}
     }
+    if deal.days.is_empty() { <p class="empty">"This deal has no loads."</p> }
     <ol class="tickets">
-      for day, loads in deal.position.offer.schedule key "{day}" {
-        counts = deal.booking?.has(day) == true
-        <li class.counts={counts} class.past={day < deal.today}>
-          <small>{words.day_name(day)}</small>
-          if counts { <b>"{loads}"</b> } else { <del>"{loads}"</del> }
+      for it in deal.days key "{it.day}" {
+        <li class.counts={it.counts} class.past={it.day < deal.today}>
+          <small>{words.day_name(it.day)}</small>
+          if not it.counts {
+            <del>"{it.loads}"</del>
+          } else if it.loads < it.agreed {
+            <b class="warning">"{it.loads} of {it.agreed}"</b>
+          } else {
+            <b>"{it.loads}"</b>
+          }
         </li>
       }
     </ol>

@@ -31,7 +31,7 @@ view DealsScreen() at "/deals" in Shell {
 
 pub view DealTable(deals: List<DealSummary>, has_toolbar: Bool = false) {
   live table = data_table.table(
-    deals.sorted_by(deal => deal.first_day),
+    deals.sorted_by(deal => deal.first_day?.day_number() else Int.max_value()),
     deal => deal.id,
     columns(),
     default_sort: "stage",
@@ -50,8 +50,12 @@ pub view DealTable(deals: List<DealSummary>, has_toolbar: Bool = false) {
         "fill.name" => <SiteName site={deal.fill}/>
         "soil" => <SoilTag soil={deal.soil}/>
         "first_day" => <div class="two-lines">
-          <span>{words.span(deal.first_day, deal.last_day)}</span>
-          <small>"Up to {deal.per_day} a day"</small>
+          if (deal.first_day, deal.last_day) is (some(first), some(last)) {
+            <span>{words.span(first, last)}</span>
+            <small>"Up to {deal.per_day} a day"</small>
+          } else {
+            <span class="muted">"No days"</span>
+          }
         </div>
         "stage" => <a
           class="row-link"
