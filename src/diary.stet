@@ -180,6 +180,9 @@ pub fn Diary.with_booking_cut(self, deal_id: Str, kept: Schedule) -> Diary {
   Diary { limits: @limits, bookings }
 }
 
+// Has the room that a deal could take in place of its present loads.
+pub fn Diary.without(self, deal_id: Str) -> Diary { @with_booking_cut(deal_id, Schedule()) }
+
 // ## Changing the limits
 // These fail with an Excess if what has been agreed wouldn't fit.
 

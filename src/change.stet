@@ -1,0 +1,68 @@
+// A proposed change to a deal's loads, and what can stand in its way.
+import time { Date }
+import ../share/posting { Kind }
+import ../share/schedule { Figures, Schedule, loads_on, total_of }
+import ../share/words
+import ./deal { Deal }
+import ./diary { Diary }
+import ./pair { Obstacle, Pair }
+
+// `side` is whose change it is. `figures` has just the days that it alters.
+pub data Change { side: Kind, figures: Figures, proposed_on: Date }
+
+// Why a change can't be proposed, or can't be accepted as it is. A `room` is what that site could
+// give this deal, in place of its present loads.
+pub type Snag =
+  | has_come(Date)
+  | after_the_end(day: Date, last: Date)
+  | more_than_agreed(day: Date, agreed: Int)
+  | cannot_raise(Obstacle)
+  | over_day_limit(side: Kind, day: Date, room: Int)
+  | over_total(side: Kind, room: Int)
+
+// Returns the deal as the change would leave it today. Fails with a Snag.
+pub fn Change.applied_to(self, id: Str, deal: Deal, pair: Pair, today: Date) -> Deal {
+  for day, figure in @figures {
+    if @proposed_on < day <= today { fail Snag.has_come(day) }
+    if deal.status is :called_off(last) | :stopped(last) and day > last {
+      fail Snag.after_the_end(day, last)
+    }
+
+    agreed = loads_on(deal.agreed(), day)
+    if day <= today and figure > agreed { fail Snag.more_than_agreed(day, agreed) }
+    if day > today and figure > loads_on(deal.loads(), day) and pair.obstacle() is some(obstacle) {
+      fail Snag.cannot_raise(obstacle)
+    }
+  }
+
+  changed = deal.revised(@figures, today)
+  wanted = changed.booking() else panic("only a deal that was agreed can be changed")
+  check_room(:dig, pair.dig.diary.without(id), wanted)
+  check_room(:fill, pair.fill.diary.without(id), wanted)
+  changed
+}
+
+fn check_room(side: Kind, others: Diary, wanted: Schedule) {
+  claim succeeds == others.has_room_for(wanted)
+
+  if wanted.keys().first_where(day => loads_on(wanted, day) > others.free_on(day)) is some(day) {
+    fail Snag.over_day_limit(side, day, others.free_on(day))
+  }
+
+  if total_of(wanted) > others.left() { fail Snag.over_total(side, others.left()) }
+}
+
+pub fn Snag.explain(self, pair: Pair) -> Text {
+  match self {
+    :has_come(day) =>
+      "{words.day_name(day)} was still to come when it was proposed, and has now come."
+    :after_the_end(day, last) =>
+      "This deal ended on {words.day_name(last)}, so {words.day_name(day)} can't be changed."
+    :more_than_agreed(day, agreed) =>
+      "{words.day_name(day)} has come, and began with {words.too_few(agreed)} agreed."
+    :cannot_raise(obstacle) => "{pair.explain(obstacle)} No day that's still to come can be raised."
+    :over_day_limit(side, day, room) => "{pair.site(side).name} has room for {words.too_few(room)} from this deal on {words.day_name(day)}."
+    :over_total(side, room) =>
+      "{pair.site(side).name}'s total leaves room for {words.too_few(room)} in this deal."
+  }
+}
