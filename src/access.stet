@@ -101,7 +101,8 @@ pub fn own_side(tx: Tx, sites: Pair) -> Kind {
 }
 
 // ## Deals
-// A deal is seen by its two managers and by consultants. Nobody else can tell that it exists.
+// A deal and its open change are seen by its two managers and by consultants. Nobody else can tell
+// that they exist.
 
 pub fn deal(db: State, user: User, id: Str) -> (Deal, Pair) {
   found = db.deals.get(id) else fail no_such_deal()
@@ -134,6 +135,12 @@ pub fn own_deals(db: State, user: User) -> Map<Text, Deal> {
 pub fn open_deal_id(db: State, user: User, parties: Pair) -> Text? {
   if not may_see_deals(user, parties) { return none }
   db.deals.find(it => it.open_pair, (parties.dig_id, parties.fill_id))?.0
+}
+
+pub fn check_may_accept_change(tx: Tx, parties: Pair, proposer: Kind) {
+  if parties.site(proposer).manager_id == tx.user_id {
+    fail calls.forbidden("The other manager has to accept your change.")
+  }
 }
 
 // This is the only function that can look inside a thread, as main.stet claims.

@@ -4,12 +4,14 @@ import server/scenarios { TestClient, anonymous }
 import server/two_worlds
 import ../share/room { Room, Terms }
 import ./account { joined, signed_in }
+import ./changes
 import ./deal { Offer }
-import ./examples { in_march, march, plan_for, posting_for }
+import ./examples { figures_for, in_march, march, plan_for, posting_for }
 import ./main { play }
 import ./people { invited }
 import ./scene {
-  accepting, approved_fill, calling_off, proposing, seen_deal, seen_room, set_scene, terms_for,
+  accepting, accepting_change, approved_fill, calling_off, changing, closing_change, proposing,
+  seen_deal, seen_room, set_scene, terms_for,
 }
 import ./sites
 import ./negotiation { Position }
@@ -66,6 +68,21 @@ test "another manager can't tell that an offer has been made" with scenarios {
   })
 }
 
+test "another manager can't tell that a change has been proposed" with scenarios {
+  set_time_limit(5m)
+  two_worlds.run(play, worlds => {
+    (scene, (di, _)) = (set_scene(), invited("di"))
+    id = scene.agree(terms_for(5))
+    proposal = changing(scene.ann, id, [(8, 0), (9, 10)])
+    _ = worlds.secretly(
+      owner: scene.ann,
+      outsiders: [di, anonymous()],
+      () => scene.ann.post_call(proposal),
+    )
+    meddle(di, id)
+  })
+}
+
 test "not even an admin can tell what two managers have written" with scenarios {
   set_time_limit(5m)
   two_worlds.run(play, worlds => {
@@ -90,6 +107,9 @@ fn meddle(outsider: TestClient, id: Str) {
   _ = outsider.post_call(Server.negotiation.accept(seen))
   _ = outsider.post_call(Server.negotiation.close(seen))
   _ = outsider.post_call(Server.endings.call_off(seen, "No reason"))
+  _ = outsider.post_call(Server.changes.propose(seen, figures_for([(8, 1)])))
+  _ = outsider.post_call(Server.changes.accept(seen))
+  _ = outsider.post_call(Server.changes.close(seen))
 }
 
 // List what a lower role may use after `except`, so that a route that's added later is refused too.
@@ -116,7 +136,7 @@ fn set_up_users(name: Str) -> Customer {
   }
 }
 
-// Sends each call whose arguments the test couldn't guess, and leaves one offer open.
+// Sends each call whose arguments the test couldn't guess, and leaves an offer and a change open.
 fn set_up_deals(name: Str, user: TestClient, partner: TestClient, admin: TestClient) {
   dig = user.send(Server.sites.post(:dig, posting_for("{name} basin", plan_for(2, 12, 12, 100))))
   _ = user.send(Server.sites.set_day_limit(dig, march(3), Edit.of(12, 6)))
@@ -132,7 +152,14 @@ fn set_up_deals(name: Str, user: TestClient, partner: TestClient, admin: TestCli
   )
   user.send(accepting(user, agreed))
   user.send(calling_off(user, agreed))
-  partner.send(accepting(partner, user.send(proposing(user, dig, fill, terms_for(1)))))
+  running = user.send(proposing(user, dig, fill, terms_for(1)))
+  partner.send(accepting(partner, running))
+  partner.send(changing(partner, running, [(8, 2)]))
+  user.send(accepting_change(user, running))
+  user.send(changing(user, running, [(8, 3)]))
+  user.send(closing_change(user, running))
+  partner.send(changing(partner, running, [(9, 2)]))
+  _ = seen_deal(user, running)
 
   withdrawn = user.send(proposing(user, dig, fill, Terms { ..terms_for(2), at_most: 3 }))
   user.send(Server.negotiation.close(seen_deal(user, withdrawn)))

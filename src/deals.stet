@@ -108,7 +108,7 @@ export query one(user: User, db: State, now: Now, zone: ServerZone, id: Text) ->
   obstacle = if deal.status is :open { pair.obstacle_to(deal.offer.schedule, today) } else { none }
   DealDetail {
     summary: summary(db, user, id, deal, today),
-    position: Position(id, deal),
+    position: Position(db, id, deal),
     booking: deal.booking(),
     days: days_of(deal),
     obstacle: obstacle.map(it => pair.explain(it)),

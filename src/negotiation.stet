@@ -4,20 +4,31 @@ import time { Date }
 import server/backend { ServerZone, Tx, User }
 import ../share/posting { Kind }
 import ../share/room { Room, Terms }
-import ../share/schedule { total_of }
+import ../share/schedule { Figures, total_of }
 import ./access
-import ./deal { Deal, Offer, Status, max_live_deals }
+import ./deal { Deal, Offer, Revision, Status, max_live_deals }
 import ./pair { Pair }
 import ./site { Site }
 import ./state { State }
 import ./thread { Event }
 import ./today { today_in }
 
-// A deal as a manager saw it when they answered. If any of it has changed, they're asked again.
-pub data Position { key id: Text, offer: Offer, status: Status }
+pub data ShownChange { side: Kind, figures: Figures, proposed_on: Date }
 
-pub fn Position.new(id: Str, deal: Deal) -> Position {
-  Position { id, offer: deal.offer, status: deal.status }
+// A deal as a manager saw it when they answered. If any of it has changed, they're asked again.
+pub data Position {
+  key id: Text,
+  offer: Offer,
+  status: Status,
+  revision: Revision? = none,
+  change: ShownChange? = none,
+}
+
+pub fn Position.new(db: State, id: Str, deal: Deal) -> Position {
+  Deal { offer, status, revision, .. } = deal
+  change = db.changes.get(id)
+    .map(it => ShownChange { side: it.side, figures: it.figures, proposed_on: it.proposed_on })
+  Position { id, offer, status, revision, change }
 }
 
 // Returns the new deal's id.
@@ -115,6 +126,8 @@ spec fn is_acceptable(db: State, user_id: Str, seen: Position, today: Date) -> B
   fill = db.sites.row(deal.fill_id) else return false
   (offerer, answerer) = if deal.offer.side is :dig { (dig, fill) } else { (fill, dig) }
   (deal.status is :open and seen.status is :open and identical(seen.offer, deal.offer))
+    and (seen.revision is none and deal.revision is none)
+    and (seen.change is none and db.changes.row(seen.id) is none)
     and (answerer.manager_id == user_id and offerer.manager_id != user_id)
     and (dig.kind is :dig and dig.is_listed and not dig.is_held)
     and (fill.kind is :fill and fill.is_listed and not fill.is_held)
@@ -141,7 +154,7 @@ pub fn deal_as_seen(db: State, user: User, tx: Tx, seen: Seen<Position>) -> (Dea
   (deal, pair) = access.deal(db, user, seen.value.id)
   side = access.own_side(tx, pair)
   seen.check_unchanged(
-    Position(seen.value.id, deal),
+    Position(db, seen.value.id, deal),
     message: "This deal has changed since you saw it. Have another look.",
   )
   (deal, pair, side)

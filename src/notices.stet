@@ -11,14 +11,18 @@ import server/members
 import ./mail_settings { Mailer }
 import ./state { database, State }
 
-pub table News | subject: Str                | sentence: Str {
-  offered      | "You have an offer"         | "There's an offer for you to answer."
-  accepted     | "Your offer was accepted"   | "Your offer was accepted, and its loads are booked."
-  declined     | "Your offer was declined"   | "Your offer was declined."
-  withdrawn    | "An offer was withdrawn"    | "The offer that you had was withdrawn."
-  called_off   | "A deal was called off"     | "The other manager has called off its loads from tomorrow."
-  message      | "You have a message"        | "The other manager has written to you."
-  not_approved | "An approval was withdrawn" | "A consultant has withdrawn the approval for this soil. No more of it may be moved."
+pub table News     | subject: Str                  | sentence: Str {
+  offered          | "You have an offer"           | "There's an offer for you to answer."
+  accepted         | "Your offer was accepted"     | "Your offer was accepted, and its loads are booked."
+  declined         | "Your offer was declined"     | "Your offer was declined."
+  withdrawn        | "An offer was withdrawn"      | "The offer that you had was withdrawn."
+  called_off       | "A deal was called off"       | "The other manager has called off its loads from tomorrow."
+  message          | "You have a message"          | "The other manager has written to you."
+  not_approved     | "An approval was withdrawn"   | "A consultant has withdrawn the approval for this soil. No more of it may be moved."
+  change_proposed  | "You have a change to answer" | "The other manager has proposed a change to this deal's loads. The deal stands as it is until you accept."
+  change_accepted  | "Your change was accepted"    | "Your change was accepted, and the deal now has its figures."
+  change_declined  | "Your change was declined"    | "Your change was declined, and the deal stands as it was."
+  change_withdrawn | "A change was withdrawn"      | "The change that you had was withdrawn, and the deal stands as it was."
 }
 
 data Notice { user_id: Text, deal_id: Text, subject: Text, text: Text }

@@ -4,6 +4,7 @@ import server/http
 import ./account
 import ./account_mail
 import ./approvals
+import ./changes
 import ./comparisons
 import ./deals
 import ./endings
@@ -29,6 +30,7 @@ pub fn config() -> http.Config {
 pub fn add(edit router: backend.Router) {
   account.add_routes(edit router)
   approvals.add_routes(edit router)
+  changes.add_routes(edit router)
   comparisons.add_routes(edit router)
   deals.add_routes(edit router)
   endings.add_routes(edit router)

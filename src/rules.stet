@@ -1,8 +1,9 @@
 // The tests behind `State.rules` and `State.invariants`. Each looks at the rows that a change has
 // added, edited or removed.
 import time { Date }
-import ../share/schedule { Schedule, total_of }
+import ../share/schedule { Schedule, loads_on, total_of, with_figures }
 import ./allowance { daily_allowance }
+import ./change { Change }
 import ./deal { Deal, max_live_deals }
 import ./diary { Bookings }
 import ./roles { Role }
@@ -79,6 +80,12 @@ pub fn reviews_save_their_figures(before: State, after: State) -> Bool {
 
 // ## Deals
 
+// Past its offers, a deal is only saved with the same status as a change to it is accepted. The
+// rules for that are under "Changes to a deal".
+fn is_revised(old_deal: Deal?, deal: Deal) -> Bool {
+  deal.status is not :open and old_deal?.status == deal.status
+}
+
 pub fn deals_are_made_by_both(before: State, after: State, author: Author) -> Bool {
   after.deals.all_changes(before.deals, (_, old_deal, new_deal) => {
     deal = new_deal else return false
@@ -91,6 +98,7 @@ pub fn deals_are_made_by_both(before: State, after: State, author: Author) -> Bo
       else return deal.status is :open and is_offerer and (dig.kind, fill.kind) == (:dig, :fill)
     if deal.dig_id != was.dig_id or deal.fill_id != was.fill_id { return false }
     if deal.status is not :open and deal.offer != was.offer { return false }
+    if is_revised(old_deal, deal) { return true }
     match deal.status {
       :open | :withdrawn => was.status is :open and is_offerer
       :declined => was.status is :open and is_answerer
@@ -105,9 +113,9 @@ pub fn deals_are_made_by_both(before: State, after: State, author: Author) -> Bo
 // An offer or an agreed deal is only saved as it's made or accepted. So this doesn't stop a site
 // from leaving the board later, or another deal from taking an offer's room.
 pub fn offers_are_on_the_board(before: State, after: State) -> Bool {
-  after.deals.all_changes(before.deals, (_, _, new_deal) => {
+  after.deals.all_changes(before.deals, (_, old_deal, new_deal) => {
     deal = new_deal else return true
-    if not deal.is_live() { return true }
+    if not deal.is_live() or is_revised(old_deal, deal) { return true }
     (some(dig), some(fill)) =
       (after.sites.get(deal.dig_id), after.sites.get(deal.fill_id)) else return false
     (dig.is_listed and not dig.is_held)
@@ -146,8 +154,9 @@ pub fn live_deals_are_limited(before: State, after: State) -> Bool {
 }
 
 pub fn only_unapproved_deals_stop(before: State, after: State) -> Bool {
-  after.deals.all_changes(before.deals, (_, _, new_deal) => {
+  after.deals.all_changes(before.deals, (_, old_deal, new_deal) => {
     deal = new_deal else return true
+    if is_revised(old_deal, deal) { return true }
     deal.status is not :lapsed | :stopped(_) or not has_approved_soil(after, deal)
   })
 }
@@ -168,8 +177,9 @@ pub fn threads_only_grow(before: State, after: State, author: Author) -> Bool {
 // An ending that's dated before today would free loads that have moved, and one that's dated later
 // would keep loads that mustn't move.
 pub fn deals_change_from_tomorrow(before: State, after: State, today: Date?) -> Bool {
-  after.deals.all_changes(before.deals, (_, _, new_deal) => {
+  after.deals.all_changes(before.deals, (_, old_deal, new_deal) => {
     deal = new_deal else return true
+    if is_revised(old_deal, deal) { return true }
     match deal.status {
       :open | :agreed => today is some(date) and deal.offer.schedule.all((day, _) => day > date)
       :called_off(last) | :stopped(last) => today == last
@@ -190,6 +200,73 @@ pub fn settled_days_keep_their_limits(before: State, after: State, today: Date?)
   })
 }
 
+// ## Changes to a deal
+
+pub fn loads_change_by_consent(before: State, after: State, author: Author) -> Bool {
+  after.deals.all_changes(before.deals, (id, old_deal, new_deal) => {
+    deal = new_deal else return true
+    was = old_deal else return deal.revision is none
+    if not is_revised(old_deal, deal) { return deal.revision == was.revision }
+    change = before.changes.get(id) else return false
+    is_party(after, deal, author)
+      and after.sites.get(deal.site_id(change.side))?.manager_id != author.id
+      and deal.loads() == with_figures(was.loads(), change.figures)
+      and not after.changes.has(id)
+  })
+}
+
+fn is_party(db: State, deal: Deal, author: Author) -> Bool {
+  db.sites.get(deal.dig_id)?.manager_id == author.id
+    or db.sites.get(deal.fill_id)?.manager_id == author.id
+}
+
+pub fn only_own_changes(before: State, after: State, author: Author, today: Date?) -> Bool {
+  after.changes.all_changes(before.changes, (id, _, new_change) => {
+    deal = after.deals.get(id) else return false
+    change = new_change else return is_party(after, deal, author)
+    deal.status is :agreed | :called_off(_) | :stopped(_)
+      and after.sites.get(deal.site_id(change.side))?.manager_id == author.id
+      and today == change.proposed_on
+  })
+}
+
+pub fn changes_keep_to_their_days(before: State, after: State, today: Date?) -> Bool {
+  after.changes.all_changes(before.changes, (id, _, new_change) => {
+    change = new_change else return true
+    keeps_to_its_days(change, before, id, today)
+  })
+    and after.deals.all_changes(before.deals, (id, old_deal, new_deal) => {
+      (some(deal), some(change)) = (new_deal, before.changes.get(id)) else return true
+      not is_revised(old_deal, deal) or keeps_to_its_days(change, before, id, today)
+    })
+}
+
+fn keeps_to_its_days(change: Change, db: State, deal_id: Str, today: Date?) -> Bool {
+  (some(deal), some(date)) = (db.deals.get(deal_id), today) else return false
+  (some(dig), some(fill)) =
+    (db.sites.get(deal.dig_id), db.sites.get(deal.fill_id)) else return false
+  is_on_board = (dig.is_listed and not dig.is_held) and (fill.is_listed and not fill.is_held)
+  change.figures.all((day, figure) => {
+    if deal.status is :called_off(last) | :stopped(last) and day > last { return false }
+    if day <= date { return day <= change.proposed_on }
+    is_on_board or figure <= loads_on(deal.loads(), day)
+  })
+}
+
+// `agreed` follows the loads until a day comes, and never moves again. So on a day that has come,
+// it's what that day began with.
+pub fn days_keep_what_they_began_with(before: State, after: State, today: Date?) -> Bool {
+  after.deals.all_changes(before.deals, (_, old_deal, new_deal) => {
+    (some(was), some(deal)) = (old_deal, new_deal) else return true
+    if not is_revised(old_deal, deal) { return true }
+    date = today else return false
+    (was.agreed().keys() + deal.agreed().keys() + deal.loads().keys()).all(day => {
+      (loads, agreed) = (loads_on(deal.loads(), day), loads_on(deal.agreed(), day))
+      if day > date { loads == agreed } else { loads <= agreed == loads_on(was.agreed(), day) }
+    })
+  })
+}
+
 // ## The daily allowance
 
 pub fn additions_are_counted(before: State, after: State, author: Author, today: Date?) -> Bool {
@@ -200,12 +277,15 @@ pub fn additions_are_counted(before: State, after: State, author: Author, today:
     and (is_counted or adds_nothing(before, after))
 }
 
-// Accepting or ending a deal adds to its thread, but a deal has at most two such moves.
+// Accepting or ending a deal adds to its thread, but a deal has at most two such moves. So does
+// closing a change, which was counted when it was proposed.
 fn adds_nothing(before: State, after: State) -> Bool {
   after.sites.all_changes(before.sites, (_, old_site, _) => old_site is not none)
     and after.deals.all_changes(before.deals, (_, _, new_deal) => new_deal?.status != :open)
+    and after.changes.all_changes(before.changes, (_, _, new_change) => new_change is none)
     and after.threads.all_changes(before.threads, (key, _, _) => {
       after.deals.get(key.0)?.status != before.deals.get(key.0)?.status
+        or (before.changes.has(key.0) and not after.changes.has(key.0))
     })
 }
 

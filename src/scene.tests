@@ -9,7 +9,8 @@ import ../share/room { Room, Terms }
 import ../share/soil { Soil }
 import ./account { joined, signed_in }
 import ./approvals { approving }
-import ./examples { basin, levee, march }
+import ./changes
+import ./examples { basin, figures_for, levee, march }
 import ./comparisons
 import ./deals
 import ./endings
@@ -77,6 +78,25 @@ pub fn Scene.booked(self, site_id: Str) -> Int {
 
 pub fn calling_off(manager: TestClient, id: Str) -> ExportCall<()> {
   Server.endings.call_off(seen_deal(manager, id), "The gate is flooded.")
+}
+
+// Each pair is a day of March and its new figure.
+pub fn changing(manager: TestClient, id: Str, days: [(Int, Int)]) -> ExportCall<()> {
+  Server.changes.propose(seen_deal(manager, id), figures_for(days))
+}
+
+pub fn accepting_change(manager: TestClient, id: Str) -> ExportCall<()> {
+  Server.changes.accept(seen_deal(manager, id))
+}
+
+pub fn closing_change(manager: TestClient, id: Str) -> ExportCall<()> {
+  Server.changes.close(seen_deal(manager, id))
+}
+
+// Ann proposes the change, and Bo accepts.
+pub fn Scene.change(self, id: Str, days: [(Int, Int)]) {
+  @ann.send(changing(@ann, id, days))
+  @bo.send(accepting_change(@bo, id))
 }
 
 // Sends the calls at the same moment, give or take a few milliseconds. A scene is too long for

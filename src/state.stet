@@ -11,6 +11,7 @@ import ../share/plan { Extent }
 import ../share/posting { Note }
 import ../share/soil { Soil }
 import ./allowance { Tally, daily_allowance }
+import ./change { Change }
 import ./deal { Deal, DealIndexes }
 import ./roles { Role }
 import ./rules { Author }
@@ -38,6 +39,7 @@ pub type State {
   pub sites: store.Table<Text, Site, store.InMemory, SiteIndexes> = store.Table(),  // by id
   pub approvals: store.Table<Text, Approval> = store.Table(),  // by the fill's id
   pub deals: store.Table<Text, Deal, store.InMemory, DealIndexes> = store.Table(),  // by id
+  pub changes: store.Table<Text, Change> = store.Table(),  // those that are open, by the deal's id
 
   // By the deal's id and a count from 0. The deal is each row's owner.
   pub threads: store.Table<(Text, Int), Private<Entry>> = store.Table(),
@@ -92,7 +94,7 @@ pub fn State.added_on(self, user_id: Str, day: Date) -> Int {
   if @tallies.get(user_id) is some(tally) and tally.day == day { tally.count } else { 0 }
 }
 
-// Call this in a change that adds a site, an offer or a message.
+// Call this in a change that adds a site, an offer, a change to a deal or a message.
 pub fn State.use_allowance(edit self, tx: saved_state.Tx, zone: ServerZone) {
   today = @stamp_today(tx, zone)
   added = @added_on(tx.user_id, today)
@@ -127,7 +129,17 @@ pub State is saved_state.Stored {
   // saved. state.tests breaks each of them on purpose.
   fn rules(before: State, after: State, edit tx: saved_state.Tx) {
     // A new table won't compile until it's listed here, which is a reminder to give it a rule.
-    State { names: _, sites: _, approvals: _, deals: _, threads: _, tallies: _, stamp } = after
+    State {
+      names: _,
+      sites: _,
+      approvals: _,
+      deals: _,
+      changes: _,
+      threads: _,
+      tallies: _,
+      stamp,
+    } = after
+
     author = Author { id: tx.user_id, rank: tx.role }
     today = stamp?.date_at(tx.now)
 
@@ -210,6 +222,30 @@ pub State is saved_state.Stored {
       rules.deals_change_from_tomorrow(before, after, today),
     )
     proved require kept_settled
+
+    kept_loads = tx.keeps_rule(
+      "a deal's loads only change when one manager accepts the other's change",
+      rules.loads_change_by_consent(before, after, author),
+    )
+    proved require kept_loads
+
+    kept_own_changes = tx.keeps_rule(
+      "only its managers propose a change to a deal, or answer one",
+      rules.only_own_changes(before, after, author, today),
+    )
+    proved require kept_own_changes
+
+    kept_days = tx.keeps_rule(
+      "a change is only proposed or accepted for days that it may alter",
+      rules.changes_keep_to_their_days(before, after, today),
+    )
+    proved require kept_days
+
+    kept_history = tx.keeps_rule(
+      "a day that has come never counts more than it began with",
+      rules.days_keep_what_they_began_with(before, after, today),
+    )
+    proved require kept_history
 
     kept_limits = tx.keeps_rule(
       "a settled day that had loads keeps its limit",

@@ -17,6 +17,10 @@ pub type Event =
   | withdrew
   | called_off(Message)
   | wrote(Message)
+  | proposed_change(days: Int, loads: Int)
+  | accepted_change
+  | declined_change
+  | withdrew_change
 
 pub data Entry { author_id: Text, at: Moment, event: Event }
 
@@ -28,12 +32,16 @@ pub fn record(edit db: State, edit tx: Tx, deal_id: Str, event: Event) {
 }
 
 table news_of(event: Event) -> News {
-  :offered(_, _) => :offered
-  :accepted      => :accepted
-  :declined      => :declined
-  :withdrew      => :withdrawn
-  :called_off(_) => :called_off
-  :wrote(_)      => :message
+  :offered(_, _)         => :offered
+  :accepted              => :accepted
+  :declined              => :declined
+  :withdrew              => :withdrawn
+  :called_off(_)         => :called_off
+  :wrote(_)              => :message
+  :proposed_change(_, _) => :change_proposed
+  :accepted_change       => :change_accepted
+  :declined_change       => :change_declined
+  :withdrew_change       => :change_withdrawn
 }
 
 pub data ShownEntry { author: Text, is_mine: Bool, at: Moment, event: Event }

@@ -57,5 +57,10 @@ fn action_of(event: Event) -> Text {
     :withdrew => "withdrew the offer."
     :called_off(_) => "called off the deal."
     :wrote(_) => "wrote"
+    :proposed_change(days, loads) =>
+      "proposed a change to {words.days(days)}, for {words.loads(loads)} in all."
+    :accepted_change => "accepted the change."
+    :declined_change => "declined the change."
+    :withdrew_change => "withdrew the change."
   }
 }
