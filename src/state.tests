@@ -3,8 +3,8 @@
 import zone { Zone }
 import ../share/posting { Posting }
 import ../share/room { Terms }
-import ./deal { Offer, Status }
-import ./examples { basin, in_march, levee, march }
+import ./deal { Offer, Revision, Status }
+import ./examples { basin, figures_for, in_march, levee, march }
 import ./scene { terms_for }
 import ./diary { Diary }
 
@@ -344,4 +344,127 @@ test "each site, offer and message comes out of its author's daily allowance" {
   }) == broken
 
   expect broken_by("ann", db => db.tallies.put("bo", Tally { day: march(1), count: 1 })) == rule
+}
+
+// ## Changes to a deal
+// The deal has 5 loads on the 8th.
+
+fn anns_change(days: [(Int, Int)], on: Int = 1) -> Change {
+  Change { side: :dig, figures: figures_for(days), proposed_on: march(on) }
+}
+
+fn state_with(change: Change) -> State {
+  var sample = agreed_state()
+  sample.changes.put("offer", change)
+  sample
+}
+
+// Gives the deal and both diaries these loads for the 8th, and closes its change.
+fn force_change(edit db: State, loads: Int, agreed: Int? = none) {
+  edit_offer(edit db, deal => {
+    deal.revision = Revision {
+      loads: in_march([(8, loads)]),
+      agreed: in_march([(8, agreed else loads)]),
+    }
+  })
+
+  end_deal(edit db, db.deals.get("offer")?.status else never)
+  db.changes.remove("offer")
+}
+
+test "a deal's loads only change when one manager accepts the other's change" {
+  rule = "a deal's loads only change when one manager accepts the other's change"
+  before = state_with(anns_change([(8, 3)]))
+  expect broken_after(before, "bo", db => force_change(edit db, 3)) is none
+  expect broken_after(before, each("ann", "cy", "di"), db => force_change(edit db, 3)) == rule
+  expect broken_after(before, "bo", db => force_change(edit db, 2)) == rule
+  expect broken_after(agreed_state(), "bo", db => force_change(edit db, 3)) == rule
+  expect broken_after(before, "bo", db => {
+    force_change(edit db, 3)
+    db.changes.put("offer", anns_change([(8, 3)]))
+  }) == rule
+
+  // Nor can new loads come in with an acceptance of the offer, or with a call-off.
+  (start, status) = each((sample_state(), Status.agreed), (before, Status.called_off(march(1))))
+  expect broken_after(start, "bo", db => {
+    set_status(edit db, status)
+    force_change(edit db, 3)
+  }) == rule
+}
+
+test "only its managers propose a change to a deal, or answer one" {
+  rule = "only its managers propose a change to a deal, or answer one"
+  (change, agreed) = (anns_change([(8, 3)]), agreed_state())
+  expect broken_after(agreed, "ann", db => db.changes.put("offer", change)) is none
+  expect broken_after(agreed, each("bo", "cy"), db => db.changes.put("offer", change)) == rule
+  expect broken_on(2, agreed, "ann", db => db.changes.put("offer", change)) == rule
+  expect broken_by("ann", db => db.changes.put("offer", change)) == rule
+
+  user_id = each("ann", "bo", "cy", "di")
+  expect broken_after(state_with(change), user_id, db => db.changes.remove("offer"))
+    == if user_id is "ann" | "bo" { none } else { rule }
+}
+
+const its_days = "a change is only proposed or accepted for days that it may alter"
+
+test "a change isn't accepted once a day that it was planning has come" {
+  (proposed, broken) = each((7, some(its_days)), (8, none))
+  before = state_with(anns_change([(8, 3)], on: proposed))
+  expect broken_on(8, before, "bo", db => force_change(edit db, 3, agreed: 5)) == broken
+}
+
+test "a change doesn't raise a later day while a site is off the board" {
+  (loads, broken) = each((4, none), (6, some(its_days)))
+  (is_listed, is_held) = each((false, false), (true, true))
+  var before = state_with(anns_change([(8, loads)]))
+  expect before.sites.update(each("basin", "levee"), site => {
+    (site.is_listed, site.is_held) = (is_listed, is_held)
+  })
+
+  expect broken_after(before, "bo", db => force_change(edit db, loads)) == broken
+  expect broken_after(before, "ann", db => db.changes.put("offer", anns_change([
+    (8, loads),
+    (9, 0),
+  ]))) == broken
+}
+
+test "a change doesn't go past the day that its deal ended" {
+  (day, broken) = each((8, none), (9, some(its_days)))
+  var before = agreed_state()
+  end_deal(edit before, each(:called_off(march(8)), :stopped(march(8))))
+  expect broken_on(
+    10,
+    before,
+    "ann",
+    db => db.changes.put("offer", anns_change([(day, 1)], on: 10)),
+  ) == broken
+}
+
+test "a day that has come never counts more than it began with" {
+  rule = "a day that has come never counts more than it began with"
+  (today, loads, agreed, broken) = each(
+    (8, 3, 5, none),
+    (8, 6, 6, some(rule)),
+    (8, 3, 3, some(rule)),
+    (7, 6, 6, none),
+    (7, 3, 5, some(rule)),
+  )
+
+  before = state_with(anns_change([(8, loads)], on: today))
+  expect broken_on(today, before, "bo", db => force_change(edit db, loads, agreed: agreed))
+    == broken
+}
+
+test "proposing a change comes out of the allowance, and answering it doesn't" {
+  before = state_with(anns_change([(8, 3)]))
+  expect broken_after(before, "ann", db => {
+    db.tallies.remove("ann")
+    db.changes.put("offer", anns_change([(8, 4)]))
+  }) == "each site, offer and message comes out of its author's daily allowance"
+
+  expect broken_after(before, "bo", db => {
+    db.tallies.remove("bo")
+    db.changes.remove("offer")
+    db.threads.put(("offer", 1), entry_for("offer"))
+  }) is none
 }
