@@ -1,13 +1,16 @@
 import calls { Edit }
 import sim
 import server/scenarios { TestClient, kill, start, wait }
+import ../share/soil { Soil }
 import ./account { joined, signed_in }
+import ./approvals { approving }
 import ./deals
 import ./examples { in_march, march, plan_for, posting_for }
 import ./main { play }
+import ./overview
 import ./scene {
-  Scene, accepting, accepting_change, approved_fill, changing, closing_change, has_worked,
-  proposing, race, seen_deal, terms_for,
+  Scene, accepting, accepting_change, approved_fill, calling_off, changing, closing_change,
+  has_worked, proposing, race, seen_deal, terms_for,
 }
 import ./sites
 
@@ -171,5 +174,125 @@ test "only the latest change can be accepted, and not once a day that it was pla
       and e.message == "Tue, Mar 9 was still to come when it was proposed, and has now come."
     running.scene.change(id, [(9, 6)])
     expect running.loads() == 96
+  })
+}
+
+test "a deal can be cut while a site is held, and corrected after it loses its approval" {
+  play(() => {
+    running = running_deal()
+    (Scene { ann, bo, admin, levee, .. }, id) = (running.scene, running.id)
+    wait(24h * 8)
+    bo.send(changing(bo, id, [(19, 0), (22, 10)]))
+    admin.send(Server.sites.set_listed(levee, false))
+    expect admin.send(Server.overview.all()).held.map(site => copy site.id) == [levee]
+    held = "Levee is off the board. No day that's still to come can be raised."
+    expect ann.send(accepting_change(ann, id)) fails e and e.message == held
+    expect running.refusal([(19, 0), (22, 1)]) == held
+    running.scene.change(id, [(19, 0)])
+    expect running.loads() == 90
+
+    bo.send(changing(bo, id, [(18, 5)]))
+    _ = admin.send(approving(admin, levee, []))
+    expect seen_deal(ann, id).value.change is none and running.loads() == 20
+    running.scene.change(id, [(9, 3)])
+    expect running.loads() == 13
+
+    // Approving the soil again doesn't start the deal again.
+    if each(false, true) { _ = admin.send(approving(admin, levee, [:clay])) }
+    expect running.refusal([(10, 1)])
+      == "This deal ended on Tue, Mar 9, so Wed, Mar 10 can't be changed."
+    running.scene.change(id, [(9, 10)])
+    expect running.loads() == 20
+  })
+}
+
+test "a call-off closes the open change, and leaves only the days up to then to change" {
+  play(() => {
+    running = running_deal()
+    (Scene { ann, bo, .. }, id) = (running.scene, running.id)
+    wait(24h * 8)
+    running.scene.change(id, [(8, 4)])
+    ann.send(changing(ann, id, [(9, 1)]))
+    bo.send(calling_off(bo, id))
+    expect seen_deal(ann, id).value.change is none and running.loads() == 14
+
+    wait(24h * 14)
+    expect running.refusal([(10, 1)]).starts_with("This deal ended on Tue, Mar 9")
+    running.scene.change(id, [(8, 10), (9, 0), (10, 0)])
+    expect running.loads() == 10
+  })
+}
+
+test "a review only closes the changes of the class that it withdraws, even on an ended deal" {
+  play(() => {
+    running = running_deal()
+    (Scene { ann, admin, levee, .. }, id) = (running.scene, running.id)
+    wait(24h * 8)
+    if each(false, true) { ann.send(calling_off(ann, id)) }
+    reviews: List<(List<Soil>, Bool)> = [
+      ([:clay, :rock], true),
+      ([:clay], true),
+      ([:rock], false),
+      ([], true),
+    ]
+    for (soils, stays_open) in reviews {
+      ann.send(changing(ann, id, [(9, 1)]))
+      _ = admin.send(approving(admin, running.park, soils))
+      expect seen_deal(ann, id).value.change is not none
+      _ = admin.send(approving(admin, levee, soils))
+      expect (seen_deal(ann, id).value.change is not none) == stays_open
+    }
+  })
+}
+
+test "a deal that has finished can be given more days, and then called off" {
+  play(() => {
+    running = running_deal()
+    (ann, id) = (running.scene.ann, running.id)
+    wait(24h * 21)
+    expect ann.send(Server.deals.one(id)).summary.stage is :finished
+    running.scene.change(id, [(19, 0), (24, 10)])
+    expect ann.send(Server.deals.one(id)).summary.stage is :under_way
+    ann.send(calling_off(ann, id))
+    expect running.loads() == 90
+  })
+}
+
+type Rival = replaces | withdraws | calls_off | closes_the_day | holds | withdraws_the_class
+
+test "a change that's accepted as it's undercut is made in full or not at all" (seed: sim.Seed) {
+  set_time_limit(3m)
+  rival = each(Rival.all)
+  play(() => {
+    running = running_deal()
+    (Scene { ann, bo, admin, levee, .. }, id) = (running.scene, running.id)
+    bo.send(changing(bo, id, [(19, 0), (22, 5)]))
+    undercut = match rival {
+      :replaces => bo.new_call(changing(bo, id, [(19, 1)]))
+      :withdraws => bo.new_call(closing_change(bo, id))
+      :calls_off => bo.new_call(calling_off(bo, id))
+      :closes_the_day => bo.new_call(Server.sites.set_day_limit(levee, march(22), Edit.of(12, 0)))
+      :holds => admin.new_call(Server.sites.set_listed(levee, false))
+      :withdraws_the_class => admin.new_call(approving(admin, levee, []))
+    }
+
+    replies = race(seed, [ann.new_call(accepting_change(ann, id)), undercut])
+    (is_changed, is_undercut) = (has_worked(replies[0]), has_worked(replies[1]))
+    expect replies.all(reply => reply.status() < 500)
+    expect is_undercut == (rival is :holds | :withdraws_the_class or not is_changed)
+    has_ended = is_undercut and rival is :calls_off | :withdraws_the_class
+    expect running.loads() == if has_ended { 0 } else if is_changed { 95 } else { 100 }
+  })
+}
+
+test "if both managers propose a change at once, only one is made" (seed: sim.Seed) {
+  play(() => {
+    running = running_deal()
+    (Scene { ann, bo, .. }, id) = (running.scene, running.id)
+    replies =
+      race(seed, [ann, bo].map(manager => manager.new_call(changing(manager, id, [(8, 1)]))))
+    expect replies.count(reply => reply.contains("has changed since you saw it")) == 1
+    expect seen_deal(ann, id).value.change?.side
+      == if has_worked(replies[0]) { :dig } else { :fill }
   })
 }

@@ -20,6 +20,8 @@ export mutation call_off(
   seen: Seen<Position>,
   reason: Message,
 ) {
+  claim if succeeds { db.changes.row(seen.value.id) is none }
+
   (deal, _, _) = negotiation.deal_as_seen(db, user, tx, seen)
   today = db.stamp_today(tx, zone)
   if not deal.has_loads_after(today) {
@@ -27,15 +29,32 @@ export mutation call_off(
   }
 
   save_ended(edit db, seen.value.id, Deal { ..deal, status: :called_off(today) })
+  db.changes.remove(seen.value.id)
   thread.record(edit db, edit tx, seen.value.id, :called_off(reason))
 }
 
 // Ends each of a fill's deals whose soil it may no longer take, and tells the managers of those
-// that weren't over yet. `withdrawn` has the classes that it has just lost.
+// that weren't over yet or had a change open. `withdrawn` has the classes that it has just lost.
 pub fn enforce_approval(edit db: State, edit tx: Tx, fill_id: Str, withdrawn: [Soil], today: Date) {
-  affected = running_deals(db, fill_id, withdrawn, today)
+  running = running_deals(db, fill_id, withdrawn, today)
+  changing = close_changes(edit db, fill_id, withdrawn)
   stop_unapproved(edit db, fill_id, today)
-  for id in affected { notices.tell_managers(db, edit tx, id, :not_approved) }
+  for id in Set.of(running + changing) { notices.tell_managers(db, edit tx, id, :not_approved) }
+}
+
+// Returns the deals whose changes it closed. They include any that had already ended.
+fn close_changes(edit db: State, fill_id: Str, soils: [Soil]) -> List<Text> {
+  ids = db.deals
+    .all_with_key(it => it.site, fill_id)
+    .keys()
+    .filter(id => db.changes.has(id) and brings(db, id, fill_id, soils))
+  for id in ids { db.changes.remove(id) }
+  ids
+}
+
+fn brings(db: State, deal_id: Str, fill_id: Str, soils: [Soil]) -> Bool {
+  deal = db.deals.get(deal_id) else panic("a deal is never removed")
+  deal.fill_id == fill_id and soils.has(db.saved_site(deal.dig_id).soil)
 }
 
 // A deal that was called off today isn't live, but its trucks may still be on the road.

@@ -403,6 +403,11 @@ test "only its managers propose a change to a deal, or answer one" {
   user_id = each("ann", "bo", "cy", "di")
   expect broken_after(state_with(change), user_id, db => db.changes.remove("offer"))
     == if user_id is "ann" | "bo" { none } else { rule }
+  expect broken_after(state_with(change), "cy", db => {
+    db.approvals.put("levee", approval_of([]))
+    end_deal(edit db, :stopped(march(1)))
+    db.changes.remove("offer")
+  }) is none
 }
 
 const its_days = "a change is only proposed or accepted for days that it may alter"
