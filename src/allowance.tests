@@ -3,7 +3,10 @@ import ./account { joined }
 import ./examples { basin }
 import ./main { play }
 import ./negotiation
-import ./scene { accepting, calling_off, has_worked, proposing, seen_deal, set_scene, terms_for }
+import ./scene {
+  accepting, accepting_change, calling_off, changing, closing_change, has_worked, proposing,
+  seen_deal, set_scene, terms_for,
+}
 import ./sites
 import ./thread
 
@@ -34,5 +37,25 @@ test "someone who has used their allowance can still answer and call off, and ge
 
     wait(24h)
     ann.send(Server.thread.write(own, "Well?"))
+  })
+}
+
+test "proposing, replacing and countering a change use the allowance, and answering doesn't" {
+  play(() => {
+    scene = set_scene()
+    (ann, bo, id) = (scene.ann, scene.bo, scene.agree(terms_for(5)))
+    for _ in 0..195 { ann.send(Server.thread.write(id, "Well?")) }
+    ann.send(changing(ann, id, [(8, 1)]))
+    bo.send(changing(bo, id, [(8, 2)]))
+    ann.send(changing(ann, id, [(8, 3)]))
+    ann.send(changing(ann, id, [(8, 4)]))
+    expect ann.send(changing(ann, id, [(8, 6)])) fails e and e.message.contains("You can add 200")
+
+    ann.send(closing_change(ann, id))
+    bo.send(changing(bo, id, [(8, 7)]))
+    ann.send(closing_change(ann, id))
+    bo.send(changing(bo, id, [(8, 8)]))
+    ann.send(accepting_change(ann, id))
+    expect scene.booked(scene.basin) == 28
   })
 }

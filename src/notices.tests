@@ -4,7 +4,10 @@ import ./examples { basin, posting_for }
 import ./main { play }
 import ./negotiation
 import ./people { id_of, invited }
-import ./scene { accepting, calling_off, proposing, seen_deal, seen_room, set_scene, terms_for }
+import ./scene {
+  accepting, accepting_change, calling_off, changing, closing_change, proposing, seen_deal,
+  seen_room, set_scene, terms_for,
+}
 import ./thread
 import ./sites
 
@@ -77,6 +80,52 @@ test "a manager gets one mail for each of the other's moves, which says what it 
 
     expect news[if is_anns { 0 } else { 1 }].is_empty()
     expect news[if is_anns { 1 } else { 0 }] == [expected_news(move)]
+  })
+}
+
+type ChangeMove = proposal | counter | replacement | acceptance | refusal | withdrawal
+
+table expected_change_news(move: ChangeMove) -> Str {
+  :proposal or :counter or :replacement => "You have a change to answer: The other manager has proposed a change to this deal's loads. The deal stands as it is until you accept."
+  :acceptance                           => "Your change was accepted: Your change was accepted, and the deal now has its figures."
+  :refusal                              => "Your change was declined: Your change was declined, and the deal stands as it was."
+  :withdrawal                           => "A change was withdrawn: The change that you had was withdrawn, and the deal stands as it was."
+}
+
+test "each move on a change is mailed to the other manager, and not as an offer" {
+  (move, is_anns) = (each(ChangeMove.all), each(true, false))
+  play(() => {
+    scene = set_scene()
+    (mover, other) = if is_anns { (scene.ann, scene.bo) } else { (scene.bo, scene.ann) }
+    id = scene.agree(terms_for(5))
+    proposer = if move is :replacement | :withdrawal { copy mover } else { copy other }
+    if move is not :proposal { proposer.send(changing(proposer, id, [(8, 1)])) }
+
+    news = news_after(() => mover.send(match move {
+      :proposal | :counter | :replacement => changing(mover, id, [(8, 2)])
+      :acceptance => accepting_change(mover, id)
+      :refusal | :withdrawal => closing_change(mover, id)
+    }))
+
+    expect news[if is_anns { 0 } else { 1 }].is_empty()
+    expect news[if is_anns { 1 } else { 0 }] == [expected_change_news(move)]
+  })
+}
+
+// The deal was agreed for the 8th alone, and its class is withdrawn on the 10th.
+test "a withdrawal is mailed once if a change has kept the deal going, or is still open" {
+  (is_extended, is_open) = (each(false, true), each(false, true))
+  play(() => {
+    scene = set_scene()
+    id = scene.agree(terms_for(5, last: 8))
+    if is_extended { scene.change(id, [(11, 5)]) }
+    wait(24h * 9)
+    if is_open { scene.ann.send(changing(scene.ann, id, [(12, 5)])) }
+    news = news_after(() => {
+      _ = scene.admin.send(approving(scene.admin, scene.levee, []))
+    })
+
+    expect news.all(mails => mails.size == if is_extended or is_open { 1 } else { 0 })
   })
 }
 

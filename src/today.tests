@@ -8,7 +8,10 @@ import ./examples { march, plan_for, posting_for }
 import ./main { play_in }
 import ./matches
 import ./overview
-import ./scene { Scene, accepting, calling_off, seen_deal, seen_room, set_scene, terms_for }
+import ./scene {
+  Scene, accepting, accepting_change, calling_off, changing, seen_deal, seen_room, set_scene,
+  terms_for,
+}
 import ./sites
 import ./trucks
 import ./negotiation
@@ -122,5 +125,20 @@ test "a deal that ends keeps a day's loads from the midnight that begins it" wit
     }
 
     expect scene.booked(scene.basin) == if is_past { 3 } else { 0 }
+  })
+}
+
+test "a change can plan a day until the midnight that begins it" with scenarios {
+  is_past = each(false, true)
+  around_midnight(is_past, each(false, true), (scene, agreed, _) => {
+    reply = scene.ann.post_call(changing(scene.ann, agreed, [(8, 4)]))
+    if is_past {
+      expect reply.contains("has come")
+      return
+    }
+
+    move_clock(10s)
+    expect scene.bo.send(accepting_change(scene.bo, agreed)) fails e
+      and e.message.ends_with("and has now come.")
   })
 }
