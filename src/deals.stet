@@ -15,13 +15,15 @@ import ./state { State }
 import ./today { today_in }
 
 // `loads` is what counts against the sites, or if it was never agreed, what was offered. `per_day`
-// is the busiest day's. It has no dates if a change has left it with no loads.
+// is the busiest day's. It has no dates if a change has left it with no loads. `stage` is its open
+// change's if it has one, and `standing` is always the deal's own.
 pub data DealSummary {
   key id: Text,
   dig: SiteLink,
   fill: SiteLink,
   soil: Soil,
   stage: Stage,
+  standing: Stage,
   loads: Int,
   per_day: Int,
   first_day: Date?,
@@ -32,12 +34,15 @@ pub DealSummary is fields.Fields
 
 pub fn summary(db: State, user: User, id: Str, deal: Deal, today: Date) -> DealSummary {
   pair = access.pair(db, user, deal.dig_id, deal.fill_id)
+  my_side = access.side_of(user.id, pair)
+  standing = stage_of(deal, my_side, today)
   DealSummary {
     id,
     dig: sites.link(db, user, deal.dig_id, pair.dig),
     fill: sites.link(db, user, deal.fill_id, pair.fill),
     soil: pair.dig.soil,
-    stage: stage_of(deal, access.side_of(user.id, pair), today),
+    stage: db.changes.get(id).map(change => stage_of_change(change.side, my_side)) else standing,
+    standing,
     loads: total_of(deal.booking() else deal.offer.schedule),
     per_day: deal.loads().values().map(loads => Int(loads)).max() else 0,
     first_day: deal.first_day(),
@@ -59,6 +64,11 @@ fn stage_of(deal: Deal, my_side: Kind?, today: Date) -> Stage {
     :withdrawn => :withdrawn
     :lapsed => :lapsed
   }
+}
+
+fn stage_of_change(proposer: Kind, my_side: Kind?) -> Stage {
+  side = my_side else return :under_change
+  if side == proposer { :change_sent } else { :change_to_answer }
 }
 
 export query list(user: User, db: State, now: Now, zone: ServerZone) -> List<DealSummary> {

@@ -12,13 +12,13 @@ import ./state { State }
 import ./today { today_in }
 import ./trucks
 
-// The counts in the navigation.
+// The counts in the navigation. `offers` includes changes.
 pub data Waiting { offers: Int, reviews: Int }
 
 export query waiting(user: User, db: State, now: Now, zone: ServerZone) -> Waiting {
   today = today_in(zone, now)
   Waiting {
-    offers: own_deals(db, user, today).count(deal => deal.stage is :my_turn),
+    offers: own_deals(db, user, today).count(deal => deal.stage.needs_my_answer()),
     reviews: to_review(db, user, today).size,
   }
 }
@@ -28,7 +28,8 @@ pub data OwnSite { site: SiteSummary, is_over: Bool, matches: Int }
 // The loads that the sites on the board have left, by the class that each has or asks for.
 pub data Balance { key soil: Soil, available: Int, wanted: Int }
 
-// `to_look_at` has the offers to answer, and the deals that ended early and would still be running.
+// `to_look_at` has the offers and changes to answer, and the deals that ended early and would still
+// be running.
 pub data Overview {
   today: Date,
   loads_today: Int,
@@ -49,8 +50,10 @@ export query all(user: User, db: State, now: Now, zone: ServerZone) -> Overview 
     loads_today: hauls.filter(haul => haul.day == today).sum(haul => haul.loads),
     loads_in_seven_days: hauls.sum(haul => haul.loads),
     to_look_at: own_deals(db, user, today).filter(deal => {
-      deal.stage is :my_turn
-        or (deal.stage is :stopped | :called_off and deal.last_day is some(last) and last >= today)
+      deal.stage.needs_my_answer()
+        or (deal.standing is :stopped | :called_off
+          and deal.last_day is some(last)
+          and last >= today)
     }),
     to_review: to_review(db, user, today),
     conflict_of_interest: access.conflict_of_interest(db, user.id),

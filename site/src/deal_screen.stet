@@ -29,7 +29,8 @@ view DealScreen(id: Text) at "/deals/{id}" in Shell {
       />
     </h1>
     <p class="row">
-      <StageBadge stage={@summary.stage}/>
+      <StageBadge stage={@summary.standing}/>
+      if @summary.stage != @summary.standing { <StageBadge stage={@summary.stage}/> }
       <SoilTag soil={@summary.soil}/>
       <span>"From {@summary.dig.manager} to {@summary.fill.manager}"</span>
     </p>
@@ -130,7 +131,7 @@ view Outcome(deal: DealDetail) {
       </div>
     </header>
     match deal.position.status {
-      :stopped(day) if deal.summary.stage is :stopped => <p class="alert danger">
+      :stopped(day) if deal.summary.standing is :stopped => <p class="alert danger">
         "A consultant withdrew the approval for this soil on {words.day_name(day)}. No more of it may be moved."
       </p>
       :lapsed => <p class="alert">

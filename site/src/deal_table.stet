@@ -57,13 +57,16 @@ pub view DealTable(deals: List<DealSummary>, has_toolbar: Bool = false) {
             <span class="muted">"No days"</span>
           }
         </div>
-        "stage" => <a
-          class="row-link"
-          href="/deals/{deal.id}"
-          aria-label="{deal.dig.name} to {deal.fill.name}: {deal.stage.label}"
-        >
-          <StageBadge stage={deal.stage}/>
-        </a>
+        "stage" => <div class="two-lines">
+          <a
+            class="row-link"
+            href="/deals/{deal.id}"
+            aria-label="{deal.dig.name} to {deal.fill.name}: {deal.stage.label}"
+          >
+            <StageBadge stage={deal.stage}/>
+          </a>
+          if deal.standing != deal.stage { <small>{deal.standing.label}</small> }
+        </div>
         else => "{@table.cell_text(deal, field)}"
       }
     }

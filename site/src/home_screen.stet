@@ -71,8 +71,12 @@ view Figures(overview: Overview, is_consultant: Bool) {
       <div><dt>"Sites to review"</dt><dd>"{overview.to_review.size}"</dd></div>
     } else {
       <div>
-        <dt>"Offers to answer"</dt>
-        <dd>"{overview.to_look_at.count(deal => deal.stage is :my_turn)}"</dd>
+        <dt>
+          "Offers "
+          if overview.to_look_at.any(deal => deal.stage is :change_to_answer) { "and changes " }
+          "to answer"
+        </dt>
+        <dd>"{overview.to_look_at.count(deal => deal.stage.needs_my_answer())}"</dd>
       </div>
     }
     <div><dt>"Loads today"</dt><dd>{overview.loads_today.with_commas()}</dd></div>
