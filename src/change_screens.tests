@@ -1,7 +1,7 @@
 // What people see of a change to a deal.
 import csv
 import test_tabs { BrowserTab, css }
-import server/scenarios { TestClient, wait }
+import server/scenarios { TestClient, becomes_true, wait }
 import ./changes { running_deal }
 import ./main { play }
 import ./matches
@@ -71,5 +71,67 @@ test "every figure follows the days that fell short" {
     tab.click("Download")
     expect csv.rows(tab.downloads()[0].text(), ',')[1..].map(row => Text("{row[0]} {row[6]}"))
       == ["2027-03-08 10", "2027-03-10 6", "2027-03-11 10", "2027-03-12 10"]
+  })
+}
+
+fn changed_days(tab: BrowserTab) -> List<Text> { tab.texts(css(".changed-days li")) }
+
+test "the other manager sees a change's old and new figures, and a consultant can only look" {
+  play(() => {
+    running = running_deal()
+    (Scene { ann, bo, admin, .. }, id) = (running.scene, running.id)
+    bo.send(changing(bo, id, [(22, 10), (10, 0)]))
+    (anns, bos, office) =
+      (ann.open_tab("/deals/{id}"), bo.open_tab("/deals/{id}"), admin.open_tab("/deals/{id}"))
+    for tab in [anns, bos, office] {
+      expect changed_days(tab) == ["Wed, Mar 10 10 → 0", "Mon, Mar 22 0 → 10"]
+      expect tab.is_visible("The total stays at 100 loads.")
+    }
+
+    expect bos.is_visible("You propose a change to 2 days") and not bos.is_visible("Accept change")
+    expect office.is_visible("bo proposes a change to 2 days")
+    expect office.count(css("main button")) == 0
+
+    anns.click("Accept change")
+    expect becomes_true(15s, () => badges(bos) == ["Agreed"]) and changed_days(anns).is_empty()
+    expect bos.texts(css(".stats > div"))
+      == ["Loads agreed 100", "Most in a day 10", "First day Mar 8, 2027", "Last day Mar 22, 2027"]
+    expect bos.texts(css(".tickets li"))[1..3] == ["Tue, Mar 9 10", "Thu, Mar 11 10"]
+    moves = bos.texts(css(".thread li"))
+    expect moves[2].contains("You proposed a change to 2 days, for 100 loads in all.")
+    expect moves[3].contains("ann accepted the change.")
+  })
+}
+
+test "a change can be declined or withdrawn, and the thread says which" {
+  (button, move) = each(("Decline", "declined the change."), ("Withdraw", "withdrew the change."))
+  play(() => {
+    running = running_deal()
+    (Scene { ann, bo, .. }, id) = (running.scene, running.id)
+    ann.send(changing(ann, id, [(9, 12), (10, 8)]))
+    tab = (if button == "Decline" { bo } else { ann }).open_tab("/deals/{id}")
+    tab.click(button)
+    tab.click("{button} it")
+    expect badges(tab) == ["Agreed"] and tab.texts(css(".thread li"))[3].contains("You {move}")
+    expect tab.texts(css(".tickets b")) == List.filled(10, Text("10"))
+  })
+}
+
+test "Accept is stopped once if the change was replaced while the manager looked away" {
+  play(() => {
+    running = running_deal()
+    (Scene { ann, bo, .. }, id) = (running.scene, running.id)
+    bo.send(changing(bo, id, [(9, 5)]))
+    tab = ann.open_tab("/deals/{id}")
+    tab.hide()
+    bo.send(changing(bo, id, [(9, 1)]))
+    tab.show()
+    tab.click("Accept change")
+    expect tab.has_text(css("body"), "has changed since") and running.loads() == 100
+
+    tab.set_network(each(:ok, :lost_reply(1), :repeat(5s)))
+    tab.click("Accept change")
+    wait(45s)
+    expect running.loads() == 91 and tab.count(css(".thread li")) == 5
   })
 }

@@ -10,6 +10,7 @@ import ./access
 import ./comparisons { Comparison }
 import ./deal { Deal }
 import ./negotiation { Position }
+import ./pair { Pair }
 import ./sites { SiteLink }
 import ./state { State }
 import ./today { today_in }
@@ -101,7 +102,7 @@ fn days_of(deal: Deal) -> List<DealDay> {
   days.sorted_by(it => it.day)
 }
 
-// `obstacle` says why an open offer can't be accepted as it is.
+// `obstacle` says why an open offer or change can't be accepted as it is.
 pub data DealDetail {
   summary: DealSummary,
   position: Position,
@@ -115,15 +116,21 @@ pub data DealDetail {
 
 export query one(user: User, db: State, now: Now, zone: ServerZone, id: Text) -> DealDetail {
   ((deal, pair), today) = (access.deal(db, user, id), today_in(zone, now))
-  obstacle = if deal.status is :open { pair.obstacle_to(deal.offer.schedule, today) } else { none }
   DealDetail {
     summary: summary(db, user, id, deal, today),
     position: Position(db, id, deal),
     booking: deal.booking(),
     days: days_of(deal),
-    obstacle: obstacle.map(it => pair.explain(it)),
+    obstacle: obstacle_to(db, id, deal, pair, today),
     may_call_off: access.side_of(user.id, pair) is not none and deal.has_loads_after(today),
     comparison: comparisons.compare(db, user, pair, today),
     today,
   }
+}
+
+fn obstacle_to(db: State, id: Str, deal: Deal, pair: Pair, today: Date) -> Text? {
+  if deal.status is :open { return pair.explain(try pair.obstacle_to(deal.offer.schedule, today)) }
+  change = try db.changes.get(id)
+  _ = change.applied_to(id, deal, pair, today) catch snag { return snag.explain(pair) }
+  none
 }

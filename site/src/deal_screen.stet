@@ -8,6 +8,7 @@ import ../../src/negotiation { Position }
 import ../../src/thread
 import ./day_chart { DayChart }
 import ./offer_form { OfferForm }
+import ./open_change { OpenChange }
 import ./review { Conditions }
 import ./shell { Shell }
 import ./tags { Route, SoilTag, StageBadge }
@@ -118,6 +119,9 @@ view Outcome(deal: DealDetail) {
   live decision = calls.deciding_on(deal.position)
   var is_calling_off = false
 
+  if deal.booking is some(booking) and deal.position.change is some(change) {
+    <OpenChange deal={deal} booking={booking} change={change}/>
+  }
   <section>
     <header>
       <h2>"Loads by day"</h2>

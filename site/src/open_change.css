@@ -1,0 +1,3 @@
+ol { display: grid; grid-template-columns: repeat(auto-fill, minmax(7.5rem, 1fr)); gap: 0.4rem; padding: 0; list-style: none; max-width: none }
+li { display: grid; margin: 0; padding: 0.4rem 0.6rem; border-radius: var(--radius); font-size: 1.15rem; background: color-mix(in srgb, var(--fill) 12%, transparent) }
+li small { font-size: 0.75rem }
