@@ -1,11 +1,14 @@
 // What people see of a change to a deal.
+import calls { Edit }
 import csv
 import test_tabs { BrowserTab, css }
 import server/scenarios { TestClient, becomes_true, wait }
 import ./changes { running_deal }
+import ./examples { march }
 import ./main { play }
 import ./matches
-import ./scene { Scene, calling_off, changing }
+import ./scene { Scene, accepting_change, calling_off, changing }
+import ./sites
 
 with scenarios, test_tabs
 
@@ -133,5 +136,152 @@ test "Accept is stopped once if the change was replaced while the manager looked
     tab.click("Accept change")
     wait(45s)
     expect running.loads() == 91 and tab.count(css(".thread li")) == 5
+  })
+}
+
+// ## The form
+
+fn enter(tab: BrowserTab, day: Int, loads: Int, until: Int? = none) {
+  tab.type("Day", "{march(day)}")
+  if until is some(last) { tab.type("Until (optional)", "{march(last)}") }
+  tab.type("Loads a day", "{loads}")
+}
+
+fn drafted_days(tab: BrowserTab) -> List<Text> { tab.texts(css(".change-form li")) }
+
+test "a manager sees each changed day and the new total before sending" {
+  play(() => {
+    running = running_deal()
+    tab = running.scene.bo.open_tab("/deals/{running.id}")
+    tab.click("Change loads")
+    enter(tab, 9, 10)
+    expect tab.is_visible("This alters nothing yet.") and tab.is_disabled("Send change")
+    enter(tab, 10, 0)
+    expect tab.is_visible("The total goes from 100 to 90 loads.")
+    tab.click("Add another day")
+
+    // A day that's half entered isn't dropped without a word.
+    tab.type("Day", "2027-03-13")
+    expect tab.is_disabled("Send change")
+    tab.type("Loads a day", "10")
+    tab.click("Send change")
+    expect tab.is_visible("Basin has room for no loads from this deal on Sat, Mar 13.")
+
+    tab.click("Leave out Sat, Mar 13")
+    enter(tab, 22, 10)
+    expect drafted_days(tab) == ["Wed, Mar 10 10 → 0", "Mon, Mar 22 0 → 10"]
+    expect tab.is_visible("The total stays at 100 loads.")
+    tab.click("Send change")
+    expect badges(tab) == ["Agreed", "Change sent"] and not tab.is_visible("Send change")
+    expect changed_days(tab) == ["Wed, Mar 10 10 → 0", "Mon, Mar 22 0 → 10"]
+
+    tab.click("Replace")
+    expect drafted_days(tab).size == 2 and tab.value("Day") == ""
+    tab.click("Clear all")
+    enter(tab, 8, 1)
+    tab.click("Send change")
+    expect changed_days(tab) == ["Mon, Mar 8 10 → 1"]
+  })
+}
+
+test "a change whose day has come says so, and can be countered with the same figure" {
+  play(() => {
+    running = running_deal()
+    (Scene { ann, bo, .. }, id) = (running.scene, running.id)
+    wait(24h * 7)
+    bo.send(changing(bo, id, [(9, 6)]))
+    wait(24h)
+    tab = ann.open_tab("/deals/{id}")
+    expect tab.is_disabled("Accept change")
+      and tab.texts(css(".open-change .alert")) == [
+        "This change can't be accepted as it is. Tue, Mar 9 was still to come when it was proposed, and has now come.",
+      ]
+    tab.click("Counter")
+    tab.click("Send change")
+    bo.send(accepting_change(bo, id))
+    expect becomes_true(15s, () => tab.texts(css(".tickets li"))[1] == "Tue, Mar 9 6 of 10")
+  })
+}
+
+test "a deal can be emptied in one go, stays listed, and can be given loads again" {
+  play(() => {
+    running = running_deal()
+    (Scene { ann, bo, admin, basin, .. }, id) = (running.scene, running.id)
+    tab = bo.open_tab("/deals/{id}")
+    tab.click("Change loads")
+    enter(tab, 8, 0, until: 19)
+    expect drafted_days(tab).size == 10
+    tab.click("Send change")
+    ann.send(accepting_change(ann, id))
+    expect running.loads() == 0 and matched(ann) == ["Levee 100", "Park 50"]
+    for person in [ann, bo, admin, running.cy] {
+      expect person.open_tab("/").is_visible("On the board now")
+    }
+
+    for address in ["/deals", "/sites/{basin}"] {
+      expect ann.open_tab(address).texts(css(".deals tbody tr"))
+        == ["Basin Your site Levee bo Clay No days 0 No loads"]
+    }
+
+    anns = ann.open_tab("/deals/{id}")
+    expect anns.texts(css(".stats > div")) == ["Loads agreed 0"] and badges(anns) == ["No loads"]
+    anns.click("Change loads")
+    enter(anns, 18, 6, until: 23)
+    anns.click("Send change")
+    bo.send(accepting_change(bo, id))
+    expect running.loads() == 24
+      and bo.open_tab("/deals/{id}").texts(css(".tickets li"))
+        == ["Thu, Mar 18 6", "Fri, Mar 19 6", "Mon, Mar 22 6", "Tue, Mar 23 6"]
+  })
+}
+
+test "a run of days has those that both sites work, whether or not they've come" {
+  play(() => {
+    running = running_deal()
+    Scene { ann, bo, basin, levee, .. } = running.scene
+    _ = ann.send(Server.sites.set_day_limit(basin, march(23), Edit.of(12, 0)))
+    _ = bo.send(Server.sites.set_day_limit(levee, march(24), Edit.of(12, 0)))
+    for day in [20, 21] {
+      _ = ann.send(Server.sites.set_day_limit(basin, march(day), Edit.of(0, 5)))
+    }
+
+    _ = bo.send(Server.sites.set_day_limit(levee, march(20), Edit.of(0, 5)))
+    wait(24h * 18)
+
+    tab = ann.open_tab("/deals/{running.id}")
+    tab.click("Change loads")
+    enter(tab, 23, 2, until: each(24, 1))
+    expect tab.is_visible("The two sites share no working days between those dates.")
+    enter(tab, 18, 2, until: 31)
+    expect drafted_days(tab) == [
+      "Thu, Mar 18 10 → 2", "Fri, Mar 19 10 → 2", "Sat, Mar 20 0 → 2", "Mon, Mar 22 0 → 2",
+      "Thu, Mar 25 0 → 2", "Fri, Mar 26 0 → 2",
+    ]
+  })
+}
+
+test "Send is stopped once if the other manager proposes a change meanwhile" {
+  play(() => {
+    running = running_deal()
+    (Scene { ann, bo, .. }, id) = (running.scene, running.id)
+    tab = ann.open_tab("/deals/{id}")
+    tab.click("Change loads")
+    enter(tab, 8, 1)
+    bo.send(changing(bo, id, [(9, 2)]))
+    expect becomes_true(15s, () => tab.is_visible("bo proposes a change to 1 day"))
+    tab.click("Send change")
+    expect changed_days(tab) == ["Tue, Mar 9 10 → 2", "Mon, Mar 8 10 → 1"]
+    tab.click("Send change")
+    expect changed_days(tab) == ["Mon, Mar 8 10 → 1"]
+  })
+}
+
+test "no screen breaks, whatever is pressed while a change is open" {
+  set_time_limit(3m)
+  play(() => {
+    running = running_deal()
+    (Scene { ann, bo, .. }, id) = (running.scene, running.id)
+    bo.send(changing(bo, id, [(10, 0), (22, 10)]))
+    ann.open_tab("/deals/{id}").run_random_steps(60)
   })
 }

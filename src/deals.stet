@@ -110,6 +110,7 @@ pub data DealDetail {
   days: List<DealDay>,
   obstacle: Text?,
   may_call_off: Bool,
+  shared_days: List<Date>,
   comparison: Comparison,
   today: Date,
 }
@@ -123,13 +124,17 @@ export query one(user: User, db: State, now: Now, zone: ServerZone, id: Text) ->
     days: days_of(deal),
     obstacle: obstacle_to(db, id, deal, pair, today),
     may_call_off: access.side_of(user.id, pair) is not none and deal.has_loads_after(today),
+    shared_days: pair.shared_days(),
     comparison: comparisons.compare(db, user, pair, today),
     today,
   }
 }
 
 fn obstacle_to(db: State, id: Str, deal: Deal, pair: Pair, today: Date) -> Text? {
-  if deal.status is :open { return pair.explain(try pair.obstacle_to(deal.offer.schedule, today)) }
+  if deal.status is :open {
+    return pair.explain(try pair.obstacle_to(deal.offer.schedule, today))
+  }
+
   change = try db.changes.get(id)
   _ = change.applied_to(id, deal, pair, today) catch snag { return snag.explain(pair) }
   none

@@ -16,6 +16,12 @@ pub fn Pair.site(self, side: Kind) -> read Site {
   if side is :dig { @dig } else { @fill }
 }
 
+// The days on which both sites work, including those that have come.
+pub fn Pair.shared_days(self) -> List<Date> {
+  (dig, fill) = (@dig.diary.limits, @fill.diary.limits)
+  dig.plan.days().filter(day => dig.on(day) > 0 and fill.on(day) > 0)
+}
+
 // Why two sites can't make a deal. The first three apply whatever the days, and the rest to one
 // schedule.
 pub type Obstacle =

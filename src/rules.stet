@@ -223,7 +223,9 @@ fn is_party(db: State, deal: Deal, author: Author) -> Bool {
 pub fn only_own_changes(before: State, after: State, author: Author, today: Date?) -> Bool {
   after.changes.all_changes(before.changes, (id, _, new_change) => {
     deal = after.deals.get(id) else return false
-    change = new_change else return is_party(after, deal, author) or (author.is_consultant() and not has_approved_soil(after, deal))
+    change = new_change
+      else return is_party(after, deal, author)
+        or (author.is_consultant() and not has_approved_soil(after, deal))
     deal.status is :agreed | :called_off(_) | :stopped(_)
       and after.sites.get(deal.site_id(change.side))?.manager_id == author.id
       and today == change.proposed_on

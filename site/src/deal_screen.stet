@@ -6,6 +6,7 @@ import ../../src/deals { DealDetail }
 import ../../src/endings
 import ../../src/negotiation { Position }
 import ../../src/thread
+import ./change_form { ChangeForm }
 import ./day_chart { DayChart }
 import ./offer_form { OfferForm }
 import ./open_change { OpenChange }
@@ -118,14 +119,30 @@ view OpenOffer(deal: DealDetail) {
 view Outcome(deal: DealDetail) {
   live decision = calls.deciding_on(deal.position)
   var is_calling_off = false
+  var is_changing = false
+  live may_change = deal.comparison.my_side is not none and deal.booking is not none
 
-  if deal.booking is some(booking) and deal.position.change is some(change) {
-    <OpenChange deal={deal} booking={booking} change={change}/>
+  if deal.booking is some(booking) {
+    if deal.position.change is some(change) {
+      <OpenChange
+        deal={deal}
+        booking={booking}
+        change={change}
+        is_countering={@is_changing}
+        on.counter={@is_changing = true}
+      />
+    }
+    if @is_changing {
+      <ChangeForm deal={deal} booking={booking} on.close={@is_changing = false}/>
+    }
   }
   <section>
     <header>
       <h2>"Loads by day"</h2>
       <div class="row">
+        if @may_change and deal.position.change is none and not @is_changing {
+          <button on.click={@is_changing = true}>"Change loads"</button>
+        }
         <a class="button" href="/matches/{deal.summary.dig.id}/{deal.summary.fill.id}">
           "See what else could move"
         </a>

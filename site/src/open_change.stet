@@ -1,5 +1,7 @@
 // A change that waits for an answer.
 import calls
+import icons { Icon }
+import time { Date }
 import widgets/dialog
 import ../../share/schedule { Figures, Schedule, loads_on, total_of, with_figures }
 import ../../share/words
@@ -7,7 +9,13 @@ import ../../src/changes
 import ../../src/deals { DealDetail }
 import ../../src/negotiation { ShownChange }
 
-pub view OpenChange(deal: DealDetail, booking: Schedule, change: ShownChange) {
+pub view OpenChange(
+  deal: DealDetail,
+  booking: Schedule,
+  change: ShownChange,
+  is_countering: Bool,
+  on.counter,
+) {
   live decision = calls.deciding_on(deal.position)
 
   fn close(question: Str, verb: Str) {
@@ -28,7 +36,7 @@ pub view OpenChange(deal: DealDetail, booking: Schedule, change: ShownChange) {
         <p>"Until it's accepted, the deal stands as it is, and the change holds no room."</p>
       </hgroup>
       <div class="row">
-        if deal.summary.stage is :change_to_answer {
+        if deal.summary.stage is :change_to_answer and not is_countering {
           <button
             class="primary"
             disabled={deal.obstacle is not none}
@@ -36,10 +44,12 @@ pub view OpenChange(deal: DealDetail, booking: Schedule, change: ShownChange) {
           >
             "Accept change"
           </button>
+          <button on.click={on.counter()}>"Counter"</button>
           <button class="ghost" on.click={await close("Decline this change?", "Decline it")}>
             "Decline"
           </button>
-        } else if deal.summary.stage is :change_sent {
+        } else if deal.summary.stage is :change_sent and not is_countering {
+          <button on.click={on.counter()}>"Replace"</button>
           <button class="ghost" on.click={await close("Withdraw your change?", "Withdraw it")}>
             "Withdraw"
           </button>
@@ -55,12 +65,27 @@ pub view OpenChange(deal: DealDetail, booking: Schedule, change: ShownChange) {
 }
 
 // Each day's old and new figures.
-pub view ChangedDays(booking: Schedule, figures: Figures) {
+pub view ChangedDays(
+  booking: Schedule,
+  figures: Figures,
+  is_editable: Bool = false,
+  on.leave_out: Date,
+) {
   <ol class="changed-days">
     for day in figures.keys().sorted() key "{day}" {
       <li>
         <small>{words.day_name(day)}</small>
         <span>"{loads_on(booking, day)} → " <b>"{figures[day]}"</b></span>
+        if is_editable {
+          <button
+            type="button"
+            class="ghost icon small"
+            aria-label="Leave out {words.day_name(day)}"
+            on.click={on.leave_out(day)}
+          >
+            <Icon name={icons.x}/>
+          </button>
+        }
       </li>
     }
   </ol>

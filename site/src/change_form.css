@@ -1,0 +1,2 @@
+form { max-width: none }
+output { font-weight: 600 }
