@@ -203,6 +203,23 @@ test "an offer for next year doesn't look like one for next week" {
   })
 }
 
+test "nor does a change for next year" {
+  play(() => {
+    scene = set_scene()
+    id = offer_between(scene, march(8), march(8))
+    scene.bo.send(accepting(scene.bo, id))
+    tab = scene.bo.open_tab("/deals/{id}")
+    tab.click("Change loads")
+    tab.type("Day", "2028-03-08")
+    tab.type("Loads a day", "2")
+    expect tab.texts(css(".changed-days li")) == ["Wed, Mar 8, 2028 0 → 2"]
+    tab.click("Send change")
+    expect tab.texts(css(".open-change li")) == ["Wed, Mar 8, 2028 0 → 2"]
+    tab.click("Call off")
+    expect tab.is_visible("Its open change will be closed too.")
+  })
+}
+
 type DayCount = Int where 3 <= it <= 364
 
 test "each screen with a deal's dates has their years" (

@@ -83,6 +83,7 @@ pub view ChangeForm(deal: DealDetail, booking: Schedule, on.close) {
       <ChangedDays
         booking={booking}
         figures={@figures}
+        today={deal.today}
         is_editable={true}
         on.leave_out={keep(@figures.filter((day, _) => day != value))}
       />

@@ -194,6 +194,7 @@ view CallOffDialog(seen: calls.Seen<Position>, on.close) {
     >
       <h2>"Call off this deal?"</h2>
       <p>"Its loads from tomorrow on will be freed for other deals. This can't be undone."</p>
+      if seen.value.change is not none { <p>"Its open change will be closed too."</p> }
       <div>
         <label>
           "Your reason, for the other manager"

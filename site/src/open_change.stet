@@ -59,28 +59,34 @@ pub view OpenChange(
     if deal.obstacle is some(reason) {
       <p class="alert warning">"This change can't be accepted as it is. {reason}"</p>
     }
-    <ChangedDays booking={booking} figures={change.figures}/>
+    <ChangedDays booking={booking} figures={change.figures} today={deal.today}/>
     <p><b>{new_total(booking, change.figures)}</b></p>
   </section>
 }
 
-// Each day's old and new figures.
+// Each day's old and new figures. A deal can span two years, so a day in another year says so.
 pub view ChangedDays(
   booking: Schedule,
   figures: Figures,
+  today: Date,
   is_editable: Bool = false,
   on.leave_out: Date,
 ) {
   <ol class="changed-days">
     for day in figures.keys().sorted() key "{day}" {
+      name = if day.year == today.year {
+        words.day_name(day)
+      } else {
+        "{words.day_name(day)}, {day.year}"
+      }
       <li>
-        <small>{words.day_name(day)}</small>
+        <small>{name}</small>
         <span>"{loads_on(booking, day)} → " <b>"{figures[day]}"</b></span>
         if is_editable {
           <button
             type="button"
             class="ghost icon small"
-            aria-label="Leave out {words.day_name(day)}"
+            aria-label="Leave out {name}"
             on.click={on.leave_out(day)}
           >
             <Icon name={icons.x}/>
