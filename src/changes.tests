@@ -296,3 +296,38 @@ test "if both managers propose a change at once, only one is made" (seed: sim.Se
       == if has_worked(replies[0]) { :dig } else { :fill }
   })
 }
+
+test "a day that's recorded as 0 keeps its limit, so the record can still be put right" {
+  play(() => {
+    running = running_deal()
+    (scene, id) = (running.scene, running.id)
+    wait(24h * 21)
+    scene.change(id, [(9, 0)])
+    slower = Edit.of(
+      posting_for("Levee", plan_for(8, 26, 12, 100)),
+      posting_for("Levee", plan_for(8, 26, 5, 100)),
+    )
+
+    _ = scene.bo.send(Server.sites.update(scene.levee, slower))
+    scene.change(id, [(9, 10)])
+    expect running.loads() == 100
+  })
+}
+
+test "a site's start can be put back past a day that's recorded as 0" {
+  play(() => {
+    running = running_deal()
+    (scene, id) = (running.scene, running.id)
+    wait(24h * 8)
+    scene.change(id, [(8, 0)])
+    later = Edit.of(
+      posting_for("Levee", plan_for(8, 26, 12, 100)),
+      posting_for("Levee", plan_for(9, 26, 12, 100)),
+    )
+
+    _ = scene.bo.send(Server.sites.update(scene.levee, later))
+    expect running.refusal([(8, 1)]) == "Levee has room for no loads from this deal on Mon, Mar 8."
+    scene.change(id, [(9, 5)])
+    expect running.loads() == 85
+  })
+}

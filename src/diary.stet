@@ -187,8 +187,8 @@ pub fn Diary.without(self, deal_id: Str) -> Diary { @with_booking_cut(deal_id, S
 // These fail with an Excess if what has been agreed wouldn't fit.
 
 // A settled day that had loads keeps the limit that it had, so a site can slow down after a busy
-// week.
-pub fn Diary.with_plan(self, plan: Plan, today: Date) -> Diary {
+// week. So do those in `emptied`, whose loads were recorded as 0, and may yet be put back.
+pub fn Diary.with_plan(self, plan: Plan, today: Date, emptied: Set<Date> = Set()) -> Diary {
   claim if succeeds {
     result.limits.plan == plan and identical(result.bookings, @bookings)
   }
@@ -196,6 +196,14 @@ pub fn Diary.with_plan(self, plan: Plan, today: Date) -> Diary {
   claim if succeeds {
     every day: Date {
       if day <= today and @booked_on(day) > 0 { result.limits.on(day) == @limits.on(day) }
+    }
+  }
+
+  claim if succeeds {
+    every day in emptied {
+      if day <= today and plan.first_day <= day <= plan.last_day and @limits.on(day) > 0 {
+        result.limits.on(day) == @limits.on(day)
+      }
     }
   }
 
@@ -210,14 +218,14 @@ pub fn Diary.with_plan(self, plan: Plan, today: Date) -> Diary {
   for at, day in settled {
     invariant every other: Date {
       special_days.get(other)
-        == if settled[..at].has(other) and @booked_on(other) > 0 {
+        == if settled[..at].has(other) and (@booked_on(other) > 0 or emptied.has(other)) {
           some(@limits.on(other))
         } else {
           @limits.special_days.get(other)
         }
     }
 
-    if @booked_on(day) > 0 { special_days[day] = @limits.on(day) }
+    if @booked_on(day) > 0 or emptied.has(day) { special_days[day] = @limits.on(day) }
   }
 
   special_days.retain((day, _) => plan.first_day <= day <= plan.last_day)

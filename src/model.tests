@@ -8,11 +8,15 @@ import server/scenarios { Reply, TestClient, move_clock }
 import ../share/plan { DailyLoads, DayLimit, TotalLoads }
 import ./account { joined, signed_in }
 import ./approvals { approving }
+import ./deals
 import ./examples { march, plan_for, posting_for }
 import ./main { play }
 import ./matches
 import ./negotiation
-import ./scene { accepting, calling_off, has_worked, proposing, seen_deal, seen_room, terms_for }
+import ./scene {
+  accepting, accepting_change, calling_off, changing, closing_change, has_worked, proposing,
+  seen_deal, seen_room, terms_for,
+}
 import ./sites
 
 with scenarios
@@ -31,8 +35,20 @@ data ModelSite {
 
 type Phase = offered | agreed | ended | closed
 
-// Its numbers are places in `World.sites`.
-data ModelDeal { id: Text, offerer: Int, answerer: Int, loads: List<Int>, phase: Phase = :offered }
+// `loads` is all that the deal would have, and `made_on` is the day that it was proposed.
+data ModelChange { proposer: Int, loads: List<Int>, made_on: Int }
+
+// Its managers are places in `World.sites`. `began_with` gains a figure each midnight.
+data ModelDeal {
+  id: Text,
+  offerer: Int,
+  answerer: Int,
+  loads: List<Int>,
+  phase: Phase = :offered,
+  began_with: List<Int> = List.filled(last_day + 1, 0),
+  ended_on: Int? = none,
+  change: ModelChange? = none,
+}
 
 fn ModelDeal.has(self, site: Int) -> Bool { @offerer == site or @answerer == site }
 
@@ -102,6 +118,29 @@ fn World.spread(self, a: Int, b: Int, per_day: Int, first: Int) -> List<Int> {
   loads
 }
 
+fn World.allows(self, at: Int, change: ModelChange) -> Bool {
+  deal = @deals[at]
+  if deal.phase is not :agreed | :ended or change.loads == deal.loads { return false }
+  for day, count in change.loads {
+    if count == deal.loads[day] { continue }
+    if deal.ended_on is some(last) and day > last { return false }
+    if day <= @today and (day > change.made_on or count > deal.began_with[day]) { return false }
+    if day > @today and count > deal.loads[day] and not @may_deal(deal.offerer, deal.answerer) {
+      return false
+    }
+  }
+
+  var after = copy self
+  after.deals[at].loads = change.loads
+  [deal.offerer, deal.answerer].all(site => {
+    for day, limit in @sites[site].limits {
+      if after.booked_on(site, day) > limit { return false }
+    }
+
+    after.left(site) >= 0
+  })
+}
+
 fn World.open_deal(self, a: Int, b: Int) -> Int? {
   @deals.find_where(deal => deal.phase is :offered and deal.has(a) and deal.has(b))
 }
@@ -113,6 +152,19 @@ fn World.compare(self) {
     expect shown.is_listed == site.is_listed and shown.is_held == site.is_held
     for it in shown.days {
       expect it.booked == @booked_on(number, it.day.day) and it.limit == site.limits[it.day.day]
+    }
+  }
+
+  for at, deal in @deals {
+    if deal.phase is not :agreed | :ended { continue }
+    shown = @admin.send(Server.deals.one(deal.id))
+    expect shown.summary.loads == deal.loads.sum()
+    expect (shown.position.change is none) == (deal.change is none)
+    expect (shown.obstacle is none) == (deal.change.map(change => @allows(at, change)) else true)
+    for it in shown.days.filter(it => it.counts) {
+      day = it.day.day
+      expect it.loads == deal.loads[day]
+      expect it.agreed == if day <= @today { deal.began_with[day] } else { deal.loads[day] }
     }
   }
 
@@ -152,7 +204,7 @@ fn World.offer(edit self, offerer: Int, answerer: Int, per_day: Int, first: Int)
 }
 
 fn World.accept(edit self, at: Int) {
-  ModelDeal { id, offerer, answerer, loads, phase } = copy @deals[at]
+  ModelDeal { id, offerer, answerer, loads, phase, .. } = copy @deals[at]
   manager = @sites[answerer].manager
   is_allowed =
     phase is :offered and @may_deal(offerer, answerer) and @fits(offerer, answerer, loads)
@@ -176,15 +228,52 @@ fn World.end(edit self, at: Int) {
   edit deal = @deals[at]
   if deal.phase is :offered { deal.phase = :closed }
   if deal.phase is not :agreed { return }
-  deal.phase = :ended
+  (deal.phase, deal.ended_on, deal.change) = (:ended, @today, none)
   for day in @today + 1..=last_day { deal.loads[day] = 0 }
+}
+
+// Proposes a change, in place of any that's open.
+fn World.change(edit self, at: Int, proposer: Int, days: [(Int, Int)]) {
+  var change = ModelChange { proposer, loads: @deals[at].loads, made_on: @today }
+  for (day, count) in days { change.loads[day] = count }
+  manager = @sites[proposer].manager
+  reply = manager.post_call(changing(manager, @deals[at].id, days))
+  if check(reply, @allows(at, change)) { @deals[at].change = change }
+}
+
+fn World.accept_change(edit self, at: Int, site: Int) {
+  (manager, open) = (@sites[site].manager, copy @deals[at].change)
+  is_allowed = open is some(change) and change.proposer != site and @allows(at, change)
+  if check(manager.post_call(accepting_change(manager, @deals[at].id)), is_allowed) {
+    (@deals[at].loads, @deals[at].change) = (open?.loads else never, none)
+  }
+}
+
+fn World.close_change(edit self, at: Int, site: Int) {
+  manager = @sites[site].manager
+  _ = check(
+    manager.post_call(closing_change(manager, @deals[at].id)),
+    @deals[at].change is not none,
+  )
+  @deals[at].change = none
+}
+
+fn World.next_day(edit self) {
+  if @today == last_day { return }
+  move_clock(24h)
+  @today += 1
+  for edit deal in @deals { deal.began_with[@today] = deal.loads[@today] }
 }
 
 fn World.review(edit self, fill: Int, takes_clay: Bool) {
   _ = @admin.send(approving(@admin, @sites[fill].id, [if takes_clay { :clay } else { :silt }]))
+  is_withdrawn = @sites[fill].takes_clay and not takes_clay
   @sites[fill].takes_clay = takes_clay
   for at in 0..@deals.size {
-    if not takes_clay and @deals[at].has(fill) { @end(at) }
+    if is_withdrawn and @deals[at].has(fill) {
+      @end(at)
+      @deals[at].change = none
+    }
   }
 }
 
@@ -223,10 +312,45 @@ test "the server agrees with a plain model" (seed: sim.Seed) {
         12 => world.set_limit(site, 4 + rng.below(last_day - 3), rng.below(8))
         13 => world.set_listed(site, rng.below(4) > 0)
         14 => world.set_held(site, rng.below(4) == 0)
-        else => if world.today < last_day {
-          move_clock(24h)
-          world.today += 1
+        else => world.next_day()
+      }
+
+      world.compare()
+    }
+  })
+}
+
+// This starts from three deals that share two sites, so that most moves can be changes.
+test "the server agrees with the model on changes to deals" (seed: sim.Seed) {
+  set_time_limit(2m)
+  play(() => {
+    var world = World(), rng = random.new(seed)
+    for at, (dig, fill) in [(0, 2), (0, 3), (1, 2)] {
+      world.offer(dig, fill, 2, 1)
+      world.accept(at)
+    }
+
+    for _ in 0..60 {
+      at = rng.below(3)
+      ModelDeal { offerer: dig, answerer: fill, .. } = copy world.deals[at]
+      (site, other) = if rng.below(2) == 0 { (dig, fill) } else { (fill, dig) }
+      match rng.below(30) {
+        0..=12 => {
+          days = List.filled_by(1 + rng.below(2), _ => {
+            ((world.today - 2 + rng.below(6)).clamp(1, last_day), rng.below(5))
+          })
+
+          world.change(at, site, days)
+          if rng.below(2) == 0 { world.accept_change(at, other) }
         }
+        13..=18 => world.accept_change(at, site)
+        19 => world.close_change(at, site)
+        20 => world.back_out(at, site == dig)
+        21 => world.review(fill, rng.below(2) == 0)
+        22 => world.set_limit(site, 4 + rng.below(last_day - 3), rng.below(8))
+        23 => world.set_listed(site, rng.below(2) == 0)
+        24 => world.set_held(site, rng.below(2) == 0)
+        else => world.next_day()
       }
 
       world.compare()

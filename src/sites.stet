@@ -187,9 +187,25 @@ export mutation update(
   }
 
   if plan.last_day != saved.plan.last_day { check_last_day(plan.last_day, today) }
-  diary = site.diary.with_plan(plan, today) catch excess { fail too_low(excess) }
+  diary = site.diary.with_plan(plan, today, emptied: emptied_days(db, site)) catch excess {
+    fail too_low(excess)
+  }
+
   db.sites.put(id, Site { ..site, name, location, soil, notes, diary })
   posting
+}
+
+// The days on which one of the site's deals began with loads, and has recorded none.
+fn emptied_days(db: State, site: Site) -> Set<Date> {
+  var days = Set<Date>()
+  for deal_id, _ in site.diary.bookings {
+    revision = db.deals.get(deal_id)?.revision else continue
+    for day, _ in revision.agreed {
+      if not revision.loads.has(day) { days.add(day) }
+    }
+  }
+
+  days
 }
 
 export mutation set_day_limit(
