@@ -2,7 +2,8 @@
 """Whatever managers have piled onto a fill, a consultant can withdraw its approval.
 
 The fill gets thousands of closed offers, two-year deals for nearly all of its total, and small
-deals until it takes no more. After `stet build`, run this from the project's top.
+deals until it takes no more. Each deal has an open change to all of its two years. After
+`stet build`, run this from the project's top.
 """
 import os
 import sys
@@ -16,32 +17,35 @@ sys.path.insert(0, f"{top}/test")
 os.chdir(f"{top}/tmp")
 
 from built_server import invited, running
-from long_sites import approved_fill, posting, propose, review
+from long_sites import approved_fill, change, posting, propose, review
 
 
 def offers(admin, name, count, fill, **terms):
-    """Gives each offer as it's made. Every 150 come from another manager's dig."""
+    """Gives each offer as it's made, and its manager. Every 90 come from another manager's dig."""
     for number in range(count):
-        if number % 150 == 0:
+        if number % 90 == 0:
             manager = invited(admin, f"{name}{number}")
             dig = manager.call("sites/post", kind="dig", posting=posting("Dig", 999))
-        yield propose(manager, dig, fill, **terms)
+        yield propose(manager, dig, fill, **terms), manager
+
+
+def agree(taker, made):
+    for offer, manager in made:
+        taker.call("negotiation/accept", seen=offer)
+        manager.call("changes/propose", **change(manager, offer["id"], 2))
 
 
 with running() as admin:
     bo = invited(admin, "bo")
     fill = approved_fill(bo, admin, posting("Fill", 999))
-    for offer in offers(admin, "declined", 6_500, fill):
+    for offer, _ in offers(admin, "declined", 6_500, fill):
         bo.call("negotiation/close", seen=offer)
 
     # Deals are stopped oldest first, so these are stopped while the diary is at its largest.
-    for offer in offers(admin, "early", 610, fill, at_most=1):
-        bo.call("negotiation/accept", seen=offer)
-    for offer in offers(admin, "long", 130, fill):
-        bo.call("negotiation/accept", seen=offer)
+    agree(bo, offers(admin, "early", 610, fill, at_most=1))
+    agree(bo, offers(admin, "long", 130, fill))
     try:
-        for offer in offers(admin, "late", 1_000, fill, at_most=1):
-            bo.call("negotiation/accept", seen=offer)
+        agree(bo, offers(admin, "late", 1_000, fill, at_most=1))
     except urllib.error.HTTPError as refusal:
         assert "open offers and agreed deals" in refusal.read().decode()
 

@@ -1,17 +1,19 @@
-// Opens a store that was saved before there were holds, or figures in a review. In it, Ann has the
-// digs Basin and Pond, and a consultant has taken Pond off the board. Bo's fill, Levee, is approved
-// for clay.
+// Opens stores that earlier builds saved. In each, Ann has the digs Basin and Pond, and a
+// consultant has taken Pond off the board. Bo's fill, Levee, is approved for clay.
 import test_tabs { css }
-import server/scenarios { TestClient, anonymous, checkpoint }
+import server/scenarios { TestClient, anonymous, checkpoint, wait }
 import ./account { mailed_code, signed_in }
+import ./deals
 import ./main { play_on }
 import ./matches
 import ./overview
 import ./reset
+import ./scene { accepting_change, changing }
 import ./sites
 
 with scenarios, test_tabs
 
+// This one is from before there were holds, or figures in a review.
 const first_file: [u8] = embed "earlier_store/state.0"
 const second_file: [u8] = embed "earlier_store/state.1"
 
@@ -56,4 +58,31 @@ test "a review that has no figures waits once more, without the mark" {
     expect office.texts(css("tbody tr")) == ["Levee Levee Lane Clay Clay Change"]
     expect admin.send(Server.overview.waiting()).reviews == 0
   })
+}
+
+// This one is from before deals could be changed. Basin and Levee have agreed 10 a day from March 8
+// to 19.
+const first_file_with_deal: [u8] = embed "earlier_deal/state.0"
+const second_file_with_deal: [u8] = embed "earlier_deal/state.1"
+
+test "a deal that was agreed before there were changes can be changed, and an old hold is listed" {
+  play_on(
+    [("data/state.0", first_file_with_deal), ("data/state.1", second_file_with_deal)],
+    "UTC0",
+    () => {
+      (ann, bo, admin) = (returning("ann"), returning("bo"), returning("admin"))
+      expect admin.send(Server.overview.all()).held.map(site => copy site.name) == ["Pond"]
+      id = copy ann.send(Server.deals.list())[0].id
+      wait(24h * 8)
+      expect ann.send(changing(ann, id, [(8, 9), (9, 11)])) fails e
+        and e.message.contains("has come")
+      ann.send(changing(ann, id, [(9, 6), (22, 4)]))
+      bo.send(accepting_change(bo, id))
+
+      tab = bo.open_tab("/deals/{id}")
+      expect tab.texts(css(".stats dd")) == ["100", "10", "Mar 8, 2027", "Mar 22, 2027"]
+      expect tab.texts(css(".tickets b"))[..3] == ["10", "6 of 10", "10"]
+      expect tab.count(css(".thread li")) == 4
+    },
+  )
 }

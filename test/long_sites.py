@@ -31,3 +31,9 @@ def propose(manager, dig_id, fill_id, **more_terms):
     terms = {**DATES, "per_day": 1, **more_terms}
     deal_id = manager.call("negotiation/propose", dig_id=dig_id, fill_id=fill_id, seen_room=room, terms=terms)
     return manager.call("deals/one", id=deal_id)["position"]
+
+
+def change(manager, deal_id, loads):
+    """Returns the arguments of a change that gives this figure to every day of the two years."""
+    deal = manager.call("deals/one", id=deal_id)
+    return {"seen": deal["position"], "figures": {day: loads for day in deal["shared_days"]}}

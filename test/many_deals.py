@@ -1,7 +1,10 @@
 #!/usr/bin/env python3
-"""A consultant withdraws the approval of a fill that has as many two-year deals as its total allows."""
+"""A fill has as many two-year deals as its total allows.
+
+Every day of one is changed, and then a consultant withdraws the approval while another change is open.
+"""
 from built_server import invited, running
-from long_sites import approved_fill, posting, propose, review
+from long_sites import approved_fill, change, posting, propose, review
 
 DEALS = 100_000 // 731
 
@@ -10,8 +13,18 @@ with running() as admin:
     dig = ann.call("sites/post", kind="dig", posting=posting("Dig", 999))
     fill = approved_fill(bo, admin, posting("Fill", 999))
     for _ in range(DEALS):
-        bo.call("negotiation/accept", seen=propose(ann, dig, fill))
+        offer = propose(ann, dig, fill)
+        bo.call("negotiation/accept", seen=offer)
     assert bo.call("sites/one", id=fill)["site"]["booked"] == DEALS * 731
 
+    deal_id = offer["id"]
+    for loads, booked in [(0, (DEALS - 1) * 731), (1, DEALS * 731)]:
+        ann.timed("changes/propose", **change(ann, deal_id, loads))
+        bo.timed("changes/accept", seen=bo.timed("deals/one", id=deal_id)["position"])
+        assert bo.call("sites/one", id=fill)["site"]["booked"] == booked
+
+    bo.call("changes/propose", **change(bo, deal_id, 0))
+    ann.timed("changes/propose", **change(ann, deal_id, 0))
     admin.timed("approvals/decide", **review(admin, fill, []))
     assert bo.call("sites/one", id=fill)["site"]["booked"] == 0
+    assert not bo.call("deals/one", id=deal_id)["position"].get("change")
