@@ -44,6 +44,15 @@ pub fn with_figures(schedule: Schedule, figures: Figures) -> Schedule {
 
   var changed = copy schedule
   for day, figure in figures {
+    invariant every other: Date {
+      loads_on(changed, other)
+        == if figures.has(other) and not _rest.has(other) {
+          figures[other]
+        } else {
+          loads_on(schedule, other)
+        }
+    }
+
     if DailyLoads.of(figure) is some(loads) {
       changed[day] = loads
     } else {
@@ -56,5 +65,10 @@ pub fn with_figures(schedule: Schedule, figures: Figures) -> Schedule {
 
 // Leaves out the figures that the schedule already has.
 pub fn alterations(schedule: Schedule, figures: Figures) -> Figures {
+  claim every day: Date {
+    result.get(day)
+      == if figures.get(day) == loads_on(schedule, day) { none } else { figures.get(day) }
+  }
+
   figures.filter((day, figure) => figure != loads_on(schedule, day))
 }

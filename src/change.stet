@@ -22,7 +22,14 @@ pub type Snag =
 
 // Returns the deal as the change would leave it today. Fails with a Snag.
 pub fn Change.applied_to(self, id: Str, deal: Deal, pair: Pair, today: Date) -> Deal {
+  claim succeeds == @may_be_made(id, deal, pair, today)
+  claim if succeeds { @leads_to(result, deal, pair, today) }
+
   for day, figure in @figures {
+    invariant every done, given in @figures {
+      _rest.has(done) or @may_give(done, given, deal, pair, today)
+    }
+
     if @proposed_on < day <= today { fail Snag.has_come(day) }
     if deal.status is :called_off(last) | :stopped(last) and day > last {
       fail Snag.after_the_end(day, last)
@@ -35,11 +42,40 @@ pub fn Change.applied_to(self, id: Str, deal: Deal, pair: Pair, today: Date) -> 
     }
   }
 
+  prove every day, figure in @figures { @may_give(day, figure, deal, pair, today) }
   changed = deal.revised(@figures, today)
   wanted = changed.booking() else panic("only a deal that was agreed can be changed")
   check_room(:dig, pair.dig.diary.without(id), wanted)
   check_room(:fill, pair.fill.diary.without(id), wanted)
   changed
+}
+
+pub spec fn Change.may_be_made(self, id: Str, deal: Deal, pair: Pair, today: Date) -> Bool {
+  opaque
+  (every day, figure in @figures { @may_give(day, figure, deal, pair, today) })
+    and deal.revised(@figures, today).booking() is some(wanted)
+    and pair.dig.diary.without(id).has_room_for(wanted)
+    and pair.fill.diary.without(id).has_room_for(wanted)
+}
+
+pub spec fn Change.leads_to(self, changed: Deal, deal: Deal, pair: Pair, today: Date) -> Bool {
+  identical(changed, Deal { ..deal, revision: changed.revision })
+    and (every day, figure in @figures { @may_give(day, figure, deal, pair, today) })
+    and changed.follows(deal, @figures, today)
+}
+
+spec fn Change.may_give(self, day: Date, figure: Int, deal: Deal, pair: Pair, today: Date) -> Bool {
+  may_raise = pair.approved.has(pair.dig.soil)
+    and (pair.dig.is_listed and not pair.dig.is_held)
+    and (pair.fill.is_listed and not pair.fill.is_held)
+    and pair.dig.manager_id != pair.fill.manager_id
+
+  (if deal.status is :called_off(last) | :stopped(last) { day <= last } else { true })
+    and if day <= today {
+      day <= @proposed_on and figure <= loads_on(deal.agreed(), day)
+    } else {
+      may_raise or figure <= loads_on(deal.loads(), day)
+    }
 }
 
 fn check_room(side: Kind, others: Diary, wanted: Schedule) {

@@ -54,13 +54,45 @@ pub fn Deal.is_past(self, today: Date) -> Bool { @last_day() is some(last) and l
 // The deal once these figures are accepted. They mustn't take a day that has come above what it
 // began with.
 pub fn Deal.revised(self, figures: Figures, today: Date) -> Deal {
+  claim identical(result, Deal { ..self, revision: result.revision })
+  claim result.follows(self, figures, today)
+
   loads = with_figures(@loads(), figures)
   var agreed = up_to(@agreed(), today)
   for day, count in loads {
+    invariant every other: Date {
+      loads_on(agreed, other)
+        == if other <= today {
+          loads_on(@agreed(), other)
+        } else if _rest.has(other) {
+          0
+        } else {
+          loads_on(loads, other)
+        }
+    }
+
     if day > today { agreed[day] = count }
   }
 
   Deal { ..self, revision: Revision { loads, agreed } }
+}
+
+// It has these figures, and is otherwise as it was.
+pub spec fn Deal.follows(self, was: Deal, figures: Figures, today: Date) -> Bool {
+  @has_history_of(was, today) and every day: Date {
+    loads_on(@loads(), day)
+      == if figures.has(day) { figures[day] } else { loads_on(was.loads(), day) }
+  }
+}
+
+// Each day that has come keeps what it began with, and counts no more. Later days count in full.
+pub spec fn Deal.has_history_of(self, was: Deal, today: Date) -> Bool {
+  opaque
+  every day: Date {
+    loads_on(@loads(), day) <= loads_on(@agreed(), day)
+      and loads_on(@agreed(), day)
+        == if day <= today { loads_on(was.agreed(), day) } else { loads_on(@loads(), day) }
+  }
 }
 
 pub fn Deal.site_id(self, side: Kind) -> Str {
@@ -86,6 +118,17 @@ pub proof fn a_deal_has_its_offer_until_it_is_changed(deal: Deal) {
   } else {
     deal.loads() == deal.offer.schedule and deal.agreed() == deal.offer.schedule
   }
+}
+
+pub proof fn no_day_counts_more_than_was_agreed(deal: Deal, day: Date) {
+  claim if deal.booking() is some(booking) {
+    loads_on(booking, day) <= loads_on(deal.agreed(), day)
+  }
+}
+
+pub proof fn a_deal_is_past_once_all_its_days_are(deal: Deal, today: Date) {
+  claim deal.is_past(today)
+    == (not deal.loads().is_empty() and every day, _ in deal.loads() { day < today })
 }
 
 pub proof fn an_agreed_deal_counts_in_full(deal: Deal) {

@@ -181,7 +181,19 @@ pub fn Diary.with_booking_cut(self, deal_id: Str, kept: Schedule) -> Diary {
 }
 
 // Has the room that a deal could take in place of its present loads.
-pub fn Diary.without(self, deal_id: Str) -> Diary { @with_booking_cut(deal_id, Schedule()) }
+pub fn Diary.without(self, deal_id: Str) -> Diary {
+  claim identical(result.limits, @limits)
+  claim every id: Text {
+    id == deal_id or identical(result.bookings.get(id), @bookings.get(id))
+  }
+
+  claim if @bookings.get(deal_id) is some(own) {
+    result.left() == @left() + total_of(own)
+      and every day: Date { result.free_on(day) == @free_on(day) + loads_on(own, day) }
+  }
+
+  @with_booking_cut(deal_id, Schedule())
+}
 
 // ## Changing the limits
 // These fail with an Excess if what has been agreed wouldn't fit.

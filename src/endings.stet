@@ -29,8 +29,12 @@ export mutation call_off(
   }
 
   save_ended(edit db, seen.value.id, Deal { ..deal, status: :called_off(today) })
+  prove db.deals.row(seen.value.id) is some(ended)
+    and (old db).deals.row(seen.value.id) is some(was)
+    and ended.revision == was.revision
   db.changes.remove(seen.value.id)
   thread.record(edit db, edit tx, seen.value.id, :called_off(reason))
+  prove rules.only_deals_differ_at_each_site(old db, db)
 }
 
 // Ends each of a fill's deals whose soil it may no longer take, and tells the managers of those
@@ -44,11 +48,35 @@ pub fn enforce_approval(edit db: State, edit tx: Tx, fill_id: Str, withdrawn: [S
 
 // Returns the deals whose changes it closed. They include any that had already ended.
 fn close_changes(edit db: State, fill_id: Str, soils: [Soil]) -> List<Text> {
+  claim identical(db, State { ..old db, changes: db.changes })
+  claim every id: Text {
+    if db.deals.row(id) is some(deal)
+        and deal.fill_id == fill_id
+        and db.sites.row(deal.dig_id) is some(dig)
+        and soils.has(dig.soil) {
+      db.changes.row(id) is none
+    } else {
+      identical(db.changes.row(id), (old db).changes.row(id))
+    }
+  }
+
   ids = db.deals
     .all_with_key(it => it.site, fill_id)
     .keys()
     .filter(id => db.changes.has(id) and brings(db, id, fill_id, soils))
-  for id in ids { db.changes.remove(id) }
+  for done, id in ids {
+    invariant identical(db, State { ..old db, changes: db.changes })
+    invariant every other: Text {
+      if ids[..done].has(other) {
+        db.changes.row(other) is none
+      } else {
+        identical(db.changes.row(other), (old db).changes.row(other))
+      }
+    }
+
+    db.changes.remove(id)
+  }
+
   ids
 }
 

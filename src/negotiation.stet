@@ -8,7 +8,7 @@ import ../share/schedule { Figures, total_of }
 import ./access
 import ./deal { Deal, Offer, Revision, Status, max_live_deals }
 import ./pair { Pair }
-import ./site { Site }
+import ./rules
 import ./state { State }
 import ./thread { Event }
 import ./today { today_in }
@@ -108,16 +108,16 @@ export mutation accept(
     fail calls.invalid(pair.explain(obstacle))
   }
 
-  db.sites.put(deal.dig_id, Site { ..pair.dig, diary: pair.dig.diary.with_booking(id, schedule) })
-  db.sites.put(deal.fill_id, Site {
-    ..pair.fill,
-    diary: pair.fill.diary.with_booking(id, schedule),
-  })
-
+  db.sites.put(deal.dig_id, pair.dig.with_booking(id, schedule))
+  db.sites.put(deal.fill_id, pair.fill.with_booking(id, schedule))
   prove db.sites.row(deal.dig_id) is some(dig)
     and db.approvals.row(deal.fill_id)?.soils.has(dig.soil) == true
   db.deals.put(id, Deal { ..deal, status: :agreed })
   thread.record(edit db, edit tx, id, :accepted)
+  prove rules.only_deals_differ_at_each_site(old db, db)
+  prove db.deals.row(id) is some(agreed)
+    and identical(db.sites.row(agreed.dig_id)?.diary.bookings.get(id), agreed.booking())
+    and identical(db.sites.row(agreed.fill_id)?.diary.bookings.get(id), agreed.booking())
 }
 
 spec fn is_acceptable(db: State, user_id: Str, seen: Position, today: Date) -> Bool {
@@ -125,9 +125,7 @@ spec fn is_acceptable(db: State, user_id: Str, seen: Position, today: Date) -> B
   dig = db.sites.row(deal.dig_id) else return false
   fill = db.sites.row(deal.fill_id) else return false
   (offerer, answerer) = if deal.offer.side is :dig { (dig, fill) } else { (fill, dig) }
-  (deal.status is :open and seen.status is :open and identical(seen.offer, deal.offer))
-    and (seen.revision is none and deal.revision is none)
-    and (seen.change is none and db.changes.row(seen.id) is none)
+  (deal.status is :open and is_current_for(db, user_id, seen))
     and (answerer.manager_id == user_id and offerer.manager_id != user_id)
     and (dig.kind is :dig and dig.is_listed and not dig.is_held)
     and (fill.kind is :fill and fill.is_listed and not fill.is_held)
@@ -151,6 +149,13 @@ export mutation close(user: User, edit db: State, edit tx: Tx, seen: Seen<Positi
 
 // Returns the deal, its sites and the user's side, if the deal is still as they saw it.
 pub fn deal_as_seen(db: State, user: User, tx: Tx, seen: Seen<Position>) -> (Deal, Pair, Kind) {
+  claim if succeeds { is_saved(db, seen.value.id, result.0, result.1) }
+  claim if succeeds { access.side_of(tx.user_id, result.1) == result.2 }
+  claim if user.id == tx.user_id and is_current_for(db, user.id, seen.value) { succeeds }
+  claim if succeeds and db.changes.row(seen.value.id) is some(saved) {
+    seen.value.change is some(shown) and shown.figures == saved.figures
+  }
+
   (deal, pair) = access.deal(db, user, seen.value.id)
   side = access.own_side(tx, pair)
   seen.check_unchanged(
@@ -160,9 +165,50 @@ pub fn deal_as_seen(db: State, user: User, tx: Tx, seen: Seen<Position>) -> (Dea
   (deal, pair, side)
 }
 
+// Whether one of the deal's managers has seen it as it now is.
+pub spec fn is_current_for(db: State, user_id: Str, seen: Position) -> Bool {
+  opaque
+  deal = db.deals.row(seen.id) else return false
+  dig = db.sites.row(deal.dig_id) else return false
+  fill = db.sites.row(deal.fill_id) else return false
+  (dig.kind is :dig and fill.kind is :fill)
+    and (dig.manager_id == user_id or fill.manager_id == user_id)
+    and (identical(seen.offer, deal.offer) and seen.status == deal.status)
+    and identical(seen.revision, deal.revision)
+    and match (seen.change, db.changes.row(seen.id)) {
+      (some(shown), some(saved)) => shown.side == saved.side
+        and identical(shown.figures, saved.figures)
+        and shown.proposed_on == saved.proposed_on
+      (shown, saved) => shown is none and saved is none
+    }
+}
+
+spec fn is_saved(db: State, id: Str, deal: Deal, pair: Pair) -> Bool {
+  identical(db.deals.row(id), some(deal))
+    and identical(db.sites.row(deal.dig_id), some(pair.dig))
+    and identical(db.sites.row(deal.fill_id), some(pair.fill))
+    and (pair.dig.kind is :dig and pair.fill.kind is :fill)
+    and if db.approvals.row(deal.fill_id) is some(approval) {
+      pair.approved == approval.soils
+    } else {
+      pair.approved.is_empty()
+    }
+}
+
 fn open_deal(db: State, user: User, tx: Tx, seen: Seen<Position>) -> (Deal, Pair, Kind) {
+  claim if succeeds { is_saved(db, seen.value.id, result.0, result.1) }
+  claim if succeeds { access.side_of(tx.user_id, result.1) == result.2 }
+  claim if succeeds { result.0.status is :open and result.0.revision is none }
+  claim if succeeds { result.0.offer == seen.value.offer }
+  claim if user.id == tx.user_id
+      and is_current_for(db, user.id, seen.value)
+      and db.deals.row(seen.value.id)?.status == :open {
+    succeeds
+  }
+
   found = deal_as_seen(db, user, tx, seen)
   if found.0.status is not :open { fail calls.invalid("This offer is no longer open.") }
+  if found.0.revision is not none { panic("only a deal that was agreed is changed") }
   found
 }
 

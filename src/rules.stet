@@ -1,7 +1,7 @@
 // The tests behind `State.rules` and `State.invariants`. Each looks at the rows that a change has
 // added, edited or removed.
 import time { Date }
-import ../share/schedule { Schedule, loads_on, total_of, with_figures }
+import ../share/schedule { Figures, Schedule, loads_on, total_of }
 import ./allowance { daily_allowance }
 import ./change { Change }
 import ./deal { Deal, max_live_deals }
@@ -210,8 +210,20 @@ pub fn loads_change_by_consent(before: State, after: State, author: Author) -> B
     change = before.changes.get(id) else return false
     is_party(after, deal, author)
       and after.sites.get(deal.site_id(change.side))?.manager_id != author.id
-      and deal.loads() == with_figures(was.loads(), change.figures)
+      and takes_figures(was.loads(), change.figures, deal.loads())
       and not after.changes.has(id)
+  })
+}
+
+fn takes_figures(was: Schedule, figures: Figures, now: Schedule) -> Bool {
+  claim if every day: Date {
+    loads_on(now, day) == if figures.has(day) { figures[day] } else { loads_on(was, day) }
+  } {
+    result
+  }
+
+  (was.keys() + figures.keys() + now.keys()).all(day => {
+    loads_on(now, day) == if figures.has(day) { figures[day] } else { loads_on(was, day) }
   })
 }
 
@@ -259,13 +271,20 @@ fn keeps_to_its_days(change: Change, db: State, deal_id: Str, today: Date?) -> B
 // it's what that day began with.
 pub fn days_keep_what_they_began_with(before: State, after: State, today: Date?) -> Bool {
   after.deals.all_changes(before.deals, (_, old_deal, new_deal) => {
-    (some(was), some(deal)) = (old_deal, new_deal) else return true
+    deal = new_deal else return true
+    was = old_deal else return true
     if not is_revised(old_deal, deal) { return true }
     date = today else return false
-    (was.agreed().keys() + deal.agreed().keys() + deal.loads().keys()).all(day => {
-      (loads, agreed) = (loads_on(deal.loads(), day), loads_on(deal.agreed(), day))
-      if day > date { loads == agreed } else { loads <= agreed == loads_on(was.agreed(), day) }
-    })
+    keeps_its_history(was, deal, date)
+  })
+}
+
+fn keeps_its_history(was: Deal, deal: Deal, today: Date) -> Bool {
+  claim if deal.has_history_of(was, today) { result }
+
+  (was.agreed().keys() + deal.agreed().keys() + deal.loads().keys()).all(day => {
+    (loads, agreed) = (loads_on(deal.loads(), day), loads_on(deal.agreed(), day))
+    loads <= agreed and agreed == if day <= today { loads_on(was.agreed(), day) } else { loads }
   })
 }
 
@@ -330,6 +349,14 @@ pub spec fn only_deals_differ(db: State, site_id: Str, was: Bookings, now: Booki
       or (db.deals.row(id) is some(deal)
         and (deal.dig_id == site_id or deal.fill_id == site_id)
         and identical(now.get(id), deal.booking()))
+  }
+}
+
+pub spec fn only_deals_differ_at_each_site(before: State, after: State) -> Bool {
+  every id: Text {
+    if before.sites.row(id) is some(was) and after.sites.row(id) is some(site) {
+      only_deals_differ(after, id, was.diary.bookings, site.diary.bookings)
+    }
   }
 }
 

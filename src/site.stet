@@ -2,6 +2,7 @@
 import time { Date }
 import server/store
 import ../share/posting { Kind, Location, Note, Posting, SiteName }
+import ../share/schedule { Schedule }
 import ../share/soil { Soil }
 import ./diary { Diary, Limits }
 
@@ -26,6 +27,29 @@ pub fn Site.new(manager_id: Str, kind: Kind, posting: Posting) -> Site {
 
 pub fn Site.posting(self) -> Posting {
   Posting { name: @name, location: @location, soil: @soil, notes: @notes, plan: @diary.limits.plan }
+}
+
+// For loads that its diary has room for.
+pub fn Site.with_booking(self, deal_id: Str, wanted: Schedule) -> Site {
+  claim result.only_books(self, deal_id, wanted)
+
+  Site { ..self, diary: @diary.with_booking(deal_id, wanted) }
+}
+
+// The same, in place of the loads that the deal has.
+pub fn Site.with_booking_changed(self, deal_id: Str, wanted: Schedule) -> Site {
+  claim result.only_books(self, deal_id, wanted)
+
+  Site { ..self, diary: @diary.without(deal_id).with_booking(deal_id, wanted) }
+}
+
+spec fn Site.only_books(self, was: Site, deal_id: Str, wanted: Schedule) -> Bool {
+  identical(self, Site { ..was, diary: @diary })
+    and identical(@diary.limits, was.diary.limits)
+    and identical(@diary.bookings.get(deal_id), some(wanted))
+    and every id: Text {
+      id == deal_id or identical(@diary.bookings.get(id), was.diary.bookings.get(id))
+    }
 }
 
 pub type TakeDown = own | hold
