@@ -1,6 +1,6 @@
 # Dirt Wanted, Dirt Available
 
-A floodplain consultancy's soil exchange, written in Stet. Site managers post soil to remove or fill that they need, and a consultant marks which classes each receiving site may take. The app works out how many truckloads any two sites could exchange on the days that they share. One manager proposes a daily amount, and the other accepts or counters. NOTES.md has the rules, and the owner's decisions.
+A floodplain consultancy's soil exchange, written in Stet. Site managers post soil to remove or fill that they need, and a consultant marks which classes each receiving site may take. The app works out how many truckloads any two sites could exchange on the days that they share. One manager proposes a daily amount, and the other accepts or counters. Once a deal is agreed, they can change its loads in the same way, day by day, or record what really moved. NOTES.md has the rules, and the owner's decisions.
 
     ADMIN_EMAIL=you@example.com ADMIN_PASSWORD=… stet run    # then open the address that it prints
     stet test --scripts
@@ -21,8 +21,9 @@ Invited people can still overfill the board, since the only limit is each person
 | Sites on the board | 4,000 | 4,600 | The home screen, Matches and each site's screen, for everyone |
 | Matches in one list | 250,000, from 500 digs and 500 fills that all match. That takes 4 s | 360,000 | A consultant's Matches, which has everyone's |
 | Offers and deals, including closed ones | 5,000 | 6,000 | Consultants' home screen and Deals, and every screen of a manager who has that many |
+| Deals that have been changed, which take three times the memory | 1,400 | 1,600 | The same |
 
-The limits share that memory, so keep well below them, at a few hundred sites of each kind. If someone floods the board, disable them on People, and hold their sites. Do that early, since the button is on the site's screen. After that screen fails, a hold takes a direct call of `sites/set_listed`. Nothing removes offers.
+The limits share that memory, so keep well below them, at a few hundred sites of each kind. If someone floods the board, disable them on People, and hold their sites. Do that early, since the button is on the site's screen. After that screen fails, a hold takes a direct call of `sites/set_listed`. A consultant's home screen lists the held sites, and still answers with 6,000 of them. Nothing removes offers.
 
 ## What's proved
 For every mutation, including any that's added later, and also checked on every write:
@@ -33,14 +34,19 @@ For every mutation, including any that's added later, and also checked on every 
 - Only a consultant who doesn't manage a site holds it or lifts its hold. Only its manager makes or undoes their own take-down.
 - An offer is only made or accepted while neither site is held or taken off by its manager, and they have different managers. When it's made, it has loads, fits both sites and keeps to its terms.
 - A deal is only agreed by the manager who didn't make its latest offer, with that offer unchanged.
-- Loads are only offered or agreed for tomorrow or later. A deal that's called off or stopped keeps its loads up to today, and frees the rest. A settled day that had loads keeps its limit.
+- An offer is only made or accepted for tomorrow or later. A deal that's called off or stopped keeps its loads up to today, and frees the rest. A settled day that had loads keeps its limit.
+- Apart from a call-off or a withdrawn approval, an agreed deal's loads only change when one manager accepts the other's open change. The deal then has exactly that change's figures, and its other days stay as they were.
+- Only a deal's managers propose or answer a change to it, and only once it has been agreed. A consultant can only close one whose soil isn't approved.
+- A day that has come never counts more loads than were agreed for it when it began.
+- No change is proposed or accepted that raises a day still to come while either site is taken down, or that alters a day after its deal ended. None is accepted once a day that was still to come at its proposal has come.
 - Only its manager changes what a site says, and only a consultant sets someone else's name. Only a deal's managers add to its thread, which is never edited.
-- A change that adds a site, an offer or a message uses some of its author's daily allowance, and never goes over it. No new offer takes a receiving site over its limit of deals.
+- Adding a site, an offer, a change or a message uses some of its author's daily allowance, and never goes over it. No new offer takes a receiving site over its limit of deals.
 
 For the functions that work out loads:
 - A diary never has more loads on any day than that day's limit, or more in all than its total. That's checked whenever a diary is made or read back, and the check is proved to be exactly this rule. Loads that the diary has room for always pass it.
 - A day that has been closed stays closed through a change of plan whose dates include it.
 - An open offer isn't refused if it fits both sites, its soil is approved, neither site is taken down, and the other manager accepts it as it stands.
+- A change passes the test for proposing or accepting it just when its days may be altered, and the changed deal fits both sites in place of its present loads. An open change that passes isn't refused, if the other manager accepts it as it stands. The deal then has the figures that they saw.
 - Each match that the server lists is of approved soil, between two managers' sites that aren't taken down. Its figure is exact: some schedule that fits both sites from tomorrow on moves that many loads, and none moves more. Its first and last days are the first and last on which both have room.
 - No match between two sites on the board is left out of a site's list, its manager's or a consultant's.
 - The room that's sent for comparing two sites comes to the same exact figure, or to nothing if the soil isn't approved.
@@ -51,6 +57,8 @@ For the functions that work out loads:
 For what people enter:
 - A review saves exactly the classes that were ticked, and only for that site.
 - Posting a site, editing it or giving a day its own limit saves exactly what was sent.
+- Proposing a change saves exactly the figures that were sent, less those that alter nothing, and touches no deal or site. Turning a run of dates into figures is done on the page, and is only tested.
+- A call-off leaves its deal with no open change. Given the classes that a review withdrew, the changes that are closed are exactly those on that fill's deals of those classes. Working out those classes is only tested.
 - A manager's take-down or a consultant's hold is never refused, and nor is undoing it.
 
 For a fill that grows:
@@ -59,7 +67,7 @@ For a fill that grows:
 
 For the mail:
 - No mail about a deal is sent to someone who is found to be disabled as it goes out.
-- When a class is withdrawn, the list of deals whose managers are told has each of the fill's open offers and agreed deals of that class, unless its last day has passed. Sending those mails is only tested.
+- When a class is withdrawn, the list of deals whose managers are told has each of the fill's open offers and agreed deals of that class, unless its last day has passed. Sending those mails is only tested, and so is telling those whose change was closed.
 
 For accounts:
 - A call to join is always refused. Only the invitation and the admin from the settings use the library's ways to add an account, which src/main.stet names one by one. That only a consultant can invite is only tested.
@@ -69,9 +77,9 @@ For what's private:
 - A manager who asks for someone else's deal is refused just as if there were none. The functions that find a manager's deals give only their own.
 
 ### Where the proofs stop
-- They trust Stet's library to sign people in, to save changes one at a time, and to find rows by an index. That changes take turns is why the rules hold for deals that are accepted together.
-- The rules are about this build's changes, from an empty store on. Of rows that another build saved, a start only tests that deals, diaries and approvals agree.
-- The rules go by the date that a change stamps. That's proved to be the date at that change's own time, but that each export uses the server's zone for it is only tested. Setting the clock or TZ back across midnight opens a settled day again.
+- They trust Stet's library to sign people in, to save mutations one at a time, and to find rows by an index. That mutations take turns is why the rules hold for offers and changes that are accepted together.
+- The rules are about this build's mutations, from an empty store on. Of rows that another build saved, a start only tests that deals, diaries and approvals agree.
+- The rules go by the date that a mutation stamps. That's proved to be the date at that mutation's own time, but that each export uses the server's zone for it is only tested. Setting the clock or TZ back across midnight opens a settled day again.
 - They end at what a query or a mutation returns, and say nothing of a call that panics, or of how long one takes.
 
 ## What's only checked at run time
@@ -80,21 +88,22 @@ For what's private:
 
 ## What's only tested
 - That the other mutations accept what they should, and the words of each refusal. src/model.tests compares the server with a plain model over random moves. Others try screens that are out of date, lost replies, crashes and restarts.
-- What each caller is told in a race: two or three acceptances at once, two proposals, or an acceptance against an edit, a counter, a withdrawal or a review. Also a hold against its manager's changes, and a review against a fill's growth. The gate runs each case about 200 times, with different head starts and orders.
+- What each caller is told in a race: two or three acceptances at once, two proposals, or an acceptance against an edit, a counter, a withdrawal or a review. Also a hold against its manager's changes, and a review against a fill's growth. For a change, they're its acceptance against an offer's, a replacement, a withdrawal, a call-off, a closed day, a hold or a review, and two proposals at once. The gate runs each case about 200 times, with different head starts and orders.
 - Which weekday a date is, and that screens and mutations turn at midnight in zones ahead of UTC and behind it.
 - Which sites are on the board, the order of matches, the count of days that each shows, and that a list has no matches but those that were asked for.
-- That no other reply tells a manager that an offer has been made, or tells anyone else what a deal's managers wrote. The room that an agreed deal takes up is public.
+- That no other reply tells a manager that an offer or a change has been made, or tells anyone else what a deal's managers wrote. The room that an agreed deal takes up is public.
 - That one consultant's review doesn't overwrite another's unseen.
+- That a day whose loads were recorded as 0 keeps its limit when its site slows down.
 - Who may invite, disable or promote whom.
-- That a new fill waits for review, and so does one whose review has no figures. src/upgrade.tests opens a store that was saved before there were holds or figures.
-- The overview, which loads are in the week's trucks, what each mail says and who else gets it, and everything on the page.
+- That a new fill waits for review, and so does one whose review has no figures. src/upgrade.tests opens a store that was saved before there were holds or figures, and changes a deal in one from before there were changes.
+- The overview and its held sites, which loads are in the week's trucks, what each mail says and who else gets it, and everything on the page.
 
-test/busy_board.py runs the built server with 200 two-year sites that all match. Its slowest call, which lists those 10,000 matches, took under half a second when this was written. test/full_board.py runs it with 4,000 sites. test/many_deals.py and slow/fullest_fill.py check that a consultant can still withdraw an approval from a site with a great many deals. The second takes two minutes, so the gate doesn't run it.
+test/busy_board.py runs the built server with 200 two-year sites that all match. Its slowest call, which lists those 10,000 matches, took under half a second when this was written. test/full_board.py runs it with 4,000 sites. test/many_deals.py and slow/fullest_fill.py check that a consultant can still withdraw an approval from a site with a great many deals, and the first changes every day of a two-year one. The second takes two minutes, so the gate doesn't run it.
 
 ## The code
 - share/ has what both sides use. Start at room.stet, which works out what can move.
-- src/ is the server. diary.stet keeps a site from being overbooked, state.stet and rules.stet have the tables and their rules, and access.stet says who may see and do what. privacy.stet has the proofs about what replies give away.
-- site/ is the page, which starts in site/src/app.stet. It uses Stet's look, data tables, dialogs, toasts, combobox and icons. It leaves out MultiSelect, since six soil classes fit in view as checkboxes, and tooltips, since the charts print their numbers. The calendar, the charts and the week of trucks aren't data tables, since their order is fixed.
+- src/ is the server. diary.stet keeps a site from being overbooked, change.stet says when a deal can be changed, state.stet and rules.stet have the tables and their rules, and access.stet says who may see and do what. privacy.stet has the proofs about what replies give away.
+- site/ is the page, which starts in site/src/app.stet. It uses Stet's look, data tables, dialogs, toasts, combobox and icons. It leaves out MultiSelect, since six soil classes fit in view as checkboxes, and tooltips, since the charts print their numbers. The calendar, the charts, the days of a deal or a change, and the week of trucks aren't data tables, since their order is fixed.
 
 ## Putting it online
 Stet's pages are experimental. After changing a saved type, run `stet accept`.

@@ -4,5 +4,5 @@ import time { Date }
 
 pub const daily_allowance = 200
 
-// How many sites, offers and messages someone added, on the last day that they added any.
+// How many sites, offers, changes and messages someone added, on the last day that they added any.
 pub data Tally { day: Date, count: Int }
