@@ -1,9 +1,11 @@
 # Notes
 
-A **dig** is a site with soil to remove ("dirt available"), and a **fill** is a site that needs some ("dirt wanted"). A **change** is a set of new figures for some of an agreed deal's days.
+A **dig** is a site with soil to remove ("dirt available"), and a **fill** is a site that needs some ("dirt wanted"). A **change** is a set of new figures for some of an agreed deal's days. A **handover** gives a site to another manager.
 
 ## Open questions
-- **May a site's dates be moved off a day that was recorded as 0?** For now they may, as when a rained-off start is put back. The site then no longer works on that day, so the figure can't go back up unless its dates are moved back.
+- **Should a site's new manager be able to read the old one's messages?** For now they can't, since rule 9 keeps those to the two who wrote them. So a price or a gate code has to be sent again.
+- **May a site go to a manager whose own site once had a deal with it?** For now it can't, even if that deal has finished or was called off. Nobody deals with themselves, and it still takes two to correct such a deal's figures.
+- **May a consultant do reviews once all their sites have been handed over?** For now they can't, and still need a new account. Otherwise they could approve a fill that they posted.
 
 The owner has decided that these stay as they were built:
 - A fill is matched with every approved class. The one that its manager asked for is listed first.
@@ -12,13 +14,14 @@ The owner has decided that these stay as they were built:
 - A manager who is made a consultant needs a new account to do reviews, even once their own sites are over.
 - A clock or a time zone that's set back opens a settled day again, as README.md warns.
 - There are six soil classes: topsoil, clay, sand and gravel, river silt, crushed rock and made ground.
+- A site's dates may be moved off a day that was recorded as 0. That figure then can't go back up unless they're moved back.
 
 ## Rules that always hold
 1. A site never has more loads agreed for a day than it can handle that day, or more in all than its total. That holds when two deals or changes are accepted together, and when a manager edits the site.
 2. Loads are only agreed for days on which both sites work.
 3. A fill is only matched with, offered or promised soil of a class that a consultant has approved for it. A new fill has none.
-4. Only a consultant who manages no site changes an approval.
-5. Only a site's manager changes what it says. A site never changes its manager, or turns from a dig into a fill.
+4. Only a consultant who has never managed a site changes an approval.
+5. Only a site's manager changes what it says. A site never turns from a dig into a fill.
 6. A site's location and soil class are fixed once it has been reviewed or has had an offer, so that an approval or a deal can't be moved to other ground or other soil.
 7. A deal is only agreed when one site's manager accepts the other's latest offer, exactly as it was made.
 8. An agreed deal counts against both of its sites alike, and nothing else counts against a site.
@@ -31,13 +34,16 @@ The owner has decided that these stay as they were built:
 15. A fill on the board that has outgrown its review is always shown as waiting for one.
 16. Apart from a call-off or a withdrawn approval, an agreed deal's loads only change when one manager accepts the other's latest change, exactly as it was made.
 17. A day that has come never counts more loads than were agreed for it when it began.
+18. A site only changes its manager when a consultant who doesn't manage it hands it over.
+19. A handover changes no agreed loads, limit, approval, hold or take-down.
+20. No open offer, and no deal that was ever agreed, is between two of one manager's sites.
 
 ## Who may see and do what
 | | Sees | Does |
 |-|-|-|
 | A visitor | The sign-in form, which says to ask for an invitation | Chooses a password by a mailed link, if they've been invited or have an account |
 | A site manager | Every site, with its approval and the room that it has left, and their own deals | Posts and edits their own sites, and takes them off the board. Proposes, counters, accepts, declines, withdraws, changes and calls off their own deals |
-| A consultant | The same, and every deal's loads and open change, but not what its managers wrote. Their home screen lists every held site, even one whose dates are over | Approves classes, holds other people's sites off the board or lifts a hold, and invites or disables managers. Can't post a site |
+| A consultant | The same, and every deal's loads and open change, but not what its managers wrote. Their home screen lists every held site, even one whose dates are over | Approves classes, holds other people's sites off the board or lifts a hold, hands other people's sites over, and invites or disables managers. Can't post a site |
 | An admin | What a consultant sees | What a consultant does, and gives out roles |
 
 ## Other rules
@@ -53,7 +59,7 @@ The owner has decided that these stay as they were built:
 - A hold is on one site, and doesn't stop its manager from posting another.
 - A site that was taken off the board before there were holds counts as taken off by its manager.
 - A site that's off the board gets no matches. Its agreed deals stand, and its open offers can still be declined or withdrawn.
-- Disabling a manager leaves their sites and deals as they are. A consultant can hold the sites, and the other managers can call off the deals.
+- Disabling a manager leaves their sites and deals as they are. A consultant can hold the sites or hand them over, and the other managers can call off the deals.
 - A fill on the board waits for review again while its total is higher, or its last day later, than at its latest review. It's marked "Grown since its review", with both sets of figures, and its approval, matches and deals stand meanwhile. Saving a review clears the mark, even if nothing in it has changed. A fill that's off the board neither waits nor is marked until it's back.
 - A review that was saved before reviews had figures makes its fill wait once more, without the mark.
 
@@ -66,3 +72,11 @@ The owner has decided that these stay as they were built:
 - An open change waits for the other manager on the home screen and in the Deals count. The deal shows its own status beside the change's.
 - A deal's dates are its first and last days that have loads. It can be changed after its last day. One that's left with no loads is listed as "No loads", without dates, and can be changed again.
 - Calling off a deal closes its open change. So does withdrawing its approval, even if the deal had already ended. Once a deal has ended, only its days up to the day that it ended can be changed, even if its soil is approved again.
+
+## Handing a site over
+- A consultant does it on the site's screen, for any site that they don't manage. That includes one that's off the board or over, or whose manager is disabled. It can be handed on again, or back, and uses nobody's allowance.
+- The new manager has to be a site manager who has accepted their invitation, isn't disabled and doesn't have the site already. Nor can they manage the other site of one of its open offers or deals, by rule 20. An offer that was declined or withdrawn, or has lapsed, doesn't count. A refusal says why.
+- If the site has changed hands since the consultant's screen showed it, they're asked to look again.
+- The new manager takes over the site's take-down and its deals. An open offer or change belongs to the site that made it, so it becomes theirs to withdraw, or to answer. The old manager no longer sees those deals.
+- A thread shows all of a deal's moves to its present managers, under the names of those who made them. A message, or the reason for a call-off, is only shown to the two who managed the sites when it was written. A later manager sees that there was one, and whoever can read it is told if the other manager can't.
+- The new manager is mailed, and so is the old one unless they're disabled. Each mail names the site and links to it. Mail about an earlier move still goes to whoever managed the site at that move.
