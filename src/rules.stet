@@ -21,11 +21,11 @@ pub fn only_own_name(before: State, after: State, author: Author) -> Bool {
 
 // ## Sites
 
-pub fn sites_keep_identity(before: State, after: State) -> Bool {
+pub fn sites_keep_their_kind(before: State, after: State) -> Bool {
   after.sites.all_changes(before.sites, (_, old_site, new_site) => {
     site = new_site else return false
     was = old_site else return true
-    site.manager_id == was.manager_id and site.kind == was.kind
+    site.kind == was.kind
   })
 }
 
@@ -56,6 +56,50 @@ pub fn pinned_sites_stay_put(before: State, after: State) -> Bool {
     (some(was), some(site)) = (old_site, new_site) else return true
     not before.is_pinned(id) or (site.location == was.location and site.soil == was.soil)
   })
+}
+
+// ## Handovers
+
+fn is_handed_over(old_site: Site?, new_site: Site?) -> Bool {
+  (some(was), some(site)) = (old_site, new_site) else return false
+  site.manager_id != was.manager_id
+}
+
+pub fn only_consultants_hand_over(before: State, after: State, author: Author) -> Bool {
+  after.sites.all_changes(before.sites, (_, old_site, new_site) => {
+    not is_handed_over(old_site, new_site)
+      or (author.is_consultant()
+        and old_site?.manager_id != author.id
+        and new_site?.manager_id != author.id)
+  })
+}
+
+pub fn handovers_change_nothing_else(before: State, after: State) -> Bool {
+  if after.sites.all_changes(before.sites, (_, was, site) => not is_handed_over(was, site)) {
+    return true
+  }
+
+  after.sites.all_changes(before.sites, (_, old_site, new_site) => {
+    (some(was), some(site)) = (old_site, new_site) else return false
+    site == Site { ..was, manager_id: site.manager_id }
+  })
+    and after.approvals.all_changes(before.approvals, (_, _, _) => false)
+    and after.deals.all_changes(before.deals, (_, _, _) => false)
+    and after.changes.all_changes(before.changes, (_, _, _) => false)
+}
+
+// This reads one deal at a time, since a site's deals may not all fit in memory.
+pub fn handovers_keep_sides_apart(before: State, after: State) -> Bool {
+  after.sites.all_changes(before.sites, (site_id, old_site, new_site) => {
+    not is_handed_over(old_site, new_site)
+      or after.deals.all_with_key(it => it.site, site_id).keys().all(id => takes_two(after, id))
+  })
+}
+
+fn takes_two(db: State, deal_id: Str) -> Bool {
+  deal = db.deals.get(deal_id) else return true
+  deal.status is :declined | :withdrawn | :lapsed
+    or db.sites.get(deal.dig_id)?.manager_id != db.sites.get(deal.fill_id)?.manager_id
 }
 
 // ## Approvals

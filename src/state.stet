@@ -149,11 +149,26 @@ pub State is saved_state.Stored {
     )
     proved require kept_names
 
-    kept_identity = tx.keeps_rule(
-      "a site keeps its manager and its kind",
-      rules.sites_keep_identity(before, after),
+    kept_kind = tx.keeps_rule("a site keeps its kind", rules.sites_keep_their_kind(before, after))
+    proved require kept_kind
+
+    kept_managers = tx.keeps_rule(
+      "a site only changes its manager when a consultant hands it over",
+      rules.only_consultants_hand_over(before, after, author),
     )
-    proved require kept_identity
+    proved require kept_managers
+
+    kept_the_rest = tx.keeps_rule(
+      "a handover changes nothing but the site's manager",
+      rules.handovers_change_nothing_else(before, after),
+    )
+    proved require kept_the_rest
+
+    kept_apart = tx.keeps_rule(
+      "a handover doesn't give one manager both sides of a deal",
+      rules.handovers_keep_sides_apart(before, after),
+    )
+    proved require kept_apart
 
     kept_own_sites = tx.keeps_rule(
       "only its manager can post or edit a site",

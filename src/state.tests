@@ -83,9 +83,8 @@ test "only a consultant who doesn't manage a site can hold it, or lift its hold"
   })) == if user_id == "cy" and manager_id == "ann" { none } else { rule }
 }
 
-test "a site keeps its manager and its kind" {
-  rule = "a site keeps its manager and its kind"
-  expect broken_by("bo", db => edit_basin(edit db, site => { site.manager_id = "bo" })) == rule
+test "a site keeps its kind" {
+  rule = "a site keeps its kind"
   expect broken_by("ann", db => edit_basin(edit db, site => { site.kind = :fill })) == rule
   expect broken_by("ann", db => db.sites.remove("basin")) == rule
 }
@@ -472,4 +471,45 @@ test "proposing a change comes out of the allowance, and answering it doesn't" {
     db.changes.remove("offer")
     db.threads.put(("offer", 1), entry_for("offer"))
   }) is none
+}
+
+// ## Handovers
+
+fn hand_basin_to(edit db: State, manager_id: Str) {
+  edit_basin(edit db, site => { site.manager_id = manager_id })
+}
+
+test "a site only changes its manager when a consultant hands it over" {
+  rule = "a site only changes its manager when a consultant hands it over"
+  expect broken_by("cy", db => hand_basin_to(edit db, "di")) is none
+  expect broken_by(each("ann", "bo", "di"), db => hand_basin_to(edit db, each("bo", "di"))) == rule
+  expect broken_by("cy", db => hand_basin_to(edit db, "cy")) == rule
+
+  var promoted = sample_state()
+  hand_basin_to(edit promoted, "cy")
+  expect broken_after(promoted, "cy", db => hand_basin_to(edit db, "di")) == rule
+}
+
+test "a handover changes nothing but the site's manager" {
+  expect broken_after(state_with(anns_change([(8, 3)])), "cy", db => {
+    hand_basin_to(edit db, "di")
+    match each(0..7) {
+      0 => edit_basin(edit db, site => { site.is_held = true })
+      1 => edit_basin(edit db, site => { site.is_listed = false })
+      2 => edit_basin(edit db, site => { site.diary = site.diary.with_day_limit(march(4), 0) })
+      3 => expect db.sites.update("levee", site => { site.is_held = true })
+      4 => db.approvals.put("levee", approval_of([:clay, :silt]))
+      5 => set_status(edit db, :called_off(march(1)))
+      else => db.changes.remove("offer")
+    }
+  }) == "a handover changes nothing but the site's manager"
+}
+
+test "a handover doesn't give one manager both sides of a deal" {
+  rule = "a handover doesn't give one manager both sides of a deal"
+  status = each(Status.open, :agreed, :called_off(march(8)), :stopped(march(8)), :declined)
+  var before = if status is :open | :declined { sample_state() } else { agreed_state() }
+  end_deal(edit before, status)
+  expect broken_after(before, "cy", db => hand_basin_to(edit db, "bo"))
+    == if status is :declined { none } else { rule }
 }
