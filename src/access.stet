@@ -78,6 +78,19 @@ pub fn site_to_list(db: State, user: User, id: Str) -> (Site, TakeDown) {
   (found, take_down)
 }
 
+pub fn may_hand_over(user: User, site: Site) -> Bool {
+  is_consultant(user) and not manages(user, site)
+}
+
+pub fn site_to_hand_over(db: State, user: User, id: Str) -> Site {
+  found = site(db, user, id)
+  if not may_hand_over(user, found) {
+    fail calls.forbidden("Only a consultant who doesn't manage the site can hand it over.")
+  }
+
+  found
+}
+
 // ## Pairs of sites
 
 pub fn pair(db: State, user: User, dig_id: Str, fill_id: Str) -> Pair {

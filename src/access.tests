@@ -10,8 +10,8 @@ import ./examples { figures_for, in_march, march, plan_for, posting_for }
 import ./main { play }
 import ./people { invited }
 import ./scene {
-  accepting, accepting_change, approved_fill, calling_off, changing, closing_change, proposing,
-  seen_deal, seen_room, set_scene, terms_for,
+  accepting, accepting_change, approved_fill, calling_off, changing, closing_change, handing_over,
+  proposing, seen_deal, seen_room, set_scene, terms_for,
 }
 import ./sites
 import ./negotiation { Position }
@@ -130,7 +130,7 @@ fn set_up_users(name: Str) -> Customer {
   Customer {
     people: [user, partner],
     staff: [copy admin, copy clerk],  // They may see every user's data.
-    staff_only: ["/_calls/people/*", "/_calls/approvals/*"],
+    staff_only: ["/_calls/people/*", "/_calls/approvals/*", "/_calls/handovers/*"],
     refused: [(signed_out, "/_calls/account/me"), (clerk, only_for_admins)],
     leavers: [(leaver, admin.new_call(Server.people.set_disabled(leaver_id, true)))],
   }
@@ -140,6 +140,7 @@ fn set_up_users(name: Str) -> Customer {
 fn set_up_deals(name: Str, user: TestClient, partner: TestClient, admin: TestClient) {
   dig = user.send(Server.sites.post(:dig, posting_for("{name} basin", plan_for(2, 12, 12, 100))))
   _ = user.send(Server.sites.set_day_limit(dig, march(3), Edit.of(12, 6)))
+  for to in ["partner-{name}", Text(name)] { admin.send(handing_over(admin, dig, to)) }
   fill =
     approved_fill(partner, admin, posting_for("{name} levee", plan_for(2, 19, 10, 80)), [:clay])
 

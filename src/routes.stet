@@ -8,6 +8,7 @@ import ./changes
 import ./comparisons
 import ./deals
 import ./endings
+import ./handovers
 import ./matches
 import ./negotiation
 import ./notices
@@ -34,6 +35,7 @@ pub fn add(edit router: backend.Router) {
   comparisons.add_routes(edit router)
   deals.add_routes(edit router)
   endings.add_routes(edit router)
+  handovers.add_routes(edit router)
   matches.add_routes(edit router)
   negotiation.add_routes(edit router)
   overview.add_routes(edit router)

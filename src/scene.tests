@@ -14,7 +14,9 @@ import ./examples { basin, figures_for, levee, march }
 import ./comparisons
 import ./deals
 import ./endings
+import ./handovers
 import ./negotiation { Position }
+import ./people { id_of }
 import ./sites
 
 // Ann manages the basin and Bo the levee, which may take clay. They share five days, from the 8th
@@ -97,6 +99,12 @@ pub fn closing_change(manager: TestClient, id: Str) -> ExportCall<()> {
 pub fn Scene.change(self, id: Str, days: [(Int, Int)]) {
   @ann.send(changing(@ann, id, days))
   @bo.send(accepting_change(@bo, id))
+}
+
+// `to` is the name that the new manager was invited by.
+pub fn handing_over(consultant: TestClient, site_id: Str, to: Str) -> ExportCall<()> {
+  tenure = consultant.send(Server.sites.one(site_id)).tenure else panic("they can't hand it over")
+  Server.handovers.hand_over(Seen.of(tenure), id_of(consultant, to))
 }
 
 // Sends the calls at the same moment, give or take a few milliseconds. A scene is too long for

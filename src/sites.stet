@@ -10,6 +10,7 @@ import ./access
 import ./account
 import ./approvals { Review, Wait }
 import ./diary { Excess }
+import ./handovers { Tenure }
 import ./roles { Role }
 import ./site { Site, TakeDown }
 import ./state { State }
@@ -95,7 +96,8 @@ pub fn site_day(site: Site, day: Date) -> SiteDay {
 }
 
 // `movable` is how many of the loads that are left would fit in the days that are left. Only the
-// manager is told `is_pinned`, which would give away that there has been an offer.
+// manager is told `is_pinned`, which would give away that there has been an offer. Only someone
+// who may hand the site over gets its `tenure`.
 pub data SiteDetail {
   site: SiteSummary,
   today: Date,
@@ -105,6 +107,7 @@ pub data SiteDetail {
   is_listed: Bool,
   is_held: Bool,
   my_take_down: TakeDown?,
+  tenure: Tenure?,
 }
 
 export query one(user: User, db: State, now: Now, zone: ServerZone, id: Text) -> SiteDetail {
@@ -122,6 +125,11 @@ export query one(user: User, db: State, now: Now, zone: ServerZone, id: Text) ->
     is_listed: site.is_listed,
     is_held: site.is_held,
     my_take_down: access.take_down_for(user, site),
+    tenure: if access.may_hand_over(user, site) {
+      Tenure { site_id: id, manager_id: site.manager_id }
+    } else {
+      none
+    },
   }
 }
 
