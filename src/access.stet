@@ -190,7 +190,9 @@ fn no_such_deal() -> calls.CallError { calls.not_found("There's no such deal.") 
 pub fn approval(db: State, _user: User, site_id: Str) -> Approval? { db.approvals.get(site_id) }
 
 pub spec fn may_review_fills(db: State, user: User) -> Bool {
-  user.role >= Role.consultant.rank() and every id: Text { db.sites.row(id)?.manager_id != user.id }
+  user.role >= Role.consultant.rank()
+    and (every id: Text { db.sites.row(id)?.manager_id != user.id })
+    and every key: (Text, Int) { db.former_managers.row(key)?.user_id != user.id }
 }
 
 // Returns why someone can't review this site, or none if they can.
@@ -205,9 +207,14 @@ pub fn review_refusal(db: State, user_id: Str, rank: Int, site: Site) -> Text? {
 }
 
 // A manager who is made a consultant could approve their own soil, or stop a rival's deals.
+// Handing their sites over doesn't end that.
 pub fn conflict_of_interest(db: State, user_id: Str) -> Text? {
-  if not db.manages_a_site(user_id) { return none }
-  "You manage a site, so other consultants have to do the reviews."
+  if db.manages_a_site(user_id) {
+    return "You manage a site, so other consultants have to do the reviews."
+  }
+
+  if not db.is_former_manager(user_id) { return none }
+  "You have managed a site, so other consultants have to do the reviews."
 }
 
 pub fn site_to_review(db: State, tx: Tx, id: Str) -> Site {

@@ -6,7 +6,7 @@ import server/members { Member }
 import ./access
 import ./account
 import ./roles { Role }
-import ./site { Site }
+import ./site { FormerManager, Site }
 import ./state { State }
 
 // Who had a site when the consultant decided. If it has changed hands since, they're asked again.
@@ -36,6 +36,8 @@ export mutation hand_over(
     )
   }
 
+  place = db.former_managers.count_under(site_id)
+  db.former_managers.insert((site_id, place), FormerManager { user_id: site.manager_id })
   db.sites.put(site_id, Site { ..site, manager_id })
 }
 

@@ -231,6 +231,21 @@ test "a manager who is made a consultant can't hand over their own site, but ano
   })
 }
 
+test "a manager who is made a consultant does no reviews, even once their site is handed over" {
+  play(() => {
+    cast = set_cast()
+    Cast { bo, eve, levee, park, .. } = cast
+    signed_in("admin").send(Server.people.set_role(id_of(eve, "bo"), :consultant))
+    cast.hand(levee, "dee")
+    for fill in [levee, park] {
+      expect bo.send(approving(bo, fill, [:made_ground])) fails e
+        and e.message == "You have managed a site, so other consultants have to do the reviews."
+    }
+
+    _ = eve.send(approving(eve, levee, [:clay, :rock]))
+  })
+}
+
 test "a consultant whose screen is out of date doesn't undo another's handover" {
   play(() => {
     cast = set_cast()

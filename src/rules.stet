@@ -88,6 +88,19 @@ pub fn handovers_change_nothing_else(before: State, after: State) -> Bool {
     and after.changes.all_changes(before.changes, (_, _, _) => false)
 }
 
+pub fn former_managers_are_kept(before: State, after: State) -> Bool {
+  after.sites.all_changes(before.sites, (id, old_site, new_site) => {
+    next = (copy id, before.former_managers.count_under(id))
+    not is_handed_over(old_site, new_site)
+      or after.former_managers.get(next)?.user_id == old_site?.manager_id
+  })
+    and after.former_managers.all_changes(before.former_managers, (key, old_row, _) => {
+      old_row is none
+        and key.1 == before.former_managers.count_under(key.0)
+        and is_handed_over(before.sites.get(key.0), after.sites.get(key.0))
+    })
+}
+
 // This reads one deal at a time, since a site's deals may not all fit in memory.
 pub fn handovers_keep_sides_apart(before: State, after: State) -> Bool {
   after.sites.all_changes(before.sites, (site_id, old_site, new_site) => {
@@ -108,6 +121,7 @@ pub fn only_consultants_approve(before: State, after: State, author: Author) -> 
   after.approvals.all_changes(before.approvals, (site_id, _, _) => {
     author.is_consultant()
       and not before.manages_a_site(author.id)
+      and not before.is_former_manager(author.id)
       and after.sites.get(site_id) is some(site)
       and site.manager_id != author.id
   })

@@ -71,3 +71,12 @@ pub SiteIndexes is store.Indexes<Text, Site> {
     if site.is_held { @held_by_manager.add(site.manager_id) }
   }
 }
+
+// Someone who had a site until it was handed over.
+pub data FormerManager { user_id: Text }
+
+pub data FormerManagerIndexes { user: store.Index<Text> }
+
+pub FormerManagerIndexes is store.Indexes<(Text, Int), FormerManager> {
+  fn add_keys(edit self, _key: (Text, Int), former: FormerManager) { @user.add(former.user_id) }
+}

@@ -15,7 +15,7 @@ import ./change { Change }
 import ./deal { Deal, DealIndexes }
 import ./roles { Role }
 import ./rules { Author }
-import ./site { Site, SiteIndexes }
+import ./site { FormerManager, FormerManagerIndexes, Site, SiteIndexes }
 import ./thread { Entry }
 import ./today { DateStamp, today_in }
 
@@ -40,6 +40,12 @@ pub type State {
   pub approvals: store.Table<Text, Approval> = store.Table(),  // by the fill's id
   pub deals: store.Table<Text, Deal, store.InMemory, DealIndexes> = store.Table(),  // by id
   pub changes: store.Table<Text, Change> = store.Table(),  // those that are open, by the deal's id
+
+  // By the site's id and a count from 0.
+  pub former_managers: store.Table<(
+    Text,
+    Int,
+  ), FormerManager, store.InMemory, FormerManagerIndexes> = store.Table(),
 
   // By the deal's id and a count from 0. The deal is each row's owner.
   pub threads: store.Table<(Text, Int), Private<Entry>> = store.Table(),
@@ -90,6 +96,12 @@ pub fn State.manages_a_site(self, user_id: Str) -> Bool {
   @sites.count_by(it => it.manager, user_id) > 0
 }
 
+pub fn State.is_former_manager(self, user_id: Str) -> Bool {
+  claim result == any key: (Text, Int) { @former_managers.row(key)?.user_id == user_id }
+
+  @former_managers.count_by(it => it.user, user_id) > 0
+}
+
 pub fn State.added_on(self, user_id: Str, day: Date) -> Int {
   if @tallies.get(user_id) is some(tally) and tally.day == day { tally.count } else { 0 }
 }
@@ -135,6 +147,7 @@ pub State is saved_state.Stored {
       approvals: _,
       deals: _,
       changes: _,
+      former_managers: _,
       threads: _,
       tallies: _,
       stamp,
@@ -164,6 +177,12 @@ pub State is saved_state.Stored {
     )
     proved require kept_the_rest
 
+    kept_former = tx.keeps_rule(
+      "a handover records the old manager, for good",
+      rules.former_managers_are_kept(before, after),
+    )
+    proved require kept_former
+
     kept_apart = tx.keeps_rule(
       "a handover doesn't give one manager both sides of a deal",
       rules.handovers_keep_sides_apart(before, after),
@@ -189,7 +208,7 @@ pub State is saved_state.Stored {
     proved require kept_in_place
 
     kept_approvals = tx.keeps_rule(
-      "only a consultant who manages no site can change an approval",
+      "only a consultant who has never managed a site can change an approval",
       rules.only_consultants_approve(before, after, author),
     )
     proved require kept_approvals

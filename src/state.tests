@@ -99,8 +99,8 @@ fn approval_of(soils: List<Soil>) -> Approval {
   }
 }
 
-test "only a consultant who manages no site can change an approval" {
-  rule = "only a consultant who manages no site can change an approval"
+test "only a consultant who has never managed a site can change an approval" {
+  rule = "only a consultant who has never managed a site can change an approval"
   wider = approval_of([:clay, :silt])
   expect broken_by("cy", db => db.approvals.put("levee", wider)) is none
   expect broken_by(each("ann", "bo"), db => db.approvals.put("levee", wider)) == rule
@@ -113,6 +113,10 @@ test "only a consultant who manages no site can change an approval" {
   var promoted = sample_state()
   own = Site { ..Site("cy", each(:dig, :fill), basin()), is_listed: each(true, false) }
   promoted.sites.put("pond", own)
+  expect broken_after(promoted, "cy", db => db.approvals.put("levee", wider)) == rule
+
+  promoted.sites.put("pond", Site { ..own, manager_id: "di" })
+  promoted.former_managers.put(("pond", 0), FormerManager { user_id: "cy" })
   expect broken_after(promoted, "cy", db => db.approvals.put("levee", wider)) == rule
 }
 
@@ -476,6 +480,8 @@ test "proposing a change comes out of the allowance, and answering it doesn't" {
 // ## Handovers
 
 fn hand_basin_to(edit db: State, manager_id: Str) {
+  former = FormerManager { user_id: db.saved_site("basin").manager_id }
+  db.former_managers.insert(("basin", db.former_managers.size()), former)
   edit_basin(edit db, site => { site.manager_id = manager_id })
 }
 
@@ -512,4 +518,23 @@ test "a handover doesn't give one manager both sides of a deal" {
   end_deal(edit before, status)
   expect broken_after(before, "cy", db => hand_basin_to(edit db, "bo"))
     == if status is :declined { none } else { rule }
+}
+
+test "a handover records the old manager, for good" {
+  rule = "a handover records the old manager, for good"
+  someone_else = FormerManager { user_id: "bo" }
+  var before = sample_state()
+  hand_basin_to(edit before, "di")
+  expect broken_after(before, "cy", db => hand_basin_to(edit db, "ann")) is none
+  expect broken_after(before, "cy", db => db.former_managers.put(("levee", 0), someone_else))
+    == rule
+  expect broken_after(before, "cy", db => {
+    hand_basin_to(edit db, "ann")
+    key = (Text("basin"), each(0, 1))
+    if each(true, false) {
+      db.former_managers.remove(key)
+    } else {
+      db.former_managers.put(key, someone_else)
+    }
+  }) == rule
 }
