@@ -10,7 +10,7 @@ import ./pair { Pair }
 import ./roles { Role }
 import ./site { Site, TakeDown }
 import ./state { Approval, State }
-import ./thread { Entry }
+import ./thread { Entry, Managers }
 
 // An admin is a consultant too.
 pub fn is_consultant(user: User) -> Bool { user.role >= Role.consultant.rank() }
@@ -172,6 +172,9 @@ pub fn thread_of(db: State, user: User, deal_id: Str) -> List<Entry> {
   reader = private_rows.read_as(deal_id)
   db.threads.all().under(deal_id).values().filter_map(stored => copy stored.read(reader))
 }
+
+// A message stays with the two who were the managers when it was written.
+pub fn may_read_words(user: User, between: Managers) -> Bool { between.has(user.id) }
 
 spec fn is_manager_in(saved: Deal, db: State, user: User) -> Bool {
   db.sites.row(saved.dig_id)?.manager_id == user.id

@@ -98,6 +98,31 @@ test "not even an admin can tell what two managers have written" with scenarios 
   })
 }
 
+test "a site's new manager can't tell what the old one was sent" with scenarios {
+  set_time_limit(5m)
+  two_worlds.run(play, worlds => {
+    (scene, (di, _)) = (set_scene(), invited("di"))
+    (bo, id) = (scene.bo, scene.offer(terms_for(5)))
+    _ = worlds.secretly_either(
+      owner: bo,
+      outsiders: [di],
+      () => bo.post_call(Server.thread.write(id, "It's $40 a load.")),
+      () => bo.post_call(Server.thread.write(id, "It's $155 a load.")),
+    )
+    scene.admin.send(handing_over(scene.admin, scene.basin, "di"))
+
+    // She makes each move whose arguments two_worlds can't make up.
+    room = seen_room(di, scene.basin, scene.levee)
+    di.send(Server.negotiation.counter(seen_deal(di, id), room, terms_for(4)))
+    bo.send(accepting(bo, id))
+    di.send(changing(di, id, [(8, 1)]))
+    di.send(closing_change(di, id))
+    bo.send(changing(bo, id, [(8, 2)]))
+    di.send(accepting_change(di, id))
+    di.send(calling_off(di, id))
+  })
+}
+
 // Tries the calls whose arguments two_worlds can't make up.
 fn meddle(outsider: TestClient, id: Str) {
   offer = Offer { side: :dig, terms: terms_for(5), schedule: in_march([(8, 5)]) }

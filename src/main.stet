@@ -20,9 +20,12 @@ import ./people
 import ./privacy  // so that it's proved
 import ./routes
 import ./state { database }
+import ./thread
 
-// Only access.thread_of can read what two managers have written to each other.
+// Only access.thread_of can read what two managers have written to each other. It gives a deal's
+// present managers every entry, so only the query that withholds their predecessors' words uses it.
 claim never uses private_rows.read_as except [access.thread_of]
+claim never uses access.thread_of except [thread.entries]
 
 // An account only comes from a consultant's invitation, or from the admin's settings. These name
 // each of the library's ways to add one, and `join` claims that it always refuses.

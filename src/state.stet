@@ -102,6 +102,11 @@ pub fn State.is_former_manager(self, user_id: Str) -> Bool {
   @former_managers.count_by(it => it.user, user_id) > 0
 }
 
+// Who posted the site.
+pub fn State.first_manager_of(self, site_id: Str) -> Text {
+  @former_managers.get((site_id, 0))?.user_id else @saved_site(site_id).manager_id
+}
+
 pub fn State.added_on(self, user_id: Str, day: Date) -> Int {
   if @tallies.get(user_id) is some(tally) and tally.day == day { tally.count } else { 0 }
 }

@@ -22,11 +22,30 @@ pub type Event =
   | declined_change
   | withdrew_change
 
-pub data Entry { author_id: Text, at: Moment, event: Event }
+pub data Managers { dig: Text, fill: Text }
+
+pub fn Managers.has(self, user_id: Str) -> Bool { @dig == user_id or @fill == user_id }
+
+// `between` is who had the two sites at the time. It's none in an entry from before sites could be
+// handed over.
+pub data Entry { author_id: Text, at: Moment, event: Event, between: Managers? = none }
+
+fn present_managers(db: State, deal_id: Str) -> Managers {
+  deal = db.deals.get(deal_id) else panic("only a saved deal has a thread")
+  Managers {
+    dig: db.saved_site(deal.dig_id).manager_id,
+    fill: db.saved_site(deal.fill_id).manager_id,
+  }
+}
+
+fn first_managers(db: State, deal_id: Str) -> Managers {
+  deal = db.deals.get(deal_id) else panic("only a saved deal has a thread")
+  Managers { dig: db.first_manager_of(deal.dig_id), fill: db.first_manager_of(deal.fill_id) }
+}
 
 // Adds to the thread, and tells the other manager.
 pub fn record(edit db: State, edit tx: Tx, deal_id: Str, event: Event) {
-  entry = Entry { author_id: tx.user_id, at: tx.now, event }
+  entry = Entry { author_id: tx.user_id, at: tx.now, event, between: present_managers(db, deal_id) }
   db.threads.insert((deal_id, db.threads.count_under(deal_id)), Private(deal_id, entry))
   notices.tell_managers(db, edit tx, deal_id, news_of(event))
 }
@@ -44,15 +63,35 @@ table news_of(event: Event) -> News {
   :withdrew_change       => :change_withdrawn
 }
 
-pub data ShownEntry { author: Text, is_mine: Bool, at: Moment, event: Event }
+// Someone who takes a site over sees the earlier moves, but not what was written with them.
+pub type ShownEvent = whole(Event) | message_withheld | reason_withheld
+
+table without_words(event: Event) -> ShownEvent {
+  :wrote(_)      => :message_withheld
+  :called_off(_) => :reason_withheld
+  else           => :whole(event)
+}
+
+// `is_shared` is whether both of the present managers may read its words.
+pub data ShownEntry { author: Text, is_mine: Bool, at: Moment, event: ShownEvent, is_shared: Bool }
 
 // Oldest first. It's empty for a consultant.
 export query entries(user: User, db: State, deal_id: Text) -> List<ShownEntry> {
-  access.thread_of(db, user, deal_id).map(entry => ShownEntry {
-    author: account.name_of(db, entry.author_id),
-    is_mine: entry.author_id == user.id,
-    at: entry.at,
-    event: entry.event,
+  saved = access.thread_of(db, user, deal_id)
+  (first, present) = (first_managers(db, deal_id), present_managers(db, deal_id))
+  saved.map(entry => {
+    readers = entry.between else first
+    ShownEntry {
+      author: account.name_of(db, entry.author_id),
+      is_mine: entry.author_id == user.id,
+      at: entry.at,
+      event: if access.may_read_words(user, readers) {
+        :whole(entry.event)
+      } else {
+        without_words(entry.event)
+      },
+      is_shared: readers.has(present.dig) and readers.has(present.fill),
+    }
   })
 }
 

@@ -1,9 +1,10 @@
 import test_tabs { css }
-import server/scenarios
+import server/scenarios { TestClient }
 import ./account { joined }
+import ./handovers { Cast, set_cast }
 import ./main { play }
 import ./negotiation
-import ./scene { accepting, seen_deal, seen_room, set_scene, terms_for }
+import ./scene { accepting, calling_off, seen_deal, seen_room, set_scene, terms_for }
 
 with scenarios
 
@@ -35,5 +36,73 @@ test "nobody but a deal's managers reads its thread or writes in it" {
     expect scene.admin.send(Server.thread.write(id, "Hello")) fails e and e.kind is :forbidden
     expect di.send(Server.thread.entries(id)) fails e and e.kind is :not_found
     expect di.send(Server.thread.write(id, "Hello")) fails e and e.kind is :not_found
+  })
+}
+
+test "a new manager sees the earlier moves without their words, and the other is told so"
+    with test_tabs {
+  play(() => {
+    cast = set_cast()
+    Cast { ann, bo, dee, deal, .. } = cast
+    bo.send(Server.thread.write(deal, "It's $40 a load."))
+    ann.send(calling_off(ann, deal))
+    cast.hand(cast.basin, "dee")
+    dee.send(Server.thread.write(deal, "What happened?"))
+
+    withheld = "Only the two who were the managers then can read what was written."
+    expect dee.open_tab("/deals/{deal}").texts(css(".thread li p")) == [
+      "ann offered 50 loads, at up to 10 a day. now",
+      "bo accepted the offer. now",
+      "bo wrote now",
+      withheld,
+      "ann called off the deal. now",
+      withheld,
+      "You wrote now",
+      "What happened?",
+    ]
+
+    unshared = "The other manager has taken over since, and can't read this."
+    expect bo.open_tab("/deals/{deal}").texts(css(".thread li p"))[2..] == [
+      "You wrote now",
+      "It's $40 a load.",
+      unshared,
+      "ann called off the deal. now",
+      "The gate is flooded.",
+      unshared,
+      "dee wrote now",
+      "What happened?",
+    ]
+
+    expect ann.send(Server.thread.entries(deal)) fails e and e.kind is :not_found
+    expect ann.send(Server.thread.write(deal, "Hello")) fails e and e.kind is :not_found
+  })
+}
+
+// The messages and reasons that someone is sent.
+pub fn words_for(manager: TestClient, deal_id: Str) -> List<Text> {
+  manager.send(Server.thread.entries(deal_id)).filter_map(entry => {
+    if entry.event is :whole(:wrote(text) | :called_off(text)) { some(Text(text)) } else { none }
+  })
+}
+
+test "each message stays with its own two, however the sites change hands" {
+  play(() => {
+    cast = set_cast()
+    Cast { ann, bo, cy, dee, basin, levee, deal, .. } = cast
+    ann.send(Server.thread.write(deal, "Ann to Bo"))
+    cast.hand(basin, "dee")
+    bo.send(Server.thread.write(deal, "Bo to Dee"))
+    cast.hand(basin, "ann")
+    expect words_for(ann, deal) == ["Ann to Bo"]
+    expect words_for(bo, deal) == ["Ann to Bo", "Bo to Dee"]
+
+    cast.hand(levee, "cy")
+    cy.send(Server.thread.write(deal, "Cy to Ann"))
+    expect words_for(cy, deal) == ["Cy to Ann"]
+
+    // Dee comes back on the other side.
+    cast.hand(levee, "dee")
+    expect words_for(dee, deal) == ["Bo to Dee"]
+    expect words_for(ann, deal) == ["Ann to Bo", "Cy to Ann"]
   })
 }

@@ -2,13 +2,13 @@
 import avatar { Avatar }
 import widgets/relative_time { RelativeTime }
 import ../../share/words
-import ../../src/thread { Event, ShownEntry }
+import ../../src/thread { Event, ShownEntry, ShownEvent }
 
 pub view Thread(deal_id: Text, entries: List<ShownEntry>) {
   <section class="thread">
     <hgroup>
       <h2>"Between the two of you"</h2>
-      <p>"Other managers and consultants aren't shown this."</p>
+      <p>"Nobody else is shown what you write, even if they take over one of the sites."</p>
     </hgroup>
     <ol>
       for number, entry in entries key number {
@@ -19,12 +19,10 @@ pub view Thread(deal_id: Text, entries: List<ShownEntry>) {
               <b>
                 if entry.is_mine { "You" } else { {entry.author} }
               </b>
-              " {action_of(entry.event)} "
+              " {shown_action(entry.event)} "
               <RelativeTime at={entry.at} is_past={true} class="muted"/>
             </p>
-            if entry.event is :wrote(text) | :called_off(text) {
-              <p class="written bubble">{text}</p>
-            }
+            <Words entry={entry}/>
           </div>
         </li>
       }
@@ -47,6 +45,28 @@ pub view Thread(deal_id: Text, entries: List<ShownEntry>) {
       <div><button>"Send message"</button></div>
     </form>
   </section>
+}
+
+view Words(entry: ShownEntry) {
+  match entry.event {
+    :whole(:wrote(text) | :called_off(text)) => {
+      <p class="written bubble">{text}</p>
+      if not entry.is_shared {
+        <p class="muted">"The other manager has taken over since, and can't read this."</p>
+      }
+    }
+    :whole(_) => {}
+    :message_withheld | :reason_withheld =>
+      <p class="muted">"Only the two who were the managers then can read what was written."</p>
+  }
+}
+
+fn shown_action(shown: ShownEvent) -> Text {
+  match shown {
+    :whole(event) => action_of(event)
+    :message_withheld => "wrote"
+    :reason_withheld => "called off the deal."
+  }
 }
 
 fn action_of(event: Event) -> Text {
