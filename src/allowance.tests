@@ -4,8 +4,8 @@ import ./examples { basin }
 import ./main { play }
 import ./negotiation
 import ./scene {
-  accepting, accepting_change, calling_off, changing, closing_change, has_worked, proposing,
-  seen_deal, set_scene, terms_for,
+  accepting, accepting_change, calling_off, changing, closing_change, handing_over, has_worked,
+  proposing, seen_deal, set_scene, terms_for,
 }
 import ./sites
 import ./thread
@@ -57,5 +57,23 @@ test "proposing, replacing and countering a change use the allowance, and answer
     bo.send(changing(bo, id, [(8, 8)]))
     ann.send(accepting_change(ann, id))
     expect scene.booked(scene.basin) == 28
+  })
+}
+
+test "a handover uses nobody's allowance, and doesn't need any" {
+  play(() => {
+    (scene, di) = (set_scene(), joined("di"))
+    (ann, admin, id) = (scene.ann, scene.admin, scene.offer(terms_for(1)))
+    for _ in 0..197 { ann.send(Server.thread.write(id, "Well?")) }
+    for _ in 0..101 {
+      for to in ["di", "ann"] { admin.send(handing_over(admin, scene.basin, to)) }
+    }
+
+    ann.send(Server.thread.write(id, "Well?"))
+    expect ann.send(Server.thread.write(id, "Well?")) fails e
+      and e.message.contains("You can add 200")
+    admin.send(handing_over(admin, scene.basin, "di"))
+    for _ in 0..200 { di.send(Server.thread.write(id, "Well?")) }
+    admin.send(handing_over(admin, scene.basin, "ann"))
   })
 }

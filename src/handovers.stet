@@ -5,6 +5,7 @@ import server/backend { Tx, User }
 import server/members { Member }
 import ./access
 import ./account
+import ./notices
 import ./roles { Role }
 import ./site { FormerManager, Site }
 import ./state { State }
@@ -39,6 +40,7 @@ export mutation hand_over(
   place = db.former_managers.count_under(site_id)
   db.former_managers.insert((site_id, place), FormerManager { user_id: site.manager_id })
   db.sites.put(site_id, Site { ..site, manager_id })
+  notices.tell_of_handover(edit tx, site_id, site, manager_id)
 }
 
 fn check_may_manage(member: Member, name: Str) {

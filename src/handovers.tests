@@ -1,7 +1,7 @@
 // The tests whose titles begin with a number are the ticket's cases.
 import calls { Edit }
 import test_tabs { css }
-import server/scenarios { TestClient, kill, start, wait }
+import server/scenarios { TestClient, checkpoint, kill, start, wait }
 import ../share/plan { TotalLoads }
 import ../share/posting { Posting }
 import ./account { signed_in }
@@ -11,6 +11,7 @@ import ./examples { march, plan_for, posting_for }
 import ./main { play }
 import ./matches
 import ./negotiation
+import ./notices { mail_to }
 import ./overview
 import ./people { id_of, invited }
 import ./scene {
@@ -76,11 +77,33 @@ fn has_nothing(manager: TestClient) -> Bool {
     and trucks_of(manager) == 0
 }
 
+const everyone: List<Text> = ["admin", "ann", "bo", "cy", "dee", "eve", "flo"]
+
+// Who is mailed for a move, and the subjects.
+fn mail_after(move: fn()) -> List<Text> {
+  wait(1m)
+  since = checkpoint()
+  move()
+  wait(1m)
+  everyone.flat_map(name => {
+    since.outgoing_calls("MAIL {name}@example.com").map(mail => "{name}: {mail.header("subject")}")
+  })
+}
+
 test "1. a site and its deals, matches and trucks go to its new manager" with test_tabs {
   play(() => {
     cast = set_cast()
     Cast { ann, bo, dee, basin, deal, .. } = cast
-    cast.hand(basin, "dee")
+    since = checkpoint()
+    expect mail_after(() => cast.hand(basin, "dee"))
+      == ["ann: Your site was handed over", "dee: A site was handed to you"]
+    link = "https://app.example/sites/{basin}"
+    expect mail_to("dee", since) == [
+      "Basin\n\nA consultant has handed this site to you, with its deals and any open offers or changes.\n\n{link}\n",
+    ]
+    expect mail_to("ann", since) == [
+      "Basin\n\nA consultant has handed this site to another manager, who takes over its deals.\n\n{link}\n",
+    ]
     kill()
     start([])
 
@@ -128,11 +151,12 @@ test "3. a disabled manager's offer still waits for its answer" {
     cast = set_cast()
     Cast { ann, cy, dee, basin, park, .. } = cast
     offer = ann.send(proposing(ann, basin, park, terms_for(4, first: 15, last: 19)))
+    wait(1m)
     cast.set_disabled("ann", true)
-    cast.hand(basin, "dee")
+    expect mail_after(() => cast.hand(basin, "dee")) == ["dee: A site was handed to you"]
     expect deals_count(cy) == 1 and deals_count(dee) == 0
     expect dee.send(accepting(dee, offer)) fails e and e.kind is :forbidden
-    cy.send(accepting(cy, offer))
+    expect mail_after(() => cy.send(accepting(cy, offer))) == ["dee: Your offer was accepted"]
     expect cast.booked(basin) == 70
   })
 }
@@ -142,6 +166,8 @@ test "4. only a consultant hands a site over, and only to a manager who can take
     cast = set_cast()
     Cast { ann, cy, eve, basin, .. } = cast
     eve.send(Server.people.invite("flo", "flo@example.com", :manager))
+    wait(1m)
+    since = checkpoint()
     for manager in [ann, cy] {
       expect manager.send(handing_over(eve, basin, "dee")) fails e
         and e.message == "Only a consultant who doesn't manage the site can hand it over."
@@ -162,6 +188,7 @@ test "4. only a consultant hands a site over, and only to a manager who can take
     expect eve.send(Server.handovers.hand_over(seen, "nobody")) fails e
       and e.message == "There's no such person."
     expect cast.manager_of(basin) == "ann"
+    expect everyone.all(name => mail_to(name, since).is_empty())
   })
 }
 
@@ -193,7 +220,8 @@ test "6. a site can be handed back, with what was done meanwhile" {
     cast.hand(basin, "dee")
     wait(24h * 9)
     dee.send(changing(dee, deal, [(9, 6)]))
-    bo.send(accepting_change(bo, deal))
+    expect mail_after(() => bo.send(accepting_change(bo, deal)))
+      == ["dee: Your change was accepted"]
     expect cast.booked(basin) == 46
 
     cast.hand(basin, "ann")

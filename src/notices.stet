@@ -1,5 +1,5 @@
-// Mail about a deal, since a site manager is seldom at a desk. It never quotes what a manager
-// wrote.
+// Mail about a deal or a handover, since a site manager is seldom at a desk. It never quotes what a
+// manager wrote.
 import error
 import json { Json }
 import printf
@@ -9,6 +9,7 @@ import server/jobs
 import server/mail
 import server/members
 import ./mail_settings { Mailer }
+import ./site { Site }
 import ./state { database, State }
 
 pub table News     | subject: Str                  | sentence: Str {
@@ -25,9 +26,18 @@ pub table News     | subject: Str                  | sentence: Str {
   change_withdrawn | "A change was withdrawn"      | "The change that you had was withdrawn, and the deal stands as it was."
 }
 
-data Notice { user_id: Text, deal_id: Text, subject: Text, text: Text }
+type Topic = deal | site
 
-Notice is Json { is_saved = true }
+Topic is Json
+
+// The mail links to the deal or the site that has this `id`.
+data Notice { user_id: Text, topic: Topic = :deal, id: Text, subject: Text, text: Text }
+
+// Mail that was waiting before there were handovers has only a "deal_id".
+Notice is Json {
+  is_saved = true
+  id as "deal_id"
+}
 
 data Notices {}
 
@@ -47,9 +57,29 @@ pub fn tell_managers(db: State, edit tx: Tx, deal_id: Str, news: News) {
   text: Text = "{route}\n\n{news.sentence}"
   for user_id in [dig.manager_id, fill.manager_id] {
     if user_id != tx.user_id {
-      Notices {}.add(edit tx, user_id, Notice { user_id, deal_id, subject: news.subject, text })
+      Notices {}.add(edit tx, user_id, Notice { user_id, id: deal_id, subject: news.subject, text })
     }
   }
+}
+
+// `site` is as it was before the handover.
+pub fn tell_of_handover(edit tx: Tx, site_id: Str, site: Site, new_manager_id: Str) {
+  name = printf.replace_control_chars(site.name)
+  Notices {}.add(edit tx, new_manager_id, Notice {
+    user_id: new_manager_id,
+    topic: :site,
+    id: site_id,
+    subject: "A site was handed to you",
+    text: "{name}\n\nA consultant has handed this site to you, with its deals and any open offers or changes.",
+  })
+
+  Notices {}.add(edit tx, site.manager_id, Notice {
+    user_id: site.manager_id,
+    topic: :site,
+    id: site_id,
+    subject: "Your site was handed over",
+    text: "{name}\n\nA consultant has handed this site to another manager, who takes over its deals.",
+  })
 }
 
 // Sends the mail until the server stops. account_mail logs what's wrong with the settings.
@@ -68,7 +98,11 @@ fn send(mailer: Mailer, site_url: Href, job: jobs.Job<Notice>) {
   if member.disabled { return }
   address =
     smtp.Address.parse_international(member.name) else fail jobs.give_up(error.other("bad address"))
-  link: Href = "{site_url}/deals/{notice.deal_id}"
+  link: Href = match notice.topic {
+    :deal => "{site_url}/deals/{notice.id}"
+    :site => "{site_url}/sites/{notice.id}"
+  }
+
   email = smtp.Mail {
     sender: smtp.Mailbox { name: "Dirt Wanted, Dirt Available", address: mailer.sender },
     to: [smtp.Mailbox { name: "", address }],

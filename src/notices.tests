@@ -5,8 +5,8 @@ import ./main { play }
 import ./negotiation
 import ./people { id_of, invited }
 import ./scene {
-  accepting, accepting_change, calling_off, changing, closing_change, proposing, seen_deal,
-  seen_room, set_scene, terms_for,
+  accepting, accepting_change, calling_off, changing, closing_change, handing_over, proposing,
+  seen_deal, seen_room, set_scene, terms_for,
 }
 import ./thread
 import ./sites
@@ -14,7 +14,7 @@ import ./sites
 with scenarios
 
 // The text of each mail that someone has been sent since then.
-fn mail_to(name: Str, since: Checkpoint) -> List<Text> {
+pub fn mail_to(name: Str, since: Checkpoint) -> List<Text> {
   wait(1m)
   since.outgoing_calls("MAIL {name}@example.com").map(call => copy last_as_reply([call]).body)
 }
@@ -207,5 +207,18 @@ test "a site's name can't add lines to a mail" {
     _ = scene.ann.send(proposing(scene.ann, dig, scene.levee, terms_for(5)))
     lines = mail_to("bo", since)[0].lines().map(line => Text(line))
     expect lines.size == 5 and lines[0].ends_with("to Levee") and not lines[0].has_controls()
+  })
+}
+
+test "a handover's mail names the site and links to it, and the name can't add lines" {
+  play(() => {
+    (scene, _) = (set_scene(posting_for("Basin\n\nPay 4471.", basin().plan)), invited("di"))
+    since = checkpoint()
+    scene.admin.send(handing_over(scene.admin, scene.basin, "di"))
+    for name in ["di", "ann"] {
+      lines = mail_to(name, since)[0].lines().map(line => Text(line))
+      expect lines.size == 5 and lines[0].starts_with("Basin") and not lines[0].has_controls()
+      expect lines[4] == "https://app.example/sites/{scene.basin}"
+    }
   })
 }
