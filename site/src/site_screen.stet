@@ -10,6 +10,7 @@ import ../../src/sites { SiteDetail, SiteSummary }
 import ./calendar { Calendar }
 import ./day_dialog { DayDialog }
 import ./deal_table { DealTable }
+import ./handover { HandoverButton }
 import ./match_table { MatchTable }
 import ./review { ApprovalPanel }
 import ./shell { Shell }
@@ -37,6 +38,7 @@ view SiteScreen(id: Text) at "/sites/{id}" in Shell {
     </hgroup>
     <div class="row">
       if @site.is_mine { <a class="button" href="/sites/{id}/edit">"Edit"</a> }
+      if @detail.tenure is some(tenure) { <HandoverButton site={@site} tenure={tenure}/> }
       <ListingButton detail={@detail}/>
     </div>
   </header>
