@@ -1,5 +1,6 @@
 // The tests whose titles begin with a number are the ticket's cases.
 import calls { Edit }
+import sim
 import test_tabs { css }
 import server/scenarios { TestClient, checkpoint, kill, start, wait }
 import ../share/plan { TotalLoads }
@@ -15,10 +16,11 @@ import ./notices { mail_to }
 import ./overview
 import ./people { id_of, invited }
 import ./scene {
-  accepting, accepting_change, approved_fill, calling_off, changing, handing_over, proposing,
-  seen_deal, terms_for,
+  accepting, accepting_change, approved_fill, calling_off, changing, handing_over, has_worked,
+  proposing, race, seen_deal, terms_for,
 }
 import ./sites
+import ./thread { words_for }
 import ./trucks
 
 with scenarios
@@ -311,5 +313,57 @@ test "a site can't go to the other manager of a deal or an open offer, but a clo
         and e.message
           == "{to} manages {other}, which has a deal or an open offer with this site. Nobody can be on both sides of one."
     }
+  })
+}
+
+// ## Races
+
+test "of two handovers at once, only one is made" (seed: sim.Seed) {
+  play(() => {
+    (cast, admin) = (set_cast(), signed_in("admin"))
+    Cast { eve, basin, levee, .. } = cast
+
+    // Either both are for one site, or together they would give Dee both sides of a deal.
+    (site, to) = each((basin, "cy"), (levee, "dee"))
+    replies = race(seed, [
+      eve.new_call(handing_over(eve, basin, "dee")),
+      admin.new_call(handing_over(admin, site, to)),
+    ])
+
+    expect replies.count(has_worked) == 1 and replies.all(reply => reply.status() < 500)
+    expect (cast.manager_of(basin) == "dee") == has_worked(replies[0])
+    expect (cast.manager_of(site) == to) == has_worked(replies[1])
+  })
+}
+
+test "a site isn't both handed to someone and offered a deal by them" (seed: sim.Seed) {
+  play(() => {
+    Cast { cy, eve, basin, park, .. } = set_cast()
+    replies = race(seed, [
+      eve.new_call(handing_over(eve, basin, "cy")),
+      cy.new_call(proposing(cy, basin, park, terms_for(2))),
+    ])
+
+    expect replies.count(has_worked) == 1 and replies.all(reply => reply.status() < 500)
+  })
+}
+
+test "what the old manager does during a handover is made in full or not at all" (seed: sim.Seed) {
+  play(() => {
+    cast = set_cast()
+    Cast { ann, bo, dee, eve, basin, deal, .. } = cast
+    bo.send(changing(bo, deal, [(22, 10)]))
+    replies = race(seed, [
+      eve.new_call(handing_over(eve, basin, "dee")),
+      ann.new_call(accepting_change(ann, deal)),
+      ann.new_call(Server.thread.write(deal, "Goodbye.")),
+    ])
+
+    expect has_worked(replies[0])
+      and replies.all(reply => has_worked(reply) or reply.status() == 404)
+    expect cast.manager_of(basin) == "dee" and words_for(dee, deal).is_empty()
+    expect (cast.booked(basin), deals_count(dee))
+      == if has_worked(replies[1]) { (60, 0) } else { (50, 1) }
+    expect words_for(bo, deal).size == if has_worked(replies[2]) { 1 } else { 0 }
   })
 }

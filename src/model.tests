@@ -14,8 +14,8 @@ import ./main { play }
 import ./matches
 import ./negotiation
 import ./scene {
-  accepting, accepting_change, calling_off, changing, closing_change, has_worked, proposing,
-  seen_deal, seen_room, terms_for,
+  accepting, accepting_change, calling_off, changing, closing_change, handing_over, has_worked,
+  proposing, seen_deal, seen_room, terms_for,
 }
 import ./sites
 
@@ -26,6 +26,7 @@ const last_day = 12
 data ModelSite {
   id: Text,
   manager: TestClient,
+  manager_name: Text,
   limits: List<Int>,
   total: Int,
   is_listed: Bool = true,
@@ -52,24 +53,29 @@ data ModelDeal {
 
 fn ModelDeal.has(self, site: Int) -> Bool { @offerer == site or @answerer == site }
 
-// Sites 0 and 1 are digs of clay, and 2 and 3 are fills.
+// Sites 0 and 1 are digs of clay, and 2 and 3 are fills. There's one manager to spare.
 data World {
   admin: TestClient,
+  managers: List<TestClient>,
   sites: List<ModelSite> = [],
   deals: List<ModelDeal> = [],
   today: Int = 1,
 }
 
 fn World.new() -> World {
-  var world = World { admin: signed_in("admin") }
+  var world = World {
+    admin: signed_in("admin"),
+    managers: List.filled_by(5, number => joined("manager{number}")),
+  }
+
   for number, (first, per_day, total) in [(2, 6, 30), (4, 4, 40), (3, 5, 25), (2, 7, 45)] {
-    (manager, is_dig) = (joined("manager{number}"), number < 2)
+    (manager, is_dig) = (copy world.managers[number], number < 2)
     posting = posting_for("Site", plan_for(first, last_day, DailyLoads(per_day), TotalLoads(total)))
     id = manager.send(Server.sites.post(if is_dig { :dig } else { :fill }, posting))
     if not is_dig { _ = world.admin.send(approving(world.admin, id, [:clay])) }
     limits =
       List.filled_by(last_day + 1, day => if day < first or day is 6 | 7 { 0 } else { per_day })
-    world.sites.push(ModelSite { id, manager, limits, total })
+    world.sites.push(ModelSite { id, manager, manager_name: "manager{number}", limits, total })
   }
 
   world
@@ -90,9 +96,10 @@ fn World.left(self, site: Int) -> Int {
 }
 
 fn World.may_deal(self, a: Int, b: Int) -> Bool {
-  [a, b].all(
-    site => @sites[site].is_listed and not @sites[site].is_held and @sites[site].takes_clay
-  )
+  @sites[a].manager_name != @sites[b].manager_name
+    and [a, b].all(
+      site => @sites[site].is_listed and not @sites[site].is_held and @sites[site].takes_clay
+    )
 }
 
 fn World.fits(self, a: Int, b: Int, loads: [Int]) -> Bool {
@@ -148,7 +155,7 @@ fn World.open_deal(self, a: Int, b: Int) -> Int? {
 fn World.compare(self) {
   for number, site in @sites {
     shown = @admin.send(Server.sites.one(site.id))
-    expect shown.site.left == @left(number)
+    expect shown.site.left == @left(number) and shown.site.manager == site.manager_name
     expect shown.is_listed == site.is_listed and shown.is_held == site.is_held
     for it in shown.days {
       expect it.booked == @booked_on(number, it.day.day) and it.limit == site.limits[it.day.day]
@@ -296,15 +303,38 @@ fn World.set_held(edit self, site: Int, is_held: Bool) {
   @sites[site].is_held = is_held
 }
 
+fn World.hand_over(edit self, site: Int, to: Int) {
+  name: Text = "manager{to}"
+  is_theirs = @sites.map(it => it.manager_name == name)
+  is_allowed = not is_theirs[site] and not @deals.any(deal => {
+    deal.has(site)
+      and deal.phase is not :closed
+      and (is_theirs[deal.offerer] or is_theirs[deal.answerer])
+  })
+
+  if check(@admin.post_call(handing_over(@admin, @sites[site].id, name)), is_allowed) {
+    (@sites[site].manager, @sites[site].manager_name) = (@managers[to], name)
+  }
+
+  for number, manager in @managers {
+    own = @deals.filter(deal => {
+      [deal.offerer, deal.answerer].any(it => @sites[it].manager_name == "manager{number}")
+    })
+
+    expect manager.send(Server.deals.list()).map(it => copy it.id).sorted()
+      == own.map(it => copy it.id).sorted()
+  }
+}
+
 test "the server agrees with a plain model" (seed: sim.Seed) {
   set_time_limit(2m)
   play(() => {
     var world = World(), rng = random.new(seed)
-    for _ in 0..50 {
+    for _ in 0..56 {
       (dig, fill, is_dig) = (rng.below(2), 2 + rng.below(2), rng.below(2) == 0)
       (site, other) = if is_dig { (dig, fill) } else { (fill, dig) }
       latest = world.deals.find_last_where(deal => deal.has(dig) and deal.has(fill))
-      match rng.below(17) {
+      match rng.below(19) {
         0..=4 => world.offer(site, other, 1 + rng.below(5), 1 + rng.below(last_day))
         5..=9 => if latest is some(at) { world.accept(at) }
         10 => if latest is some(at) { world.back_out(at, is_dig) }
@@ -312,6 +342,7 @@ test "the server agrees with a plain model" (seed: sim.Seed) {
         12 => world.set_limit(site, 4 + rng.below(last_day - 3), rng.below(8))
         13 => world.set_listed(site, rng.below(4) > 0)
         14 => world.set_held(site, rng.below(4) == 0)
+        15 | 16 => world.hand_over(site, rng.below(5))
         else => world.next_day()
       }
 
@@ -330,11 +361,11 @@ test "the server agrees with the model on changes to deals" (seed: sim.Seed) {
       world.accept(at)
     }
 
-    for _ in 0..60 {
+    for _ in 0..66 {
       at = rng.below(3)
       ModelDeal { offerer: dig, answerer: fill, .. } = copy world.deals[at]
       (site, other) = if rng.below(2) == 0 { (dig, fill) } else { (fill, dig) }
-      match rng.below(30) {
+      match rng.below(33) {
         0..=12 => {
           days = List.filled_by(1 + rng.below(2), _ => {
             ((world.today - 2 + rng.below(6)).clamp(1, last_day), rng.below(5))
@@ -350,6 +381,7 @@ test "the server agrees with the model on changes to deals" (seed: sim.Seed) {
         22 => world.set_limit(site, 4 + rng.below(last_day - 3), rng.below(8))
         23 => world.set_listed(site, rng.below(2) == 0)
         24 => world.set_held(site, rng.below(2) == 0)
+        25..=27 => world.hand_over(site, rng.below(5))
         else => world.next_day()
       }
 
