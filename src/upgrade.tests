@@ -1,15 +1,17 @@
-// Opens stores that earlier builds saved. In each, Ann has the digs Basin and Pond, and a
-// consultant has taken Pond off the board. Bo's fill, Levee, is approved for clay.
+// Opens stores that earlier builds saved. In each, Ann has the dig Basin, and Bo's fill, Levee, is
+// approved for clay. In the first two, a consultant has taken her other dig, Pond, off the board.
 import test_tabs { css }
-import server/scenarios { TestClient, anonymous, checkpoint, wait }
-import ./account { mailed_code, signed_in }
+import server/scenarios { Checkpoint, TestClient, anonymous, checkpoint, wait }
+import ./account { joined, mailed_code, signed_in }
 import ./deals
 import ./main { play_on }
 import ./matches
+import ./notices { mail_to }
 import ./overview
 import ./reset
-import ./scene { accepting_change, changing }
+import ./scene { accepting_change, changing, handing_over }
 import ./sites
+import ./thread { words_for }
 
 with scenarios, test_tabs
 
@@ -85,4 +87,45 @@ test "a deal that was agreed before there were changes can be changed, and an ol
       expect tab.count(css(".thread li")) == 4
     },
   )
+}
+
+// This one is from before sites could be handed over. Bo has written to Ann, and she has called off
+// their deal. The mail about that is still waiting.
+const first_file_with_words: [u8] = embed "earlier_messages/state.0"
+const second_file_with_words: [u8] = embed "earlier_messages/state.1"
+
+fn play_with_words(scene: fn()) {
+  play_on(
+    [("data/state.0", first_file_with_words), ("data/state.1", second_file_with_words)],
+    "UTC0",
+    scene,
+  )
+}
+
+test "what was written before there were handovers stays with the sites' first managers" {
+  play_with_words(() => {
+    (ann, bo, admin) = (returning("ann"), returning("bo"), returning("admin"))
+    (cy, di) = (joined("cy"), joined("di"))
+    deal = copy ann.send(Server.deals.list())[0]
+    written: List<Text> = ["It's $40 a load.", "That's too much."]
+    expect words_for(ann, deal.id) == written
+
+    for (to, manager) in [("cy", cy), ("di", di), ("ann", ann)] {
+      admin.send(handing_over(admin, deal.dig.id, to))
+      expect manager.send(Server.thread.entries(deal.id)).size == 4
+      expect words_for(manager, deal.id) == if to == "ann" { written } else { [] }
+      expect words_for(bo, deal.id) == written
+    }
+
+    admin.send(handing_over(admin, deal.fill.id, "cy"))
+    expect words_for(cy, deal.id).is_empty() and words_for(ann, deal.id) == written
+  })
+}
+
+test "mail that was waiting before there were handovers still links to its deal" {
+  play_with_words(() => {
+    mails = mail_to("bo", Checkpoint {})  // It's sent as the server starts, before the scene does.
+    id = copy returning("bo").send(Server.deals.list())[0].id
+    expect mails.size == 1 and mails[0].ends_with("https://app.example/deals/{id}\n")
+  })
 }
