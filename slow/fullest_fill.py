@@ -1,5 +1,5 @@
 #!/usr/bin/env python3
-"""Whatever managers have piled onto a fill, a consultant can withdraw its approval.
+"""Whatever managers have piled onto a fill, a consultant can hand it over and withdraw its approval.
 
 The fill gets thousands of closed offers, two-year deals for nearly all of its total, and small
 deals until it takes no more. Each deal has an open change to all of its two years. After
@@ -17,7 +17,7 @@ sys.path.insert(0, f"{top}/test")
 os.chdir(f"{top}/tmp")
 
 from built_server import invited, running
-from long_sites import approved_fill, change, posting, propose, review
+from long_sites import approved_fill, change, handover, posting, propose, review
 
 
 def offers(admin, name, count, fill, **terms):
@@ -50,5 +50,8 @@ with running() as admin:
         assert "open offers and agreed deals" in refusal.read().decode()
 
     assert bo.call("sites/one", id=fill)["site"]["booked"] == 130 * 731 + 620
+    cy = invited(admin, "cy")
+    admin.timed("handovers/hand_over", **handover(admin, fill, "cy"))
+    assert cy.call("sites/one", id=fill)["site"]["is_mine"]
     admin.timed("approvals/decide", **review(admin, fill, []))
     assert bo.call("sites/one", id=fill)["site"]["booked"] == 0

@@ -37,3 +37,9 @@ def change(manager, deal_id, loads):
     """Returns the arguments of a change that gives this figure to every day of the two years."""
     deal = manager.call("deals/one", id=deal_id)
     return {"seen": deal["position"], "figures": {day: loads for day in deal["shared_days"]}}
+
+
+def handover(admin, site_id, name):
+    """Returns the arguments that hand a site to the manager who was invited by this name."""
+    manager_id = next(person["id"] for person in admin.call("people/list") if person["name"] == name)
+    return {"seen": admin.call("sites/one", id=site_id)["tenure"], "manager_id": manager_id}

@@ -1,10 +1,11 @@
 #!/usr/bin/env python3
 """A fill has as many two-year deals as its total allows.
 
-Every day of one is changed, and then a consultant withdraws the approval while another change is open.
+Every day of one is changed. While another change is open, a consultant hands the fill over, and
+then withdraws its approval.
 """
 from built_server import invited, running
-from long_sites import approved_fill, change, posting, propose, review
+from long_sites import approved_fill, change, handover, posting, propose, review
 
 DEALS = 100_000 // 731
 
@@ -25,6 +26,10 @@ with running() as admin:
 
     bo.call("changes/propose", **change(bo, deal_id, 0))
     ann.timed("changes/propose", **change(ann, deal_id, 0))
+    cy = invited(admin, "cy")
+    admin.timed("handovers/hand_over", **handover(admin, fill, "cy"))
+    assert len(cy.call("deals/list")) == DEALS and not bo.call("deals/list")
+
     admin.timed("approvals/decide", **review(admin, fill, []))
     assert bo.call("sites/one", id=fill)["site"]["booked"] == 0
-    assert not bo.call("deals/one", id=deal_id)["position"].get("change")
+    assert not cy.call("deals/one", id=deal_id)["position"].get("change")
