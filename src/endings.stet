@@ -31,7 +31,9 @@ export mutation call_off(
   save_ended(edit db, seen.value.id, Deal { ..deal, status: :called_off(today) })
   prove db.deals.row(seen.value.id) is some(ended)
     and (old db).deals.row(seen.value.id) is some(was)
+    and (was.status is :agreed and ended.status is :called_off(_))
     and ended.revision == was.revision
+  prove db.deals.differs_only_at((old db).deals, seen.value.id)
   db.changes.remove(seen.value.id)
   thread.record(edit db, edit tx, seen.value.id, :called_off(reason))
   prove rules.only_deals_differ_at_each_site(old db, db)

@@ -177,7 +177,7 @@ test "4. only a consultant hands a site over, and only to a manager who can take
 
     cast.set_disabled("dee", true)
     for (name, reason) in [
-      ("eve", "eve is a consultant, and only a site manager can take a site over."),
+      ("eve", "You can't hand a site to yourself."),
       ("admin", "Admin is a consultant, and only a site manager can take a site over."),
       ("ann", "ann already manages this site."),
       ("flo", "flo hasn't accepted their invitation yet."),

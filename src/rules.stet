@@ -105,7 +105,10 @@ pub fn former_managers_are_kept(before: State, after: State) -> Bool {
 pub fn handovers_keep_sides_apart(before: State, after: State) -> Bool {
   after.sites.all_changes(before.sites, (site_id, old_site, new_site) => {
     not is_handed_over(old_site, new_site)
-      or after.deals.all_with_key(it => it.site, site_id).keys().all(id => takes_two(after, id))
+      or after.deals
+        .all_with_key(it => it.site, site_id)
+        .keys()
+        .all(id => takes_two(after, id) or not takes_two(before, id))
   })
 }
 

@@ -310,6 +310,7 @@ pub State is saved_state.Stored {
       proved require if before.deals_are_in_diaries() { after.deals_are_in_diaries() }
       proved require if before.diaries_have_only_deals() { after.diaries_have_only_deals() }
       proved require if before.live_deals_are_approved() { after.live_deals_are_approved() }
+      proved require if before.deals_have_two_managers() { after.deals_have_two_managers() }
     }
   }
 
@@ -374,8 +375,20 @@ spec fn State.live_deals_are_approved(self) -> Bool {
   }
 }
 
+spec fn State.deals_have_two_managers(self) -> Bool {
+  every id: Text {
+    if @deals.row(id) is some(deal)
+        and deal.status is :open | :agreed | :called_off(_) | :stopped(_) {
+      @sites.row(deal.dig_id) is some(dig)
+        and @sites.row(deal.fill_id) is some(fill)
+        and dig.manager_id != fill.manager_id
+    }
+  }
+}
+
 pub proof fn a_new_state_is_in_order() {
   claim State {}.deals_are_in_diaries()
   claim State {}.diaries_have_only_deals()
   claim State {}.live_deals_are_approved()
+  claim State {}.deals_have_two_managers()
 }

@@ -31,6 +31,10 @@ pub fn Managers.has(self, user_id: Str) -> Bool { @dig == user_id or @fill == us
 pub data Entry { author_id: Text, at: Moment, event: Event, between: Managers? = none }
 
 fn present_managers(db: State, deal_id: Str) -> Managers {
+  claim db.deals.row(deal_id) is some(saved)
+    and db.sites.row(saved.dig_id)?.manager_id == result.dig
+    and db.sites.row(saved.fill_id)?.manager_id == result.fill
+
   deal = db.deals.get(deal_id) else panic("only a saved deal has a thread")
   Managers {
     dig: db.saved_site(deal.dig_id).manager_id,
@@ -77,6 +81,20 @@ pub data ShownEntry { author: Text, is_mine: Bool, at: Moment, event: ShownEvent
 
 // Oldest first. It's empty for a consultant.
 export query entries(user: User, db: State, deal_id: Text) -> List<ShownEntry> {
+  // The words are sent to the two that they were between, and to nobody else.
+  claim if succeeds {
+    access.thread_of(db, user, deal_id) returns entries
+      and result.size == entries.size
+      and every at, entry in entries {
+        if entry.event is not :wrote(_) | :called_off(_)
+            or was_a_manager(user.id, db, deal_id, entry) {
+          result[at].event == :whole(entry.event)
+        } else {
+          result[at].event is :message_withheld | :reason_withheld
+        }
+      }
+  }
+
   saved = access.thread_of(db, user, deal_id)
   (first, present) = (first_managers(db, deal_id), present_managers(db, deal_id))
   saved.map(entry => {
@@ -93,6 +111,17 @@ export query entries(user: User, db: State, deal_id: Text) -> List<ShownEntry> {
       is_shared: readers.has(present.dig) and readers.has(present.fill),
     }
   })
+}
+
+spec fn was_a_manager(user_id: Str, db: State, deal_id: Str, entry: Entry) -> Bool {
+  if entry.between is some(two) { return two.dig == user_id or two.fill == user_id }
+  deal = db.deals.row(deal_id) else return false
+  has_posted(user_id, db, deal.dig_id) or has_posted(user_id, db, deal.fill_id)
+}
+
+spec fn has_posted(user_id: Str, db: State, site_id: Str) -> Bool {
+  if db.former_managers.row((site_id, 0)) is some(first) { return first.user_id == user_id }
+  db.sites.row(site_id)?.manager_id == user_id
 }
 
 export mutation write(

@@ -56,8 +56,9 @@ view Words(entry: ShownEntry) {
       }
     }
     :whole(_) => {}
-    :message_withheld | :reason_withheld =>
-      <p class="muted">"Only the two who were the managers then can read what was written."</p>
+    :message_withheld | :reason_withheld => <p class="muted">
+      "Only the two who were the managers then can read what was written."
+    </p>
   }
 }
 
