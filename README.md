@@ -1,6 +1,6 @@
 # Dirt Wanted, Dirt Available
 
-A floodplain consultancy's soil exchange, written in Stet. Site managers post soil to remove or fill that they need, and a consultant marks which classes each receiving site may take. The app works out how many truckloads any two sites could exchange on the days that they share. One manager proposes a daily amount, and the other accepts or counters. Once a deal is agreed, they can change its loads in the same way, day by day, or record what really moved. NOTES.md has the rules, and the owner's decisions.
+A floodplain consultancy's soil exchange, written in Stet. Site managers post soil to remove or fill that they need, and a consultant marks which classes each receiving site may take. The app works out how many truckloads any two sites could exchange on the days that they share. One manager proposes a daily amount, and the other accepts or counters. Once a deal is agreed, they can change its loads in the same way, day by day, or record what really moved. If a manager leaves, a consultant hands their sites to others. NOTES.md has the rules, and the owner's decisions.
 
     ADMIN_EMAIL=you@example.com ADMIN_PASSWORD=… stet run    # then open the address that it prints
     stet test --scripts
@@ -23,19 +23,21 @@ Invited people can still overfill the board, since the only limit is each person
 | Offers and deals, including closed ones | 5,000 | 6,000 | Consultants' home screen and Deals, and every screen of a manager who has that many |
 | Deals that have been changed, which take three times the memory | 1,400 | 1,600 | The same |
 
-The limits share that memory, so keep well below them, at a few hundred sites of each kind. If someone floods the board, disable them on People, and hold their sites. Do that early, since the button is on the site's screen. After that screen fails, a hold takes a direct call of `sites/set_listed`. A consultant's home screen lists the held sites, and still answers with 6,000 of them. Nothing removes offers.
+The limits share that memory, so keep well below them, at a few hundred sites of each kind. If someone floods the board, disable them on People, and hold their sites. Do that early, since the button is on the site's screen. After that screen fails, a hold takes a direct call of `sites/set_listed`. A consultant's home screen lists the held sites, and still answers with 6,000 of them. Nothing removes offers, and a site's deals count toward these figures for whoever it's handed to.
 
 ## What's proved
 For every mutation, including any that's added later, and also checked on every write:
 - An agreed deal is in the diaries of both its sites, and nothing else is in a diary.
 - No offer is open, and no deal stays agreed, unless its soil is approved for the receiving site. A deal only lapses or stops when it isn't.
-- Only a consultant who manages no site changes an approval. A site's location and soil don't change once it has an approval or a deal.
+- Only a consultant who has never managed a site changes an approval. A site's location and soil don't change once it has an approval or a deal.
 - A review saves its fill's total and last day as they are then.
 - Only a consultant who doesn't manage a site holds it or lifts its hold. Only its manager makes or undoes their own take-down.
+- A site only changes its manager when a consultant who doesn't manage it hands it to someone else. That changes nothing else about any site, and no deal, change or approval. The old manager is recorded for good.
+- No open offer, and no deal that was ever agreed, is between two of one manager's sites.
 - An offer is only made or accepted while neither site is held or taken off by its manager, and they have different managers. When it's made, it has loads, fits both sites and keeps to its terms.
-- A deal is only agreed by the manager who didn't make its latest offer, with that offer unchanged.
+- A deal is only agreed by the manager of the site that didn't make its latest offer, with that offer unchanged.
 - An offer is only made or accepted for tomorrow or later. A deal that's called off or stopped keeps its loads up to today, and frees the rest. A settled day that had loads keeps its limit.
-- Apart from a call-off or a withdrawn approval, an agreed deal's loads only change when one manager accepts the other's open change. The deal then has exactly that change's figures, and its other days stay as they were.
+- Apart from a call-off or a withdrawn approval, an agreed deal's loads only change when one site's manager accepts the other site's open change. The deal then has exactly that change's figures, and its other days stay as they were.
 - Only a deal's managers propose or answer a change to it, and only once it has been agreed. A consultant can only close one whose soil isn't approved.
 - A day that has come never counts more loads than were agreed for it when it began.
 - No change is proposed or accepted that raises a day still to come while either site is taken down, or that alters a day after its deal ended. None is accepted once a day that was still to come at its proposal has come.
@@ -61,12 +63,16 @@ For what people enter:
 - A call-off leaves its deal with no open change. Given the classes that a review withdrew, the changes that are closed are exactly those on that fill's deals of those classes. Working out those classes is only tested.
 - A manager's take-down or a consultant's hold is never refused, and nor is undoing it.
 
+For a handover:
+- It's made just when the caller is a consultant who doesn't manage the site, the site still has the manager that they saw, and the person that they picked can take it. That's another manager, who has accepted their invitation, isn't disabled, and isn't on the other side of one of its deals or open offers.
+- The site goes to that person, and nobody's allowance is used.
+
 For a fill that grows:
 - What the server sends for its screen, for Approvals and for the home screen marks it just when it's on the board with a higher total or a later last day than at its review. The mark has the reviewed figures.
-- Every such fill on the board is in the list that waits for a consultant who manages no site. That the home screen and the Approvals count use that list is only tested.
+- Every such fill on the board is in the list that waits for a consultant who has never managed a site. That the home screen and the Approvals count use that list is only tested.
 
 For the mail:
-- No mail about a deal is sent to someone who is found to be disabled as it goes out.
+- No mail about a deal or a handover is sent to someone who is found to be disabled as it goes out.
 - When a class is withdrawn, the list of deals whose managers are told has each of the fill's open offers and agreed deals of that class, unless its last day has passed. Sending those mails is only tested, and so is telling those whose change was closed.
 
 For accounts:
@@ -74,6 +80,7 @@ For accounts:
 
 For what's private:
 - One function can look inside a thread, and it only looks for one of that deal's managers. Anyone else who asks for the thread gets the same reply or refusal, whatever is in it.
+- One query sends a thread to those managers. It has the words of a message or a call-off just if the caller is one of the two that the entry was saved with, or for an entry from before handovers, posted one of the two sites. That each new entry is saved with the managers of that moment is only tested.
 - A manager who asks for someone else's deal is refused just as if there were none. The functions that find a manager's deals give only their own.
 
 ### Where the proofs stop
@@ -88,17 +95,17 @@ For what's private:
 
 ## What's only tested
 - That the other mutations accept what they should, and the words of each refusal. src/model.tests compares the server with a plain model over random moves. Others try screens that are out of date, lost replies, crashes and restarts.
-- What each caller is told in a race: two or three acceptances at once, two proposals, or an acceptance against an edit, a counter, a withdrawal or a review. Also a hold against its manager's changes, and a review against a fill's growth. For a change, they're its acceptance against an offer's, a replacement, a withdrawal, a call-off, a closed day, a hold or a review, and two proposals at once. The gate runs each case about 200 times, with different head starts and orders.
+- What each caller is told in a race: two or three acceptances at once, two proposals, or an acceptance against an edit, a counter, a withdrawal or a review. Also a hold against its manager's changes, and a review against a fill's growth. For a change, they're its acceptance against an offer's, a replacement, a withdrawal, a call-off, a closed day, a hold or a review, and two proposals at once. For a handover, they're another handover, an offer by the new manager, and the old manager's acceptance or message. The gate runs each case about 200 times, with different head starts and orders.
 - Which weekday a date is, and that screens and mutations turn at midnight in zones ahead of UTC and behind it.
 - Which sites are on the board, the order of matches, the count of days that each shows, and that a list has no matches but those that were asked for.
-- That no other reply tells a manager that an offer or a change has been made, or tells anyone else what a deal's managers wrote. The room that an agreed deal takes up is public.
+- That no other reply tells a manager that an offer or a change has been made, or tells anyone else what a deal's managers wrote, including a site's new manager. The room that an agreed deal takes up is public.
 - That one consultant's review doesn't overwrite another's unseen.
 - That a day whose loads were recorded as 0 keeps its limit when its site slows down.
 - Who may invite, disable or promote whom.
-- That a new fill waits for review, and so does one whose review has no figures. src/upgrade.tests opens a store that was saved before there were holds or figures, and changes a deal in one from before there were changes.
+- That a new fill waits for review, and so does one whose review has no figures. src/upgrade.tests opens a store that was saved before there were holds or figures, and changes a deal in one from before there were changes. It hands sites over in a third, which has messages and waiting mail from before there were handovers.
 - The overview and its held sites, which loads are in the week's trucks, what each mail says and who else gets it, and everything on the page.
 
-test/busy_board.py runs the built server with 200 two-year sites that all match. Its slowest call, which lists those 10,000 matches, took under half a second when this was written. test/full_board.py runs it with 4,000 sites. test/many_deals.py and slow/fullest_fill.py check that a consultant can still withdraw an approval from a site with a great many deals, and the first changes every day of a two-year one. The second takes two minutes, so the gate doesn't run it.
+test/busy_board.py runs the built server with 200 two-year sites that all match. Its slowest call, which lists those 10,000 matches, took under half a second when this was written. test/full_board.py runs it with 4,000 sites. test/many_deals.py and slow/fullest_fill.py check that a consultant can still hand over, and withdraw an approval from, a site with a great many deals, and the first changes every day of a two-year one. The second takes three minutes, so the gate doesn't run it.
 
 ## The code
 - share/ has what both sides use. Start at room.stet, which works out what can move.
