@@ -20,47 +20,50 @@ Invited people can still overfill the board, since the only limit is each person
 |-|-|-|-|
 | Sites on the board | 4,000 | 4,600 | The home screen, Matches and each site's screen, for everyone |
 | Matches in one list | 250,000, from 500 digs and 500 fills that all match. That takes 4 s | 360,000 | A consultant's Matches, which has everyone's |
-| Offers and deals, including closed ones | 5,000 | 6,000 | Consultants' home screen and Deals, and every screen of a manager who has that many |
+| Offers and deals, including closed ones | 5,000 | 6,000 | A consultant's home screen, Deals, Trucks and each site's screen, and every screen of a manager who has that many |
 | Deals that have been changed, which take three times the memory | 1,400 | 1,600 | The same |
 
 The limits share that memory, so keep well below them, at a few hundred sites of each kind. If someone floods the board, disable them on People, and hold their sites. Do that early, since the button is on the site's screen. After that screen fails, a hold takes a direct call of `sites/set_listed`. A consultant's home screen lists the held sites, and still answers with 6,000 of them. Nothing removes offers, and a site's deals count toward these figures for whoever it's handed to.
 
 ## What's proved
-For every mutation, including any that's added later, and also checked on every write:
-- An agreed deal is in the diaries of both its sites, and nothing else is in a diary.
+A *dig* is a site with soil to remove, and a *fill* is one that needs some. A site's *diary* has its limits and its agreed loads. A site is *taken down* while its manager has it off the board, or a consultant *holds* it off. A *change* gives new figures to some of an agreed deal's days, and a deal's *thread* has its moves and messages. Today and earlier days are *settled*.
+
+For every call that saves something (a *mutation*), including any that's added later, and also checked on every write:
+- An agreed deal counts against both of its sites, and nothing else counts against a site.
 - No offer is open, and no deal stays agreed, unless its soil is approved for the receiving site. A deal only lapses or stops when it isn't.
 - Only a consultant who has never managed a site changes an approval. A site's location and soil don't change once it has an approval or a deal.
 - A review saves its fill's total and last day as they are then.
 - Only a consultant who doesn't manage a site holds it or lifts its hold. Only its manager makes or undoes their own take-down.
 - A site only changes its manager when a consultant who doesn't manage it hands it to someone else. That changes nothing else about any site, and no deal, change or approval. The old manager is recorded for good.
 - No open offer, and no deal that was ever agreed, is between two of one manager's sites.
-- An offer is only made or accepted while neither site is held or taken off by its manager, and they have different managers. When it's made, it has loads, fits both sites and keeps to its terms.
+- An offer is only made or accepted while neither site is taken down, and they have different managers. When it's made, it has loads, fits both sites and keeps to its terms.
 - A deal is only agreed by the manager of the site that didn't make its latest offer, with that offer unchanged.
-- An offer is only made or accepted for tomorrow or later. A deal that's called off or stopped keeps its loads up to today, and frees the rest. A settled day that had loads keeps its limit.
+- An offer is only made or accepted for tomorrow or later. A deal that's called off or stopped keeps its loads up to today, and frees the rest. A settled day keeps its limit while it has loads.
 - Apart from a call-off or a withdrawn approval, an agreed deal's loads only change when one site's manager accepts the other site's open change. The deal then has exactly that change's figures, and its other days stay as they were.
 - Only a deal's managers propose or answer a change to it, and only once it has been agreed. A consultant can only close one whose soil isn't approved.
 - A day that has come never counts more loads than were agreed for it when it began.
-- No change is proposed or accepted that raises a day still to come while either site is taken down, or that alters a day after its deal ended. None is accepted once a day that was still to come at its proposal has come.
+- No change is proposed or accepted that raises a day still to come while either site is taken down, or that alters a day after its deal ended. None is accepted if one of its days has come since it was proposed.
 - Only its manager changes what a site says, and only a consultant sets someone else's name. Only a deal's managers add to its thread, which is never edited.
 - Adding a site, an offer, a change or a message uses some of its author's daily allowance, and never goes over it. No new offer takes a receiving site over its limit of deals.
 
 For the functions that work out loads:
 - A diary never has more loads on any day than that day's limit, or more in all than its total. That's checked whenever a diary is made or read back, and the check is proved to be exactly this rule. Loads that the diary has room for always pass it.
-- A day that has been closed stays closed through a change of plan whose dates include it.
-- An open offer isn't refused if it fits both sites, its soil is approved, neither site is taken down, and the other manager accepts it as it stands.
-- A change passes the test for proposing or accepting it just when its days may be altered, and the changed deal fits both sites in place of its present loads. An open change that passes isn't refused, if the other manager accepts it as it stands. The deal then has the figures that they saw.
+- A day that has been closed stays closed when a site's plan is edited, as long as its dates still include that day.
+- An open offer isn't refused if it fits both sites from tomorrow on, its soil is approved, neither site is taken down, and the other manager accepts it as it stands.
+- A change is allowed just when it keeps to the rules above for its days, and the changed deal fits both sites in place of its present loads. An open change that's allowed isn't refused, if the other manager accepts it as it stands. The deal then has the figures that they saw.
 - Each match that the server lists is of approved soil, between two managers' sites that aren't taken down. Its figure is exact: some schedule that fits both sites from tomorrow on moves that many loads, and none moves more. Its first and last days are the first and last on which both have room.
 - No match between two sites on the board is left out of a site's list, its manager's or a consultant's.
-- The room that's sent for comparing two sites comes to the same exact figure, or to nothing if the soil isn't approved.
+- Comparing two sites gives the same exact figure, or nothing if the soil isn't approved.
 - An offer takes the earliest days first, each as full as its terms and both sites allow.
 - In the week's trucks, every load for today or later is marked if its soil isn't approved.
-- The day turns at midnight in the time zone that `today_in` is given.
+- The day turns at midnight in the given time zone.
 
 For what people enter:
 - A review saves exactly the classes that were ticked, and only for that site.
 - Posting a site, editing it or giving a day its own limit saves exactly what was sent.
 - Proposing a change saves exactly the figures that were sent, less those that alter nothing, and touches no deal or site. Turning a run of dates into figures is done on the page, and is only tested.
-- A call-off leaves its deal with no open change. Given the classes that a review withdrew, the changes that are closed are exactly those on that fill's deals of those classes. Working out those classes is only tested.
+- A call-off leaves its deal with no open change.
+- Withdrawing a class closes the open changes on that fill's deals of that class, and no others. Working out which classes a review withdrew is only tested.
 - A manager's take-down or a consultant's hold is never refused, and nor is undoing it.
 
 For a handover:
@@ -68,25 +71,28 @@ For a handover:
 - The site goes to that person, and nobody's allowance is used.
 
 For a fill that grows:
-- What the server sends for its screen, for Approvals and for the home screen marks it just when it's on the board with a higher total or a later last day than at its review. The mark has the reviewed figures.
-- Every such fill on the board is in the list that waits for a consultant who has never managed a site. That the home screen and the Approvals count use that list is only tested.
+- For its own screen and for Approvals, the server marks it just when it's on the board with a higher total or a later last day than at its review. The mark has the reviewed figures.
+- Every such fill is in the list of those that wait for a review, with its mark, for any consultant who has never managed a site. That the home screen and the Approvals count use that list is only tested.
 
 For the mail:
 - No mail about a deal or a handover is sent to someone who is found to be disabled as it goes out.
 - When a class is withdrawn, the list of deals whose managers are told has each of the fill's open offers and agreed deals of that class, unless its last day has passed. Sending those mails is only tested, and so is telling those whose change was closed.
 
 For accounts:
-- A call to join is always refused. Only the invitation and the admin from the settings use the library's ways to add an account, which src/main.stet names one by one. That only a consultant can invite is only tested.
+- Nobody can join by themselves. An account only comes from an invitation or from the admin's settings, as far as the library's ways to add one are listed in src/main.stet. That only a consultant can invite is only tested.
 
 For what's private:
-- One function can look inside a thread, and it only looks for one of that deal's managers. Anyone else who asks for the thread gets the same reply or refusal, whatever is in it.
-- One query sends a thread to those managers. It has the words of a message or a call-off just if the caller is one of the two that the entry was saved with, or for an entry from before handovers, posted one of the two sites. That each new entry is saved with the managers of that moment is only tested.
-- A manager who asks for someone else's deal is refused just as if there were none. The functions that find a manager's deals give only their own.
+- A thread is only read for one of its deal's present managers. Anyone else who asks for it gets the same reply or refusal, whatever is in it.
+- Each message, or reason for a call-off, is saved with two readers, and its words are only sent to them. For one from before there were handovers, they're the two who posted the sites. That a new one's readers are the two managers as it's saved is only tested.
+- A manager who opens someone else's deal is refused just as if there were none. Looking up a manager's deals finds only their own. That it finds them all is only tested.
 
 ### Where the proofs stop
+- They don't cover everything that can change while a request is on its way. An offer is for the dig's soil and location when it arrives, and a message is for whoever manages the other site then, even if the sender saw otherwise. Those are bugs 1 and 2 in REVIEWS.md.
+- An offer or a change belongs to a site, and not to a person. After two handovers, whoever made it may manage the other site, and accept it.
+- Four rules are proved of a function, and it's only tested that the server uses that function as it should. They are that closed days stay closed, that an offer takes the earliest days, and that withdrawing a class closes changes and lists the deals to mail about.
 - They trust Stet's library to sign people in, to save mutations one at a time, and to find rows by an index. That mutations take turns is why the rules hold for offers and changes that are accepted together.
 - The rules are about this build's mutations, from an empty store on. Of rows that another build saved, a start only tests that deals, diaries and approvals agree.
-- The rules go by the date that a mutation stamps. That's proved to be the date at that mutation's own time, but that each export uses the server's zone for it is only tested. Setting the clock or TZ back across midnight opens a settled day again.
+- The rules go by the date that a mutation stamps. That's proved to be the date at that mutation's own time, but that each call uses the server's zone for it is only tested. Setting the clock or TZ back across midnight opens a settled day again.
 - They end at what a query or a mutation returns, and say nothing of a call that panics, or of how long one takes.
 
 ## What's only checked at run time
