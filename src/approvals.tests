@@ -3,12 +3,14 @@ import test_tabs { css }
 import server/scenarios { TestClient, kill, start, wait }
 import ../share/plan { DailyLoads, Plan, TotalLoads }
 import ./account { joined, signed_in }
+import ./deals
 import ./examples { basin, late_basin, levee, march, plan_for, posting_for }
+import ./handovers { Cast, set_cast }
 import ./main { play }
 import ./matches
 import ./overview
 import ./people { invited }
-import ./scene { Scene, accepting, has_worked, race, set_scene, terms_for }
+import ./scene { Scene, accepting, calling_off, has_worked, proposing, race, set_scene, terms_for }
 import ./sites
 
 with scenarios
@@ -201,8 +203,7 @@ test "a fill waits for review while its last day is later, and not for other edi
   })
 }
 
-test "a grown fill keeps its deals and offers, and only waits while it's on the board"
-    with test_tabs {
+test "a grown fill keeps its deals and offers, and waits until its last day" with test_tabs {
   play(() => {
     scene = set_scene(dig: late_basin())
     (_, offer) = (scene.agree(terms_for(2)), scene.offer(terms_for(1)))
@@ -212,7 +213,7 @@ test "a grown fill keeps its deals and offers, and only waits while it's on the 
 
     person = each(copy scene.bo, copy scene.admin)
     person.send(Server.sites.set_listed(scene.levee, false))
-    scene.expect_mark(none, 0)
+    scene.expect_mark(raised, 1)
     person.send(Server.sites.set_listed(scene.levee, true))
     scene.expect_mark(raised, 1)
     wait(24h * 18)
@@ -261,5 +262,72 @@ test "a fill that grows as it's reviewed still waits" (seed: sim.Seed) {
     expect has_worked(replies[1])
     expect has_worked(replies[0]) or replies[0].contains("changed_elsewhere")
     expect admin.send(Server.sites.one(scene.levee)).site.wait == :grown(levee().plan.extent())
+  })
+}
+
+// ## A grown fill that leaves the board
+
+// Cy raises Park's total to 150, and agrees 5 a day from the 15th to the 19th. Then he takes it off
+// the board, or Eve holds it. Returns the deal's id.
+fn Cast.grow_and_take_down(self, is_held: Bool) -> Text {
+  was = @cy.send(Server.sites.one(@park)).site.posting
+  grown = Posting { ..was, plan: plan_for(8, 26, 12, 150) }
+  _ = @cy.send(Server.sites.update(@park, Edit.of(was, grown)))
+  id = @cy.send(proposing(@cy, @basin, @park, terms_for(5, first: 15, last: 19)))
+  @ann.send(accepting(@ann, id))
+  (if is_held { @eve } else { @cy }).send(Server.sites.set_listed(@park, false))
+  id
+}
+
+fn Cast.expect_park_to_wait(self, is_waiting: Bool) {
+  count = if is_waiting { 1 } else { 0 }
+  for address in ["/", "/approvals", "/sites/{@park}"] {
+    office = @eve.open_tab(address)
+    expect office.texts(css("nav .badge")) == List.filled(count, Text("1"))
+    expect office.texts(css(".review-again .status"))
+      == List.filled(count, Text("Grown since its review"))
+    if not address.starts_with("/sites") { expect office.count("Review Park") == count }
+    office.close()
+  }
+}
+
+test "a grown fill that's off the board waits for a review of the loads to come" with test_tabs {
+  play(() => {
+    cast = set_cast()
+    Cast { cy, eve, park, .. } = cast
+    id = cast.grow_and_take_down(is_held: each(false, true))
+    cast.expect_park_to_wait(true)
+    expect not eve.open_tab("/board").is_visible("Park")
+    expect eve.send(Server.matches.for_site(park)).is_empty()
+
+    office = eve.open_tab("/approvals")
+    office.click("Review Park")
+    office.click("Save review")
+    expect office.texts(css("tbody tr")) == ["Levee Levee Lane Clay Clay Change"]
+    cast.expect_park_to_wait(false)
+    expect cy.send(Server.deals.one(id)).summary.loads == 25
+  })
+}
+
+test "it stops waiting on the day of its last loads" with test_tabs {
+  play(() => {
+    cast = set_cast()
+    _ = cast.grow_and_take_down(is_held: each(false, true))
+    wait(24h * 17)
+    cast.expect_park_to_wait(true)
+    wait(24h)
+    cast.expect_park_to_wait(false)
+  })
+}
+
+test "it stops waiting when its deal is called off, until it's put back" with test_tabs {
+  play(() => {
+    cast = set_cast()
+    id = cast.grow_and_take_down(is_held: false)
+    cast.expect_park_to_wait(true)
+    cast.ann.send(calling_off(cast.ann, id))
+    cast.expect_park_to_wait(false)
+    cast.cy.send(Server.sites.set_listed(cast.park, true))
+    cast.expect_park_to_wait(true)
   })
 }
