@@ -5,7 +5,8 @@ import calls { Edit }
 import random
 import sim
 import server/scenarios { Reply, TestClient, move_clock }
-import ../share/plan { DailyLoads, DayLimit, TotalLoads }
+import ../share/plan { DailyLoads, DayLimit, Plan, TotalLoads }
+import ../share/posting { Posting }
 import ./account { joined, signed_in }
 import ./approvals { approving }
 import ./deals
@@ -13,6 +14,7 @@ import ./examples { march, plan_for, posting_for }
 import ./main { play }
 import ./matches
 import ./negotiation
+import ./overview
 import ./scene {
   accepting, accepting_change, calling_off, changing, closing_change, handing_over, has_worked,
   proposing, seen_deal, seen_room, terms_for,
@@ -32,6 +34,7 @@ data ModelSite {
   is_listed: Bool = true,
   is_held: Bool = false,
   takes_clay: Bool = true,
+  has_grown: Bool = false,
 }
 
 type Phase = offered | agreed | ended | closed
@@ -148,6 +151,13 @@ fn World.allows(self, at: Int, change: ModelChange) -> Bool {
   })
 }
 
+fn World.waits_for_review(self, site: Int) -> Bool {
+  ModelSite { has_grown, is_listed, is_held, .. } = @sites[site]
+  var to_come = 0
+  for day in @today + 1..=last_day { to_come += @booked_on(site, day) }
+  has_grown and @today < last_day and ((is_listed and not is_held) or to_come > 0)
+}
+
 fn World.open_deal(self, a: Int, b: Int) -> Int? {
   @deals.find_where(deal => deal.phase is :offered and deal.has(a) and deal.has(b))
 }
@@ -157,10 +167,14 @@ fn World.compare(self) {
     shown = @admin.send(Server.sites.one(site.id))
     expect shown.site.left == @left(number) and shown.site.manager == site.manager_name
     expect shown.is_listed == site.is_listed and shown.is_held == site.is_held
+    expect (shown.site.wait is not none) == @waits_for_review(number)
     for it in shown.days {
       expect it.booked == @booked_on(number, it.day.day) and it.limit == site.limits[it.day.day]
     }
   }
+
+  expect @admin.send(Server.overview.waiting()).reviews
+    == [2, 3].count(fill => @waits_for_review(fill))
 
   for at, deal in @deals {
     if deal.phase is not :agreed | :ended { continue }
@@ -275,13 +289,21 @@ fn World.next_day(edit self) {
 fn World.review(edit self, fill: Int, takes_clay: Bool) {
   _ = @admin.send(approving(@admin, @sites[fill].id, [if takes_clay { :clay } else { :silt }]))
   is_withdrawn = @sites[fill].takes_clay and not takes_clay
-  @sites[fill].takes_clay = takes_clay
+  (@sites[fill].takes_clay, @sites[fill].has_grown) = (takes_clay, false)
   for at in 0..@deals.size {
     if is_withdrawn and @deals[at].has(fill) {
       @end(at)
       @deals[at].change = none
     }
   }
+}
+
+fn World.grow(edit self, fill: Int) {
+  edit site = @sites[fill]
+  was = site.manager.send(Server.sites.one(site.id)).site.posting
+  (site.total, site.has_grown) = (site.total + 1, true)
+  grown = Posting { ..was, plan: Plan { ..was.plan, total_loads: TotalLoads(site.total) } }
+  _ = site.manager.send(Server.sites.update(site.id, Edit.of(was, grown)))
 }
 
 fn World.set_limit(edit self, site: Int, day: Int, limit: Int) {
@@ -330,11 +352,11 @@ test "the server agrees with a plain model" (seed: sim.Seed) {
   set_time_limit(2m)
   play(() => {
     var world = World(), rng = random.new(seed)
-    for _ in 0..56 {
+    for _ in 0..59 {
       (dig, fill, is_dig) = (rng.below(2), 2 + rng.below(2), rng.below(2) == 0)
       (site, other) = if is_dig { (dig, fill) } else { (fill, dig) }
       latest = world.deals.find_last_where(deal => deal.has(dig) and deal.has(fill))
-      match rng.below(19) {
+      match rng.below(20) {
         0..=4 => world.offer(site, other, 1 + rng.below(5), 1 + rng.below(last_day))
         5..=9 => if latest is some(at) { world.accept(at) }
         10 => if latest is some(at) { world.back_out(at, is_dig) }
@@ -343,6 +365,7 @@ test "the server agrees with a plain model" (seed: sim.Seed) {
         13 => world.set_listed(site, rng.below(4) > 0)
         14 => world.set_held(site, rng.below(4) == 0)
         15 | 16 => world.hand_over(site, rng.below(5))
+        17 => world.grow(fill)
         else => world.next_day()
       }
 
@@ -361,11 +384,11 @@ test "the server agrees with the model on changes to deals" (seed: sim.Seed) {
       world.accept(at)
     }
 
-    for _ in 0..66 {
+    for _ in 0..70 {
       at = rng.below(3)
       ModelDeal { offerer: dig, answerer: fill, .. } = copy world.deals[at]
       (site, other) = if rng.below(2) == 0 { (dig, fill) } else { (fill, dig) }
-      match rng.below(33) {
+      match rng.below(35) {
         0..=12 => {
           days = List.filled_by(1 + rng.below(2), _ => {
             ((world.today - 2 + rng.below(6)).clamp(1, last_day), rng.below(5))
@@ -382,6 +405,7 @@ test "the server agrees with the model on changes to deals" (seed: sim.Seed) {
         23 => world.set_listed(site, rng.below(2) == 0)
         24 => world.set_held(site, rng.below(2) == 0)
         25..=27 => world.hand_over(site, rng.below(5))
+        28 | 29 => world.grow(fill)
         else => world.next_day()
       }
 

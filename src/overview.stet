@@ -70,7 +70,7 @@ fn own_deals(db: State, user: User, today: Date) -> List<DealSummary> {
 fn to_review(db: State, user: User, today: Date) -> List<SiteSummary> {
   claim every shown in result { shown.is_marked_truly(db, today) }
   claim if access.may_review_fills(db, user) {
-    every id, _ in access.sites_on_board(db, user, today) {
+    every id: Text {
       if sites.has_outgrown_review(db, id, today) {
         any shown in result { shown.id == id }
       }

@@ -66,7 +66,7 @@ pub fn summary(db: State, user: User, id: Str, site: Site, today: Date) -> SiteS
   }
 }
 
-// A fill on the board is marked, with its reviewed figures, just when it has outgrown them.
+// A fill is marked, with its reviewed figures, just when it has outgrown them.
 pub spec fn SiteSummary.is_marked_truly(self, db: State, today: Date) -> Bool {
   db.sites.row(@id) is some(site)
     and @posting.plan == site.diary.limits.plan
@@ -81,11 +81,14 @@ spec fn SiteSummary.offers_review(self, db: State, user: User) -> Bool {
   if db.sites.row(@id)?.kind == :fill and access.may_review_fills(db, user) { @may_review }
 }
 
+// That matters for as long as the fill is on the board, or has loads still to come.
 pub spec fn has_outgrown_review(db: State, id: Str, today: Date) -> Bool {
   site = db.sites.row(id) else return false
   reviewed = db.approvals.row(id)?.extent else return false
   plan = site.diary.limits.plan
-  (site.kind is :fill and site.is_listed and not site.is_held and plan.last_day > today)
+  is_on_board = site.is_listed and not site.is_held and plan.last_day > today
+  (site.kind is :fill)
+    and (is_on_board or any day: Date { day > today and site.diary.booked_on(day) > 0 })
     and (plan.total_loads > reviewed.total_loads or plan.last_day > reviewed.last_day)
 }
 
