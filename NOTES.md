@@ -31,7 +31,7 @@ The owner has decided that these stay as they were built:
 12. A deal only lapses or stops when its soil is no longer approved.
 13. Nobody gets an account without an invitation, apart from the admin in the server's settings.
 14. Nothing that a site's manager does lifts a consultant's hold on it.
-15. A fill on the board that has outgrown its review is always shown as waiting for one.
+15. A fill that has outgrown its review waits for one while it's on the board or has loads still to come.
 16. Apart from a call-off or a withdrawn approval, an agreed deal's loads only change when one manager accepts the other's latest change, exactly as it was made.
 17. A day that has come never counts more loads than were agreed for it when it began.
 18. A site only changes its manager when a consultant who doesn't manage it hands it over.
@@ -60,7 +60,8 @@ The owner has decided that these stay as they were built:
 - A site that was taken off the board before there were holds counts as taken off by its manager.
 - A site that's off the board gets no matches. Its agreed deals stand, and its open offers can still be declined or withdrawn.
 - Disabling a manager leaves their sites and deals as they are. A consultant can hold the sites or hand them over, and the other managers can call off the deals.
-- A fill on the board waits for review again while its total is higher, or its last day later, than at its latest review. It's marked "Grown since its review", with both sets of figures, and its approval, matches and deals stand meanwhile. Saving a review clears the mark, even if nothing in it has changed. A fill that's off the board neither waits nor is marked until it's back.
+- A fill on the board waits for review again while its total is higher, or its last day later, than at its latest review. It's marked "Grown since its review", with both sets of figures, and its approval, matches and deals stand meanwhile. Saving a review clears the mark, even if nothing in it has changed.
+- A fill that would wait for review on the board also waits while it's taken off or held, so long as it has agreed loads from tomorrow on. It's listed on Approvals, counted and marked like any other, but stays off the Board and gets no matches. Without such loads, it neither waits nor is marked until it's back.
 - A review that was saved before reviews had figures makes its fill wait once more, without the mark.
 
 ## Changing a deal

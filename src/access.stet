@@ -35,6 +35,20 @@ pub fn sites_on_board(db: State, _user: User, today: Date) -> Map<Text, Site> {
   db.sites.all_by(it => it.listed_until).after(today).to_map()
 }
 
+// The fills that are taken down, but may have loads to come. It has ids, since their diaries might
+// not all fit in memory.
+pub fn unlisted_fill_ids(db: State, _user: User, today: Date) -> List<Text> {
+  tested claim every id: Text {
+    if db.sites.row(id) is some(saved)
+        and (saved.kind is :fill and (not saved.is_listed or saved.is_held))
+        and saved.diary.has_loads_after(today) {
+      result.has(id)
+    }
+  }
+
+  db.sites.all_by(it => it.unlisted_fill_until).after(today).keys()
+}
+
 pub fn own_sites(db: State, user: User) -> Map<Text, Site> {
   db.sites.all_with_key(it => it.manager, user.id).to_map()
 }

@@ -27,6 +27,7 @@ test "each route keeps users apart" with scenarios {
     :shared("/_calls/comparisons/one"),
     :shared("/_calls/matches/*"),
     :shared("/_calls/sites/board"),
+    :shared("/_calls/sites/fills"),
     :shared("/_calls/sites/one"),
 
     // This has totals from the board. The tests below check that it gives away no offers.

@@ -28,10 +28,11 @@ pub fn review_of(db: State, user: User, site_id: Str) -> Review? {
 // Why a fill waits for a review. One that has grown comes with the figures that were reviewed.
 pub type Wait = not_reviewed | no_figures | grown(Extent)
 
-// Only a fill on the board waits.
+// A fill only waits while it's on the board, or has loads still to come.
 pub fn wait_of(db: State, user: User, site_id: Str, site: Site, today: Date) -> Wait? {
   plan = site.diary.limits.plan
-  if site.kind is :dig or site.is_taken_down() or plan.last_day <= today { return none }
+  if site.kind is :dig or plan.last_day <= today { return none }
+  if site.is_taken_down() and not site.diary.has_loads_after(today) { return none }
   saved = access.approval(db, user, site_id) else return :not_reviewed
   reviewed = saved.extent else return :no_figures
   if plan.total_loads > reviewed.total_loads or plan.last_day > reviewed.last_day {

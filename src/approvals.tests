@@ -1,6 +1,6 @@
 import sim
 import test_tabs { css }
-import server/scenarios { TestClient, kill, start, wait }
+import server/scenarios { TestClient, becomes_true, kill, start, wait }
 import ../share/plan { DailyLoads, Plan, TotalLoads }
 import ./account { joined, signed_in }
 import ./deals
@@ -306,6 +306,11 @@ test "a grown fill that's off the board waits for a review of the loads to come"
     expect office.texts(css("tbody tr")) == ["Levee Levee Lane Clay Clay Change"]
     cast.expect_park_to_wait(false)
     expect cy.send(Server.deals.one(id)).summary.loads == 25
+
+    // The saved review took its row away, and its dialog doesn't come back with the row.
+    for person in [cy, eve] { person.send(Server.sites.set_listed(park, true)) }
+    expect becomes_true(15s, () => office.is_visible("Review Park"))
+    expect office.count(css("dialog[open]")) == 0
   })
 }
 

@@ -97,6 +97,12 @@ fn sum_in_all(bookings: Bookings) -> Int { bookings.values().sum(total_of) }
 pub fn Diary.booked_on(self, day: Date) -> Int { sum_on(@bookings, day) }
 pub fn Diary.booked_in_all(self) -> Int { sum_in_all(@bookings) }
 
+pub fn Diary.has_loads_after(self, today: Date) -> Bool {
+  claim result == any day: Date { day > today and @booked_on(day) > 0 }
+
+  @bookings.any((_, schedule) => schedule.any((day, _) => day > today))
+}
+
 pub fn Diary.free_on(self, day: Date) -> Int {
   claim result >= 0
   claim result + @bookings.values().sum(schedule => loads_on(schedule, day)) == @limits.on(day)

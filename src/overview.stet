@@ -69,16 +69,10 @@ fn own_deals(db: State, user: User, today: Date) -> List<DealSummary> {
 
 fn to_review(db: State, user: User, today: Date) -> List<SiteSummary> {
   claim every shown in result { shown.is_marked_truly(db, today) }
-  claim if access.may_review_fills(db, user) {
-    every id: Text {
-      if sites.has_outgrown_review(db, id, today) {
-        any shown in result { shown.id == id }
-      }
-    }
-  }
+  claim if access.may_review_fills(db, user) { sites.has_each_outgrown(result, db, user, today) }
 
   if not access.is_consultant(user) { return [] }
-  sites.on_board(db, user, today)
+  sites.current_fills(db, user, today)
     .filter(site => site.may_review and site.wait is not none)
     .sorted_by(site => site.posting.plan.first_day)
 }

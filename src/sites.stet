@@ -142,7 +142,36 @@ export query board(user: User, db: State, now: Now, zone: ServerZone) -> List<Si
   on_board(db, user, today_in(zone, now))
 }
 
-pub fn on_board(db: State, user: User, today: Date) -> List<SiteSummary> {
+// What Approvals lists.
+export query fills(user: User, db: State, now: Now, zone: ServerZone) -> List<SiteSummary> {
+  claim succeeds and every shown in result { shown.is_marked_truly(db, today_in(zone, now)) }
+  claim succeeds and has_each_outgrown(result, db, user, today_in(zone, now))
+
+  current_fills(db, user, today_in(zone, now))
+}
+
+// Those on the board, and those off it that wait for a review.
+pub fn current_fills(db: State, user: User, today: Date) -> List<SiteSummary> {
+  claim every shown in result { shown.is_marked_truly(db, today) }
+  claim every shown in result { shown.offers_review(db, user) }
+  claim has_each_outgrown(result, db, user, today)
+
+  listed = on_board(db, user, today) + off_board(db, user, today)
+  listed.filter(site => site.wait is not none or (site.kind is :fill and not site.is_taken_down))
+}
+
+// Each of these two lookups has a tested claim that it misses no site.
+pub spec fn has_each_outgrown(listed: [SiteSummary], db: State, user: User, today: Date) -> Bool {
+  every id: Text {
+    is_found = access.sites_on_board(db, user, today).has(id)
+      or access.unlisted_fill_ids(db, user, today).has(id)
+    if is_found and has_outgrown_review(db, id, today) {
+      any shown in listed { shown.id == id }
+    }
+  }
+}
+
+fn on_board(db: State, user: User, today: Date) -> List<SiteSummary> {
   claim every shown in result { shown.is_marked_truly(db, today) }
   claim every shown in result { shown.offers_review(db, user) }
   claim every id, _ in access.sites_on_board(db, user, today) {
@@ -150,6 +179,18 @@ pub fn on_board(db: State, user: User, today: Date) -> List<SiteSummary> {
   }
 
   access.sites_on_board(db, user, today).map((id, site) => summary(db, user, id, site, today))
+}
+
+// Just the fills that may have loads to come.
+fn off_board(db: State, user: User, today: Date) -> List<SiteSummary> {
+  claim every shown in result { shown.is_marked_truly(db, today) }
+  claim every shown in result { shown.offers_review(db, user) }
+  claim every id in access.unlisted_fill_ids(db, user, today) {
+    any shown in result { shown.id == id }
+  }
+
+  access.unlisted_fill_ids(db, user, today)
+    .map(id => summary(db, user, id, db.saved_site(id), today))
 }
 
 // Returns the new site's id.

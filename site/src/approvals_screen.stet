@@ -1,4 +1,4 @@
-// What each fill on the board may take, with those that wait for a review first.
+// What each fill on the board may take. Those that wait for a review come first, even from off it.
 import fields
 import extra/data_table
 import ../../share/soil { Soil }
@@ -32,8 +32,8 @@ fn columns() -> List<data_table.Column> {
 }
 
 view ApprovalsScreen() at "/approvals" in Shell {
-  live board = await Server.sites.board()
-  live fills = Map.of(@board.filter(site => site.kind is :fill), site => (site.id, site))
+  live listed = await Server.sites.fills()
+  live fills = Map.of(@listed, site => (site.id, site))
   live table = data_table.table(
     @fills.values().map(site => Row(site)),
     row => row.id,
