@@ -1,0 +1,83 @@
+// A request that arrives late does what its sender's screen showed, or is refused.
+import calls { Edit }
+import test_tabs { BrowserTab, css }
+import server/scenarios { checkpoint, wait }
+import ../share/posting { Posting }
+import ./approvals { approving }
+import ./deals
+import ./examples { plan_for, posting_for }
+import ./handovers { Cast, set_cast }
+import ./main { play }
+import ./notices { mail_to }
+import ./sites
+
+with scenarios, test_tabs
+
+// Presses a button with no signal, which comes back once `meanwhile` is done.
+fn press_offline(tab: BrowserTab, button: Str, meanwhile: fn()) {
+  tab.set_network(:offline)
+  tab.click(button)
+  meanwhile()
+  wait(5s)
+  tab.set_network(:ok)
+  wait(1m)
+}
+
+// ## Offers
+
+fn pit() -> Posting { posting_for("Pit", plan_for(8, 26, 12, 100)) }
+
+// Dee posts Pit, and Park may take clay or made ground. Returns Pit's id.
+fn Cast.post_pit(self) -> Text {
+  _ = @eve.send(approving(@eve, @park, [:clay, :made_ground]))
+  @dee.send(Server.sites.post(:dig, pit()))
+}
+
+// Cy's screen, with an offer of 25 loads filled in.
+fn Cast.offer_screen(self, pit_id: Str) -> BrowserTab {
+  tab = @cy.open_tab("/matches/{pit_id}/{@park}")
+  tab.type("Loads a day", "5")
+  tab.type("From", "2027-03-15")
+  tab.type("Until", "2027-03-19")
+  tab
+}
+
+fn Cast.edit_pit(self, pit_id: Str, edited: Posting) {
+  _ = @dee.send(Server.sites.update(pit_id, Edit.of(pit(), edited)))
+}
+
+fn Cast.offered_to_dee(self) -> List<Int> { @dee.send(Server.deals.list()).map(it => it.loads) }
+
+test "an offer is refused if the dig's soil or location changes while it's on its way" {
+  (edited, shown) = each(
+    (
+      Posting { ..pit(), soil: :made_ground, location: "Old gasworks" },
+      "Made ground from Old gasworks",
+    ),
+    (Posting { ..pit(), soil: :made_ground }, "Made ground from Pit Lane"),
+    (Posting { ..pit(), location: "Old gasworks" }, "Clay from Old gasworks"),
+  )
+
+  play(() => {
+    cast = set_cast()
+    pit_id = cast.post_pit()
+    (tab, since) = (cast.offer_screen(pit_id), checkpoint())
+    press_offline(tab, "Send offer", () => cast.edit_pit(pit_id, edited))
+    expect cast.offered_to_dee().is_empty() and mail_to("dee", since).is_empty()
+    expect tab.texts(css(".source")) == [shown]
+    expect tab.has_text(css("form"), "Have another look")
+
+    tab.click("Send offer")
+    expect cast.offered_to_dee() == [25]
+  })
+}
+
+test "a new name or new notes don't stop an offer that's on its way" {
+  play(() => {
+    cast = set_cast()
+    pit_id = cast.post_pit()
+    edited = Posting { ..pit(), name: "Quarry", notes: "Use the north gate." }
+    press_offline(cast.offer_screen(pit_id), "Send offer", () => cast.edit_pit(pit_id, edited))
+    expect cast.offered_to_dee() == [25]
+  })
+}
