@@ -2,13 +2,15 @@
 import calls { Edit }
 import test_tabs { BrowserTab, css }
 import server/scenarios { checkpoint, wait }
-import ../share/posting { Posting }
+import ../share/posting { Location, Note, Posting, SiteName }
+import ../share/soil { Soil }
 import ./approvals { approving }
 import ./deals
 import ./examples { plan_for, posting_for }
 import ./handovers { Cast, set_cast }
 import ./main { play }
 import ./notices { mail_to }
+import ./scene { proposing, terms_for }
 import ./sites
 
 with scenarios, test_tabs
@@ -79,5 +81,37 @@ test "a new name or new notes don't stop an offer that's on its way" {
     edited = Posting { ..pit(), name: "Quarry", notes: "Use the north gate." }
     press_offline(cast.offer_screen(pit_id), "Send offer", () => cast.edit_pit(pit_id, edited))
     expect cast.offered_to_dee() == [25]
+  })
+}
+
+// Each part of the edit is left out if it's none.
+test "however a dig is edited, an offer is made just when it's for what its sender saw" (
+  name: SiteName?,
+  location: Location?,
+  soil: Soil?,
+  notes: Note?,
+  is_from_dig: Bool,
+) {
+  play(() => {
+    cast = set_cast()
+    (pit_id, sender) = (cast.post_pit(), if is_from_dig { copy cast.dee } else { copy cast.cy })
+    _ = cast.eve.send(approving(cast.eve, cast.park, Soil.all))
+    (late, was) = (proposing(sender, pit_id, cast.park, terms_for(1, last: 9)), pit())
+    edited = Posting {
+      name: name else was.name,
+      location: location else was.location,
+      soil: soil else was.soil,
+      notes: notes else was.notes,
+      plan: was.plan,
+    }
+
+    cast.edit_pit(pit_id, edited)
+    if (edited.soil, edited.location) == (was.soil, was.location) {
+      _ = sender.send(late)
+      expect cast.offered_to_dee() == [2]
+    } else {
+      expect sender.send(late) fails e and e.code == "changed_elsewhere"
+      expect cast.offered_to_dee().is_empty()
+    }
   })
 }
