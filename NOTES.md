@@ -37,6 +37,7 @@ The owner has decided that these stay as they were built:
 18. A site only changes its manager when a consultant who doesn't manage it hands it over.
 19. A handover changes no agreed loads, limit, approval, hold or take-down.
 20. No open offer, and no deal that was ever agreed, is between two of one manager's sites.
+21. A request that arrives late does what its sender's screen showed, or is refused.
 
 ## Who may see and do what
 | | Sees | Does |
@@ -73,6 +74,10 @@ The owner has decided that these stay as they were built:
 - An open change waits for the other manager on the home screen and in the Deals count. The deal shows its own status beside the change's.
 - A deal's dates are its first and last days that have loads. It can be changed after its last day. One that's left with no loads is listed as "No loads", without dates, and can be changed again.
 - Calling off a deal closes its open change. So does withdrawing its approval, even if the deal had already ended. Once a deal has ended, only its days up to the day that it ended can be changed, even if its soil is approved again.
+
+## Requests that arrive late
+A refusal here saves nothing, mails nobody and uses no allowance. What was typed stays, and can be sent again.
+- An offer is refused if the dig's soil class or location isn't what its sender's screen had, and they're asked to look again. The form for an offer shows both. A new name or new notes refuse nothing.
 
 ## Handing a site over
 - A consultant does it on the site's screen, for any site that they don't manage. That includes one that's off the board or over, or whose manager is disabled. It can be handed on again, or back, and uses nobody's allowance.

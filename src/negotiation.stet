@@ -2,9 +2,10 @@
 import calls { Seen }
 import time { Date }
 import server/backend { ServerZone, Tx, User }
-import ../share/posting { Kind }
+import ../share/posting { Kind, Location }
 import ../share/room { Room, Terms }
 import ../share/schedule { Figures, total_of }
+import ../share/soil { Soil }
 import ./access
 import ./deal { Deal, Offer, Revision, Status, max_live_deals }
 import ./pair { Pair }
@@ -31,6 +32,9 @@ pub fn Position.new(db: State, id: Str, deal: Deal) -> Position {
   Position { id, offer, status, revision, change }
 }
 
+// What an offer is for. The dig's manager can edit both until its first offer is saved.
+pub data Source { soil: Soil, location: Location }
+
 // Returns the new deal's id.
 export mutation propose(
   user: User,
@@ -39,11 +43,24 @@ export mutation propose(
   zone: ServerZone,
   dig_id: Text,
   fill_id: Text,
+  seen_source: Seen<Source>,
   seen_room: Seen<Room>,
   terms: Terms,
 ) -> Text {
+  // From here on, the store's rules keep the dig as its sender saw it.
+  claim if succeeds {
+    db.deals.row(result) is some(saved)
+      and db.sites.row(saved.dig_id) is some(dig)
+      and (dig.soil == seen_source.value.soil and dig.location == seen_source.value.location)
+  }
+
   pair = access.pair(db, user, dig_id, fill_id)
   side = access.own_side(tx, pair)
+  seen_source.check_unchanged(
+    Source { soil: pair.dig.soil, location: pair.dig.location },
+    message: "The soil or its location has changed since you saw it. Have another look.",
+  )
+
   if db.deals.find(it => it.open_pair, (dig_id, fill_id)) is not none {
     fail calls.invalid("These two sites already have an open offer. Answer that one first.")
   }

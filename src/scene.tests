@@ -15,7 +15,7 @@ import ./comparisons
 import ./deals
 import ./endings
 import ./handovers
-import ./negotiation { Position }
+import ./negotiation { Position, Source }
 import ./people { id_of }
 import ./sites
 
@@ -57,7 +57,9 @@ pub fn seen_deal(manager: TestClient, id: Str) -> Seen<Position> {
 }
 
 pub fn proposing(manager: TestClient, dig_id: Str, fill_id: Str, terms: Terms) -> ExportCall<Text> {
-  Server.negotiation.propose(dig_id, fill_id, seen_room(manager, dig_id, fill_id), terms)
+  shown = manager.send(Server.comparisons.one(dig_id, fill_id))
+  source = Source { soil: shown.dig.posting.soil, location: shown.dig.posting.location }
+  Server.negotiation.propose(dig_id, fill_id, Seen.of(source), Seen.of(shown.room), terms)
 }
 
 pub fn accepting(manager: TestClient, id: Str) -> ExportCall<()> {

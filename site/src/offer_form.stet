@@ -6,7 +6,7 @@ import ../../share/room { Terms }
 import ../../share/schedule { Schedule, total_of }
 import ../../share/words
 import ../../src/comparisons { Comparison }
-import ../../src/negotiation { Position }
+import ../../src/negotiation { Position, Source }
 import ./day_chart { DayChart }
 import ./layout { Field }
 
@@ -19,6 +19,8 @@ pub view OfferForm(
 ) {
   var draft = Draft<Terms>.blank().preset((edit new) => new.set(start))
   live preview = @draft.value().map(terms => comparison.room.spread(terms))
+  live dig = comparison.dig.posting
+  live source = calls.deciding_on(Source { soil: @dig.soil, location: @dig.location })
   live room = calls.deciding_on(comparison.room)
 
   fn send(terms: Terms) {
@@ -27,7 +29,7 @@ pub view OfferForm(
       await on.close()
     } else {
       id = await Server.negotiation.propose(
-        comparison.dig.id, comparison.fill.id, @room.seen, terms,
+        comparison.dig.id, comparison.fill.id, @source.seen, @room.seen, terms,
       )
       router.push("/deals/{id}")
     }
@@ -42,6 +44,7 @@ pub view OfferForm(
       form.reset()
     }
   >
+    <p class="source"><b>{@dig.soil.label}</b> " from " <b>{@dig.location}</b></p>
     <div class="pair">
       <Field
         label="Loads a day"
