@@ -12,6 +12,7 @@ import ./main { play }
 import ./notices { mail_to }
 import ./scene { proposing, terms_for }
 import ./sites
+import ./thread { words_for }
 
 with scenarios, test_tabs
 
@@ -113,5 +114,64 @@ test "however a dig is edited, an offer is made just when it's for what its send
       expect sender.send(late) fails e and e.code == "changed_elsewhere"
       expect cast.offered_to_dee().is_empty()
     }
+  })
+}
+
+// ## Messages
+
+const price = "Ann, just for you: 3 a load"
+
+test "a message is refused if the other site changes hands while it's on its way" {
+  play(() => {
+    cast = set_cast()
+    Cast { bo, dee, basin, deal, .. } = cast
+    (tab, since) = (bo.open_tab("/deals/{deal}"), checkpoint())
+    tab.type("Message", price)
+    press_offline(tab, "Send message", () => cast.hand(basin, "dee"))
+    expect dee.send(Server.thread.entries(deal)).size == 2
+    expect mail_to("dee", since).map(text => text.contains("handed this site to you")) == [true]
+    expect tab.has_text(css(".thread form"), "dee now manages Basin")
+    expect tab.value("Message") == price
+
+    tab.click("Send message")
+    expect words_for(dee, deal) == [price]
+  })
+}
+
+test "so is a call-off, with its reason" {
+  play(() => {
+    cast = set_cast()
+    Cast { bo, dee, basin, deal, .. } = cast
+    (tab, since) = (bo.open_tab("/deals/{deal}"), checkpoint())
+    tab.click("Call off")
+    tab.type("Your reason, for the other manager", price)
+    press_offline(tab, "Call it off", () => cast.hand(basin, "dee"))
+    expect dee.send(Server.deals.one(deal)).summary.loads == 50
+    expect dee.send(Server.thread.entries(deal)).size == 2 and mail_to("dee", since).size == 1
+    expect tab.has_text(css("dialog form"), "dee now manages Basin")
+    expect tab.value("Your reason, for the other manager") == price
+
+    tab.click("Call it off")
+    expect dee.send(Server.deals.one(deal)).summary.loads == 0 and words_for(dee, deal) == [price]
+  })
+}
+
+test "a message is stopped once if the site changed hands while it was being written" {
+  (box, button) =
+    each(("Message", "Send message"), ("Your reason, for the other manager", "Call it off"))
+  play(() => {
+    cast = set_cast()
+    Cast { bo, dee, basin, deal, .. } = cast
+    tab = bo.open_tab("/deals/{deal}")
+    if button == "Call it off" { tab.click("Call off") }
+    tab.type(box, price)
+    cast.hand(basin, "dee")
+    wait(1m)
+    tab.click(button)
+    expect words_for(dee, deal).is_empty() and tab.value(box) == price
+    expect tab.texts(css("form .recipient")).last() == "This goes to dee, who manages Basin."
+
+    tab.click(button)
+    expect words_for(dee, deal) == [price]
   })
 }
