@@ -47,11 +47,28 @@ fn first_managers(db: State, deal_id: Str) -> Managers {
   Managers { dig: db.first_manager_of(deal.dig_id), fill: db.first_manager_of(deal.fill_id) }
 }
 
-// Adds to the thread, and tells the other manager.
-pub fn record(edit db: State, edit tx: Tx, deal_id: Str, event: Event) {
+// Adds to the thread, and tells the other manager. If the event has words, `written_to` is who
+// their author meant them for.
+pub fn record(
+  edit db: State,
+  edit tx: Tx,
+  deal_id: Str,
+  event: Event,
+  written_to: ProofOnly<Text>? = none,
+) {
+  proved require if event is :wrote(_) | :called_off(_) {
+    written_to is some(reader) and is_between(db, deal_id, tx.user_id, reader)
+  }
+
   entry = Entry { author_id: tx.user_id, at: tx.now, event, between: present_managers(db, deal_id) }
   db.threads.insert((deal_id, db.threads.count_under(deal_id)), Private(deal_id, entry))
   notices.tell_managers(db, edit tx, deal_id, news_of(event))
+}
+
+spec fn is_between(db: State, deal_id: Str, one: Str, other: Str) -> Bool {
+  deal = db.deals.row(deal_id) else return false
+  (dig, fill) = (db.sites.row(deal.dig_id)?.manager_id, db.sites.row(deal.fill_id)?.manager_id)
+  (dig == one and fill == other) or (dig == other and fill == one)
 }
 
 table news_of(event: Event) -> News {
