@@ -78,6 +78,7 @@ The owner has decided that these stay as they were built:
 ## Requests that arrive late
 A refusal here saves nothing, mails nobody and uses no allowance. What was typed stays, and can be sent again.
 - An offer is refused if the dig's soil class or location isn't what its sender's screen had, and they're asked to look again. The form for an offer shows both. A new name or new notes refuse nothing.
+- A message, or a call-off with its reason, is refused if the other site's manager isn't the one that the sender's screen named. They're told who has the site now.
 
 ## Handing a site over
 - A consultant does it on the site's screen, for any site that they don't manage. That includes one that's off the board or over, or whose manager is disabled. It can be handed on again, or back, and uses nobody's allowance.

@@ -11,11 +11,12 @@ import ./main { play }
 import ./people { invited }
 import ./scene {
   accepting, accepting_change, approved_fill, calling_off, changing, closing_change, handing_over,
-  proposing, seen_deal, seen_room, set_scene, terms_for,
+  proposing, seen_deal, seen_room, set_scene, terms_for, writing,
 }
 import ./sites
 import ./negotiation { Position }
 import ./endings
+import ./thread { Recipient }
 
 // This fails if a user can see or change what's another's, or use what's only for staff. It finds
 // each export by itself. What the app is meant to share is listed here.
@@ -89,11 +90,13 @@ test "not even an admin can tell what two managers have written" with scenarios 
   two_worlds.run(play, worlds => {
     (scene, (di, _)) = (set_scene(), invited("di"))
     id = scene.offer(terms_for(5))
+    (low, high) =
+      (writing(scene.ann, id, "It's $40 a load."), writing(scene.ann, id, "It's $55 a load."))
     _ = worlds.secretly_either(
       owner: scene.bo,
       outsiders: [di, copy scene.admin],
-      () => scene.ann.post_call(Server.thread.write(id, "It's $40 a load.")),
-      () => scene.ann.post_call(Server.thread.write(id, "It's $55 a load.")),
+      () => scene.ann.post_call(low),
+      () => scene.ann.post_call(high),
     )
     for outsider in [di, copy scene.admin] { meddle(outsider, id) }
   })
@@ -104,11 +107,12 @@ test "a site's new manager can't tell what the old one was sent" with scenarios 
   two_worlds.run(play, worlds => {
     (scene, (di, _)) = (set_scene(), invited("di"))
     (bo, id) = (scene.bo, scene.offer(terms_for(5)))
+    (low, high) = (writing(bo, id, "It's $40 a load."), writing(bo, id, "It's $155 a load."))
     _ = worlds.secretly_either(
       owner: bo,
       outsiders: [di],
-      () => bo.post_call(Server.thread.write(id, "It's $40 a load.")),
-      () => bo.post_call(Server.thread.write(id, "It's $155 a load.")),
+      () => bo.post_call(low),
+      () => bo.post_call(high),
     )
     scene.admin.send(handing_over(scene.admin, scene.basin, "di"))
 
@@ -120,6 +124,7 @@ test "a site's new manager can't tell what the old one was sent" with scenarios 
     di.send(closing_change(di, id))
     bo.send(changing(bo, id, [(8, 2)]))
     di.send(accepting_change(di, id))
+    di.send(writing(di, id, "Hello"))
     di.send(calling_off(di, id))
   })
 }
@@ -128,11 +133,12 @@ test "a site's new manager can't tell what the old one was sent" with scenarios 
 fn meddle(outsider: TestClient, id: Str) {
   offer = Offer { side: :dig, terms: terms_for(5), schedule: in_march([(8, 5)]) }
   seen = Seen.of(Position { id, offer, status: :open })
-  room = Seen.of(Room(offer.schedule, 5))
+  (room, to) = (Seen.of(Room(offer.schedule, 5)), Seen.of(Recipient { manager_id: "someone" }))
   _ = outsider.post_call(Server.negotiation.counter(seen, room, offer.terms))
   _ = outsider.post_call(Server.negotiation.accept(seen))
   _ = outsider.post_call(Server.negotiation.close(seen))
-  _ = outsider.post_call(Server.endings.call_off(seen, "No reason"))
+  _ = outsider.post_call(Server.endings.call_off(seen, to, "No reason"))
+  _ = outsider.post_call(Server.thread.write(id, to, "Hello"))
   _ = outsider.post_call(Server.changes.propose(seen, figures_for([(8, 1)])))
   _ = outsider.post_call(Server.changes.accept(seen))
   _ = outsider.post_call(Server.changes.close(seen))
@@ -178,6 +184,7 @@ fn set_up_deals(name: Str, user: TestClient, partner: TestClient, admin: TestCli
     })
   )
   user.send(accepting(user, agreed))
+  user.send(writing(user, agreed, "{name} has a gate code."))
   user.send(calling_off(user, agreed))
   running = user.send(proposing(user, dig, fill, terms_for(1)))
   partner.send(accepting(partner, running))

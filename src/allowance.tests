@@ -5,10 +5,9 @@ import ./main { play }
 import ./negotiation
 import ./scene {
   accepting, accepting_change, calling_off, changing, closing_change, handing_over, has_worked,
-  proposing, seen_deal, set_scene, terms_for,
+  proposing, seen_deal, set_scene, terms_for, writing,
 }
 import ./sites
-import ./thread
 
 with scenarios
 
@@ -24,10 +23,10 @@ test "someone who has used their allowance can still answer and call off, and ge
   play(() => {
     scene = set_scene()
     (ann, bo, own) = (scene.ann, scene.bo, scene.offer(terms_for(1)))
-    for _ in 0..198 { ann.send(Server.thread.write(own, "Well?")) }
+    for _ in 0..198 { ann.send(writing(ann, own, "Well?")) }
     kill()
     start([])
-    expect ann.send(Server.thread.write(own, "Well?")) fails e
+    expect ann.send(writing(ann, own, "Well?")) fails e
       and e.message == "You can add 200 sites, offers and messages a day. Try again tomorrow."
 
     ann.send(Server.negotiation.close(seen_deal(ann, own)))
@@ -36,7 +35,7 @@ test "someone who has used their allowance can still answer and call off, and ge
     ann.send(calling_off(ann, id))
 
     wait(24h)
-    ann.send(Server.thread.write(own, "Well?"))
+    ann.send(writing(ann, own, "Well?"))
   })
 }
 
@@ -44,7 +43,7 @@ test "proposing, replacing and countering a change use the allowance, and answer
   play(() => {
     scene = set_scene()
     (ann, bo, id) = (scene.ann, scene.bo, scene.agree(terms_for(5)))
-    for _ in 0..195 { ann.send(Server.thread.write(id, "Well?")) }
+    for _ in 0..195 { ann.send(writing(ann, id, "Well?")) }
     ann.send(changing(ann, id, [(8, 1)]))
     bo.send(changing(bo, id, [(8, 2)]))
     ann.send(changing(ann, id, [(8, 3)]))
@@ -64,16 +63,28 @@ test "a handover uses nobody's allowance, and doesn't need any" {
   play(() => {
     (scene, di) = (set_scene(), joined("di"))
     (ann, admin, id) = (scene.ann, scene.admin, scene.offer(terms_for(1)))
-    for _ in 0..197 { ann.send(Server.thread.write(id, "Well?")) }
+    for _ in 0..197 { ann.send(writing(ann, id, "Well?")) }
     for _ in 0..101 {
       for to in ["di", "ann"] { admin.send(handing_over(admin, scene.basin, to)) }
     }
 
-    ann.send(Server.thread.write(id, "Well?"))
-    expect ann.send(Server.thread.write(id, "Well?")) fails e
-      and e.message.contains("You can add 200")
+    ann.send(writing(ann, id, "Well?"))
+    expect ann.send(writing(ann, id, "Well?")) fails e and e.message.contains("You can add 200")
     admin.send(handing_over(admin, scene.basin, "di"))
-    for _ in 0..200 { di.send(Server.thread.write(id, "Well?")) }
+    for _ in 0..200 { di.send(writing(di, id, "Well?")) }
     admin.send(handing_over(admin, scene.basin, "ann"))
+  })
+}
+
+test "a message that's refused for being late uses none of the allowance" {
+  play(() => {
+    (scene, _) = (set_scene(), joined("di"))
+    (bo, id) = (scene.bo, scene.offer(terms_for(1)))
+    late = writing(bo, id, "Well?")
+    for _ in 0..198 { bo.send(late) }
+    scene.admin.send(handing_over(scene.admin, scene.basin, "di"))
+    expect bo.send(late) fails e and e.code == "changed_elsewhere"
+    bo.send(writing(bo, id, "Well?"))
+    expect bo.send(writing(bo, id, "Well?")) fails e and e.message.contains("You can add 200")
   })
 }

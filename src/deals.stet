@@ -13,6 +13,7 @@ import ./negotiation { Position }
 import ./pair { Pair }
 import ./sites { SiteLink }
 import ./state { State }
+import ./thread { Recipient }
 import ./today { today_in }
 
 // `loads` is what counts against the sites, or if it was never agreed, what was offered. `per_day`
@@ -102,13 +103,15 @@ fn days_of(deal: Deal) -> List<DealDay> {
   days.sorted_by(it => it.day)
 }
 
-// `obstacle` says why an open offer or change can't be accepted as it is.
+// `obstacle` says why an open offer or change can't be accepted as it is. Only a manager gets a
+// `recipient`.
 pub data DealDetail {
   summary: DealSummary,
   position: Position,
   booking: Schedule?,
   days: List<DealDay>,
   obstacle: Text?,
+  recipient: Recipient?,
   may_call_off: Bool,
   shared_days: List<Date>,
   comparison: Comparison,
@@ -117,13 +120,15 @@ pub data DealDetail {
 
 export query one(user: User, db: State, now: Now, zone: ServerZone, id: Text) -> DealDetail {
   ((deal, pair), today) = (access.deal(db, user, id), today_in(zone, now))
+  my_side = access.side_of(user.id, pair)
   DealDetail {
     summary: summary(db, user, id, deal, today),
     position: Position(db, id, deal),
     booking: deal.booking(),
     days: days_of(deal),
     obstacle: obstacle_to(db, id, deal, pair, today),
-    may_call_off: access.side_of(user.id, pair) is not none and deal.has_loads_after(today),
+    recipient: my_side.map(side => Recipient { manager_id: pair.site_facing(side).manager_id }),
+    may_call_off: my_side is not none and deal.has_loads_after(today),
     shared_days: pair.shared_days(),
     comparison: comparisons.compare(db, user, pair, today),
     today,

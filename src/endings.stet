@@ -10,7 +10,7 @@ import ./notices
 import ./rules
 import ./site { Site }
 import ./state { State }
-import ./thread { Message }
+import ./thread { Message, Recipient }
 
 export mutation call_off(
   user: User,
@@ -18,10 +18,14 @@ export mutation call_off(
   edit tx: Tx,
   zone: ServerZone,
   seen: Seen<Position>,
+  to: Seen<Recipient>,
   reason: Message,
 ) {
   claim if succeeds { db.changes.row(seen.value.id) is none }
 
+  // This comes first, so that another refusal can't hide a handover from someone who sends it
+  // again.
+  thread.check_recipient(db, user, tx, seen.value.id, to)
   (deal, _, _) = negotiation.deal_as_seen(db, user, tx, seen)
   today = db.stamp_today(tx, zone)
   if not deal.has_loads_after(today) {
@@ -35,7 +39,13 @@ export mutation call_off(
     and ended.revision == was.revision
   prove db.deals.differs_only_at((old db).deals, seen.value.id)
   db.changes.remove(seen.value.id)
-  thread.record(edit db, edit tx, seen.value.id, :called_off(reason))
+  thread.record(
+    edit db,
+    edit tx,
+    seen.value.id,
+    :called_off(reason),
+    written_to: proof_only(to.value.manager_id),
+  )
   prove rules.only_deals_differ_at_each_site(old db, db)
 }
 

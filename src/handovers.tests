@@ -17,7 +17,7 @@ import ./overview
 import ./people { id_of, invited }
 import ./scene {
   accepting, accepting_change, approved_fill, calling_off, changing, handing_over, has_worked,
-  proposing, race, seen_deal, terms_for,
+  proposing, race, seen_deal, terms_for, writing,
 }
 import ./sites
 import ./thread { words_for }
@@ -356,7 +356,7 @@ test "what the old manager does during a handover is made in full or not at all"
     replies = race(seed, [
       eve.new_call(handing_over(eve, basin, "dee")),
       ann.new_call(accepting_change(ann, deal)),
-      ann.new_call(Server.thread.write(deal, "Goodbye.")),
+      ann.new_call(writing(ann, deal, "Goodbye.")),
     ])
 
     expect has_worked(replies[0])

@@ -1,5 +1,6 @@
 // A request that arrives late does what its sender's screen showed, or is refused.
 import calls { Edit }
+import sim
 import test_tabs { BrowserTab, css }
 import server/scenarios { checkpoint, wait }
 import ../share/posting { Location, Note, Posting, SiteName }
@@ -10,7 +11,7 @@ import ./examples { plan_for, posting_for }
 import ./handovers { Cast, set_cast }
 import ./main { play }
 import ./notices { mail_to }
-import ./scene { proposing, terms_for }
+import ./scene { calling_off, handing_over, has_worked, proposing, race, terms_for, writing }
 import ./sites
 import ./thread { words_for }
 
@@ -173,5 +174,31 @@ test "a message is stopped once if the site changed hands while it was being wri
 
     tab.click(button)
     expect words_for(dee, deal) == [price]
+  })
+}
+
+test "a late message still goes through if the site is back with the person that it was for" {
+  play(() => {
+    cast = set_cast()
+    Cast { ann, bo, basin, deal, .. } = cast
+    late = writing(bo, deal, price)
+    for to in ["dee", "ann"] { cast.hand(basin, to) }
+    bo.send(late)
+    expect words_for(ann, deal) == [price]
+  })
+}
+
+test "a message that races a handover is read by the old manager or by nobody" (seed: sim.Seed) {
+  play(() => {
+    cast = set_cast()
+    Cast { bo, dee, eve, basin, deal, .. } = cast
+    replies = race(seed, [
+      eve.new_call(handing_over(eve, basin, "dee")),
+      bo.new_call(each(writing(bo, deal, price), calling_off(bo, deal))),
+    ])
+
+    expect has_worked(replies[0]) and words_for(dee, deal).is_empty()
+    expect has_worked(replies[1]) or replies[1].contains("dee now manages Basin")
+    expect words_for(bo, deal).size == if has_worked(replies[1]) { 1 } else { 0 }
   })
 }

@@ -6,9 +6,8 @@ import ./negotiation
 import ./people { id_of, invited }
 import ./scene {
   accepting, accepting_change, calling_off, changing, closing_change, handing_over, proposing,
-  seen_deal, seen_room, set_scene, terms_for,
+  seen_deal, seen_room, set_scene, terms_for, writing,
 }
-import ./thread
 import ./sites
 
 with scenarios
@@ -29,7 +28,7 @@ test "each move is mailed to the other manager, with a link and without what was
     expect mail_to("ann", since).is_empty()
 
     scene.bo.send(accepting(scene.bo, id))
-    scene.bo.send(Server.thread.write(id, "The gate code is 4471."))
+    scene.bo.send(writing(scene.bo, id, "The gate code is 4471."))
     scene.bo.send(calling_off(scene.bo, id))
     mails = mail_to("ann", since)
     expect mails.size == 3 and not mails.any(text => text.contains("gate"))
@@ -75,7 +74,7 @@ test "a manager gets one mail for each of the other's moves, which says what it 
       :acceptance => Server.negotiation.accept(seen)
       :refusal | :withdrawal => Server.negotiation.close(seen)
       :call_off => calling_off(mover, id)
-      :message => Server.thread.write(id, "Hello")
+      :message => writing(mover, id, "Hello")
     }))
 
     expect news[if is_anns { 0 } else { 1 }].is_empty()

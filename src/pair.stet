@@ -16,6 +16,10 @@ pub fn Pair.site(self, side: Kind) -> read Site {
   if side is :dig { @dig } else { @fill }
 }
 
+pub fn Pair.site_facing(self, side: Kind) -> read Site {
+  if side is :dig { @fill } else { @dig }
+}
+
 // The days on which both sites work, including those that have come.
 pub fn Pair.shared_days(self) -> List<Date> {
   (dig, fill) = (@dig.diary.limits, @fill.diary.limits)

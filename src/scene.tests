@@ -18,6 +18,7 @@ import ./handovers
 import ./negotiation { Position, Source }
 import ./people { id_of }
 import ./sites
+import ./thread { Message, Recipient }
 
 // Ann manages the basin and Bo the levee, which may take clay. They share five days, from the 8th
 // to the 12th, at up to 10 loads a day.
@@ -80,8 +81,20 @@ pub fn Scene.booked(self, site_id: Str) -> Int {
   @admin.send(Server.sites.one(site_id)).site.booked
 }
 
+fn seen_recipient(manager: TestClient, id: Str) -> Seen<Recipient> {
+  Seen.of(manager.send(Server.deals.one(id)).recipient else Recipient { manager_id: "nobody" })
+}
+
+pub fn writing(manager: TestClient, id: Str, text: Message) -> ExportCall<()> {
+  Server.thread.write(id, seen_recipient(manager, id), text)
+}
+
 pub fn calling_off(manager: TestClient, id: Str) -> ExportCall<()> {
-  Server.endings.call_off(seen_deal(manager, id), "The gate is flooded.")
+  Server.endings.call_off(
+    seen_deal(manager, id),
+    seen_recipient(manager, id),
+    "The gate is flooded.",
+  )
 }
 
 // Each pair is a day of March and its new figure.

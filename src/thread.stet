@@ -1,4 +1,5 @@
 // What a deal's two managers have done and written. It may have prices in it, so it's private.
+import calls { Seen }
 import server/backend { ServerZone, Tx, User }
 import server/private_rows { Private }
 import ./access
@@ -141,16 +142,31 @@ spec fn has_posted(user_id: Str, db: State, site_id: Str) -> Bool {
   db.sites.row(site_id)?.manager_id == user_id
 }
 
+// The other manager, as the writer's screen named them.
+pub data Recipient { manager_id: Text }
+
+pub fn check_recipient(db: State, user: User, tx: Tx, deal_id: Str, seen: Seen<Recipient>) {
+  claim if succeeds { is_between(db, deal_id, tx.user_id, seen.value.manager_id) }
+
+  (_, pair) = access.deal(db, user, deal_id)
+  other = pair.site_facing(access.own_side(tx, pair))
+  name = account.name_of(db, other.manager_id)
+  seen.check_unchanged(
+    Recipient { manager_id: other.manager_id },
+    message: "{name} now manages {other.name}, so this wasn't sent. Send it again if it's for them.",
+  )
+}
+
 export mutation write(
   user: User,
   edit db: State,
   edit tx: Tx,
   zone: ServerZone,
   deal_id: Text,
+  to: Seen<Recipient>,
   text: Message,
 ) {
-  (_, pair) = access.deal(db, user, deal_id)
-  _ = access.own_side(tx, pair)
+  check_recipient(db, user, tx, deal_id, to)
   db.use_allowance(tx, zone)
-  record(edit db, edit tx, deal_id, :wrote(text))
+  record(edit db, edit tx, deal_id, :wrote(text), written_to: proof_only(to.value.manager_id))
 }

@@ -4,7 +4,7 @@ import ./account { joined }
 import ./handovers { Cast, set_cast }
 import ./main { play }
 import ./negotiation
-import ./scene { accepting, calling_off, seen_deal, seen_room, set_scene, terms_for }
+import ./scene { accepting, calling_off, seen_deal, seen_room, set_scene, terms_for, writing }
 
 with scenarios
 
@@ -33,9 +33,10 @@ test "nobody but a deal's managers reads its thread or writes in it" {
     (scene, di) = (set_scene(), joined("di"))
     id = scene.offer(terms_for(10))
     expect scene.admin.send(Server.thread.entries(id)).is_empty()
-    expect scene.admin.send(Server.thread.write(id, "Hello")) fails e and e.kind is :forbidden
+    hello = writing(scene.ann, id, "Hello")
+    expect scene.admin.send(hello) fails e and e.kind is :forbidden
     expect di.send(Server.thread.entries(id)) fails e and e.kind is :not_found
-    expect di.send(Server.thread.write(id, "Hello")) fails e and e.kind is :not_found
+    expect di.send(hello) fails e and e.kind is :not_found
   })
 }
 
@@ -44,10 +45,10 @@ test "a new manager sees the earlier moves without their words, and the other is
   play(() => {
     cast = set_cast()
     Cast { ann, bo, dee, deal, .. } = cast
-    bo.send(Server.thread.write(deal, "It's $40 a load."))
+    bo.send(writing(bo, deal, "It's $40 a load."))
     ann.send(calling_off(ann, deal))
     cast.hand(cast.basin, "dee")
-    dee.send(Server.thread.write(deal, "What happened?"))
+    dee.send(writing(dee, deal, "What happened?"))
 
     withheld = "Only the two who were the managers then can read what was written."
     expect dee.open_tab("/deals/{deal}").texts(css(".thread li p")) == [
@@ -74,7 +75,7 @@ test "a new manager sees the earlier moves without their words, and the other is
     ]
 
     expect ann.send(Server.thread.entries(deal)) fails e and e.kind is :not_found
-    expect ann.send(Server.thread.write(deal, "Hello")) fails e and e.kind is :not_found
+    expect ann.send(writing(dee, deal, "Hello")) fails e and e.kind is :not_found
   })
 }
 
@@ -89,15 +90,15 @@ test "each message stays with its own two, however the sites change hands" {
   play(() => {
     cast = set_cast()
     Cast { ann, bo, cy, dee, basin, levee, deal, .. } = cast
-    ann.send(Server.thread.write(deal, "Ann to Bo"))
+    ann.send(writing(ann, deal, "Ann to Bo"))
     cast.hand(basin, "dee")
-    bo.send(Server.thread.write(deal, "Bo to Dee"))
+    bo.send(writing(bo, deal, "Bo to Dee"))
     cast.hand(basin, "ann")
     expect words_for(ann, deal) == ["Ann to Bo"]
     expect words_for(bo, deal) == ["Ann to Bo", "Bo to Dee"]
 
     cast.hand(levee, "cy")
-    cy.send(Server.thread.write(deal, "Cy to Ann"))
+    cy.send(writing(cy, deal, "Cy to Ann"))
     expect words_for(cy, deal) == ["Cy to Ann"]
 
     // Dee comes back on the other side.

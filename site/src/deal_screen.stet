@@ -2,10 +2,10 @@
 import calls
 import widgets/dialog
 import ../../share/words
-import ../../src/deals { DealDetail }
+import ../../src/deals { DealDetail, DealSummary }
 import ../../src/endings
 import ../../src/negotiation { Position }
-import ../../src/thread
+import ../../src/thread { Recipient }
 import ./change_form { ChangeForm }
 import ./day_chart { DayChart }
 import ./offer_form { OfferForm }
@@ -13,7 +13,7 @@ import ./open_change { OpenChange }
 import ./review { Conditions }
 import ./shell { Shell }
 import ./tags { Route, SoilTag, StageBadge }
-import ./thread_view { Thread }
+import ./thread_view { GoesTo, Thread }
 
 view DealScreen(id: Text) at "/deals/{id}" in Shell {
   live deal = await Server.deals.one(id)
@@ -52,7 +52,9 @@ view DealScreen(id: Text) at "/deals/{id}" in Shell {
   </dl>
   <Conditions site={@deal.comparison.fill}/>
   if @deal.position.status is :open { <OpenOffer deal={@deal}/> } else { <Outcome deal={@deal}/> }
-  if @deal.comparison.my_side is not none { <Thread deal_id={id} entries={@entries}/> }
+  if @deal.recipient is some(recipient) {
+    <Thread deal={@summary} recipient={recipient} entries={@entries}/>
+  }
 }
 
 view OpenOffer(deal: DealDetail) {
@@ -179,16 +181,23 @@ view Outcome(deal: DealDetail) {
       }
     </ol>
   </section>
-  if @is_calling_off {
-    <CallOffDialog seen={@decision.seen} on.close={@is_calling_off = false}/>
+  if @is_calling_off and deal.recipient is some(recipient) {
+    <CallOffDialog
+      deal={deal.summary}
+      seen={@decision.seen}
+      recipient={recipient}
+      on.close={@is_calling_off = false}
+    />
   }
 }
 
-view CallOffDialog(seen: calls.Seen<Position>, on.close) {
+view CallOffDialog(deal: DealSummary, seen: calls.Seen<Position>, recipient: Recipient, on.close) {
+  live to = calls.deciding_on(recipient)
+
   <dialog.AlertDialog aria-label="Call off this deal?" on.close={on.close()}>
     <form
       on.submit={
-        await Server.endings.call_off(seen, form)
+        await Server.endings.call_off(seen, @to.seen, form)
         on.close()
       }
     >
@@ -201,6 +210,7 @@ view CallOffDialog(seen: calls.Seen<Position>, on.close) {
           <textarea name="reason" required autofocus></textarea>
         </label>
       </div>
+      <GoesTo deal={deal}/>
       <footer>
         <button class="danger">"Call it off"</button>
         <button type="button" on.click={on.close()}>"Keep the deal"</button>

@@ -1,10 +1,14 @@
 // A deal's history and messages.
 import avatar { Avatar }
+import calls
 import widgets/relative_time { RelativeTime }
 import ../../share/words
-import ../../src/thread { Event, ShownEntry, ShownEvent }
+import ../../src/deals { DealSummary }
+import ../../src/thread { Event, Recipient, ShownEntry, ShownEvent }
 
-pub view Thread(deal_id: Text, entries: List<ShownEntry>) {
+pub view Thread(deal: DealSummary, recipient: Recipient, entries: List<ShownEntry>) {
+  live to = calls.deciding_on(recipient)
+
   <section class="thread">
     <hgroup>
       <h2>"Between the two of you"</h2>
@@ -28,12 +32,13 @@ pub view Thread(deal_id: Text, entries: List<ShownEntry>) {
       }
     </ol>
     <form
-      key={deal_id}
+      key={deal.id}
       on.submit={
-        await Server.thread.write(deal_id, form)
+        await Server.thread.write(deal.id, @to.seen, form)
         form.reset()
       }
     >
+      <GoesTo deal={deal}/>
       <div>
         <textarea
           name="text"
@@ -45,6 +50,12 @@ pub view Thread(deal_id: Text, entries: List<ShownEntry>) {
       <div><button>"Send message"</button></div>
     </form>
   </section>
+}
+
+pub view GoesTo(deal: DealSummary) {
+  other = if deal.dig.is_mine { deal.fill } else { deal.dig }
+
+  <p class="recipient muted written">"This goes to {other.manager}, who manages {other.name}."</p>
 }
 
 view Words(entry: ShownEntry) {
