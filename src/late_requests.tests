@@ -5,12 +5,14 @@ import test_tabs { BrowserTab, css }
 import server/scenarios { checkpoint, wait }
 import ../share/posting { Location, Note, Posting, SiteName }
 import ../share/soil { Soil }
+import ./account { signed_in }
 import ./approvals { approving }
 import ./deals
 import ./examples { plan_for, posting_for }
 import ./handovers { Cast, set_cast }
 import ./main { play }
 import ./notices { mail_to }
+import ./people { id_of }
 import ./scene { calling_off, handing_over, has_worked, proposing, race, terms_for, writing }
 import ./sites
 import ./thread { words_for }
@@ -200,5 +202,35 @@ test "a message that races a handover is read by the old manager or by nobody" (
     expect has_worked(replies[0]) and words_for(dee, deal).is_empty()
     expect has_worked(replies[1]) or replies[1].contains("dee now manages Basin")
     expect words_for(bo, deal).size == if has_worked(replies[1]) { 1 } else { 0 }
+  })
+}
+
+// ## A sender who has lost their site
+
+test "a manager's Put back doesn't lift a hold once they're only a consultant to the site" {
+  play(() => {
+    cast = set_cast()
+    Cast { bo, eve, levee, .. } = cast
+    signed_in("admin").send(Server.people.set_role(id_of(eve, "bo"), :consultant))
+    for person in [bo, eve] { person.send(Server.sites.set_listed(levee, false)) }
+    tab = bo.open_tab("/sites/{levee}")
+    press_offline(tab, "Put back on the board", () => cast.hand(levee, "dee"))
+    expect eve.send(Server.sites.one(levee)).is_held
+    expect tab.screen().contains("This site has changed hands since you saw it.")
+  })
+}
+
+test "an offer from one site isn't made for the other, which its sender has been given" {
+  play(() => {
+    cast = set_cast()
+    Cast { ann, basin, park, .. } = cast
+    tab = ann.open_tab("/matches/{basin}/{park}")
+    press_offline(tab, "Send offer", () => {
+      cast.hand(basin, "dee")
+      cast.hand(park, "ann")
+    })
+
+    expect ann.send(Server.deals.list()).is_empty()
+    expect tab.has_text(css("form"), "These sites have changed hands since you saw them.")
   })
 }
