@@ -2,18 +2,22 @@
 import calls { Edit }
 import sim
 import test_tabs { BrowserTab, css }
-import server/scenarios { checkpoint, wait }
+import server/scenarios { Call, checkpoint, wait }
 import ../share/posting { Location, Note, Posting, SiteName }
 import ../share/soil { Soil }
 import ./account { signed_in }
 import ./approvals { approving }
 import ./deals
-import ./examples { plan_for, posting_for }
+import ./examples { march, plan_for, posting_for }
 import ./handovers { Cast, set_cast }
 import ./main { play }
+import ./negotiation
 import ./notices { mail_to }
 import ./people { id_of }
-import ./scene { calling_off, handing_over, has_worked, proposing, race, terms_for, writing }
+import ./scene {
+  accepting, accepting_change, calling_off, changing, closing_change, handing_over, has_worked,
+  proposing, race, seen_deal, seen_room, terms_for, writing,
+}
 import ./sites
 import ./thread { words_for }
 
@@ -232,5 +236,66 @@ test "an offer from one site isn't made for the other, which its sender has been
 
     expect ann.send(Server.deals.list()).is_empty()
     expect tab.has_text(css("form"), "These sites have changed hands since you saw them.")
+  })
+}
+
+type Move =
+  | offer
+  | counter
+  | accept_offer
+  | close_offer
+  | change
+  | accept_change
+  | close_change
+  | call_off
+  | take_off
+  | put_back
+  | close_day
+
+// What Ann is to the deal by the time that her move arrives.
+type Role = unchanged | outsider | consultant | other_manager
+
+// Ann's move as Basin's manager, while an offer or a change of Bo's is open if it needs one.
+fn Cast.anns_move(self, move: Move) -> Call {
+  Cast { ann, bo, basin, levee, deal, .. } = self
+  terms = terms_for(1, first: 15)
+  offer: Text = if move is :offer { "" } else { bo.send(proposing(bo, basin, levee, terms)) }
+  bo.send(changing(bo, deal, [(8, 1)]))
+  match move {
+    :offer => ann.new_call(proposing(ann, basin, levee, terms))
+    :counter => ann.new_call(
+      Server.negotiation.counter(seen_deal(ann, offer), seen_room(ann, basin, levee), terms)
+    )
+    :accept_offer => ann.new_call(accepting(ann, offer))
+    :close_offer => ann.new_call(Server.negotiation.close(seen_deal(ann, offer)))
+    :change => ann.new_call(changing(ann, deal, [(8, 2)]))
+    :accept_change => ann.new_call(accepting_change(ann, deal))
+    :close_change => ann.new_call(closing_change(ann, deal))
+    :call_off => ann.new_call(calling_off(ann, deal))
+    :take_off | :put_back => ann.new_call(Server.sites.set_listed(basin, move is :put_back))
+    :close_day => ann.new_call(Server.sites.set_day_limit(basin, march(22), Edit.of(12, 0)))
+  }
+}
+
+test "no move that's sent for a site is made once its sender has lost that site" {
+  set_time_limit(2m)
+  (move, role) = (each(Move.all), each(Role.all))
+  play(() => {
+    cast = set_cast()
+    if role is :consultant {
+      signed_in("admin").send(Server.people.set_role(id_of(cast.eve, "ann"), :consultant))
+    }
+
+    late = cast.anns_move(move)
+    if role is not :unchanged { cast.hand(cast.basin, "dee") }
+
+    // She and Bo change places, so she still has the same person on the other side.
+    if role is :other_manager {
+      cast.hand(cast.levee, "ann")
+      cast.hand(cast.basin, "bo")
+    }
+
+    reply = late.send()
+    expect has_worked(reply) == (role is :unchanged) and reply.status() < 500
   })
 }
