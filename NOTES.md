@@ -79,6 +79,9 @@ The owner has decided that these stay as they were built:
 A refusal here saves nothing, mails nobody and uses no allowance. What was typed stays, and can be sent again.
 - An offer is refused if the dig's soil class or location isn't what its sender's screen had, and they're asked to look again. The form for an offer shows both. A new name or new notes refuse nothing.
 - A message, or a call-off with its reason, is refused if the other site's manager isn't the one that the sender's screen named. They're told who has the site now.
+- A move is made for the site that its sender had on their screen. It's refused if they've since been given the other site in its place, and a manager's take-down never turns into a consultant's hold.
+- An offer, a change or an answer belongs to a site, so it still goes through if only the other site has changed hands.
+- "Tomorrow" is counted from the day on which a request arrives.
 
 ## Handing a site over
 - A consultant does it on the site's screen, for any site that they don't manage. That includes one that's off the board or over, or whose manager is disabled. It can be handed on again, or back, and uses nobody's allowance.

@@ -10,7 +10,9 @@ import ./main { play }
 import ./matches
 import ./overview
 import ./people { invited }
-import ./scene { Scene, accepting, calling_off, has_worked, proposing, race, set_scene, terms_for }
+import ./scene {
+  Scene, accepting, calling_off, has_worked, listing, proposing, race, set_scene, terms_for,
+}
 import ./sites
 
 with scenarios
@@ -212,9 +214,9 @@ test "a grown fill keeps its deals and offers, and waits until its last day" wit
     expect scene.booked(scene.levee) == 30
 
     person = each(copy scene.bo, copy scene.admin)
-    person.send(Server.sites.set_listed(scene.levee, false))
+    person.send(listing(person, scene.levee, false))
     scene.expect_mark(raised, 1)
-    person.send(Server.sites.set_listed(scene.levee, true))
+    person.send(listing(person, scene.levee, true))
     scene.expect_mark(raised, 1)
     wait(24h * 18)
     scene.expect_mark(none, 0)
@@ -275,7 +277,8 @@ fn Cast.grow_and_take_down(self, is_held: Bool) -> Text {
   _ = @cy.send(Server.sites.update(@park, Edit.of(was, grown)))
   id = @cy.send(proposing(@cy, @basin, @park, terms_for(5, first: 15, last: 19)))
   @ann.send(accepting(@ann, id))
-  (if is_held { @eve } else { @cy }).send(Server.sites.set_listed(@park, false))
+  person = if is_held { copy @eve } else { copy @cy }
+  person.send(listing(person, @park, false))
   id
 }
 
@@ -308,7 +311,7 @@ test "a grown fill that's off the board waits for a review of the loads to come"
     expect cy.send(Server.deals.one(id)).summary.loads == 25
 
     // The saved review took its row away, and its dialog doesn't come back with the row.
-    for person in [cy, eve] { person.send(Server.sites.set_listed(park, true)) }
+    for person in [cy, eve] { person.send(listing(person, park, true)) }
     expect becomes_true(15s, () => office.is_visible("Review Park"))
     expect office.count(css("dialog[open]")) == 0
   })
@@ -332,7 +335,7 @@ test "it stops waiting when its deal is called off, until it's put back" with te
     cast.expect_park_to_wait(true)
     cast.ann.send(calling_off(cast.ann, id))
     cast.expect_park_to_wait(false)
-    cast.cy.send(Server.sites.set_listed(cast.park, true))
+    cast.cy.send(listing(cast.cy, cast.park, true))
     cast.expect_park_to_wait(true)
   })
 }

@@ -10,7 +10,7 @@ import ./main { play }
 import ./overview
 import ./scene {
   Scene, accepting, accepting_change, approved_fill, calling_off, changing, closing_change,
-  has_worked, proposing, race, seen_deal, terms_for,
+  has_worked, listing, proposing, race, seen_deal, terms_for,
 }
 import ./sites
 
@@ -56,7 +56,8 @@ test "a day's loads can be moved, once the other manager accepts" {
     expect running.booked_on(10) == 10 and running.booked_on(22) is none
 
     acceptance = accepting_change(ann, id)
-    expect bo.send(acceptance) fails e and e.kind is :forbidden
+    expect bo.send(accepting_change(bo, id)) fails e and e.kind is :forbidden
+    expect bo.send(acceptance) fails e and e.code == "changed_elsewhere"
     for call in [acceptance, closing_change(admin, id), changing(admin, id, [(10, 1)])] {
       expect admin.send(call) fails e and e.kind is :forbidden
       expect running.cy.send(call) fails e and e.kind is :not_found
@@ -183,7 +184,7 @@ test "a deal can be cut while a site is held, and corrected after it loses its a
     (Scene { ann, bo, admin, levee, .. }, id) = (running.scene, running.id)
     wait(24h * 8)
     bo.send(changing(bo, id, [(19, 0), (22, 10)]))
-    admin.send(Server.sites.set_listed(levee, false))
+    admin.send(listing(admin, levee, false))
     expect admin.send(Server.overview.all()).held.map(site => copy site.id) == [levee]
     held = "Levee is off the board. No day that's still to come can be raised."
     expect ann.send(accepting_change(ann, id)) fails e and e.message == held
@@ -272,7 +273,7 @@ test "a change that's accepted as it's undercut is made in full or not at all" (
       :withdraws => bo.new_call(closing_change(bo, id))
       :calls_off => bo.new_call(calling_off(bo, id))
       :closes_the_day => bo.new_call(Server.sites.set_day_limit(levee, march(22), Edit.of(12, 0)))
-      :holds => admin.new_call(Server.sites.set_listed(levee, false))
+      :holds => admin.new_call(listing(admin, levee, false))
       :withdraws_the_class => admin.new_call(approving(admin, levee, []))
     }
 

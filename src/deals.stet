@@ -123,7 +123,7 @@ export query one(user: User, db: State, now: Now, zone: ServerZone, id: Text) ->
   my_side = access.side_of(user.id, pair)
   DealDetail {
     summary: summary(db, user, id, deal, today),
-    position: Position(db, id, deal),
+    position: Position(db, id, deal, my_side),
     booking: deal.booking(),
     days: days_of(deal),
     obstacle: obstacle_to(db, id, deal, pair, today),

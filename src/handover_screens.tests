@@ -6,8 +6,7 @@ import ./main { play }
 import ./notices { mail_to }
 import ./people { id_of }
 import ./reset
-import ./scene { handing_over, proposing, terms_for }
-import ./sites
+import ./scene { handing_over, listing, proposing, terms_for }
 
 with scenarios, test_tabs
 
@@ -46,7 +45,7 @@ test "a consultant picks the new manager by name and address, and confirms" {
 test "only a consultant who doesn't manage a site is offered its handover" {
   play(() => {
     Cast { ann, bo, eve, basin, levee, .. } = set_cast()
-    eve.send(Server.sites.set_listed(levee, false))
+    eve.send(listing(eve, levee, false))
     wait(24h * 27)
     for manager in [ann, bo] {
       expect not manager.open_tab("/sites/{basin}").is_visible("Hand over")

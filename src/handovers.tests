@@ -17,7 +17,7 @@ import ./overview
 import ./people { id_of, invited }
 import ./scene {
   accepting, accepting_change, approved_fill, calling_off, changing, handing_over, has_worked,
-  proposing, race, seen_deal, terms_for, writing,
+  listing, proposing, race, seen_deal, terms_for, writing,
 }
 import ./sites
 import ./thread { words_for }
@@ -125,7 +125,7 @@ test "1. a site and its deals, matches and trucks go to its new manager" with te
 
     expect has_nothing(ann)
     expect ann.send(renaming) fails e and e.kind is :forbidden
-    expect ann.send(Server.sites.set_listed(basin, false)) fails e and e.kind is :forbidden
+    expect ann.send(listing(ann, basin, false)) fails e and e.kind is :forbidden
     expect dee.send(renaming).name == "Pond"
   })
 }
@@ -200,15 +200,15 @@ test "5. a hold, a take-down, an approval and a review's figures stay with the s
     cast = set_cast()
     Cast { bo, dee, eve, levee, .. } = cast
     _ = bo.send(Server.sites.update(levee, Edit.of(site_of("Levee", 100), site_of("Levee", 150))))
-    bo.send(Server.sites.set_listed(levee, false))
-    eve.send(Server.sites.set_listed(levee, false))
+    bo.send(listing(bo, levee, false))
+    eve.send(listing(eve, levee, false))
     cast.hand(levee, "dee")
     expect eve.open_tab("/").texts(css(".held tbody tr")) == ["Levee Levee Lane dee"]
 
     expect not dee.send(Server.sites.one(levee)).is_listed
-    dee.send(Server.sites.set_listed(levee, true))
+    dee.send(listing(dee, levee, true))
     expect not dee.send(Server.sites.board()).any(site => site.id == levee)
-    eve.send(Server.sites.set_listed(levee, true))
+    eve.send(listing(eve, levee, true))
     site = dee.send(Server.sites.board()).first_where(site => site.id == levee) else never
     expect site.review?.decision.soils == some([:clay]) and site.booked == 50
     expect dee.open_tab("/sites/{levee}").screen().contains("Grown since its review")

@@ -16,7 +16,7 @@ import ./notices { mail_to }
 import ./people { id_of }
 import ./scene {
   accepting, accepting_change, calling_off, changing, closing_change, handing_over, has_worked,
-  proposing, race, seen_deal, seen_room, terms_for, writing,
+  listing, proposing, race, seen_deal, seen_room, terms_for, writing,
 }
 import ./sites
 import ./thread { words_for }
@@ -216,7 +216,7 @@ test "a manager's Put back doesn't lift a hold once they're only a consultant to
     cast = set_cast()
     Cast { bo, eve, levee, .. } = cast
     signed_in("admin").send(Server.people.set_role(id_of(eve, "bo"), :consultant))
-    for person in [bo, eve] { person.send(Server.sites.set_listed(levee, false)) }
+    for person in [bo, eve] { person.send(listing(person, levee, false)) }
     tab = bo.open_tab("/sites/{levee}")
     press_offline(tab, "Put back on the board", () => cast.hand(levee, "dee"))
     expect eve.send(Server.sites.one(levee)).is_held
@@ -272,7 +272,7 @@ fn Cast.anns_move(self, move: Move) -> Call {
     :accept_change => ann.new_call(accepting_change(ann, deal))
     :close_change => ann.new_call(closing_change(ann, deal))
     :call_off => ann.new_call(calling_off(ann, deal))
-    :take_off | :put_back => ann.new_call(Server.sites.set_listed(basin, move is :put_back))
+    :take_off | :put_back => ann.new_call(listing(ann, basin, move is :put_back))
     :close_day => ann.new_call(Server.sites.set_day_limit(basin, march(22), Edit.of(12, 0)))
   }
 }

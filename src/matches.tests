@@ -5,7 +5,7 @@ import ./account { joined }
 import ./approvals { approving }
 import ./examples { march, plan_for, posting_for }
 import ./main { play }
-import ./scene { approved_fill, set_scene }
+import ./scene { approved_fill, listing, set_scene }
 
 with scenarios
 
@@ -37,7 +37,7 @@ test "there's no match without a review, a shared day or a second manager" {
     _ = approved_fill(scene.ann, scene.admin, posting_for("Own", plan_for(2, 31, 9, 90)), [:clay])
     expect scene.ann.send(Server.matches.for_site(scene.basin)).map(it => copy it.fill.name)
       == ["Levee"]
-    scene.bo.send(Server.sites.set_listed(scene.levee, false))
+    scene.bo.send(listing(scene.bo, scene.levee, false))
     expect scene.ann.send(Server.matches.for_site(scene.basin)).is_empty()
   })
 }

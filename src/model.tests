@@ -17,7 +17,7 @@ import ./negotiation
 import ./overview
 import ./scene {
   accepting, accepting_change, calling_off, changing, closing_change, handing_over, has_worked,
-  proposing, seen_deal, seen_room, terms_for,
+  listing, proposing, seen_deal, seen_room, terms_for,
 }
 import ./sites
 
@@ -316,12 +316,13 @@ fn World.set_limit(edit self, site: Int, day: Int, limit: Int) {
 }
 
 fn World.set_listed(edit self, site: Int, is_listed: Bool) {
-  @sites[site].manager.send(Server.sites.set_listed(@sites[site].id, is_listed))
+  manager = copy @sites[site].manager
+  manager.send(listing(manager, @sites[site].id, is_listed))
   @sites[site].is_listed = is_listed
 }
 
 fn World.set_held(edit self, site: Int, is_held: Bool) {
-  @admin.send(Server.sites.set_listed(@sites[site].id, not is_held))
+  @admin.send(listing(@admin, @sites[site].id, not is_held))
   @sites[site].is_held = is_held
 }
 

@@ -17,23 +17,26 @@ import ./today { today_in }
 pub data ShownChange { side: Kind, figures: Figures, proposed_on: Date }
 
 // A deal as a manager saw it when they answered. If any of it has changed, they're asked again.
+// `my_side` is the site that they answered for, and is none for a consultant.
 pub data Position {
   key id: Text,
   offer: Offer,
   status: Status,
   revision: Revision? = none,
   change: ShownChange? = none,
+  my_side: Kind? = none,
 }
 
-pub fn Position.new(db: State, id: Str, deal: Deal) -> Position {
+pub fn Position.new(db: State, id: Str, deal: Deal, my_side: Kind?) -> Position {
   Deal { offer, status, revision, .. } = deal
   change = db.changes.get(id)
     .map(it => ShownChange { side: it.side, figures: it.figures, proposed_on: it.proposed_on })
-  Position { id, offer, status, revision, change }
+  Position { id, offer, status, revision, change, my_side }
 }
 
-// What an offer is for. The dig's manager can edit both until its first offer is saved.
-pub data Source { soil: Soil, location: Location }
+// What an offer is for. The dig's manager can edit its soil and location until its first offer is
+// saved. `is_mine` is whether the sender would be giving that soil, and not taking it.
+pub data Source { soil: Soil, location: Location, is_mine: Bool }
 
 // Returns the new deal's id.
 export mutation propose(
@@ -52,13 +55,18 @@ export mutation propose(
     db.deals.row(result) is some(saved)
       and db.sites.row(saved.dig_id) is some(dig)
       and (dig.soil == seen_source.value.soil and dig.location == seen_source.value.location)
+      and (saved.offer.side is :dig) == seen_source.value.is_mine
   }
 
   pair = access.pair(db, user, dig_id, fill_id)
   side = access.own_side(tx, pair)
   seen_source.check_unchanged(
-    Source { soil: pair.dig.soil, location: pair.dig.location },
-    message: "The soil or its location has changed since you saw it. Have another look.",
+    Source { soil: pair.dig.soil, location: pair.dig.location, is_mine: side is :dig },
+    message: if seen_source.value.is_mine == (side is :dig) {
+      "The soil or its location has changed since you saw it. Have another look."
+    } else {
+      "These sites have changed hands since you saw them. Have another look."
+    },
   )
 
   if db.deals.find(it => it.open_pair, (dig_id, fill_id)) is not none {
@@ -168,6 +176,7 @@ export mutation close(user: User, edit db: State, edit tx: Tx, seen: Seen<Positi
 pub fn deal_as_seen(db: State, user: User, tx: Tx, seen: Seen<Position>) -> (Deal, Pair, Kind) {
   claim if succeeds { is_saved(db, seen.value.id, result.0, result.1) }
   claim if succeeds { access.side_of(tx.user_id, result.1) == result.2 }
+  claim if succeeds { seen.value.my_side == result.2 }
   claim if user.id == tx.user_id and is_current_for(db, user.id, seen.value) { succeeds }
   claim if succeeds and db.changes.row(seen.value.id) is some(saved) {
     seen.value.change is some(shown) and shown.figures == saved.figures
@@ -176,7 +185,7 @@ pub fn deal_as_seen(db: State, user: User, tx: Tx, seen: Seen<Position>) -> (Dea
   (deal, pair) = access.deal(db, user, seen.value.id)
   side = access.own_side(tx, pair)
   seen.check_unchanged(
-    Position(db, seen.value.id, deal),
+    Position(db, seen.value.id, deal, side),
     message: "This deal has changed since you saw it. Have another look.",
   )
   (deal, pair, side)
@@ -190,6 +199,7 @@ pub spec fn is_current_for(db: State, user_id: Str, seen: Position) -> Bool {
   fill = db.sites.row(deal.fill_id) else return false
   (dig.kind is :dig and fill.kind is :fill)
     and (dig.manager_id == user_id or fill.manager_id == user_id)
+    and seen.my_side == (if dig.manager_id == user_id { Kind.dig } else { Kind.fill })
     and (identical(seen.offer, deal.offer) and seen.status == deal.status)
     and identical(seen.revision, deal.revision)
     and match (seen.change, db.changes.row(seen.id)) {

@@ -7,7 +7,8 @@ import ./deals
 import ./examples { basin, in_march, march, plan_for, posting_for }
 import ./main { play }
 import ./scene {
-  accepting, approved_fill, has_worked, proposing, race, seen_deal, seen_room, set_scene, terms_for,
+  accepting, approved_fill, has_worked, listing, proposing, race, seen_deal, seen_room, set_scene,
+  terms_for,
 }
 import ./sites
 
@@ -83,7 +84,8 @@ test "nobody proposes or counters while either site is off the board" {
     (site_id, refusal) =
       each((scene.basin, "Basin is off the board."), (scene.levee, "Levee is off the board."))
     owner = if site_id == scene.basin { copy ann } else { copy bo }
-    each(copy scene.admin, owner).send(Server.sites.set_listed(site_id, false))
+    person = each(copy scene.admin, owner)
+    person.send(listing(person, site_id, false))
     room = seen_room(bo, scene.basin, scene.levee)
     expect bo.send(Server.negotiation.counter(seen_deal(bo, id), room, terms_for(4))) fails e
       and e.message == refusal
@@ -100,9 +102,9 @@ test "an offer can't be accepted once its first day has come, or its site is off
   play(() => {
     scene = set_scene()
     acceptance = accepting(scene.bo, scene.offer(terms_for(5)))
-    scene.ann.send(Server.sites.set_listed(scene.basin, false))
+    scene.ann.send(listing(scene.ann, scene.basin, false))
     expect scene.bo.send(acceptance) fails e and e.message == "Basin is off the board."
-    scene.ann.send(Server.sites.set_listed(scene.basin, true))
+    scene.ann.send(listing(scene.ann, scene.basin, true))
     wait(24h * 7)
     expect scene.bo.send(acceptance) fails e
       and e.message == "It's too late to agree loads for Mon, Mar 8."

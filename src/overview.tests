@@ -4,7 +4,7 @@ import ./account { joined }
 import ./approvals { approving }
 import ./examples { plan_for, posting_for }
 import ./main { play }
-import ./scene { approved_fill, proposing, set_scene, terms_for }
+import ./scene { approved_fill, listing, proposing, set_scene, terms_for }
 
 with scenarios, test_tabs
 
@@ -74,8 +74,8 @@ test "a consultant's first screen links to each held site, even one that's over"
   play(() => {
     scene = set_scene()
     park = scene.bo.send(Server.sites.post(:fill, posting_for("Park", plan_for(15, 31, 5, 30))))
-    for id in [scene.levee, scene.basin] { scene.admin.send(Server.sites.set_listed(id, false)) }
-    for id in [scene.levee, park] { scene.bo.send(Server.sites.set_listed(id, false)) }
+    for id in [scene.levee, scene.basin] { scene.admin.send(listing(scene.admin, id, false)) }
+    for id in [scene.levee, park] { scene.bo.send(listing(scene.bo, id, false)) }
     wait(24h * 13)
     expect scene.ann.send(Server.overview.all()).held.is_empty()
 

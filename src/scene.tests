@@ -59,7 +59,8 @@ pub fn seen_deal(manager: TestClient, id: Str) -> Seen<Position> {
 
 pub fn proposing(manager: TestClient, dig_id: Str, fill_id: Str, terms: Terms) -> ExportCall<Text> {
   shown = manager.send(Server.comparisons.one(dig_id, fill_id))
-  source = Source { soil: shown.dig.posting.soil, location: shown.dig.posting.location }
+  Posting { soil, location, .. } = shown.dig.posting
+  source = Source { soil, location, is_mine: shown.dig.is_mine }
   Server.negotiation.propose(dig_id, fill_id, Seen.of(source), Seen.of(shown.room), terms)
 }
 
@@ -114,6 +115,12 @@ pub fn closing_change(manager: TestClient, id: Str) -> ExportCall<()> {
 pub fn Scene.change(self, id: Str, days: [(Int, Int)]) {
   @ann.send(changing(@ann, id, days))
   @bo.send(accepting_change(@bo, id))
+}
+
+// Makes or undoes whichever take-down this person's screen offers.
+pub fn listing(person: TestClient, site_id: Str, is_listed: Bool) -> ExportCall<()> {
+  take_down = person.send(Server.sites.one(site_id)).my_take_down else :own
+  Server.sites.set_listed(site_id, Seen.of(take_down), is_listed)
 }
 
 // `to` is the name that the new manager was invited by.

@@ -1,5 +1,5 @@
 // Posting and editing sites, and the board that lists them.
-import calls { Edit }
+import calls { Edit, Seen }
 import fields
 import time { Date }
 import server/backend { Now, ServerZone, Tx, User }
@@ -292,17 +292,31 @@ export mutation set_day_limit(
 }
 
 // Makes or undoes the caller's take-down. The other kind may still keep the site off the board.
-export mutation set_listed(user: User, edit db: State, id: Text, is_listed: Bool) {
+export mutation set_listed(
+  user: User,
+  edit db: State,
+  id: Text,
+  seen: Seen<TakeDown>,
+  is_listed: Bool,
+) {
   // The store's rules say who may change each take-down, and doing nothing would keep them.
   claim if (old db).sites.row(id) is some(was) {
-    if was.manager_id == user.id {
+    if seen.value is :own and was.manager_id == user.id {
       succeeds and db.sites.row(id)?.is_listed == is_listed
-    } else if user.role >= Role.consultant.rank() {
+    } else if seen.value is :hold
+        and was.manager_id != user.id
+        and user.role >= Role.consultant.rank() {
       succeeds and db.sites.row(id)?.is_held == (not is_listed)
+    } else {
+      fails
     }
   }
 
   (site, take_down) = access.site_to_list(db, user, id)
+  seen.check_unchanged(
+    take_down,
+    message: "This site has changed hands since you saw it. Have another look.",
+  )
   db.sites.put(id, match take_down {
     :own => Site { ..site, is_listed }
     :hold => Site { ..site, is_held: not is_listed }

@@ -7,7 +7,7 @@ import ./examples { basin, late_basin, levee, march, plan_for, posting_for }
 import ./main { play }
 import ./matches
 import ./people { id_of, invited }
-import ./scene { Scene, accepting, has_worked, race, set_scene, terms_for }
+import ./scene { Scene, accepting, has_worked, listing, race, set_scene, terms_for }
 
 with scenarios
 
@@ -168,11 +168,11 @@ test "a consultant's hold lasts until a consultant lifts it" with test_tabs {
     (ann, bo, id) = (scene.ann, scene.bo, scene.basin)
     _ = scene.agree(terms_for(2, first: 8, last: 12))
     offer = scene.offer(terms_for(1, first: 15, last: 19))
-    expect bo.send(Server.sites.set_listed(id, false)) fails e and e.kind is :forbidden
+    expect bo.send(listing(bo, id, false)) fails e and e.kind is :forbidden
     office = invited("cy", :consultant).0.open_tab("/sites/{id}")
     take_off(office)
     office.close()
-    expect bo.send(Server.sites.set_listed(id, true)) fails e and e.kind is :forbidden
+    expect bo.send(listing(bo, id, true)) fails e and e.kind is :forbidden
 
     _ = ann.send(Server.sites.update(id, Edit.of(late_basin(), Posting {
       ..late_basin(),
@@ -180,7 +180,7 @@ test "a consultant's hold lasts until a consultant lifts it" with test_tabs {
     })))
 
     _ = ann.send(Server.sites.set_day_limit(id, march(13), Edit.of(0, 1)))
-    ann.send(Server.sites.set_listed(id, true))
+    ann.send(listing(ann, id, true))
     kill()
     start([])
     expect alerts(ann, id) == [by_consultant]
@@ -206,7 +206,7 @@ test "a manager's take-down and a consultant's hold are undone separately" with 
     take_off(office)
     expect alerts(scene.bo, id) == [by_consultant, by_manager]
     office.click("Lift the hold")
-    admin.send(Server.sites.set_listed(id, true))
+    admin.send(listing(admin, id, true))
     expect alerts(ann, id) == [by_manager] and scene.matched_loads().is_empty()
     expect not office.is_visible("Put back on the board")
 
@@ -215,16 +215,16 @@ test "a manager's take-down and a consultant's hold are undone separately" with 
     admin.send(Server.people.set_role(id_of(admin, "ann"), each(:consultant, :admin)))
     own = ann.open_tab("/sites/{id}")
     own.click("Put back on the board")
-    ann.send(Server.sites.set_listed(id, true))
+    ann.send(listing(ann, id, true))
     expect not own.is_visible("Lift the hold")
     expect alerts(ann, id) == [by_consultant] and scene.matched_loads().is_empty()
     take_off(own)
     expect alerts(ann, id) == [by_consultant, by_manager]
 
     // On anyone else's, she's a consultant.
-    admin.send(Server.sites.set_listed(scene.levee, false))
-    ann.send(Server.sites.set_listed(scene.levee, true))
-    admin.send(Server.sites.set_listed(id, true))
+    admin.send(listing(admin, scene.levee, false))
+    ann.send(listing(ann, scene.levee, true))
+    admin.send(listing(admin, id, true))
     own.click("Put back on the board")
     expect scene.matched_loads() == [80]
   })
@@ -234,10 +234,10 @@ test "a hold that's made as its manager puts the site back still stands" (seed: 
   play(() => {
     scene = set_scene()
     (ann, admin, id) = (scene.ann, scene.admin, scene.basin)
-    ann.send(Server.sites.set_listed(id, false))
+    ann.send(listing(ann, id, false))
     replies = race(seed, [
-      admin.new_call(Server.sites.set_listed(id, false)),
-      ann.new_call(Server.sites.set_listed(id, true)),
+      admin.new_call(listing(admin, id, false)),
+      ann.new_call(listing(ann, id, true)),
       ann.new_call(Server.sites.update(id, Edit.of(basin(), Posting { ..basin(), name: "Pond" }))),
     ])
 
@@ -249,7 +249,7 @@ test "a hold that's made as its manager puts the site back still stands" (seed: 
 test "a site that's over still says who has taken it off the board" with test_tabs {
   play(() => {
     scene = set_scene()
-    scene.admin.send(Server.sites.set_listed(scene.basin, false))
+    scene.admin.send(listing(scene.admin, scene.basin, false))
     wait(24h * 11)
     expect alerts(scene.ann, scene.basin)
       == [by_consultant, "This site has no working days left, so it gets no more matches."]

@@ -9,7 +9,9 @@ import ./matches
 import ./notices { mail_to }
 import ./overview
 import ./reset
-import ./scene { accepting, accepting_change, changing, handing_over, proposing, terms_for }
+import ./scene {
+  accepting, accepting_change, changing, handing_over, listing, proposing, terms_for,
+}
 import ./sites
 import ./thread { words_for }
 
@@ -67,7 +69,7 @@ test "so does such a fill that's off the board with loads to come" {
     (ann, bo, admin) = (returning("ann"), returning("bo"), returning("admin"))
     found = copy ann.send(Server.matches.list())[0]
     bo.send(accepting(bo, ann.send(proposing(ann, found.dig.id, found.fill.id, terms_for(1)))))
-    bo.send(Server.sites.set_listed(found.fill.id, false))
+    bo.send(listing(bo, found.fill.id, false))
     office = admin.open_tab("/approvals")
     expect office.texts(css("nav .badge")) == ["1"]
     expect office.texts(css("tbody tr"))

@@ -20,7 +20,12 @@ pub view OfferForm(
   var draft = Draft<Terms>.blank().preset((edit new) => new.set(start))
   live preview = @draft.value().map(terms => comparison.room.spread(terms))
   live dig = comparison.dig.posting
-  live source = calls.deciding_on(Source { soil: @dig.soil, location: @dig.location })
+  live source = calls.deciding_on(Source {
+    soil: @dig.soil,
+    location: @dig.location,
+    is_mine: comparison.dig.is_mine,
+  })
+
   live room = calls.deciding_on(comparison.room)
 
   fn send(terms: Terms) {

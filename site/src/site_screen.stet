@@ -1,4 +1,5 @@
 // One site: what it has or needs, and its days.
+import calls
 import time { Date }
 import widgets/dialog
 import ../../share/posting { Kind }
@@ -39,7 +40,9 @@ view SiteScreen(id: Text) at "/sites/{id}" in Shell {
     <div class="row">
       if @site.is_mine { <a class="button" href="/sites/{id}/edit">"Edit"</a> }
       if @detail.tenure is some(tenure) { <HandoverButton site={@site} tenure={tenure}/> }
-      <ListingButton detail={@detail}/>
+      if @detail.my_take_down is some(take_down) {
+        <ListingButton detail={@detail} take_down={take_down}/>
+      }
     </div>
   </header>
   if not @site.posting.notes.is_blank() { <p class="written">{@site.posting.notes}</p> }
@@ -76,29 +79,32 @@ view SiteScreen(id: Text) at "/sites/{id}" in Shell {
   }
 }
 
-view ListingButton(detail: SiteDetail) {
-  id = detail.site.id
-  take_down = detail.my_take_down else return
+view ListingButton(detail: SiteDetail, take_down: TakeDown) {
+  live decision = calls.deciding_on(take_down)
+
+  fn set_listed(is_listed: Bool) {
+    await Server.sites.set_listed(detail.site.id, @decision.seen, is_listed)
+  }
 
   if take_down is :hold and detail.is_held {
-    <button on.click={await Server.sites.set_listed(id, true)}>"Lift the hold"</button>
+    <button on.click={await set_listed(true)}>"Lift the hold"</button>
   } else if take_down is :own and not detail.is_listed {
-    <button on.click={await Server.sites.set_listed(id, true)}>"Put back on the board"</button>
+    <button on.click={await set_listed(true)}>"Put back on the board"</button>
   } else {
-    <button on.click={await take_off_board(id, take_down)}>"Take off the board"</button>
+    <button on.click={if await confirm_taking_off(take_down) { await set_listed(false) }}>
+      "Take off the board"
+    </button>
   }
 }
 
-fn take_off_board(id: Text, take_down: TakeDown) {
+fn confirm_taking_off(take_down: TakeDown) -> Bool {
   var detail: Text =
     "It will get no more matches, and its open offers can't be accepted. Agreed deals stand."
   if take_down is :hold {
     detail += " This is a hold, which only a consultant can lift."
   }
 
-  if await dialog.confirm("Take this site off the board?", detail: detail, accept: "Take it off") {
-    await Server.sites.set_listed(id, false)
-  }
+  await dialog.confirm("Take this site off the board?", detail: detail, accept: "Take it off")
 }
 
 pub table left_label(kind: Kind) -> Str {
