@@ -1,4 +1,4 @@
-// The tests whose titles begin with a number are the ticket's cases.
+// The tests whose titles begin with a number are the cases from the ticket for handovers.
 import calls { Edit }
 import sim
 import test_tabs { css }
@@ -60,7 +60,7 @@ pub fn Cast.manager_of(self, site_id: Str) -> Text {
   copy @eve.send(Server.sites.one(site_id)).site.manager
 }
 
-fn Cast.booked(self, site_id: Str) -> Int { @eve.send(Server.sites.one(site_id)).site.booked }
+pub fn Cast.booked(self, site_id: Str) -> Int { @eve.send(Server.sites.one(site_id)).site.booked }
 
 fn Cast.set_disabled(self, name: Str, is_disabled: Bool) {
   @eve.send(Server.people.set_disabled(id_of(@eve, name), is_disabled))

@@ -144,3 +144,26 @@ test "mail that was waiting before there were handovers still links to its deal"
     expect mails.size == 1 and mails[0].ends_with("https://app.example/deals/{id}\n")
   })
 }
+
+// This one is from before people were stopped from accepting their own proposals. Ann has an offer
+// and a change open from Basin, which is now Dee's, and has been given Levee.
+const first_file_with_offers: [u8] = embed "earlier_offers/state.0"
+const second_file_with_offers: [u8] = embed "earlier_offers/state.1"
+
+test "an offer or a change that was already open can be accepted by anyone but its maker" {
+  play_on(
+    [("data/state.0", first_file_with_offers), ("data/state.1", second_file_with_offers)],
+    "UTC0",
+    () => {
+      (ann, bo, admin) = (returning("ann"), returning("bo"), returning("admin"))
+      [changed, offered] = ann.send(Server.deals.list()).sorted_by(it => -it.loads) else never
+      expect ann.send(accepting(ann, offered.id)) fails e and e.kind is :forbidden
+      expect ann.send(accepting_change(ann, changed.id)) fails e and e.kind is :forbidden
+
+      admin.send(handing_over(admin, offered.fill.id, "bo"))
+      bo.send(accepting(bo, offered.id))
+      bo.send(accepting_change(bo, changed.id))
+      expect bo.send(Server.sites.one(offered.fill.id)).site.booked == 60
+    },
+  )
+}

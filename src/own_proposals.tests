@@ -1,0 +1,108 @@
+// After two handovers, whoever made an open offer or change may manage the site that has to answer.
+import test_tabs { BrowserTab, css }
+import server/scenarios
+import ./deals
+import ./handovers { Cast, set_cast }
+import ./main { play }
+import ./negotiation
+import ./scene {
+  accepting, accepting_change, changing, closing_change, proposing, seen_deal, seen_room, terms_for,
+  writing,
+}
+
+with scenarios, test_tabs
+
+// Ann offers Park 20 loads, and is then given Park in place of Basin. Returns the offer's id.
+fn Cast.offer_and_swap(self) -> Text {
+  id = @ann.send(proposing(@ann, @basin, @park, terms_for(4, first: 15, last: 19)))
+  @hand(@basin, "dee")
+  @hand(@park, "ann")
+  id
+}
+
+// Ann proposes 0 for the 9th, and is then given Levee in place of Basin.
+fn Cast.change_and_swap(self) {
+  @ann.send(changing(@ann, @deal, [(9, 0)]))
+  @hand(@basin, "dee")
+  @hand(@levee, "ann")
+}
+
+fn warning(tab: BrowserTab) -> Text { tab.texts(css("section .alert")).join(" ") }
+
+const reason = "You made it yourself, while you managed Basin, and a deal takes two people. You can counter or decline it."
+
+test "nobody accepts their own offer, but they can counter it with the same terms" {
+  play(() => {
+    cast = set_cast()
+    Cast { ann, dee, basin, .. } = cast
+    id = cast.offer_and_swap()
+    dee.send(writing(dee, id, "Is this still on?"))
+    expect ann.send(accepting(ann, id)) fails e and e.kind is :forbidden
+    expect cast.booked(basin) == 50
+
+    tab = ann.open_tab("/deals/{id}")
+    expect tab.is_disabled("Accept 20 loads")
+    expect warning(tab) == "This offer can't be accepted as it is. {reason}"
+    expect warning(dee.open_tab("/deals/{id}")) == ""
+    tab.click("Counter")
+    tab.click("Send offer")
+    dee.send(accepting(dee, id))
+    expect cast.booked(basin) == 70
+  })
+}
+
+test "any other manager who is given their site can accept it" {
+  play(() => {
+    cast = set_cast()
+    id = cast.offer_and_swap()
+    cast.hand(cast.park, "cy")
+    cast.cy.open_tab("/deals/{id}").click("Accept 20 loads")
+    expect cast.booked(cast.basin) == 70
+  })
+}
+
+test "nobody accepts their own change, but they can counter it with the same figure" {
+  play(() => {
+    cast = set_cast()
+    Cast { ann, dee, basin, deal, .. } = cast
+    cast.change_and_swap()
+    expect ann.send(accepting_change(ann, deal)) fails e and e.kind is :forbidden
+    expect cast.booked(basin) == 50
+
+    tab = ann.open_tab("/deals/{deal}")
+    expect tab.is_disabled("Accept change")
+    expect warning(tab) == "This change can't be accepted as it is. {reason}"
+    tab.click("Counter")
+    tab.click("Send change")
+    dee.send(accepting_change(dee, deal))
+    expect cast.booked(basin) == 40
+  })
+}
+
+test "they can decline their own offer or change" {
+  play(() => {
+    (cast, is_offer) = (set_cast(), each(true, false))
+    Cast { ann, deal, .. } = cast
+    if is_offer {
+      id = cast.offer_and_swap()
+      ann.send(Server.negotiation.close(seen_deal(ann, id)))
+      expect seen_deal(ann, id).value.status is :declined
+    } else {
+      cast.change_and_swap()
+      ann.send(closing_change(ann, deal))
+      expect seen_deal(ann, deal).value.change is none
+    }
+  })
+}
+
+test "they can accept once the new manager has sent it again, even unchanged" {
+  play(() => {
+    cast = set_cast()
+    Cast { ann, dee, basin, park, .. } = cast
+    id = cast.offer_and_swap()
+    (seen, room) = (seen_deal(dee, id), seen_room(dee, basin, park))
+    dee.send(Server.negotiation.counter(seen, room, seen.value.offer.terms))
+    ann.send(accepting(ann, id))
+    expect cast.booked(basin) == 70
+  })
+}
