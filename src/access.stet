@@ -170,7 +170,22 @@ pub fn check_may_accept_change(tx: Tx, parties: Pair, proposer: Kind) {
   }
 }
 
-// This is the only function that can look inside a thread, as main.stet claims.
+// Who made a deal's latest offer or change, and so the one that's open. The thread has that, and
+// nothing else in it leaves this function.
+pub fn proposer_of(db: State, deal_id: Str) -> Text? {
+  reader = private_rows.read_as(deal_id)
+  for place in reverse 0..db.threads.count_under(deal_id) {
+    stored = db.threads.get((deal_id, place)) else continue
+    if stored.read(reader) is some(entry)
+        and entry.event is :offered(_, _) | :proposed_change(_, _) {
+      return entry.author_id
+    }
+  }
+
+  none
+}
+
+// This is the only function that gives out a thread's entries, as main.stet claims.
 pub fn thread_of(db: State, user: User, deal_id: Str) -> List<Entry> {
   claim if succeeds and not result.is_empty() {
     db.deals.row(deal_id) is some(saved) and is_manager_in(saved, db, user)

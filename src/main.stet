@@ -22,9 +22,9 @@ import ./routes
 import ./state { database }
 import ./thread
 
-// Only access.thread_of can read what two managers have written to each other. It gives a deal's
+// Only access.thread_of gives out what two managers have written to each other. It gives a deal's
 // present managers every entry, so only the query that withholds their predecessors' words uses it.
-claim never uses private_rows.read_as except [access.thread_of]
+claim never uses private_rows.read_as except [access.thread_of, access.proposer_of]
 claim never uses access.thread_of except [thread.entries]
 
 // An account only comes from a consultant's invitation, or from the admin's settings. These name

@@ -40,13 +40,14 @@ data ModelSite {
 type Phase = offered | agreed | ended | closed
 
 // `loads` is all that the deal would have, and `made_on` is the day that it was proposed.
-data ModelChange { proposer: Int, loads: List<Int>, made_on: Int }
+data ModelChange { proposer: Int, maker: Text, loads: List<Int>, made_on: Int }
 
 // Its managers are places in `World.sites`. `began_with` gains a figure each midnight.
 data ModelDeal {
   id: Text,
   offerer: Int,
   answerer: Int,
+  maker: Text,
   loads: List<Int>,
   phase: Phase = :offered,
   began_with: List<Int> = List.filled(last_day + 1, 0),
@@ -210,25 +211,31 @@ fn check(reply: Reply, is_allowed: Bool) -> Bool {
 fn World.offer(edit self, offerer: Int, answerer: Int, per_day: Int, first: Int) {
   (dig, fill) = (@sites[min(offerer, answerer)].id, @sites[max(offerer, answerer)].id)
   (manager, terms) = (@sites[offerer].manager, terms_for(per_day, first: first))
-  loads = @spread(offerer, answerer, per_day, first)
+  (maker, loads) = (copy @sites[offerer].manager_name, @spread(offerer, answerer, per_day, first))
   is_allowed = @may_deal(offerer, answerer) and loads.sum() > 0
   if @open_deal(offerer, answerer) is some(at) {
     id = copy @deals[at].id
     room = seen_room(manager, dig, fill)
     reply = manager.post_call(Server.negotiation.counter(seen_deal(manager, id), room, terms))
-    if check(reply, is_allowed) { @deals[at] = ModelDeal { id, offerer, answerer, loads } }
+    if check(reply, is_allowed) {
+      @deals[at] = ModelDeal { id, offerer, answerer, maker, loads }
+    }
   } else {
     reply = manager.post_call(proposing(manager, dig, fill, terms))
     id = reply.body.replace("\"", "")
-    if check(reply, is_allowed) { @deals.push(ModelDeal { id, offerer, answerer, loads }) }
+    if check(reply, is_allowed) {
+      @deals.push(ModelDeal { id, offerer, answerer, maker, loads })
+    }
   }
 }
 
 fn World.accept(edit self, at: Int) {
-  ModelDeal { id, offerer, answerer, loads, phase, .. } = copy @deals[at]
+  ModelDeal { id, offerer, answerer, maker, loads, phase, .. } = copy @deals[at]
   manager = @sites[answerer].manager
-  is_allowed =
-    phase is :offered and @may_deal(offerer, answerer) and @fits(offerer, answerer, loads)
+  is_allowed = phase is :offered
+    and @sites[answerer].manager_name != maker
+    and @may_deal(offerer, answerer)
+    and @fits(offerer, answerer, loads)
   if check(manager.post_call(accepting(manager, id)), is_allowed) { @deals[at].phase = :agreed }
 }
 
@@ -255,7 +262,13 @@ fn World.end(edit self, at: Int) {
 
 // Proposes a change, in place of any that's open.
 fn World.change(edit self, at: Int, proposer: Int, days: [(Int, Int)]) {
-  var change = ModelChange { proposer, loads: @deals[at].loads, made_on: @today }
+  var change = ModelChange {
+    proposer,
+    maker: @sites[proposer].manager_name,
+    loads: @deals[at].loads,
+    made_on: @today,
+  }
+
   for (day, count) in days { change.loads[day] = count }
   manager = @sites[proposer].manager
   reply = manager.post_call(changing(manager, @deals[at].id, days))
@@ -264,7 +277,10 @@ fn World.change(edit self, at: Int, proposer: Int, days: [(Int, Int)]) {
 
 fn World.accept_change(edit self, at: Int, site: Int) {
   (manager, open) = (@sites[site].manager, copy @deals[at].change)
-  is_allowed = open is some(change) and change.proposer != site and @allows(at, change)
+  is_allowed = open is some(change)
+    and change.proposer != site
+    and change.maker != @sites[site].manager_name
+    and @allows(at, change)
   if check(manager.post_call(accepting_change(manager, @deals[at].id)), is_allowed) {
     (@deals[at].loads, @deals[at].change) = (open?.loads else never, none)
   }
@@ -349,15 +365,26 @@ fn World.hand_over(edit self, site: Int, to: Int) {
   }
 }
 
+// Gives one site to the spare manager, and the other to whoever had the first.
+fn World.shift_managers(edit self, site: Int, other: Int) {
+  names = List.filled_by(5, number => Text("manager{number}"))
+  was = names.find(@sites[site].manager_name) else never
+  @hand_over(
+    site,
+    names.find_where(name => not @sites.any(it => it.manager_name == name)) else never,
+  )
+  @hand_over(other, was)
+}
+
 test "the server agrees with a plain model" (seed: sim.Seed) {
   set_time_limit(2m)
   play(() => {
     var world = World(), rng = random.new(seed)
-    for _ in 0..59 {
+    for _ in 0..62 {
       (dig, fill, is_dig) = (rng.below(2), 2 + rng.below(2), rng.below(2) == 0)
       (site, other) = if is_dig { (dig, fill) } else { (fill, dig) }
       latest = world.deals.find_last_where(deal => deal.has(dig) and deal.has(fill))
-      match rng.below(20) {
+      match rng.below(21) {
         0..=4 => world.offer(site, other, 1 + rng.below(5), 1 + rng.below(last_day))
         5..=9 => if latest is some(at) { world.accept(at) }
         10 => if latest is some(at) { world.back_out(at, is_dig) }
@@ -367,6 +394,7 @@ test "the server agrees with a plain model" (seed: sim.Seed) {
         14 => world.set_held(site, rng.below(4) == 0)
         15 | 16 => world.hand_over(site, rng.below(5))
         17 => world.grow(fill)
+        18 => world.shift_managers(site, other)
         else => world.next_day()
       }
 
@@ -396,6 +424,7 @@ test "the server agrees with the model on changes to deals" (seed: sim.Seed) {
           })
 
           world.change(at, site, days)
+          if rng.below(8) == 0 { world.shift_managers(site, other) }
           if rng.below(2) == 0 { world.accept_change(at, other) }
         }
         13..=18 => world.accept_change(at, site)

@@ -1,7 +1,6 @@
 // After two handovers, whoever made an open offer or change may manage the site that has to answer.
 import test_tabs { BrowserTab, css }
 import server/scenarios
-import ./deals
 import ./handovers { Cast, set_cast }
 import ./main { play }
 import ./negotiation

@@ -2,6 +2,7 @@
 // added, edited or removed.
 import time { Date }
 import ../share/schedule { Figures, Schedule, loads_on, total_of }
+import ./access
 import ./allowance { daily_allowance }
 import ./change { Change }
 import ./deal { Deal, max_live_deals }
@@ -229,6 +230,26 @@ pub fn threads_only_grow(before: State, after: State, author: Author) -> Bool {
       and new_entry?.owner == key.0
       and (after.sites.get(deal.dig_id)?.manager_id == author.id
         or after.sites.get(deal.fill_id)?.manager_id == author.id)
+  })
+}
+
+// ## People, and not just sites, agree
+// After two handovers, the site that has to answer may be with the person who made the proposal.
+
+pub fn proposals_name_their_maker(before: State, after: State, author: Author) -> Bool {
+  after.deals.all_changes(before.deals, (id, _, new_deal) => {
+    new_deal?.status != :open or access.proposer_of(after, id) == author.id
+  })
+    and after.changes.all_changes(before.changes, (id, _, new_change) => {
+      new_change is none or access.proposer_of(after, id) == author.id
+    })
+}
+
+pub fn nobody_accepts_their_own(before: State, after: State, author: Author) -> Bool {
+  after.deals.all_changes(before.deals, (id, old_deal, new_deal) => {
+    deal = new_deal else return true
+    is_accepted = deal.status is :agreed or is_revised(old_deal, deal)
+    not is_accepted or access.proposer_of(before, id) != author.id
   })
 }
 

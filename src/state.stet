@@ -298,6 +298,18 @@ pub State is saved_state.Stored {
     )
     proved require kept_threads
 
+    kept_makers = tx.keeps_rule(
+      "an offer or a change goes in its thread under its maker's name",
+      rules.proposals_name_their_maker(before, after, author),
+    )
+    proved require kept_makers
+
+    kept_two_people = tx.keeps_rule(
+      "nobody accepts an offer or a change that they made",
+      rules.nobody_accepts_their_own(before, after, author),
+    )
+    proved require kept_two_people
+
     kept_allowance = tx.keeps_rule(
       "each site, offer and message comes out of its author's daily allowance",
       rules.additions_are_counted(before, after, author, today),

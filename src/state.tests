@@ -16,8 +16,13 @@ fn sample_state() -> State {
   sample.sites.insert("levee", Site("bo", :fill, levee()))
   sample.approvals.insert("levee", approval_of([:clay]))
   sample.deals.insert("offer", Deal { dig_id: "basin", fill_id: "levee", offer: anns_offer(5) })
-  sample.threads.insert(("offer", 0), entry_for("offer"))
+  note_proposal(edit sample, "offer", "ann")
   sample
+}
+
+fn note_proposal(edit db: State, deal_id: Str, author_id: Str) {
+  entry = Entry { author_id, at: Moment.epoch(), event: :offered(5, 5) }
+  db.threads.insert((deal_id, db.threads.count_under(deal_id)), Private(deal_id, entry))
 }
 
 fn anns_offer(loads: Int) -> Offer {
@@ -223,7 +228,10 @@ test "a fill takes up to 750 live deals, however many are closed" {
     before.deals.put("{number}", Deal { ..deal, status: :agreed })
   }
 
-  expect broken_after(before, "ann", db => db.deals.put("next", deal)) == broken
+  expect broken_after(before, "ann", db => {
+    db.deals.put("next", deal)
+    note_proposal(edit db, "next", "ann")
+  }) == broken
 }
 
 test "the diaries have just what was agreed" {
@@ -252,6 +260,7 @@ test "a deal needs its soil to be approved for as long as it's live" {
   expect broken_by("ann", db => {
     db.sites.put("pond", Site("ann", :dig, Posting { ..basin(), soil: :silt }))
     db.deals.put("silt", Deal { dig_id: "pond", fill_id: "levee", offer: anns_offer(5) })
+    note_proposal(edit db, "silt", "ann")
   }) == "only approved soil is offered or agreed"
 }
 
@@ -537,4 +546,29 @@ test "a handover records the old manager, for good" {
       db.former_managers.put(key, someone_else)
     }
   }) == rule
+}
+
+test "an offer or a change goes in its thread under its maker's name" {
+  (is_offer, name) = (each(true, false), each("ann", "bo", "di"))
+  var before = if is_offer { sample_state() } else { state_with(anns_change([(8, 3)])) }
+  hand_basin_to(edit before, "di")
+  expect broken_after(before, "di", db => {
+    if is_offer { change_offer(edit db, 6) } else { db.changes.put("offer", anns_change([(8, 4)])) }
+    if name != "ann" { note_proposal(edit db, "offer", name) }
+  })
+    == if name == "di" {
+      none
+    } else {
+      "an offer or a change goes in its thread under its maker's name"
+    }
+}
+
+test "nobody accepts an offer or a change that they made" {
+  (is_offer, name) = (each(true, false), each("ann", "bo"))
+  var before = if is_offer { sample_state() } else { state_with(anns_change([(8, 3)])) }
+  hand_basin_to(edit before, "di")
+  expect before.sites.update("levee", site => { site.manager_id = name })
+  expect broken_after(before, name, db => {
+    if is_offer { force_agreement(edit db, 5) } else { force_change(edit db, 3) }
+  }) == if name == "bo" { none } else { "nobody accepts an offer or a change that they made" }
 }
