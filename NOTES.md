@@ -38,6 +38,7 @@ The owner has decided that these stay as they were built:
 19. A handover changes no agreed loads, limit, approval, hold or take-down.
 20. No open offer, and no deal that was ever agreed, is between two of one manager's sites.
 21. A request that arrives late does what its sender's screen showed, or is refused.
+22. Every offer or change that's accepted was made by one person and accepted by another.
 
 ## Who may see and do what
 | | Sees | Does |
@@ -88,5 +89,6 @@ A refusal here saves nothing, mails nobody and uses no allowance. What was typed
 - The new manager has to be a site manager who has accepted their invitation, isn't disabled and doesn't have the site already. Nor can they manage the other site of one of its open offers or deals, by rule 20. An offer that was declined or withdrawn, or has lapsed, doesn't count. A refusal says why.
 - If the site has changed hands since the consultant's screen showed it, they're asked to look again.
 - The new manager takes over the site's take-down and its deals. An open offer or change belongs to the site that made it, so it becomes theirs to withdraw, or to answer. The old manager no longer sees those deals.
+- Whoever made an open offer or change can't accept it, whichever site they now manage, and their screen says why. It still waits for their answer, and they can counter or decline it. Any other manager who is given their site can accept it. Someone who replaces or counters it becomes its maker, even if the terms are the same.
 - A thread shows all of a deal's moves to its present managers, under the names of those who made them. A message, or the reason for a call-off, is only shown to the two who managed the sites when it was written. A later manager sees that there was one, and whoever can read it is told if the other manager can't.
 - The new manager is mailed, and so is the old one unless they're disabled. Each mail names the site and links to it. Mail about an earlier move still goes to whoever managed the site at that move.

@@ -164,6 +164,16 @@ pub fn open_deal_id(db: State, user: User, parties: Pair) -> Text? {
   db.deals.find(it => it.open_pair, (parties.dig_id, parties.fill_id))?.0
 }
 
+// Whoever made an open offer or change may since have been given the site that has to answer it.
+// Returns why they can't accept it, if this is that person. `side` is whose proposal it is.
+pub fn self_dealing(db: State, user_id: Str, deal_id: Str, parties: Pair, side: Kind) -> Text? {
+  if parties.site_facing(side).manager_id != user_id or proposer_of(db, deal_id) != user_id {
+    return none
+  }
+
+  "You made it yourself, while you managed {parties.site(side).name}, and a deal takes two people. You can counter or decline it."
+}
+
 pub fn check_may_accept_change(tx: Tx, parties: Pair, proposer: Kind) {
   if parties.site(proposer).manager_id == tx.user_id {
     fail calls.forbidden("The other manager has to accept your change.")
@@ -173,16 +183,31 @@ pub fn check_may_accept_change(tx: Tx, parties: Pair, proposer: Kind) {
 // Who made a deal's latest offer or change, and so the one that's open. The thread has that, and
 // nothing else in it leaves this function.
 pub fn proposer_of(db: State, deal_id: Str) -> Text? {
-  reader = private_rows.read_as(deal_id)
-  for place in reverse 0..db.threads.count_under(deal_id) {
-    stored = db.threads.get((deal_id, place)) else continue
-    if stored.read(reader) is some(entry)
-        and entry.event is :offered(_, _) | :proposed_change(_, _) {
-      return entry.author_id
+  spec size = db.threads.count_in(:under(deal_id))
+  claim if size > 0 and proposer_at(db, deal_id, size - 1) is some(last) { result == last }
+
+  // No number of later messages hides it.
+  claim every place in 0..size {
+    if proposer_at(db, deal_id, place) is some(maker)
+        and every later in place + 1..size { proposer_at(db, deal_id, later) is none } {
+      result == maker
     }
   }
 
+  count = db.threads.count_under(deal_id)
+  for place in reverse 0..count {
+    invariant every later in place..count { proposer_at(db, deal_id, later) is none }
+
+    if proposer_at(db, deal_id, place) is some(user_id) { return user_id }
+  }
+
   none
+}
+
+fn proposer_at(db: State, deal_id: Str, place: Int) -> Text? {
+  stored = try db.threads.get((deal_id, place))
+  entry = try stored.read(private_rows.read_as(deal_id))
+  if entry.event is :offered(_, _) | :proposed_change(_, _) { entry.author_id } else { none }
 }
 
 // This is the only function that gives out a thread's entries, as main.stet claims.

@@ -70,9 +70,14 @@ export mutation accept(
   }
 
   (deal, pair, _) = deal_as_seen(db, user, tx, seen)
-  (id, today) = (seen.value.id, db.stamp_today(tx, zone))
+  id = seen.value.id
   change = open_change(db, id)
   access.check_may_accept_change(tx, pair, change.side)
+  if access.self_dealing(db, tx.user_id, id, pair, change.side) is some(reason) {
+    fail calls.forbidden(reason)
+  }
+
+  today = db.stamp_today(tx, zone)
   if deal.is_live() and not pair.approved.has(pair.dig.soil) {
     panic("a deal stops when it loses its approval")
   }
@@ -105,6 +110,7 @@ spec fn is_acceptable(db: State, user_id: Str, seen: Position, today: Date) -> B
 
   negotiation.is_current_for(db, user_id, seen)
     and (answerer.manager_id == user_id and proposer.manager_id != user_id)
+    and access.proposer_of(db, seen.id) != user_id
     and change.may_be_made(seen.id, deal, pair, today)
 }
 

@@ -126,7 +126,7 @@ export query one(user: User, db: State, now: Now, zone: ServerZone, id: Text) ->
     position: Position(db, id, deal, my_side),
     booking: deal.booking(),
     days: days_of(deal),
-    obstacle: obstacle_to(db, id, deal, pair, today),
+    obstacle: obstacle_to(db, user, id, deal, pair, today),
     recipient: my_side.map(side => Recipient { manager_id: pair.site_facing(side).manager_id }),
     may_call_off: my_side is not none and deal.has_loads_after(today),
     shared_days: pair.shared_days(),
@@ -135,12 +135,14 @@ export query one(user: User, db: State, now: Now, zone: ServerZone, id: Text) ->
   }
 }
 
-fn obstacle_to(db: State, id: Str, deal: Deal, pair: Pair, today: Date) -> Text? {
+fn obstacle_to(db: State, user: User, id: Str, deal: Deal, pair: Pair, today: Date) -> Text? {
   if deal.status is :open {
+    if access.self_dealing(db, user.id, id, pair, deal.offer.side) is some(reason) { return reason }
     return pair.explain(try pair.obstacle_to(deal.offer.schedule, today))
   }
 
   change = try db.changes.get(id)
+  if access.self_dealing(db, user.id, id, pair, change.side) is some(reason) { return reason }
   _ = change.applied_to(id, deal, pair, today) catch snag { return snag.explain(pair) }
   none
 }

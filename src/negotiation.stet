@@ -128,6 +128,10 @@ export mutation accept(
     fail calls.forbidden("The other manager has to accept your offer.")
   }
 
+  if access.self_dealing(db, tx.user_id, seen.value.id, pair, deal.offer.side) is some(reason) {
+    fail calls.forbidden(reason)
+  }
+
   (id, schedule, today) = (seen.value.id, deal.offer.schedule, db.stamp_today(tx, zone))
   if pair.obstacle_to(schedule, today) is some(obstacle) {
     fail calls.invalid(pair.explain(obstacle))
@@ -152,6 +156,7 @@ spec fn is_acceptable(db: State, user_id: Str, seen: Position, today: Date) -> B
   (offerer, answerer) = if deal.offer.side is :dig { (dig, fill) } else { (fill, dig) }
   (deal.status is :open and is_current_for(db, user_id, seen))
     and (answerer.manager_id == user_id and offerer.manager_id != user_id)
+    and access.proposer_of(db, seen.id) != user_id
     and (dig.kind is :dig and dig.is_listed and not dig.is_held)
     and (fill.kind is :fill and fill.is_listed and not fill.is_held)
     and db.approvals.row(deal.fill_id)?.soils.has(dig.soil) == true

@@ -63,6 +63,12 @@ pub fn record(
 
   entry = Entry { author_id: tx.user_id, at: tx.now, event, between: present_managers(db, deal_id) }
   db.threads.insert((deal_id, db.threads.count_under(deal_id)), Private(deal_id, entry))
+  prove db.threads.count_in(:under(deal_id)) == (old db).threads.count_in(:under(deal_id)) + 1
+  prove if event is :offered(_, _) | :proposed_change(_, _)
+      and access.proposer_of(db, deal_id) returns maker {
+    maker == tx.user_id
+  }
+
   notices.tell_managers(db, edit tx, deal_id, news_of(event))
 }
 
