@@ -1,0 +1,38 @@
+// The search boxes above the tables.
+import test_tabs { BrowserTab, css }
+import server/scenarios { wait }
+import ./approvals { approving }
+import ./examples { plan_for, posting_for }
+import ./handovers { Cast, set_cast }
+import ./main { play }
+import ./scene { proposing, terms_for }
+import ./sites
+
+with scenarios, test_tabs
+
+// The names of the sites in the rows that a search finds.
+fn sites_found(tab: BrowserTab, words: Str) -> List<Text> {
+  tab.type(css("input[type=search]"), words)
+  wait(1s)
+  tab.texts(css("tbody strong, tbody a[href^='/sites/']"))
+}
+
+test "a soil class's name finds the matches, deals and fills that show it" {
+  play(() => {
+    Cast { dee, eve, park, .. } = set_cast()
+    _ = eve.send(approving(eve, park, [:clay, :silt]))
+    plan = plan_for(8, 26, 12, 100)
+    pit = dee.send(Server.sites.post(:dig, posting_for("Pit", plan, soil: :silt)))
+    _ = dee.send(proposing(dee, pit, park, terms_for(1)))
+    _ = dee.send(Server.sites.post(:fill, posting_for("Bank", plan, soil: :silt)))
+
+    address = each("/matches", "/deals", "/approvals")
+    tab = eve.open_tab(address)
+    for words in ["River silt", "RIVER"] {
+      expect sites_found(tab, words)
+        == [if address == "/approvals" { "Bank" } else { "Pit" }, "Park"]
+    }
+
+    expect sites_found(tab, "Crushed rock").is_empty()
+  })
+}
