@@ -1,6 +1,7 @@
 // The search boxes above the tables.
 import test_tabs { BrowserTab, css }
 import server/scenarios { wait }
+import ../share/soil { Soil }
 import ./approvals { approving }
 import ./examples { plan_for, posting_for }
 import ./handovers { Cast, set_cast }
@@ -34,5 +35,31 @@ test "a soil class's name finds the matches, deals and fills that show it" {
     }
 
     expect sites_found(tab, "Crushed rock").is_empty()
+  })
+}
+
+// There's a dig of each class, which has a match and an offer with Park, and a fill that asks for
+// each. Park may take them all.
+test "on every screen, each word of each class finds just the rows that show that class" {
+  set_time_limit(2m)
+  play(() => {
+    Cast { dee, eve, park, .. } = set_cast()
+    _ = eve.send(approving(eve, park, Soil.all))
+    for number, soil in Soil.all {
+      posting = posting_for("Site {number}", plan_for(8, 26, 12, 100), soil: soil)
+      _ = dee.send(proposing(dee, dee.send(Server.sites.post(:dig, posting)), park, terms_for(1)))
+      _ = dee.send(Server.sites.post(:fill, posting))
+    }
+
+    tab = eve.open_tab(each("/board", "/matches", "/deals", "/approvals"))
+    rows = tab.texts(css("tbody tr"))
+    for soil in Soil.all {
+      showing = rows.filter(row => row.contains(soil.label))
+      expect not showing.is_empty()
+      for words in [soil.label] + soil.label.words().list() {
+        _ = sites_found(tab, words.upper_ascii())
+        expect tab.texts(css("tbody tr")) == showing
+      }
+    }
   })
 }
