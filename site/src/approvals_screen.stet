@@ -5,9 +5,17 @@ import ../../share/soil { Soil }
 import ../../src/sites { SiteSummary }
 import ./review { ReviewAgain, ReviewDialog }
 import ./shell { Shell }
+import ./soil_column { soil_column }
 import ./tags { SoilTag }
 
-data Row { id: Text, name: Text, location: Text, asks_for: Soil, is_up_to_date: Bool }
+data Row {
+  id: Text,
+  name: Text,
+  location: Text,
+  asks_for: Soil,
+  may_take: Text,
+  is_up_to_date: Bool,
+}
 
 Row is fields.Fields
 
@@ -18,6 +26,7 @@ fn Row.new(site: SiteSummary) -> Row {
     name: posting.name,
     location: posting.location,
     asks_for: posting.soil,
+    may_take: (site.review?.decision.soils else []).map(soil => soil.label).join(", "),
     is_up_to_date: site.wait is none,
   }
 }
@@ -25,8 +34,8 @@ fn Row.new(site: SiteSummary) -> Row {
 fn columns() -> List<data_table.Column> {
   [
     data_table.column("name", "Receiving site", cell_class: "wrap", also_shows: ["location"]),
-    data_table.column("asks_for", "Asks for"),
-    data_table.column("approved", "May take", cell_class: "wrap", has_data: false),
+    soil_column("asks_for", "Asks for"),
+    data_table.column("may_take", "May take", sortable: false, cell_class: "wrap"),
     data_table.column("is_up_to_date", "Review"),
   ]
 }
@@ -62,7 +71,7 @@ view ApprovalsScreen() at "/approvals" in Shell {
           <a href="/sites/{row.id}">{row.name}</a><small>{row.location}</small>
         </div>
         "asks_for" => <SoilTag soil={row.asks_for}/>
-        "approved" => <Approved site={site}/>
+        "may_take" => <Approved site={site}/>
         else => if site.may_review {
           <button
             class="small"

@@ -8,6 +8,7 @@ import ../../share/words
 import ../../src/sites { SiteSummary }
 import ./posting_screens { PostButtons }
 import ./shell { Shell }
+import ./soil_column { soil_column }
 import ./tags { KindTag, SoilTag }
 
 data Row {
@@ -55,11 +56,10 @@ fn approval_of(site: SiteSummary) -> Text {
 
 fn columns() -> List<data_table.Column> {
   kinds = Kind.all.map(kind => data_table.FilterOption { value: kind.name, label: kind.label })
-  soils = Soil.all.map(soil => data_table.FilterOption { value: soil.name, label: soil.label })
   [
     data_table.column("name", "Site", cell_class: "wrap", also_shows: ["location", "manager"]),
     data_table.column("kind", "Kind", options: kinds),
-    data_table.column("soil", "Soil", options: soils),
+    soil_column("soil", "Soil", has_filter: true),
     data_table.column("first_day", "Working dates"),
     data_table.column("loads_per_day", "Loads a day"),
     data_table.column("loads_left", "Loads left"),

@@ -4,6 +4,7 @@ import ../../share/stage { Stage }
 import ../../share/words
 import ../../src/deals { DealSummary }
 import ./shell { Shell }
+import ./soil_column { soil_column }
 import ./tags { SiteName, SoilTag, StageBadge }
 
 fn columns() -> List<data_table.Column> {
@@ -11,7 +12,7 @@ fn columns() -> List<data_table.Column> {
   [
     data_table.column("dig.name", "From", cell_class: "wrap", also_shows: ["dig.manager"]),
     data_table.column("fill.name", "To", cell_class: "wrap", also_shows: ["fill.manager"]),
-    data_table.column("soil", "Soil"),
+    soil_column("soil", "Soil"),
     data_table.column("first_day", "Dates"),
     data_table.column("loads", "Loads"),
     data_table.column("stage", "Status", options: stages),

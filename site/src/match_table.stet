@@ -3,13 +3,14 @@ import extra/data_table
 import ../../share/posting { Kind }
 import ../../share/words
 import ../../src/matches { Match }
+import ./soil_column { soil_column }
 import ./tags { SiteName, SoilTag }
 
 fn columns(own_side: Kind?) -> List<data_table.Column> {
   all: List<data_table.Column> = [
     data_table.column("dig.name", "From", cell_class: "wrap", also_shows: ["dig.manager"]),
     data_table.column("fill.name", "To", cell_class: "wrap", also_shows: ["fill.manager"]),
-    data_table.column("soil", "Soil"),
+    soil_column("soil", "Soil"),
     data_table.column("first_day", "Shared days"),
     data_table.column("loads", "Could exchange"),
   ]
