@@ -1,8 +1,10 @@
-import test_tabs { css }
+import test_tabs { BrowserTab, css }
 import server/scenarios { becomes_true, wait }
+import ../share/soil { Soil }
 import ./account { joined }
 import ./approvals { approving }
 import ./examples { plan_for, posting_for }
+import ./handovers { Cast, set_cast }
 import ./main { play }
 import ./scene { approved_fill, listing, proposing, set_scene, terms_for }
 
@@ -85,5 +87,34 @@ test "a consultant's first screen links to each held site, even one that's over"
     office.click("Lift the hold")
     office.click("Overview")
     expect office.texts(css(".held tbody tr")) == ["Basin Basin Lane ann"]
+  })
+}
+
+// ## The chart
+
+// Each figure has to be inside its own cell, which is clear of the labels and the window's edges.
+fn expect_whole_figures(tab: BrowserTab) {
+  cells = tab.bounding_boxes(css(".balance [role=cell]"))
+  figures = tab.bounding_boxes(css(".balance [role=cell] > span"))
+  expect figures.size == 2 * Soil.all.size
+  for at, figure in figures {
+    expect figure.x >= cells[at].x - 0.5
+    expect figure.x + figure.width <= cells[at].x + cells[at].width + 0.5
+  }
+
+  expect not tab.overflows_horizontally(css("html"))
+}
+
+test "on a phone, the chart shows all of 12,050 and 12,000" {
+  play(() => {
+    Cast { ann, cy, .. } = set_cast()
+    plan = plan_for(8, 26, 12, 12_000)
+    _ = ann.send(Server.sites.post(:dig, posting_for("Cutting", plan)))
+    _ = cy.send(Server.sites.post(:fill, posting_for("Road", plan, soil: :sand)))
+    tab = ann.open_tab("/")
+    tab.resize(390, 800)
+    expect tab.texts(css(".balance .class"))[1..3]
+      == ["12,050 Clay 100", "0 Sand and gravel 12,000"]
+    expect_whole_figures(tab)
   })
 }
