@@ -1,5 +1,7 @@
 import test_tabs { BrowserTab, css }
 import server/scenarios { becomes_true, wait }
+import ../share/plan { TotalLoads }
+import ../share/posting { Kind }
 import ../share/soil { Soil }
 import ./account { joined }
 import ./approvals { approving }
@@ -116,5 +118,28 @@ test "on a phone, the chart shows all of 12,050 and 12,000" {
     expect tab.texts(css(".balance .class"))[1..3]
       == ["12,050 Clay 100", "0 Sand and gravel 12,000"]
     expect_whole_figures(tab)
+  })
+}
+
+// Both sides have the longest bar and the widest figure of this many digits.
+test "the chart shows whole figures of up to seven digits, at any width" {
+  set_time_limit(2m)
+  loads = each(9, 99, 999, 9_999, 99_999, 999_999, 8_888_888)
+  play(() => {
+    ann = joined("ann")
+    for kind in Kind.all {
+      for posted in 0..loads by 100_000 {
+        plan = plan_for(8, 26, 12, TotalLoads(min(loads - posted, 100_000)))
+        _ = ann.send(Server.sites.post(kind, posting_for("Site", plan, soil: :sand)))
+      }
+    }
+
+    tab = joined("bo").open_tab("/")
+    figure = loads.with_commas()
+    expect tab.texts(css(".balance .class"))[2] == "{figure} Sand and gravel {figure}"
+    for width in [320, 360, 390, 600, 800, 1280] {
+      tab.resize(width, 800)
+      expect_whole_figures(tab)
+    }
   })
 }
