@@ -107,9 +107,9 @@ fn expect_whole_figures(tab: BrowserTab) {
   expect not tab.overflows_horizontally(css("html"))
 }
 
-test "on a phone, the chart shows all of 12,050 and 12,000" {
+test "on a phone, the home screen shows all of 12,050 and 12,000" {
   play(() => {
-    Cast { ann, cy, .. } = set_cast()
+    Cast { ann, cy, eve, .. } = set_cast()
     plan = plan_for(8, 26, 12, 12_000)
     _ = ann.send(Server.sites.post(:dig, posting_for("Cutting", plan)))
     _ = cy.send(Server.sites.post(:fill, posting_for("Road", plan, soil: :sand)))
@@ -118,6 +118,11 @@ test "on a phone, the chart shows all of 12,050 and 12,000" {
     expect tab.texts(css(".balance .class"))[1..3]
       == ["12,050 Clay 100", "0 Sand and gravel 12,000"]
     expect_whole_figures(tab)
+
+    office = eve.open_tab("/")
+    office.resize(390, 800)
+    expect office.texts(css(".to-review small")) == ["Road Lane · 12,000 loads from Mar 8"]
+    expect not office.overflows_horizontally(css(".to-review small"))
   })
 }
 
@@ -137,7 +142,7 @@ test "the chart shows whole figures of up to seven digits, at any width" {
     tab = joined("bo").open_tab("/")
     figure = loads.with_commas()
     expect tab.texts(css(".balance .class"))[2] == "{figure} Sand and gravel {figure}"
-    for width in [320, 360, 390, 600, 800, 1280] {
+    for width in [320, 360, 390, 520, 600, 800, 1280] {
       tab.resize(width, 800)
       expect_whole_figures(tab)
     }

@@ -23,8 +23,7 @@ pub view BalanceChart(balance: List<Balance>) {
   </div>
 }
 
-// The longest bar leaves room for its number.
 view Bar(loads: Int, longest: Int) {
-  <i style.width="{loads * 75 / longest}%"></i>
+  <i style.width="{loads * 100 / longest}%"></i>
   <span class.muted={loads == 0}>{loads.with_commas()}</span>
 }

@@ -6,3 +6,4 @@
 .steps li::before { counter-increment: step; content: counter(step); font: 700 1.75rem var(--font-heading); color: var(--dig) }
 .steps p { color: var(--muted-foreground) }
 .to-review li { column-gap: 1.25rem }
+.to-review small { white-space: normal }
