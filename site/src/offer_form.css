@@ -1,3 +1,3 @@
 form { max-width: none }
 output { font-weight: 600 }
-.source { overflow-wrap: anywhere }
+.source { margin: 0; overflow-wrap: anywhere }
