@@ -13,6 +13,7 @@ with running() as admin:
         ids = [manager.call("sites/post", kind=kind, posting=posting("Site")) for _ in range(SITES_EACH)]
 
     assert len(admin.timed("sites/board")) == MANAGERS * SITES_EACH
+    assert len(admin.timed("sites/fills")) == MANAGERS * SITES_EACH // 2
     assert len(admin.timed("overview/all")["to_review"]) == MANAGERS * SITES_EACH // 2
     assert len(manager.timed("overview/all")["own_sites"]) == SITES_EACH
     assert admin.timed("matches/list") == []

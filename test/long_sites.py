@@ -27,13 +27,14 @@ def approved_fill(manager, admin, details):
 
 
 def propose(manager, dig_id, fill_id, **more_terms):
+    """Makes an offer from the dig, and returns its position as the fill's manager would see it."""
     ids = {"dig_id": dig_id, "fill_id": fill_id}
     shown = manager.call("comparisons/one", **ids)
     dig = shown["dig"]
     source = {"soil": dig["posting"]["soil"], "location": dig["posting"]["location"], "is_mine": dig["is_mine"]}
     terms = {**DATES, "per_day": 1, **more_terms}
     deal_id = manager.call("negotiation/propose", **ids, seen_source=source, seen_room=shown["room"], terms=terms)
-    return manager.call("deals/one", id=deal_id)["position"]
+    return {**manager.call("deals/one", id=deal_id)["position"], "my_side": "fill"}
 
 
 def change(manager, deal_id, loads):
