@@ -3,18 +3,18 @@
 A **dig** is a site with soil to remove ("dirt available"), and a **fill** is a site that needs some ("dirt wanted"). A **change** is a set of new figures for some of an agreed deal's days. A **handover** gives a site to another manager.
 
 ## Open questions
-- **Should a site's new manager be able to read the old one's messages?** For now they can't, since rule 9 keeps those to the two who wrote them. So a price or a gate code has to be sent again.
-- **May a site go to a manager whose own site once had a deal with it?** For now it can't, even if that deal has finished or was called off. Nobody deals with themselves, and it still takes two to correct such a deal's figures.
-- **May a consultant do reviews once all their sites have been handed over?** For now they can't, and still need a new account. Otherwise they could approve a fill that they posted.
+- **Should a request be refused just because midnight passed on its way?** For now it isn't, by rule 10. So a call-off that's sent on the 7th and arrives on the 8th leaves the 8th's loads counted, and so does a withdrawn approval. Refusing either would leave all the later loads standing too.
 
 The owner has decided that these stay as they were built:
 - A fill is matched with every approved class. The one that its manager asked for is listed first.
 - A withdrawn approval stops agreed loads from tomorrow, and closes open offers. Today's loads stay counted, since trucks may be on the road.
 - Nobody deals with themselves, so there's no deal between two of one manager's sites.
-- A manager who is made a consultant needs a new account to do reviews, even once their own sites are over.
+- A manager who is made a consultant needs a new account to do reviews, even once their own sites are over or have been handed over.
 - A clock or a time zone that's set back opens a settled day again, as README.md warns.
 - There are six soil classes: topsoil, clay, sand and gravel, river silt, crushed rock and made ground.
 - A site's dates may be moved off a day that was recorded as 0. That figure then can't go back up unless they're moved back.
+- A site's new manager can't read the old one's messages.
+- A site can't go to the other manager of one of its deals, even one that has finished or was called off.
 
 ## Rules that always hold
 1. A site never has more loads agreed for a day than it can handle that day, or more in all than its total. That holds when two deals or changes are accepted together, and when a manager edits the site.
@@ -64,6 +64,7 @@ The owner has decided that these stay as they were built:
 - Disabling a manager leaves their sites and deals as they are. A consultant can hold the sites or hand them over, and the other managers can call off the deals.
 - A fill on the board waits for review again while its total is higher, or its last day later, than at its latest review. It's marked "Grown since its review", with both sets of figures, and its approval, matches and deals stand meanwhile. Saving a review clears the mark, even if nothing in it has changed.
 - A fill that would wait for review on the board also waits while it's taken off or held, so long as it has agreed loads from tomorrow on. It's listed on Approvals, counted and marked like any other, but stays off the Board and gets no matches. Without such loads, it neither waits nor is marked until it's back.
+- A soil class's name, or a word of it, finds the rows that show it on the Board, Matches, Deals and Approvals. On Approvals, that's a class that the fill asks for or may take.
 - A review that was saved before reviews had figures makes its fill wait once more, without the mark.
 
 ## Changing a deal
@@ -81,8 +82,7 @@ A refusal here saves nothing, mails nobody and uses no allowance. What was typed
 - An offer is refused if the dig's soil class or location isn't what its sender's screen had, and they're asked to look again. The form for an offer shows both. A new name or new notes refuse nothing.
 - A message, or a call-off with its reason, is refused if the other site's manager isn't the one that the sender's screen named. They're told who has the site now.
 - A move is made for the site that its sender had on their screen. It's refused if they've since been given the other site in its place, and a manager's take-down never turns into a consultant's hold.
-- An offer, a change or an answer belongs to a site, so it still goes through if only the other site has changed hands.
-- "Tomorrow" is counted from the day on which a request arrives.
+- An offer, a change or an answer to one belongs to a site, so it still goes through if only the other site has changed hands.
 
 ## Handing a site over
 - A consultant does it on the site's screen, for any site that they don't manage. That includes one that's off the board or over, or whose manager is disabled. It can be handed on again, or back, and uses nobody's allowance.

@@ -21,9 +21,10 @@ Invited people can still overfill the board, since the only limit is each person
 | Sites on the board | 4,000 | 4,600 | The home screen, Matches and each site's screen, for everyone |
 | Matches in one list | 250,000, from 500 digs and 500 fills that all match. That takes 4 s | 360,000 | A consultant's Matches, which has everyone's |
 | Offers and deals, including closed ones | 5,000 | 6,000 | A consultant's home screen, Deals, Trucks and each site's screen, and every screen of a manager who has that many |
-| Deals that have been changed, which take three times the memory | 1,400 | 1,600 | The same |
+| Agreed deals between sites on the board, whoever has them | 1,400 | 1,500 | The home screen, Matches and each site's screen, for everyone. At 2,900 a consultant's other screens fail too |
+| Deals that have been changed, which take three times the memory | 1,400 | 1,600 | The same as for offers |
 
-The limits share that memory, so keep well below them, at a few hundred sites of each kind. If someone floods the board, disable them on People, and hold their sites. Do that early, since the button is on the site's screen. After that screen fails, a hold takes a direct call of `sites/set_listed`. A consultant's home screen lists the held sites, and still answers with 6,000 of them. Nothing removes offers, and a site's deals count toward these figures for whoever it's handed to.
+The limits share that memory, so keep well below them, at a few hundred sites of each kind. If someone floods the board, disable them on People, and hold their sites. Do that early, since the button is on the site's screen. After that screen fails, a hold takes a direct call of `sites/set_listed`, with `seen` as "hold". A consultant's home screen lists the held sites, and still answers with 6,000 of them. Nothing removes offers, and a site's deals count toward these figures for whoever it's handed to.
 
 ## What's proved
 A *dig* is a site with soil to remove, and a *fill* is one that needs some. A site's *diary* has its limits and its agreed loads. A site is *taken down* while its manager has it off the board, or a consultant *holds* it off. A *change* gives new figures to some of an agreed deal's days, and a deal's *thread* has its moves and messages. Today and earlier days are *settled*.
@@ -38,6 +39,7 @@ For every call that saves something (a *mutation*), including any that's added l
 - No open offer, and no deal that was ever agreed, is between two of one manager's sites.
 - An offer is only made or accepted while neither site is taken down, and they have different managers. When it's made, it has loads, fits both sites and keeps to its terms.
 - A deal is only agreed by the manager of the site that didn't make its latest offer, with that offer unchanged.
+- Each offer or change goes in its deal's thread under the name of whoever made it. Whoever made the latest one there can't accept it, whichever site they manage.
 - An offer is only made or accepted for tomorrow or later. A deal that's called off or stopped keeps its loads up to today, and frees the rest. A settled day keeps its limit while it has loads.
 - Apart from a call-off or a withdrawn approval, an agreed deal's loads only change when one site's manager accepts the other site's open change. The deal then has exactly that change's figures, and its other days stay as they were.
 - Only a deal's managers propose or answer a change to it, and only once it has been agreed. A consultant can only close one whose soil isn't approved.
@@ -49,8 +51,8 @@ For every call that saves something (a *mutation*), including any that's added l
 For the functions that work out loads:
 - A diary never has more loads on any day than that day's limit, or more in all than its total. That's checked whenever a diary is made or read back, and the check is proved to be exactly this rule. Loads that the diary has room for always pass it.
 - A day that has been closed stays closed when a site's plan is edited, as long as its dates still include that day.
-- An open offer isn't refused if it fits both sites from tomorrow on, its soil is approved, neither site is taken down, and the other manager accepts it as it stands.
-- A change is allowed just when it keeps to the rules above for its days, and the changed deal fits both sites in place of its present loads. An open change that's allowed isn't refused, if the other manager accepts it as it stands. The deal then has the figures that they saw.
+- An open offer isn't refused if it fits both sites from tomorrow on, its soil is approved, neither site is taken down, and the other site's manager, who didn't make it, accepts it as it stands.
+- A change is allowed just when it keeps to the rules above for its days, and the changed deal fits both sites in place of its present loads. An open change that's allowed isn't refused, if the other site's manager, who didn't make it, accepts it as it stands. The deal then has the figures that they saw.
 - Each match that the server lists is of approved soil, between two managers' sites that aren't taken down. Its figure is exact: some schedule that fits both sites from tomorrow on moves that many loads, and none moves more. Its first and last days are the first and last on which both have room.
 - No match between two sites on the board is left out of a site's list, its manager's or a consultant's.
 - Comparing two sites gives the same exact figure, or nothing if the soil isn't approved.
@@ -64,15 +66,21 @@ For what people enter:
 - Proposing a change saves exactly the figures that were sent, less those that alter nothing, and touches no deal or site. Turning a run of dates into figures is done on the page, and is only tested.
 - A call-off leaves its deal with no open change.
 - Withdrawing a class closes the open changes on that fill's deals of that class, and no others. Working out which classes a review withdrew is only tested.
-- A manager's take-down or a consultant's hold is never refused, and nor is undoing it.
+- A manager's take-down or a consultant's hold is never refused, and nor is undoing it, so long as the sender still has that role at the site.
+
+For a request that arrives late:
+- A first offer is only saved if the dig has the soil and the location that were sent with it, and its sender has the side that they had. That a new name or new notes don't stop it is only tested.
+- A message, or a reason for a call-off, is only saved while the deal's two managers are its author and the person that they sent it to.
+- A request for a manager's take-down never changes a hold, or the other way round.
+- The check that a deal is as its manager saw it includes which site they answer for. That each move on a deal makes that check is only tested, and so is that the page sends what it shows.
 
 For a handover:
 - It's made just when the caller is a consultant who doesn't manage the site, the site still has the manager that they saw, and the person that they picked can take it. That's another manager, who has accepted their invitation, isn't disabled, and isn't on the other side of one of its deals or open offers.
 - The site goes to that person, and nobody's allowance is used.
 
 For a fill that grows:
-- For its own screen and for Approvals, the server marks it just when it's on the board with a higher total or a later last day than at its review. The mark has the reviewed figures.
-- Every such fill is in the list of those that wait for a review, with its mark, for any consultant who has never managed a site. That the home screen and the Approvals count use that list is only tested.
+- For its own screen and for Approvals, the server marks it just when it has a higher total or a later last day than at its review, and is on the board or has loads from tomorrow on. The mark has the reviewed figures.
+- Every such fill that the server looks up is on Approvals, and is in the list of those that wait for any consultant who has never managed a site. That the lookups by date miss none is only tested, and so is that the home screen and the Approvals count use that list.
 
 For the mail:
 - No mail about a deal or a handover is sent to someone who is found to be disabled as it goes out.
@@ -82,13 +90,12 @@ For accounts:
 - Nobody can join by themselves. An account only comes from an invitation or from the admin's settings, as far as the library's ways to add one are listed in src/main.stet. That only a consultant can invite is only tested.
 
 For what's private:
-- A thread is only read for one of its deal's present managers. Anyone else who asks for it gets the same reply or refusal, whatever is in it.
+- A thread is only given to one of its deal's present managers. Anyone else who asks for it gets the same reply or refusal, whatever is in it. One other function looks inside, to find who made the latest offer or change. That it gives away no words is only tested.
 - Each message, or reason for a call-off, is saved with two readers, and its words are only sent to them. For one from before there were handovers, they're the two who posted the sites. That a new one's readers are the two managers as it's saved is only tested.
 - A manager who opens someone else's deal is refused just as if there were none. Looking up a manager's deals finds only their own. That it finds them all is only tested.
 
 ### Where the proofs stop
-- They don't cover everything that can change while a request is on its way. An offer is for the dig's soil and location when it arrives, and a message is for whoever manages the other site then, even if the sender saw otherwise. Those are bugs 1 and 2 in REVIEWS.md.
-- An offer or a change belongs to a site, and not to a person. After two handovers, whoever made it may manage the other site, and accept it.
+- No one claim says that every late request does what its screen showed. A new mutation needs its own check, and a case in src/late_requests.tests.
 - Four rules are proved of a function, and it's only tested that the server uses that function as it should. They are that closed days stay closed, that an offer takes the earliest days, and that withdrawing a class closes changes and lists the deals to mail about.
 - They trust Stet's library to sign people in, to save mutations one at a time, and to find rows by an index. That mutations take turns is why the rules hold for offers and changes that are accepted together.
 - The rules are about this build's mutations, from an empty store on. Of rows that another build saved, a start only tests that deals, diaries and approvals agree.
@@ -101,15 +108,15 @@ For what's private:
 
 ## What's only tested
 - That the other mutations accept what they should, and the words of each refusal. src/model.tests compares the server with a plain model over random moves. Others try screens that are out of date, lost replies, crashes and restarts.
-- What each caller is told in a race: two or three acceptances at once, two proposals, or an acceptance against an edit, a counter, a withdrawal or a review. Also a hold against its manager's changes, and a review against a fill's growth. For a change, they're its acceptance against an offer's, a replacement, a withdrawal, a call-off, a closed day, a hold or a review, and two proposals at once. For a handover, they're another handover, an offer by the new manager, and the old manager's acceptance or message. The gate runs each case about 200 times, with different head starts and orders.
+- What each caller is told in a race: two or three acceptances at once, two proposals, or an acceptance against an edit, a counter, a withdrawal or a review. Also a hold against its manager's changes, and a review against a fill's growth. For a change, they're its acceptance against an offer's, a replacement, a withdrawal, a call-off, a closed day, a hold or a review, and two proposals at once. For a handover, they're another handover, an offer by the new manager, the old manager's acceptance or message, and the other manager's message or call-off. The gate runs each case about 200 times, with different head starts and orders.
 - Which weekday a date is, and that screens and mutations turn at midnight in zones ahead of UTC and behind it.
 - Which sites are on the board, the order of matches, the count of days that each shows, and that a list has no matches but those that were asked for.
 - That no other reply tells a manager that an offer or a change has been made, or tells anyone else what a deal's managers wrote, including a site's new manager. The room that an agreed deal takes up is public.
 - That one consultant's review doesn't overwrite another's unseen.
 - That a day whose loads were recorded as 0 keeps its limit when its site slows down.
 - Who may invite, disable or promote whom.
-- That a new fill waits for review, and so does one whose review has no figures. src/upgrade.tests opens a store that was saved before there were holds or figures, and changes a deal in one from before there were changes. It hands sites over in a third, which has messages and waiting mail from before there were handovers.
-- The overview and its held sites, which loads are in the week's trucks, what each mail says and who else gets it, and everything on the page.
+- That a new fill waits for review, and so does one whose review has no figures. src/upgrade.tests opens a store that was saved before there were holds or figures, and changes a deal in one from before there were changes. It hands sites over in a third, which has messages and waiting mail from before there were handovers. A fourth has an open offer and an open change whose maker now has the other site.
+- The overview and its held sites, which loads are in the week's trucks, what each mail says and who else gets it, and everything on the page. That includes each search for a soil class, and the chart's figures at widths from 320 up.
 
 test/busy_board.py runs the built server with 200 two-year sites that all match. Its slowest call, which lists those 10,000 matches, took under half a second when this was written. test/full_board.py runs it with 4,000 sites. test/many_deals.py and slow/fullest_fill.py check that a consultant can still hand over, and withdraw an approval from, a site with a great many deals, and the first changes every day of a two-year one. The second takes three minutes, so the gate doesn't run it.
 
