@@ -142,6 +142,7 @@ fn stop_unapproved(edit db: State, fill_id: Str, today: Date) {
   }
 
   claim changed_deals_are_stopped(old db, db, today)
+  claim rules.changed_deals_are_booked(old db, db)
   claim rules.has_only_approved_deals(db, fill_id)
   claim every id: Text {
     if db.deals.row(id)?.fill_id == fill_id { is_in_order(db, id) }

@@ -403,6 +403,22 @@ pub fn deals_are_booked(before: State, after: State) -> Bool {
   })
 }
 
+// Enough to pass that test, in words that a change with a loop can claim.
+pub spec fn changed_deals_are_booked(before: State, after: State) -> Bool {
+  every id: Text {
+    identical(after.deals.row(id), before.deals.row(id))
+      or (after.deals.row(id) is some(deal)
+        and if deal.booking() is none {
+          before.deals.row(id)?.booking() is none
+        } else {
+          after.sites.row(deal.dig_id) is some(dig)
+            and identical(dig.diary.bookings.get(id), deal.booking())
+            and after.sites.row(deal.fill_id) is some(fill)
+            and identical(fill.diary.bookings.get(id), deal.booking())
+        })
+  }
+}
+
 fn is_booked_at(db: State, site_id: Str, deal_id: Str, deal: Deal) -> Bool {
   db.sites.get(site_id) is some(site) and site.diary.bookings.get(deal_id) == deal.booking()
 }
