@@ -6,16 +6,17 @@ import ../share/room { Room, Terms }
 import ./account { joined, signed_in }
 import ./changes
 import ./deal { Offer }
-import ./examples { figures_for, in_march, march, plan_for, posting_for }
-import ./main { play }
-import ./people { invited }
-import ./scene {
-  accepting, accepting_change, approved_fill, calling_off, changing, closing_change, handing_over,
-  proposing, seen_deal, seen_room, set_scene, terms_for, writing,
-}
-import ./sites
-import ./negotiation { Position }
 import ./endings
+import ./examples { figures_for, in_march, march, plan_for, posting_for, terms_for }
+import ./main { play }
+import ./moves {
+  accepting, accepting_change, calling_off, changing, closing, closing_change, countering,
+  handing_over, proposing, seen_deal, writing,
+}
+import ./negotiation { Position }
+import ./people { invited }
+import ./scene { approved_fill, set_scene }
+import ./sites
 import ./thread { Recipient }
 
 // This fails if a user can see or change what's another's, or use what's only for staff. It finds
@@ -117,8 +118,7 @@ test "a site's new manager can't tell what the old one was sent" with scenarios 
     scene.admin.send(handing_over(scene.admin, scene.basin, "di"))
 
     // She makes each move whose arguments two_worlds can't make up.
-    room = seen_room(di, scene.basin, scene.levee)
-    di.send(Server.negotiation.counter(seen_deal(di, id), room, terms_for(4)))
+    di.send(countering(di, id, terms_for(4)))
     bo.send(accepting(bo, id))
     di.send(changing(di, id, [(8, 1)]))
     di.send(closing_change(di, id))
@@ -177,12 +177,7 @@ fn set_up_deals(name: Str, user: TestClient, partner: TestClient, admin: TestCli
     approved_fill(partner, admin, posting_for("{name} levee", plan_for(2, 19, 10, 80)), [:clay])
 
   agreed = user.send(proposing(user, dig, fill, terms_for(2)))
-  partner.send(
-    Server.negotiation.counter(seen_deal(partner, agreed), seen_room(partner, dig, fill), Terms {
-      ..terms_for(1),
-      at_most: 3,
-    })
-  )
+  partner.send(countering(partner, agreed, Terms { ..terms_for(1), at_most: 3 }))
   user.send(accepting(user, agreed))
   user.send(writing(user, agreed, "{name} has a gate code."))
   user.send(calling_off(user, agreed))
@@ -196,6 +191,6 @@ fn set_up_deals(name: Str, user: TestClient, partner: TestClient, admin: TestCli
   _ = seen_deal(user, running)
 
   withdrawn = user.send(proposing(user, dig, fill, Terms { ..terms_for(2), at_most: 3 }))
-  user.send(Server.negotiation.close(seen_deal(user, withdrawn)))
+  user.send(closing(user, withdrawn))
   _ = seen_deal(user, partner.send(proposing(partner, dig, fill, terms_for(2))))
 }

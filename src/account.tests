@@ -6,8 +6,8 @@ import server/scenarios {
 import ./examples { basin }
 import ./main { play }
 import ./people { invited }
-import ./sites
 import ./reset
+import ./sites
 
 // `Server.FILE.NAME(…)` makes the call that the page would. A client's `send` sends it and returns
 // the result, or fails as it would on the page. `post_call` returns the whole reply.

@@ -1,12 +1,12 @@
 import server/scenarios { kill, start, wait }
 import ./account { joined }
-import ./examples { basin }
+import ./examples { basin, terms_for }
 import ./main { play }
-import ./negotiation
-import ./scene {
-  accepting, accepting_change, calling_off, changing, closing_change, handing_over, has_worked,
-  proposing, seen_deal, set_scene, terms_for, writing,
+import ./moves {
+  accepting, accepting_change, calling_off, changing, closing, closing_change, handing_over,
+  has_worked, proposing, writing,
 }
+import ./scene { set_scene }
 import ./sites
 
 with scenarios
@@ -29,7 +29,7 @@ test "someone who has used their allowance can still answer and call off, and ge
     expect ann.send(writing(ann, own, "Well?")) fails e
       and e.message == "You can add 200 sites, offers and messages a day. Try again tomorrow."
 
-    ann.send(Server.negotiation.close(seen_deal(ann, own)))
+    ann.send(closing(ann, own))
     id = bo.send(proposing(bo, scene.basin, scene.levee, terms_for(2)))
     ann.send(accepting(ann, id))
     ann.send(calling_off(ann, id))

@@ -4,30 +4,17 @@ import server/scenarios { TestClient, becomes_true, kill, start, wait }
 import ../share/plan { DailyLoads, Plan, TotalLoads }
 import ./account { joined, signed_in }
 import ./deals
-import ./examples { basin, late_basin, levee, march, plan_for, posting_for }
+import ./examples { basin, late_basin, levee, march, plan_for, posting_for, terms_for }
 import ./handovers { Cast, set_cast }
 import ./main { play }
 import ./matches
+import ./moves { accepting, approving, calling_off, has_worked, listing, proposing, race }
 import ./overview
 import ./people { invited }
-import ./scene {
-  Scene, accepting, calling_off, has_worked, listing, proposing, race, set_scene, terms_for,
-}
+import ./scene { Scene, set_scene }
 import ./sites
 
 with scenarios
-
-// The call that a consultant's page would send for the site as it is now.
-pub fn approving(
-  reader: TestClient,
-  site_id: Str,
-  soils: List<Soil>,
-) -> calls.ExportCall<Decision> {
-  site = reader.send(Server.sites.one(site_id)).site
-  change = Edit.of(site.review?.decision else Decision {}, Decision { soils })
-  reading = Reading { posting: site.posting, is_reviewed: site.review is not none }
-  Server.approvals.decide(site_id, Seen.of(reading), change)
-}
 
 test "a consultant reviews a fill, and its manager sees the result" with test_tabs {
   play(() => {

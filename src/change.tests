@@ -1,6 +1,5 @@
 import ./deal { Offer, Status }
-import ./examples { basin, figures_for, in_march, levee, march }
-import ./scene { terms_for }
+import ./examples { basin, figures_for, in_march, levee, march, terms_for }
 import ./site { Site }
 
 // The basin can load 12 a day until the 12th, and has 100. The levee can tip 10 a day, and

@@ -7,7 +7,8 @@ import ./changes { running_deal }
 import ./examples { march }
 import ./main { play }
 import ./matches
-import ./scene { Scene, accepting_change, calling_off, changing }
+import ./moves { accepting_change, calling_off, changing }
+import ./scene { Scene }
 import ./sites
 
 with scenarios, test_tabs

@@ -3,15 +3,15 @@ import sim
 import server/scenarios { TestClient, kill, start, wait }
 import ../share/soil { Soil }
 import ./account { joined, signed_in }
-import ./approvals { approving }
 import ./deals
-import ./examples { in_march, march, plan_for, posting_for }
+import ./examples { march, plan_for, posting_for, terms_for }
 import ./main { play }
-import ./overview
-import ./scene {
-  Scene, accepting, accepting_change, approved_fill, calling_off, changing, closing_change,
-  has_worked, listing, proposing, race, seen_deal, terms_for,
+import ./moves {
+  accepting, accepting_change, approving, calling_off, changing, closing_change, has_worked,
+  listing, proposing, race, seen_deal,
 }
+import ./overview
+import ./scene { Scene, approved_fill }
 import ./sites
 
 with scenarios

@@ -4,9 +4,9 @@ import time { Date }
 import server/scenarios
 import ../share/plan { Plan, Weekday }
 import ./account { joined }
-import ./examples { march, plan_for, posting_for }
+import ./examples { march, plan_for, posting_for, terms_for }
 import ./main { play }
-import ./scene { approved_fill, set_scene, terms_for }
+import ./scene { approved_fill, set_scene }
 
 with scenarios
 

@@ -1,5 +1,4 @@
-import ./examples { figures_for, in_march, march }
-import ./scene { terms_for }
+import ./examples { figures_for, in_march, march, terms_for }
 
 fn ten_a_day() -> Deal {
   schedule = in_march([(8, 10), (9, 10), (10, 10)])

@@ -3,12 +3,10 @@ import server/scenarios { becomes_true, wait }
 import ../share/plan { Plan }
 import ../share/room { Terms }
 import ./account { joined }
-import ./approvals { approving }
-import ./examples { march, plan_for, posting_for }
+import ./examples { march, plan_for, posting_for, terms_for }
 import ./main { play }
-import ./scene {
-  Scene, accepting, approved_fill, proposing, seen_deal, seen_room, set_scene, terms_for,
-}
+import ./moves { accepting, approving, countering, proposing }
+import ./scene { Scene, approved_fill, set_scene }
 
 with scenarios, test_tabs
 
@@ -79,8 +77,7 @@ test "Accept is stopped once if the offer was changed while the manager looked a
     id = scene.offer(terms_for(2))
     bo = scene.bo.open_tab("/deals/{id}")
     bo.hide()
-    room = seen_room(scene.ann, scene.basin, scene.levee)
-    scene.ann.send(Server.negotiation.counter(seen_deal(scene.ann, id), room, terms_for(10)))
+    scene.ann.send(countering(scene.ann, id, terms_for(10)))
     bo.show()
     bo.click("Accept 50 loads")
     expect bo.has_text(css("body"), "has changed since") and scene.booked(scene.levee) == 0

@@ -1,13 +1,11 @@
 import sim
 import server/scenarios { wait }
 import ./account { joined }
-import ./approvals { approving }
-import ./examples { march, plan_for, posting_for }
+import ./examples { march, plan_for, posting_for, terms_for }
 import ./main { play }
-import ./scene {
-  accepting, calling_off, has_worked, proposing, race, seen_deal, set_scene, terms_for,
-}
 import ./matches
+import ./moves { accepting, approving, calling_off, has_worked, proposing, race, seen_deal }
+import ./scene { set_scene }
 import ./sites
 
 with scenarios

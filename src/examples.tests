@@ -2,6 +2,7 @@
 import time { Date }
 import ../share/plan { DailyLoads, DayLimit, Plan, TotalLoads, monday_to_friday }
 import ../share/posting { Posting }
+import ../share/room { Terms }
 import ../share/schedule { Figures, Schedule }
 import ../share/soil { Soil }
 
@@ -14,6 +15,10 @@ pub fn in_march(days: [(Int, Int)]) -> Schedule {
 
 pub fn figures_for(days: [(Int, Int)]) -> Figures {
   Map.of(days, ((day, loads)) => (march(day), DayLimit(loads)))
+}
+
+pub fn terms_for(per_day: Int, first: Int = 1, last: Int = 31) -> Terms {
+  Terms { per_day, first_day: march(first), last_day: march(last) }
 }
 
 // Works from Monday to Friday, between two days in March.

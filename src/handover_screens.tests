@@ -1,12 +1,13 @@
 import test_tabs { css }
 import server/scenarios { anonymous, checkpoint, wait }
 import ./account { mailed_code, signed_in }
+import ./examples { terms_for }
 import ./handovers { Cast, set_cast }
 import ./main { play }
+import ./moves { handing_over, listing, proposing }
 import ./notices { mail_to }
 import ./people { id_of }
 import ./reset
-import ./scene { handing_over, listing, proposing, terms_for }
 
 with scenarios, test_tabs
 

@@ -6,19 +6,18 @@ import server/scenarios { TestClient, checkpoint, kill, start, wait }
 import ../share/plan { TotalLoads }
 import ../share/posting { Posting }
 import ./account { signed_in }
-import ./approvals { approving }
 import ./deals
-import ./examples { march, plan_for, posting_for }
+import ./examples { march, plan_for, posting_for, terms_for }
 import ./main { play }
 import ./matches
-import ./negotiation
+import ./moves {
+  accepting, accepting_change, approving, calling_off, changing, closing, handing_over, has_worked,
+  listing, proposing, race, writing,
+}
 import ./notices { mail_to }
 import ./overview
 import ./people { id_of, invited }
-import ./scene {
-  accepting, accepting_change, approved_fill, calling_off, changing, handing_over, has_worked,
-  listing, proposing, race, seen_deal, terms_for, writing,
-}
+import ./scene { approved_fill }
 import ./sites
 import ./thread { words_for }
 import ./trucks
@@ -300,8 +299,8 @@ test "a site can't go to the other manager of a deal or an open offer, but a clo
       :finished => wait(24h * 14)
       :called_off => cy.send(calling_off(cy, id))
       :stopped | :lapsed => _ = eve.send(approving(eve, park, []))
-      :declined => cy.send(Server.negotiation.close(seen_deal(cy, id)))
-      :withdrawn => ann.send(Server.negotiation.close(seen_deal(ann, id)))
+      :declined => cy.send(closing(cy, id))
+      :withdrawn => ann.send(closing(ann, id))
     }
 
     (site, to, other) = if is_dig { (basin, "cy", "Park") } else { (park, "ann", "Basin") }

@@ -6,18 +6,16 @@ import server/scenarios { Call, checkpoint, wait }
 import ../share/posting { Location, Note, Posting, SiteName }
 import ../share/soil { Soil }
 import ./account { signed_in }
-import ./approvals { approving }
 import ./deals
-import ./examples { march, plan_for, posting_for }
+import ./examples { march, plan_for, posting_for, terms_for }
 import ./handovers { Cast, set_cast }
 import ./main { play }
-import ./negotiation
+import ./moves {
+  accepting, accepting_change, approving, calling_off, changing, closing, closing_change,
+  countering, handing_over, has_worked, listing, proposing, race, writing,
+}
 import ./notices { mail_to }
 import ./people { id_of }
-import ./scene {
-  accepting, accepting_change, calling_off, changing, closing_change, handing_over, has_worked,
-  listing, proposing, race, seen_deal, seen_room, terms_for, writing,
-}
 import ./sites
 import ./thread { words_for }
 
@@ -263,11 +261,9 @@ fn Cast.anns_move(self, move: Move) -> Call {
   bo.send(changing(bo, deal, [(8, 1)]))
   match move {
     :offer => ann.new_call(proposing(ann, basin, levee, terms))
-    :counter => ann.new_call(
-      Server.negotiation.counter(seen_deal(ann, offer), seen_room(ann, basin, levee), terms)
-    )
+    :counter => ann.new_call(countering(ann, offer, terms))
     :accept_offer => ann.new_call(accepting(ann, offer))
-    :close_offer => ann.new_call(Server.negotiation.close(seen_deal(ann, offer)))
+    :close_offer => ann.new_call(closing(ann, offer))
     :change => ann.new_call(changing(ann, deal, [(8, 2)]))
     :accept_change => ann.new_call(accepting_change(ann, deal))
     :close_change => ann.new_call(closing_change(ann, deal))

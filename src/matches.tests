@@ -2,10 +2,10 @@ import calls { Edit }
 import test_tabs { css }
 import server/scenarios { wait }
 import ./account { joined }
-import ./approvals { approving }
 import ./examples { march, plan_for, posting_for }
 import ./main { play }
-import ./scene { approved_fill, listing, set_scene }
+import ./moves { approving, listing }
+import ./scene { approved_fill, set_scene }
 
 with scenarios
 

@@ -8,17 +8,15 @@ import server/scenarios { Reply, TestClient, move_clock }
 import ../share/plan { DailyLoads, DayLimit, Plan, TotalLoads }
 import ../share/posting { Posting }
 import ./account { joined, signed_in }
-import ./approvals { approving }
 import ./deals
-import ./examples { march, plan_for, posting_for }
+import ./examples { march, plan_for, posting_for, terms_for }
 import ./main { play }
 import ./matches
-import ./negotiation
-import ./overview
-import ./scene {
-  accepting, accepting_change, calling_off, changing, closing_change, handing_over, has_worked,
-  listing, proposing, seen_deal, seen_room, terms_for,
+import ./moves {
+  accepting, accepting_change, approving, calling_off, changing, closing, closing_change,
+  countering, handing_over, has_worked, listing, proposing,
 }
+import ./overview
 import ./sites
 
 with scenarios
@@ -215,8 +213,7 @@ fn World.offer(edit self, offerer: Int, answerer: Int, per_day: Int, first: Int)
   is_allowed = @may_deal(offerer, answerer) and loads.sum() > 0
   if @open_deal(offerer, answerer) is some(at) {
     id = copy @deals[at].id
-    room = seen_room(manager, dig, fill)
-    reply = manager.post_call(Server.negotiation.counter(seen_deal(manager, id), room, terms))
+    reply = manager.post_call(countering(manager, id, terms))
     if check(reply, is_allowed) {
       @deals[at] = ModelDeal { id, offerer, answerer, maker, loads }
     }
@@ -244,7 +241,7 @@ fn World.back_out(edit self, at: Int, is_offerer: Bool) {
   deal = copy @deals[at]
   manager = @sites[if is_offerer { deal.offerer } else { deal.answerer }].manager
   if deal.phase is :offered {
-    manager.send(Server.negotiation.close(seen_deal(manager, deal.id)))
+    manager.send(closing(manager, deal.id))
     return @end(at)
   }
 

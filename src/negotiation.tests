@@ -4,12 +4,10 @@ import server/scenarios { kill, start, wait }
 import ../share/posting { Posting }
 import ./account { joined }
 import ./deals
-import ./examples { basin, in_march, march, plan_for, posting_for }
+import ./examples { basin, in_march, march, plan_for, posting_for, terms_for }
 import ./main { play }
-import ./scene {
-  accepting, approved_fill, has_worked, listing, proposing, race, seen_deal, seen_room, set_scene,
-  terms_for,
-}
+import ./moves { accepting, closing, countering, has_worked, listing, proposing, race, seen_deal }
+import ./scene { approved_fill, set_scene }
 import ./sites
 
 with scenarios
@@ -19,8 +17,7 @@ test "one manager proposes, the other counters, and the first accepts" {
     scene = set_scene()
     (ann, bo, id) = (scene.ann, scene.bo, scene.offer(terms_for(10)))
     expect scene.booked(scene.basin) == 0
-    room = seen_room(bo, scene.basin, scene.levee)
-    bo.send(Server.negotiation.counter(seen_deal(bo, id), room, terms_for(6, first: 10)))
+    bo.send(countering(bo, id, terms_for(6, first: 10)))
     expect bo.send(accepting(bo, id)) fails e and e.kind is :forbidden
     ann.send(accepting(ann, id))
 
@@ -37,8 +34,7 @@ test "an offer that has changed isn't accepted unseen" {
     scene = set_scene()
     (ann, id) = (scene.ann, scene.offer(terms_for(2)))
     stale = accepting(scene.bo, id)
-    room = seen_room(ann, scene.basin, scene.levee)
-    ann.send(Server.negotiation.counter(seen_deal(ann, id), room, terms_for(10)))
+    ann.send(countering(ann, id, terms_for(10)))
     expect scene.bo.send(stale) fails e and e.code == "changed_elsewhere"
     expect scene.booked(scene.levee) == 0
   })
@@ -86,11 +82,9 @@ test "nobody proposes or counters while either site is off the board" {
     owner = if site_id == scene.basin { copy ann } else { copy bo }
     person = each(copy scene.admin, owner)
     person.send(listing(person, site_id, false))
-    room = seen_room(bo, scene.basin, scene.levee)
-    expect bo.send(Server.negotiation.counter(seen_deal(bo, id), room, terms_for(4))) fails e
-      and e.message == refusal
+    expect bo.send(countering(bo, id, terms_for(4))) fails e and e.message == refusal
 
-    bo.send(Server.negotiation.close(seen_deal(bo, id)))
+    bo.send(closing(bo, id))
     for manager in [ann, bo] {
       expect manager.send(proposing(manager, scene.basin, scene.levee, terms_for(5))) fails e
         and e.message == refusal
@@ -195,13 +189,11 @@ test "if Ann undercuts her offer as Bo accepts it, just one of them succeeds" (s
     scene = set_scene()
     (ann, bo, id) = (scene.ann, scene.bo, scene.offer(terms_for(8)))
     smaller = Posting { ..basin(), plan: plan_for(2, 12, 12, 39) }
-    room = seen_room(ann, scene.basin, scene.levee)
     undercut = match rival {
       :cuts_a_day => ann.new_call(Server.sites.set_day_limit(scene.basin, march(9), Edit.of(12, 7)))
       :cuts_the_total => ann.new_call(Server.sites.update(scene.basin, Edit.of(basin(), smaller)))
-      :changes_the_offer =>
-        ann.new_call(Server.negotiation.counter(seen_deal(ann, id), room, terms_for(10)))
-      :withdraws_the_offer => ann.new_call(Server.negotiation.close(seen_deal(ann, id)))
+      :changes_the_offer => ann.new_call(countering(ann, id, terms_for(10)))
+      :withdraws_the_offer => ann.new_call(closing(ann, id))
     }
 
     replies = race(seed, [bo.new_call(accepting(bo, id)), undercut])

@@ -1,13 +1,12 @@
 import server/scenarios { Checkpoint, checkpoint, kill, last_as_reply, start, wait }
-import ./approvals { approving }
-import ./examples { basin, posting_for }
+import ./examples { basin, posting_for, terms_for }
 import ./main { play }
-import ./negotiation
-import ./people { id_of, invited }
-import ./scene {
-  accepting, accepting_change, calling_off, changing, closing_change, handing_over, proposing,
-  seen_deal, seen_room, set_scene, terms_for, writing,
+import ./moves {
+  accepting, accepting_change, approving, calling_off, changing, closing, closing_change,
+  countering, handing_over, proposing, seen_deal, writing,
 }
+import ./people { id_of, invited }
+import ./scene { set_scene }
 import ./sites
 
 with scenarios
@@ -68,11 +67,10 @@ test "a manager gets one mail for each of the other's moves, which says what it 
     id = offerer.send(proposing(offerer, scene.basin, scene.levee, terms_for(5)))
     if move is :call_off { mover.send(accepting(mover, id)) }
 
-    (seen, room) = (seen_deal(mover, id), seen_room(mover, scene.basin, scene.levee))
     news = news_after(() => mover.send(match move {
-      :counter => Server.negotiation.counter(seen, room, terms_for(4))
-      :acceptance => Server.negotiation.accept(seen)
-      :refusal | :withdrawal => Server.negotiation.close(seen)
+      :counter => countering(mover, id, terms_for(4))
+      :acceptance => accepting(mover, id)
+      :refusal | :withdrawal => closing(mover, id)
       :call_off => calling_off(mover, id)
       :message => writing(mover, id, "Hello")
     }))

@@ -4,11 +4,11 @@ import ../share/plan { TotalLoads }
 import ../share/posting { Kind }
 import ../share/soil { Soil }
 import ./account { joined }
-import ./approvals { approving }
-import ./examples { plan_for, posting_for }
+import ./examples { plan_for, posting_for, terms_for }
 import ./handovers { Cast, set_cast }
 import ./main { play }
-import ./scene { approved_fill, listing, proposing, set_scene, terms_for }
+import ./moves { approving, listing, proposing }
+import ./scene { approved_fill, set_scene }
 
 with scenarios, test_tabs
 

@@ -1,11 +1,11 @@
 // After two handovers, whoever made an open offer or change may manage the site that has to answer.
 import test_tabs { BrowserTab, css }
 import server/scenarios
+import ./examples { terms_for }
 import ./handovers { Cast, set_cast }
 import ./main { play }
-import ./negotiation
-import ./scene {
-  accepting, accepting_change, changing, closing_change, proposing, seen_deal, seen_room, terms_for,
+import ./moves {
+  accepting, accepting_change, changing, closing, closing_change, countering, proposing, seen_deal,
   writing,
 }
 
@@ -84,7 +84,7 @@ test "they can decline their own offer or change" {
     Cast { ann, deal, .. } = cast
     if is_offer {
       id = cast.offer_and_swap()
-      ann.send(Server.negotiation.close(seen_deal(ann, id)))
+      ann.send(closing(ann, id))
       expect seen_deal(ann, id).value.status is :declined
     } else {
       cast.change_and_swap()
@@ -97,10 +97,9 @@ test "they can decline their own offer or change" {
 test "they can accept once the new manager has sent it again, even unchanged" {
   play(() => {
     cast = set_cast()
-    Cast { ann, dee, basin, park, .. } = cast
+    Cast { ann, dee, basin, .. } = cast
     id = cast.offer_and_swap()
-    (seen, room) = (seen_deal(dee, id), seen_room(dee, basin, park))
-    dee.send(Server.negotiation.counter(seen, room, seen.value.offer.terms))
+    dee.send(countering(dee, id, seen_deal(dee, id).value.offer.terms))
     ann.send(accepting(ann, id))
     expect cast.booked(basin) == 70
   })

@@ -2,11 +2,10 @@
 import test_tabs { BrowserTab, css }
 import server/scenarios { wait }
 import ../share/soil { Soil }
-import ./approvals { approving }
-import ./examples { plan_for, posting_for }
+import ./examples { plan_for, posting_for, terms_for }
 import ./handovers { Cast, set_cast }
 import ./main { play }
-import ./scene { proposing, terms_for }
+import ./moves { approving, proposing }
 import ./sites
 
 with scenarios, test_tabs

@@ -3,11 +3,12 @@ import test_tabs { BrowserTab, css }
 import server/scenarios { TestClient, anonymous, kill, start, wait }
 import ../share/plan { Plan }
 import ./account { joined, signed_in }
-import ./examples { basin, late_basin, levee, march, plan_for, posting_for }
+import ./examples { basin, late_basin, levee, march, plan_for, posting_for, terms_for }
 import ./main { play }
 import ./matches
+import ./moves { accepting, has_worked, listing, race }
 import ./people { id_of, invited }
-import ./scene { Scene, accepting, has_worked, listing, race, set_scene, terms_for }
+import ./scene { Scene, set_scene }
 
 with scenarios
 

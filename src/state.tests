@@ -4,9 +4,8 @@ import zone { Zone }
 import ../share/posting { Posting }
 import ../share/room { Terms }
 import ./deal { Offer, Revision, Status }
-import ./examples { basin, figures_for, in_march, levee, march }
-import ./scene { terms_for }
 import ./diary { Diary }
+import ./examples { basin, figures_for, in_march, levee, march, terms_for }
 
 // Ann manages the dig "basin", and Bo the fill "levee", which may take clay. Ann has offered Bo 5
 // loads.

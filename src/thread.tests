@@ -1,10 +1,11 @@
 import test_tabs { css }
 import server/scenarios { TestClient }
 import ./account { joined }
+import ./examples { terms_for }
 import ./handovers { Cast, set_cast }
 import ./main { play }
-import ./negotiation
-import ./scene { accepting, calling_off, seen_deal, seen_room, set_scene, terms_for, writing }
+import ./moves { accepting, calling_off, countering, writing }
+import ./scene { set_scene }
 
 with scenarios
 
@@ -15,8 +16,7 @@ test "a thread has each move and message in order" with test_tabs {
     tab = bo.open_tab("/deals/{id}")
     tab.type("Message", "Six is all my gate can take.")
     tab.click("Send message")
-    room = seen_room(bo, scene.basin, scene.levee)
-    bo.send(Server.negotiation.counter(seen_deal(bo, id), room, terms_for(6)))
+    bo.send(countering(bo, id, terms_for(6)))
     scene.ann.send(accepting(scene.ann, id))
     expect scene.ann.open_tab("/deals/{id}").texts(css(".thread li p")) == [
       "You offered 50 loads, at up to 10 a day. now",

@@ -1,20 +1,18 @@
 import calls { Edit }
 import zone
 import server/scenarios { checkpoint, move_clock }
-import ./approvals { approving }
 import ./comparisons
 import ./deals
-import ./examples { march, plan_for, posting_for }
+import ./examples { march, plan_for, posting_for, terms_for }
 import ./main { play_in }
 import ./matches
-import ./overview
-import ./scene {
-  Scene, accepting, accepting_change, calling_off, changing, seen_deal, seen_room, set_scene,
-  terms_for,
+import ./moves {
+  accepting, accepting_change, approving, calling_off, changing, closing, countering, seen_deal,
 }
+import ./overview
+import ./scene { Scene, set_scene }
 import ./sites
 import ./trucks
-import ./negotiation
 
 const london = "GMT0BST,M3.5.0/1,M10.5.0"
 
@@ -87,7 +85,7 @@ test "a day can be offered, agreed and edited until the midnight that begins it"
       expect if is_past { reply.contains(refusals[at]) } else { reply.status() == 200 }
     }
 
-    if is_past { bo.send(Server.negotiation.close(seen_deal(bo, open))) }
+    if is_past { bo.send(closing(bo, open)) }
     offer = seen_deal(ann, scene.offer(terms_for(1))).value.offer
     expect offer.schedule.keys().min() == march(if is_past { 9 } else { 8 })
   })
@@ -97,8 +95,7 @@ test "a counter, a new last day and the board go by the same midnight" with scen
   is_past = each(false, true)
   around_midnight(is_past, each(false, true), (scene, _, open) => {
     (ann, bo) = (scene.ann, scene.bo)
-    room = seen_room(bo, scene.basin, scene.levee)
-    bo.send(Server.negotiation.counter(seen_deal(bo, open), room, terms_for(1)))
+    bo.send(countering(bo, open, terms_for(1)))
     expect seen_deal(ann, open).value.offer.schedule.keys().min()
       == march(if is_past { 9 } else { 8 })
 

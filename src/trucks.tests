@@ -2,10 +2,10 @@ import csv
 import test_tabs { css }
 import server/scenarios { wait }
 import ./account { joined }
-import ./approvals { approving }
-import ./examples { plan_for, posting_for }
+import ./examples { plan_for, posting_for, terms_for }
 import ./main { play }
-import ./scene { accepting, approved_fill, calling_off, proposing, set_scene, terms_for }
+import ./moves { accepting, approving, calling_off, proposing }
+import ./scene { approved_fill, set_scene }
 
 with scenarios, test_tabs
 

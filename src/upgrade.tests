@@ -4,14 +4,13 @@ import test_tabs { css }
 import server/scenarios { Checkpoint, TestClient, anonymous, checkpoint, wait }
 import ./account { joined, mailed_code, signed_in }
 import ./deals
+import ./examples { terms_for }
 import ./main { play_on }
 import ./matches
+import ./moves { accepting, accepting_change, changing, handing_over, listing, proposing }
 import ./notices { mail_to }
 import ./overview
 import ./reset
-import ./scene {
-  accepting, accepting_change, changing, handing_over, listing, proposing, terms_for,
-}
 import ./sites
 import ./thread { words_for }
 
