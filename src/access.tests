@@ -3,7 +3,6 @@ import server/access_test { Customer }
 import server/scenarios { TestClient, anonymous }
 import server/two_worlds
 import ../share/room { Room, Terms }
-import ./account { joined, signed_in }
 import ./changes
 import ./deal { Offer }
 import ./endings
@@ -14,10 +13,11 @@ import ./moves {
   handing_over, proposing, seen_deal, writing,
 }
 import ./negotiation { Position }
-import ./people { invited }
+import ./people
 import ./scene { approved_fill, set_scene }
 import ./sites
 import ./thread { Recipient }
+import ./users { id_of, invited, signed_in }
 
 // This fails if a user can see or change what's another's, or use what's only for staff. It finds
 // each export by itself. What the app is meant to share is listed here.
@@ -46,7 +46,7 @@ test "each route keeps users apart" with scenarios {
 test "only staff can tell what a member's email address is" with scenarios {
   set_time_limit(5m)
   two_worlds.run(play, worlds => {
-    (admin, (bo, _)) = (signed_in("admin"), invited("bo"))
+    (admin, bo) = (signed_in("admin"), invited("bo"))
     _ = worlds.secretly_either(
       owner: admin,
       outsiders: [bo, anonymous()],
@@ -60,7 +60,7 @@ test "only staff can tell what a member's email address is" with scenarios {
 test "another manager can't tell that an offer has been made" with scenarios {
   set_time_limit(5m)
   two_worlds.run(play, worlds => {
-    (scene, (di, _)) = (set_scene(), invited("di"))
+    (scene, di) = (set_scene(), invited("di"))
     offering = proposing(scene.ann, scene.basin, scene.levee, terms_for(5))
     reply = worlds.secretly(
       owner: scene.ann,
@@ -74,7 +74,7 @@ test "another manager can't tell that an offer has been made" with scenarios {
 test "another manager can't tell that a change has been proposed" with scenarios {
   set_time_limit(5m)
   two_worlds.run(play, worlds => {
-    (scene, (di, _)) = (set_scene(), invited("di"))
+    (scene, di) = (set_scene(), invited("di"))
     id = scene.agree(terms_for(5))
     proposal = changing(scene.ann, id, [(8, 0), (9, 10)])
     _ = worlds.secretly(
@@ -89,7 +89,7 @@ test "another manager can't tell that a change has been proposed" with scenarios
 test "not even an admin can tell what two managers have written" with scenarios {
   set_time_limit(5m)
   two_worlds.run(play, worlds => {
-    (scene, (di, _)) = (set_scene(), invited("di"))
+    (scene, di) = (set_scene(), invited("di"))
     id = scene.offer(terms_for(5))
     (low, high) =
       (writing(scene.ann, id, "It's $40 a load."), writing(scene.ann, id, "It's $55 a load."))
@@ -106,7 +106,7 @@ test "not even an admin can tell what two managers have written" with scenarios 
 test "a site's new manager can't tell what the old one was sent" with scenarios {
   set_time_limit(5m)
   two_worlds.run(play, worlds => {
-    (scene, (di, _)) = (set_scene(), invited("di"))
+    (scene, di) = (set_scene(), invited("di"))
     (bo, id) = (scene.bo, scene.offer(terms_for(5)))
     (low, high) = (writing(bo, id, "It's $40 a load."), writing(bo, id, "It's $155 a load."))
     _ = worlds.secretly_either(
@@ -153,11 +153,11 @@ const only_for_admins = """
 // This is called for each of two users, on one server. If the test can't make an export work, it
 // prints a line to add here, and a release waits for that.
 fn set_up_users(name: Str) -> Customer {
-  (user, signed_out, admin) = (joined(name), joined("old-{name}"), signed_in("admin"))
+  (user, signed_out, admin) = (invited(name), invited("old-{name}"), signed_in("admin"))
   expect signed_out.post("/_calls/sign_out", "").status() == 204
-  ((clerk, _), (leaver, leaver_id)) =
-    (invited("clerk-{name}", :consultant), invited("left-{name}", :consultant))
-  partner = joined("partner-{name}")
+  (clerk, leaver) = (invited("clerk-{name}", :consultant), invited("left-{name}", :consultant))
+  leaver_id = id_of(admin, "left-{name}")
+  partner = invited("partner-{name}")
   set_up_deals(name, user, partner, admin)
   Customer {
     people: [user, partner],

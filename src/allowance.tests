@@ -1,5 +1,4 @@
 import server/scenarios { kill, start, wait }
-import ./account { joined }
 import ./examples { basin, terms_for }
 import ./main { play }
 import ./moves {
@@ -8,12 +7,13 @@ import ./moves {
 }
 import ./scene { set_scene }
 import ./sites
+import ./users { invited }
 
 with scenarios
 
 test "one account can't post sites without end" {
   play(() => {
-    ann = joined("ann")
+    ann = invited("ann")
     replies = List.filled_by(250, _ => ann.post_call(Server.sites.post(:dig, basin())))
     expect replies.count(has_worked) == 200
   })
@@ -61,7 +61,7 @@ test "proposing, replacing and countering a change use the allowance, and answer
 
 test "a handover uses nobody's allowance, and doesn't need any" {
   play(() => {
-    (scene, di) = (set_scene(), joined("di"))
+    (scene, di) = (set_scene(), invited("di"))
     (ann, admin, id) = (scene.ann, scene.admin, scene.offer(terms_for(1)))
     for _ in 0..197 { ann.send(writing(ann, id, "Well?")) }
     for _ in 0..101 {
@@ -78,7 +78,7 @@ test "a handover uses nobody's allowance, and doesn't need any" {
 
 test "a message that's refused for being late uses none of the allowance" {
   play(() => {
-    (scene, _) = (set_scene(), joined("di"))
+    (scene, _) = (set_scene(), invited("di"))
     (bo, id) = (scene.bo, scene.offer(terms_for(1)))
     late = writing(bo, id, "Well?")
     for _ in 0..198 { bo.send(late) }

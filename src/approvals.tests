@@ -2,7 +2,6 @@ import sim
 import test_tabs { css }
 import server/scenarios { TestClient, becomes_true, kill, start, wait }
 import ../share/plan { DailyLoads, Plan, TotalLoads }
-import ./account { joined, signed_in }
 import ./deals
 import ./examples { basin, late_basin, levee, march, plan_for, posting_for, terms_for }
 import ./handovers { Cast, set_cast }
@@ -10,21 +9,22 @@ import ./main { play }
 import ./matches
 import ./moves { accepting, approving, calling_off, has_worked, listing, proposing, race }
 import ./overview
-import ./people { invited }
+import ./people
 import ./scene { Scene, set_scene }
 import ./sites
+import ./users { id_of, invited, signed_in }
 
 with scenarios
 
 test "a consultant reviews a fill, and its manager sees the result" with test_tabs {
   play(() => {
-    bo = joined("bo")
+    bo = invited("bo")
     _ = bo.send(Server.sites.post(:dig, basin()))
     site = bo.open_tab("/sites/{bo.send(Server.sites.post(:fill, levee()))}")
     expect site.has_text(css("[aria-label=Approval]"), "Waiting for a consultant's review.")
     expect not site.is_visible("Review")
 
-    office = invited("cy", :consultant).0.open_tab("/approvals")
+    office = invited("cy", :consultant).open_tab("/approvals")
     expect office.texts(css("tbody tr")) == ["Levee Levee Lane Clay Not reviewed yet Review"]
     office.click("Review Levee")
     office.click(css("input[value=rock]"))
@@ -47,10 +47,10 @@ test "a consultant reviews a fill, and its manager sees the result" with test_ta
 
 test "a manager can't approve soil for their own site, even once they're a consultant" {
   play(() => {
-    (bo, bo_id) = invited("bo")
+    (bo, admin) = (invited("bo"), signed_in("admin"))
     id = bo.send(Server.sites.post(:fill, levee()))
     expect bo.send(approving(bo, id, [:clay])) fails e and e.kind is :forbidden
-    signed_in("admin").send(Server.people.set_role(bo_id, :consultant))
+    admin.send(Server.people.set_role(id_of(admin, "bo"), :consultant))
     expect bo.send(approving(bo, id, [:clay])) fails e
       and e.message == "You manage this site, so another consultant has to review it."
     expect not bo.send(Server.sites.one(id)).site.may_review
@@ -60,10 +60,10 @@ test "a manager can't approve soil for their own site, even once they're a consu
 test "a dig's manager who is made a consultant can't approve their own soil for a fill"
     with test_tabs {
   play(() => {
-    (ann, ann_id) = invited("ann")
+    (ann, admin) = (invited("ann"), signed_in("admin"))
     _ = ann.send(Server.sites.post(:dig, Posting { ..basin(), soil: :made_ground }))
-    id = joined("bo").send(Server.sites.post(:fill, levee()))
-    signed_in("admin").send(Server.people.set_role(ann_id, :consultant))
+    id = invited("bo").send(Server.sites.post(:fill, levee()))
+    admin.send(Server.people.set_role(id_of(admin, "ann"), :consultant))
     expect ann.send(approving(ann, id, [:made_ground])) fails e and e.kind is :forbidden
     tab = ann.open_tab("/")
     expect tab.is_visible("You manage a site, so other consultants have to do the reviews.")
@@ -72,7 +72,7 @@ test "a dig's manager who is made a consultant can't approve their own soil for 
 
 test "a dig has no approval" {
   play(() => {
-    (ann, admin) = (joined("ann"), signed_in("admin"))
+    (ann, admin) = (invited("ann"), signed_in("admin"))
     id = ann.send(Server.sites.post(:dig, basin()))
     expect admin.send(approving(admin, id, [:clay])) fails e and e.kind is :forbidden
   })
@@ -80,7 +80,7 @@ test "a dig has no approval" {
 
 test "a manager can't move a fill while it's being reviewed, or afterward" {
   play(() => {
-    (bo, admin) = (joined("bo"), signed_in("admin"))
+    (bo, admin) = (invited("bo"), signed_in("admin"))
     id = bo.send(Server.sites.post(:fill, levee()))
     stale = approving(admin, id, [:clay])
     moved = Posting { ..levee(), location: "The water meadow" }
@@ -95,8 +95,8 @@ test "a manager can't move a fill while it's being reviewed, or afterward" {
 
 test "one consultant's review doesn't overwrite another's unseen" (first: List<Soil>) {
   play(() => {
-    (admin, (cy, _)) = (signed_in("admin"), invited("cy", :consultant))
-    id = joined("bo").send(Server.sites.post(:fill, levee()))
+    (admin, cy) = (signed_in("admin"), invited("cy", :consultant))
+    id = invited("bo").send(Server.sites.post(:fill, levee()))
     stale = approving(cy, id, Soil.all.filter(soil => not first.has(soil)))
     _ = admin.send(approving(admin, id, first))
     expect cy.send(stale) fails e and e.code == "changed_elsewhere"
@@ -105,8 +105,8 @@ test "one consultant's review doesn't overwrite another's unseen" (first: List<S
 
 test "a first review that approves nothing isn't overwritten unseen" with test_tabs {
   play(() => {
-    (admin, (cy, _)) = (signed_in("admin"), invited("cy", :consultant))
-    id = joined("bo").send(Server.sites.post(:fill, levee()))
+    (admin, cy) = (signed_in("admin"), invited("cy", :consultant))
+    id = invited("bo").send(Server.sites.post(:fill, levee()))
     stale = approving(cy, id, [:made_ground])
     office = cy.open_tab("/approvals")
     office.click("Review Levee")

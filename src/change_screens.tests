@@ -8,12 +8,11 @@ import ./examples { march }
 import ./main { play }
 import ./matches
 import ./moves { accepting_change, calling_off, changing }
+import ./observing { badges }
 import ./scene { Scene }
 import ./sites
 
 with scenarios, test_tabs
-
-fn badges(tab: BrowserTab) -> List<Text> { tab.texts(css("hgroup .badge")) }
 
 fn matched(manager: TestClient) -> List<Text> {
   manager.send(Server.matches.list()).map(it => Text("{it.fill.name} {it.loads}"))

@@ -2,7 +2,6 @@ import calls { Edit }
 import sim
 import server/scenarios { TestClient, kill, start, wait }
 import ../share/soil { Soil }
-import ./account { joined, signed_in }
 import ./deals
 import ./examples { march, plan_for, posting_for, terms_for }
 import ./main { play }
@@ -13,6 +12,7 @@ import ./moves {
 import ./overview
 import ./scene { Scene, approved_fill }
 import ./sites
+import ./users { invited, signed_in }
 
 with scenarios
 
@@ -21,7 +21,7 @@ with scenarios
 pub data Running { scene: Scene, id: Text, cy: TestClient, park: Text }
 
 pub fn running_deal() -> Running {
-  (ann, bo, cy, admin) = (joined("ann"), joined("bo"), joined("cy"), signed_in("admin"))
+  (ann, bo, cy, admin) = (invited("ann"), invited("bo"), invited("cy"), signed_in("admin"))
   plan = plan_for(8, 26, 12, 100)
   basin = ann.send(Server.sites.post(:dig, posting_for("Basin", plan)))
   levee = approved_fill(bo, admin, posting_for("Levee", plan), [:clay])

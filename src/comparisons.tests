@@ -3,10 +3,10 @@ import test_tabs { BrowserTab, css }
 import time { Date }
 import server/scenarios
 import ../share/plan { Plan, Weekday }
-import ./account { joined }
 import ./examples { march, plan_for, posting_for, terms_for }
 import ./main { play }
 import ./scene { approved_fill, set_scene }
+import ./users { invited }
 
 with scenarios
 
@@ -33,7 +33,7 @@ test "the working shows each site's room by day, and which limit decides" with t
 test "any two sites can be compared, and soil that isn't approved comes to nothing" with test_tabs {
   play(() => {
     scene = set_scene()
-    park = approved_fill(joined("di"), scene.admin, posting_for("Park", plan_for(2, 31, 9, 90)), [
+    park = approved_fill(invited("di"), scene.admin, posting_for("Park", plan_for(2, 31, 9, 90)), [
       :topsoil,
     ])
     tab = scene.admin.open_tab("/matches")

@@ -1,16 +1,15 @@
-import test_tabs { BrowserTab, css }
+import test_tabs { css }
 import server/scenarios { becomes_true, wait }
 import ../share/plan { Plan }
 import ../share/room { Terms }
-import ./account { joined }
 import ./examples { march, plan_for, posting_for, terms_for }
 import ./main { play }
 import ./moves { accepting, approving, countering, proposing }
+import ./observing { badges }
 import ./scene { Scene, approved_fill, set_scene }
+import ./users { invited }
 
 with scenarios, test_tabs
-
-fn stage(tab: BrowserTab) -> Text { tab.texts(css("hgroup .badge")).join(" ") }
 
 test "two managers go from a match to a deal, and each sees the other's moves" {
   play(() => {
@@ -23,7 +22,7 @@ test "two managers go from a match to a deal, and each sees the other's moves" {
     expect ann.is_visible("That comes to 27 loads over 4 days, Mar 8 – Mar 11, 2027.")
     expect ann.texts(css(".offered")).join(",") == ",,,8,8,8,3,,,,"
     ann.click("Send offer")
-    expect stage(ann) == "Waiting for them" and not ann.is_visible("Accept 27 loads")
+    expect badges(ann) == ["Waiting for them"] and not ann.is_visible("Accept 27 loads")
 
     bo = scene.bo.open_tab(ann.address())
     expect bo.is_visible("ann offers up to 8 loads a day") and bo.is_enabled("Accept 27 loads")
@@ -31,10 +30,10 @@ test "two managers go from a match to a deal, and each sees the other's moves" {
     bo.type("Loads a day", "6")
     bo.type("From", "2027-03-10")
     bo.click("Send offer")
-    expect becomes_true(15s, () => stage(ann) == "Needs your answer")
+    expect becomes_true(15s, () => badges(ann) == ["Needs your answer"])
 
     ann.click("Accept 18 loads")
-    expect becomes_true(15s, () => stage(bo) == "Agreed")
+    expect becomes_true(15s, () => badges(bo) == ["Agreed"])
     expect bo.texts(css(".stats > div"))
       == ["Loads agreed 18", "Most in a day 6", "First day Mar 10, 2027", "Last day Mar 12, 2027"]
     expect bo.texts(css(".tickets li")) == ["Wed, Mar 10 6", "Thu, Mar 11 6", "Fri, Mar 12 6"]
@@ -50,7 +49,7 @@ test "two managers go from a match to a deal, and each sees the other's moves" {
 
 test "an offer whose room has been taken says so, and can be countered to fit" {
   play(() => {
-    (scene, di) = (set_scene(), joined("di"))
+    (scene, di) = (set_scene(), invited("di"))
     id = scene.offer(terms_for(10))
     yard = approved_fill(di, scene.admin, posting_for("Yard", plan_for(9, 9, 9, 90)), [:clay])
     rival = accepting(di, scene.ann.send(proposing(scene.ann, scene.basin, yard, terms_for(9))))
@@ -93,7 +92,7 @@ test "a deal is agreed once, whatever the network does" {
     bo.set_network(each(:lost_request(1), :lost_reply(1), :repeat(5s)))
     bo.click("Accept 20 loads")
     wait(45s)
-    expect stage(bo) == "Agreed" and scene.booked(scene.basin) == 20
+    expect badges(bo) == ["Agreed"] and scene.booked(scene.basin) == 20
     expect not bo.has_text(css("body"), "changed since")
   })
 }
@@ -103,13 +102,13 @@ test "an offer can be withdrawn or declined, and a consultant can only look" {
     scene = set_scene()
     ann = scene.ann.open_tab("/deals/{scene.offer(terms_for(4))}")
     office = scene.admin.open_tab(ann.address())
-    expect stage(office) == "Under offer" and not office.is_visible("Counter")
+    expect badges(office) == ["Under offer"] and not office.is_visible("Counter")
     ann.click("Withdraw")
     ann.click("Withdraw it")
     bo = scene.bo.open_tab("/deals/{scene.offer(terms_for(4))}")
     bo.click("Decline")
     bo.click("Decline it")
-    expect stage(ann) == "Withdrawn" and stage(bo) == "Declined"
+    expect badges(ann) == ["Withdrawn"] and badges(bo) == ["Declined"]
   })
 }
 
@@ -119,12 +118,12 @@ test "a deal that's called off shows which loads still count" {
     id = scene.agree(terms_for(8, last: 10))
     wait(24h * 8)
     ann = scene.ann.open_tab("/deals/{id}")
-    expect stage(ann) == "Under way"
+    expect badges(ann) == ["Under way"]
     ann.click("Call off")
     ann.type("Your reason, for the other manager", "The gate is flooded.")
     ann.click("Call it off")
     expect ann.texts(css(".bubble")) == ["The gate is flooded."]
-    expect stage(ann) == "Called off" and ann.texts(css(".stats dd"))[0] == "16"
+    expect badges(ann) == ["Called off"] and ann.texts(css(".stats dd"))[0] == "16"
     expect ann.texts(css(".tickets .counts")) == ["Mon, Mar 8 8", "Tue, Mar 9 8"]
   })
 }
@@ -135,14 +134,14 @@ test "withdrawing an approval stops a deal, but one that had ended stays finishe
     ids = [scene.agree(terms_for(1, last: 8)), scene.agree(terms_for(1)), scene.offer(terms_for(1))]
     wait(24h * 8)
     _ = scene.admin.send(approving(scene.admin, scene.levee, []))
-    expect ids.map(id => stage(scene.ann.open_tab("/deals/{id}")))
-      == ["Finished", "Stopped", "Lapsed"]
+    expect ids.map(id => badges(scene.ann.open_tab("/deals/{id}")))
+      == [["Finished"], ["Stopped"], ["Lapsed"]]
   })
 }
 
 test "each person's list has just the deals that they may see, with their own turn first" {
   play(() => {
-    (scene, di) = (set_scene(), joined("di"))
+    (scene, di) = (set_scene(), invited("di"))
     _ = scene.agree(terms_for(3, first: 11))
     yard = approved_fill(di, scene.admin, posting_for("Yard", plan_for(2, 31, 9, 90)), [:clay])
     _ = di.send(proposing(di, scene.basin, yard, terms_for(7, last: 4)))
@@ -176,7 +175,7 @@ test "a deal is under way from its first day through its last" {
     wait(24h * 6)
     for expected in ["Agreed", "Under way", "Under way", "Finished"] {
       tab = scene.ann.open_tab("/deals/{id}")
-      expect stage(tab) == expected
+      expect badges(tab) == [expected]
       tab.close()  // A long wait makes the clock jump, which times out an open tab's requests.
       wait(24h)
     }

@@ -1,12 +1,12 @@
 import sim
 import server/scenarios { wait }
-import ./account { joined }
 import ./examples { march, plan_for, posting_for, terms_for }
 import ./main { play }
 import ./matches
 import ./moves { accepting, approving, calling_off, has_worked, proposing, race, seen_deal }
 import ./scene { set_scene }
 import ./sites
+import ./users { invited }
 
 with scenarios
 
@@ -37,7 +37,7 @@ test "an open offer or a deal on its last day can't be called off" {
 
 test "withdrawing a class stops its deals and offers, and no others" {
   play(() => {
-    (scene, di) = (set_scene(), joined("di"))
+    (scene, di) = (set_scene(), invited("di"))
     (admin, bo) = (scene.admin, scene.bo)
     _ = admin.send(approving(admin, scene.levee, [:clay, :rock]))
     quarry =

@@ -1,13 +1,12 @@
 import test_tabs { css }
-import server/scenarios { anonymous, checkpoint, wait }
-import ./account { mailed_code, signed_in }
+import server/scenarios { checkpoint, wait }
 import ./examples { terms_for }
 import ./handovers { Cast, set_cast }
 import ./main { play }
 import ./moves { handing_over, listing, proposing }
-import ./notices { mail_to }
-import ./people { id_of }
-import ./reset
+import ./observing { mail_to }
+import ./people
+import ./users { choose_password, id_of, mailed_code, signed_in }
 
 with scenarios, test_tabs
 
@@ -20,7 +19,7 @@ test "a consultant picks the new manager by name and address, and confirms" {
       eve.send(Server.people.invite("dee", "{name}@example.com", :manager))
     }
 
-    anonymous().send(Server.reset.set_password(mailed_code("dee2", since), "a-password"))
+    choose_password(mailed_code("dee2", since))
     eve.send(Server.people.set_disabled(id_of(eve, "cy"), true))
 
     tab = eve.open_tab("/sites/{basin}")

@@ -5,7 +5,6 @@ import test_tabs { css }
 import server/scenarios { TestClient, checkpoint, kill, start, wait }
 import ../share/plan { TotalLoads }
 import ../share/posting { Posting }
-import ./account { signed_in }
 import ./deals
 import ./examples { march, plan_for, posting_for, terms_for }
 import ./main { play }
@@ -14,13 +13,13 @@ import ./moves {
   accepting, accepting_change, approving, calling_off, changing, closing, handing_over, has_worked,
   listing, proposing, race, writing,
 }
-import ./notices { mail_to }
+import ./observing { everyone, mail_after, mail_to, words_for }
 import ./overview
-import ./people { id_of, invited }
+import ./people
 import ./scene { approved_fill }
 import ./sites
-import ./thread { words_for }
 import ./trucks
+import ./users { id_of, invited, signed_in }
 
 with scenarios
 
@@ -43,8 +42,8 @@ fn site_of(name: Str, total: TotalLoads) -> Posting {
 }
 
 pub fn set_cast() -> Cast {
-  [ann, bo, cy, dee] = ["ann", "bo", "cy", "dee"].map(name => invited(name).0) else never
-  (eve, _) = invited("eve", :consultant)
+  [ann, bo, cy, dee] = ["ann", "bo", "cy", "dee"].map(name => invited(name)) else never
+  eve = invited("eve", :consultant)
   basin = ann.send(Server.sites.post(:dig, site_of("Basin", 100)))
   levee = approved_fill(bo, eve, site_of("Levee", 100), [:clay])
   park = approved_fill(cy, eve, site_of("Park", 50), [:clay])
@@ -78,25 +77,12 @@ fn has_nothing(manager: TestClient) -> Bool {
     and trucks_of(manager) == 0
 }
 
-const everyone: List<Text> = ["admin", "ann", "bo", "cy", "dee", "eve", "flo"]
-
-// Who is mailed for a move, and the subjects.
-fn mail_after(move: fn()) -> List<Text> {
-  wait(1m)
-  since = checkpoint()
-  move()
-  wait(1m)
-  everyone.flat_map(name => {
-    since.outgoing_calls("MAIL {name}@example.com").map(mail => "{name}: {mail.header("subject")}")
-  })
-}
-
 test "1. a site and its deals, matches and trucks go to its new manager" with test_tabs {
   play(() => {
     cast = set_cast()
     Cast { ann, bo, dee, basin, deal, .. } = cast
     since = checkpoint()
-    expect mail_after(() => cast.hand(basin, "dee"))
+    expect mail_after(() => cast.hand(basin, "dee")).map(it => it.heading())
       == ["ann: Your site was handed over", "dee: A site was handed to you"]
     link = "https://app.example/sites/{basin}"
     expect mail_to("dee", since) == [
@@ -154,10 +140,12 @@ test "3. a disabled manager's offer still waits for its answer" {
     offer = ann.send(proposing(ann, basin, park, terms_for(4, first: 15, last: 19)))
     wait(1m)
     cast.set_disabled("ann", true)
-    expect mail_after(() => cast.hand(basin, "dee")) == ["dee: A site was handed to you"]
+    expect mail_after(() => cast.hand(basin, "dee")).map(it => it.heading())
+      == ["dee: A site was handed to you"]
     expect deals_count(cy) == 1 and deals_count(dee) == 0
     expect dee.send(accepting(dee, offer)) fails e and e.kind is :forbidden
-    expect mail_after(() => cy.send(accepting(cy, offer))) == ["dee: Your offer was accepted"]
+    expect mail_after(() => cy.send(accepting(cy, offer))).map(it => it.heading())
+      == ["dee: Your offer was accepted"]
     expect cast.booked(basin) == 70
   })
 }
@@ -221,7 +209,7 @@ test "6. a site can be handed back, with what was done meanwhile" {
     cast.hand(basin, "dee")
     wait(24h * 9)
     dee.send(changing(dee, deal, [(9, 6)]))
-    expect mail_after(() => bo.send(accepting_change(bo, deal)))
+    expect mail_after(() => bo.send(accepting_change(bo, deal))).map(it => it.heading())
       == ["dee: Your change was accepted"]
     expect cast.booked(basin) == 46
 

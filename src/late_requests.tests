@@ -5,7 +5,6 @@ import test_tabs { BrowserTab, css }
 import server/scenarios { Call, checkpoint, wait }
 import ../share/posting { Location, Note, Posting, SiteName }
 import ../share/soil { Soil }
-import ./account { signed_in }
 import ./deals
 import ./examples { march, plan_for, posting_for, terms_for }
 import ./handovers { Cast, set_cast }
@@ -14,10 +13,11 @@ import ./moves {
   accepting, accepting_change, approving, calling_off, changing, closing, closing_change,
   countering, handing_over, has_worked, listing, proposing, race, writing,
 }
-import ./notices { mail_to }
-import ./people { id_of }
+import ./observing { mail_to, words_for }
+import ./people
 import ./sites
-import ./thread { words_for }
+import ./thread
+import ./users { id_of, signed_in }
 
 with scenarios, test_tabs
 

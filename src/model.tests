@@ -7,7 +7,6 @@ import sim
 import server/scenarios { Reply, TestClient, move_clock }
 import ../share/plan { DailyLoads, DayLimit, Plan, TotalLoads }
 import ../share/posting { Posting }
-import ./account { joined, signed_in }
 import ./deals
 import ./examples { march, plan_for, posting_for, terms_for }
 import ./main { play }
@@ -18,6 +17,7 @@ import ./moves {
 }
 import ./overview
 import ./sites
+import ./users { invited, signed_in }
 
 with scenarios
 
@@ -67,7 +67,7 @@ data World {
 fn World.new() -> World {
   var world = World {
     admin: signed_in("admin"),
-    managers: List.filled_by(5, number => joined("manager{number}")),
+    managers: List.filled_by(5, number => invited("manager{number}")),
   }
 
   for number, (first, per_day, total) in [(2, 6, 30), (4, 4, 40), (3, 5, 25), (2, 7, 45)] {

@@ -16,9 +16,9 @@ import ./endings
 import ./examples { figures_for }
 import ./handovers
 import ./negotiation { Position, Source }
-import ./people { id_of }
 import ./sites
 import ./thread { Message, Recipient }
+import ./users { id_of }
 
 // ## Offers and deals
 

@@ -2,13 +2,13 @@ import calls { Edit }
 import sim
 import server/scenarios { kill, start, wait }
 import ../share/posting { Posting }
-import ./account { joined }
 import ./deals
 import ./examples { basin, in_march, march, plan_for, posting_for, terms_for }
 import ./main { play }
 import ./moves { accepting, closing, countering, has_worked, listing, proposing, race, seen_deal }
 import ./scene { approved_fill, set_scene }
 import ./sites
+import ./users { invited }
 
 with scenarios
 
@@ -65,7 +65,7 @@ test "nobody offers soil that isn't approved, or deals with themselves or for so
       and e.message.contains("same manager")
 
     offered = proposing(ann, scene.basin, scene.levee, terms_for(5))
-    di = joined("di")
+    di = invited("di")
     expect di.send(offered) fails e and e.kind is :forbidden
     acceptance = accepting(scene.bo, ann.send(offered))
     expect di.send(acceptance) fails e and e.kind is :not_found
@@ -136,7 +136,7 @@ test "of three deals that are accepted together, only the two that fit are agree
 
   play(() => {
     scene = set_scene()
-    takers = ["di", "ed", "flo"].map(name => joined(name))
+    takers = ["di", "ed", "flo"].map(name => invited(name))
     fills = takers.map(taker => {
       approved_fill(taker, scene.admin, posting_for("Yard", plan_for(2, 31, 9, 90)), [:clay])
     })
@@ -163,7 +163,7 @@ test "of two digs that accept together, only one gets the fill's room" (seed: si
 
   play(() => {
     scene = set_scene()
-    givers = [copy scene.ann, joined("di")]
+    givers = [copy scene.ann, invited("di")]
     digs = givers.map(giver => {
       giver.send(Server.sites.post(:dig, posting_for("Pit", plan_for(2, 31, 9, 90))))
     })

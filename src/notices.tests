@@ -1,21 +1,19 @@
-import server/scenarios { Checkpoint, checkpoint, kill, last_as_reply, start, wait }
+import server/scenarios { checkpoint, kill, start, wait }
 import ./examples { basin, posting_for, terms_for }
 import ./main { play }
 import ./moves {
   accepting, accepting_change, approving, calling_off, changing, closing, closing_change,
   countering, handing_over, proposing, seen_deal, writing,
 }
-import ./people { id_of, invited }
+import ./observing { Notified, mail_after, mail_to }
+import ./people
 import ./scene { set_scene }
 import ./sites
+import ./users { id_of, invited }
 
 with scenarios
 
-// The text of each mail that someone has been sent since then.
-pub fn mail_to(name: Str, since: Checkpoint) -> List<Text> {
-  wait(1m)
-  since.outgoing_calls("MAIL {name}@example.com").map(call => copy last_as_reply([call]).body)
-}
+fn names_in(mail: [Notified]) -> List<Text> { mail.map(it => copy it.name) }
 
 test "each move is mailed to the other manager, with a link and without what was written" {
   play(() => {
@@ -31,19 +29,6 @@ test "each move is mailed to the other manager, with a link and without what was
     scene.bo.send(calling_off(scene.bo, id))
     mails = mail_to("ann", since)
     expect mails.size == 3 and not mails.any(text => text.contains("gate"))
-  })
-}
-
-// The subject and the news of each mail that Ann, and then Bo, is sent for a move.
-fn news_after(move: fn()) -> List<List<Text>> {
-  wait(1m)
-  since = checkpoint()
-  move()
-  wait(1m)
-  ["ann", "bo"].map(name => {
-    since.outgoing_calls("MAIL {name}@example.com").map(mail => {
-      "{mail.header("subject")}: {last_as_reply([mail]).body.lines()[2]}"
-    })
   })
 }
 
@@ -67,7 +52,7 @@ test "a manager gets one mail for each of the other's moves, which says what it 
     id = offerer.send(proposing(offerer, scene.basin, scene.levee, terms_for(5)))
     if move is :call_off { mover.send(accepting(mover, id)) }
 
-    news = news_after(() => mover.send(match move {
+    mail = mail_after(() => mover.send(match move {
       :counter => countering(mover, id, terms_for(4))
       :acceptance => accepting(mover, id)
       :refusal | :withdrawal => closing(mover, id)
@@ -75,8 +60,8 @@ test "a manager gets one mail for each of the other's moves, which says what it 
       :message => writing(mover, id, "Hello")
     }))
 
-    expect news[if is_anns { 0 } else { 1 }].is_empty()
-    expect news[if is_anns { 1 } else { 0 }] == [expected_news(move)]
+    told = if is_anns { "bo" } else { "ann" }
+    expect mail.map(it => it.in_full()) == ["{told}: {expected_news(move)}"]
   })
 }
 
@@ -98,14 +83,14 @@ test "each move on a change is mailed to the other manager, and not as an offer"
     proposer = if move is :replacement | :withdrawal { copy mover } else { copy other }
     if move is not :proposal { proposer.send(changing(proposer, id, [(8, 1)])) }
 
-    news = news_after(() => mover.send(match move {
+    mail = mail_after(() => mover.send(match move {
       :proposal | :counter | :replacement => changing(mover, id, [(8, 2)])
       :acceptance => accepting_change(mover, id)
       :refusal | :withdrawal => closing_change(mover, id)
     }))
 
-    expect news[if is_anns { 0 } else { 1 }].is_empty()
-    expect news[if is_anns { 1 } else { 0 }] == [expected_change_news(move)]
+    told = if is_anns { "bo" } else { "ann" }
+    expect mail.map(it => it.in_full()) == ["{told}: {expected_change_news(move)}"]
   })
 }
 
@@ -118,11 +103,11 @@ test "a withdrawal is mailed once if a change has kept the deal going, or is sti
     if is_extended { scene.change(id, [(11, 5)]) }
     wait(24h * 9)
     if is_open { scene.ann.send(changing(scene.ann, id, [(12, 5)])) }
-    news = news_after(() => {
+    mail = mail_after(() => {
       _ = scene.admin.send(approving(scene.admin, scene.levee, []))
     })
 
-    expect news.all(mails => mails.size == if is_extended or is_open { 1 } else { 0 })
+    expect names_in(mail) == if is_extended or is_open { ["ann", "bo"] } else { [] }
   })
 }
 
@@ -130,31 +115,32 @@ test "both managers hear that an open offer has lost its approval" {
   play(() => {
     scene = set_scene()
     id = scene.offer(terms_for(5))
-    news = news_after(() => {
+    mail = mail_after(() => {
       _ = scene.admin.send(approving(scene.admin, scene.levee, []))
     })
 
     withdrawn = "An approval was withdrawn: A consultant has withdrawn the approval for this soil. No more of it may be moved."
-    expect news == [[withdrawn], [withdrawn]]
+    expect mail.map(it => it.in_full()) == ["ann: {withdrawn}", "bo: {withdrawn}"]
     expect seen_deal(scene.bo, id).value.status is :lapsed
   })
 }
 
 test "someone who is disabled gets no mail about deals" {
   play(() => {
-    (scene, (cy, _)) = (set_scene(), invited("cy", :consultant))
+    (scene, cy) = (set_scene(), invited("cy", :consultant))
     bo_id = id_of(cy, "bo")
     cy.send(Server.people.set_disabled(bo_id, true))
-    expect news_after(() => { _ = scene.offer(terms_for(5)) })[1].is_empty()
-    expect news_after(() => { _ = cy.send(approving(cy, scene.levee, [])) }).map(it => it.size)
-      == [1, 0]
+    expect mail_after(() => { _ = scene.offer(terms_for(5)) }).is_empty()
+    expect names_in(mail_after(() => { _ = cy.send(approving(cy, scene.levee, [])) })) == ["ann"]
 
     // What he missed isn't sent late.
     _ = cy.send(approving(cy, scene.levee, [:clay]))
-    expect news_after(() => {
+    mail = mail_after(() => {
       cy.send(Server.people.set_disabled(bo_id, false))
       _ = scene.offer(terms_for(5))
-    })[1].size == 1
+    })
+
+    expect names_in(mail) == ["bo"]
   })
 }
 

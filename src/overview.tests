@@ -3,22 +3,24 @@ import server/scenarios { becomes_true, wait }
 import ../share/plan { TotalLoads }
 import ../share/posting { Kind }
 import ../share/soil { Soil }
-import ./account { joined }
 import ./examples { plan_for, posting_for, terms_for }
 import ./handovers { Cast, set_cast }
 import ./main { play }
 import ./moves { approving, listing, proposing }
 import ./scene { approved_fill, set_scene }
+import ./users { invited }
 
 with scenarios, test_tabs
 
 test "a newcomer is shown how it works" {
-  play(() => { expect joined("ann").open_tab("/").is_visible("Post a site") })
+  play(() => {
+    expect invited("ann").open_tab("/").is_visible("Post a site")
+  })
 }
 
 test "a manager sees what's waiting for them, their loads and how far along each site is" {
   play(() => {
-    (scene, di) = (set_scene(), joined("di"))
+    (scene, di) = (set_scene(), invited("di"))
     _ = scene.agree(terms_for(8, last: 10))
     _ = scene.offer(terms_for(1, first: 11))
     _ = scene.ann.send(
@@ -131,7 +133,7 @@ test "the chart shows whole figures of up to seven digits, at any width" {
   set_time_limit(2m)
   loads = each(9, 99, 999, 9_999, 99_999, 999_999, 8_888_888)
   play(() => {
-    ann = joined("ann")
+    ann = invited("ann")
     for kind in Kind.all {
       for posted in 0..loads by 100_000 {
         plan = plan_for(8, 26, 12, TotalLoads(min(loads - posted, 100_000)))
@@ -139,7 +141,7 @@ test "the chart shows whole figures of up to seven digits, at any width" {
       }
     }
 
-    tab = joined("bo").open_tab("/")
+    tab = invited("bo").open_tab("/")
     figure = loads.with_commas()
     expect tab.texts(css(".balance .class"))[2] == "{figure} Sand and gravel {figure}"
     for width in [320, 360, 390, 520, 600, 800, 1280] {

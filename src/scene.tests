@@ -3,17 +3,17 @@ import server/scenarios { TestClient }
 import ../share/posting { Posting }
 import ../share/room { Terms }
 import ../share/soil { Soil }
-import ./account { joined, signed_in }
 import ./examples { basin, levee }
 import ./moves { accepting, accepting_change, approving, changing, proposing }
 import ./sites
+import ./users { invited, signed_in }
 
 // Ann manages the basin and Bo the levee, which may take clay. They share five days, from the 8th
 // to the 12th, at up to 10 loads a day.
 pub data Scene { ann: TestClient, bo: TestClient, admin: TestClient, basin: Text, levee: Text }
 
 pub fn set_scene(dig: Posting = basin()) -> Scene {
-  (ann, bo, admin) = (joined("ann"), joined("bo"), signed_in("admin"))
+  (ann, bo, admin) = (invited("ann"), invited("bo"), signed_in("admin"))
   basin_id = ann.send(Server.sites.post(:dig, dig))
   levee_id = approved_fill(bo, admin, levee(), [:clay])
   Scene { ann, bo, admin, basin: basin_id, levee: levee_id }

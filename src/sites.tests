@@ -2,19 +2,19 @@ import sim
 import test_tabs { BrowserTab, css }
 import server/scenarios { TestClient, anonymous, kill, start, wait }
 import ../share/plan { Plan }
-import ./account { joined, signed_in }
 import ./examples { basin, late_basin, levee, march, plan_for, posting_for, terms_for }
 import ./main { play }
 import ./matches
 import ./moves { accepting, has_worked, listing, race }
-import ./people { id_of, invited }
+import ./people
 import ./scene { Scene, set_scene }
+import ./users { id_of, invited, signed_in }
 
 with scenarios
 
 test "a site is posted once, even if that's sent again after the server is killed" {
   play(() => {
-    ann = joined("ann")
+    ann = invited("ann")
     same_call = ann.with_header("idempotency-key", "k1")
     id = same_call.send(Server.sites.post(:dig, basin()))
     kill()
@@ -35,14 +35,14 @@ test "a visitor can't see the board, and a consultant can't post to it" {
 test "a site whose last day has come can't be posted" {
   play(() => {
     posting = posting_for("Basin", plan_for(1, 1, 12, 100))
-    expect joined("ann").send(Server.sites.post(:dig, posting)) fails e
+    expect invited("ann").send(Server.sites.post(:dig, posting)) fails e
       and e.message == "The last day has to be tomorrow or later."
   })
 }
 
 test "the board shows everyone's sites, with the earliest first" with test_tabs {
   play(() => {
-    (ann, bo) = (joined("ann"), joined("bo"))
+    (ann, bo) = (invited("ann"), invited("bo"))
     expect ann.open_tab("/board").is_visible("No sites are on the board yet.")
     _ = bo.send(Server.sites.post(:fill, levee()))
     _ = ann.send(Server.sites.post(:dig, basin()))
@@ -55,7 +55,7 @@ test "the board shows everyone's sites, with the earliest first" with test_tabs 
 
 test "a manager posts a dig, and its page shows each working day" with test_tabs {
   play(() => {
-    tab = joined("ann").open_tab("/")
+    tab = invited("ann").open_tab("/")
     tab.click("Post soil to remove")
     tab.type("Site name", "Basin")
     tab.type("Location", "Mill Lane")
@@ -83,7 +83,7 @@ test "a manager posts a dig, and its page shows each working day" with test_tabs
 
 test "a manager edits their site, and gives two days their own limits" with test_tabs {
   play(() => {
-    ann = joined("ann")
+    ann = invited("ann")
     tab = ann.open_tab("/sites/{ann.send(Server.sites.post(:dig, basin()))}")
     tab.click("Wed, Mar 3: 0 of 12 loads agreed")
     tab.type("Most loads on this day", "0")
@@ -102,7 +102,7 @@ test "a manager edits their site, and gives two days their own limits" with test
 
 test "the calendar of a long job turns a month at a time" with test_tabs {
   play(() => {
-    (ann, plan) = (joined("ann"), plan_for(2, 12, 12, 100))
+    (ann, plan) = (invited("ann"), plan_for(2, 12, 12, 100))
     long = Plan {
       ..plan,
       first_day: Date.of(2027, 2, 20) else never,
@@ -122,7 +122,7 @@ test "the calendar of a long job turns a month at a time" with test_tabs {
 test "only its manager can edit a site, and not its settled days" {
   play(() => {
     (ann, other) =
-      (joined("ann"), if each(true, false) { joined("bo") } else { signed_in("admin") })
+      (invited("ann"), if each(true, false) { invited("bo") } else { signed_in("admin") })
     id = ann.send(Server.sites.post(:dig, basin()))
     renaming = Server.sites.update(id, Edit.of(basin(), Posting { ..basin(), name: "Pond" }))
     closing = Server.sites.set_day_limit(id, march(2), Edit.of(12, 0))
@@ -170,7 +170,7 @@ test "a consultant's hold lasts until a consultant lifts it" with test_tabs {
     _ = scene.agree(terms_for(2, first: 8, last: 12))
     offer = scene.offer(terms_for(1, first: 15, last: 19))
     expect bo.send(listing(bo, id, false)) fails e and e.kind is :forbidden
-    office = invited("cy", :consultant).0.open_tab("/sites/{id}")
+    office = invited("cy", :consultant).open_tab("/sites/{id}")
     take_off(office)
     office.close()
     expect bo.send(listing(bo, id, true)) fails e and e.kind is :forbidden
@@ -191,7 +191,7 @@ test "a consultant's hold lasts until a consultant lifts it" with test_tabs {
     expect scene.matched_loads().is_empty() and scene.booked(id) == 10
     expect bo.send(accepting(bo, offer)) fails e and e.message == "Basin is off the board."
 
-    invited("di", :consultant).0.open_tab("/sites/{id}").click("Lift the hold")
+    invited("di", :consultant).open_tab("/sites/{id}").click("Lift the hold")
     expect alerts(ann, id).is_empty() and scene.matched_loads() == [70]
     bo.send(accepting(bo, offer))
     expect scene.booked(id) == 15

@@ -1,11 +1,12 @@
 import test_tabs { css }
-import server/scenarios { TestClient }
-import ./account { joined }
+import server/scenarios
 import ./examples { terms_for }
 import ./handovers { Cast, set_cast }
 import ./main { play }
 import ./moves { accepting, calling_off, countering, writing }
+import ./observing { words_for }
 import ./scene { set_scene }
+import ./users { invited }
 
 with scenarios
 
@@ -30,7 +31,7 @@ test "a thread has each move and message in order" with test_tabs {
 
 test "nobody but a deal's managers reads its thread or writes in it" {
   play(() => {
-    (scene, di) = (set_scene(), joined("di"))
+    (scene, di) = (set_scene(), invited("di"))
     id = scene.offer(terms_for(10))
     expect scene.admin.send(Server.thread.entries(id)).is_empty()
     hello = writing(scene.ann, id, "Hello")
@@ -76,13 +77,6 @@ test "a new manager sees the earlier moves without their words, and the other is
 
     expect ann.send(Server.thread.entries(deal)) fails e and e.kind is :not_found
     expect ann.send(writing(dee, deal, "Hello")) fails e and e.kind is :not_found
-  })
-}
-
-// The messages and reasons that someone is sent.
-pub fn words_for(manager: TestClient, deal_id: Str) -> List<Text> {
-  manager.send(Server.thread.entries(deal_id)).filter_map(entry => {
-    if entry.event is :whole(:wrote(text) | :called_off(text)) { some(Text(text)) } else { none }
   })
 }
 

@@ -1,17 +1,17 @@
 import csv
 import test_tabs { css }
 import server/scenarios { wait }
-import ./account { joined }
 import ./examples { plan_for, posting_for, terms_for }
 import ./main { play }
 import ./moves { accepting, approving, calling_off, proposing }
 import ./scene { approved_fill, set_scene }
+import ./users { invited }
 
 with scenarios, test_tabs
 
 test "a week has the loads that count, and no offers or other people's deals" {
   play(() => {
-    (scene, di) = (set_scene(), joined("di"))
+    (scene, di) = (set_scene(), invited("di"))
     called_off = scene.agree(terms_for(8))
     _ = scene.offer(terms_for(1))
     yard = approved_fill(di, scene.admin, posting_for("Yard", plan_for(5, 10, 9, 90)), [:clay])

@@ -2,17 +2,17 @@
 // approved for clay. In the first two, a consultant has taken her other dig, Pond, off the board.
 import test_tabs { css }
 import server/scenarios { Checkpoint, TestClient, anonymous, checkpoint, wait }
-import ./account { joined, mailed_code, signed_in }
 import ./deals
 import ./examples { terms_for }
 import ./main { play_on }
 import ./matches
 import ./moves { accepting, accepting_change, changing, handing_over, listing, proposing }
-import ./notices { mail_to }
+import ./observing { mail_to, words_for }
 import ./overview
 import ./reset
 import ./sites
-import ./thread { words_for }
+import ./thread
+import ./users { choose_password, invited, mailed_code, signed_in }
 
 with scenarios, test_tabs
 
@@ -28,7 +28,7 @@ fn play_upgraded(scene: fn()) {
 fn returning(name: Str) -> TestClient {
   since = checkpoint()
   anonymous().send(Server.reset.send_link("{name}@example.com"))
-  anonymous().send(Server.reset.set_password(mailed_code(name, since), "a-password"))
+  choose_password(mailed_code(name, since))
   signed_in(name)
 }
 
@@ -119,7 +119,7 @@ fn play_with_words(scene: fn()) {
 test "what was written before there were handovers stays with the sites' first managers" {
   play_with_words(() => {
     (ann, bo, admin) = (returning("ann"), returning("bo"), returning("admin"))
-    (cy, di) = (joined("cy"), joined("di"))
+    (cy, di) = (invited("cy"), invited("di"))
     deal = copy ann.send(Server.deals.list())[0]
     written: List<Text> = ["It's $40 a load.", "That's too much."]
     expect words_for(ann, deal.id) == written

@@ -1,0 +1,49 @@
+// How a scene gets its users. Each one's address is NAME@example.com.
+//
+// `Server.FILE.NAME(…)` makes the call that the page would. A client's `send` sends it and returns
+// the result, or fails as it would on the page. `post_call` returns the whole reply.
+import test_tabs { BrowserTab }
+import server/scenarios {
+  Checkpoint, TestClient, anonymous, as_user, becomes_true, checkpoint, last_as_reply,
+}
+import ./account
+import ./people
+import ./reset
+import ./roles { Role }
+
+// Returns someone whom the admin has invited, and who has chosen a password and signed in.
+pub fn invited(name: Str, role: Role = :manager) -> TestClient {
+  (admin, since) = (signed_in("admin"), checkpoint())
+  admin.send(Server.people.invite(name, "{name}@example.com", role))
+  choose_password(mailed_code(name, since))
+  signed_in(name)
+}
+
+pub fn choose_password(code: Str) {
+  anonymous().send(Server.reset.set_password(code, "a-password"))
+}
+
+// The settings in `play` add an admin, who is `signed_in("admin")`.
+pub fn signed_in(name: Str) -> TestClient {
+  signing_in = Server.account.sign_in("{name}@example.com", "a-password")
+  as_user(name).with_login(anonymous().post_call(signing_in))
+}
+
+pub fn sign_in_by_form(tab: BrowserTab, name: Str, password: Str) {
+  tab.type("Email", "{name}@example.com")
+  tab.type("Password", password)
+  tab.click("Sign in")
+}
+
+pub fn id_of(staff: TestClient, name: Str) -> Text {
+  everyone = staff.send(Server.people.list())
+  copy (everyone.first_where(it => it.email == "{name}@example.com") else panic("not listed")).id
+}
+
+// Returns the code in the newest mail to them, whose first line is a link that ends in it.
+pub fn mailed_code(name: Str, since: Checkpoint) -> Text {
+  to_them: Text = "MAIL {name.lower_ascii()}@example.com"
+  expect becomes_true(20s, () => not since.outgoing_calls(to_them).is_empty())
+  link = copy last_as_reply(since.outgoing_calls(to_them)).body.lines()[0]
+  Text(link.cut('#').1 else panic("that mail has no code"))
+}
