@@ -4,6 +4,7 @@ import server/scenarios { TestClient, anonymous }
 import server/two_worlds
 import ../share/room { Room, Terms }
 import ./changes
+import ./comparisons
 import ./deal { Offer }
 import ./endings
 import ./examples { figures_for, in_march, march, plan_for, posting_for, terms_for }
@@ -14,7 +15,7 @@ import ./moves {
 }
 import ./negotiation { Position }
 import ./people
-import ./scene { approved_fill, set_scene }
+import ./scene { Scene, approved_fill, set_scene }
 import ./sites
 import ./thread { Recipient }
 import ./users { id_of, invited, signed_in }
@@ -60,73 +61,89 @@ test "only staff can tell what a member's email address is" with scenarios {
 test "another manager can't tell that an offer has been made" with scenarios {
   set_time_limit(5m)
   two_worlds.run(play, worlds => {
-    (scene, di) = (set_scene(), invited("di"))
+    scene = set_scene()
+    dee = scene.dee
     offering = proposing(scene.ann, scene.basin, scene.levee, terms_for(5))
     reply = worlds.secretly(
       owner: scene.ann,
-      outsiders: [di, anonymous()],
+      outsiders: [dee, anonymous()],
       () => scene.ann.post_call(offering),
     )
-    meddle(di, reply.body.replace("\"", ""))
+    meddle(dee, reply.body.replace("\"", ""))
+    scene.compare_as([dee, anonymous()])
   })
 }
 
 test "another manager can't tell that a change has been proposed" with scenarios {
   set_time_limit(5m)
   two_worlds.run(play, worlds => {
-    (scene, di) = (set_scene(), invited("di"))
+    scene = set_scene()
+    dee = scene.dee
     id = scene.agree(terms_for(5))
     proposal = changing(scene.ann, id, [(8, 0), (9, 10)])
     _ = worlds.secretly(
       owner: scene.ann,
-      outsiders: [di, anonymous()],
+      outsiders: [dee, anonymous()],
       () => scene.ann.post_call(proposal),
     )
-    meddle(di, id)
+    meddle(dee, id)
+    scene.compare_as([dee, anonymous()])
   })
 }
 
 test "not even an admin can tell what two managers have written" with scenarios {
   set_time_limit(5m)
   two_worlds.run(play, worlds => {
-    (scene, di) = (set_scene(), invited("di"))
+    scene = set_scene()
+    dee = scene.dee
     id = scene.offer(terms_for(5))
     (low, high) =
       (writing(scene.ann, id, "It's $40 a load."), writing(scene.ann, id, "It's $55 a load."))
     _ = worlds.secretly_either(
       owner: scene.bo,
-      outsiders: [di, copy scene.admin],
+      outsiders: [dee, copy scene.admin],
       () => scene.ann.post_call(low),
       () => scene.ann.post_call(high),
     )
-    for outsider in [di, copy scene.admin] { meddle(outsider, id) }
+    for outsider in [dee, copy scene.admin] { meddle(outsider, id) }
+    scene.compare_as([dee, copy scene.admin])
   })
 }
 
 test "a site's new manager can't tell what the old one was sent" with scenarios {
   set_time_limit(5m)
   two_worlds.run(play, worlds => {
-    (scene, di) = (set_scene(), invited("di"))
+    scene = set_scene()
+    dee = scene.dee
     (bo, id) = (scene.bo, scene.offer(terms_for(5)))
     (low, high) = (writing(bo, id, "It's $40 a load."), writing(bo, id, "It's $155 a load."))
     _ = worlds.secretly_either(
       owner: bo,
-      outsiders: [di],
+      outsiders: [dee],
       () => bo.post_call(low),
       () => bo.post_call(high),
     )
-    scene.admin.send(handing_over(scene.admin, scene.basin, "di"))
+    scene.hand(scene.basin, "dee")
+
+    scene.compare_as([dee])
 
     // She makes each move whose arguments two_worlds can't make up.
-    di.send(countering(di, id, terms_for(4)))
+    dee.send(countering(dee, id, terms_for(4)))
     bo.send(accepting(bo, id))
-    di.send(changing(di, id, [(8, 1)]))
-    di.send(closing_change(di, id))
+    dee.send(changing(dee, id, [(8, 1)]))
+    dee.send(closing_change(dee, id))
     bo.send(changing(bo, id, [(8, 2)]))
-    di.send(accepting_change(di, id))
-    di.send(writing(di, id, "Hello"))
-    di.send(calling_off(di, id))
+    dee.send(accepting_change(dee, id))
+    dee.send(writing(dee, id, "Hello"))
+    dee.send(calling_off(dee, id))
   })
+}
+
+// This call takes two ids, and a scene has too many for two_worlds to try every pair.
+fn Scene.compare_as(self, outsiders: [TestClient]) {
+  for outsider in outsiders {
+    _ = outsider.post_call(Server.comparisons.one(@basin, @levee))
+  }
 }
 
 // Tries the calls whose arguments two_worlds can't make up.

@@ -28,15 +28,16 @@ test "a visitor can't create an account, and is told to ask for an invitation"
     expect tab.texts(css("button, a")) == ["Sign in", "Forgot your password?"]
     expect tab.is_visible("New here? Ask the consultancy for an invitation.")
     code = each(none, some(""), some("1234"))
-    expect anonymous().send(Server.account.join("di", "di@example.com", "a-password", code)) fails e
+    expect anonymous()
+        .send(Server.account.join("dee", "dee@example.com", "a-password", code)) fails e
       and e.message == "You need an invitation to join."
-    expect anonymous().send(Server.account.sign_in("di@example.com", "a-password")) fails _
-    anonymous().send(Server.reset.send_link("di@example.com"))
+    expect anonymous().send(Server.account.sign_in("dee@example.com", "a-password")) fails _
+    anonymous().send(Server.reset.send_link("dee@example.com"))
 
     // Mail does go to someone who is invited.
     _ = invited("bo")
     wait(1m)
-    expect since.outgoing_calls("MAIL di@example.com").is_empty()
+    expect since.outgoing_calls("MAIL dee@example.com").is_empty()
     expect signed_in("admin").send(Server.people.list()).map(it => copy it.name).sorted()
       == ["Admin", "bo"]
   })
@@ -45,7 +46,7 @@ test "a visitor can't create an account, and is told to ask for an invitation"
 test "someone whom a consultant invites chooses a password, signs in and posts a site"
     with scenarios, test_tabs {
   play(() => {
-    office = invited("ed", :consultant).open_tab("/people")
+    office = invited("eve", :consultant).open_tab("/people")
     since = checkpoint()
     office.type("Their name", "Cy")
     office.type("Their email", "cy@example.com")

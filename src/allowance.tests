@@ -61,28 +61,29 @@ test "proposing, replacing and countering a change use the allowance, and answer
 
 test "a handover uses nobody's allowance, and doesn't need any" {
   play(() => {
-    (scene, di) = (set_scene(), invited("di"))
+    scene = set_scene()
+    dee = scene.dee
     (ann, admin, id) = (scene.ann, scene.admin, scene.offer(terms_for(1)))
     for _ in 0..197 { ann.send(writing(ann, id, "Well?")) }
     for _ in 0..101 {
-      for to in ["di", "ann"] { admin.send(handing_over(admin, scene.basin, to)) }
+      for to in ["dee", "ann"] { admin.send(handing_over(admin, scene.basin, to)) }
     }
 
     ann.send(writing(ann, id, "Well?"))
     expect ann.send(writing(ann, id, "Well?")) fails e and e.message.contains("You can add 200")
-    admin.send(handing_over(admin, scene.basin, "di"))
-    for _ in 0..200 { di.send(writing(di, id, "Well?")) }
+    admin.send(handing_over(admin, scene.basin, "dee"))
+    for _ in 0..200 { dee.send(writing(dee, id, "Well?")) }
     admin.send(handing_over(admin, scene.basin, "ann"))
   })
 }
 
 test "a message that's refused for being late uses none of the allowance" {
   play(() => {
-    (scene, _) = (set_scene(), invited("di"))
+    scene = set_scene()
     (bo, id) = (scene.bo, scene.offer(terms_for(1)))
     late = writing(bo, id, "Well?")
     for _ in 0..198 { bo.send(late) }
-    scene.admin.send(handing_over(scene.admin, scene.basin, "di"))
+    scene.hand(scene.basin, "dee")
     expect bo.send(late) fails e and e.code == "changed_elsewhere"
     bo.send(writing(bo, id, "Well?"))
     expect bo.send(writing(bo, id, "Well?")) fails e and e.message.contains("You can add 200")

@@ -4,13 +4,12 @@ import server/scenarios { TestClient, becomes_true, kill, start, wait }
 import ../share/plan { DailyLoads, Plan, TotalLoads }
 import ./deals
 import ./examples { basin, late_basin, levee, march, plan_for, posting_for, terms_for }
-import ./handovers { Cast, set_cast }
 import ./main { play }
 import ./matches
 import ./moves { accepting, approving, calling_off, has_worked, listing, proposing, race }
 import ./overview
 import ./people
-import ./scene { Scene, set_scene }
+import ./scene { Scene, scene_with_deal, set_scene }
 import ./sites
 import ./users { id_of, invited, signed_in }
 
@@ -24,7 +23,7 @@ test "a consultant reviews a fill, and its manager sees the result" with test_ta
     expect site.has_text(css("[aria-label=Approval]"), "Waiting for a consultant's review.")
     expect not site.is_visible("Review")
 
-    office = invited("cy", :consultant).open_tab("/approvals")
+    office = invited("eve", :consultant).open_tab("/approvals")
     expect office.texts(css("tbody tr")) == ["Levee Levee Lane Clay Not reviewed yet Review"]
     office.click("Review Levee")
     office.click(css("input[value=rock]"))
@@ -41,7 +40,7 @@ test "a consultant reviews a fill, and its manager sees the result" with test_ta
     site.reload()
     expect site.texts(css(".approved .soil")) == ["Clay", "Crushed rock"]
     expect site.is_visible("Keep it off the bank.")
-      and site.is_visible("Reviewed by cy on Mar 1, 2027.")
+      and site.is_visible("Reviewed by eve on Mar 1, 2027.")
   })
 }
 
@@ -95,24 +94,24 @@ test "a manager can't move a fill while it's being reviewed, or afterward" {
 
 test "one consultant's review doesn't overwrite another's unseen" (first: List<Soil>) {
   play(() => {
-    (admin, cy) = (signed_in("admin"), invited("cy", :consultant))
+    (admin, eve) = (signed_in("admin"), invited("eve", :consultant))
     id = invited("bo").send(Server.sites.post(:fill, levee()))
-    stale = approving(cy, id, Soil.all.filter(soil => not first.has(soil)))
+    stale = approving(eve, id, Soil.all.filter(soil => not first.has(soil)))
     _ = admin.send(approving(admin, id, first))
-    expect cy.send(stale) fails e and e.code == "changed_elsewhere"
+    expect eve.send(stale) fails e and e.code == "changed_elsewhere"
   })
 }
 
 test "a first review that approves nothing isn't overwritten unseen" with test_tabs {
   play(() => {
-    (admin, cy) = (signed_in("admin"), invited("cy", :consultant))
+    (admin, eve) = (signed_in("admin"), invited("eve", :consultant))
     id = invited("bo").send(Server.sites.post(:fill, levee()))
-    stale = approving(cy, id, [:made_ground])
-    office = cy.open_tab("/approvals")
+    stale = approving(eve, id, [:made_ground])
+    office = eve.open_tab("/approvals")
     office.click("Review Levee")
     office.click(css("input[value=rock]"))
     _ = admin.send(approving(admin, id, []))
-    expect cy.send(stale) fails e and e.code == "changed_elsewhere"
+    expect eve.send(stale) fails e and e.code == "changed_elsewhere"
 
     // The page says so, and a second press goes through.
     office.click("Save review")
@@ -258,20 +257,20 @@ test "a fill that grows as it's reviewed still waits" (seed: sim.Seed) {
 
 // Cy raises Park's total to 150, and agrees 5 a day from the 15th to the 19th. Then he takes it off
 // the board, or Eve holds it. Returns the deal's id.
-fn Cast.grow_and_take_down(self, is_held: Bool) -> Text {
-  was = @cy.send(Server.sites.one(@park)).site.posting
+fn Scene.grow_and_take_down(self, park: Str, is_held: Bool) -> Text {
+  was = @cy.send(Server.sites.one(park)).site.posting
   grown = Posting { ..was, plan: plan_for(8, 26, 12, 150) }
-  _ = @cy.send(Server.sites.update(@park, Edit.of(was, grown)))
-  id = @cy.send(proposing(@cy, @basin, @park, terms_for(5, first: 15, last: 19)))
+  _ = @cy.send(Server.sites.update(park, Edit.of(was, grown)))
+  id = @cy.send(proposing(@cy, @basin, park, terms_for(5, first: 15, last: 19)))
   @ann.send(accepting(@ann, id))
   person = if is_held { copy @eve } else { copy @cy }
-  person.send(listing(person, @park, false))
+  person.send(listing(person, park, false))
   id
 }
 
-fn Cast.expect_park_to_wait(self, is_waiting: Bool) {
+fn Scene.expect_park_to_wait(self, park: Str, is_waiting: Bool) {
   count = if is_waiting { 1 } else { 0 }
-  for address in ["/", "/approvals", "/sites/{@park}"] {
+  for address in ["/", "/approvals", "/sites/{park}"] {
     office = @eve.open_tab(address)
     expect office.texts(css("nav .badge")) == List.filled(count, Text("1"))
     expect office.texts(css(".review-again .status"))
@@ -283,10 +282,10 @@ fn Cast.expect_park_to_wait(self, is_waiting: Bool) {
 
 test "a grown fill that's off the board waits for a review of the loads to come" with test_tabs {
   play(() => {
-    cast = set_cast()
-    Cast { cy, eve, park, .. } = cast
-    id = cast.grow_and_take_down(is_held: each(false, true))
-    cast.expect_park_to_wait(true)
+    (scene, _, park) = scene_with_deal()
+    Scene { cy, eve, .. } = scene
+    id = scene.grow_and_take_down(park, is_held: each(false, true))
+    scene.expect_park_to_wait(park, true)
     expect not eve.open_tab("/board").is_visible("Park")
     expect eve.send(Server.matches.for_site(park)).is_empty()
 
@@ -294,7 +293,7 @@ test "a grown fill that's off the board waits for a review of the loads to come"
     office.click("Review Park")
     office.click("Save review")
     expect office.texts(css("tbody tr")) == ["Levee Levee Lane Clay Clay Change"]
-    cast.expect_park_to_wait(false)
+    scene.expect_park_to_wait(park, false)
     expect cy.send(Server.deals.one(id)).summary.loads == 25
 
     // The saved review took its row away, and its dialog doesn't come back with the row.
@@ -306,23 +305,23 @@ test "a grown fill that's off the board waits for a review of the loads to come"
 
 test "it stops waiting on the day of its last loads" with test_tabs {
   play(() => {
-    cast = set_cast()
-    _ = cast.grow_and_take_down(is_held: each(false, true))
+    (scene, _, park) = scene_with_deal()
+    _ = scene.grow_and_take_down(park, is_held: each(false, true))
     wait(24h * 17)
-    cast.expect_park_to_wait(true)
+    scene.expect_park_to_wait(park, true)
     wait(24h)
-    cast.expect_park_to_wait(false)
+    scene.expect_park_to_wait(park, false)
   })
 }
 
 test "it stops waiting when its deal is called off, until it's put back" with test_tabs {
   play(() => {
-    cast = set_cast()
-    id = cast.grow_and_take_down(is_held: false)
-    cast.expect_park_to_wait(true)
-    cast.ann.send(calling_off(cast.ann, id))
-    cast.expect_park_to_wait(false)
-    cast.cy.send(listing(cast.cy, cast.park, true))
-    cast.expect_park_to_wait(true)
+    (scene, _, park) = scene_with_deal()
+    id = scene.grow_and_take_down(park, is_held: false)
+    scene.expect_park_to_wait(park, true)
+    scene.ann.send(calling_off(scene.ann, id))
+    scene.expect_park_to_wait(park, false)
+    scene.cy.send(listing(scene.cy, park, true))
+    scene.expect_park_to_wait(park, true)
   })
 }

@@ -3,13 +3,12 @@ import calls { Edit }
 import csv
 import test_tabs { BrowserTab, css }
 import server/scenarios { TestClient, becomes_true, wait }
-import ./changes { running_deal }
 import ./examples { march }
 import ./main { play }
 import ./matches
 import ./moves { accepting_change, calling_off, changing }
 import ./observing { badges }
-import ./scene { Scene }
+import ./scene { Scene, scene_with_deal }
 import ./sites
 
 with scenarios, test_tabs
@@ -20,8 +19,8 @@ fn matched(manager: TestClient) -> List<Text> {
 
 test "an open change waits for the other manager, and moves no figure" {
   play(() => {
-    running = running_deal()
-    (Scene { ann, bo, admin, basin, .. }, id) = (running.scene, running.id)
+    (scene, id, _) = scene_with_deal(last: 19)
+    Scene { ann, bo, admin, basin, .. } = scene
     bo.send(changing(bo, id, [(10, 0), (22, 10)]))
 
     tab = ann.open_tab("/")
@@ -38,14 +37,14 @@ test "an open change waits for the other manager, and moves no figure" {
     expect bo.open_tab("/").count(css("nav .badge, .deals")) == 0
     expect bo.open_tab("/deals").texts(css(".badge")) == ["Change sent"]
     expect admin.open_tab("/deals").texts(css(".badge")) == ["Change proposed"]
-    expect running.cy.open_tab("/sites/{basin}").count(css("nav .badge, .deals")) == 0
+    expect scene.cy.open_tab("/sites/{basin}").count(css("nav .badge, .deals")) == 0
   })
 }
 
 test "a deal that was called off still says so while its change is open" {
   play(() => {
-    running = running_deal()
-    (Scene { ann, bo, .. }, id) = (running.scene, running.id)
+    (scene, id, _) = scene_with_deal(last: 19)
+    Scene { ann, bo, .. } = scene
     wait(24h * 8)
     ann.send(calling_off(ann, id))
     ann.send(changing(ann, id, [(9, 3)]))
@@ -56,12 +55,12 @@ test "a deal that was called off still says so while its change is open" {
 
 test "every figure follows the days that fell short" {
   play(() => {
-    running = running_deal()
+    (scene, id, _) = scene_with_deal(last: 19)
     wait(24h * 9)
-    running.scene.change(running.id, [(9, 0), (10, 6)])
-    expect running.loads() == 86 and matched(running.scene.ann) == ["Levee 14", "Park 14"]
+    scene.change(id, [(9, 0), (10, 6)])
+    expect scene.loads(id) == 86 and matched(scene.ann) == ["Levee 14", "Park 14"]
 
-    tab = running.scene.ann.open_tab("/deals/{running.id}")
+    tab = scene.ann.open_tab("/deals/{id}")
     expect tab.texts(css(".tickets li"))[..4]
       == ["Mon, Mar 8 10", "Tue, Mar 9 0 of 10", "Wed, Mar 10 6 of 10", "Thu, Mar 11 10"]
     tab.click("Overview")
@@ -81,8 +80,8 @@ fn changed_days(tab: BrowserTab) -> List<Text> { tab.texts(css(".changed-days li
 
 test "the other manager sees a change's old and new figures, and a consultant can only look" {
   play(() => {
-    running = running_deal()
-    (Scene { ann, bo, admin, .. }, id) = (running.scene, running.id)
+    (scene, id, _) = scene_with_deal(last: 19)
+    Scene { ann, bo, admin, .. } = scene
     bo.send(changing(bo, id, [(22, 10), (10, 0)]))
     (anns, bos, office) =
       (ann.open_tab("/deals/{id}"), bo.open_tab("/deals/{id}"), admin.open_tab("/deals/{id}"))
@@ -109,8 +108,8 @@ test "the other manager sees a change's old and new figures, and a consultant ca
 test "a change can be declined or withdrawn, and the thread says which" {
   (button, move) = each(("Decline", "declined the change."), ("Withdraw", "withdrew the change."))
   play(() => {
-    running = running_deal()
-    (Scene { ann, bo, .. }, id) = (running.scene, running.id)
+    (scene, id, _) = scene_with_deal(last: 19)
+    Scene { ann, bo, .. } = scene
     ann.send(changing(ann, id, [(9, 12), (10, 8)]))
     tab = (if button == "Decline" { bo } else { ann }).open_tab("/deals/{id}")
     tab.click(button)
@@ -122,20 +121,20 @@ test "a change can be declined or withdrawn, and the thread says which" {
 
 test "Accept is stopped once if the change was replaced while the manager looked away" {
   play(() => {
-    running = running_deal()
-    (Scene { ann, bo, .. }, id) = (running.scene, running.id)
+    (scene, id, _) = scene_with_deal(last: 19)
+    Scene { ann, bo, .. } = scene
     bo.send(changing(bo, id, [(9, 5)]))
     tab = ann.open_tab("/deals/{id}")
     tab.hide()
     bo.send(changing(bo, id, [(9, 1)]))
     tab.show()
     tab.click("Accept change")
-    expect tab.has_text(css("body"), "has changed since") and running.loads() == 100
+    expect tab.has_text(css("body"), "has changed since") and scene.loads(id) == 100
 
     tab.set_network(each(:ok, :lost_reply(1), :repeat(5s)))
     tab.click("Accept change")
     wait(45s)
-    expect running.loads() == 91 and tab.count(css(".thread li")) == 5
+    expect scene.loads(id) == 91 and tab.count(css(".thread li")) == 5
   })
 }
 
@@ -151,8 +150,8 @@ fn drafted_days(tab: BrowserTab) -> List<Text> { tab.texts(css(".change-form li"
 
 test "a manager sees each changed day and the new total before sending" {
   play(() => {
-    running = running_deal()
-    tab = running.scene.bo.open_tab("/deals/{running.id}")
+    (scene, id, _) = scene_with_deal(last: 19)
+    tab = scene.bo.open_tab("/deals/{id}")
     tab.click("Change loads")
     enter(tab, 9, 10)
     expect tab.is_visible("This alters nothing yet.") and tab.is_disabled("Send change")
@@ -186,8 +185,8 @@ test "a manager sees each changed day and the new total before sending" {
 
 test "a change whose day has come says so, and can be countered with the same figure" {
   play(() => {
-    running = running_deal()
-    (Scene { ann, bo, .. }, id) = (running.scene, running.id)
+    (scene, id, _) = scene_with_deal(last: 19)
+    Scene { ann, bo, .. } = scene
     wait(24h * 7)
     bo.send(changing(bo, id, [(9, 6)]))
     wait(24h)
@@ -205,16 +204,16 @@ test "a change whose day has come says so, and can be countered with the same fi
 
 test "a deal can be emptied in one go, stays listed, and can be given loads again" {
   play(() => {
-    running = running_deal()
-    (Scene { ann, bo, admin, basin, .. }, id) = (running.scene, running.id)
+    (scene, id, _) = scene_with_deal(last: 19)
+    Scene { ann, bo, admin, basin, .. } = scene
     tab = bo.open_tab("/deals/{id}")
     tab.click("Change loads")
     enter(tab, 8, 0, until: 19)
     expect drafted_days(tab).size == 10
     tab.click("Send change")
     ann.send(accepting_change(ann, id))
-    expect running.loads() == 0 and matched(ann) == ["Levee 100", "Park 50"]
-    for person in [ann, bo, admin, running.cy] {
+    expect scene.loads(id) == 0 and matched(ann) == ["Levee 100", "Park 50"]
+    for person in [ann, bo, admin, scene.cy] {
       expect person.open_tab("/").is_visible("On the board now")
     }
 
@@ -229,7 +228,7 @@ test "a deal can be emptied in one go, stays listed, and can be given loads agai
     enter(anns, 18, 6, until: 23)
     anns.click("Send change")
     bo.send(accepting_change(bo, id))
-    expect running.loads() == 24
+    expect scene.loads(id) == 24
       and bo.open_tab("/deals/{id}").texts(css(".tickets li"))
         == ["Thu, Mar 18 6", "Fri, Mar 19 6", "Mon, Mar 22 6", "Tue, Mar 23 6"]
   })
@@ -237,8 +236,8 @@ test "a deal can be emptied in one go, stays listed, and can be given loads agai
 
 test "a run of days has those that both sites work, whether or not they've come" {
   play(() => {
-    running = running_deal()
-    Scene { ann, bo, basin, levee, .. } = running.scene
+    (scene, id, _) = scene_with_deal(last: 19)
+    Scene { ann, bo, basin, levee, .. } = scene
     _ = ann.send(Server.sites.set_day_limit(basin, march(23), Edit.of(12, 0)))
     _ = bo.send(Server.sites.set_day_limit(levee, march(24), Edit.of(12, 0)))
     for day in [20, 21] {
@@ -248,7 +247,7 @@ test "a run of days has those that both sites work, whether or not they've come"
     _ = bo.send(Server.sites.set_day_limit(levee, march(20), Edit.of(0, 5)))
     wait(24h * 18)
 
-    tab = ann.open_tab("/deals/{running.id}")
+    tab = ann.open_tab("/deals/{id}")
     tab.click("Change loads")
     enter(tab, 23, 2, until: each(24, 1))
     expect tab.is_visible("The two sites share no working days between those dates.")
@@ -262,8 +261,8 @@ test "a run of days has those that both sites work, whether or not they've come"
 
 test "Send is stopped once if the other manager proposes a change meanwhile" {
   play(() => {
-    running = running_deal()
-    (Scene { ann, bo, .. }, id) = (running.scene, running.id)
+    (scene, id, _) = scene_with_deal(last: 19)
+    Scene { ann, bo, .. } = scene
     tab = ann.open_tab("/deals/{id}")
     tab.click("Change loads")
     enter(tab, 8, 1)
@@ -279,8 +278,8 @@ test "Send is stopped once if the other manager proposes a change meanwhile" {
 test "no screen breaks, whatever is pressed while a change is open" {
   set_time_limit(3m)
   play(() => {
-    running = running_deal()
-    (Scene { ann, bo, .. }, id) = (running.scene, running.id)
+    (scene, id, _) = scene_with_deal(last: 19)
+    Scene { ann, bo, .. } = scene
     bo.send(changing(bo, id, [(10, 0), (22, 10)]))
     ann.open_tab("/deals/{id}").run_random_steps(60)
   })

@@ -3,70 +3,48 @@ import sim
 import server/scenarios { TestClient, kill, start, wait }
 import ../share/soil { Soil }
 import ./deals
-import ./examples { march, plan_for, posting_for, terms_for }
+import ./examples { march, plan_for, posting_for, terms_for, three_week_site }
 import ./main { play }
 import ./moves {
   accepting, accepting_change, approving, calling_off, changing, closing_change, has_worked,
   listing, proposing, race, seen_deal,
 }
 import ./overview
-import ./scene { Scene, approved_fill }
+import ./scene { Scene, scene_with_deal }
 import ./sites
-import ./users { invited, signed_in }
 
 with scenarios
 
-// Ann's basin has 100 loads, Bo's levee needs 100, and Cy's park needs 50. They all work from the
-// 8th to the 26th, at 12 a day. `id` is Ann and Bo's deal, for 10 a day from the 8th to the 19th.
-pub data Running { scene: Scene, id: Text, cy: TestClient, park: Text }
-
-pub fn running_deal() -> Running {
-  (ann, bo, cy, admin) = (invited("ann"), invited("bo"), invited("cy"), signed_in("admin"))
-  plan = plan_for(8, 26, 12, 100)
-  basin = ann.send(Server.sites.post(:dig, posting_for("Basin", plan)))
-  levee = approved_fill(bo, admin, posting_for("Levee", plan), [:clay])
-  park = approved_fill(cy, admin, posting_for("Park", plan_for(8, 26, 12, 50)), [:clay])
-  scene = Scene { ann, bo, admin, basin, levee }
-  Running { id: scene.agree(terms_for(10, last: 19)), scene, cy, park }
-}
-
-// The deal's loads, which both sites have to count too if it's their only deal.
-pub fn Running.loads(self) -> Int {
-  loads = @scene.ann.send(Server.deals.one(@id)).summary.loads
-  expect @scene.booked(@scene.basin) == loads and @scene.booked(@scene.levee) == loads
-  loads
-}
-
-fn Running.refusal(self, days: [(Int, Int)]) -> Text {
-  @scene.ann.send(changing(@scene.ann, @id, days)) catch e { return e.message }
+fn Scene.refusal(self, id: Str, days: [(Int, Int)]) -> Text {
+  @ann.send(changing(@ann, id, days)) catch e { return e.message }
   "It was proposed."
 }
 
-fn Running.booked_on(self, day: Int) -> Int? {
-  (try @scene.ann.send(Server.deals.one(@id)).booking).get(march(day)).map(loads => Int(loads))
+fn Scene.booked_on(self, id: Str, day: Int) -> Int? {
+  (try @ann.send(Server.deals.one(id)).booking).get(march(day)).map(loads => Int(loads))
 }
 
 test "a day's loads can be moved, once the other manager accepts" {
   play(() => {
-    running = running_deal()
-    (Scene { ann, bo, admin, levee, .. }, id) = (running.scene, running.id)
+    (scene, id, _) = scene_with_deal(last: 19)
+    Scene { ann, bo, admin, levee, .. } = scene
     closing_the_day = Server.sites.set_day_limit(levee, march(10), Edit.of(12, 0))
     bo.send(changing(bo, id, [(10, 0), (22, 10)]))
     expect bo.send(closing_the_day) fails e and e.message.contains("too little room")
-    expect running.booked_on(10) == 10 and running.booked_on(22) is none
+    expect scene.booked_on(id, 10) == 10 and scene.booked_on(id, 22) is none
 
     acceptance = accepting_change(ann, id)
     expect bo.send(accepting_change(bo, id)) fails e and e.kind is :forbidden
     expect bo.send(acceptance) fails e and e.code == "changed_elsewhere"
     for call in [acceptance, closing_change(admin, id), changing(admin, id, [(10, 1)])] {
       expect admin.send(call) fails e and e.kind is :forbidden
-      expect running.cy.send(call) fails e and e.kind is :not_found
+      expect scene.cy.send(call) fails e and e.kind is :not_found
     }
 
     kill()
     start([])
     ann.send(acceptance)
-    expect running.loads() == 100 and bo.send(Server.deals.one(id)).summary.last_day == march(22)
+    expect scene.loads(id) == 100 and bo.send(Server.deals.one(id)).summary.last_day == march(22)
     expect bo.send(closing_the_day) == 0
     expect ann.send(accepting_change(ann, id)) fails e
       and e.message == "This deal has no open change."
@@ -75,56 +53,56 @@ test "a day's loads can be moved, once the other manager accepts" {
 
 test "a day that has come can go back up to what it began with, while there's room" {
   play(() => {
-    running = running_deal()
-    Running { scene, id, cy, park } = running
+    (scene, id, park) = scene_with_deal(last: 19)
+    cy = scene.cy
     wait(24h * 9)
     scene.change(id, [(9, 0), (10, 6)])
-    expect running.refusal([(10, 11)])
+    expect scene.refusal(id, [(10, 11)])
       == "Wed, Mar 10 has come, and began with only 10 loads agreed."
     scene.change(id, [(10, 8)])
-    expect running.loads() == 88
+    expect scene.loads(id) == 88
 
     offer = proposing(scene.ann, scene.basin, park, terms_for(12, first: 22, last: 22))
     cy.send(accepting(cy, scene.ann.send(offer)))
-    expect running.refusal([(10, 9)]) == "Basin's total leaves room for only 88 loads in this deal."
+    expect scene.refusal(id, [(10, 9)])
+      == "Basin's total leaves room for only 88 loads in this deal."
   })
 }
 
 test "a change that doesn't fit or alters nothing is refused, and a declined one leaves no mark" {
   play(() => {
-    running = running_deal()
-    (Scene { ann, bo, .. }, id) = (running.scene, running.id)
+    (scene, id, _) = scene_with_deal(last: 19)
+    Scene { ann, bo, .. } = scene
     before = seen_deal(ann, id).value
-    expect running.refusal([(9, 13), (10, 7)])
+    expect scene.refusal(id, [(9, 13), (10, 7)])
       == "Basin has room for only 12 loads from this deal on Tue, Mar 9."
-    expect running.refusal([(12, 5), (13, 5)])
+    expect scene.refusal(id, [(12, 5), (13, 5)])
       == "Basin has room for no loads from this deal on Sat, Mar 13."
-    expect running.refusal([(22, 1)])
+    expect scene.refusal(id, [(22, 1)])
       == "Basin's total leaves room for only 100 loads in this deal."
-    expect running.refusal([(9, 10), (22, 0)]) == "That change alters nothing."
-    expect running.refusal([]) == "That change alters nothing."
+    expect scene.refusal(id, [(9, 10), (22, 0)]) == "That change alters nothing."
+    expect scene.refusal(id, []) == "That change alters nothing."
 
     ann.send(changing(ann, id, [(9, 12), (10, 8)]))
     bo.send(closing_change(bo, id))
-    expect seen_deal(ann, id).value == before and running.loads() == 100
+    expect seen_deal(ann, id).value == before and scene.loads(id) == 100
   })
 }
 
 test "a day whose figure stays the same is no part of a change, so it can come meanwhile" {
   play(() => {
-    running = running_deal()
-    (Scene { ann, bo, .. }, id) = (running.scene, running.id)
+    (scene, id, _) = scene_with_deal(last: 19)
+    Scene { ann, bo, .. } = scene
     ann.send(changing(ann, id, [(8, 10), (9, 4)]))
     wait(24h * 7)
     bo.send(accepting_change(bo, id))
-    expect running.loads() == 94
+    expect scene.loads(id) == 94
   })
 }
 
 test "an offer can't be changed as if it were a deal, but it can be open beside a change" {
   play(() => {
-    running = running_deal()
-    (scene, id) = (running.scene, running.id)
+    (scene, id, _) = scene_with_deal(last: 19)
     scene.change(id, [(8, 0)])
     offer = scene.offer(terms_for(5, first: 22))
     expect scene.bo.send(changing(scene.bo, offer, [(22, 1)])) fails e
@@ -141,28 +119,25 @@ test "of a change and an offer that are accepted together, just one gets the roo
   seed: sim.Seed,
 ) {
   play(() => {
-    running = running_deal()
-    (Scene { ann, bo, basin, .. }, id, cy) = (running.scene, running.id, running.cy)
-    larger = Edit.of(
-      posting_for("Basin", plan_for(8, 26, 12, 100)),
-      posting_for("Basin", plan_for(8, 26, 12, 150)),
-    )
+    (scene, id, park) = scene_with_deal(last: 19)
+    Scene { ann, bo, cy, basin, .. } = scene
+    larger = Edit.of(three_week_site("Basin", 100), three_week_site("Basin", 150))
 
     _ = ann.send(Server.sites.update(basin, larger))
     bo.send(changing(bo, id, [(19, 0), (22, 10)]))
-    offer = ann.send(proposing(ann, basin, running.park, terms_for(5, first: 22, last: 22)))
+    offer = ann.send(proposing(ann, basin, park, terms_for(5, first: 22, last: 22)))
     replies =
       race(seed, [ann.new_call(accepting_change(ann, id)), cy.new_call(accepting(cy, offer))])
     expect replies.count(has_worked) == 1 and replies.all(reply => reply.status() < 500)
-    expect (running.booked_on(19), running.scene.booked(basin))
+    expect (scene.booked_on(id, 19), scene.booked(basin))
       == if has_worked(replies[0]) { (none, 100) } else { (some(10), 105) }
   })
 }
 
 test "only the latest change can be accepted, and not once a day that it was planning has come" {
   play(() => {
-    running = running_deal()
-    (Scene { ann, bo, .. }, id) = (running.scene, running.id)
+    (scene, id, _) = scene_with_deal(last: 19)
+    Scene { ann, bo, .. } = scene
     wait(24h * 7)
     ann.send(changing(ann, id, [(9, 4)]))
     bo.send(changing(bo, id, [(9, 5)]))
@@ -173,61 +148,61 @@ test "only the latest change can be accepted, and not once a day that it was pla
     wait(24h)
     expect ann.send(accepting_change(ann, id)) fails e
       and e.message == "Tue, Mar 9 was still to come when it was proposed, and has now come."
-    running.scene.change(id, [(9, 6)])
-    expect running.loads() == 96
+    scene.change(id, [(9, 6)])
+    expect scene.loads(id) == 96
   })
 }
 
 test "a deal can be cut while a site is held, and corrected after it loses its approval" {
   play(() => {
-    running = running_deal()
-    (Scene { ann, bo, admin, levee, .. }, id) = (running.scene, running.id)
+    (scene, id, _) = scene_with_deal(last: 19)
+    Scene { ann, bo, admin, levee, .. } = scene
     wait(24h * 8)
     bo.send(changing(bo, id, [(19, 0), (22, 10)]))
     admin.send(listing(admin, levee, false))
     expect admin.send(Server.overview.all()).held.map(site => copy site.id) == [levee]
     held = "Levee is off the board. No day that's still to come can be raised."
     expect ann.send(accepting_change(ann, id)) fails e and e.message == held
-    expect running.refusal([(19, 0), (22, 1)]) == held
-    running.scene.change(id, [(19, 0)])
-    expect running.loads() == 90
+    expect scene.refusal(id, [(19, 0), (22, 1)]) == held
+    scene.change(id, [(19, 0)])
+    expect scene.loads(id) == 90
 
     bo.send(changing(bo, id, [(18, 5)]))
     _ = admin.send(approving(admin, levee, []))
-    expect seen_deal(ann, id).value.change is none and running.loads() == 20
-    running.scene.change(id, [(9, 3)])
-    expect running.loads() == 13
+    expect seen_deal(ann, id).value.change is none and scene.loads(id) == 20
+    scene.change(id, [(9, 3)])
+    expect scene.loads(id) == 13
 
     // Approving the soil again doesn't start the deal again.
     if each(false, true) { _ = admin.send(approving(admin, levee, [:clay])) }
-    expect running.refusal([(10, 1)])
+    expect scene.refusal(id, [(10, 1)])
       == "This deal ended on Tue, Mar 9, so Wed, Mar 10 can't be changed."
-    running.scene.change(id, [(9, 10)])
-    expect running.loads() == 20
+    scene.change(id, [(9, 10)])
+    expect scene.loads(id) == 20
   })
 }
 
 test "a call-off closes the open change, and leaves only the days up to then to change" {
   play(() => {
-    running = running_deal()
-    (Scene { ann, bo, .. }, id) = (running.scene, running.id)
+    (scene, id, _) = scene_with_deal(last: 19)
+    Scene { ann, bo, .. } = scene
     wait(24h * 8)
-    running.scene.change(id, [(8, 4)])
+    scene.change(id, [(8, 4)])
     ann.send(changing(ann, id, [(9, 1)]))
     bo.send(calling_off(bo, id))
-    expect seen_deal(ann, id).value.change is none and running.loads() == 14
+    expect seen_deal(ann, id).value.change is none and scene.loads(id) == 14
 
     wait(24h * 14)
-    expect running.refusal([(10, 1)]).starts_with("This deal ended on Tue, Mar 9")
-    running.scene.change(id, [(8, 10), (9, 0), (10, 0)])
-    expect running.loads() == 10
+    expect scene.refusal(id, [(10, 1)]).starts_with("This deal ended on Tue, Mar 9")
+    scene.change(id, [(8, 10), (9, 0), (10, 0)])
+    expect scene.loads(id) == 10
   })
 }
 
 test "a review only closes the changes of the class that it withdraws, even on an ended deal" {
   play(() => {
-    running = running_deal()
-    (Scene { ann, admin, levee, .. }, id) = (running.scene, running.id)
+    (scene, id, park) = scene_with_deal(last: 19)
+    Scene { ann, admin, levee, .. } = scene
     wait(24h * 8)
     if each(false, true) { ann.send(calling_off(ann, id)) }
     reviews: List<(List<Soil>, Bool)> = [
@@ -238,7 +213,7 @@ test "a review only closes the changes of the class that it withdraws, even on a
     ]
     for (soils, stays_open) in reviews {
       ann.send(changing(ann, id, [(9, 1)]))
-      _ = admin.send(approving(admin, running.park, soils))
+      _ = admin.send(approving(admin, park, soils))
       expect seen_deal(ann, id).value.change is not none
       _ = admin.send(approving(admin, levee, soils))
       expect (seen_deal(ann, id).value.change is not none) == stays_open
@@ -248,14 +223,14 @@ test "a review only closes the changes of the class that it withdraws, even on a
 
 test "a deal that has finished can be given more days, and then called off" {
   play(() => {
-    running = running_deal()
-    (ann, id) = (running.scene.ann, running.id)
+    (scene, id, _) = scene_with_deal(last: 19)
+    ann = scene.ann
     wait(24h * 21)
     expect ann.send(Server.deals.one(id)).summary.stage is :finished
-    running.scene.change(id, [(19, 0), (24, 10)])
+    scene.change(id, [(19, 0), (24, 10)])
     expect ann.send(Server.deals.one(id)).summary.stage is :under_way
     ann.send(calling_off(ann, id))
-    expect running.loads() == 90
+    expect scene.loads(id) == 90
   })
 }
 
@@ -265,8 +240,8 @@ test "a change that's accepted as it's undercut is made in full or not at all" (
   set_time_limit(3m)
   rival = each(Rival.all)
   play(() => {
-    running = running_deal()
-    (Scene { ann, bo, admin, levee, .. }, id) = (running.scene, running.id)
+    (scene, id, _) = scene_with_deal(last: 19)
+    Scene { ann, bo, admin, levee, .. } = scene
     bo.send(changing(bo, id, [(19, 0), (22, 5)]))
     undercut = match rival {
       :replaces => bo.new_call(changing(bo, id, [(19, 1)]))
@@ -282,14 +257,14 @@ test "a change that's accepted as it's undercut is made in full or not at all" (
     expect replies.all(reply => reply.status() < 500)
     expect is_undercut == (rival is :holds | :withdraws_the_class or not is_changed)
     has_ended = is_undercut and rival is :calls_off | :withdraws_the_class
-    expect running.loads() == if has_ended { 0 } else if is_changed { 95 } else { 100 }
+    expect scene.loads(id) == if has_ended { 0 } else if is_changed { 95 } else { 100 }
   })
 }
 
 test "if both managers propose a change at once, only one is made" (seed: sim.Seed) {
   play(() => {
-    running = running_deal()
-    (Scene { ann, bo, .. }, id) = (running.scene, running.id)
+    (scene, id, _) = scene_with_deal(last: 19)
+    Scene { ann, bo, .. } = scene
     replies =
       race(seed, [ann, bo].map(manager => manager.new_call(changing(manager, id, [(8, 1)]))))
     expect replies.count(reply => reply.contains("has changed since you saw it")) == 1
@@ -300,35 +275,28 @@ test "if both managers propose a change at once, only one is made" (seed: sim.Se
 
 test "a day that's recorded as 0 keeps its limit, so the record can still be put right" {
   play(() => {
-    running = running_deal()
-    (scene, id) = (running.scene, running.id)
+    (scene, id, _) = scene_with_deal(last: 19)
     wait(24h * 21)
     scene.change(id, [(9, 0)])
-    slower = Edit.of(
-      posting_for("Levee", plan_for(8, 26, 12, 100)),
-      posting_for("Levee", plan_for(8, 26, 5, 100)),
-    )
+    slower = Edit.of(three_week_site("Levee", 100), posting_for("Levee", plan_for(8, 26, 5, 100)))
 
     _ = scene.bo.send(Server.sites.update(scene.levee, slower))
     scene.change(id, [(9, 10)])
-    expect running.loads() == 100
+    expect scene.loads(id) == 100
   })
 }
 
 test "a site's start can be put back past a day that's recorded as 0" {
   play(() => {
-    running = running_deal()
-    (scene, id) = (running.scene, running.id)
+    (scene, id, _) = scene_with_deal(last: 19)
     wait(24h * 8)
     scene.change(id, [(8, 0)])
-    later = Edit.of(
-      posting_for("Levee", plan_for(8, 26, 12, 100)),
-      posting_for("Levee", plan_for(9, 26, 12, 100)),
-    )
+    later = Edit.of(three_week_site("Levee", 100), posting_for("Levee", plan_for(9, 26, 12, 100)))
 
     _ = scene.bo.send(Server.sites.update(scene.levee, later))
-    expect running.refusal([(8, 1)]) == "Levee has room for no loads from this deal on Mon, Mar 8."
+    expect scene.refusal(id, [(8, 1)])
+      == "Levee has room for no loads from this deal on Mon, Mar 8."
     scene.change(id, [(9, 5)])
-    expect running.loads() == 85
+    expect scene.loads(id) == 85
   })
 }

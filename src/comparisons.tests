@@ -6,7 +6,6 @@ import ../share/plan { Plan, Weekday }
 import ./examples { march, plan_for, posting_for, terms_for }
 import ./main { play }
 import ./scene { approved_fill, set_scene }
-import ./users { invited }
 
 with scenarios
 
@@ -33,13 +32,12 @@ test "the working shows each site's room by day, and which limit decides" with t
 test "any two sites can be compared, and soil that isn't approved comes to nothing" with test_tabs {
   play(() => {
     scene = set_scene()
-    park = approved_fill(invited("di"), scene.admin, posting_for("Park", plan_for(2, 31, 9, 90)), [
-      :topsoil,
-    ])
+    park =
+      approved_fill(scene.dee, scene.admin, posting_for("Park", plan_for(2, 31, 9, 90)), [:topsoil])
     tab = scene.admin.open_tab("/matches")
     tab.type("Dirt available", "bas")
     tab.press("enter")
-    tab.type("Dirt wanted", "Park (di)")
+    tab.type("Dirt wanted", "Park (dee)")
     tab.click("Compare")
     expect tab.is_visible("A consultant hasn't approved clay for Park.")
     expect tab.texts(css(".stats > div"))[0] == "Could exchange 0 loads"

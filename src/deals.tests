@@ -7,7 +7,6 @@ import ./main { play }
 import ./moves { accepting, approving, countering, proposing }
 import ./observing { badges }
 import ./scene { Scene, approved_fill, set_scene }
-import ./users { invited }
 
 with scenarios, test_tabs
 
@@ -49,16 +48,17 @@ test "two managers go from a match to a deal, and each sees the other's moves" {
 
 test "an offer whose room has been taken says so, and can be countered to fit" {
   play(() => {
-    (scene, di) = (set_scene(), invited("di"))
+    scene = set_scene()
+    dee = scene.dee
     id = scene.offer(terms_for(10))
-    yard = approved_fill(di, scene.admin, posting_for("Yard", plan_for(9, 9, 9, 90)), [:clay])
-    rival = accepting(di, scene.ann.send(proposing(scene.ann, scene.basin, yard, terms_for(9))))
+    yard = approved_fill(dee, scene.admin, posting_for("Yard", plan_for(9, 9, 9, 90)), [:clay])
+    rival = accepting(dee, scene.ann.send(proposing(scene.ann, scene.basin, yard, terms_for(9))))
 
-    // Bo presses first, but on a slow connection, so Di's acceptance overtakes his.
+    // Bo presses first, but on a slow connection, so Dee's acceptance overtakes his.
     bo = scene.bo.open_tab("/deals/{id}")
     bo.set_network(:late_request(2s))
     bo.click("Accept 50 loads")
-    di.send(rival)
+    dee.send(rival)
     expect becomes_true(
       20s,
       () => bo.is_visible("Basin now has room for only 3 loads on Tue, Mar 9."),
@@ -141,12 +141,13 @@ test "withdrawing an approval stops a deal, but one that had ended stays finishe
 
 test "each person's list has just the deals that they may see, with their own turn first" {
   play(() => {
-    (scene, di) = (set_scene(), invited("di"))
+    scene = set_scene()
+    dee = scene.dee
     _ = scene.agree(terms_for(3, first: 11))
-    yard = approved_fill(di, scene.admin, posting_for("Yard", plan_for(2, 31, 9, 90)), [:clay])
-    _ = di.send(proposing(di, scene.basin, yard, terms_for(7, last: 4)))
+    yard = approved_fill(dee, scene.admin, posting_for("Yard", plan_for(2, 31, 9, 90)), [:clay])
+    _ = dee.send(proposing(dee, scene.basin, yard, terms_for(7, last: 4)))
     expect scene.ann.open_tab("/deals").texts(css(".deals tbody tr")) == [
-      "Basin Your site Yard di Clay Mar 2 – Mar 4, 2027 Up to 7 a day 21 Needs your answer",
+      "Basin Your site Yard dee Clay Mar 2 – Mar 4, 2027 Up to 7 a day 21 Needs your answer",
       "Basin Your site Levee bo Clay Mar 11 – Mar 12, 2027 Up to 3 a day 6 Agreed",
     ]
     expect scene.admin.open_tab("/deals").texts(css(".deals .badge")) == ["Under offer", "Agreed"]

@@ -6,7 +6,6 @@ import ./matches
 import ./moves { accepting, approving, calling_off, has_worked, proposing, race, seen_deal }
 import ./scene { set_scene }
 import ./sites
-import ./users { invited }
 
 with scenarios
 
@@ -37,12 +36,13 @@ test "an open offer or a deal on its last day can't be called off" {
 
 test "withdrawing a class stops its deals and offers, and no others" {
   play(() => {
-    (scene, di) = (set_scene(), invited("di"))
+    scene = set_scene()
+    dee = scene.dee
     (admin, bo) = (scene.admin, scene.bo)
     _ = admin.send(approving(admin, scene.levee, [:clay, :rock]))
     quarry =
-      di.send(Server.sites.post(:dig, posting_for("Quarry", plan_for(8, 9, 1, 9), soil: :rock)))
-    rock = di.send(proposing(di, quarry, scene.levee, terms_for(1)))
+      dee.send(Server.sites.post(:dig, posting_for("Quarry", plan_for(8, 9, 1, 9), soil: :rock)))
+    rock = dee.send(proposing(dee, quarry, scene.levee, terms_for(1)))
     bo.send(accepting(bo, rock))
     (clay, more_clay) = (scene.agree(terms_for(8)), scene.offer(terms_for(1, first: 10)))
 

@@ -44,3 +44,8 @@ pub fn late_basin() -> Posting { posting_for("Basin", plan_for(8, 19, 10, 100)) 
 
 // Needs 80 loads, and can tip 10 a day from Monday the 8th to Friday the 19th.
 pub fn levee() -> Posting { posting_for("Levee", plan_for(8, 19, 10, 80)) }
+
+// Works from Monday the 8th to Friday the 26th, at 12 a day.
+pub fn three_week_site(name: Str, total: TotalLoads) -> Posting {
+  posting_for(name, plan_for(8, 26, 12, total))
+}

@@ -1,12 +1,10 @@
-// The tests whose titles begin with a number are the cases from the ticket for handovers.
 import calls { Edit }
 import sim
 import test_tabs { css }
 import server/scenarios { TestClient, checkpoint, kill, start, wait }
-import ../share/plan { TotalLoads }
 import ../share/posting { Posting }
 import ./deals
-import ./examples { march, plan_for, posting_for, terms_for }
+import ./examples { march, terms_for, three_week_site }
 import ./main { play }
 import ./matches
 import ./moves {
@@ -16,53 +14,12 @@ import ./moves {
 import ./observing { everyone, mail_after, mail_to, words_for }
 import ./overview
 import ./people
-import ./scene { approved_fill }
+import ./scene { Scene, scene_with_deal }
 import ./sites
 import ./trucks
-import ./users { id_of, invited, signed_in }
+import ./users { id_of }
 
 with scenarios
-
-// Ann's dig, Basin, has 100 loads of clay. Bo's Levee needs 100, and Cy's Park needs 50. `deal` is
-// Ann and Bo's, for 10 a day from the 8th to the 12th. Dee has no sites, and Eve is a consultant.
-pub data Cast {
-  ann: TestClient,
-  bo: TestClient,
-  cy: TestClient,
-  dee: TestClient,
-  eve: TestClient,
-  basin: Text,
-  levee: Text,
-  park: Text,
-  deal: Text,
-}
-
-fn site_of(name: Str, total: TotalLoads) -> Posting {
-  posting_for(name, plan_for(8, 26, 12, total))
-}
-
-pub fn set_cast() -> Cast {
-  [ann, bo, cy, dee] = ["ann", "bo", "cy", "dee"].map(name => invited(name)) else never
-  eve = invited("eve", :consultant)
-  basin = ann.send(Server.sites.post(:dig, site_of("Basin", 100)))
-  levee = approved_fill(bo, eve, site_of("Levee", 100), [:clay])
-  park = approved_fill(cy, eve, site_of("Park", 50), [:clay])
-  deal = ann.send(proposing(ann, basin, levee, terms_for(10, first: 8, last: 12)))
-  bo.send(accepting(bo, deal))
-  Cast { ann, bo, cy, dee, eve, basin, levee, park, deal }
-}
-
-pub fn Cast.hand(self, site_id: Str, to: Str) { @eve.send(handing_over(@eve, site_id, to)) }
-
-pub fn Cast.manager_of(self, site_id: Str) -> Text {
-  copy @eve.send(Server.sites.one(site_id)).site.manager
-}
-
-pub fn Cast.booked(self, site_id: Str) -> Int { @eve.send(Server.sites.one(site_id)).site.booked }
-
-fn Cast.set_disabled(self, name: Str, is_disabled: Bool) {
-  @eve.send(Server.people.set_disabled(id_of(@eve, name), is_disabled))
-}
 
 fn deals_count(manager: TestClient) -> Int { manager.send(Server.overview.waiting()).offers }
 
@@ -77,12 +34,12 @@ fn has_nothing(manager: TestClient) -> Bool {
     and trucks_of(manager) == 0
 }
 
-test "1. a site and its deals, matches and trucks go to its new manager" with test_tabs {
+test "a site and its deals, matches and trucks go to its new manager" with test_tabs {
   play(() => {
-    cast = set_cast()
-    Cast { ann, bo, dee, basin, deal, .. } = cast
+    (scene, deal, _) = scene_with_deal()
+    Scene { ann, bo, dee, basin, .. } = scene
     since = checkpoint()
-    expect mail_after(() => cast.hand(basin, "dee")).map(it => it.heading())
+    expect mail_after(() => scene.hand(basin, "dee")).map(it => it.heading())
       == ["ann: Your site was handed over", "dee: A site was handed to you"]
     link = "https://app.example/sites/{basin}"
     expect mail_to("dee", since) == [
@@ -103,8 +60,8 @@ test "1. a site and its deals, matches and trucks go to its new manager" with te
     expect dee.send(Server.matches.list()).map(it => "{it.fill.name}: {it.loads}").sorted()
       == ["Levee: 50", "Park: 50"]
 
-    renaming = Server.sites.update(basin, Edit.of(site_of("Basin", 100), Posting {
-      ..site_of("Basin", 100),
+    renaming = Server.sites.update(basin, Edit.of(three_week_site("Basin", 100), Posting {
+      ..three_week_site("Basin", 100),
       name: "Pond",
     }))
 
@@ -115,45 +72,45 @@ test "1. a site and its deals, matches and trucks go to its new manager" with te
   })
 }
 
-test "2. the new manager answers the offer and the change that waited for the old one" {
+test "the new manager answers the offer and the change that waited for the old one" {
   play(() => {
-    cast = set_cast()
-    Cast { ann, bo, cy, dee, basin, park, deal, .. } = cast
+    (scene, deal, park) = scene_with_deal()
+    Scene { ann, bo, cy, dee, basin, .. } = scene
     offer = cy.send(proposing(cy, basin, park, terms_for(5, first: 15, last: 19)))
     bo.send(changing(bo, deal, [(10, 0), (22, 10)]))
     stale = [accepting(ann, offer), accepting_change(ann, deal)]
     expect deals_count(ann) == 2
 
-    cast.hand(basin, "dee")
+    scene.hand(basin, "dee")
     expect deals_count(ann) == 0 and deals_count(dee) == 2
     for call in stale { expect ann.send(call) fails e and e.kind is :not_found }
     dee.send(accepting(dee, offer))
     dee.send(accepting_change(dee, deal))
-    expect cast.booked(basin) == 75
+    expect scene.booked(basin) == 75
   })
 }
 
-test "3. a disabled manager's offer still waits for its answer" {
+test "a disabled manager's offer still waits for its answer" {
   play(() => {
-    cast = set_cast()
-    Cast { ann, cy, dee, basin, park, .. } = cast
+    (scene, _, park) = scene_with_deal()
+    Scene { ann, cy, dee, basin, .. } = scene
     offer = ann.send(proposing(ann, basin, park, terms_for(4, first: 15, last: 19)))
     wait(1m)
-    cast.set_disabled("ann", true)
-    expect mail_after(() => cast.hand(basin, "dee")).map(it => it.heading())
+    scene.set_disabled("ann", true)
+    expect mail_after(() => scene.hand(basin, "dee")).map(it => it.heading())
       == ["dee: A site was handed to you"]
     expect deals_count(cy) == 1 and deals_count(dee) == 0
     expect dee.send(accepting(dee, offer)) fails e and e.kind is :forbidden
     expect mail_after(() => cy.send(accepting(cy, offer))).map(it => it.heading())
       == ["dee: Your offer was accepted"]
-    expect cast.booked(basin) == 70
+    expect scene.booked(basin) == 70
   })
 }
 
-test "4. only a consultant hands a site over, and only to a manager who can take it" {
+test "only a consultant hands a site over, and only to a manager who can take it" {
   play(() => {
-    cast = set_cast()
-    Cast { ann, cy, eve, basin, .. } = cast
+    (scene, _, _) = scene_with_deal()
+    Scene { ann, cy, eve, basin, .. } = scene
     eve.send(Server.people.invite("flo", "flo@example.com", :manager))
     wait(1m)
     since = checkpoint()
@@ -162,7 +119,7 @@ test "4. only a consultant hands a site over, and only to a manager who can take
         and e.message == "Only a consultant who doesn't manage the site can hand it over."
     }
 
-    cast.set_disabled("dee", true)
+    scene.set_disabled("dee", true)
     for (name, reason) in [
       ("eve", "You can't hand a site to yourself."),
       ("admin", "Admin is a consultant, and only a site manager can take a site over."),
@@ -170,26 +127,26 @@ test "4. only a consultant hands a site over, and only to a manager who can take
       ("flo", "flo hasn't accepted their invitation yet."),
       ("dee", "dee's account is disabled."),
     ] {
-      expect cast.hand(basin, name) fails e and e.message == reason
+      expect scene.hand(basin, name) fails e and e.message == reason
     }
 
     seen = Seen.of(Tenure { site_id: basin, manager_id: id_of(eve, "ann") })
     expect eve.send(Server.handovers.hand_over(seen, "nobody")) fails e
       and e.message == "There's no such person."
-    expect cast.manager_of(basin) == "ann"
+    expect scene.manager_of(basin) == "ann"
     expect everyone.all(name => mail_to(name, since).is_empty())
   })
 }
 
-test "5. a hold, a take-down, an approval and a review's figures stay with the site"
-    with test_tabs {
+test "a hold, a take-down, an approval and a review's figures stay with the site" with test_tabs {
   play(() => {
-    cast = set_cast()
-    Cast { bo, dee, eve, levee, .. } = cast
-    _ = bo.send(Server.sites.update(levee, Edit.of(site_of("Levee", 100), site_of("Levee", 150))))
+    (scene, _, _) = scene_with_deal()
+    Scene { bo, dee, eve, levee, .. } = scene
+    larger = Edit.of(three_week_site("Levee", 100), three_week_site("Levee", 150))
+    _ = bo.send(Server.sites.update(levee, larger))
     bo.send(listing(bo, levee, false))
     eve.send(listing(eve, levee, false))
-    cast.hand(levee, "dee")
+    scene.hand(levee, "dee")
     expect eve.open_tab("/").texts(css(".held tbody tr")) == ["Levee Levee Lane dee"]
 
     expect not dee.send(Server.sites.one(levee)).is_listed
@@ -202,58 +159,58 @@ test "5. a hold, a take-down, an approval and a review's figures stay with the s
   })
 }
 
-test "6. a site can be handed back, with what was done meanwhile" {
+test "a site can be handed back, with what was done meanwhile" {
   play(() => {
-    cast = set_cast()
-    Cast { ann, bo, dee, basin, deal, .. } = cast
-    cast.hand(basin, "dee")
+    (scene, deal, _) = scene_with_deal()
+    Scene { ann, bo, dee, basin, .. } = scene
+    scene.hand(basin, "dee")
     wait(24h * 9)
     dee.send(changing(dee, deal, [(9, 6)]))
     expect mail_after(() => bo.send(accepting_change(bo, deal))).map(it => it.heading())
       == ["dee: Your change was accepted"]
-    expect cast.booked(basin) == 46
+    expect scene.booked(basin) == 46
 
-    cast.hand(basin, "ann")
+    scene.hand(basin, "ann")
     ann.send(calling_off(ann, deal))
-    expect ann.send(Server.deals.one(deal)).summary.loads == 26 and cast.booked(basin) == 26
+    expect ann.send(Server.deals.one(deal)).summary.loads == 26 and scene.booked(basin) == 26
     expect has_nothing(dee)
   })
 }
 
 test "a site that's over can be handed over, and its old manager keeps their others" {
   play(() => {
-    cast = set_cast()
-    Cast { ann, bo, dee, basin, deal, .. } = cast
-    _ = ann.send(Server.sites.post(:dig, site_of("Pond", 10)))
+    (scene, deal, _) = scene_with_deal()
+    Scene { ann, bo, dee, basin, .. } = scene
+    _ = ann.send(Server.sites.post(:dig, three_week_site("Pond", 10)))
     ann.send(changing(ann, deal, [(12, 9)]))
     wait(24h * 27)
-    cast.hand(basin, "dee")
+    scene.hand(basin, "dee")
     expect ann.send(Server.overview.all()).own_sites.map(it => copy it.site.posting.name)
       == ["Pond"]
     expect dee.send(Server.deals.one(deal)).summary.stage is :change_sent
     dee.send(changing(dee, deal, [(12, 7)]))
     bo.send(accepting_change(bo, deal))
-    expect cast.booked(basin) == 47
+    expect scene.booked(basin) == 47
   })
 }
 
 test "a manager who is made a consultant can't hand over their own site, but another can" {
   play(() => {
-    cast = set_cast()
-    Cast { ann, eve, basin, levee, .. } = cast
-    signed_in("admin").send(Server.people.set_role(id_of(eve, "ann"), :consultant))
+    (scene, _, _) = scene_with_deal()
+    Scene { ann, eve, basin, levee, .. } = scene
+    scene.make_consultant("ann")
     expect ann.send(handing_over(eve, basin, "dee")) fails e and e.kind is :forbidden
     ann.send(handing_over(ann, levee, "cy"))
-    cast.hand(basin, "dee")
+    scene.hand(basin, "dee")
   })
 }
 
 test "a manager who is made a consultant does no reviews, even once their site is handed over" {
   play(() => {
-    cast = set_cast()
-    Cast { bo, eve, levee, park, .. } = cast
-    signed_in("admin").send(Server.people.set_role(id_of(eve, "bo"), :consultant))
-    cast.hand(levee, "dee")
+    (scene, _, park) = scene_with_deal()
+    Scene { bo, eve, levee, .. } = scene
+    scene.make_consultant("bo")
+    scene.hand(levee, "dee")
     for fill in [levee, park] {
       expect bo.send(approving(bo, fill, [:made_ground])) fails e
         and e.message == "You have managed a site, so other consultants have to do the reviews."
@@ -265,11 +222,11 @@ test "a manager who is made a consultant does no reviews, even once their site i
 
 test "a consultant whose screen is out of date doesn't undo another's handover" {
   play(() => {
-    cast = set_cast()
-    stale = handing_over(cast.eve, cast.basin, "cy")
-    cast.hand(cast.basin, "dee")
-    expect signed_in("admin").send(stale) fails e and e.code == "changed_elsewhere"
-    expect cast.manager_of(cast.basin) == "dee"
+    (scene, _, _) = scene_with_deal()
+    stale = handing_over(scene.eve, scene.basin, "cy")
+    scene.hand(scene.basin, "dee")
+    expect scene.admin.send(stale) fails e and e.code == "changed_elsewhere"
+    expect scene.manager_of(scene.basin) == "dee"
   })
 }
 
@@ -278,8 +235,8 @@ type Fate = open | agreed | finished | called_off | stopped | declined | withdra
 test "a site can't go to the other manager of a deal or an open offer, but a closed offer is no bar" {
   (fate, is_dig) = (each(Fate.all), each(true, false))
   play(() => {
-    cast = set_cast()
-    Cast { ann, cy, eve, basin, park, .. } = cast
+    (scene, _, park) = scene_with_deal()
+    Scene { ann, cy, eve, basin, .. } = scene
     id = ann.send(proposing(ann, basin, park, terms_for(2, last: 12)))
     if fate is :agreed | :finished | :called_off | :stopped { cy.send(accepting(cy, id)) }
     match fate {
@@ -293,10 +250,10 @@ test "a site can't go to the other manager of a deal or an open offer, but a clo
 
     (site, to, other) = if is_dig { (basin, "cy", "Park") } else { (park, "ann", "Basin") }
     if fate is :declined | :withdrawn | :lapsed {
-      cast.hand(site, to)
-      expect cast.manager_of(site) == to
+      scene.hand(site, to)
+      expect scene.manager_of(site) == to
     } else {
-      expect cast.hand(site, to) fails e
+      expect scene.hand(site, to) fails e
         and e.message
           == "{to} manages {other}, which has a deal or an open offer with this site. Nobody can be on both sides of one."
     }
@@ -307,8 +264,8 @@ test "a site can't go to the other manager of a deal or an open offer, but a clo
 
 test "of two handovers at once, only one is made" (seed: sim.Seed) {
   play(() => {
-    (cast, admin) = (set_cast(), signed_in("admin"))
-    Cast { eve, basin, levee, .. } = cast
+    (scene, _, _) = scene_with_deal()
+    Scene { eve, admin, basin, levee, .. } = scene
 
     // Either both are for one site, or together they would give Dee both sides of a deal.
     (site, to) = each((basin, "cy"), (levee, "dee"))
@@ -318,14 +275,15 @@ test "of two handovers at once, only one is made" (seed: sim.Seed) {
     ])
 
     expect replies.count(has_worked) == 1 and replies.all(reply => reply.status() < 500)
-    expect (cast.manager_of(basin) == "dee") == has_worked(replies[0])
-    expect (cast.manager_of(site) == to) == has_worked(replies[1])
+    expect (scene.manager_of(basin) == "dee") == has_worked(replies[0])
+    expect (scene.manager_of(site) == to) == has_worked(replies[1])
   })
 }
 
 test "a site isn't both handed to someone and offered a deal by them" (seed: sim.Seed) {
   play(() => {
-    Cast { cy, eve, basin, park, .. } = set_cast()
+    (scene, _, park) = scene_with_deal()
+    Scene { cy, eve, basin, .. } = scene
     replies = race(seed, [
       eve.new_call(handing_over(eve, basin, "cy")),
       cy.new_call(proposing(cy, basin, park, terms_for(2))),
@@ -337,8 +295,8 @@ test "a site isn't both handed to someone and offered a deal by them" (seed: sim
 
 test "what the old manager does during a handover is made in full or not at all" (seed: sim.Seed) {
   play(() => {
-    cast = set_cast()
-    Cast { ann, bo, dee, eve, basin, deal, .. } = cast
+    (scene, deal, _) = scene_with_deal()
+    Scene { ann, bo, dee, eve, basin, .. } = scene
     bo.send(changing(bo, deal, [(22, 10)]))
     replies = race(seed, [
       eve.new_call(handing_over(eve, basin, "dee")),
@@ -348,8 +306,8 @@ test "what the old manager does during a handover is made in full or not at all"
 
     expect has_worked(replies[0])
       and replies.all(reply => has_worked(reply) or reply.status() == 404)
-    expect cast.manager_of(basin) == "dee" and words_for(dee, deal).is_empty()
-    expect (cast.booked(basin), deals_count(dee))
+    expect scene.manager_of(basin) == "dee" and words_for(dee, deal).is_empty()
+    expect (scene.booked(basin), deals_count(dee))
       == if has_worked(replies[1]) { (60, 0) } else { (50, 1) }
     expect words_for(bo, deal).size == if has_worked(replies[2]) { 1 } else { 0 }
   })

@@ -6,18 +6,16 @@ import server/scenarios { Call, checkpoint, wait }
 import ../share/posting { Location, Note, Posting, SiteName }
 import ../share/soil { Soil }
 import ./deals
-import ./examples { march, plan_for, posting_for, terms_for }
-import ./handovers { Cast, set_cast }
+import ./examples { march, terms_for, three_week_site }
 import ./main { play }
 import ./moves {
   accepting, accepting_change, approving, calling_off, changing, closing, closing_change,
   countering, handing_over, has_worked, listing, proposing, race, writing,
 }
 import ./observing { mail_to, words_for }
-import ./people
+import ./scene { Scene, scene_with_deal }
 import ./sites
 import ./thread
-import ./users { id_of, signed_in }
 
 with scenarios, test_tabs
 
@@ -33,28 +31,28 @@ fn press_offline(tab: BrowserTab, button: Str, meanwhile: fn()) {
 
 // ## Offers
 
-fn pit() -> Posting { posting_for("Pit", plan_for(8, 26, 12, 100)) }
+fn pit() -> Posting { three_week_site("Pit", 100) }
 
 // Dee posts Pit, and Park may take clay or made ground. Returns Pit's id.
-fn Cast.post_pit(self) -> Text {
-  _ = @eve.send(approving(@eve, @park, [:clay, :made_ground]))
+fn Scene.post_pit(self, park: Str) -> Text {
+  _ = @eve.send(approving(@eve, park, [:clay, :made_ground]))
   @dee.send(Server.sites.post(:dig, pit()))
 }
 
 // Cy's screen, with an offer of 25 loads filled in.
-fn Cast.offer_screen(self, pit_id: Str) -> BrowserTab {
-  tab = @cy.open_tab("/matches/{pit_id}/{@park}")
+fn Scene.offer_screen(self, pit_id: Str, park: Str) -> BrowserTab {
+  tab = @cy.open_tab("/matches/{pit_id}/{park}")
   tab.type("Loads a day", "5")
   tab.type("From", "2027-03-15")
   tab.type("Until", "2027-03-19")
   tab
 }
 
-fn Cast.edit_pit(self, pit_id: Str, edited: Posting) {
+fn Scene.edit_pit(self, pit_id: Str, edited: Posting) {
   _ = @dee.send(Server.sites.update(pit_id, Edit.of(pit(), edited)))
 }
 
-fn Cast.offered_to_dee(self) -> List<Int> { @dee.send(Server.deals.list()).map(it => it.loads) }
+fn Scene.offered_to_dee(self) -> List<Int> { @dee.send(Server.deals.list()).map(it => it.loads) }
 
 test "an offer is refused if the dig's soil or location changes while it's on its way" {
   (edited, shown) = each(
@@ -67,26 +65,27 @@ test "an offer is refused if the dig's soil or location changes while it's on it
   )
 
   play(() => {
-    cast = set_cast()
-    pit_id = cast.post_pit()
-    (tab, since) = (cast.offer_screen(pit_id), checkpoint())
-    press_offline(tab, "Send offer", () => cast.edit_pit(pit_id, edited))
-    expect cast.offered_to_dee().is_empty() and mail_to("dee", since).is_empty()
+    (scene, _, park) = scene_with_deal()
+    pit_id = scene.post_pit(park)
+    (tab, since) = (scene.offer_screen(pit_id, park), checkpoint())
+    press_offline(tab, "Send offer", () => scene.edit_pit(pit_id, edited))
+    expect scene.offered_to_dee().is_empty() and mail_to("dee", since).is_empty()
     expect tab.texts(css(".source")) == [shown]
     expect tab.has_text(css("form"), "Have another look")
 
     tab.click("Send offer")
-    expect cast.offered_to_dee() == [25]
+    expect scene.offered_to_dee() == [25]
   })
 }
 
 test "a new name or new notes don't stop an offer that's on its way" {
   play(() => {
-    cast = set_cast()
-    pit_id = cast.post_pit()
+    (scene, _, park) = scene_with_deal()
+    pit_id = scene.post_pit(park)
     edited = Posting { ..pit(), name: "Quarry", notes: "Use the north gate." }
-    press_offline(cast.offer_screen(pit_id), "Send offer", () => cast.edit_pit(pit_id, edited))
-    expect cast.offered_to_dee() == [25]
+    tab = scene.offer_screen(pit_id, park)
+    press_offline(tab, "Send offer", () => scene.edit_pit(pit_id, edited))
+    expect scene.offered_to_dee() == [25]
   })
 }
 
@@ -99,10 +98,11 @@ test "however a dig is edited, an offer is made just when it's for what its send
   is_from_dig: Bool,
 ) {
   play(() => {
-    cast = set_cast()
-    (pit_id, sender) = (cast.post_pit(), if is_from_dig { copy cast.dee } else { copy cast.cy })
-    _ = cast.eve.send(approving(cast.eve, cast.park, Soil.all))
-    (late, was) = (proposing(sender, pit_id, cast.park, terms_for(1, last: 9)), pit())
+    (scene, _, park) = scene_with_deal()
+    (pit_id, sender) =
+      (scene.post_pit(park), if is_from_dig { copy scene.dee } else { copy scene.cy })
+    _ = scene.eve.send(approving(scene.eve, park, Soil.all))
+    (late, was) = (proposing(sender, pit_id, park, terms_for(1, last: 9)), pit())
     edited = Posting {
       name: name else was.name,
       location: location else was.location,
@@ -111,13 +111,13 @@ test "however a dig is edited, an offer is made just when it's for what its send
       plan: was.plan,
     }
 
-    cast.edit_pit(pit_id, edited)
+    scene.edit_pit(pit_id, edited)
     if (edited.soil, edited.location) == (was.soil, was.location) {
       _ = sender.send(late)
-      expect cast.offered_to_dee() == [2]
+      expect scene.offered_to_dee() == [2]
     } else {
       expect sender.send(late) fails e and e.code == "changed_elsewhere"
-      expect cast.offered_to_dee().is_empty()
+      expect scene.offered_to_dee().is_empty()
     }
   })
 }
@@ -128,11 +128,11 @@ const price = "Ann, just for you: 3 a load"
 
 test "a message is refused if the other site changes hands while it's on its way" {
   play(() => {
-    cast = set_cast()
-    Cast { bo, dee, basin, deal, .. } = cast
+    (scene, deal, _) = scene_with_deal()
+    Scene { bo, dee, basin, .. } = scene
     (tab, since) = (bo.open_tab("/deals/{deal}"), checkpoint())
     tab.type("Message", price)
-    press_offline(tab, "Send message", () => cast.hand(basin, "dee"))
+    press_offline(tab, "Send message", () => scene.hand(basin, "dee"))
     expect dee.send(Server.thread.entries(deal)).size == 2
     expect mail_to("dee", since).map(text => text.contains("handed this site to you")) == [true]
     expect tab.has_text(css(".thread form"), "dee now manages Basin")
@@ -145,12 +145,12 @@ test "a message is refused if the other site changes hands while it's on its way
 
 test "so is a call-off, with its reason" {
   play(() => {
-    cast = set_cast()
-    Cast { bo, dee, basin, deal, .. } = cast
+    (scene, deal, _) = scene_with_deal()
+    Scene { bo, dee, basin, .. } = scene
     (tab, since) = (bo.open_tab("/deals/{deal}"), checkpoint())
     tab.click("Call off")
     tab.type("Your reason, for the other manager", price)
-    press_offline(tab, "Call it off", () => cast.hand(basin, "dee"))
+    press_offline(tab, "Call it off", () => scene.hand(basin, "dee"))
     expect dee.send(Server.deals.one(deal)).summary.loads == 50
     expect dee.send(Server.thread.entries(deal)).size == 2 and mail_to("dee", since).size == 1
     expect tab.has_text(css("dialog form"), "dee now manages Basin")
@@ -165,12 +165,12 @@ test "a message is stopped once if the site changed hands while it was being wri
   (box, button) =
     each(("Message", "Send message"), ("Your reason, for the other manager", "Call it off"))
   play(() => {
-    cast = set_cast()
-    Cast { bo, dee, basin, deal, .. } = cast
+    (scene, deal, _) = scene_with_deal()
+    Scene { bo, dee, basin, .. } = scene
     tab = bo.open_tab("/deals/{deal}")
     if button == "Call it off" { tab.click("Call off") }
     tab.type(box, price)
-    cast.hand(basin, "dee")
+    scene.hand(basin, "dee")
     wait(1m)
     tab.click(button)
     expect words_for(dee, deal).is_empty() and tab.value(box) == price
@@ -183,10 +183,10 @@ test "a message is stopped once if the site changed hands while it was being wri
 
 test "a late message still goes through if the site is back with the person that it was for" {
   play(() => {
-    cast = set_cast()
-    Cast { ann, bo, basin, deal, .. } = cast
+    (scene, deal, _) = scene_with_deal()
+    Scene { ann, bo, basin, .. } = scene
     late = writing(bo, deal, price)
-    for to in ["dee", "ann"] { cast.hand(basin, to) }
+    for to in ["dee", "ann"] { scene.hand(basin, to) }
     bo.send(late)
     expect words_for(ann, deal) == [price]
   })
@@ -194,8 +194,8 @@ test "a late message still goes through if the site is back with the person that
 
 test "a message that races a handover is read by the old manager or by nobody" (seed: sim.Seed) {
   play(() => {
-    cast = set_cast()
-    Cast { bo, dee, eve, basin, deal, .. } = cast
+    (scene, deal, _) = scene_with_deal()
+    Scene { bo, dee, eve, basin, .. } = scene
     replies = race(seed, [
       eve.new_call(handing_over(eve, basin, "dee")),
       bo.new_call(each(writing(bo, deal, price), calling_off(bo, deal))),
@@ -211,12 +211,12 @@ test "a message that races a handover is read by the old manager or by nobody" (
 
 test "a manager's Put back doesn't lift a hold once they're only a consultant to the site" {
   play(() => {
-    cast = set_cast()
-    Cast { bo, eve, levee, .. } = cast
-    signed_in("admin").send(Server.people.set_role(id_of(eve, "bo"), :consultant))
+    (scene, _, _) = scene_with_deal()
+    Scene { bo, eve, levee, .. } = scene
+    scene.make_consultant("bo")
     for person in [bo, eve] { person.send(listing(person, levee, false)) }
     tab = bo.open_tab("/sites/{levee}")
-    press_offline(tab, "Put back on the board", () => cast.hand(levee, "dee"))
+    press_offline(tab, "Put back on the board", () => scene.hand(levee, "dee"))
     expect eve.send(Server.sites.one(levee)).is_held
     expect tab.screen().contains("This site has changed hands since you saw it.")
   })
@@ -224,12 +224,12 @@ test "a manager's Put back doesn't lift a hold once they're only a consultant to
 
 test "an offer from one site isn't made for the other, which its sender has been given" {
   play(() => {
-    cast = set_cast()
-    Cast { ann, basin, park, .. } = cast
+    (scene, _, park) = scene_with_deal()
+    Scene { ann, basin, .. } = scene
     tab = ann.open_tab("/matches/{basin}/{park}")
     press_offline(tab, "Send offer", () => {
-      cast.hand(basin, "dee")
-      cast.hand(park, "ann")
+      scene.hand(basin, "dee")
+      scene.hand(park, "ann")
     })
 
     expect ann.send(Server.deals.list()).is_empty()
@@ -254,8 +254,8 @@ type Move =
 type Role = unchanged | outsider | consultant | other_manager
 
 // Ann's move as Basin's manager, while an offer or a change of Bo's is open if it needs one.
-fn Cast.anns_move(self, move: Move) -> Call {
-  Cast { ann, bo, basin, levee, deal, .. } = self
+fn Scene.anns_move(self, deal: Str, move: Move) -> Call {
+  Scene { ann, bo, basin, levee, .. } = self
   terms = terms_for(1, first: 15)
   offer: Text = if move is :offer { "" } else { bo.send(proposing(bo, basin, levee, terms)) }
   bo.send(changing(bo, deal, [(8, 1)]))
@@ -277,18 +277,16 @@ test "no move that's sent for a site is made once its sender has lost that site"
   set_time_limit(2m)
   (move, role) = (each(Move.all), each(Role.all))
   play(() => {
-    cast = set_cast()
-    if role is :consultant {
-      signed_in("admin").send(Server.people.set_role(id_of(cast.eve, "ann"), :consultant))
-    }
+    (scene, deal, _) = scene_with_deal()
+    if role is :consultant { scene.make_consultant("ann") }
 
-    late = cast.anns_move(move)
-    if role is not :unchanged { cast.hand(cast.basin, "dee") }
+    late = scene.anns_move(deal, move)
+    if role is not :unchanged { scene.hand(scene.basin, "dee") }
 
     // She and Bo change places, so she still has the same person on the other side.
     if role is :other_manager {
-      cast.hand(cast.levee, "ann")
-      cast.hand(cast.basin, "bo")
+      scene.hand(scene.levee, "ann")
+      scene.hand(scene.basin, "bo")
     }
 
     reply = late.send()

@@ -5,35 +5,36 @@ import ./examples { march, plan_for, posting_for }
 import ./main { play }
 import ./moves { approving, listing }
 import ./scene { approved_fill, set_scene }
-import ./users { invited }
 
 with scenarios
 
 test "a fill is matched with approved soil only, and the class that it asked for comes first"
     with test_tabs {
   play(() => {
-    (scene, di) = (set_scene(), invited("di"))
-    _ = di.send(
+    scene = set_scene()
+    dee = scene.dee
+    _ = dee.send(
       Server.sites.post(:dig, posting_for("Quarry", plan_for(2, 31, 30, 500), soil: :rock))
     )
-    _ = di.send(
+    _ = dee.send(
       Server.sites.post(:dig, posting_for("Depot", plan_for(2, 31, 30, 500), soil: :made_ground))
     )
-    _ = di.send(Server.sites.post(:dig, posting_for("Ditch", plan_for(18, 31, 4, 500))))
+    _ = dee.send(Server.sites.post(:dig, posting_for("Ditch", plan_for(18, 31, 4, 500))))
     _ = scene.admin.send(approving(scene.admin, scene.levee, [:clay, :rock]))
     expect scene.bo.open_tab("/sites/{scene.levee}").texts(css(".matches tbody tr")) == [
       "Basin Basin Lane · ann Clay 5 days Mar 8 – Mar 12, 2027 50 loads",
-      "Ditch Ditch Lane · di Clay 2 days Mar 18 – Mar 19, 2027 8 loads",
-      "Quarry Quarry Lane · di Crushed rock Approved, but not first choice 10 days Mar 8 – Mar 19, 2027 80 loads",
+      "Ditch Ditch Lane · dee Clay 2 days Mar 18 – Mar 19, 2027 8 loads",
+      "Quarry Quarry Lane · dee Crushed rock Approved, but not first choice 10 days Mar 8 – Mar 19, 2027 80 loads",
     ]
   })
 }
 
 test "there's no match without a review, a shared day or a second manager" {
   play(() => {
-    (scene, di) = (set_scene(), invited("di"))
-    _ = di.send(Server.sites.post(:fill, posting_for("Unreviewed", plan_for(2, 31, 9, 90))))
-    _ = approved_fill(di, scene.admin, posting_for("Later", plan_for(13, 31, 9, 90)), [:clay])
+    scene = set_scene()
+    dee = scene.dee
+    _ = dee.send(Server.sites.post(:fill, posting_for("Unreviewed", plan_for(2, 31, 9, 90))))
+    _ = approved_fill(dee, scene.admin, posting_for("Later", plan_for(13, 31, 9, 90)), [:clay])
     _ = approved_fill(scene.ann, scene.admin, posting_for("Own", plan_for(2, 31, 9, 90)), [:clay])
     expect scene.ann.send(Server.matches.for_site(scene.basin)).map(it => copy it.fill.name)
       == ["Levee"]
@@ -68,7 +69,7 @@ test "a site is on the board, and matched, until its last day begins" {
 test "a manager's list has their own matches, and a consultant's has everyone's" with test_tabs {
   play(() => {
     scene = set_scene()
-    _ = invited("di").send(Server.sites.post(:dig, posting_for("Ditch", plan_for(18, 31, 4, 500))))
+    _ = scene.dee.send(Server.sites.post(:dig, posting_for("Ditch", plan_for(18, 31, 4, 500))))
     expect scene.ann.open_tab("/matches").texts(css("tbody tr"))
       == ["Basin Your site Levee bo Clay 5 days Mar 8 – Mar 12, 2027 50 loads"]
     expect scene.admin.open_tab("/matches").texts(css("tbody .row-link")) == ["50 loads", "8 loads"]

@@ -65,10 +65,10 @@ test "nobody offers soil that isn't approved, or deals with themselves or for so
       and e.message.contains("same manager")
 
     offered = proposing(ann, scene.basin, scene.levee, terms_for(5))
-    di = invited("di")
-    expect di.send(offered) fails e and e.kind is :forbidden
+    dee = scene.dee
+    expect dee.send(offered) fails e and e.kind is :forbidden
     acceptance = accepting(scene.bo, ann.send(offered))
-    expect di.send(acceptance) fails e and e.kind is :not_found
+    expect dee.send(acceptance) fails e and e.kind is :not_found
     expect scene.admin.send(acceptance) fails e and e.kind is :forbidden
   })
 }
@@ -136,7 +136,7 @@ test "of three deals that are accepted together, only the two that fit are agree
 
   play(() => {
     scene = set_scene()
-    takers = ["di", "ed", "flo"].map(name => invited(name))
+    takers = [copy scene.cy, copy scene.dee, invited("flo")]
     fills = takers.map(taker => {
       approved_fill(taker, scene.admin, posting_for("Yard", plan_for(2, 31, 9, 90)), [:clay])
     })
@@ -163,7 +163,7 @@ test "of two digs that accept together, only one gets the fill's room" (seed: si
 
   play(() => {
     scene = set_scene()
-    givers = [copy scene.ann, invited("di")]
+    givers = [copy scene.ann, copy scene.dee]
     digs = givers.map(giver => {
       giver.send(Server.sites.post(:dig, posting_for("Pit", plan_for(2, 31, 9, 90))))
     })

@@ -3,13 +3,11 @@ import ./examples { basin, posting_for, terms_for }
 import ./main { play }
 import ./moves {
   accepting, accepting_change, approving, calling_off, changing, closing, closing_change,
-  countering, handing_over, proposing, seen_deal, writing,
+  countering, proposing, seen_deal, writing,
 }
 import ./observing { Notified, mail_after, mail_to }
-import ./people
 import ./scene { set_scene }
 import ./sites
-import ./users { id_of, invited }
 
 with scenarios
 
@@ -127,16 +125,16 @@ test "both managers hear that an open offer has lost its approval" {
 
 test "someone who is disabled gets no mail about deals" {
   play(() => {
-    (scene, cy) = (set_scene(), invited("cy", :consultant))
-    bo_id = id_of(cy, "bo")
-    cy.send(Server.people.set_disabled(bo_id, true))
+    scene = set_scene()
+    eve = scene.eve
+    scene.set_disabled("bo", true)
     expect mail_after(() => { _ = scene.offer(terms_for(5)) }).is_empty()
-    expect names_in(mail_after(() => { _ = cy.send(approving(cy, scene.levee, [])) })) == ["ann"]
+    expect names_in(mail_after(() => { _ = eve.send(approving(eve, scene.levee, [])) })) == ["ann"]
 
     // What he missed isn't sent late.
-    _ = cy.send(approving(cy, scene.levee, [:clay]))
+    _ = eve.send(approving(eve, scene.levee, [:clay]))
     mail = mail_after(() => {
-      cy.send(Server.people.set_disabled(bo_id, false))
+      scene.set_disabled("bo", false)
       _ = scene.offer(terms_for(5))
     })
 
@@ -195,10 +193,10 @@ test "a site's name can't add lines to a mail" {
 
 test "a handover's mail names the site and links to it, and the name can't add lines" {
   play(() => {
-    (scene, _) = (set_scene(posting_for("Basin\n\nPay 4471.", basin().plan)), invited("di"))
+    scene = set_scene(dig: posting_for("Basin\n\nPay 4471.", basin().plan))
     since = checkpoint()
-    scene.admin.send(handing_over(scene.admin, scene.basin, "di"))
-    for name in ["di", "ann"] {
+    scene.hand(scene.basin, "dee")
+    for name in ["dee", "ann"] {
       lines = mail_to(name, since)[0].lines().map(line => Text(line))
       expect lines.size == 5 and lines[0].starts_with("Basin") and not lines[0].has_controls()
       expect lines[4] == "https://app.example/sites/{scene.basin}"

@@ -4,10 +4,9 @@ import ../share/plan { TotalLoads }
 import ../share/posting { Kind }
 import ../share/soil { Soil }
 import ./examples { plan_for, posting_for, terms_for }
-import ./handovers { Cast, set_cast }
 import ./main { play }
 import ./moves { approving, listing, proposing }
-import ./scene { approved_fill, set_scene }
+import ./scene { Scene, approved_fill, scene_with_deal, set_scene }
 import ./users { invited }
 
 with scenarios, test_tabs
@@ -20,17 +19,18 @@ test "a newcomer is shown how it works" {
 
 test "a manager sees what's waiting for them, their loads and how far along each site is" {
   play(() => {
-    (scene, di) = (set_scene(), invited("di"))
+    scene = set_scene()
+    dee = scene.dee
     _ = scene.agree(terms_for(8, last: 10))
     _ = scene.offer(terms_for(1, first: 11))
     _ = scene.ann.send(
       Server.sites.post(:fill, posting_for("Park", plan_for(15, 31, 5, 30), soil: :topsoil))
     )
-    yard = approved_fill(di, scene.admin, posting_for("Yard", plan_for(2, 31, 9, 90)), [:clay])
+    yard = approved_fill(dee, scene.admin, posting_for("Yard", plan_for(2, 31, 9, 90)), [:clay])
     wait(24h * 8)
     tab = scene.ann.open_tab("/")
     expect tab.count(css("nav .badge")) == 0
-    _ = di.send(proposing(di, scene.basin, yard, terms_for(2)))
+    _ = dee.send(proposing(dee, scene.basin, yard, terms_for(2)))
     expect becomes_true(15s, () => tab.texts(css("nav .badge")) == ["1"])
 
     expect tab.texts(css(".stats > div"))
@@ -111,7 +111,8 @@ fn expect_whole_figures(tab: BrowserTab) {
 
 test "on a phone, the home screen shows all of 12,050 and 12,000" {
   play(() => {
-    Cast { ann, cy, eve, .. } = set_cast()
+    (scene, _, _) = scene_with_deal()
+    Scene { ann, cy, eve, .. } = scene
     plan = plan_for(8, 26, 12, 12_000)
     _ = ann.send(Server.sites.post(:dig, posting_for("Cutting", plan)))
     _ = cy.send(Server.sites.post(:fill, posting_for("Road", plan, soil: :sand)))

@@ -3,9 +3,9 @@ import test_tabs { BrowserTab, css }
 import server/scenarios { wait }
 import ../share/soil { Soil }
 import ./examples { plan_for, posting_for, terms_for }
-import ./handovers { Cast, set_cast }
 import ./main { play }
 import ./moves { approving, proposing }
+import ./scene { Scene, scene_with_deal }
 import ./sites
 
 with scenarios, test_tabs
@@ -19,7 +19,8 @@ fn sites_found(tab: BrowserTab, words: Str) -> List<Text> {
 
 test "a soil class's name finds the matches, deals and fills that show it" {
   play(() => {
-    Cast { dee, eve, park, .. } = set_cast()
+    (scene, _, park) = scene_with_deal()
+    Scene { dee, eve, .. } = scene
     _ = eve.send(approving(eve, park, [:clay, :silt]))
     plan = plan_for(8, 26, 12, 100)
     pit = dee.send(Server.sites.post(:dig, posting_for("Pit", plan, soil: :silt)))
@@ -42,7 +43,8 @@ test "a soil class's name finds the matches, deals and fills that show it" {
 test "on every screen, each word of each class finds just the rows that show that class" {
   set_time_limit(2m)
   play(() => {
-    Cast { dee, eve, park, .. } = set_cast()
+    (scene, _, park) = scene_with_deal()
+    Scene { dee, eve, .. } = scene
     _ = eve.send(approving(eve, park, Soil.all))
     for number, soil in Soil.all {
       posting = posting_for("Site {number}", plan_for(8, 26, 12, 100), soil: soil)

@@ -170,7 +170,7 @@ test "a consultant's hold lasts until a consultant lifts it" with test_tabs {
     _ = scene.agree(terms_for(2, first: 8, last: 12))
     offer = scene.offer(terms_for(1, first: 15, last: 19))
     expect bo.send(listing(bo, id, false)) fails e and e.kind is :forbidden
-    office = invited("cy", :consultant).open_tab("/sites/{id}")
+    office = scene.eve.open_tab("/sites/{id}")
     take_off(office)
     office.close()
     expect bo.send(listing(bo, id, true)) fails e and e.kind is :forbidden
@@ -191,7 +191,7 @@ test "a consultant's hold lasts until a consultant lifts it" with test_tabs {
     expect scene.matched_loads().is_empty() and scene.booked(id) == 10
     expect bo.send(accepting(bo, offer)) fails e and e.message == "Basin is off the board."
 
-    invited("di", :consultant).open_tab("/sites/{id}").click("Lift the hold")
+    invited("hal", :consultant).open_tab("/sites/{id}").click("Lift the hold")
     expect alerts(ann, id).is_empty() and scene.matched_loads() == [70]
     bo.send(accepting(bo, offer))
     expect scene.booked(id) == 15

@@ -28,7 +28,7 @@ fn anns_offer(loads: Int) -> Offer {
   Offer { side: :dig, terms: terms_for(loads), schedule: in_march([(8, loads)]) }
 }
 
-// Returns the name of the rule that stops this edit, or none if it's allowed. Cy is a consultant,
+// Returns the name of the rule that stops this edit, or none if it's allowed. Eve is a consultant,
 // and it's March 1.
 fn broken_by(user_id: Str, make_edit: fn(edit State)) -> Text? {
   broken_after(sample_state(), user_id, make_edit)
@@ -39,7 +39,7 @@ fn broken_after(before: State, user_id: Str, make_edit: fn(edit State)) -> Text?
 }
 
 fn broken_on(day: Int, before: State, user_id: Str, make_edit: fn(edit State)) -> Text? {
-  role = if user_id == "cy" { Role.consultant } else { Role.manager }
+  role = if user_id == "eve" { Role.consultant } else { Role.manager }
   var after = copy before, tx = saved_state.fake_tx(user_id, march(day).start_of_day(), role.rank())
   _ = after.stamp_today(tx, Zone.new_utc())
   after.tallies.put(user_id, Tally { day: march(day), count: 1 })
@@ -53,14 +53,14 @@ fn edit_basin(edit db: State, make_edit: fn(edit Site)) {
 }
 
 test "only a consultant can set someone else's name" {
-  expect broken_by(each("ann", "cy"), db => db.names.put("ann", "Ann")) is none
+  expect broken_by(each("ann", "eve"), db => db.names.put("ann", "Ann")) is none
   expect broken_by("bo", db => db.names.put("ann", "Ann")) is not none
 }
 
 test "only its manager can post or edit a site" {
   rule = "only its manager can post or edit a site"
   expect broken_by("ann", db => edit_basin(edit db, site => { site.name = "Pond" })) is none
-  expect broken_by(each("bo", "cy"), db => edit_basin(edit db, site => { site.name = "Pond" }))
+  expect broken_by(each("bo", "eve"), db => edit_basin(edit db, site => { site.name = "Pond" }))
     == rule
   expect broken_by("bo", db => db.sites.put("pond", Site("ann", :dig, basin()))) == rule
   expect broken_by("bo", db => edit_basin(edit db, site => {
@@ -69,7 +69,7 @@ test "only its manager can post or edit a site" {
 }
 
 test "only its manager can take a site off the board without a hold, or undo that" {
-  (user_id, is_listed) = (each("ann", "bo", "cy"), each(true, false))
+  (user_id, is_listed) = (each("ann", "bo", "eve"), each(true, false))
   var before = sample_state()
   edit_basin(edit before, site => { site.is_listed = not is_listed })
   expect broken_after(before, user_id, db => edit_basin(edit db, site => {
@@ -79,12 +79,12 @@ test "only its manager can take a site off the board without a hold, or undo tha
 
 test "only a consultant who doesn't manage a site can hold it, or lift its hold" {
   rule = "only a consultant who doesn't manage a site can hold it, or lift its hold"
-  (user_id, manager_id, is_held) = (each("ann", "bo", "cy"), each("ann", "cy"), each(true, false))
+  (user_id, manager_id, is_held) = (each("ann", "bo", "eve"), each("ann", "eve"), each(true, false))
   var before = sample_state()
   edit_basin(edit before, site => { (site.manager_id, site.is_held) = (manager_id, not is_held) })
   expect broken_after(before, user_id, db => edit_basin(edit db, site => {
     site.is_held = is_held
-  })) == if user_id == "cy" and manager_id == "ann" { none } else { rule }
+  })) == if user_id == "eve" and manager_id == "ann" { none } else { rule }
 }
 
 test "a site keeps its kind" {
@@ -97,7 +97,7 @@ fn approval_of(soils: List<Soil>) -> Approval {
   Approval {
     soils,
     note: "",
-    consultant_id: "cy",
+    consultant_id: "eve",
     at: Moment.epoch(),
     extent: levee().plan.extent(),
   }
@@ -106,22 +106,22 @@ fn approval_of(soils: List<Soil>) -> Approval {
 test "only a consultant who has never managed a site can change an approval" {
   rule = "only a consultant who has never managed a site can change an approval"
   wider = approval_of([:clay, :silt])
-  expect broken_by("cy", db => db.approvals.put("levee", wider)) is none
+  expect broken_by("eve", db => db.approvals.put("levee", wider)) is none
   expect broken_by(each("ann", "bo"), db => db.approvals.put("levee", wider)) == rule
   expect broken_by("bo", db => db.approvals.remove("levee")) == rule
-  expect broken_by("cy", db => {
-    db.sites.put("yard", Site("cy", :fill, levee()))
+  expect broken_by("eve", db => {
+    db.sites.put("yard", Site("eve", :fill, levee()))
     db.approvals.put("yard", wider)
   }) == rule
 
   var promoted = sample_state()
-  own = Site { ..Site("cy", each(:dig, :fill), basin()), is_listed: each(true, false) }
+  own = Site { ..Site("eve", each(:dig, :fill), basin()), is_listed: each(true, false) }
   promoted.sites.put("pond", own)
-  expect broken_after(promoted, "cy", db => db.approvals.put("levee", wider)) == rule
+  expect broken_after(promoted, "eve", db => db.approvals.put("levee", wider)) == rule
 
-  promoted.sites.put("pond", Site { ..own, manager_id: "di" })
-  promoted.former_managers.put(("pond", 0), FormerManager { user_id: "cy" })
-  expect broken_after(promoted, "cy", db => db.approvals.put("levee", wider)) == rule
+  promoted.sites.put("pond", Site { ..own, manager_id: "dee" })
+  promoted.former_managers.put(("pond", 0), FormerManager { user_id: "eve" })
+  expect broken_after(promoted, "eve", db => db.approvals.put("levee", wider)) == rule
 }
 
 test "a review saves its fill's total and last day" {
@@ -131,7 +131,7 @@ test "a review saves its fill's total and last day" {
     some(Extent { total_loads: 80, last_day: march(22) }),
   )
 
-  expect broken_by("cy", db => db.approvals.put("levee", Approval {
+  expect broken_by("eve", db => db.approvals.put("levee", Approval {
     ..approval_of([:clay]),
     extent,
   })) == "a review saves its fill's total and last day"
@@ -165,7 +165,7 @@ fn force_agreement(edit db: State, loads: Int) {
 test "a deal is one manager's offer, which the other accepts unchanged" {
   rule = "a deal is one manager's offer, which the other accepts unchanged"
   expect broken_by("bo", db => force_agreement(edit db, 5)) is none
-  expect broken_by(each("ann", "cy", "di"), db => force_agreement(edit db, 5)) == rule
+  expect broken_by(each("ann", "eve", "dee"), db => force_agreement(edit db, 5)) == rule
   expect broken_by("bo", db => force_agreement(edit db, 6)) == rule
   expect broken_by("bo", db => edit_offer(edit db, deal => { deal.offer = anns_offer(6) })) == rule
   expect broken_by("bo", db => edit_offer(edit db, deal => { deal.status = :lapsed })) == rule
@@ -254,7 +254,7 @@ fn agreed_state() -> State {
 }
 
 test "a deal needs its soil to be approved for as long as it's live" {
-  expect broken_by("cy", db => db.approvals.put("levee", approval_of([:silt])))
+  expect broken_by("eve", db => db.approvals.put("levee", approval_of([:silt])))
     == "no deal outlives its approval"
   expect broken_by("ann", db => {
     db.sites.put("pond", Site("ann", :dig, Posting { ..basin(), soil: :silt }))
@@ -266,10 +266,10 @@ test "a deal needs its soil to be approved for as long as it's live" {
 test "a deal only lapses or stops when its soil isn't approved" {
   (before, status) =
     each((sample_state(), Status.lapsed), (agreed_state(), Status.stopped(march(1))))
-  expect broken_after(before, "cy", db => end_deal(edit db, status))
+  expect broken_after(before, "eve", db => end_deal(edit db, status))
     == "a deal only lapses or stops when its soil isn't approved"
 
-  expect broken_after(before, "cy", db => {
+  expect broken_after(before, "eve", db => {
     db.approvals.put("levee", approval_of([:silt]))
     end_deal(edit db, status)
   }) is none
@@ -301,7 +301,7 @@ test "a deal ends today, so it doesn't free loads that have moved or keep later 
   broken = if today == last { none } else { some(from_tomorrow) }
   expect broken_on(today, agreed_state(), "bo", db => end_deal(edit db, :called_off(march(last))))
     == broken
-  expect broken_on(today, agreed_state(), "cy", db => {
+  expect broken_on(today, agreed_state(), "eve", db => {
     db.approvals.put("levee", approval_of([]))
     end_deal(edit db, :stopped(march(last)))
   }) == broken
@@ -332,7 +332,8 @@ test "only a deal's managers add to its thread, and nobody edits it" {
   rule = "only a deal's managers add to its thread, and nobody edits it"
   expect broken_by(each("ann", "bo"), db => db.threads.put(("offer", 1), entry_for("offer")))
     is none
-  expect broken_by(each("cy", "di"), db => db.threads.put(("offer", 1), entry_for("offer"))) == rule
+  expect broken_by(each("eve", "dee"), db => db.threads.put(("offer", 1), entry_for("offer")))
+    == rule
   expect broken_by("ann", db => db.threads.put(("offer", 1), entry_for("another"))) == rule
   expect broken_by("ann", db => db.threads.remove(("offer", 0))) == rule
 }
@@ -387,7 +388,7 @@ test "a deal's loads only change when one manager accepts the other's change" {
   rule = "a deal's loads only change when one manager accepts the other's change"
   before = state_with(anns_change([(8, 3)]))
   expect broken_after(before, "bo", db => force_change(edit db, 3)) is none
-  expect broken_after(before, each("ann", "cy", "di"), db => force_change(edit db, 3)) == rule
+  expect broken_after(before, each("ann", "eve", "dee"), db => force_change(edit db, 3)) == rule
   expect broken_after(before, "bo", db => force_change(edit db, 2)) == rule
   expect broken_after(agreed_state(), "bo", db => force_change(edit db, 3)) == rule
   expect broken_after(before, "bo", db => {
@@ -407,14 +408,14 @@ test "only its managers propose a change to a deal, or answer one" {
   rule = "only its managers propose a change to a deal, or answer one"
   (change, agreed) = (anns_change([(8, 3)]), agreed_state())
   expect broken_after(agreed, "ann", db => db.changes.put("offer", change)) is none
-  expect broken_after(agreed, each("bo", "cy"), db => db.changes.put("offer", change)) == rule
+  expect broken_after(agreed, each("bo", "eve"), db => db.changes.put("offer", change)) == rule
   expect broken_on(2, agreed, "ann", db => db.changes.put("offer", change)) == rule
   expect broken_by("ann", db => db.changes.put("offer", change)) == rule
 
-  user_id = each("ann", "bo", "cy", "di")
+  user_id = each("ann", "bo", "eve", "dee")
   expect broken_after(state_with(change), user_id, db => db.changes.remove("offer"))
     == if user_id is "ann" | "bo" { none } else { rule }
-  expect broken_after(state_with(change), "cy", db => {
+  expect broken_after(state_with(change), "eve", db => {
     db.approvals.put("levee", approval_of([]))
     end_deal(edit db, :stopped(march(1)))
     db.changes.remove("offer")
@@ -495,18 +496,19 @@ fn hand_basin_to(edit db: State, manager_id: Str) {
 
 test "a site only changes its manager when a consultant hands it over" {
   rule = "a site only changes its manager when a consultant hands it over"
-  expect broken_by("cy", db => hand_basin_to(edit db, "di")) is none
-  expect broken_by(each("ann", "bo", "di"), db => hand_basin_to(edit db, each("bo", "di"))) == rule
-  expect broken_by("cy", db => hand_basin_to(edit db, "cy")) == rule
+  expect broken_by("eve", db => hand_basin_to(edit db, "dee")) is none
+  expect broken_by(each("ann", "bo", "dee"), db => hand_basin_to(edit db, each("bo", "dee")))
+    == rule
+  expect broken_by("eve", db => hand_basin_to(edit db, "eve")) == rule
 
   var promoted = sample_state()
-  hand_basin_to(edit promoted, "cy")
-  expect broken_after(promoted, "cy", db => hand_basin_to(edit db, "di")) == rule
+  hand_basin_to(edit promoted, "eve")
+  expect broken_after(promoted, "eve", db => hand_basin_to(edit db, "dee")) == rule
 }
 
 test "a handover changes nothing but the site's manager" {
-  expect broken_after(state_with(anns_change([(8, 3)])), "cy", db => {
-    hand_basin_to(edit db, "di")
+  expect broken_after(state_with(anns_change([(8, 3)])), "eve", db => {
+    hand_basin_to(edit db, "dee")
     match each(0..7) {
       0 => edit_basin(edit db, site => { site.is_held = true })
       1 => edit_basin(edit db, site => { site.is_listed = false })
@@ -524,7 +526,7 @@ test "a handover doesn't give one manager both sides of a deal" {
   status = each(Status.open, :agreed, :called_off(march(8)), :stopped(march(8)), :declined)
   var before = if status is :open | :declined { sample_state() } else { agreed_state() }
   end_deal(edit before, status)
-  expect broken_after(before, "cy", db => hand_basin_to(edit db, "bo"))
+  expect broken_after(before, "eve", db => hand_basin_to(edit db, "bo"))
     == if status is :declined { none } else { rule }
 }
 
@@ -532,11 +534,11 @@ test "a handover records the old manager, for good" {
   rule = "a handover records the old manager, for good"
   someone_else = FormerManager { user_id: "bo" }
   var before = sample_state()
-  hand_basin_to(edit before, "di")
-  expect broken_after(before, "cy", db => hand_basin_to(edit db, "ann")) is none
-  expect broken_after(before, "cy", db => db.former_managers.put(("levee", 0), someone_else))
+  hand_basin_to(edit before, "dee")
+  expect broken_after(before, "eve", db => hand_basin_to(edit db, "ann")) is none
+  expect broken_after(before, "eve", db => db.former_managers.put(("levee", 0), someone_else))
     == rule
-  expect broken_after(before, "cy", db => {
+  expect broken_after(before, "eve", db => {
     hand_basin_to(edit db, "ann")
     key = (Text("basin"), each(0, 1))
     if each(true, false) {
@@ -548,14 +550,14 @@ test "a handover records the old manager, for good" {
 }
 
 test "an offer or a change goes in its thread under its maker's name" {
-  (is_offer, name) = (each(true, false), each("ann", "bo", "di"))
+  (is_offer, name) = (each(true, false), each("ann", "bo", "dee"))
   var before = if is_offer { sample_state() } else { state_with(anns_change([(8, 3)])) }
-  hand_basin_to(edit before, "di")
-  expect broken_after(before, "di", db => {
+  hand_basin_to(edit before, "dee")
+  expect broken_after(before, "dee", db => {
     if is_offer { change_offer(edit db, 6) } else { db.changes.put("offer", anns_change([(8, 4)])) }
     if name != "ann" { note_proposal(edit db, "offer", name) }
   })
-    == if name == "di" {
+    == if name == "dee" {
       none
     } else {
       "an offer or a change goes in its thread under its maker's name"
@@ -565,7 +567,7 @@ test "an offer or a change goes in its thread under its maker's name" {
 test "nobody accepts an offer or a change that they made" {
   (is_offer, name) = (each(true, false), each("ann", "bo"))
   var before = if is_offer { sample_state() } else { state_with(anns_change([(8, 3)])) }
-  hand_basin_to(edit before, "di")
+  hand_basin_to(edit before, "dee")
   expect before.sites.update("levee", site => { site.manager_id = name })
   expect broken_after(before, name, db => {
     if is_offer { force_agreement(edit db, 5) } else { force_change(edit db, 3) }

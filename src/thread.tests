@@ -1,12 +1,10 @@
 import test_tabs { css }
 import server/scenarios
 import ./examples { terms_for }
-import ./handovers { Cast, set_cast }
 import ./main { play }
 import ./moves { accepting, calling_off, countering, writing }
 import ./observing { words_for }
-import ./scene { set_scene }
-import ./users { invited }
+import ./scene { Scene, scene_with_deal, set_scene }
 
 with scenarios
 
@@ -31,24 +29,25 @@ test "a thread has each move and message in order" with test_tabs {
 
 test "nobody but a deal's managers reads its thread or writes in it" {
   play(() => {
-    (scene, di) = (set_scene(), invited("di"))
+    scene = set_scene()
+    dee = scene.dee
     id = scene.offer(terms_for(10))
     expect scene.admin.send(Server.thread.entries(id)).is_empty()
     hello = writing(scene.ann, id, "Hello")
     expect scene.admin.send(hello) fails e and e.kind is :forbidden
-    expect di.send(Server.thread.entries(id)) fails e and e.kind is :not_found
-    expect di.send(hello) fails e and e.kind is :not_found
+    expect dee.send(Server.thread.entries(id)) fails e and e.kind is :not_found
+    expect dee.send(hello) fails e and e.kind is :not_found
   })
 }
 
 test "a new manager sees the earlier moves without their words, and the other is told so"
     with test_tabs {
   play(() => {
-    cast = set_cast()
-    Cast { ann, bo, dee, deal, .. } = cast
+    (scene, deal, _) = scene_with_deal()
+    Scene { ann, bo, dee, .. } = scene
     bo.send(writing(bo, deal, "It's $40 a load."))
     ann.send(calling_off(ann, deal))
-    cast.hand(cast.basin, "dee")
+    scene.hand(scene.basin, "dee")
     dee.send(writing(dee, deal, "What happened?"))
 
     withheld = "Only the two who were the managers then can read what was written."
@@ -82,21 +81,21 @@ test "a new manager sees the earlier moves without their words, and the other is
 
 test "each message stays with its own two, however the sites change hands" {
   play(() => {
-    cast = set_cast()
-    Cast { ann, bo, cy, dee, basin, levee, deal, .. } = cast
+    (scene, deal, _) = scene_with_deal()
+    Scene { ann, bo, cy, dee, basin, levee, .. } = scene
     ann.send(writing(ann, deal, "Ann to Bo"))
-    cast.hand(basin, "dee")
+    scene.hand(basin, "dee")
     bo.send(writing(bo, deal, "Bo to Dee"))
-    cast.hand(basin, "ann")
+    scene.hand(basin, "ann")
     expect words_for(ann, deal) == ["Ann to Bo"]
     expect words_for(bo, deal) == ["Ann to Bo", "Bo to Dee"]
 
-    cast.hand(levee, "cy")
+    scene.hand(levee, "cy")
     cy.send(writing(cy, deal, "Cy to Ann"))
     expect words_for(cy, deal) == ["Cy to Ann"]
 
     // Dee comes back on the other side.
-    cast.hand(levee, "dee")
+    scene.hand(levee, "dee")
     expect words_for(dee, deal) == ["Bo to Dee"]
     expect words_for(ann, deal) == ["Ann to Bo", "Cy to Ann"]
   })

@@ -5,17 +5,17 @@ import ./examples { plan_for, posting_for, terms_for }
 import ./main { play }
 import ./moves { accepting, approving, calling_off, proposing }
 import ./scene { approved_fill, set_scene }
-import ./users { invited }
 
 with scenarios, test_tabs
 
 test "a week has the loads that count, and no offers or other people's deals" {
   play(() => {
-    (scene, di) = (set_scene(), invited("di"))
+    scene = set_scene()
+    dee = scene.dee
     called_off = scene.agree(terms_for(8))
     _ = scene.offer(terms_for(1))
-    yard = approved_fill(di, scene.admin, posting_for("Yard", plan_for(5, 10, 9, 90)), [:clay])
-    di.send(accepting(di, scene.ann.send(proposing(scene.ann, scene.basin, yard, terms_for(3)))))
+    yard = approved_fill(dee, scene.admin, posting_for("Yard", plan_for(5, 10, 9, 90)), [:clay])
+    dee.send(accepting(dee, scene.ann.send(proposing(scene.ann, scene.basin, yard, terms_for(3)))))
     wait(24h * 7)
     scene.bo.send(calling_off(scene.bo, called_off))
 

@@ -119,12 +119,12 @@ fn play_with_words(scene: fn()) {
 test "what was written before there were handovers stays with the sites' first managers" {
   play_with_words(() => {
     (ann, bo, admin) = (returning("ann"), returning("bo"), returning("admin"))
-    (cy, di) = (invited("cy"), invited("di"))
+    (cy, dee) = (invited("cy"), invited("dee"))
     deal = copy ann.send(Server.deals.list())[0]
     written: List<Text> = ["It's $40 a load.", "That's too much."]
     expect words_for(ann, deal.id) == written
 
-    for (to, manager) in [("cy", cy), ("di", di), ("ann", ann)] {
+    for (to, manager) in [("cy", cy), ("dee", dee), ("ann", ann)] {
       admin.send(handing_over(admin, deal.dig.id, to))
       expect manager.send(Server.thread.entries(deal.id)).size == 4
       expect words_for(manager, deal.id) == if to == "ann" { written } else { [] }
