@@ -16,12 +16,35 @@ import ./users { choose_password, invited, mailed_code, signed_in }
 
 with scenarios, test_tabs
 
-// This one is from before there were holds, or figures in a review.
-const first_file: [u8] = embed "earlier_store/state.0"
-const second_file: [u8] = embed "earlier_store/state.1"
+// Each store is from before the program had something.
+type Era =
+  // Its reviews have no figures either.
+  | before_holds
+  // Basin and Levee have agreed 10 a day from March 8 to 19.
+  | before_changes
+  // Bo has written to Ann, and she has called off their deal. The mail about that is still waiting.
+  | before_handovers
+  // Ann has an offer and a change open from Basin, which is now Dee's, and has been given Levee.
+  | before_the_bar_on_self_dealing
 
-fn play_upgraded(scene: fn()) {
-  play_on([("data/state.0", first_file), ("data/state.1", second_file)], "UTC0", scene)
+const store_0: [u8] = embed "earlier_store/state.0"
+const store_1: [u8] = embed "earlier_store/state.1"
+const deal_0: [u8] = embed "earlier_deal/state.0"
+const deal_1: [u8] = embed "earlier_deal/state.1"
+const messages_0: [u8] = embed "earlier_messages/state.0"
+const messages_1: [u8] = embed "earlier_messages/state.1"
+const offers_0: [u8] = embed "earlier_offers/state.0"
+const offers_1: [u8] = embed "earlier_offers/state.1"
+
+fn play_from(era: Era, scene: fn()) {
+  (first, second) = match era {
+    :before_holds => (store_0, store_1)
+    :before_changes => (deal_0, deal_1)
+    :before_handovers => (messages_0, messages_1)
+    :before_the_bar_on_self_dealing => (offers_0, offers_1)
+  }
+
+  play_on([("data/state.0", first), ("data/state.1", second)], "UTC0", scene)
 }
 
 // A scene can't check a password that the real server has hashed, so this resets it.
@@ -33,7 +56,7 @@ fn returning(name: Str) -> TestClient {
 }
 
 test "a site that was already off the board counts as taken off by its manager" {
-  play_upgraded(() => {
+  play_from(:before_holds, () => {
     ann = returning("ann")
     tab = ann.open_tab("/")
     tab.click("Pond")
@@ -46,7 +69,7 @@ test "a site that was already off the board counts as taken off by its manager" 
 }
 
 test "a review that has no figures waits once more, without the mark" {
-  play_upgraded(() => {
+  play_from(:before_holds, () => {
     admin = returning("admin")
     expect admin.send(Server.matches.list()).map(it => it.loads) == [80]
     office = admin.open_tab("/")
@@ -64,7 +87,7 @@ test "a review that has no figures waits once more, without the mark" {
 }
 
 test "so does such a fill that's off the board with loads to come" {
-  play_upgraded(() => {
+  play_from(:before_holds, () => {
     (ann, bo, admin) = (returning("ann"), returning("bo"), returning("admin"))
     found = copy ann.send(Server.matches.list())[0]
     bo.send(accepting(bo, ann.send(proposing(ann, found.dig.id, found.fill.id, terms_for(1)))))
@@ -76,48 +99,25 @@ test "so does such a fill that's off the board with loads to come" {
   })
 }
 
-// This one is from before deals could be changed. Basin and Levee have agreed 10 a day from March 8
-// to 19.
-const first_file_with_deal: [u8] = embed "earlier_deal/state.0"
-const second_file_with_deal: [u8] = embed "earlier_deal/state.1"
-
 test "a deal that was agreed before there were changes can be changed, and an old hold is listed" {
-  play_on(
-    [("data/state.0", first_file_with_deal), ("data/state.1", second_file_with_deal)],
-    "UTC0",
-    () => {
-      (ann, bo, admin) = (returning("ann"), returning("bo"), returning("admin"))
-      expect admin.send(Server.overview.all()).held.map(site => copy site.name) == ["Pond"]
-      id = copy ann.send(Server.deals.list())[0].id
-      wait(24h * 8)
-      expect ann.send(changing(ann, id, [(8, 9), (9, 11)])) fails e
-        and e.message.contains("has come")
-      ann.send(changing(ann, id, [(9, 6), (22, 4)]))
-      bo.send(accepting_change(bo, id))
+  play_from(:before_changes, () => {
+    (ann, bo, admin) = (returning("ann"), returning("bo"), returning("admin"))
+    expect admin.send(Server.overview.all()).held.map(site => copy site.name) == ["Pond"]
+    id = copy ann.send(Server.deals.list())[0].id
+    wait(24h * 8)
+    expect ann.send(changing(ann, id, [(8, 9), (9, 11)])) fails e and e.message.contains("has come")
+    ann.send(changing(ann, id, [(9, 6), (22, 4)]))
+    bo.send(accepting_change(bo, id))
 
-      tab = bo.open_tab("/deals/{id}")
-      expect tab.texts(css(".stats dd")) == ["100", "10", "Mar 8, 2027", "Mar 22, 2027"]
-      expect tab.texts(css(".tickets b"))[..3] == ["10", "6 of 10", "10"]
-      expect tab.count(css(".thread li")) == 4
-    },
-  )
-}
-
-// This one is from before sites could be handed over. Bo has written to Ann, and she has called off
-// their deal. The mail about that is still waiting.
-const first_file_with_words: [u8] = embed "earlier_messages/state.0"
-const second_file_with_words: [u8] = embed "earlier_messages/state.1"
-
-fn play_with_words(scene: fn()) {
-  play_on(
-    [("data/state.0", first_file_with_words), ("data/state.1", second_file_with_words)],
-    "UTC0",
-    scene,
-  )
+    tab = bo.open_tab("/deals/{id}")
+    expect tab.texts(css(".stats dd")) == ["100", "10", "Mar 8, 2027", "Mar 22, 2027"]
+    expect tab.texts(css(".tickets b"))[..3] == ["10", "6 of 10", "10"]
+    expect tab.count(css(".thread li")) == 4
+  })
 }
 
 test "what was written before there were handovers stays with the sites' first managers" {
-  play_with_words(() => {
+  play_from(:before_handovers, () => {
     (ann, bo, admin) = (returning("ann"), returning("bo"), returning("admin"))
     (cy, dee) = (invited("cy"), invited("dee"))
     deal = copy ann.send(Server.deals.list())[0]
@@ -137,32 +137,23 @@ test "what was written before there were handovers stays with the sites' first m
 }
 
 test "mail that was waiting before there were handovers still links to its deal" {
-  play_with_words(() => {
+  play_from(:before_handovers, () => {
     mails = mail_to("bo", Checkpoint {})  // It's sent as the server starts, before the scene does.
     id = copy returning("bo").send(Server.deals.list())[0].id
     expect mails.size == 1 and mails[0].ends_with("https://app.example/deals/{id}\n")
   })
 }
 
-// This one is from before people were stopped from accepting their own proposals. Ann has an offer
-// and a change open from Basin, which is now Dee's, and has been given Levee.
-const first_file_with_offers: [u8] = embed "earlier_offers/state.0"
-const second_file_with_offers: [u8] = embed "earlier_offers/state.1"
-
 test "an offer or a change that was already open can be accepted by anyone but its maker" {
-  play_on(
-    [("data/state.0", first_file_with_offers), ("data/state.1", second_file_with_offers)],
-    "UTC0",
-    () => {
-      (ann, bo, admin) = (returning("ann"), returning("bo"), returning("admin"))
-      [changed, offered] = ann.send(Server.deals.list()).sorted_by(it => -it.loads) else never
-      expect ann.send(accepting(ann, offered.id)) fails e and e.kind is :forbidden
-      expect ann.send(accepting_change(ann, changed.id)) fails e and e.kind is :forbidden
+  play_from(:before_the_bar_on_self_dealing, () => {
+    (ann, bo, admin) = (returning("ann"), returning("bo"), returning("admin"))
+    [changed, offered] = ann.send(Server.deals.list()).sorted_by(it => -it.loads) else never
+    expect ann.send(accepting(ann, offered.id)) fails e and e.kind is :forbidden
+    expect ann.send(accepting_change(ann, changed.id)) fails e and e.kind is :forbidden
 
-      admin.send(handing_over(admin, offered.fill.id, "bo"))
-      bo.send(accepting(bo, offered.id))
-      bo.send(accepting_change(bo, changed.id))
-      expect bo.send(Server.sites.one(offered.fill.id)).site.booked == 60
-    },
-  )
+    admin.send(handing_over(admin, offered.fill.id, "bo"))
+    bo.send(accepting(bo, offered.id))
+    bo.send(accepting_change(bo, changed.id))
+    expect bo.send(Server.sites.one(offered.fill.id)).site.booked == 60
+  })
 }
