@@ -122,6 +122,40 @@ test "a first review that approves nothing isn't overwritten unseen" with test_t
   })
 }
 
+test "a review's conditions are shown on the screens where a deal is made" with test_tabs {
+  play(() => {
+    (scene, deal, _) = scene_with_deal()
+    office = scene.eve.open_tab("/approvals")
+    office.click("Review Levee")
+    office.type("Conditions, which everyone can read", "No tipping after 4")
+    office.click("Save review")
+    for address in ["/deals/{deal}", "/matches/{scene.basin}/{scene.levee}"] {
+      expect scene.ann.open_tab(address).texts(css(".alert"))
+        == ["Conditions at Levee, from eve: No tipping after 4"]
+    }
+  })
+}
+
+test "a fill that may take nothing says so on each screen, and doesn't wait" with test_tabs {
+  play(() => {
+    (scene, _, park) = scene_with_deal()
+    _ = scene.eve.send(approving(scene.eve, park, []))
+    office = scene.eve.open_tab("/board")
+    expect office.texts(css("tbody tr")).sorted()[1..] == [
+      "Levee Levee Lane · bo Dirt wanted Clay Approved Mar 8 – Mar 26, 2027 Mon–Fri 12 50",
+      "Park Park Lane · cy Dirt wanted Clay Not approved Mar 8 – Mar 26, 2027 Mon–Fri 12 50",
+    ]
+    office.click("Approvals")
+    expect office.texts(css("tbody tr")).sorted()
+      == ["Levee Levee Lane Clay Clay Change", "Park Park Lane Clay Nothing Change"]
+    office.click("Park")
+    expect office.is_visible("No soil class is approved.")
+    office.click("Overview")
+    expect office.texts(css(".stats > div"))[0] == "Sites to review 0"
+    expect office.count(css("nav .badge")) == 0
+  })
+}
+
 // ## A fill that grows
 
 fn Scene.replanning(self, plan: Plan) -> calls.ExportCall<Posting> {

@@ -89,6 +89,19 @@ test "a change that doesn't fit or alters nothing is refused, and a declined one
   })
 }
 
+test "if both a day's limit and the total are broken, an offer names the total and a change the day" {
+  play(() => {
+    (scene, id, park) = scene_with_deal()
+    Scene { ann, cy, basin, .. } = scene
+    offer = ann.send(proposing(ann, basin, park, terms_for(10, first: 15, last: 19)))
+    _ = scene.agree(terms_for(12, first: 15, last: 15))
+    expect cy.send(accepting(cy, offer)) fails e
+      and e.message == "Basin now has only 38 loads left."
+    expect scene.refusal(id, [(15, 12), (16, 12), (17, 12), (18, 12)])
+      == "Basin has room for no loads from this deal on Mon, Mar 15."
+  })
+}
+
 test "a day whose figure stays the same is no part of a change, so it can come meanwhile" {
   play(() => {
     (scene, id, _) = scene_with_deal(last: 19)

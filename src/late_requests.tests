@@ -12,7 +12,7 @@ import ./moves {
   accepting, accepting_change, approving, calling_off, changing, closing, closing_change,
   countering, handing_over, has_worked, listing, proposing, race, writing,
 }
-import ./observing { mail_to, words_for }
+import ./observing { badges, mail_after, mail_to, words_for }
 import ./scene { Scene, scene_with_deal }
 import ./sites
 import ./thread
@@ -119,6 +119,38 @@ test "however a dig is edited, an offer is made just when it's for what its send
       expect sender.send(late) fails e and e.code == "changed_elsewhere"
       expect scene.offered_to_dee().is_empty()
     }
+  })
+}
+
+test "an acceptance still goes through if the other site changes hands while it's on its way" {
+  play(() => {
+    (scene, _, park) = scene_with_deal()
+    Scene { ann, cy, basin, .. } = scene
+    id = ann.send(proposing(ann, basin, park, terms_for(4, first: 15, last: 19)))
+    tab = cy.open_tab("/deals/{id}")
+    mail = mail_after(() => press_offline(tab, "Accept 20 loads", () => scene.hand(basin, "dee")))
+    expect badges(tab) == ["Agreed"] and scene.booked(basin) == 70
+    expect mail.map(it => it.heading()) == [
+      "ann: Your site was handed over",
+      "dee: A site was handed to you",
+      "dee: Your offer was accepted",
+    ]
+  })
+}
+
+// ## Midnight
+
+test "a call-off that arrives after midnight isn't refused, and keeps the new day's loads" {
+  play(() => {
+    (scene, deal, _) = scene_with_deal()
+    wait(24h * 6)
+    late = calling_off(scene.ann, deal)
+    expect scene.ann.send(Server.deals.one(deal)).today == march(7)
+    wait(15h)
+    scene.ann.send(late)
+    expect scene.loads(deal) == 10
+    expect scene.ann.open_tab("/deals/{deal}")
+      .is_visible("This deal was called off on Mon, Mar 8. Its later loads no longer count.")
   })
 }
 

@@ -5,7 +5,7 @@ import ../share/posting { Kind }
 import ../share/soil { Soil }
 import ./examples { plan_for, posting_for, terms_for }
 import ./main { play }
-import ./moves { approving, listing, proposing }
+import ./moves { accepting, approving, listing, proposing }
 import ./scene { Scene, approved_fill, scene_with_deal, set_scene }
 import ./users { invited }
 
@@ -59,6 +59,31 @@ test "a deal that a consultant stops is shown to its managers until its last day
     tab.close()
     wait(24h)
     expect scene.ann.open_tab("/").count(css(".deals")) == 0
+  })
+}
+
+// What the cards of Basin, Levee and Park say of them, on their managers' home screens.
+fn Scene.outlooks(self) -> List<Text> {
+  [copy @ann, copy @bo, copy @cy].flat_map(manager => {
+    tab = manager.open_tab("/")
+    shown = tab.texts(css("article .badge"))
+    tab.close()
+    shown
+  })
+}
+
+test "a site says that it's all agreed for good, or else that it has no days left on its last" {
+  play(() => {
+    (scene, _, park) = scene_with_deal()
+    Scene { ann, cy, basin, .. } = scene
+    cy.send(
+      accepting(cy, ann.send(proposing(ann, basin, park, terms_for(10, first: 15, last: 19))))
+    )
+    expect scene.outlooks() == ["All agreed", "0 matches", "All agreed"]
+    wait(24h * 24)
+    expect scene.outlooks() == ["All agreed", "0 matches", "All agreed"]
+    wait(24h)
+    expect scene.outlooks() == ["All agreed", "No days left", "All agreed"]
   })
 }
 
