@@ -15,7 +15,6 @@ import server/password_reset
 import server/private_rows
 import server/saved_state
 import ./access
-import ./account
 import ./people
 import ./privacy  // so that it's proved
 import ./routes
@@ -28,10 +27,10 @@ claim never uses private_rows.read_as except [access.thread_of, access.proposer_
 claim never uses access.thread_of except [thread.entries]
 
 // An account only comes from a consultant's invitation, or from the admin's settings. These name
-// each of the library's ways to add one, and `join` claims that it always refuses.
+// each of the library's ways to add one.
 claim never uses password_reset.invite except [people.Invitation.save]
 claim never uses members.add_admin_from_env_with except [people.add_first_admin]
-claim never uses backend.sign_up_with_code except [account.join]
+claim never uses backend.sign_up_with_code
 claim never uses members.add_account
 claim never uses members.add_admin_from_env
 claim never uses members.sign_up

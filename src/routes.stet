@@ -45,7 +45,6 @@ pub fn add(edit router: backend.Router) {
   thread.add_routes(edit router)
   trucks.add_routes(edit router)
   backend.add_sign_out(edit router, database)
-  router.background(() => account_mail.send_codes(database))
   router.background(() => account_mail.send_links(database))
   router.background(() => notices.send_all())
 }

@@ -1,3 +1,0 @@
-// Whether people can create their own accounts. If not, staff have to invite each of them.
-// `account.join` claims that they can't.
-pub const anyone_may_join = false
