@@ -46,6 +46,7 @@ pub fn wait_of(db: State, user: User, site_id: Str, site: Site, today: Date) -> 
 // tell a review that approved nothing from no review, so this says which it was.
 pub data Reading { posting: Posting, is_reviewed: Bool }
 
+// `change` is the form's Edit, and not a deal's Change. Its name is part of the call.
 export mutation decide(
   staff: Staff,
   edit db: State,

@@ -152,7 +152,7 @@ pub fn Deal.has_loads_after(self, today: Date) -> Bool {
   @status is :agreed and @loads().any((day, _) => day > today)
 }
 
-// A review has to stop all of a fill's live deals in one change. This allows one for each day of
+// A review has to stop all of a fill's live deals in one write. This allows one for each day of
 // the longest plan, with some to spare.
 pub const max_live_deals = 750
 

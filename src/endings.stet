@@ -141,8 +141,8 @@ fn stop_unapproved(edit db: State, fill_id: Str, today: Date) {
     }
   }
 
-  claim changed_deals_are_stopped(old db, db, today)
-  claim rules.changed_deals_are_booked(old db, db)
+  claim written_deals_are_stopped(old db, db, today)
+  claim rules.written_deals_are_booked(old db, db)
   claim rules.has_only_approved_deals(db, fill_id)
   claim every id: Text {
     if db.deals.row(id)?.fill_id == fill_id { is_in_order(db, id) }
@@ -153,8 +153,8 @@ fn stop_unapproved(edit db: State, fill_id: Str, today: Date) {
     invariant every at in 0..done { is_in_order(db, ids[at]) }
     invariant identical(db, State { ..old db, sites: db.sites, deals: db.deals })
     invariant only_bookings_differ(old db, db)
-    invariant changed_bookings_are_deals(old db, db)
-    invariant changed_deals_are_stopped(old db, db, today)
+    invariant written_bookings_are_deals(old db, db)
+    invariant written_deals_are_stopped(old db, db, today)
 
     deal = db.deals.get(id) else panic("the index has just listed it")
     (dig, _) = (db.saved_site(deal.dig_id), db.saved_site(deal.fill_id))
@@ -210,7 +210,7 @@ spec fn booking_at(db: State, site_id: Str, deal_id: Str) -> Schedule? {
   try site.diary.bookings.get(deal_id)
 }
 
-spec fn changed_bookings_are_deals(before: State, after: State) -> Bool {
+spec fn written_bookings_are_deals(before: State, after: State) -> Bool {
   every site_id: Text {
     every deal_id: Text {
       identical(booking_at(after, site_id, deal_id), booking_at(before, site_id, deal_id))
@@ -222,7 +222,7 @@ spec fn changed_bookings_are_deals(before: State, after: State) -> Bool {
   }
 }
 
-spec fn changed_deals_are_stopped(before: State, after: State, today: Date) -> Bool {
+spec fn written_deals_are_stopped(before: State, after: State, today: Date) -> Bool {
   every id: Text {
     identical(after.deals.row(id), before.deals.row(id))
       or (before.deals.row(id) is some(was)

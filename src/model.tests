@@ -320,9 +320,9 @@ fn World.grow(edit self, fill: Int) {
 }
 
 fn World.set_limit(edit self, site: Int, day: Int, limit: Int) {
-  change = Edit.of(DayLimit(@sites[site].limits[day]), DayLimit(limit))
+  edited = Edit.of(DayLimit(@sites[site].limits[day]), DayLimit(limit))
   reply =
-    @sites[site].manager.post_call(Server.sites.set_day_limit(@sites[site].id, march(day), change))
+    @sites[site].manager.post_call(Server.sites.set_day_limit(@sites[site].id, march(day), edited))
   if check(reply, day > @today and limit >= @booked_on(site, day)) {
     @sites[site].limits[day] = limit
   }

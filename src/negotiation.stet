@@ -14,6 +14,8 @@ import ./state { State }
 import ./thread { Event }
 import ./today { today_in }
 
+// An open Change as the page gets it, and sends it back. Change is a table's row, and Stet keeps
+// those out of calls, so that a field that's added to one isn't shown or set by accident.
 pub data ShownChange { side: Kind, figures: Figures, proposed_on: Date }
 
 // A deal as a manager saw it when they answered. If any of it has changed, they're asked again.
@@ -102,7 +104,7 @@ export mutation counter(
   thread.record(edit db, edit tx, seen.value.id, offered(offer))
 }
 
-// Changes are made one at a time, so of two deals that are accepted together, the second is tested
+// Writes are made one at a time, so of two deals that are accepted together, the second is tested
 // against the room that the first has left.
 export mutation accept(
   user: User,

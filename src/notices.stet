@@ -46,8 +46,8 @@ Notices is jobs.Queue {
   Value = Notice
 }
 
-// Tells each of a deal's managers, unless the change is their own. The mail is saved with the
-// change, so it's sent if and only if that is.
+// Tells each of a deal's managers, unless the move is their own. The mail is saved in the same
+// write as the move, so it's sent if and only if that is saved.
 pub fn tell_managers(db: State, edit tx: Tx, deal_id: Str, news: News) {
   deal = db.deals.get(deal_id) else panic("there's only news of a saved deal")
   (dig, fill) = (db.saved_site(deal.dig_id), db.saved_site(deal.fill_id))

@@ -1,5 +1,5 @@
-// The tests behind `State.rules` and `State.invariants`. Each looks at the rows that a change has
-// added, edited or removed.
+// The tests behind `State.rules` and `State.invariants`. Each looks at the rows that a write has
+// added, edited or removed, which is what the library's `all_changes` walks.
 import time { Date }
 import ../share/schedule { Figures, Schedule, loads_on, total_of }
 import ./access
@@ -11,7 +11,7 @@ import ./roles { Role }
 import ./site { Site }
 import ./state { State }
 
-// Who a change is made for.
+// Who a write is made for.
 pub data Author { id: Text, rank: Int }
 
 fn Author.is_consultant(self) -> Bool { @rank >= Role.consultant.rank() }
@@ -47,7 +47,7 @@ pub fn only_consultants_hold(before: State, after: State, author: Author) -> Boo
   })
 }
 
-// This leaves out the bookings, which the other side of a deal changes too.
+// This leaves out the bookings, which the other side of a deal writes too.
 fn says_the_same(a: Site, b: Site) -> Bool {
   a.posting() == b.posting() and a.diary.limits == b.diary.limits
 }
@@ -254,11 +254,11 @@ pub fn nobody_accepts_their_own(before: State, after: State, author: Author) -> 
 }
 
 // ## Today and earlier days are settled
-// `today` is none if the change didn't call `State.stamp_today`.
+// `today` is none if the write didn't call `State.stamp_today`.
 
 // An ending that's dated before today would free loads that have moved, and one that's dated later
 // would keep loads that mustn't move.
-pub fn deals_change_from_tomorrow(before: State, after: State, today: Date?) -> Bool {
+pub fn deals_leave_settled_days_alone(before: State, after: State, today: Date?) -> Bool {
   after.deals.all_changes(before.deals, (_, old_deal, new_deal) => {
     deal = new_deal else return true
     if is_revised(old_deal, deal) { return true }
@@ -403,8 +403,8 @@ pub fn deals_are_booked(before: State, after: State) -> Bool {
   })
 }
 
-// Enough to pass that test, in words that a change with a loop can claim.
-pub spec fn changed_deals_are_booked(before: State, after: State) -> Bool {
+// Enough to pass that test, in words that a mutation with a loop can claim.
+pub spec fn written_deals_are_booked(before: State, after: State) -> Bool {
   every id: Text {
     identical(after.deals.row(id), before.deals.row(id))
       or (after.deals.row(id) is some(deal)
@@ -426,13 +426,14 @@ fn is_booked_at(db: State, site_id: Str, deal_id: Str, deal: Deal) -> Bool {
 pub fn bookings_are_deals(before: State, after: State) -> Bool {
   after.sites.all_changes(before.sites, (site_id, old_site, new_site) => {
     site = new_site else return false
-    was = old_site else return changes_are_deals(after, site_id, Bookings(), site.diary.bookings)
-    changes_are_deals(after, site_id, was.diary.bookings, site.diary.bookings)
+    was = old_site
+      else return written_bookings_match_deals(after, site_id, Bookings(), site.diary.bookings)
+    written_bookings_match_deals(after, site_id, was.diary.bookings, site.diary.bookings)
   })
 }
 
-// Tests each booking that was added, changed or removed.
-fn changes_are_deals(db: State, site_id: Str, was: Bookings, now: Bookings) -> Bool {
+// Tests each booking that was added, edited or removed.
+fn written_bookings_match_deals(db: State, site_id: Str, was: Bookings, now: Bookings) -> Bool {
   claim if only_deals_differ(db, site_id, was, now) { result }
 
   (now.keys() + was.keys()).all(id => {
@@ -440,7 +441,7 @@ fn changes_are_deals(db: State, site_id: Str, was: Bookings, now: Bookings) -> B
   })
 }
 
-// Enough to pass that test, in words that a change with a loop can claim.
+// Enough to pass that test, in words that a mutation with a loop can claim.
 pub spec fn only_deals_differ(db: State, site_id: Str, was: Bookings, now: Bookings) -> Bool {
   every id: Text {
     identical(was.get(id), now.get(id))
@@ -482,7 +483,7 @@ pub fn has_only_approved_deals(db: State, fill_id: Str) -> Bool {
 
 fn is_approved(db: State, deal: Deal) -> Bool { not deal.is_live() or has_approved_soil(db, deal) }
 
-// A dig's soil is pinned by its first offer, so no change to a site can make this false.
+// A dig's soil is pinned by its first offer, so no edit of a site can make this false.
 fn has_approved_soil(db: State, deal: Deal) -> Bool {
   dig = db.sites.get(deal.dig_id) else return false
   db.approvals.get(deal.fill_id) is some(approval) and approval.soils.has(dig.soil)

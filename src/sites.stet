@@ -1,4 +1,5 @@
-// Posting and editing sites, and the board that lists them.
+// Posting and editing sites, and the board that lists them. The calls that take a form's `Edit`
+// have always named it `change`, and keep that name. It has nothing to do with a deal's Change.
 import calls { Edit, Seen }
 import fields
 import time { Date }

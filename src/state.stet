@@ -1,5 +1,6 @@
-// What the server saves, and the rules that it follows. Rows are held in memory, and each change is
-// synced to a log on disk before the reply is sent.
+// What the server saves, and the rules that it follows. Rows are held in memory. A *write* is all
+// that one mutation saves, and it's synced to a log on disk before the reply is sent. Stet's guides
+// call that a change, but here a *change* is only ever a deal's new figures.
 import calls
 import time { Date }
 import server/backend { ServerZone }
@@ -50,12 +51,12 @@ pub type State {
   // By the deal's id and a count from 0. The deal is each row's owner.
   pub threads: store.Table<(Text, Int), Private<Entry>> = store.Table(),
   pub tallies: store.Table<Text, Tally> = store.Table(),  // by user id
-  pub stamp: DateStamp? = none,  // from the latest change that depended on the day
+  pub stamp: DateStamp? = none,  // from the latest write that depended on the day
 }
 
 pub State is store.Tables
 
-// Returns today's date, and tells the rules. They refuse a change that depends on the day without
+// Returns today's date, and tells the rules. They refuse a write that depends on the day without
 // it.
 pub fn State.stamp_today(edit self, tx: saved_state.Tx, zone: ServerZone) -> Date {
   @stamp = DateStamp(zone, tx.now)
@@ -111,7 +112,7 @@ pub fn State.added_on(self, user_id: Str, day: Date) -> Int {
   if @tallies.get(user_id) is some(tally) and tally.day == day { tally.count } else { 0 }
 }
 
-// Call this in a change that adds a site, an offer, a change to a deal or a message.
+// Call this in a mutation that adds a site, an offer, a change or a message.
 pub fn State.use_allowance(edit self, tx: saved_state.Tx, zone: ServerZone) {
   today = @stamp_today(tx, zone)
   added = @added_on(tx.user_id, today)
@@ -142,7 +143,7 @@ pub State is saved_state.Stored {
   keeps_jobs = true
   staff_role = Role.consultant.rank()  // The lowest rank for an export that takes `Staff`.
 
-  // This runs after every change, whichever mutation made it. If a rule is broken, nothing is
+  // This runs after every write, whichever mutation made it. If a rule is broken, nothing is
   // saved. state.tests breaks each of them on purpose.
   fn rules(before: State, after: State, edit tx: saved_state.Tx) {
     // A new table won't compile until it's listed here, which is a reminder to give it a rule.
@@ -258,7 +259,7 @@ pub State is saved_state.Stored {
 
     kept_settled = tx.keeps_rule(
       "loads are offered, agreed and released from tomorrow on",
-      rules.deals_change_from_tomorrow(before, after, today),
+      rules.deals_leave_settled_days_alone(before, after, today),
     )
     proved require kept_settled
 
@@ -316,8 +317,8 @@ pub State is saved_state.Stored {
     )
     proved require kept_allowance
 
-    // The invariants below only look at the rows that changed, so a gap in one would be proved too.
-    // These say the same of all the rows.
+    // The invariants below only look at the rows that were written, so a gap in one would be proved
+    // too. These say the same of all the rows.
     if not tx.skips_proof {
       proved require if before.deals_are_in_diaries() { after.deals_are_in_diaries() }
       proved require if before.diaries_have_only_deals() { after.diaries_have_only_deals() }
@@ -326,7 +327,7 @@ pub State is saved_state.Stored {
     }
   }
 
-  // These run after every change too, and a new release tests them on all the rows.
+  // These run after every write too, and a new release tests them on all the rows.
   fn invariants(before: State, after: State, edit checks: saved_state.Checks) {
     kept_booked = checks.keeps_rule(
       "an agreed deal counts against both of its sites",

@@ -180,7 +180,7 @@ test "an offer is only made or accepted between two managers' listed sites" {
     (site.is_listed, site.is_held) = (is_listed, is_held)
   })
 
-  expect broken_after(unlisted, "ann", db => change_offer(edit db, 6)) == rule
+  expect broken_after(unlisted, "ann", db => replace_offer(edit db, 6)) == rule
   expect broken_after(unlisted, "bo", db => force_agreement(edit db, 5)) == rule
   expect broken_after(unlisted, "bo", db => set_status(edit db, :declined)) is none
 
@@ -190,7 +190,7 @@ test "an offer is only made or accepted between two managers' listed sites" {
   }) == rule
 }
 
-fn change_offer(edit db: State, loads: Int) {
+fn replace_offer(edit db: State, loads: Int) {
   edit_offer(edit db, deal => { deal.offer = anns_offer(loads) })
 }
 
@@ -199,7 +199,7 @@ fn set_status(edit db: State, status: Status) {
 }
 
 test "an offer has loads, which fit both sites" {
-  expect broken_by("ann", db => change_offer(edit db, 10)) is none
+  expect broken_by("ann", db => replace_offer(edit db, 10)) is none
 
   // Too many for the levee, a day that the basin doesn't work, and no loads.
   schedule = each(in_march([(8, 11)]), in_march([(15, 1)]), in_march([]))
@@ -291,7 +291,7 @@ const from_tomorrow = "loads are offered, agreed and released from tomorrow on"
 // The deal's loads are on the 8th.
 test "loads aren't offered or agreed for today or an earlier day" {
   (day, broken) = each((7, none), (8, some(from_tomorrow)), (9, some(from_tomorrow)))
-  expect broken_on(day, sample_state(), "ann", db => change_offer(edit db, 6)) == broken
+  expect broken_on(day, sample_state(), "ann", db => replace_offer(edit db, 6)) == broken
   expect broken_on(day, sample_state(), "bo", db => force_agreement(edit db, 5)) == broken
   expect broken_on(day, sample_state(), "bo", db => set_status(edit db, :declined)) is none
 }
@@ -315,7 +315,7 @@ test "a settled day that had loads keeps its limit" {
   })) == if is_refused { "a settled day that had loads keeps its limit" } else { none }
 }
 
-test "a change can't go by an earlier change's date, or by none" {
+test "a write can't go by an earlier write's date, or by none" {
   stamp = each(none, some(DateStamp(Zone.new_utc(), march(7).start_of_day())))
   expect broken_on(8, agreed_state(), "bo", db => {
     db.stamp = stamp
@@ -350,7 +350,7 @@ test "each site, offer and message comes out of its author's daily allowance" {
     if count > 0 { db.tallies.put("ann", Tally { day: march(1), count }) }
     match each(0..3) {
       0 => db.sites.put("pond", Site("ann", :dig, basin()))
-      1 => change_offer(edit db, 6)
+      1 => replace_offer(edit db, 6)
       else => db.threads.put(("offer", 1), entry_for("offer"))
     }
   }) == broken
@@ -554,7 +554,12 @@ test "an offer or a change goes in its thread under its maker's name" {
   var before = if is_offer { sample_state() } else { state_with(anns_change([(8, 3)])) }
   hand_basin_to(edit before, "dee")
   expect broken_after(before, "dee", db => {
-    if is_offer { change_offer(edit db, 6) } else { db.changes.put("offer", anns_change([(8, 4)])) }
+    if is_offer {
+      replace_offer(edit db, 6)
+    } else {
+      db.changes.put("offer", anns_change([(8, 4)]))
+    }
+
     if name != "ann" { note_proposal(edit db, "offer", name) }
   })
     == if name == "dee" {

@@ -12,8 +12,8 @@ pub fn today_in(zone: ServerZone, now: Moment) -> Date {
   zone.to_local(now).date
 }
 
-// The sites' date at one moment. The store's rules are told the time of a change but not the time
-// zone, so a change that depends on the day saves one of these for them. Only `new` can make one.
+// The sites' date at one moment. The store's rules are told the time of a write but not the time
+// zone, so a write that depends on the day saves one of these for them. Only `new` can make one.
 pub type DateStamp { at: Moment, date: Date }
 
 pub DateStamp is store.Row
@@ -26,7 +26,7 @@ pub fn DateStamp.new(zone: ServerZone, now: Moment) -> DateStamp {
   DateStamp { at: now, date: today_in(zone, now) }
 }
 
-// An earlier change's stamp says nothing about today, so it gives none.
+// An earlier write's stamp says nothing about today, so it gives none.
 pub fn DateStamp.date_at(self, now: Moment) -> Date? {
   if @at == now { @date } else { none }
 }
