@@ -1,24 +1,23 @@
 // A proposed change to a deal's loads, and what can stand in its way.
 import time { Date }
 import ../share/posting { Kind }
-import ../share/schedule { Figures, Schedule, loads_on, total_of }
+import ../share/schedule { Figures, loads_on }
 import ../share/words
 import ./deal { Deal }
-import ./diary { Diary }
+import ./diary { Lack }
 import ./pair { Obstacle, Pair }
 
 // `side` is whose change it is. `figures` has just the days that it alters.
 pub data Change { side: Kind, figures: Figures, proposed_on: Date }
 
-// Why a change can't be proposed, or can't be accepted as it is. A `room` is what that site could
-// give this deal, in place of its present loads.
+// Why a change can't be proposed, or can't be accepted as it is. The room in a `lack` is what that
+// site could give this deal, in place of its present loads.
 pub type Snag =
   | has_come(Date)
   | after_the_end(day: Date, last: Date)
   | more_than_agreed(day: Date, agreed: Int)
   | cannot_raise(Obstacle)
-  | over_day_limit(side: Kind, day: Date, room: Int)
-  | over_total(side: Kind, room: Int)
+  | no_room(side: Kind, lack: Lack)
 
 // Returns the deal as the change would leave it today. Fails with a Snag.
 pub fn Change.applied_to(self, id: Str, deal: Deal, pair: Pair, today: Date) -> Deal {
@@ -45,8 +44,14 @@ pub fn Change.applied_to(self, id: Str, deal: Deal, pair: Pair, today: Date) -> 
   prove every day, figure in @figures { @may_give(day, figure, deal, pair, today) }
   changed = deal.revised(@figures, today)
   wanted = changed.booking() else panic("only a deal that was agreed can be changed")
-  check_room(:dig, pair.dig.diary.without(id), wanted)
-  check_room(:fill, pair.fill.diary.without(id), wanted)
+  if pair.dig.diary.without(id).lack_of_room(wanted, first: :daily) is some(lack) {
+    fail Snag.no_room(:dig, lack)
+  }
+
+  if pair.fill.diary.without(id).lack_of_room(wanted, first: :daily) is some(lack) {
+    fail Snag.no_room(:fill, lack)
+  }
+
   changed
 }
 
@@ -78,16 +83,6 @@ spec fn Change.may_give(self, day: Date, figure: Int, deal: Deal, pair: Pair, to
     }
 }
 
-fn check_room(side: Kind, others: Diary, wanted: Schedule) {
-  claim succeeds == others.has_room_for(wanted)
-
-  if wanted.keys().first_where(day => loads_on(wanted, day) > others.free_on(day)) is some(day) {
-    fail Snag.over_day_limit(side, day, others.free_on(day))
-  }
-
-  if total_of(wanted) > others.left() { fail Snag.over_total(side, others.left()) }
-}
-
 pub fn Snag.explain(self, pair: Pair) -> Text {
   match self {
     :has_come(day) =>
@@ -97,8 +92,8 @@ pub fn Snag.explain(self, pair: Pair) -> Text {
     :more_than_agreed(day, agreed) =>
       "{words.day_name(day)} has come, and began with {words.too_few(agreed)} agreed."
     :cannot_raise(obstacle) => "{pair.explain(obstacle)} No day that's still to come can be raised."
-    :over_day_limit(side, day, room) => "{pair.site(side).name} has room for {words.too_few(room)} from this deal on {words.day_name(day)}."
-    :over_total(side, room) =>
+    :no_room(side, :on_day(day, room)) => "{pair.site(side).name} has room for {words.too_few(room)} from this deal on {words.day_name(day)}."
+    :no_room(side, :in_all(room)) =>
       "{pair.site(side).name}'s total leaves room for {words.too_few(room)} in this deal."
   }
 }

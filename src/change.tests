@@ -1,3 +1,4 @@
+import ../share/schedule { total_of }
 import ./deal { Offer, Status }
 import ./examples { basin, figures_for, in_march, levee, march, terms_for }
 import ./site { Site }

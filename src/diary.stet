@@ -155,6 +155,22 @@ pub fn Diary.has_room_for(self, schedule: Schedule) -> Bool {
   total_of(schedule) <= @left() and schedule.all((day, loads) => loads <= @free_on(day))
 }
 
+pub type Limit = daily | total
+
+// A limit that some loads would break, with the room that's left under it.
+pub type Lack = on_day(day: Date, room: Int) | in_all(room: Int)
+
+// Why these loads don't fit, if they don't. If they break both limits, it gives `first`.
+pub fn Diary.lack_of_room(self, wanted: Schedule, first: Limit) -> Lack? {
+  claim (result is none) == @has_room_for(wanted)
+
+  left = @left()
+  in_all: Lack? = if total_of(wanted) > left { :in_all(left) } else { none }
+  if first is :total and in_all is not none { return in_all }
+  day = wanted.keys().first_where(day => loads_on(wanted, day) > @free_on(day)) else return in_all
+  :on_day(day, @free_on(day))
+}
+
 pub fn Diary.with_booking(self, deal_id: Str, wanted: Schedule) -> Diary {
   require @has_room_for(wanted)
   claim identical(result.limits, @limits) and identical(result.bookings.get(deal_id), some(wanted))

@@ -26,6 +26,16 @@ test "loads fit up to a day's limit and the total, and no further" {
   expect not diary.has_room_for(in_march(full_days + [(10, 5)]))
 }
 
+test "loads that don't fit are told the limit that they break, or the first if they break both" {
+  diary = busy_basin()
+  (first, full_days) = (each(Limit.all), [(4, 12), (5, 12), (8, 12), (9, 12), (11, 12), (12, 12)])
+  expect diary.lack_of_room(in_march(full_days + [(3, 3)]), first) is none
+  expect diary.lack_of_room(in_march([(3, 4)]), first) == Lack.on_day(march(3), 3)
+  expect diary.lack_of_room(in_march(full_days + [(10, 5)]), first) == Lack.in_all(76)
+  expect diary.lack_of_room(in_march(full_days + [(3, 5)]), first)
+    == if first is :daily { Lack.on_day(march(3), 3) } else { Lack.in_all(76) }
+}
+
 test "a plan can't be cut below what's agreed" {
   (diary, today) = (busy_basin(), march(1))
   expect diary.with_plan(plan_for(2, 10, 12, 24), today).left() == 0

@@ -3,10 +3,10 @@ import time { Date }
 import ../share/posting { Kind }
 import ../share/room
 import ../share/room { Room }
-import ../share/schedule { Schedule, loads_on, total_of }
+import ../share/schedule { Schedule, total_of }
 import ../share/soil { Soil }
 import ../share/words
-import ./diary { Diary }
+import ./diary { Diary, Lack }
 import ./site { Site }
 
 // `approved` is what the fill may take.
@@ -33,8 +33,7 @@ pub type Obstacle =
   | off_board(Kind)
   | same_manager
   | too_late(Date)
-  | day_is_full(side: Kind, day: Date)
-  | total_is_used(Kind)
+  | no_room(side: Kind, lack: Lack)
 
 pub fn obstacle_between(dig: Site, fill: Site, approved: [Soil]) -> Obstacle? {
   claim (result is none)
@@ -62,16 +61,8 @@ pub fn Pair.obstacle_to(self, wanted: Schedule, today: Date) -> Obstacle? {
 
   if @obstacle() is some(obstacle) { return obstacle }
   if wanted.keys().first_where(day => day <= today) is some(day) { return :too_late(day) }
-  if lack_of_room(:dig, @dig.diary, wanted) is some(obstacle) { return obstacle }
-  lack_of_room(:fill, @fill.diary, wanted)
-}
-
-fn lack_of_room(side: Kind, diary: Diary, wanted: Schedule) -> Obstacle? {
-  claim (result is none) == diary.has_room_for(wanted)
-
-  if total_of(wanted) > diary.left() { return :total_is_used(side) }
-  day = try wanted.keys().first_where(day => loads_on(wanted, day) > diary.free_on(day))
-  :day_is_full(side, day)
+  if @dig.diary.lack_of_room(wanted, first: :total) is some(lack) { return :no_room(:dig, lack) }
+  :no_room(:fill, try @fill.diary.lack_of_room(wanted, first: :total))
 }
 
 pub fn Pair.explain(self, obstacle: Obstacle) -> Text {
@@ -81,12 +72,9 @@ pub fn Pair.explain(self, obstacle: Obstacle) -> Text {
     :off_board(side) => "{@site(side).name} is off the board."
     :same_manager => "These sites have the same manager, and a deal takes two."
     :too_late(day) => "It's too late to agree loads for {words.day_name(day)}."
-    :day_is_full(side, day) => {
-      free = @site(side).diary.free_on(day)
+    :no_room(side, :on_day(day, free)) =>
       "{@site(side).name} now has room for {words.too_few(free)} on {words.day_name(day)}."
-    }
-    :total_is_used(side) =>
-      "{@site(side).name} now has {words.too_few(@site(side).diary.left())} left."
+    :no_room(side, :in_all(free)) => "{@site(side).name} now has {words.too_few(free)} left."
   }
 }
 
