@@ -164,20 +164,35 @@ pub fn open_deal_id(db: State, user: User, parties: Pair) -> Text? {
   db.deals.find(it => it.open_pair, (parties.dig_id, parties.fill_id))?.0
 }
 
+pub type Proposal = offer | change
+
+// Only the other site's manager may accept a deal's open offer or change, and not if they made it.
+// `side` is whose proposal it is.
+pub fn check_may_accept(
+  db: State,
+  tx: Tx,
+  deal_id: Str,
+  parties: Pair,
+  proposal: Proposal,
+  side: Kind,
+) {
+  if parties.site(side).manager_id == tx.user_id {
+    fail calls.forbidden("The other manager has to accept your {proposal.name}.")
+  }
+
+  if self_dealing(db, tx.user_id, deal_id, parties, side) is some(reason) {
+    fail calls.forbidden(reason)
+  }
+}
+
 // Whoever made an open offer or change may since have been given the site that has to answer it.
-// Returns why they can't accept it, if this is that person. `side` is whose proposal it is.
+// Returns why they can't accept it, if this is that person, which their screen shows too.
 pub fn self_dealing(db: State, user_id: Str, deal_id: Str, parties: Pair, side: Kind) -> Text? {
   if parties.site_facing(side).manager_id != user_id or proposer_of(db, deal_id) != user_id {
     return none
   }
 
   "You made it yourself, while you managed {parties.site(side).name}, and a deal takes two people. You can counter or decline it."
-}
-
-pub fn check_may_accept_change(tx: Tx, parties: Pair, proposer: Kind) {
-  if parties.site(proposer).manager_id == tx.user_id {
-    fail calls.forbidden("The other manager has to accept your change.")
-  }
 }
 
 // Who made a deal's latest offer or change, and so the one that's open. The thread has that, and

@@ -72,11 +72,7 @@ export mutation accept(
   (deal, pair, _) = deal_as_seen(db, user, tx, seen)
   id = seen.value.id
   change = open_change(db, id)
-  access.check_may_accept_change(tx, pair, change.side)
-  if access.self_dealing(db, tx.user_id, id, pair, change.side) is some(reason) {
-    fail calls.forbidden(reason)
-  }
-
+  access.check_may_accept(db, tx, id, pair, :change, change.side)
   today = db.stamp_today(tx, zone)
   if deal.is_live() and not pair.approved.has(pair.dig.soil) {
     panic("a deal stops when it loses its approval")

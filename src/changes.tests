@@ -34,7 +34,9 @@ test "a day's loads can be moved, once the other manager accepts" {
     expect scene.booked_on(id, 10) == 10 and scene.booked_on(id, 22) is none
 
     acceptance = accepting_change(ann, id)
-    expect bo.send(accepting_change(bo, id)) fails e and e.kind is :forbidden
+    expect bo.send(accepting_change(bo, id)) fails e
+      and e.kind is :forbidden
+      and e.message == "The other manager has to accept your change."
     expect bo.send(acceptance) fails e and e.code == "changed_elsewhere"
     for call in [acceptance, closing_change(admin, id), changing(admin, id, [(10, 1)])] {
       expect admin.send(call) fails e and e.kind is :forbidden

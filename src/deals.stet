@@ -136,13 +136,11 @@ export query one(user: User, db: State, now: Now, zone: ServerZone, id: Text) ->
 }
 
 fn obstacle_to(db: State, user: User, id: Str, deal: Deal, pair: Pair, today: Date) -> Text? {
-  if deal.status is :open {
-    if access.self_dealing(db, user.id, id, pair, deal.offer.side) is some(reason) { return reason }
-    return pair.explain(try pair.obstacle_to(deal.offer.schedule, today))
-  }
-
-  change = try db.changes.get(id)
-  if access.self_dealing(db, user.id, id, pair, change.side) is some(reason) { return reason }
-  _ = change.applied_to(id, deal, pair, today) catch snag { return snag.explain(pair) }
+  change = db.changes.get(id)
+  if deal.status is not :open and change is none { return none }
+  proposer = change?.side else deal.offer.side
+  if access.self_dealing(db, user.id, id, pair, proposer) is some(reason) { return reason }
+  proposed = change else return pair.explain(try pair.obstacle_to(deal.offer.schedule, today))
+  _ = proposed.applied_to(id, deal, pair, today) catch snag { return snag.explain(pair) }
   none
 }

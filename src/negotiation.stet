@@ -125,15 +125,8 @@ export mutation accept(
       and agreed.offer == seen.value.offer
   }
 
-  (deal, pair, side) = open_deal(db, user, tx, seen)
-  if side == deal.offer.side {
-    fail calls.forbidden("The other manager has to accept your offer.")
-  }
-
-  if access.self_dealing(db, tx.user_id, seen.value.id, pair, deal.offer.side) is some(reason) {
-    fail calls.forbidden(reason)
-  }
-
+  (deal, pair, _) = open_deal(db, user, tx, seen)
+  access.check_may_accept(db, tx, seen.value.id, pair, :offer, deal.offer.side)
   (id, schedule, today) = (seen.value.id, deal.offer.schedule, db.stamp_today(tx, zone))
   if pair.obstacle_to(schedule, today) is some(obstacle) {
     fail calls.invalid(pair.explain(obstacle))

@@ -18,7 +18,9 @@ test "one manager proposes, the other counters, and the first accepts" {
     (ann, bo, id) = (scene.ann, scene.bo, scene.offer(terms_for(10)))
     expect scene.booked(scene.basin) == 0
     bo.send(countering(bo, id, terms_for(6, first: 10)))
-    expect bo.send(accepting(bo, id)) fails e and e.kind is :forbidden
+    expect bo.send(accepting(bo, id)) fails e
+      and e.kind is :forbidden
+      and e.message == "The other manager has to accept your offer."
     ann.send(accepting(ann, id))
 
     kill()
