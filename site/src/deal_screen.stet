@@ -6,6 +6,7 @@ import ../../src/deals { DealDetail, DealSummary }
 import ../../src/endings
 import ../../src/negotiation { Position }
 import ../../src/thread { Recipient }
+import ./answers { Answers }
 import ./change_form { ChangeForm }
 import ./day_chart { DayChart }
 import ./offer_form { OfferForm }
@@ -59,15 +60,8 @@ view DealScreen(id: Text) at "/deals/{id}" in Shell {
 
 view OpenOffer(deal: DealDetail) {
   live offer = deal.position.offer
-  live is_my_turn = deal.summary.stage is :my_turn
   live decision = calls.deciding_on(deal.position)
   var is_countering = false
-
-  fn close(question: Str, verb: Str) {
-    if await dialog.confirm(question, accept: verb, is_destructive: true) {
-      await Server.negotiation.close(@decision.seen)
-    }
-  }
 
   <section>
     <header>
@@ -79,28 +73,16 @@ view OpenOffer(deal: DealDetail) {
         }
         " up to {words.loads(deal.summary.per_day)} a day"
       </h2>
-      if deal.comparison.my_side is not none and not @is_countering {
-        <div class="row">
-          if @is_my_turn {
-            <button
-              class="primary"
-              disabled={deal.obstacle is not none}
-              on.click={await Server.negotiation.accept(@decision.seen)}
-            >
-              "Accept {words.loads(deal.summary.loads)}"
-            </button>
-            <button on.click={@is_countering = true}>"Counter"</button>
-            <button class="ghost" on.click={await close("Decline this offer?", "Decline it")}>
-              "Decline"
-            </button>
-          } else {
-            <button on.click={@is_countering = true}>"Change offer"</button>
-            <button class="ghost" on.click={await close("Withdraw your offer?", "Withdraw it")}>
-              "Withdraw"
-            </button>
-          }
-        </div>
-      }
+      <Answers
+        deal={deal}
+        noun="offer"
+        accept_label="Accept {words.loads(deal.summary.loads)}"
+        replace_label="Change offer"
+        is_countering={@is_countering}
+        on.accept={await Server.negotiation.accept(@decision.seen)}
+        on.counter={@is_countering = true}
+        on.close={await Server.negotiation.close(@decision.seen)}
+      />
     </header>
     if deal.obstacle is some(reason) {
       <p class="alert warning">"This offer can't be accepted as it is. {reason}"</p>

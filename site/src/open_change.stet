@@ -2,12 +2,12 @@
 import calls
 import icons { Icon }
 import time { Date }
-import widgets/dialog
 import ../../share/schedule { Figures, Schedule, loads_on, total_of, with_figures }
 import ../../share/words
 import ../../src/changes
 import ../../src/deals { DealDetail }
 import ../../src/negotiation { ShownChange }
+import ./answers { Answers }
 
 pub view OpenChange(
   deal: DealDetail,
@@ -17,12 +17,6 @@ pub view OpenChange(
   on.counter,
 ) {
   live decision = calls.deciding_on(deal.position)
-
-  fn close(question: Str, verb: Str) {
-    if await dialog.confirm(question, accept: verb, is_destructive: true) {
-      await Server.changes.close(@decision.seen)
-    }
-  }
 
   proposer = if change.side is :dig { deal.summary.dig } else { deal.summary.fill }
 
@@ -35,26 +29,16 @@ pub view OpenChange(
         </h2>
         <p>"Until it's accepted, the deal stands as it is, and the change holds no room."</p>
       </hgroup>
-      <div class="row">
-        if deal.summary.stage is :change_to_answer and not is_countering {
-          <button
-            class="primary"
-            disabled={deal.obstacle is not none}
-            on.click={await Server.changes.accept(@decision.seen)}
-          >
-            "Accept change"
-          </button>
-          <button on.click={on.counter()}>"Counter"</button>
-          <button class="ghost" on.click={await close("Decline this change?", "Decline it")}>
-            "Decline"
-          </button>
-        } else if deal.summary.stage is :change_sent and not is_countering {
-          <button on.click={on.counter()}>"Replace"</button>
-          <button class="ghost" on.click={await close("Withdraw your change?", "Withdraw it")}>
-            "Withdraw"
-          </button>
-        }
-      </div>
+      <Answers
+        deal={deal}
+        noun="change"
+        accept_label="Accept change"
+        replace_label="Replace"
+        is_countering={is_countering}
+        on.accept={await Server.changes.accept(@decision.seen)}
+        on.counter={on.counter()}
+        on.close={await Server.changes.close(@decision.seen)}
+      />
     </header>
     if deal.obstacle is some(reason) {
       <p class="alert warning">"This change can't be accepted as it is. {reason}"</p>
