@@ -1,14 +1,11 @@
 // A consultant marks which soil classes a fill may take.
 import calls { Edit, Seen }
-import time { Date }
 import server/backend { Now, ServerZone, Staff, Tx, User }
-import ../share/plan { Extent }
 import ../share/posting { Note, Posting }
 import ../share/soil { Soil }
 import ./access
 import ./account
 import ./endings
-import ./site { Site }
 import ./state { Approval, State }
 
 pub data Decision { soils: List<Soil> = [], note: Note = "" }
@@ -23,23 +20,6 @@ pub fn review_of(db: State, user: User, site_id: Str) -> Review? {
     consultant: account.name_of(db, saved.consultant_id),
     at: saved.at,
   }
-}
-
-// Why a fill waits for a review. One that has grown comes with the figures that were reviewed.
-pub type Wait = not_reviewed | no_figures | grown(Extent)
-
-// A fill only waits while it's on the board, or has loads still to come.
-pub fn wait_of(db: State, user: User, site_id: Str, site: Site, today: Date) -> Wait? {
-  plan = site.diary.limits.plan
-  if site.kind is :dig or plan.last_day <= today { return none }
-  if site.is_taken_down() and not site.diary.has_loads_after(today) { return none }
-  saved = access.approval(db, user, site_id) else return :not_reviewed
-  reviewed = saved.extent else return :no_figures
-  if plan.total_loads > reviewed.total_loads or plan.last_day > reviewed.last_day {
-    return :grown(reviewed)
-  }
-
-  none
 }
 
 // A fill as the consultant read it, so its manager can't move it during the review. An Edit can't

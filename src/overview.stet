@@ -6,6 +6,7 @@ import ../share/soil { Soil }
 import ./access
 import ./deals { DealSummary }
 import ./matches
+import ./review_queue
 import ./site { Site }
 import ./sites { SiteLink, SiteSummary }
 import ./state { State }
@@ -19,7 +20,7 @@ export query waiting(user: User, db: State, now: Now, zone: ServerZone) -> Waiti
   today = today_in(zone, now)
   Waiting {
     offers: own_deals(db, user, today).count(deal => deal.stage.needs_my_answer()),
-    reviews: to_review(db, user, today).size,
+    reviews: review_queue.to_review(db, user, today).size,
   }
 }
 
@@ -55,7 +56,7 @@ export query all(user: User, db: State, now: Now, zone: ServerZone) -> Overview 
           and deal.last_day is some(last)
           and last >= today)
     }),
-    to_review: to_review(db, user, today),
+    to_review: review_queue.to_review(db, user, today),
     conflict_of_interest: access.conflict_of_interest(db, user.id),
     held: access.held_site_ids(db, user).map(id => sites.link(db, user, id, db.saved_site(id))),
     own_sites: own_sites(db, user, today),
@@ -65,16 +66,6 @@ export query all(user: User, db: State, now: Now, zone: ServerZone) -> Overview 
 
 fn own_deals(db: State, user: User, today: Date) -> List<DealSummary> {
   access.own_deals(db, user).map((id, deal) => deals.summary(db, user, id, deal, today))
-}
-
-fn to_review(db: State, user: User, today: Date) -> List<SiteSummary> {
-  claim every shown in result { shown.is_marked_truly(db, today) }
-  claim if access.may_review_fills(db, user) { sites.has_each_outgrown(result, db, user, today) }
-
-  if not access.is_consultant(user) { return [] }
-  sites.current_fills(db, user, today)
-    .filter(site => site.may_review and site.wait is not none)
-    .sorted_by(site => site.posting.plan.first_day)
 }
 
 fn own_sites(db: State, user: User, today: Date) -> List<OwnSite> {

@@ -9,9 +9,10 @@ import ../share/posting { Kind, Posting }
 import ../share/words
 import ./access
 import ./account
-import ./approvals { Review, Wait }
+import ./approvals { Review }
 import ./diary { Excess }
 import ./handovers { Tenure }
+import ./review_queue { Wait, has_each_outgrown, is_marked_truly, offers_review }
 import ./roles { Role }
 import ./site { Site, TakeDown }
 import ./state { State }
@@ -49,7 +50,7 @@ pub data SiteSummary {
 pub fn summary(db: State, user: User, id: Str, site: Site, today: Date) -> SiteSummary {
   claim result.id == id
   claim if identical(db.sites.row(id), some(site)) {
-    result.is_marked_truly(db, today) and result.offers_review(db, user)
+    is_marked_truly(result, db, today) and offers_review(result, db, user)
   }
 
   SiteSummary {
@@ -62,35 +63,9 @@ pub fn summary(db: State, user: User, id: Str, site: Site, today: Date) -> SiteS
     booked: site.diary.booked_in_all(),
     left: site.diary.left(),
     review: approvals.review_of(db, user, id),
-    wait: approvals.wait_of(db, user, id, site, today),
+    wait: review_queue.wait_of(db, user, id, site, today),
     may_review: access.review_refusal(db, user.id, user.role, site) is none,
   }
-}
-
-// A fill is marked, with its reviewed figures, just when it has outgrown them.
-pub spec fn SiteSummary.is_marked_truly(self, db: State, today: Date) -> Bool {
-  db.sites.row(@id) is some(site)
-    and @posting.plan == site.diary.limits.plan
-    and if has_outgrown_review(db, @id, today) {
-      @wait is some(:grown(reviewed)) and db.approvals.row(@id)?.extent == reviewed
-    } else {
-      @wait is not some(:grown(_))
-    }
-}
-
-spec fn SiteSummary.offers_review(self, db: State, user: User) -> Bool {
-  if db.sites.row(@id)?.kind == :fill and access.may_review_fills(db, user) { @may_review }
-}
-
-// That matters for as long as the fill is on the board, or has loads still to come.
-pub spec fn has_outgrown_review(db: State, id: Str, today: Date) -> Bool {
-  site = db.sites.row(id) else return false
-  reviewed = db.approvals.row(id)?.extent else return false
-  plan = site.diary.limits.plan
-  is_on_board = site.is_listed and not site.is_held and plan.last_day > today
-  (site.kind is :fill)
-    and (is_on_board or any day: Date { day > today and site.diary.booked_on(day) > 0 })
-    and (plan.total_loads > reviewed.total_loads or plan.last_day > reviewed.last_day)
 }
 
 pub data SiteDay { key day: Date, limit: DayLimit, booked: Int }
@@ -116,7 +91,7 @@ pub data SiteDetail {
 
 export query one(user: User, db: State, now: Now, zone: ServerZone, id: Text) -> SiteDetail {
   claim if succeeds {
-    result.site.id == id and result.site.is_marked_truly(db, today_in(zone, now))
+    result.site.id == id and is_marked_truly(result.site, db, today_in(zone, now))
   }
 
   (site, today) = (access.site(db, user, id), today_in(zone, now))
@@ -138,60 +113,27 @@ export query one(user: User, db: State, now: Now, zone: ServerZone, id: Text) ->
 }
 
 export query board(user: User, db: State, now: Now, zone: ServerZone) -> List<SiteSummary> {
-  claim succeeds and every shown in result { shown.is_marked_truly(db, today_in(zone, now)) }
+  claim succeeds and every shown in result { is_marked_truly(shown, db, today_in(zone, now)) }
 
   on_board(db, user, today_in(zone, now))
 }
 
 // What Approvals lists.
 export query fills(user: User, db: State, now: Now, zone: ServerZone) -> List<SiteSummary> {
-  claim succeeds and every shown in result { shown.is_marked_truly(db, today_in(zone, now)) }
+  claim succeeds and every shown in result { is_marked_truly(shown, db, today_in(zone, now)) }
   claim succeeds and has_each_outgrown(result, db, user, today_in(zone, now))
 
-  current_fills(db, user, today_in(zone, now))
+  review_queue.current_fills(db, user, today_in(zone, now))
 }
 
-// Those on the board, and those off it that wait for a review.
-pub fn current_fills(db: State, user: User, today: Date) -> List<SiteSummary> {
-  claim every shown in result { shown.is_marked_truly(db, today) }
-  claim every shown in result { shown.offers_review(db, user) }
-  claim has_each_outgrown(result, db, user, today)
-
-  listed = on_board(db, user, today) + off_board(db, user, today)
-  listed.filter(site => site.wait is not none or (site.kind is :fill and not site.is_taken_down))
-}
-
-// Each of these two lookups has a tested claim that it misses no site.
-pub spec fn has_each_outgrown(listed: [SiteSummary], db: State, user: User, today: Date) -> Bool {
-  every id: Text {
-    is_found = access.sites_on_board(db, user, today).has(id)
-      or access.unlisted_fill_ids(db, user, today).has(id)
-    if is_found and has_outgrown_review(db, id, today) {
-      any shown in listed { shown.id == id }
-    }
-  }
-}
-
-fn on_board(db: State, user: User, today: Date) -> List<SiteSummary> {
-  claim every shown in result { shown.is_marked_truly(db, today) }
-  claim every shown in result { shown.offers_review(db, user) }
+pub fn on_board(db: State, user: User, today: Date) -> List<SiteSummary> {
+  claim every shown in result { is_marked_truly(shown, db, today) }
+  claim every shown in result { offers_review(shown, db, user) }
   claim every id, _ in access.sites_on_board(db, user, today) {
     any shown in result { shown.id == id }
   }
 
   access.sites_on_board(db, user, today).map((id, site) => summary(db, user, id, site, today))
-}
-
-// Just the fills that may have loads to come.
-fn off_board(db: State, user: User, today: Date) -> List<SiteSummary> {
-  claim every shown in result { shown.is_marked_truly(db, today) }
-  claim every shown in result { shown.offers_review(db, user) }
-  claim every id in access.unlisted_fill_ids(db, user, today) {
-    any shown in result { shown.id == id }
-  }
-
-  access.unlisted_fill_ids(db, user, today)
-    .map(id => summary(db, user, id, db.saved_site(id), today))
 }
 
 // Returns the new site's id.
