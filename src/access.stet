@@ -32,12 +32,12 @@ pub fn sites_on_board(db: State, _user: User, today: Date) -> Map<Text, Site> {
         and saved.diary.limits.plan.last_day > today)
   }
 
-  db.sites.all_by(it => it.listed_until).after(today).to_map()
+  db.sites.all_by(it => it.on_board_until).after(today).to_map()
 }
 
 // The fills that are taken down, but may have loads to come. It has ids, since their diaries might
 // not all fit in memory.
-pub fn unlisted_fill_ids(db: State, _user: User, today: Date) -> List<Text> {
+pub fn taken_down_fill_ids(db: State, _user: User, today: Date) -> List<Text> {
   tested claim every id: Text {
     if db.sites.row(id) is some(saved)
         and (saved.kind is :fill and (not saved.is_listed or saved.is_held))
@@ -46,7 +46,7 @@ pub fn unlisted_fill_ids(db: State, _user: User, today: Date) -> List<Text> {
     }
   }
 
-  db.sites.all_by(it => it.unlisted_fill_until).after(today).keys()
+  db.sites.all_by(it => it.taken_down_fill_until).after(today).keys()
 }
 
 pub fn own_sites(db: State, user: User) -> Map<Text, Site> {
@@ -85,7 +85,7 @@ pub fn take_down_for(user: User, site: Site) -> TakeDown? {
   none
 }
 
-pub fn site_to_list(db: State, user: User, id: Str) -> (Site, TakeDown) {
+pub fn site_to_take_down(db: State, user: User, id: Str) -> (Site, TakeDown) {
   found = site(db, user, id)
   take_down = take_down_for(user, found)
     else fail calls.forbidden("Only the site's manager or a consultant can do that.")

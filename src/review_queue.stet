@@ -49,11 +49,11 @@ pub fn current_fills(db: State, user: User, today: Date) -> List<SiteSummary> {
 fn taken_down_fills(db: State, user: User, today: Date) -> List<SiteSummary> {
   claim every shown in result { is_marked_truly(shown, db, today) }
   claim every shown in result { offers_review(shown, db, user) }
-  claim every id in access.unlisted_fill_ids(db, user, today) {
+  claim every id in access.taken_down_fill_ids(db, user, today) {
     any shown in result { shown.id == id }
   }
 
-  access.unlisted_fill_ids(db, user, today)
+  access.taken_down_fill_ids(db, user, today)
     .map(id => sites.summary(db, user, id, db.saved_site(id), today))
 }
 
@@ -92,7 +92,7 @@ spec fn has_outgrown_review(db: State, id: Str, today: Date) -> Bool {
 pub spec fn has_each_outgrown(fills: [SiteSummary], db: State, user: User, today: Date) -> Bool {
   every id: Text {
     is_found = access.sites_on_board(db, user, today).has(id)
-      or access.unlisted_fill_ids(db, user, today).has(id)
+      or access.taken_down_fill_ids(db, user, today).has(id)
     if is_found and has_outgrown_review(db, id, today) {
       any shown in fills { shown.id == id }
     }

@@ -7,7 +7,7 @@ import ../share/soil { Soil }
 import ./diary { Diary, Limits }
 
 // `is_listed` is false while its manager has taken it off the board, and `is_held` is true while a
-// consultant has.
+// consultant has. "Listed" is never about a hold, and "taken down" covers both.
 pub data Site {
   manager_id: Text,
   kind: Kind,
@@ -56,13 +56,13 @@ pub type TakeDown = own | hold
 
 pub fn Site.is_taken_down(self) -> Bool { not @is_listed or @is_held }
 
-// `listed_until` has the last day of each site that isn't taken down, so the board needn't read the
-// sites that are over. `unlisted_fill_until` has that of each fill that's taken down and has had
-// a deal.
+// `on_board_until` has the last day of each site that isn't taken down, so the board needn't read
+// the sites that are over. `taken_down_fill_until` has that of each fill that's taken down and has
+// had a deal.
 pub data SiteIndexes {
   manager: store.Index<Text>,
-  listed_until: store.Index<Date>,
-  unlisted_fill_until: store.Index<Date>,
+  on_board_until: store.Index<Date>,
+  taken_down_fill_until: store.Index<Date>,
   held_by_manager: store.Index<Text>,
 }
 
@@ -70,9 +70,9 @@ pub SiteIndexes is store.Indexes<Text, Site> {
   fn add_keys(edit self, _id: Text, site: Site) {
     @manager.add(site.manager_id)
     if not site.is_taken_down() {
-      @listed_until.add(site.diary.limits.plan.last_day)
+      @on_board_until.add(site.diary.limits.plan.last_day)
     } else if site.kind is :fill and not site.diary.bookings.is_empty() {
-      @unlisted_fill_until.add(site.diary.limits.plan.last_day)
+      @taken_down_fill_until.add(site.diary.limits.plan.last_day)
     }
 
     if site.is_held { @held_by_manager.add(site.manager_id) }

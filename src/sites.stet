@@ -235,6 +235,7 @@ export mutation set_day_limit(
 }
 
 // Makes or undoes the caller's take-down. The other kind may still keep the site off the board.
+// This call is older than holds, so its `is_listed` alone can also mean that a hold is lifted.
 export mutation set_listed(
   user: User,
   edit db: State,
@@ -255,7 +256,7 @@ export mutation set_listed(
     }
   }
 
-  (site, take_down) = access.site_to_list(db, user, id)
+  (site, take_down) = access.site_to_take_down(db, user, id)
   seen.check_unchanged(
     take_down,
     message: "This site has changed hands since you saw it. Have another look.",

@@ -232,7 +232,7 @@ pub State is saved_state.Stored {
     proved require kept_consent
 
     kept_on_board = tx.keeps_rule(
-      "an offer is only made or accepted between two managers' listed sites",
+      "an offer is only made or accepted between two managers' sites that aren't taken down",
       rules.offers_are_on_the_board(before, after),
     )
     proved require kept_on_board

@@ -172,17 +172,17 @@ test "a deal is one manager's offer, which the other accepts unchanged" {
   expect broken_by("ann", db => db.deals.remove("offer")) == rule
 }
 
-test "an offer is only made or accepted between two managers' listed sites" {
-  rule = "an offer is only made or accepted between two managers' listed sites"
-  var unlisted = sample_state()
+test "an offer is only made or accepted between two managers' sites that aren't taken down" {
+  rule = "an offer is only made or accepted between two managers' sites that aren't taken down"
+  var taken_down = sample_state()
   (is_listed, is_held) = each((false, false), (true, true))
-  expect unlisted.sites.update(each("basin", "levee"), site => {
+  expect taken_down.sites.update(each("basin", "levee"), site => {
     (site.is_listed, site.is_held) = (is_listed, is_held)
   })
 
-  expect broken_after(unlisted, "ann", db => replace_offer(edit db, 6)) == rule
-  expect broken_after(unlisted, "bo", db => force_agreement(edit db, 5)) == rule
-  expect broken_after(unlisted, "bo", db => set_status(edit db, :declined)) is none
+  expect broken_after(taken_down, "ann", db => replace_offer(edit db, 6)) == rule
+  expect broken_after(taken_down, "bo", db => force_agreement(edit db, 5)) == rule
+  expect broken_after(taken_down, "bo", db => set_status(edit db, :declined)) is none
 
   expect broken_by("ann", db => {
     db.sites.put("yard", Site("ann", :fill, levee()))
