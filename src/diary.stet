@@ -220,9 +220,10 @@ pub fn Diary.without(self, deal_id: Str) -> Diary {
 // ## Changing the limits
 // These fail with an Excess if what has been agreed wouldn't fit.
 
-// A settled day that had loads keeps the limit that it had, so a site can slow down after a busy
-// week. So do those in `emptied`, whose loads were recorded as 0, and may yet be put back.
-pub fn Diary.with_plan(self, plan: Plan, today: Date, emptied: Set<Date> = Set()) -> Diary {
+// A settled day that began with loads keeps the limit that it had, so a site can slow down after a
+// busy week. A diary has no trace of the days whose loads were then recorded as 0, and may yet be
+// put back, so `emptied` has to name them.
+pub fn Diary.with_plan(self, plan: Plan, today: Date, emptied: Set<Date>) -> Diary {
   claim if succeeds {
     result.limits.plan == plan and identical(result.bookings, @bookings)
   }
@@ -292,9 +293,15 @@ pub fn Diary.with_day_limit(self, day: Date, limit: DayLimit) -> Diary {
   @with_limits(limits)
 }
 
-pub proof fn a_closed_day_stays_closed(diary: Diary, day: Date, plan: Plan, today: Date) {
+pub proof fn a_closed_day_stays_closed(
+  diary: Diary,
+  day: Date,
+  plan: Plan,
+  today: Date,
+  emptied: Set<Date>,
+) {
   claim if diary.with_day_limit(day, 0) returns closed
-      and closed.with_plan(plan, today) returns edited {
+      and closed.with_plan(plan, today, emptied) returns edited {
     edited.limits.on(day) == 0
   }
 }

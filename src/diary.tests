@@ -38,15 +38,23 @@ test "loads that don't fit are told the limit that they break, or the first if t
 
 test "a plan can't be cut below what's agreed" {
   (diary, today) = (busy_basin(), march(1))
-  expect diary.with_plan(plan_for(2, 10, 12, 24), today).left() == 0
-  expect diary.with_plan(plan_for(2, 12, 12, 23), today) fails :in_all(24)
-  expect diary.with_plan(plan_for(2, 12, 11, 100), today) fails e and e == :on_day(march(2), 12)
-  expect diary.with_plan(plan_for(2, 9, 12, 100), today) fails e and e == :on_day(march(10), 3)
+  expect diary.with_plan(plan_for(2, 10, 12, 24), today, emptied: Set()).left() == 0
+  expect diary.with_plan(plan_for(2, 12, 12, 23), today, emptied: Set()) fails :in_all(24)
+  expect diary.with_plan(plan_for(2, 12, 11, 100), today, emptied: Set()) fails e
+    and e == :on_day(march(2), 12)
+  expect diary.with_plan(plan_for(2, 9, 12, 100), today, emptied: Set()) fails e
+    and e == :on_day(march(10), 3)
 }
 
 test "a site can slow down once its busy days are settled" {
-  slower = busy_basin().with_plan(plan_for(2, 12, 5, 100), march(3))
+  slower = busy_basin().with_plan(plan_for(2, 12, 5, 100), march(3), emptied: Set())
   expect [2, 3, 4, 10].map(day => Int(slower.limits.on(march(day)))) == [12, 12, 5, 5]
+}
+
+test "a settled day whose loads were recorded as 0 keeps its limit too" {
+  emptied = Set.of([march(4), march(8)])
+  slower = busy_basin().with_plan(plan_for(2, 12, 5, 100), march(5), emptied)
+  expect [3, 4, 5, 8].map(day => Int(slower.limits.on(march(day)))) == [12, 12, 5, 5]
 }
 
 test "a day can have its own limit, unless more is agreed for it" {
@@ -58,7 +66,7 @@ test "a day can have its own limit, unless more is agreed for it" {
 
 test "a Saturday that was closed stays closed when the site begins to work Saturdays" {
   plan = Plan { ..basin().plan, weekdays: basin().plan.weekdays + [:saturday] }
-  diary = busy_basin().with_day_limit(march(6), 0).with_plan(plan, march(1))
+  diary = busy_basin().with_day_limit(march(6), 0).with_plan(plan, march(1), emptied: Set())
   expect diary.free_on(march(6)) == 0
 }
 

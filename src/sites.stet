@@ -182,7 +182,7 @@ export mutation update(
   }
 
   if plan.last_day != saved.plan.last_day { check_last_day(plan.last_day, today) }
-  diary = site.diary.with_plan(plan, today, emptied: emptied_days(db, site)) catch excess {
+  diary = site.diary.with_plan(plan, today, emptied_days(db, site)) catch excess {
     fail too_low(excess)
   }
 
