@@ -160,162 +160,22 @@ pub State is saved_state.Stored {
     } = after
 
     author = Author { id: tx.user_id, rank: tx.role }
-    today = stamp?.date_at(tx.now)
+    today = stamp?.date_at(tx.now)  // This is none if the write didn't call `stamp_today`.
 
-    kept_names = tx.keeps_rule(
-      "only a consultant can set someone else's name",
-      rules.only_own_name(before, after, author),
-    )
-    proved require kept_names
-
-    kept_kind = tx.keeps_rule("a site keeps its kind", rules.sites_keep_their_kind(before, after))
-    proved require kept_kind
-
-    kept_managers = tx.keeps_rule(
-      "a site only changes its manager when a consultant hands it over",
-      rules.only_consultants_hand_over(before, after, author),
-    )
-    proved require kept_managers
-
-    kept_the_rest = tx.keeps_rule(
-      "a handover changes nothing but the site's manager",
-      rules.handovers_change_nothing_else(before, after),
-    )
-    proved require kept_the_rest
-
-    kept_former = tx.keeps_rule(
-      "a handover records the old manager, for good",
-      rules.former_managers_are_kept(before, after),
-    )
-    proved require kept_former
-
-    kept_apart = tx.keeps_rule(
-      "a handover doesn't give one manager both sides of a deal",
-      rules.handovers_keep_sides_apart(before, after),
-    )
-    proved require kept_apart
-
-    kept_own_sites = tx.keeps_rule(
-      "only its manager can post or edit a site",
-      rules.only_own_sites(before, after, author),
-    )
-    proved require kept_own_sites
-
-    kept_holds = tx.keeps_rule(
-      "only a consultant who doesn't manage a site can hold it, or lift its hold",
-      rules.only_consultants_hold(before, after, author),
-    )
-    proved require kept_holds
-
-    kept_in_place = tx.keeps_rule(
-      "a site that others rely on keeps its location and soil",
-      rules.pinned_sites_stay_put(before, after),
-    )
-    proved require kept_in_place
-
-    kept_approvals = tx.keeps_rule(
-      "only a consultant who has never managed a site can change an approval",
-      rules.only_consultants_approve(before, after, author),
-    )
-    proved require kept_approvals
-
-    kept_figures = tx.keeps_rule(
-      "a review saves its fill's total and last day",
-      rules.reviews_save_their_figures(before, after),
-    )
-    proved require kept_figures
-
-    kept_consent = tx.keeps_rule(
-      "a deal is one manager's offer, which the other accepts unchanged",
-      rules.deals_are_made_by_both(before, after, author),
-    )
-    proved require kept_consent
-
-    kept_on_board = tx.keeps_rule(
-      "an offer is only made or accepted between two managers' sites that aren't taken down",
-      rules.offers_are_on_the_board(before, after),
-    )
-    proved require kept_on_board
-
-    kept_fit =
-      tx.keeps_rule("an offer has loads, which fit both sites", rules.offers_fit(before, after))
-    proved require kept_fit
-
-    kept_terms =
-      tx.keeps_rule("an offer keeps to its terms", rules.offers_keep_to_their_terms(before, after))
-    proved require kept_terms
-
-    kept_few = tx.keeps_rule(
-      "a fill has no more live deals than a review can stop",
-      rules.live_deals_are_limited(before, after),
-    )
-    proved require kept_few
-
-    kept_running = tx.keeps_rule(
-      "a deal only lapses or stops when its soil isn't approved",
-      rules.only_unapproved_deals_stop(before, after),
-    )
-    proved require kept_running
-
-    kept_settled = tx.keeps_rule(
-      "loads are offered, agreed and released from tomorrow on",
-      rules.deals_leave_settled_days_alone(before, after, today),
-    )
-    proved require kept_settled
-
-    kept_loads = tx.keeps_rule(
-      "a deal's loads only change when one manager accepts the other's change",
-      rules.loads_change_by_consent(before, after, author),
-    )
-    proved require kept_loads
-
-    kept_own_changes = tx.keeps_rule(
-      "only its managers propose a change to a deal, or answer one",
-      rules.only_own_changes(before, after, author, today),
-    )
-    proved require kept_own_changes
-
-    kept_days = tx.keeps_rule(
-      "a change is only proposed or accepted for days that it may alter",
-      rules.changes_keep_to_their_days(before, after, today),
-    )
-    proved require kept_days
-
-    kept_history = tx.keeps_rule(
-      "a day that has come never counts more than it began with",
-      rules.days_keep_what_they_began_with(before, after, today),
-    )
-    proved require kept_history
-
-    kept_limits = tx.keeps_rule(
-      "a settled day that had loads keeps its limit",
-      rules.settled_days_keep_their_limits(before, after, today),
-    )
-    proved require kept_limits
-
-    kept_threads = tx.keeps_rule(
-      "only a deal's managers add to its thread, and nobody edits it",
-      rules.threads_only_grow(before, after, author),
-    )
-    proved require kept_threads
-
-    kept_makers = tx.keeps_rule(
-      "an offer or a change goes in its thread under its maker's name",
-      rules.proposals_name_their_maker(before, after, author),
-    )
-    proved require kept_makers
-
-    kept_two_people = tx.keeps_rule(
-      "nobody accepts an offer or a change that they made",
-      rules.nobody_accepts_their_own(before, after, author),
-    )
-    proved require kept_two_people
-
-    kept_allowance = tx.keeps_rule(
-      "each site, offer and message comes out of its author's daily allowance",
-      rules.additions_are_counted(before, after, author, today),
-    )
-    proved require kept_allowance
+    // Rules 1 and 2 of NOTES.md are the invariants below. Rule 14 is each mutation's own check of
+    // its `Seen`, and rule 15 is claimed in main.stet.
+    rules.keep_handovers(before, after, edit tx, author)            // rule 3
+    rules.keep_two_managers(before, after, edit tx)                 // rule 4
+    rules.keep_own_sites(before, after, edit tx, author)            // rule 5
+    rules.keep_fixed_ground(before, after, edit tx)                 // rule 6
+    rules.keep_independent_reviews(before, after, edit tx, author)  // rule 7
+    rules.keep_reviewed_figures(before, after, edit tx)             // rule 8
+    rules.keep_consent(before, after, edit tx, author, today)       // rule 9
+    rules.keep_off_the_board(before, after, edit tx, today)         // rule 10
+    rules.keep_stopping(before, after, edit tx)                     // rule 11
+    rules.keep_settled_days(before, after, edit tx, today)          // rule 12
+    rules.keep_private_words(before, after, edit tx, author)        // rule 13
+    rules.keep_other_rules(before, after, edit tx, author, today)
 
     // The invariants below only look at the rows that were written, so a gap in one would be proved
     // too. These say the same of all the rows.
@@ -327,29 +187,32 @@ pub State is saved_state.Stored {
     }
   }
 
-  // These run after every write too, and a new release tests them on all the rows.
+  // These run after every write too, and a new release tests them on all the rows. The prover
+  // only takes a `keeps_rule` for an invariant if it's written here, and not in a helper.
   fn invariants(before: State, after: State, edit checks: saved_state.Checks) {
-    kept_booked = checks.keeps_rule(
+    // Rule 1: no overbooking.
+    kept_deals_are_booked = checks.keeps_rule(
       "an agreed deal counts against both of its sites",
       rules.deals_are_booked(before, after),
     )
-    proved require kept_booked
+    proved require kept_deals_are_booked
 
-    kept_only_deals = checks.keeps_rule(
+    kept_bookings_are_deals = checks.keeps_rule(
       "only its agreed deals count against a site",
       rules.bookings_are_deals(before, after),
     )
-    proved require kept_only_deals
+    proved require kept_bookings_are_deals
 
-    kept_approved = checks.keeps_rule(
+    // Rule 2: approved soil.
+    kept_deals_are_approved = checks.keeps_rule(
       "only approved soil is offered or agreed",
       rules.deals_are_approved(before, after),
     )
-    proved require kept_approved
+    proved require kept_deals_are_approved
 
-    kept_covered =
+    kept_approvals_cover_deals =
       checks.keeps_rule("no deal outlives its approval", rules.approvals_cover_deals(before, after))
-    proved require kept_covered
+    proved require kept_approvals_cover_deals
   }
 }
 

@@ -187,6 +187,7 @@ test "an offer is only made or accepted between two managers' sites that aren't 
   expect broken_by("ann", db => {
     db.sites.put("yard", Site("ann", :fill, levee()))
     db.deals.put("own", Deal { dig_id: "basin", fill_id: "yard", offer: anns_offer(5) })
+    note_proposal(edit db, "own", "ann")
   }) == rule
 }
 
