@@ -5,7 +5,7 @@ import ./users { invited }  // so that stet eval has it
 // Starts the server and runs a scene.
 pub fn play(scene: fn()) { play_in("UTC0", scene) }
 
-// The same, in a time zone. Put any settings that the server needs here, as in "LIMIT=5".
+// The same, in a time zone.
 pub fn play_in(time_zone: Str, scene: fn()) { play_on([], time_zone, scene) }
 
 // The same, with these files on the server's disk.

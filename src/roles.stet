@@ -11,8 +11,8 @@ pub table Role.rank(self) -> Int {
   :admin      => 5
 }
 
-// The store's rules and the code both go by these ranks, and a new account has rank 0 until
-// it's given a role.
+// The store's rules and the code both go by these ranks. The library gives a new account rank 0,
+// until its invitation sets a role.
 pub proof fn a_manager_is_not_a_consultant() {
   claim 0 == Role.manager.rank() < Role.consultant.rank() < Role.admin.rank()
 }
