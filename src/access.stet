@@ -209,6 +209,9 @@ pub fn proposer_of(db: State, deal_id: Str) -> Text? {
     }
   }
 
+  // It gives nothing else. privacy.stet goes on from here to prove that it gives away no words.
+  claim if every place in 0..size { proposer_at(db, deal_id, place) is none } { result is none }
+
   count = db.threads.count_under(deal_id)
   for place in reverse 0..count {
     invariant every later in place..count { proposer_at(db, deal_id, later) is none }

@@ -21,8 +21,9 @@ import ./routes
 import ./state { database }
 import ./thread
 
-// Only access.thread_of gives out what two managers have written to each other. It gives a deal's
-// present managers every entry, so only the query that withholds their predecessors' words uses it.
+// Only access.thread_of gives out what two managers have written to each other, since privacy.stet
+// proves that proposer_of doesn't. It gives a deal's present managers every entry, so only the
+// query that withholds their predecessors' words uses it.
 claim never uses private_rows.read_as except [access.thread_of, access.proposer_of]
 claim never uses access.thread_of except [thread.entries]
 
