@@ -1,5 +1,5 @@
 // What a site can handle, and what has been agreed for it. A Diary that's overbooked can't be
-// made, saved or read back, which is what keeps the first rule in NOTES.md.
+// made, saved or read back, which is what keeps rule 1 of NOTES.md.
 import time { Date }
 import ../share/plan { DailyLoads, DayLimit, Plan, Weekday }
 import ../share/room { Room }
